@@ -1,0 +1,71 @@
+// The kitchenware. A pan turns a drop into a note, and keeps it until the pan overflows.
+import ./land { Cell }
+import ./scale { Pitch }
+
+// Between empty and full, a pan slides down through this many pitches.
+pub const pitches_per_pan = 5
+
+// `top` is the place in the scale of the note that the empty pan plays.
+pub table Kind | label: Str  | radius: Int | depth: Int | top: Int | drops_per_pitch: Int {
+  stockpot     | "Stockpot"  | 8           | 14         | 4        | 3
+  casserole    | "Casserole" | 8           | 10         | 7        | 3
+  saucepan     | "Saucepan"  | 7           | 9          | 10       | 2
+  skillet      | "Skillet"   | 8           | 6          | 13       | 2
+  milk_pan     | "Milk pan"  | 5           | 7          | 15       | 2
+}
+
+pub fn Kind.capacity(self) -> Int { @drops_per_pitch * pitches_per_pan }
+
+// What this kind of pan plays when it already holds `level` drops.
+pub fn Kind.pitch_at(self, level: Size) -> Pitch {
+  require level < @capacity()
+
+  Pitch.all[@top - level / @drops_per_pitch]
+}
+
+pub proof fn filling_lowers_the_note(kind: Kind, less: Size, more: Size) {
+  require less <= more < kind.capacity()
+  claim kind.pitch_at(more).midi <= kind.pitch_at(less).midi
+  claim if more - less >= 3 { kind.pitch_at(more).midi < kind.pitch_at(less).midi }
+}
+
+pub proof fn a_stockpot_is_deeper_than_a_milk_pan(stock: Size, milk: Size) {
+  require stock < Kind.stockpot.capacity() and milk < Kind.milk_pan.capacity()
+  claim Kind.stockpot.pitch_at(stock).midi < Kind.milk_pan.pitch_at(milk).midi
+}
+
+// A drop that has struck a pan. Only `Pan.strike` makes one, and nothing can change it afterward,
+// so it keeps its colour all the way into the ice and out again.
+pub type Note { pub readonly pitch: Pitch, pub readonly pan: Size, pub readonly tick: Int }
+
+// `at` is the middle of the pan's base. `water` has the oldest drop first.
+pub type Pan {
+  pub readonly id: Size,
+  pub readonly kind: Kind,
+  pub at: Cell,
+  pub readonly water: List<Note> = [],
+}
+  claim @water.size < @kind.capacity()
+
+pub fn Pan.new(id: Size, kind: Kind, at: Cell) -> Pan { Pan { id, kind, at } }
+
+// The note that the next drop will strike.
+pub fn Pan.pitch(self) -> Pitch { @kind.pitch_at(@water.size) }
+
+pub fn Pan.rim(self) -> Int { @at.y - @kind.depth }
+
+// Whether a drop that falls straight down from `from` to the row `to` lands in the pan.
+pub fn Pan.catches(self, from: Cell, to: Int) -> Bool {
+  (from.x - @at.x).abs() <= @kind.radius and from.y < @rim() <= to
+}
+
+// Takes a drop. If that fills the pan, it tips over, and this returns all that it spills.
+pub fn Pan.strike(edit self, tick: Int) -> List<Note> {
+  claim result + @water == old @water + [Note { pitch: old @pitch(), pan: @id, tick }]
+  claim result.is_empty() or (result.size == @kind.capacity() and @water.is_empty())
+  claim @id == old @id and @kind == old @kind and @at == old @at
+
+  @water.push(Note { pitch: @pitch(), pan: @id, tick })
+  if @water.size < @kind.capacity() { return [] }
+  replace(edit @water, [])
+}
