@@ -1,0 +1,72 @@
+// The record of the winter. Puddles freeze into layers at night, and melt in the opposite order.
+import ./land { Cell }
+import ./trickles { Puddle }
+
+// One frozen drop. The layers that share a night make a band.
+pub type Layer { pub readonly puddle: Puddle, pub readonly night: Int }
+
+pub fn Layer.is_no_newer_than(self, other: Layer) -> Bool {
+  @night < other.night or (@night == other.night and @puddle.note.tick <= other.puddle.note.tick)
+}
+
+// For each cell, `owners` has the position in `layers` of the one that covers it, or else -1.
+pub type Ice {
+  pub readonly puddles: List<Puddle> = [],
+  pub readonly layers: List<Layer> = [],
+  nights: Int = 0,
+  owners: List<Int>,
+} where owners.size == land.cell_count
+  // There's ice only where a puddle has frozen.
+  claim every index, owner in @owners {
+    owner < @layers.size
+      and if owner >= 0 {
+        @layers[owner].puddle.cells.any(cell => cell.index() == index)
+      }
+  }
+  // The layers are in order of age.
+  claim every later in 0..@layers.size {
+    every earlier in 0..later { @layers[earlier].is_no_newer_than(@layers[later]) }
+  }
+  claim every layer in @layers { layer.night < @nights }
+
+pub fn Ice.new() -> Ice { Ice { owners: List.filled(land.cell_count, -1) } }
+
+pub fn Ice.covers(self, cell: Cell) -> Bool {
+  claim if result { @layers.any(layer => layer.puddle.cells.has(cell)) }
+
+  @owners[cell.index()] >= 0
+}
+
+pub fn Ice.wet(edit self, take puddle: Puddle) { @puddles.push(puddle) }
+
+// Turns all of the puddles into one new band, and leaves the older bands as they were.
+pub fn Ice.freeze(edit self) {
+  spec older = old @layers.size
+  claim @puddles.is_empty()
+  claim @layers.size == older + old @puddles.size and @layers[..older] == old @layers
+  claim is_permutation(@layers[older..].map(layer => layer.puddle), old @puddles)
+
+  band = replace(edit @puddles, []).sorted_by(puddle => puddle.note.tick)
+  for puddle in band {
+    for cell in puddle.cells { @owners[cell.index()] = @layers.size }
+    @layers.push(Layer { puddle, night: @nights })
+  }
+
+  @nights += 1
+}
+
+// Melts the newest layer, and no other.
+pub fn Ice.melt(edit self) -> Layer? {
+  claim (result is none) == old @layers.is_empty()
+  claim if result is some(melted) {
+    old @layers == @layers + [melted] and @layers.all(layer => layer.is_no_newer_than(melted))
+  } else {
+    identical(self, old self)
+  }
+
+  claim @puddles == old @puddles
+
+  newest = try @layers.pop()
+  for cell in newest.puddle.cells { @owners[cell.index()] = -1 }
+  newest
+}

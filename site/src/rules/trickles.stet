@@ -1,0 +1,69 @@
+// Spilled water on its way down the hillside. Only a trickle that has run its whole way leaves a
+// Puddle, and ice is made of nothing else.
+import ./land { Cell }
+import ./pans { Note }
+
+pub table Direction | dx: Int | dy: Int {
+  up                | 0       | -1
+  down              | 0       | 1
+  left              | -1      | 0
+  right             | 1       | 0
+}
+
+// The way that one thread of water runs. It's traced upstream, so its end comes first.
+pub type Course { pub readonly cells: List<Cell> } where cells.size >= 1
+  // Water never jumps a cell.
+  claim every k in 1..@cells.size { @cells[k].steps_to(@cells[k - 1]) <= 1 }
+
+pub fn Course.ending_at(end: Cell) -> Course { Course { cells: [end] } }
+
+pub fn Course.source(self) -> Cell { @cells[@cells.size - 1] }
+pub fn Course.end(self) -> Cell { @cells[0] }
+
+// Adds the cell that the water came from, given the direction in which it was running.
+pub fn Course.trace_back(edit self, flow: Direction) {
+  source = @source()
+  @cells.push(Cell.near(source.x - flow.dx, source.y - flow.dy))
+}
+
+// Where the water is after this many steps. It waits at the end.
+pub fn Course.after(self, steps: Size) -> Cell { @cells[max(@cells.size - 1 - steps, 0)] }
+
+// One spilled drop, which fans out from a pan's lip in several threads.
+pub type Trickle {
+  pub readonly note: Note,
+  pub readonly lip: Cell,
+  pub readonly courses: List<Course>,
+  pub readonly delay: Size,
+  pub readonly steps: Size = 0,
+}
+  claim every course in @courses { course.source() == @lip }
+
+// `delay` is how many ticks pass before this drop's turn to leave the pan.
+pub fn Trickle.new(note: Note, lip: Cell, take courses: List<Course>, delay: Size) -> Trickle {
+  proved require every course in courses { course.source() == lip }
+
+  Trickle { note, lip, courses, delay }
+}
+
+pub fn Trickle.run(edit self) {
+  claim identical(self, Trickle { ..old self, delay: @delay, steps: @steps })
+  claim @steps <= old @steps + 1
+
+  if @delay > 0 { @delay -= 1 } else { @steps += 1 }
+}
+
+pub fn Trickle.has_arrived(self) -> Bool { @courses.all(course => @steps >= course.cells.size) }
+
+// Where one drop has come to rest.
+pub type Puddle { pub readonly note: Note, pub readonly cells: List<Cell> }
+
+pub fn Trickle.settle(self) -> Puddle {
+  proved require @has_arrived()
+
+  // The puddle lies just where the threads have run to.
+  claim result.cells == @courses.map(course => course.after(@steps))
+  claim result.note == @note
+
+  Puddle { note: @note, cells: @courses.map(course => course.end()) }
+}
