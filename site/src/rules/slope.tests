@@ -1,0 +1,30 @@
+fn ends_of(courses: [Course]) -> List<Cell> { courses.map(course => course.end()) }
+
+test "each spill reaches bare cells, over nothing but earlier water and open air" (
+  lips: [Cell; 4],
+) {
+  village = Village(1)
+  var slope = Slope(village), wet = Set<Cell>()
+  houses = Set.of(village.houses.flat_map(house => house.cells()))
+  for lip in lips {
+    for course in slope.pour(lip, 40) + slope.pour(lip, 40) {
+      end = course.end()
+      expect village.is_hillside(end) and not houses.has(end) and not wet.has(end)
+      wet.add(end)
+      expect course.cells.all(c => wet.has(c) or houses.has(c) or not village.is_hillside(c))
+    }
+  }
+}
+
+test "water that's spilled on a street hangs below it, longer than it's wide" {
+  village = Village(1)
+  lip = village.nearest_spot(Cell { x: 400, y: 420 })
+  var slope = Slope(village)
+  ends = ends_of(slope.pour(lip, 1500))
+  expect ends.size == 1500
+  expect ends.count(end => end.y < lip.y) < 150
+
+  deepest = ends.map(end => end.y - lip.y).max() else 0
+  widest = ends.map(end => (end.x - lip.x).abs()).max() else 0
+  expect deepest > widest
+}
