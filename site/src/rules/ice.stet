@@ -1,5 +1,6 @@
 // The record of the winter. Puddles freeze into layers at night, and melt in the opposite order.
 import ./land { Cell }
+import ./scale { Pitch }
 import ./trickles { Puddle }
 
 // One frozen drop. The layers that share a night make a band.
@@ -37,6 +38,12 @@ pub fn Ice.covers(self, cell: Cell) -> Bool {
   @owners[cell.index()] >= 0
 }
 
+// How many notes of this pitch are on the hillside, whether wet or frozen.
+pub spec fn Ice.count_of(self, pitch: Pitch) -> Int {
+  @puddles.count(puddle => puddle.note.pitch == pitch)
+    + @layers.count(layer => layer.puddle.note.pitch == pitch)
+}
+
 pub fn Ice.wet(edit self, take puddle: Puddle) { @puddles.push(puddle) }
 
 // Turns all of the puddles into one new band, and leaves the older bands as they were.
@@ -45,6 +52,7 @@ pub fn Ice.freeze(edit self) {
   claim @puddles.is_empty()
   claim @layers.size == older + old @puddles.size and @layers[..older] == old @layers
   claim is_permutation(@layers[older..].map(layer => layer.puddle), old @puddles)
+  claim every pitch: Pitch { @count_of(pitch) == (old self).count_of(pitch) }
 
   band = replace(edit @puddles, []).sorted_by(puddle => puddle.note.tick)
   for puddle in band {

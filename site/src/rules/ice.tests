@@ -5,7 +5,7 @@ import ./trickles { Course, Trickle }
 fn ten_notes() -> List<Note> {
   var pan = Pan(0, :milk_pan, Cell { x: 0, y: 0 })
   for tick in 0..9 { _ = pan.strike(tick) }
-  pan.strike(9)
+  pan.strike(9).1
 }
 
 fn puddle_at(note: Note, x: Int) -> Puddle {

@@ -59,13 +59,30 @@ pub fn Pan.catches(self, from: Cell, to: Int) -> Bool {
   (from.x - @at.x).abs() <= @kind.radius and from.y < @rim() <= to
 }
 
-// Takes a drop. If that fills the pan, it tips over, and this returns all that it spills.
-pub fn Pan.strike(edit self, tick: Int) -> List<Note> {
-  claim result + @water == old @water + [Note { pitch: old @pitch(), pan: @id, tick }]
-  claim result.is_empty() or (result.size == @kind.capacity() and @water.is_empty())
-  claim @id == old @id and @kind == old @kind and @at == old @at
-
-  @water.push(Note { pitch: @pitch(), pan: @id, tick })
-  if @water.size < @kind.capacity() { return [] }
-  replace(edit @water, [])
+// A pan tips away from its handle. This is -1 if that's to the left, and 1 if it's to the right.
+pub fn Pan.pouring_side(self) -> Int {
+  if @id % 2 == 0 { -1 } else { 1 }
 }
+
+// Where the lip touches the ground when the pan tips.
+pub fn Pan.lip(self) -> Cell { Cell.near(@at.x + @pouring_side() * @kind.depth / 2, @at.y) }
+
+// Takes a drop, and returns its note. If that fills the pan, it overflows and tips, and this also
+// returns all that it spills.
+pub fn Pan.strike(edit self, tick: Int) -> (Note, List<Note>) {
+  claim result.0 == Note { pitch: old @pitch(), pan: @id, tick }
+  claim result.1 + @water == old @water + [result.0]
+  claim every pitch: Pitch {
+    result.1.count(note => note.pitch == pitch) + @water.count(note => note.pitch == pitch)
+      == old @water.count(note => note.pitch == pitch)
+        + (if result.0.pitch == pitch { 1 } else { 0 })
+  }
+
+  claim result.1.is_empty() or result.1.size == @kind.capacity()
+
+  note = Note { pitch: @pitch(), pan: @id, tick }
+  @water.push(note)
+  (note, if @water.size < @kind.capacity() { [] } else { replace(edit @water, []) })
+}
+
+pub fn Pan.tip(edit self) -> List<Note> { replace(edit @water, []) }

@@ -2,9 +2,9 @@ fn saucepan() -> Pan { Pan(0, :saucepan, Cell { x: 100, y: 200 }) }
 
 test "a saucepan slides down five pitches, spills them in order, and starts again" {
   var pan = saucepan()
-  for tick in 0..9 { expect pan.strike(tick).is_empty() }
+  for tick in 0..9 { expect pan.strike(tick).1.is_empty() }
 
-  spilled = pan.strike(9).map(note => note.pitch.label).join(" ")
+  spilled = pan.strike(9).1.map(note => note.pitch.label).join(" ")
   expect spilled == "F5 F5 D5 D5 C5 C5 A4 A4 G4 G4"
   expect pan.water.is_empty() and pan.pitch() == :f5
 }

@@ -1,0 +1,118 @@
+// Every note's journey: into a pan, over its lip, down the hillside, into the ice, and in spring
+// back to the pan that played it.
+import ./ice { Ice }
+import ./land { Cell }
+import ./pans { Kind, Note, Pan }
+import ./scale { Pitch }
+import ./slope { Slope }
+import ./trickles { Trickle }
+
+const cells_per_drop = 12
+pub const ticks_between_spilled_drops = 4
+
+// How long a melted drop takes to leap back to its pan.
+pub const leap_ticks = 56
+
+// A melted drop in the air.
+pub type Echo { pub readonly note: Note, pub readonly from: Cell, pub readonly lands_at: Int }
+
+// `owed` counts, for each pitch, the notes that winter has played and spring hasn't yet.
+pub type Water {
+  pub readonly pans: List<Pan> = [],
+  pub readonly trickles: List<Trickle> = [],
+  pub readonly ice: Ice,
+  pub readonly echoes: List<Echo> = [],
+  owed: List<Int>,
+} where owed.size == Pitch.all.size
+  // No note is lost, made up or given another pitch along the way.
+  claim every pitch: Pitch {
+    @owed[Int(pitch)]
+      == @pans.sum(pan => pan.water.count(note => note.pitch == pitch))
+        + @trickles.count(trickle => trickle.note.pitch == pitch)
+        + @ice.count_of(pitch)
+        + @echoes.count(echo => echo.note.pitch == pitch)
+  }
+
+pub fn Water.new() -> Water { Water { ice: Ice(), owed: List.filled(Pitch.all.size, 0) } }
+
+pub fn Water.set_out(edit self, kind: Kind, at: Cell) { @pans.push(Pan(@pans.size, kind, at)) }
+
+pub fn Water.move_pan(edit self, pan: Size, to: Cell) { @pans[pan].at = to }
+
+// A drop falls from `from` to the row `to`. This returns the note that it plays, if it plays one.
+pub fn Water.drip(edit self, from: Cell, to: Int, tick: Int, edit slope: Slope) -> Note? {
+  claim (result is not none) == old @pans.any(pan => pan.catches(from, to))
+  claim if result is some(note) {
+    old @pans.any(pan => pan.catches(from, to) and pan.pitch() == note.pitch)
+  }
+
+  claim every pitch: Pitch {
+    @owed[Int(pitch)] == (old @owed)[Int(pitch)] + (if result?.pitch == pitch { 1 } else { 0 })
+  }
+
+  hit = try @pans.find_where(pan => pan.catches(from, to))
+  (note, spilled) = @pans[hit].strike(tick)
+  @owed[Int(note.pitch)] += 1
+  @trickles.append(spill(spilled, @pans[hit].lip(), edit slope))
+  note
+}
+
+// The oldest drop leaves first and stops soonest, so the stripes are in the order of the notes.
+fn spill(notes: [Note], lip: Cell, edit slope: Slope) -> List<Trickle> {
+  claim result.map(trickle => trickle.note) == notes
+  claim every pitch: Pitch {
+    result.count(trickle => trickle.note.pitch == pitch) == notes.count(note => note.pitch == pitch)
+  }
+
+  courses = slope.pour(lip, notes.size * cells_per_drop)
+  var trickles = List<Trickle>()
+  for k, note in notes {
+    (first, last) = (k * cells_per_drop, (k + 1) * cells_per_drop)
+    share = courses[min(first, courses.size)..min(last, courses.size)]
+    trickles.push(Trickle(note, lip, share, (k + 3) * ticks_between_spilled_drops))
+  }
+
+  trickles
+}
+
+// Moves each trickle on by a cell. Those that have arrived become puddles.
+pub fn Water.run(edit self) {
+  for k in reverse 0..@trickles.size { @run_trickle(k) }
+}
+
+fn Water.run_trickle(edit self, k: Size) {
+  @trickles[k].run()
+  if @trickles[k].has_arrived() { @ice.wet(@trickles.remove(k).settle()) }
+}
+
+pub fn Water.freeze(edit self) { @ice.freeze() }
+
+// Melts the newest layer of ice, whose drop leaps for its pan.
+pub fn Water.melt(edit self, tick: Int) {
+  layer = @ice.melt() else return
+  note = layer.puddle.note
+  from = layer.puddle.cells.last() else @pans[note.pan].at
+  @echoes.push(Echo { note, from, lands_at: tick + leap_ticks })
+}
+
+// Returns the note of the next melted drop, if it has reached its pan.
+pub fn Water.land_echo(edit self, tick: Int) -> Note? {
+  claim (result is not none) == old (@echoes.size > 0 and @echoes[0].lands_at <= tick)
+  claim if result is some(note) { note == (old @echoes)[0].note }
+  claim every pitch: Pitch {
+    @owed[Int(pitch)] == (old @owed)[Int(pitch)] - (if result?.pitch == pitch { 1 } else { 0 })
+  }
+
+  if @echoes.is_empty() or @echoes[0].lands_at > tick { return none }
+  note = @echoes.remove(0).note
+  @owed[Int(note.pitch)] -= 1
+  note
+}
+
+// Empties a pan that isn't full, so that the last notes of winter are recorded too.
+pub fn Water.tip(edit self, pan: Size, edit slope: Slope) {
+  spilled = @pans[pan].tip()
+  @trickles.append(spill(spilled, @pans[pan].lip(), edit slope))
+}
+
+pub fn Water.is_played_back(self) -> Bool { @owed.all(count => count == 0) }
