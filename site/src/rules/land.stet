@@ -1,4 +1,5 @@
 // The rules see the land as a grid of whole cells, with y running down.
+import shading { Vec2, vec2 }
 
 pub const width = 800
 pub const height = 500
@@ -18,3 +19,9 @@ pub fn Cell.index(self) -> Size { @y * width + @x }
 
 // How many steps across and down it takes to reach the other cell.
 pub fn Cell.steps_to(self, other: Cell) -> Int { (@x - other.x).abs() + (@y - other.y).abs() }
+
+pub fn Cell.center(self) -> Vec2 { vec2(F32(@x) + 0.5, F32(@y) + 0.5) }
+
+pub fn Cell.under(at: Vec2) -> Cell {
+  Cell { x: at.x.to_int_clamped(0, width - 1), y: at.y.to_int_clamped(0, height - 1) }
+}

@@ -1,0 +1,89 @@
+// Icicles, and the drops that fall from them.
+import random { Rng }
+import ./ice { Ice }
+import ./land { Cell }
+import ./pans { Pan }
+import ./sun { ticks_per_beat }
+import ./village { Village }
+
+// In the sun, an icicle drips once every `period` beats.
+pub data Icicle { root: Cell, length: Int, period: Int, phase: Int }
+
+// A few long icicles drip at these periods, which weave in and out of step. The rest are slow.
+const lively_periods = [4, 6, 6, 8, 12]
+
+// Every tip is at least this far above its street, so that any pan can catch its drops.
+const headroom = 16
+
+pub fn Icicle.tip(self) -> Cell { Cell.near(@root.x, @root.y + @length) }
+pub fn Icicle.is_lively(self) -> Bool { lively_periods.has(@period) }
+pub fn Icicle.is_due(self, beat: Int) -> Bool { (beat + @phase) % @period == 0 }
+
+fn Icicle.random(edit rng: Rng, root: Cell, is_lively: Bool) -> Icicle {
+  Icicle {
+    root,
+    length: if is_lively { rng.between(9, 13) } else { 2 + rng.below(3) * rng.below(4) },
+    period: if is_lively { lively_periods[rng.below(5)] } else { rng.between(300, 900) },
+    phase: rng.below(900),
+  }
+}
+
+pub fn hang_from_eaves(village: Village, edit rng: Rng) -> List<Icicle> {
+  var icicles = List<Icicle>()
+  for house in village.houses {
+    for root in house.eaves() {
+      room = house.ground - headroom - root.y
+      is_lively = room >= 9 and (root.x + house.seed) % 23 == 0
+      icicle = Icicle.random(edit rng, root, is_lively)
+      icicles.push(Icicle { ..icicle, length: min(icicle.length, room) })
+    }
+  }
+
+  icicles
+}
+
+// The icicles that the ice feeds, which hang from the points of its hem. Each column keeps its own
+// rhythm as the ice grows down it.
+pub fn hang_from_ice(ice: Ice) -> List<Icicle> {
+  var icicles = List<Icicle>()
+  for layer in ice.layers {
+    for cell in layer.puddle.cells {
+      if cell.x % 2 == 0 and is_point_of(ice, cell) {
+        var rng = random.new(cell.x)
+        icicles.push(Icicle.random(edit rng, cell, cell.x % 14 == 0))
+      }
+    }
+  }
+
+  icicles
+}
+
+fn is_point_of(ice: Ice, cell: Cell) -> Bool {
+  [(0, 1), (-1, 1), (1, 1), (0, 4)].all(
+    ((dx, dy)) => not ice.covers(Cell.near(cell.x + dx, cell.y + dy))
+  ) and ice.covers(Cell.near(cell.x, cell.y - 6))
+}
+
+// A drop swells at an icicle's tip until `falls_at`. If it meets no pan, it sinks into the snow at
+// the row `floor`, in silence.
+pub data Drop { tip: Cell, floor: Int, falls_at: Int }
+
+pub const swelling_ticks = 18
+
+// A drop falls (ticks * ticks / this) rows.
+pub const slowness = 60
+
+// The drop clings for just long enough to land on a beat.
+pub fn Drop.new(tip: Cell, floor: Int, pans: [Pan], tick: Int) -> Drop {
+  target = pans.first_where(pan => pan.catches(tip, floor))?.rim() else floor
+  var flight = 0
+  while tip.y + flight * flight / slowness < target { flight += 1 }
+
+  lands_at = (tick + swelling_ticks + flight).ceil_div(ticks_per_beat) * ticks_per_beat
+  Drop { tip, floor, falls_at: lands_at - flight }
+}
+
+pub fn Drop.place_at(self, tick: Int) -> Cell {
+  age = max(tick - @falls_at, 0)
+  Cell.near(@tip.x, min(@tip.y + age * age / slowness, @floor))
+}

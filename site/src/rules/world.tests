@@ -1,0 +1,63 @@
+import ./ice { Ice }
+
+pub fn run_days(edit world: World, days: Int) -> List<Strike> {
+  var strikes = List<Strike>()
+  for _ in 0..days * sun.ticks_per_day { strikes.append(world.step()) }
+  strikes
+}
+
+test "every note of a day is a drop that was in the air, landing in its pan on a beat" {
+  var world = World(each(1, 2, 3)), heard = 0
+  for _ in 0..sun.ticks_per_day {
+    in_the_air = copy world.drops
+    for strike in world.step() {
+      pan = world.water.pans[strike.note.pan]
+      expect in_the_air.any(drop => drop.place_at(world.tick) == strike.at)
+      expect (strike.at.x - pan.at.x).abs() <= pan.kind.radius
+        and pan.rim() <= strike.at.y <= pan.at.y
+      expect world.tick % sun.ticks_per_beat == 0
+      heard += 1
+    }
+  }
+
+  expect heard > 150
+}
+
+test "the music crosses the village with the sun, and the night is silent" {
+  var world = World(1)
+  strikes = run_days(edit world, 1)
+  morning = strikes.filter(strike => strike.note.tick < 400)
+  evening = strikes.filter(strike => strike.note.tick > 1200)
+  expect morning.size > 10 and morning.all(strike => strike.at.x < 300)
+  expect evening.size > 10 and evening.all(strike => strike.at.x > 500)
+  expect strikes.all(strike => strike.note.tick < sun.dusk + 100)
+}
+
+test "ice lies only where a trickle was seen to run" {
+  var world = World(each(1, 2)), wetted = Set<Cell>()
+  for _ in 0..3 * sun.ticks_per_day {
+    _ = world.step()
+    for trickle in world.water.trickles {
+      for course in trickle.courses { wetted.add(course.after(trickle.steps)) }
+    }
+  }
+
+  cells = List.filled_by(land.cell_count, k => Cell.near(k % land.width, k / land.width))
+  frozen = cells.filter(cell => world.water.ice.covers(cell))
+  expect frozen.size > 3000 and frozen.all(cell => wetted.has(cell))
+}
+
+test "after two weeks, the ice shades some eaves and feeds icicles of its own" {
+  set_time_limit(120s)
+  var world = World(1)
+  _ = run_days(edit world, 14)
+  (noon, ice, no_ice) = (sun.beam_at(sun.dusk / 2), world.water.ice, Ice())
+  lit_at_first = world.eave_icicles.count(icicle => noon.warms(icicle.tip(), no_ice))
+  lit_now = world.eave_icicles.count(icicle => noon.warms(icicle.tip(), ice))
+  expect lit_at_first / 2 < lit_now < lit_at_first
+
+  expect world.fed_icicles.size > 50
+  expect world.fed_icicles.all(icicle => ice.covers(icicle.root))
+  for _ in 0..sun.dusk / 2 { _ = world.step() }
+  expect world.drops.any(drop => world.fed_icicles.any(icicle => icicle.tip() == drop.tip))
+}
