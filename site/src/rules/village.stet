@@ -76,7 +76,7 @@ fn Village.try_shelf(edit self, edit rng: Rng) {
     return
   }
 
-  if @streets.any(street => shelf.crowds(street, 40, wall_depth + 3)) { return }
+  if @streets.any(street => shelf.crowds(street, 40, wall_depth + 7)) { return }
   if @shelves.any(other => shelf.crowds(other, 10, 10)) { return }
   @shelves.push(shelf)
 }

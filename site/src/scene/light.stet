@@ -1,0 +1,46 @@
+// The light of one moment. Everything is drawn by it, which makes the parts look like one place.
+import shading { Rgb, Vec2, exp, noise, rgb, smoothstep, vec2 }
+import ../rules/sun { Beam }
+
+pub const snow = rgb(0.9, 0.93, 0.98)
+pub const lamplight = rgb(1.25, 0.72, 0.25)
+
+// `seconds` is real time, for what flickers and drifts. `day` is 1 in full daylight and 0 at night,
+// and `twilight` peaks at dawn and dusk. `pixel` is the width of one of the screen's, in cells.
+pub data Light { beam: Beam, day: F32, twilight: F32, seconds: F32, pixel: F32 }
+
+pub fn Light.new(tick: Int, seconds: F32, pixel: F32) -> Light {
+  beam = sun.beam_at(tick)
+  next_dawn = F32(sun.ticks_per_day) / sun.dusk
+
+  // This is the time to the nearest dawn or dusk, and is negative at night.
+  height = max(min(beam.progress, 1 - beam.progress), beam.progress - next_dawn)
+  twilight = exp(-((height - 0.03) * 11).powi(2))
+  Light { beam, day: smoothstep(-0.09, 0.13, height), twilight, seconds, pixel }
+}
+
+// The light from the whole sky, which is all that the shade gets.
+pub fn Light.ambient(self) -> Rgb {
+  rgb(0.045, 0.065, 0.16).mix(rgb(0.24, 0.33, 0.56), @day) + rgb(0.08, 0, 0.02) * @twilight
+}
+
+pub fn Light.sun_color(self) -> Rgb {
+  rgb(1.08, 0.72, 0.2).mix(rgb(1.15, 0.5, 0.16), @twilight) * smoothstep(0.1, 0.45, @day)
+}
+
+// How much of the sun's beam falls on a place, from 0 to 1.
+pub fn Light.sunshine(self, at: Vec2) -> F32 {
+  rising = smoothstep(0, 0.015, @beam.progress)
+  smoothstep(-22, 12, @beam.depth_at(at)) * rising
+}
+
+// The beam as it's seen in the air, in shafts.
+pub fn Light.shafts(self, at: Vec2) -> Rgb {
+  streaks = noise(vec2(@beam.across(at) * 0.06, @seconds * 0.15))
+  @sun_color() * (@sunshine(at) * (0.015 + streaks * streaks * 0.05))
+}
+
+// The paint that looks like a lit window once the night's light has fallen on it.
+pub fn Light.lit_pane(self, unlit: Rgb, lit_below: F32) -> Rgb {
+  unlit.mix(lamplight / @ambient(), smoothstep(lit_below, lit_below - 0.08, @day))
+}

@@ -1,0 +1,86 @@
+// Draws the world, from far to near.
+import browser
+import gpu
+import graphics { Frame, RenderPass }
+import shading { Camera2d, black, transparent }
+import ../rules/village { Ledge, Mountain }
+import ../rules/world { World }
+import ./chalets { Facade }
+import ./hillside
+import ./light { Light }
+import ./pines { Pine }
+import ./sky
+
+pub type Scene {
+  mountain: Mountain,
+  streets: gpu.Buffer<Ledge>,
+  shelves: gpu.Buffer<Ledge>,
+  facades: gpu.Buffer<Facade>,
+  pines: gpu.Buffer<Pine>,
+}
+
+pub fn Scene.new(world: World) -> Scene {
+  village = world.village
+  Scene {
+    mountain: village.mountain,
+    streets: gpu.Buffer.of(village.streets),
+    shelves: gpu.Buffer.of(village.shelves),
+    facades: gpu.Buffer.of(village.houses.map(Facade.of)),
+    pines: gpu.Buffer.of(pines.plant(village)),
+  }
+}
+
+pub fn Scene.draw(
+  edit self,
+  canvas: HTMLCanvasElement,
+  world: World,
+  camera: Camera2d,
+  seconds: F32,
+) {
+  var frame = Frame.new(canvas)
+  light = Light(world.tick, seconds, camera.size.y / F32(frame.height))
+
+  // The land is painted in its own colours first, so that one shader can light all of it.
+  land = frame.render_to_texture(frame.width, frame.height, transparent, (edit pass) => {
+    pass.camera = camera
+    @paint_land(edit pass, light)
+  })
+
+  seed = @mountain.seed
+  frame.render_to_screen(black, (edit pass) => {
+    pass.camera = camera
+    pass.fill(pixel => {
+      (at, paint) = (pixel.position_2d(), pixel.sample(land, pixel.uv))
+      var color = paint.rgb() * (light.ambient() + light.sun_color() * light.sunshine(at))
+      if paint.a < 0.999 { color += sky.color_at(at, light, seed) * (1 - paint.a) }
+      color + light.shafts(at)
+    })
+  })
+}
+
+fn Scene.paint_land(self, edit pass: RenderPass, light: Light) {
+  mountain = @mountain
+  pass.fill_with_alpha(
+    :replace,
+    pixel => hillside.paint_mountain(mountain, pixel.position_2d(), light),
+  )
+  pass.draw_quads(
+    @pines,
+    :premultiplied,
+    pine => pine.quad(),
+    (pixel, pine) => { pine.paint(pixel.position_2d(), light) },
+  )
+  pass.draw_quads(@shelves, :premultiplied, hillside.ledge_quad, (pixel, shelf) => {
+    hillside.paint_shelf(shelf, pixel.position_2d(), light)
+  })
+
+  pass.draw_quads(
+    @facades,
+    :premultiplied,
+    facade => facade.quad(),
+    (pixel, facade) => { facade.paint(pixel.position_2d(), light) },
+  )
+  pass.draw_quads(@streets, :premultiplied, hillside.ledge_quad, (pixel, street) => {
+    hillside.paint_street(street, pixel.position_2d(), light)
+  })
+}
