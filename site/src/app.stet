@@ -4,7 +4,7 @@ import gpu
 import graphics
 import shading { Camera2d, vec2 }
 import ./rules/land
-import ./rules/world { World }
+import ./rules/world { Strike, World }
 import ./scene/scene { Scene }
 
 var screen: HTMLCanvasElement? = none
@@ -27,21 +27,24 @@ task play {
   run while @has_gpu == true and @screen is some(canvas)
 
   var world = World(1), scene = Scene(world)
-  var last_frame = await Window.next_frame(), ticks_due = 0.0
+  var last_frame = await Window.next_frame(), ticks_due = 0.5
   loop {
     now = await Window.next_frame()
 
     // A hidden tab gets no frames, so the gap is limited.
-    ticks_due += min(now - last_frame, 100.0) * 0.06
+    seconds = min(now - last_frame, 100.0) / 1000.0
+    ticks_due += seconds * 60.0
     last_frame = now
+    var strikes = List<Strike>()
     while ticks_due >= 1.0 {
-      _ = world.step()
+      strikes.append(world.step())
       ticks_due -= 1.0
     }
 
     graphics.resize_to_display(canvas)
     camera = Camera2d { top_left: vec2(0, 0), size: vec2(land.width, land.height) }
-    scene.draw(canvas, world, camera, F32(now / 1000.0))
+    scene.follow(world, strikes, F32(seconds))
+    scene.draw(canvas, world, camera)
   }
 }
 

@@ -71,7 +71,7 @@ pub data Drop { tip: Cell, floor: Int, falls_at: Int }
 pub const swelling_ticks = 18
 
 // A drop falls (ticks * ticks / this) rows.
-pub const slowness = 60
+pub const slowness = 80
 
 // The drop clings for just long enough to land on a beat.
 pub fn Drop.new(tip: Cell, floor: Int, pans: [Pan], tick: Int) -> Drop {

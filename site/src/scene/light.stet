@@ -21,11 +21,11 @@ pub fn Light.new(tick: Int, seconds: F32, pixel: F32) -> Light {
 
 // The light from the whole sky, which is all that the shade gets.
 pub fn Light.ambient(self) -> Rgb {
-  rgb(0.045, 0.065, 0.16).mix(rgb(0.24, 0.33, 0.56), @day) + rgb(0.08, 0, 0.02) * @twilight
+  rgb(0.045, 0.065, 0.16).mix(rgb(0.33, 0.44, 0.68), @day) + rgb(0.08, 0, 0.02) * @twilight
 }
 
 pub fn Light.sun_color(self) -> Rgb {
-  rgb(1.08, 0.72, 0.2).mix(rgb(1.15, 0.5, 0.16), @twilight) * smoothstep(0.1, 0.45, @day)
+  rgb(1, 0.63, 0.12).mix(rgb(1.15, 0.5, 0.16), @twilight) * smoothstep(0.1, 0.45, @day)
 }
 
 // How much of the sun's beam falls on a place, from 0 to 1.
@@ -33,6 +33,11 @@ pub fn Light.sunshine(self, at: Vec2) -> F32 {
   rising = smoothstep(0, 0.015, @beam.progress)
   smoothstep(-22, 12, @beam.depth_at(at)) * rising
 }
+
+pub fn Light.falling_on(self, at: Vec2) -> Rgb { @ambient() + @sun_color() * @sunshine(at) }
+
+// A note's colour is never tinted by the light. It only dims a little at night.
+pub fn Light.note_glow(self) -> F32 { 0.6 + @day * 0.4 }
 
 // The beam as it's seen in the air, in shafts.
 pub fn Light.shafts(self, at: Vec2) -> Rgb {

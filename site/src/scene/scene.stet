@@ -2,13 +2,15 @@
 import browser
 import gpu
 import graphics { Frame, RenderPass }
-import shading { Camera2d, black, transparent }
+import shading { Camera2d, black, modulo, transparent }
 import ../rules/village { Ledge, Mountain }
-import ../rules/world { World }
+import ../rules/world { Strike, World }
 import ./chalets { Facade }
+import ./drips { Bead, Spike }
 import ./hillside
 import ./light { Light }
 import ./pines { Pine }
+import ./players { Players }
 import ./sky
 
 pub type Scene {
@@ -17,6 +19,9 @@ pub type Scene {
   shelves: gpu.Buffer<Ledge>,
   facades: gpu.Buffer<Facade>,
   pines: gpu.Buffer<Pine>,
+  icicles: gpu.Buffer<Spike>,
+  players: Players,
+  seconds: F32 = 0,
 }
 
 pub fn Scene.new(world: World) -> Scene {
@@ -27,18 +32,21 @@ pub fn Scene.new(world: World) -> Scene {
     shelves: gpu.Buffer.of(village.shelves),
     facades: gpu.Buffer.of(village.houses.map(Facade.of)),
     pines: gpu.Buffer.of(pines.plant(village)),
+    icicles: gpu.Buffer.of(world.eave_icicles.map(Spike.of)),
+    players: Players(world),
   }
 }
 
-pub fn Scene.draw(
-  edit self,
-  canvas: HTMLCanvasElement,
-  world: World,
-  camera: Camera2d,
-  seconds: F32,
-) {
+// Catches up with the world, after `seconds` of real time in which it played `strikes`.
+pub fn Scene.follow(edit self, world: World, strikes: [Strike], seconds: F32) {
+  // The clock wraps each hour, before an F32 gets too coarse to animate by.
+  @seconds = modulo(@seconds + seconds, 3600)
+  @players.follow(world, strikes, seconds)
+}
+
+pub fn Scene.draw(self, canvas: HTMLCanvasElement, world: World, camera: Camera2d) {
   var frame = Frame.new(canvas)
-  light = Light(world.tick, seconds, camera.size.y / F32(frame.height))
+  light = Light(world.tick, @seconds, camera.size.y / F32(frame.height))
 
   // The land is painted in its own colours first, so that one shader can light all of it.
   land = frame.render_to_texture(frame.width, frame.height, transparent, (edit pass) => {
@@ -55,7 +63,29 @@ pub fn Scene.draw(
       if paint.a < 0.999 { color += sky.color_at(at, light, seed) * (1 - paint.a) }
       color + light.shafts(at)
     })
+
+    @draw_drips(edit pass, world, light)
+    @players.draw(edit pass, light)
   })
+}
+
+fn Scene.draw_drips(self, edit pass: RenderPass, world: World, light: Light) {
+  pass.draw_quads(
+    @icicles,
+    :premultiplied,
+    spike => spike.quad(),
+    (pixel, spike) => {
+      spike.paint(pixel.position_2d(), light, light.sunshine(spike.root))
+    },
+  )
+
+  beads = gpu.Buffer.of(world.drops.map(drop => Bead.of(drop, world.tick)))
+  pass.draw_quads(
+    beads,
+    :premultiplied,
+    bead => bead.quad(),
+    (pixel, bead) => { bead.paint(pixel.position_2d(), light) },
+  )
 }
 
 fn Scene.paint_land(self, edit pass: RenderPass, light: Light) {

@@ -1,0 +1,53 @@
+// Icicles, and the clear drops that fall from them.
+import shading { Quad, Rgba, Vec2, abs, rgb, saturate, sin, smoothstep, vec2 }
+import ../rules/icicles { Drop, Icicle, slowness, swelling_ticks }
+import ./brush { Brush, coverage, line }
+import ./light { Light }
+
+pub data Spike { root: Vec2, length: F32 }
+
+pub fn Spike.of(icicle: Icicle) -> Spike {
+  Spike { root: icicle.root.center(), length: F32(icicle.length) }
+}
+
+pub fn Spike.quad(self) -> Quad {
+  Quad.rectangle(@root + vec2(0, @length / 2), vec2(3.5, @length), 0)
+}
+
+// `sunshine` is how much of the sun reaches it, from 0 to 1.
+pub fn Spike.paint(self, place: Vec2, light: Light, sunshine: F32) -> Rgba {
+  at = place - @root
+  taper = saturate(1 - at.y / @length)
+  radius = (0.4 + @length * 0.06) * taper
+  glint = smoothstep(0.9, 1, sin(light.seconds * 2 + @root.x * 12.9 + @root.y * 7.7))
+  shade = light.ambient() * 1.5 + rgb(0.05, 0.12, 0.12)
+  color = (shade + light.sun_color() * (sunshine * (0.42 + glint))) * (1 - at.x * 0.4)
+  color.opaque()
+    * (coverage(abs(at.x) - radius, light.pixel) * saturate(radius * 3 / light.pixel) * 0.92)
+}
+
+// `streak` is how far it has fallen in the last moment.
+pub data Bead { at: Vec2, radius: F32, streak: F32 }
+
+pub fn Bead.of(drop: Drop, tick: Int) -> Bead {
+  age = F32(tick - drop.falls_at)
+  fallen = max(age, 0).powi(2) / slowness
+  Bead {
+    at: drop.tip.center() + vec2(0, fallen),
+    radius: 1.45 * saturate(1.2 + age / swelling_ticks),
+    streak: min(fallen, max(age, 0) * 0.14),
+  }
+}
+
+pub fn Bead.quad(self) -> Quad { Quad.square(@at, @streak + 3) }
+
+pub fn Bead.paint(self, place: Vec2, light: Light) -> Rgba {
+  at = place - @at
+  body = line(at, Vec2.zero(), vec2(0, -@streak)) - @radius * saturate(1 + at.y / (@streak + 1.5))
+
+  // The dark edge keeps it visible against snow and plaster.
+  var brush = Brush { pixel: light.pixel }
+  brush.fill(body - 0.45, rgb(0.03, 0.08, 0.2), @radius * 0.7)
+  brush.fill(body, rgb(0.95, 0.98, 1), saturate(@radius))
+  brush.paint
+}

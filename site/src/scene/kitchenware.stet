@@ -1,0 +1,88 @@
+// The pans. Each is drawn cut away, to show how full it is and the colour of its note.
+import shading { Quad, Rgb, Rgba, Vec2, abs, direction, exp, mix, rgb, sin, srgb, vec2, white }
+import ../rules/pans { Kind, Pan }
+import ../rules/trickles { Trickle }
+import ./brush { Brush, box, line }
+import ./light { Light }
+
+// How far a pan turns when it tips, in radians.
+const full_tilt = 1.45
+
+// How a pan looks, which follows the pan itself smoothly. `level`, `tilt` and `ringing` run from 0
+// to 1.
+pub data Look {
+  foot: Vec2,
+  half_size: Vec2,
+  side: F32,
+  metal: Rgb,
+  has_ears: Bool,
+  water: Rgb = white,
+  level: F32 = 0,
+  tilt: F32 = 0,
+  ringing: F32 = 0,
+}
+
+table metal_of(kind: Kind) -> u32 {
+  :stockpot  => 0xb9c2cf
+  :casserole => 0xf0e6d2
+  :saucepan  => 0xdb8450
+  :skillet   => 0x596070
+  :milk_pan  => 0xffffff
+}
+
+pub fn Look.of(pan: Pan) -> Look {
+  Look {
+    foot: foot_of(pan),
+    half_size: vec2(F32(pan.kind.radius) + 0.5, F32(pan.kind.depth) / 2),
+    side: F32(pan.pouring_side()),
+    metal: srgb(metal_of(pan.kind)),
+    has_ears: pan.kind is :stockpot | :casserole,
+  }
+}
+
+fn foot_of(pan: Pan) -> Vec2 { pan.at.center() - vec2(0, 0.5) }
+
+// `seconds` have passed on the screen, and `ticks` in the world.
+pub fn Look.follow(edit self, pan: Pan, trickles: [Trickle], seconds: F32, ticks: F32) {
+  unpoured =
+    trickles.filter_map(t => if t.note.pan == pan.id and t.delay > 0 { t.note } else { none })
+  pitch = unpoured.first()?.pitch else pan.water.last()?.pitch else pan.pitch()
+  @water = srgb(pitch.color)
+  @level = min(F32(pan.water.size + unpoured.size) / F32(pan.kind.capacity()), 1)
+  @tilt = mix(if unpoured.is_empty() { 0 } else { 1 }, @tilt, exp(-ticks * 0.13))
+  @foot = foot_of(pan).mix(@foot, exp(-seconds * 30))
+  @ringing *= exp(-seconds * 4)
+}
+
+fn Look.center(self) -> Vec2 { @foot - vec2(0, mix(@half_size.y, @half_size.x + 1, @tilt)) }
+
+pub fn Look.quad(self) -> Quad { Quad.square(@center(), 24) }
+
+pub fn Look.paint(self, place: Vec2, light: Light) -> Rgba {
+  angle = @tilt * full_tilt + sin(light.seconds * 40) * @ringing * 0.04
+  at = ((place - @center()) * vec2(@side, 1)).rotate(direction(-angle))
+  gleam = 0.7 + exp(-(at.x * @side / @half_size.x + 0.5).powi(2) * 5) * 0.5
+  metal = @metal * gleam * (light.falling_on(place) * 0.7 + 0.1 + light.day * 0.2)
+  body = max(box(at + vec2(0, 3), @half_size + vec2(0, 3), 2.8), -at.y - @half_size.y)
+  rim = box(at + vec2(0, @half_size.y), vec2(@half_size.x + 0.8, 0.65), 0.6)
+  whole = min(min(body, rim), @handles(at))
+  surface = mix(@half_size.y - 3, 0.8 - @half_size.y, @level)
+    + sin(at.x + light.seconds * 14) * @ringing * 0.5
+
+  var brush = Brush { pixel: light.pixel }
+  brush.fill(-1000, @water, exp(-at.length_squared() / 130) * @ringing)
+  brush.fill(whole - 0.55, rgb(0.012, 0.012, 0.025))
+  brush.fill(whole, metal)
+  brush.fill(body + 1.3, metal * 0.2 + @water * 0.14)
+  brush.fill(max(body + 1.3, surface - at.y), @water * light.note_glow())
+  brush.paint
+}
+
+fn Look.handles(self, at: Vec2) -> F32 {
+  corner = vec2(@half_size.x, 1.8 - @half_size.y)
+  if @has_ears {
+    return abs(box(vec2(abs(at.x), at.y - 1) - corner, vec2(2.6, 1.3), 1.2)) - 0.45
+  }
+
+  line(at * vec2(-1, 1), corner, corner + vec2(@half_size.x + 1, -2.5)) - 0.75
+}

@@ -1,0 +1,44 @@
+// The pans and their splashes, which are animated in real time.
+import gpu
+import graphics { RenderPass }
+import ../rules/world { Strike, World }
+import ./kitchenware { Look }
+import ./light { Light }
+import ./splashes { Splash }
+
+// `tick` is the world's, as of the last frame.
+pub type Players { looks: List<Look>, splashes: List<Splash> = [], tick: Int }
+
+pub fn Players.new(world: World) -> Players {
+  Players { looks: world.water.pans.map(Look.of), tick: world.tick }
+}
+
+pub fn Players.follow(edit self, world: World, strikes: [Strike], seconds: F32) {
+  ticks = F32(world.tick - replace(edit @tick, world.tick))
+  for pan in world.water.pans {
+    @looks[pan.id].follow(pan, world.water.trickles, seconds, ticks)
+  }
+
+  // Splashes fade a little sooner in a hurry, or they would hide the village.
+  for edit splash in @splashes { splash.age += max(seconds, ticks / 300) }
+  @splashes.retain(splash => splash.age < splashes.lifetime)
+  for strike in strikes {
+    @looks[strike.note.pan].ringing = 1
+    @splashes.push(Splash.of(strike))
+  }
+}
+
+pub fn Players.draw(self, edit pass: RenderPass, light: Light) {
+  pass.draw_quads(
+    gpu.Buffer.of(@looks),
+    :premultiplied,
+    look => look.quad(),
+    (pixel, look) => { look.paint(pixel.position_2d(), light) },
+  )
+  pass.draw_quads(
+    gpu.Buffer.of(@splashes),
+    :premultiplied,
+    splash => splash.quad(),
+    (pixel, splash) => { splash.paint(pixel.position_2d(), light) },
+  )
+}
