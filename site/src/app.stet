@@ -4,8 +4,12 @@ import gpu
 import graphics
 import shading { Camera2d, vec2 }
 import ./rules/land
+import ./rules/sun
 import ./rules/world { Strike, World }
 import ./scene/scene { Scene }
+
+// The page opens on a morning in the second week, so that there's some ice to see.
+const head_start = 7 * sun.ticks_per_day + 300
 
 var screen: HTMLCanvasElement? = none
 var has_gpu: Bool? = none
@@ -26,7 +30,7 @@ task find_gpu {
 task play {
   run while @has_gpu == true and @screen is some(canvas)
 
-  var world = World(1), scene = Scene(world)
+  var world = World.after(1, head_start), scene = Scene(world)
   var last_frame = await Window.next_frame(), ticks_due = 0.5
   loop {
     now = await Window.next_frame()

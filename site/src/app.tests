@@ -1,3 +1,4 @@
+import shading { srgb, vec3 }
 import test_tabs { BrowserTab, TestColor, css, open_blank_tab, open_tab, wait }
 import ./rules/land { Cell }
 import ./rules/scale { Pitch }
@@ -26,10 +27,20 @@ fn color_of(tab: BrowserTab, cell: Cell) -> TestColor {
 }
 
 // The same world that the page has after this long, which tells a test where to look.
-fn twin_after(time: Duration) -> World {
-  var twin = World(1)
-  for _ in 0..time.ms() * 60 / 1000 { _ = twin.step() }
-  twin
+fn twin_after(time: Duration) -> World { World.after(1, head_start + time.ms() * 60 / 1000) }
+
+// Looks at the first frame in which the world is as the test needs it.
+fn look_when(is_ready: fn(World) -> Bool) -> (BrowserTab, World) {
+  var twin = twin_after(100ms), waited = 0s
+  while not is_ready(twin) {
+    for _ in 0..6 { _ = twin.step() }
+    waited += 100ms
+  }
+
+  tab = open_village()
+  wait(waited)
+  look(tab)
+  (tab, twin)
 }
 
 // The pitch whose colour this is, if it's any's.
@@ -37,6 +48,16 @@ fn pitch_shown(color: TestColor) -> Pitch? {
   Pitch.all.first_where(pitch => {
     (r, g, b) = (Int(pitch.color >> 16), Int((pitch.color >> 8) & 255), Int(pitch.color & 255))
     (color.r - r).abs() + (color.g - g).abs() + (color.b - b).abs() < 40
+  })
+}
+
+// Ice is shaded and polished, so this is the pitch whose colour is nearest in hue and richness.
+fn pitch_resembled(color: TestColor) -> Pitch? {
+  seen = vec3(F32(color.r), F32(color.g), F32(color.b)).normalize_or_zero()
+  Pitch.all.max_by(pitch => {
+    (
+      srgb(pitch.color).to_srgb().opaque().xyz().normalize_or_zero().dot(seen) * 1e6
+    ).to_int_clamped()
   })
 }
 
@@ -51,7 +72,6 @@ test "a browser with no GPU is told what's missing" {
 test "the houses stand under a blue sky, and the morning sun is on those at the left" {
   set_time_limit(240s)
   tab = open_village()
-  wait(5s)
   look(tab)
 
   sky = color_of(tab, Cell { x: 400, y: 2 })
@@ -67,9 +87,9 @@ test "the houses stand under a blue sky, and the morning sun is on those at the 
 test "icicles and drops are drawn, and each pan shows the colour of its last note" {
   set_time_limit(240s)
   tab = open_village()
-  wait(12s)
+  wait(7s)
   look(tab)
-  twin = twin_after(12.1s)
+  twin = twin_after(7.1s)
 
   filled = twin.water.pans.filter(pan => pan.at.x < 250 and pan.water.size > 2)
   expect filled.size > 3
@@ -89,13 +109,30 @@ test "icicles and drops are drawn, and each pan shows the colour of its last not
 
 test "a struck drop springs out of its pan in the colour of its note" {
   set_time_limit(240s)
-  var twin = World(1), strikes = List<Strike>()
+  var twin = twin_after(0s), strikes = List<Strike>()
   while strikes.is_empty() { strikes = twin.step() }
 
   tab = open_village()
-  wait(100ms * (twin.tick.ceil_div(6) - 1))
+  wait(100ms * ((twin.tick - head_start).ceil_div(6) - 1))
   look(tab)
   for strike in strikes {
     expect pitch_shown(color_of(tab, Cell.near(strike.at.x, strike.at.y - 1))) == strike.note.pitch
   }
+}
+
+test "the ice is striped with the colours of its notes, and so is the water that feeds it" {
+  set_time_limit(240s)
+  (tab, twin) =
+    look_when(w => w.water.ice.puddles.size > 40 and w.water.trickles.count(t => t.steps > 8) > 5)
+  water = twin.water
+
+  // A cell at the edge of a stripe can look like its neighbour. By chance, one in 16 would match.
+  for puddles in [water.ice.layers.map(layer => layer.puddle), water.ice.puddles] {
+    sample = List.filled_by(12, k => puddles[k * puddles.size / 12])
+    expect sample.count(p => pitch_resembled(color_of(tab, p.cells[6])) == p.note.pitch) >= 6
+  }
+
+  running = water.trickles.filter(trickle => trickle.steps > 8).sorted_by(trickle => -trickle.steps)
+  heads = running[..6].map(t => (t.courses[0].after(t.steps - 1), t.note.pitch))
+  expect heads.count(((cell, pitch)) => pitch_resembled(color_of(tab, cell)) == pitch) >= 3
 }

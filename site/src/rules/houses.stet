@@ -6,7 +6,10 @@ import ./land { Cell }
 pub type Style = chalet | longhouse | chapel
 
 // How far a roof juts out beyond its walls.
-pub const overhang = 5
+const overhang = 5
+
+// How deep the snow lies on a roof.
+const snow_depth = 4
 
 // How far a balcony is above the street. Even a stockpot fits beneath it.
 pub const balcony_height = 21
@@ -44,7 +47,7 @@ pub fn House.cells(self) -> List<Cell> {
   var cells = List<Cell>()
   for x in @x - @reach()..=@x + @reach() {
     bottom = if (x - @x).abs() < @half_width { @ground } else { @ground - @wall }
-    for y in @roof_at(x)..bottom { cells.push(Cell.near(x, y)) }
+    for y in @roof_at(x) - snow_depth..bottom { cells.push(Cell.near(x, y)) }
   }
 
   cells

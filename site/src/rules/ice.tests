@@ -4,8 +4,8 @@ import ./trickles { Course, Trickle }
 // Ten notes, struck at ticks 0 to 9.
 fn ten_notes() -> List<Note> {
   var pan = Pan(0, :milk_pan, Cell { x: 0, y: 0 })
-  for tick in 0..9 { _ = pan.strike(tick) }
-  pan.strike(9).1
+  for tick in 0..10 { _ = pan.strike(tick) }
+  pan.tip()
 }
 
 fn puddle_at(note: Note, x: Int) -> Puddle {

@@ -48,9 +48,9 @@ pub fn hang_from_ice(ice: Ice) -> List<Icicle> {
   var icicles = List<Icicle>()
   for layer in ice.layers {
     for cell in layer.puddle.cells {
-      if cell.x % 2 == 0 and is_point_of(ice, cell) {
+      if is_point_of(ice, cell) {
         var rng = random.new(cell.x)
-        icicles.push(Icicle.random(edit rng, cell, cell.x % 14 == 0))
+        icicles.push(Icicle.random(edit rng, cell, cell.x % 11 == 0))
       }
     }
   }

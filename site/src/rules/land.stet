@@ -4,6 +4,7 @@ import shading { Vec2, vec2 }
 pub const width = 800
 pub const height = 500
 pub const cell_count = width * height
+pub const size = vec2(width, height)
 
 pub type Column = Int where 0 <= it < width
 pub type Row = Int where 0 <= it < height
@@ -16,6 +17,8 @@ pub fn Cell.near(x: Int, y: Int) -> Cell {
 
 // The cell's place in a list that has all of them, row by row.
 pub fn Cell.index(self) -> Size { @y * width + @x }
+
+pub fn Cell.from_index(index: Size) -> Cell { Cell.near(index % width, index / width) }
 
 // How many steps across and down it takes to reach the other cell.
 pub fn Cell.steps_to(self, other: Cell) -> Int { (@x - other.x).abs() + (@y - other.y).abs() }

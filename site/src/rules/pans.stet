@@ -3,34 +3,34 @@ import ./land { Cell }
 import ./scale { Pitch }
 
 // Between empty and full, a pan slides down through this many pitches.
-pub const pitches_per_pan = 5
+const pitches_per_pan = 5
+const drops_per_pitch = 3
+pub const capacity = pitches_per_pan * drops_per_pitch
 
 // `top` is the place in the scale of the note that the empty pan plays.
-pub table Kind | label: Str  | radius: Int | depth: Int | top: Int | drops_per_pitch: Int {
-  stockpot     | "Stockpot"  | 8           | 14         | 4        | 3
-  casserole    | "Casserole" | 8           | 10         | 7        | 3
-  saucepan     | "Saucepan"  | 7           | 9          | 10       | 2
-  skillet      | "Skillet"   | 8           | 6          | 13       | 2
-  milk_pan     | "Milk pan"  | 5           | 7          | 15       | 2
+pub table Kind | label: Str  | radius: Int | depth: Int | top: Int {
+  stockpot     | "Stockpot"  | 8           | 14         | 4
+  casserole    | "Casserole" | 8           | 10         | 7
+  saucepan     | "Saucepan"  | 7           | 9          | 10
+  skillet      | "Skillet"   | 8           | 6          | 13
+  milk_pan     | "Milk pan"  | 5           | 7          | 15
 }
-
-pub fn Kind.capacity(self) -> Int { @drops_per_pitch * pitches_per_pan }
 
 // What this kind of pan plays when it already holds `level` drops.
 pub fn Kind.pitch_at(self, level: Size) -> Pitch {
-  require level < @capacity()
+  require level < capacity
 
-  Pitch.all[@top - level / @drops_per_pitch]
+  Pitch.all[@top - level / drops_per_pitch]
 }
 
 pub proof fn filling_lowers_the_note(kind: Kind, less: Size, more: Size) {
-  require less <= more < kind.capacity()
+  require less <= more < capacity
   claim kind.pitch_at(more).midi <= kind.pitch_at(less).midi
   claim if more - less >= 3 { kind.pitch_at(more).midi < kind.pitch_at(less).midi }
 }
 
 pub proof fn a_stockpot_is_deeper_than_a_milk_pan(stock: Size, milk: Size) {
-  require stock < Kind.stockpot.capacity() and milk < Kind.milk_pan.capacity()
+  require stock < capacity and milk < capacity
   claim Kind.stockpot.pitch_at(stock).midi < Kind.milk_pan.pitch_at(milk).midi
 }
 
@@ -45,7 +45,7 @@ pub type Pan {
   pub at: Cell,
   pub readonly water: List<Note> = [],
 }
-  claim @water.size < @kind.capacity()
+  claim @water.size < capacity
 
 pub fn Pan.new(id: Size, kind: Kind, at: Cell) -> Pan { Pan { id, kind, at } }
 
@@ -78,11 +78,11 @@ pub fn Pan.strike(edit self, tick: Int) -> (Note, List<Note>) {
         + (if result.0.pitch == pitch { 1 } else { 0 })
   }
 
-  claim result.1.is_empty() or result.1.size == @kind.capacity()
+  claim result.1.is_empty() or result.1.size == capacity
 
   note = Note { pitch: @pitch(), pan: @id, tick }
   @water.push(note)
-  (note, if @water.size < @kind.capacity() { [] } else { replace(edit @water, []) })
+  (note, if @water.size < capacity { [] } else { replace(edit @water, []) })
 }
 
 pub fn Pan.tip(edit self) -> List<Note> { replace(edit @water, []) }

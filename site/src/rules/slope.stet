@@ -1,20 +1,25 @@
-// Finds the ways that spilled water runs. It slides over whatever is already wet or frozen, and
-// clings to the first bare cells that it comes to, taking the easiest ways first. So each spill
-// adds a thin hem to the ice. The shapes come from how hard each step is: gullies draw the ice out
-// into columns, and ledges spread it into terraces.
-import shading { noise, vec2 }
+// Finds the ways that spilled water runs. It slides over whatever is already wet or frozen, by the
+// easiest way, until it comes to bare ground. There it clings, and fills that basin a hem at a
+// time.
+import shading { abs, fract }
+import ./basins { Step }
 import ./land { Cell }
 import ./trickles { Course, Direction }
-import ./village { Ledge, Village }
+import ./village { Village }
 
 // Water can't cling to the sky or to a warm house, so it falls straight past them.
 type Surface = open | bare | glazed
 
-// `drag` is how hard it is to run down into the cell, and `tilt` how hard it is to run across.
-data Patch { surface: Surface, drag: Int, tilt: Int }
+// `drag` is the effort of running down into the cell, and `tilt` of running across. A cell with
+// more `lag` is wetted later than its neighbours, which draws a hem to a point.
+data Patch { surface: Surface, basin: Int, drag: Int, tilt: Int, lag: Int, is_street: Bool = false }
 
-const steepest_tilt = 6
-const climbing_effort = 130
+const climbing_effort = 500
+const ridge_effort = 2500
+const street_effort = 20
+
+// How much more effort a spill spends on its own basin before it turns to another.
+const loyalty = 600
 
 // `visits` has the number of the last search that reached each cell, and `flows` the direction in
 // which it came. They're kept between searches only to save clearing them.
@@ -27,15 +32,18 @@ pub type Slope {
 
 pub fn Slope.new(village: Village) -> Slope {
   var slope = Slope {
-    patches: List.filled_by(
-      land.cell_count,
-      k => patch_at(village, k % land.width, k / land.width),
-    ),
+    patches: List.filled_by(land.cell_count, k => gully_patch(village, Cell.from_index(k))),
     visits: List.filled(land.cell_count, 0),
     flows: List.filled(land.cell_count, Direction.down),
   }
 
-  for ledge in village.streets + village.shelves { slope.level_out(ledge) }
+  for k, step in basins.terrace_steps(village) { slope.carve(step, -1 - k) }
+  for street in village.streets {
+    for x in street.left..=street.right {
+      slope.patches[Cell.near(x, street.y).index()].is_street = true
+    }
+  }
+
   for house in village.houses {
     for cell in house.cells() { slope.patches[cell.index()].surface = :open }
   }
@@ -43,33 +51,34 @@ pub fn Slope.new(village: Village) -> Slope {
   slope
 }
 
-fn patch_at(village: Village, x: Int, y: Int) -> Patch {
-  seed = village.mountain.seed
-  grooves = noise(vec2(F32(x) * 0.24, F32(y) * 0.008 + seed))
-  gullies = noise(vec2(F32(x) * 0.06, F32(y) * 0.012 - seed))
+fn gully_patch(village: Village, cell: Cell) -> Patch {
+  gully = basins.gully_at(village.mountain, cell.center())
+  basin = gully.to_int_clamped(0, land.width)
+  drag = 5 + shading.random(basin) * 11
+  off_center = abs(fract(gully) * 2 - 1)
   Patch {
-    surface: if village.is_hillside(Cell.near(x, y)) { :bare } else { :open },
-    drag: (3 + grooves * 12 + gullies * 12).to_int_clamped(1, 99),
-    tilt: steepest_tilt,
+    surface: if village.is_hillside(cell) { :bare } else { :open },
+    basin,
+    drag: drag.to_int_clamped(1, 99),
+    tilt: 1,
+    lag: (off_center * (off_center + 0.6) * drag * 4).to_int_clamped(0, 999),
   }
 }
 
-// The ground curves into a ledge, so a column flares at its foot.
-fn Slope.level_out(edit self, ledge: Ledge) {
-  for x in ledge.left..=ledge.right {
-    for above in 0..steepest_tilt {
-      edit patch = @patches[Cell.near(x, ledge.y - above).index()]
-      patch.tilt = min(patch.tilt, above + 1)
+fn Slope.carve(edit self, step: Step, basin: Int) {
+  (first, last) =
+    (Cell.under(step.center - step.half_size), Cell.under(step.center + step.half_size))
+  for y in first.y..=last.y {
+    for x in first.x..=last.x {
+      cell = Cell.near(x, y)
+      edit patch = @patches[cell.index()]
+      if step.holds(cell.center()) { patch = Patch { ..patch, basin, drag: 2, tilt: 2, lag: 0 } }
     }
   }
 }
 
-data Reach { effort: Int, cell: Cell, flow: Direction }
-
-fn is_easier(a: Reach, b: Reach) -> Bool { a.effort < b.effort }
-
-// The courses from `lip` to the `count` bare cells that are easiest to reach, easiest first. Those
-// cells aren't bare afterward. There are fewer only if the hillside has no room left.
+// The courses from `lip` to the next `count` cells that its water wets, in order. Those cells
+// aren't bare afterward. There are fewer only if the hillside has no room left.
 pub fn Slope.pour(edit self, lip: Cell, count: Int) -> List<Course> {
   claim every course in result { course.source() == lip }
 
@@ -77,42 +86,53 @@ pub fn Slope.pour(edit self, lip: Cell, count: Int) -> List<Course> {
   ends.map(end => @course_between(lip, end))
 }
 
-// This is Dijkstra's search.
+data Reach { cell: Cell, flow: Direction, effort: Int, lag: Int = 0, has_waited: Bool = false }
+
+fn is_sooner(a: Reach, b: Reach) -> Bool { a.effort + a.lag < b.effort + b.lag }
+
+// This is Dijkstra's search, except that a spill keeps to the first basin that it wets for as long
+// as it can. Spread over several, its stripes would be too thin to see.
 fn Slope.glaze_nearest(edit self, lip: Cell, count: Int) -> List<Cell> {
   @searches += 1
-  var ends = List<Cell>(), frontier = Heap<Reach>()
-  frontier.push(Reach { effort: 0, cell: lip, flow: :down }, is_easier)
-  while ends.size < count and frontier.pop(is_easier) is some(reach) {
+  var ends = List<Cell>(), frontier = Heap<Reach>(), filling: Int? = none
+  frontier.push(Reach { cell: lip, flow: :down, effort: 0 }, is_sooner)
+  while ends.size < count and frontier.pop(is_sooner) is some(reach) {
     index = reach.cell.index()
     if @visits[index] == @searches { continue }
-    (@visits[index], @flows[index]) = (@searches, reach.flow)
     if @patches[index].surface == :bare {
+      basin = @patches[index].basin
+      if (filling else basin) != basin and not reach.has_waited {
+        frontier.push(Reach { ..reach, lag: loyalty, has_waited: true }, is_sooner)
+        continue
+      }
+
+      filling = basin
       @patches[index].surface = :glazed
       ends.push(reach.cell)
     }
 
+    (@visits[index], @flows[index]) = (@searches, reach.flow)
     for flow in Direction.all {
-      if @step_from(reach, flow, lip) is some(next) { frontier.push(next, is_easier) }
+      if @step_from(reach, flow) is some(next) { frontier.push(next, is_sooner) }
     }
   }
 
   ends
 }
 
-fn Slope.step_from(self, reach: Reach, flow: Direction, lip: Cell) -> Reach? {
+fn Slope.step_from(self, reach: Reach, flow: Direction) -> Reach? {
   cell = Cell.near(reach.cell.x + flow.dx, reach.cell.y + flow.dy)
-  if @visits[cell.index()] == @searches { return none }
-  if @patches[reach.cell.index()].surface == :open and flow != :down { return none }
+  (here, there) = (@patches[reach.cell.index()], @patches[cell.index()])
+  if @visits[cell.index()] == @searches or (here.surface == :open and flow != :down) { return none }
 
-  patch = @patches[cell.index()]
   effort = match flow {
     :up => climbing_effort
-    :down => if patch.surface == :open { climbing_effort } else { patch.drag }
-    // Water is less willing the farther it strays, which rounds the hem of a curtain.
-    :left | :right => patch.tilt * (3 + 2 * (cell.x - lip.x).abs())
+    :down => there.drag
+    :left | :right if there.is_street => street_effort
+    :left | :right => if there.basin == here.basin { there.tilt } else { ridge_effort }
   }
 
-  Reach { effort: reach.effort + effort, cell, flow }
+  Reach { cell, flow, effort: reach.effort + effort, lag: there.lag }
 }
 
 fn Slope.course_between(self, lip: Cell, end: Cell) -> Course {

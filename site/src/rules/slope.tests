@@ -1,12 +1,13 @@
+import random
+
 fn ends_of(courses: [Course]) -> List<Cell> { courses.map(course => course.end()) }
 
-test "each spill reaches bare cells, over nothing but earlier water and open air" (
-  lips: [Cell; 4],
-) {
+test "each spill reaches bare cells, over nothing but earlier water and open air" {
   village = Village(1)
-  var slope = Slope(village), wet = Set<Cell>()
+  var slope = Slope(village), wet = Set<Cell>(), rng = random.new(each(1, 2, 3, 4))
   houses = Set.of(village.houses.flat_map(house => house.cells()))
-  for lip in lips {
+  for _ in 0..100 {
+    lip = Cell.from_index(rng.below(land.cell_count))
     for course in slope.pour(lip, 40) + slope.pour(lip, 40) {
       end = course.end()
       expect village.is_hillside(end) and not houses.has(end) and not wet.has(end)

@@ -7,7 +7,7 @@ test "a milk pan's notes overflow, freeze beneath it, and come back in reverse" 
   water.set_out(:milk_pan, spot)
   expect water.drip(Cell.near(spot.x + 6, spot.y - 20), spot.y, 0, edit slope) is none
 
-  for tick in 0..10 {
+  for tick in 0..15 {
     expect water.trickles.is_empty()
     note = water.drip(Cell.near(spot.x, spot.y - 20), spot.y, tick, edit slope)
     played.push(note else panic("the drop missed"))
@@ -15,13 +15,13 @@ test "a milk pan's notes overflow, freeze beneath it, and come back in reverse" 
 
   // Water that's still running doesn't freeze.
   water.freeze()
-  expect water.trickles.size == 10 and not water.ice.covers(spot)
+  expect water.trickles.size == 15 and not water.ice.covers(spot)
 
   for _ in 0..200 { water.run() }
   water.freeze()
   expect water.trickles.is_empty() and water.ice.covers(spot)
 
-  for _ in 0..10 { water.melt(1000) }
+  for _ in 0..15 { water.melt(1000) }
   expect water.land_echo(1055) is none and not water.is_played_back()
 
   var echoed = List<Note>()

@@ -33,6 +33,13 @@ pub fn World.new(seed: Int) -> World {
   world
 }
 
+// A world in which some days have already been played, unheard.
+pub fn World.after(seed: Int, ticks: Int) -> World {
+  var world = World(seed)
+  for _ in 0..ticks { _ = world.step() }
+  world
+}
+
 fn World.set_out_pans(edit self, edit rng: Rng) {
   var drips = @eave_icicles.filter(icicle => icicle.is_lively())
   rng.shuffle(edit drips)

@@ -42,7 +42,7 @@ test "ice lies only where a trickle was seen to run" {
     }
   }
 
-  cells = List.filled_by(land.cell_count, k => Cell.near(k % land.width, k / land.width))
+  cells = List.filled_by(land.cell_count, k => Cell.from_index(k))
   frozen = cells.filter(cell => world.water.ice.covers(cell))
   expect frozen.size > 3000 and frozen.all(cell => wetted.has(cell))
 }

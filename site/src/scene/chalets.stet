@@ -130,7 +130,7 @@ fn Facade.paint_long_roof(self, edit brush: Brush, at: Vec2) {
   lumps = noise(vec2(at.x * 0.18, @hue * 50 + up * 0.15))
   brush.fill(box(from, vec2(@reach, @rise / 2 + 0.8)), dark_wood)
   brush.fill(
-    box(from - vec2(0, 1.5), vec2(@reach + 1, @rise / 2), 2) - lumps,
+    box(from - vec2(0, 2.4), vec2(@reach + 1.5, @rise / 2 + 1), 2) - lumps,
     snow * (0.76 + smoothstep(0, 4, up) * 0.16 + lumps * 0.08),
   )
 }

@@ -1,6 +1,7 @@
 // Icicles, and the clear drops that fall from them.
-import shading { Quad, Rgba, Vec2, abs, rgb, saturate, sin, smoothstep, vec2 }
+import shading { Quad, Rgb, Rgba, Vec2, abs, rgb, saturate, sin, smoothstep, srgb, vec2 }
 import ../rules/icicles { Drop, Icicle, slowness, swelling_ticks }
+import ../rules/trickles { Trickle }
 import ./brush { Brush, coverage, line }
 import ./light { Light }
 
@@ -49,5 +50,30 @@ pub fn Bead.paint(self, place: Vec2, light: Light) -> Rgba {
   var brush = Brush { pixel: light.pixel }
   brush.fill(body - 0.45, rgb(0.03, 0.08, 0.2), @radius * 0.7)
   brush.fill(body, rgb(0.95, 0.98, 1), saturate(@radius))
+  brush.paint
+}
+
+// The last few cells that one thread of a trickle has run through.
+pub data Thread { head: Vec2, tail: Vec2, color: Rgb }
+
+pub fn threads_of(trickle: Trickle) -> List<Thread> {
+  color = srgb(trickle.note.pitch.color)
+  if trickle.delay > 0 { return [] }
+  trickle.courses.map(course => Thread {
+    head: course.after(trickle.steps).center(),
+    tail: course.after(max(trickle.steps - 3, 0)).center(),
+    color,
+  })
+}
+
+pub fn Thread.quad(self) -> Quad { Quad.square(@head, 4.5) }
+
+pub fn Thread.paint(self, place: Vec2, light: Light) -> Rgba {
+  var brush = Brush { pixel: light.pixel }
+  brush.fill(line(place, @tail, @head) - 0.85, @color)
+  if @head != @tail {
+    brush.fill((place - @head).length() - 0.4, rgb(1, 1, 1), 0.8)
+  }
+
   brush.paint
 }

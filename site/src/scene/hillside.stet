@@ -4,7 +4,7 @@ import ../rules/village { Ledge, Mountain, wall_depth }
 import ./brush { Brush, box }
 import ./light { Light, snow }
 
-const slate = rgb(0.155, 0.12, 0.155)
+const slate = rgb(0.17, 0.16, 0.23)
 
 pub fn paint_mountain(mountain: Mountain, at: Vec2, light: Light) -> Rgba {
   depth = at.y - mountain.skyline(at.x)
@@ -23,8 +23,8 @@ pub fn paint_mountain(mountain: Mountain, at: Vec2, light: Light) -> Rgba {
 
   var brush = Brush { pixel: light.pixel }
   brush.fill(0.5 - depth, slate * tone)
-  brush.fill(max(-depth, (0.47 - drift) * 40), slate * 0.5, 0.4)
-  brush.fill(max(-depth, (0.5 - drift) * 40), snow * (0.5 + smoothstep(0.48, 0.95, drift) * 0.42))
+  brush.fill(max(-depth, (0.41 - drift) * 25), slate * 0.5, 0.4)
+  brush.fill(max(-depth, (0.44 - drift) * 25), snow * (0.54 + smoothstep(0.42, 0.9, drift) * 0.38))
   brush.paint
 }
 

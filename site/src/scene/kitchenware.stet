@@ -48,7 +48,7 @@ pub fn Look.follow(edit self, pan: Pan, trickles: [Trickle], seconds: F32, ticks
     trickles.filter_map(t => if t.note.pan == pan.id and t.delay > 0 { t.note } else { none })
   pitch = unpoured.first()?.pitch else pan.water.last()?.pitch else pan.pitch()
   @water = srgb(pitch.color)
-  @level = min(F32(pan.water.size + unpoured.size) / F32(pan.kind.capacity()), 1)
+  @level = min(F32(pan.water.size + unpoured.size) / pans.capacity, 1)
   @tilt = mix(if unpoured.is_empty() { 0 } else { 1 }, @tilt, exp(-ticks * 0.13))
   @foot = foot_of(pan).mix(@foot, exp(-seconds * 30))
   @ringing *= exp(-seconds * 4)

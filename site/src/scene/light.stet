@@ -1,5 +1,5 @@
 // The light of one moment. Everything is drawn by it, which makes the parts look like one place.
-import shading { Rgb, Vec2, exp, noise, rgb, smoothstep, vec2 }
+import shading { Rgb, Vec2, noise, rgb, smoothstep, vec2 }
 import ../rules/sun { Beam }
 
 pub const snow = rgb(0.9, 0.93, 0.98)
@@ -15,17 +15,17 @@ pub fn Light.new(tick: Int, seconds: F32, pixel: F32) -> Light {
 
   // This is the time to the nearest dawn or dusk, and is negative at night.
   height = max(min(beam.progress, 1 - beam.progress), beam.progress - next_dawn)
-  twilight = exp(-((height - 0.03) * 11).powi(2))
+  twilight = smoothstep(-0.09, 0.02, height) * smoothstep(0.2, 0.02, height)
   Light { beam, day: smoothstep(-0.09, 0.13, height), twilight, seconds, pixel }
 }
 
 // The light from the whole sky, which is all that the shade gets.
 pub fn Light.ambient(self) -> Rgb {
-  rgb(0.045, 0.065, 0.16).mix(rgb(0.33, 0.44, 0.68), @day) + rgb(0.08, 0, 0.02) * @twilight
+  rgb(0.045, 0.075, 0.19).mix(rgb(0.33, 0.44, 0.68), @day) + rgb(0.08, 0, 0.02) * @twilight
 }
 
 pub fn Light.sun_color(self) -> Rgb {
-  rgb(1, 0.63, 0.12).mix(rgb(1.15, 0.5, 0.16), @twilight) * smoothstep(0.1, 0.45, @day)
+  rgb(1, 0.76, 0.36).mix(rgb(1.15, 0.5, 0.16), @twilight) * smoothstep(0.1, 0.45, @day)
 }
 
 // How much of the sun's beam falls on a place, from 0 to 1.

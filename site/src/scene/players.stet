@@ -33,12 +33,12 @@ pub fn Players.draw(self, edit pass: RenderPass, light: Light) {
     gpu.Buffer.of(@looks),
     :premultiplied,
     look => look.quad(),
-    (pixel, look) => { look.paint(pixel.position_2d(), light) },
+    (pixel, look) => look.paint(pixel.position_2d(), light),
   )
   pass.draw_quads(
     gpu.Buffer.of(@splashes),
     :premultiplied,
     splash => splash.quad(),
-    (pixel, splash) => { splash.paint(pixel.position_2d(), light) },
+    (pixel, splash) => splash.paint(pixel.position_2d(), light),
   )
 }

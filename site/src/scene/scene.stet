@@ -12,6 +12,7 @@ import ./light { Light }
 import ./pines { Pine }
 import ./players { Players }
 import ./sky
+import ./stripes { Chart, Stripes }
 
 pub type Scene {
   mountain: Mountain,
@@ -20,6 +21,7 @@ pub type Scene {
   facades: gpu.Buffer<Facade>,
   pines: gpu.Buffer<Pine>,
   icicles: gpu.Buffer<Spike>,
+  stripes: Stripes,
   players: Players,
   seconds: F32 = 0,
 }
@@ -33,6 +35,7 @@ pub fn Scene.new(world: World) -> Scene {
     facades: gpu.Buffer.of(village.houses.map(Facade.of)),
     pines: gpu.Buffer.of(pines.plant(village)),
     icicles: gpu.Buffer.of(world.eave_icicles.map(Spike.of)),
+    stripes: Stripes(village),
     players: Players(world),
   }
 }
@@ -41,6 +44,7 @@ pub fn Scene.new(world: World) -> Scene {
 pub fn Scene.follow(edit self, world: World, strikes: [Strike], seconds: F32) {
   // The clock wraps each hour, before an F32 gets too coarse to animate by.
   @seconds = modulo(@seconds + seconds, 3600)
+  @stripes.follow(world.water.ice)
   @players.follow(world, strikes, seconds)
 }
 
@@ -54,24 +58,37 @@ pub fn Scene.draw(self, canvas: HTMLCanvasElement, world: World, camera: Camera2
     @paint_land(edit pass, light)
   })
 
+  ice = @stripes.chart(edit frame, world.water.ice)
   seed = @mountain.seed
   frame.render_to_screen(black, (edit pass) => {
     pass.camera = camera
     pass.fill(pixel => {
       (at, paint) = (pixel.position_2d(), pixel.sample(land, pixel.uv))
-      var color = paint.rgb() * (light.ambient() + light.sun_color() * light.sunshine(at))
+      var color =
+        paint.rgb() * (light.ambient() + light.sun_color() * ice.sunshine(at, light) + ice.glow(at))
       if paint.a < 0.999 { color += sky.color_at(at, light, seed) * (1 - paint.a) }
-      color + light.shafts(at)
+      glaze = ice.paint(at, light)
+      color * (1 - glaze.a) + glaze.rgb() + light.shafts(at)
     })
 
-    @draw_drips(edit pass, world, light)
+    @draw_drips(edit pass, world, ice, light)
     @players.draw(edit pass, light)
   })
 }
 
-fn Scene.draw_drips(self, edit pass: RenderPass, world: World, light: Light) {
+fn Scene.draw_drips(self, edit pass: RenderPass, world: World, ice: Chart, light: Light) {
   pass.draw_quads(
     @icicles,
+    :premultiplied,
+    spike => spike.quad(),
+    (pixel, spike) => {
+      spike.paint(pixel.position_2d(), light, ice.sunshine(spike.root, light))
+    },
+  )
+
+  fed = gpu.Buffer.of(world.fed_icicles.map(Spike.of))
+  pass.draw_quads(
+    fed,
     :premultiplied,
     spike => spike.quad(),
     (pixel, spike) => {
@@ -79,12 +96,20 @@ fn Scene.draw_drips(self, edit pass: RenderPass, world: World, light: Light) {
     },
   )
 
+  threads = gpu.Buffer.of(world.water.trickles.flat_map(drips.threads_of))
+  pass.draw_quads(
+    threads,
+    :premultiplied,
+    thread => thread.quad(),
+    (pixel, thread) => thread.paint(pixel.position_2d(), light),
+  )
+
   beads = gpu.Buffer.of(world.drops.map(drop => Bead.of(drop, world.tick)))
   pass.draw_quads(
     beads,
     :premultiplied,
     bead => bead.quad(),
-    (pixel, bead) => { bead.paint(pixel.position_2d(), light) },
+    (pixel, bead) => bead.paint(pixel.position_2d(), light),
   )
 }
 
@@ -98,7 +123,7 @@ fn Scene.paint_land(self, edit pass: RenderPass, light: Light) {
     @pines,
     :premultiplied,
     pine => pine.quad(),
-    (pixel, pine) => { pine.paint(pixel.position_2d(), light) },
+    (pixel, pine) => pine.paint(pixel.position_2d(), light),
   )
   pass.draw_quads(@shelves, :premultiplied, hillside.ledge_quad, (pixel, shelf) => {
     hillside.paint_shelf(shelf, pixel.position_2d(), light)
@@ -108,7 +133,7 @@ fn Scene.paint_land(self, edit pass: RenderPass, light: Light) {
     @facades,
     :premultiplied,
     facade => facade.quad(),
-    (pixel, facade) => { facade.paint(pixel.position_2d(), light) },
+    (pixel, facade) => facade.paint(pixel.position_2d(), light),
   )
   pass.draw_quads(@streets, :premultiplied, hillside.ledge_quad, (pixel, street) => {
     hillside.paint_street(street, pixel.position_2d(), light)
