@@ -53,6 +53,7 @@ pub fn Pan.new(id: Size, kind: Kind, at: Cell) -> Pan { Pan { id, kind, at } }
 pub fn Pan.pitch(self) -> Pitch { @kind.pitch_at(@water.size) }
 
 pub fn Pan.rim(self) -> Int { @at.y - @kind.depth }
+pub fn Pan.mouth(self) -> Cell { Cell.near(@at.x, @rim()) }
 
 // Whether a drop that falls straight down from `from` to the row `to` lands in the pan.
 pub fn Pan.catches(self, from: Cell, to: Int) -> Bool {

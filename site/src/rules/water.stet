@@ -89,6 +89,10 @@ pub fn Water.freeze(edit self) { @ice.freeze() }
 
 // Melts the newest layer of ice, whose drop leaps for its pan.
 pub fn Water.melt(edit self, tick: Int) {
+  claim if old @ice.layers.last() is some(newest) {
+    @echoes.map(echo => echo.note) == old @echoes.map(echo => echo.note) + [newest.puddle.note]
+  }
+
   layer = @ice.melt() else return
   note = layer.puddle.note
   from = layer.puddle.cells.last() else @pans[note.pan].at

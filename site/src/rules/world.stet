@@ -3,6 +3,7 @@ import random { Rng }
 import ./icicles { Drop, Icicle }
 import ./land { Cell }
 import ./pans { Kind, Note }
+import ./seasons { Season }
 import ./slope { Slope }
 import ./sun
 import ./village { Village }
@@ -21,6 +22,7 @@ pub type World {
   pub readonly fed_icicles: List<Icicle> = [],
   pub readonly drops: List<Drop> = [],
   pub readonly tick: Int = 0,
+  pub readonly season: Season = :winter(0),
   slope: Slope,
 }
 
@@ -54,11 +56,54 @@ fn World.set_out_pans(edit self, edit rng: Rng) {
 // Moves on by one tick, and returns the notes that were struck in it.
 pub fn World.step(edit self) -> List<Strike> {
   @tick += 1
+  match copy @season {
+    :winter(began) => @pass_winter(began)
+    :last_night => @pass_last_night()
+    :spring(layers, melts_at) => if @tick >= melts_at { @pass_spring(layers) }
+    :summer(ends_at) => if @tick >= ends_at { @begin_winter() }
+  }
+
+  @water.run()
+  @move_drops() + @land_echoes()
+}
+
+fn World.pass_winter(edit self, began: Int) {
   if @tick % sun.ticks_per_beat == 0 { @start_drops() }
   if sun.time_of_day(@tick) == sun.frost { @freeze() }
-  @water.run()
-  @move_drops()
+  if @tick - began >= (seasons.winter_days - 1) * sun.ticks_per_day + sun.dusk {
+    @season = :last_night
+  }
 }
+
+fn World.pass_last_night(edit self) {
+  if not @drops.is_empty() { return }
+  if @water.pans.find_where(pan => not pan.water.is_empty()) is some(pan) {
+    @water.tip(pan, edit @slope)
+  } else if @water.trickles.is_empty() and sun.time_of_day(@tick) >= sun.frost {
+    @freeze()
+    @season = :spring(@water.ice.layers.size, sun.next_dawn(@tick))
+  }
+}
+
+// Melts the newest note, and any others of the same chord.
+fn World.pass_spring(edit self, layers: Int) {
+  var rest = 0
+  while rest == 0 and @newest_note() is some(note) {
+    @water.melt(@tick)
+    rest = seasons.rest_between(note.tick, @newest_note()?.tick else 0)
+  }
+
+  @fed_icicles.retain(icicle => @water.ice.covers(icicle.root))
+  @season = if @water.is_played_back() {
+    :summer(sun.next_dawn(@tick) + sun.ticks_per_day)
+  } else {
+    :spring(layers, @tick + rest)
+  }
+}
+
+fn World.newest_note(self) -> Note? { @water.ice.layers.last()?.puddle.note }
+
+fn World.begin_winter(edit self) { (@season, @slope) = (:winter(@tick), Slope(@village)) }
 
 fn World.start_drops(edit self) {
   (beam, beat) = (sun.beam_at(@tick), @tick / sun.ticks_per_beat)
@@ -81,6 +126,15 @@ fn World.move_drops(edit self) -> List<Strike> {
     } else if to.y < drop.floor {
       @drops.push(drop)
     }
+  }
+
+  strikes
+}
+
+fn World.land_echoes(edit self) -> List<Strike> {
+  var strikes = List<Strike>()
+  while @water.land_echo(@tick) is some(note) {
+    strikes.push(Strike { note, at: @water.pans[note.pan].mouth() })
   }
 
   strikes

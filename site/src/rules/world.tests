@@ -61,3 +61,36 @@ test "after two weeks, the ice shades some eaves and feeds icicles of its own" {
   for _ in 0..sun.dusk / 2 { _ = world.step() }
   expect world.drops.any(drop => world.fed_icicles.any(icicle => icicle.tip() == drop.tip))
 }
+
+fn play_until(edit world: World, is_done: fn(Season) -> Bool) -> List<Note> {
+  var notes = List<Note>()
+  while not is_done(world.season) { notes.append(world.step().map(strike => strike.note)) }
+  notes
+}
+
+fn in_order(notes: [Note]) -> List<Note> { notes.sorted_by(n => (n.tick, n.pan, Int(n.pitch))) }
+
+test "each spring plays every note of its winter once, newest band first, and leaves no ice" {
+  set_time_limit(120s)
+  var world = World(each(1, 2, 3))
+  for _year in 0..2 {
+    began = world.tick
+    winter = play_until(edit world, season => season is :spring(_, _))
+    expect winter.size > 4000 and (world.tick - began) / sun.ticks_per_day == 27
+
+    record = world.water.ice.layers.map(layer => layer.puddle.note)
+    spring = play_until(edit world, season => season is :summer(_))
+    expect spring == record.reversed() and in_order(spring) == in_order(winter)
+    expect world.water.ice.layers.is_empty() and world.fed_icicles.is_empty()
+    expect play_until(edit world, season => season is :winter(_)).is_empty()
+  }
+}
+
+test "ice is only added at night" {
+  var world = World(1)
+  for _ in 0..4 * sun.ticks_per_day {
+    layers = world.water.ice.layers.size
+    _ = world.step()
+    expect world.water.ice.layers.size == layers or sun.time_of_day(world.tick) > sun.dusk
+  }
+}

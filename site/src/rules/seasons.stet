@@ -1,0 +1,25 @@
+// The turn of the year.
+
+pub const winter_days = 28
+
+// Spring plays the winter back this many times as fast.
+const spring_haste = 4
+const longest_rest = 6
+
+// Each time is a tick. After winter's last dusk comes a `last_night`, in which the pans are emptied
+// and that freezes too. Spring began with `layers` of ice, and melts the next at `melts_at`.
+pub type Season =
+  | winter(began: Int)
+  | last_night
+  | spring(layers: Int, melts_at: Int)
+  | summer(ends_at: Int)
+
+// How long spring waits between two notes that were played at these ticks. It keeps their rhythm,
+// but skips the long silences.
+pub fn rest_between(later: Int, earlier: Int) -> Int {
+  min((later - earlier).abs() / spring_haste, longest_rest)
+}
+
+expect rest_between(90, 90) == 0
+expect rest_between(108, 90) == 4
+expect rest_between(5000, 90) == 6
