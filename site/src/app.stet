@@ -8,10 +8,18 @@ import ./rules/sun
 import ./rules/world { Strike, World }
 import ./scene/scene { Scene }
 
-// The page opens on a morning in the second week, so that there's some ice to see.
-const head_start = 7 * sun.ticks_per_day + 300
+// The page opens in the second week, so that there's some ice to see.
+const usual_day = 8
+
+// The days before it have to be played as the page loads, so the address can't ask for too many.
+const latest_day = 40
+
+data Opening { seed: Int, day: Int }
+
+fn morning_of(day: Int) -> Int { (day.clamp(1, latest_day) - 1) * sun.ticks_per_day + 300 }
 
 var screen: HTMLCanvasElement? = none
+var opening: Opening? = none
 var has_gpu: Bool? = none
 
 // A browser may take its GPU away, as after a long sleep, and then have none for a while.
@@ -28,9 +36,10 @@ task find_gpu {
 }
 
 task play {
-  run while @has_gpu == true and @screen is some(canvas)
+  run while @has_gpu == true and @screen is some(canvas) and @opening is some(opening)
+  restart on @opening
 
-  var world = World.after(1, head_start), scene = Scene(world)
+  var world = World.after(opening.seed, morning_of(opening.day)), scene = Scene(world)
   var last_frame = await Window.next_frame(), ticks_due = 0.5
   loop {
     now = await Window.next_frame()
@@ -52,7 +61,13 @@ task play {
   }
 }
 
-view Page() {
+view Page(seed: Int = 1, day: Int = usual_day) at "/" {
+  task open {
+    restart on seed, day
+
+    @opening = Opening { seed, day }
+  }
+
   <main>
     <canvas
       role="img"

@@ -2,17 +2,19 @@ import shading { srgb, vec3 }
 import test_tabs { BrowserTab, TestColor, css, open_blank_tab, open_tab, wait }
 import ./rules/land { Cell }
 import ./rules/scale { Pitch }
+import ./rules/trickles { Puddle }
+import ./scene/thaw { Leap, is_fertile }
 
 with test_tabs
 
 // In a window of this size, each pixel shows one cell of the land. Drawing is slow here, so it's
 // off until `look` turns it on.
-fn open_village() -> BrowserTab {
+fn open_village(address: Str = "/") -> BrowserTab {
   tab = open_blank_tab()
   tab.add_gpu()
   tab.resize(land.width, land.height)
   tab.set_frame_rate(10)
-  tab.visit("/")
+  tab.visit(address)
   tab.set_gpu_drawing(false)
   tab
 }
@@ -27,7 +29,9 @@ fn color_of(tab: BrowserTab, cell: Cell) -> TestColor {
 }
 
 // The same world that the page has after this long, which tells a test where to look.
-fn twin_after(time: Duration) -> World { World.after(1, head_start + time.ms() * 60 / 1000) }
+fn twin_after(time: Duration) -> World {
+  World.after(1, morning_of(usual_day) + time.ms() * 60 / 1000)
+}
 
 // Looks at the first frame in which the world is as the test needs it.
 fn look_when(is_ready: fn(World) -> Bool) -> (BrowserTab, World) {
@@ -59,6 +63,13 @@ fn pitch_resembled(color: TestColor) -> Pitch? {
       srgb(pitch.color).to_srgb().opaque().xyz().normalize_or_zero().dot(seen) * 1e6
     ).to_int_clamped()
   })
+}
+
+// How many of a dozen of these puddles are drawn in their own colour. A cell at the edge of a
+// stripe can look like its neighbour, and by chance, one in 16 would match.
+fn count_shown(tab: BrowserTab, puddles: [Puddle]) -> Int {
+  sample = List.filled_by(12, k => puddles[k * puddles.size / 12])
+  sample.count(puddle => pitch_resembled(color_of(tab, puddle.cells[6])) == puddle.note.pitch)
 }
 
 fn brightness(color: TestColor) -> Int { (color.r + color.g + color.b) / 3 }
@@ -113,7 +124,7 @@ test "a struck drop springs out of its pan in the colour of its note" {
   while strikes.is_empty() { strikes = twin.step() }
 
   tab = open_village()
-  wait(100ms * ((twin.tick - head_start).ceil_div(6) - 1))
+  wait(100ms * ((twin.tick - morning_of(usual_day)).ceil_div(6) - 1))
   look(tab)
   for strike in strikes {
     expect pitch_shown(color_of(tab, Cell.near(strike.at.x, strike.at.y - 1))) == strike.note.pitch
@@ -126,13 +137,37 @@ test "the ice is striped with the colours of its notes, and so is the water that
     look_when(w => w.water.ice.puddles.size > 40 and w.water.trickles.count(t => t.steps > 8) > 5)
   water = twin.water
 
-  // A cell at the edge of a stripe can look like its neighbour. By chance, one in 16 would match.
-  for puddles in [water.ice.layers.map(layer => layer.puddle), water.ice.puddles] {
-    sample = List.filled_by(12, k => puddles[k * puddles.size / 12])
-    expect sample.count(p => pitch_resembled(color_of(tab, p.cells[6])) == p.note.pitch) >= 6
-  }
+  expect count_shown(tab, water.ice.layers.map(layer => layer.puddle)) >= 6
+  expect count_shown(tab, water.ice.puddles) >= 6
 
   running = water.trickles.filter(trickle => trickle.steps > 8).sorted_by(trickle => -trickle.steps)
   heads = running[..6].map(t => (t.courses[0].after(t.steps - 1), t.note.pitch))
   expect heads.count(((cell, pitch)) => pitch_resembled(color_of(tab, cell)) == pitch) >= 3
+}
+
+test "in spring the newest ice goes, its drops leap back, and the hillside turns green" {
+  set_time_limit(240s)
+  tab = open_village(address: "/?seed=2&day=34")
+  wait(9900ms)
+  look(tab)
+  (before, twin) = (World.after(2, morning_of(34)), World.after(2, morning_of(34) + 600))
+
+  (layers, left) = (before.water.ice.layers, twin.water.ice.layers.size)
+  expect count_shown(tab, layers[..left].map(layer => layer.puddle)) >= 6
+
+  // A flower has the colour of the ice that it replaces, and grass is much like C5.
+  melted = layers[left + 60..].map(layer => layer.puddle).filter(p => p.note.pitch != :c5)
+  sown = melted.filter(puddle => is_fertile(puddle.cells[11]))
+  bare = melted.filter(puddle => sown.all(flower => flower.cells[11].steps_to(puddle.cells[6]) > 4))
+  expect count_shown(tab, bare) <= 3
+  expect sown[sown.size - 8..].count(
+    p => pitch_resembled(color_of(tab, Cell.near(p.cells[11].x + 1, p.cells[11].y - 1)))
+      == p.note.pitch
+  ) >= 4
+
+  leaps = twin.water.echoes[4..10].map(echo => (Leap.of(echo, twin).head, echo.note.pitch))
+  expect leaps.count(((at, pitch)) => pitch_shown(color_of(tab, Cell.under(at))) == pitch) >= 3
+
+  grass = List.filled_by(8, k => color_of(tab, Cell.near(50 + k * 100, 497)))
+  expect grass.count(color => color.g > color.b + 40) >= 3  // The rest is rock.
 }

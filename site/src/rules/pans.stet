@@ -3,7 +3,7 @@ import ./land { Cell }
 import ./scale { Pitch }
 
 // Between empty and full, a pan slides down through this many pitches.
-const pitches_per_pan = 5
+pub const pitches_per_pan = 5
 const drops_per_pitch = 3
 pub const capacity = pitches_per_pan * drops_per_pitch
 

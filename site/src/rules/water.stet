@@ -8,7 +8,7 @@ import ./slope { Slope }
 import ./trickles { Trickle }
 
 const cells_per_drop = 12
-pub const ticks_between_spilled_drops = 4
+const ticks_between_spilled_drops = 4
 
 // How long a melted drop takes to leap back to its pan.
 pub const leap_ticks = 56
@@ -83,6 +83,15 @@ pub fn Water.run(edit self) {
 fn Water.run_trickle(edit self, k: Size) {
   @trickles[k].run()
   if @trickles[k].has_arrived() { @ice.wet(@trickles.remove(k).settle()) }
+}
+
+// The drops that a tipping pan has still to pour, in order.
+pub fn Water.unpoured(self, pan: Size) -> List<Note> {
+  @trickles.filter_map(trickle => if trickle.note.pan == pan and trickle.delay > 0 {
+    trickle.note
+  } else {
+    none
+  })
 }
 
 pub fn Water.freeze(edit self) { @ice.freeze() }

@@ -44,7 +44,7 @@ pub fn Facade.chimney(self) -> Vec2 {
 }
 
 pub fn Facade.paint(self, place: Vec2, light: Light) -> Rgba {
-  at = place - @foot
+  (at, melted) = (place - @foot, light.snow_melted(place))
   var brush = Brush { pixel: light.pixel }
   if @style == :chapel {
     @paint_spire(edit brush, at, light)
@@ -55,7 +55,12 @@ pub fn Facade.paint(self, place: Vec2, light: Light) -> Rgba {
   @paint_walls(edit brush, at)
   @paint_windows(edit brush, at, light)
   if @style == :chalet { @paint_balcony(edit brush, at) }
-  if @style == :longhouse { @paint_long_roof(edit brush, at) } else { @paint_gable(edit brush, at) }
+  if @style == :longhouse {
+    @paint_long_roof(edit brush, at, melted)
+  } else {
+    @paint_gable(edit brush, at, melted)
+  }
+
   brush.paint
 }
 
@@ -114,23 +119,27 @@ fn Facade.paint_balcony(self, edit brush: Brush, at: Vec2) {
   brush.fill(max(box(from, vec2(@half_width + 1, 2.3)), -gaps), rgb(0.46, 0.27, 0.14))
 }
 
-fn Facade.paint_gable(self, edit brush: Brush, at: Vec2) {
+fn Facade.paint_gable(self, edit brush: Brush, at: Vec2, melted: F32) {
   from = vec2(at.x, @below_eaves(at))
   depth = 1.8 + noise(vec2(at.x * 0.16, @hue * 50)) * 0.9 - smoothstep(4, 0, abs(at.x)) * 0.5
   brush.fill(box(from + vec2(0, 0.2), vec2(@reach, 1.5)), dark_wood)
   brush.fill(
-    box(from + vec2(0, depth + 0.3), vec2(@reach + 1, depth), 1.4),
+    box(from + vec2(0, depth + 0.3), vec2(@reach + 1, depth), 1.4) + melted * 0.4,
     snow * (1 - smoothstep(-2.5, 0, from.y) * 0.2),
   )
 }
 
-fn Facade.paint_long_roof(self, edit brush: Brush, at: Vec2) {
+fn Facade.paint_long_roof(self, edit brush: Brush, at: Vec2, melted: F32) {
   up = -@below_eaves(at)
   from = vec2(abs(at.x) + up * 0.62, up - @rise / 2)
   lumps = noise(vec2(at.x * 0.18, @hue * 50 + up * 0.15))
   brush.fill(box(from, vec2(@reach, @rise / 2 + 0.8)), dark_wood)
   brush.fill(
-    box(from - vec2(0, 2.4), vec2(@reach + 1.5, @rise / 2 + 1), 2) - lumps,
+    box(from - vec2(0, 1), vec2(@reach, @rise / 2)),
+    masonry(at * 1.3) * rgb(1.5, 0.7, 0.5),
+  )
+  brush.fill(
+    box(from - vec2(0, 2.4), vec2(@reach + 1.5, @rise / 2 + 1), 2) - lumps + melted,
     snow * (0.76 + smoothstep(0, 4, up) * 0.16 + lumps * 0.08),
   )
 }

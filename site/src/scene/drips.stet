@@ -18,7 +18,7 @@ pub fn Spike.quad(self) -> Quad {
 // `sunshine` is how much of the sun reaches it, from 0 to 1.
 pub fn Spike.paint(self, place: Vec2, light: Light, sunshine: F32) -> Rgba {
   at = place - @root
-  taper = saturate(1 - at.y / @length)
+  taper = saturate(1 - light.thaw - at.y / @length)
   radius = (0.4 + @length * 0.06) * taper
   glint = smoothstep(0.9, 1, sin(light.seconds * 2 + @root.x * 12.9 + @root.y * 7.7))
   shade = light.ambient() * 1.5 + rgb(0.05, 0.12, 0.12)

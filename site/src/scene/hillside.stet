@@ -16,13 +16,17 @@ pub fn paint_mountain(mountain: Mountain, at: Vec2, light: Light) -> Rgba {
   tone = 0.72 + noise(vec2(block, floor(bed)) * 5.3) * 0.6 - fract(bed) * 0.22
 
   // Snow lies in long drifts, and covers the summit ridge.
-  drift = noise(place * vec2(0.014, 0.045)) * 0.62
+  var drift = noise(place * vec2(0.014, 0.045)) * 0.62
     + noise(place * vec2(0.06, 0.16)) * 0.2
     + (1 - fract(bed)) * 0.12
     + smoothstep(42, 0, depth) * 0.42
 
   var brush = Brush { pixel: light.pixel }
   brush.fill(0.5 - depth, slate * tone)
+  grass = rgb(0.08, 0.22, 0.06).mix(rgb(0.3, 0.46, 0.09), smoothstep(0.3, 0.9, drift))
+  brush.fill(max(-depth, (0.46 - light.thaw * 0.16 - drift) * 25), grass)
+
+  drift -= light.thaw * (0.35 + smoothstep(40, 110, at.y) * light.thaw * 0.6)
   brush.fill(max(-depth, (0.41 - drift) * 25), slate * 0.5, 0.4)
   brush.fill(max(-depth, (0.44 - drift) * 25), snow * (0.54 + smoothstep(0.42, 0.9, drift) * 0.38))
   brush.paint
@@ -56,8 +60,12 @@ pub fn paint_street(street: Ledge, place: Vec2, light: Light) -> Rgba {
   brush.fill(max(wall, arch - 1.2), rgb(0.4, 0.37, 0.36))
   brush.fill(max(wall, arch), slate * (0.25 + smoothstep(6, 26, at.y) * 0.6))
   brush.fill(box(at - vec2(0, 1.5), vec2(half, 1.5)), rgb(0.33, 0.3, 0.3))
-  brush.fill(bank - at.y, snow * 0.6, smoothstep(wall_depth + 17, wall_depth + 4, at.y).powi(2))
-  cap_with_snow(edit brush, at, half, place.x)
+  brush.fill(
+    bank - at.y,
+    snow_or_turf(place, light) * 0.7,
+    smoothstep(wall_depth + 17, wall_depth + 4, at.y).powi(2),
+  )
+  cap_with_snow(edit brush, at, half, place, light)
   brush.paint
 }
 
@@ -76,11 +84,16 @@ pub fn paint_shelf(shelf: Ledge, place: Vec2, light: Light) -> Rgba {
 
   var brush = Brush { pixel: light.pixel }
   brush.fill(max(1 - at.y, at.y - underside), slate * (0.4 + crag * 0.3), 1 - at.y / 14)
-  cap_with_snow(edit brush, at, half, place.x)
+  cap_with_snow(edit brush, at, half, place, light)
   brush.paint
 }
 
-fn cap_with_snow(edit brush: Brush, at: Vec2, half: F32, along: F32) {
-  lumps = noise(vec2(along * 0.22, half)) * 0.9
-  brush.fill(box(at - vec2(0, 0.4 + lumps), vec2(half + 0.8, 1.1 + lumps), 1.1), snow)
+fn cap_with_snow(edit brush: Brush, at: Vec2, half: F32, place: Vec2, light: Light) {
+  lumps = noise(vec2(place.x * 0.22, half)) * 0.9
+  cap = box(at - vec2(0, 0.4 + lumps), vec2(half + 0.8, 1.1 + lumps), 1.1)
+  brush.fill(cap, snow_or_turf(place, light))
+}
+
+fn snow_or_turf(at: Vec2, light: Light) -> Rgb {
+  snow.mix(rgb(0.24, 0.44, 0.1), smoothstep(0, 0.5, light.snow_melted(at)))
 }

@@ -1,7 +1,7 @@
 // The pans. Each is drawn cut away, to show how full it is and the colour of its note.
-import shading { Quad, Rgb, Rgba, Vec2, abs, direction, exp, mix, rgb, sin, srgb, vec2, white }
-import ../rules/pans { Kind, Pan }
-import ../rules/trickles { Trickle }
+import shading { Quad, Rgb, Rgba, Vec2, abs, direction, exp, mix, rgb, sin, srgb, vec2 }
+import ../rules/pans { Kind, Note, Pan }
+import ../rules/scale { Pitch }
 import ./brush { Brush, box, line }
 import ./light { Light }
 
@@ -16,7 +16,7 @@ pub data Look {
   side: F32,
   metal: Rgb,
   has_ears: Bool,
-  water: Rgb = white,
+  water: Rgb,
   level: F32 = 0,
   tilt: F32 = 0,
   ringing: F32 = 0,
@@ -37,19 +37,29 @@ pub fn Look.of(pan: Pan) -> Look {
     side: F32(pan.pouring_side()),
     metal: srgb(metal_of(pan.kind)),
     has_ears: pan.kind is :stockpot | :casserole,
+    water: srgb(pan.pitch().color),
   }
 }
 
 fn foot_of(pan: Pan) -> Vec2 { pan.at.center() - vec2(0, 0.5) }
 
-// `seconds` have passed on the screen, and `ticks` in the world.
-pub fn Look.follow(edit self, pan: Pan, trickles: [Trickle], seconds: F32, ticks: F32) {
-  unpoured =
-    trickles.filter_map(t => if t.note.pan == pan.id and t.delay > 0 { t.note } else { none })
+// Shows the water that's in the pan, with any that it has still to pour out.
+pub fn Look.fill(edit self, pan: Pan, unpoured: [Note]) {
   pitch = unpoured.first()?.pitch else pan.water.last()?.pitch else pan.pitch()
   @water = srgb(pitch.color)
   @level = min(F32(pan.water.size + unpoured.size) / pans.capacity, 1)
-  @tilt = mix(if unpoured.is_empty() { 0 } else { 1 }, @tilt, exp(-ticks * 0.13))
+}
+
+// Shows the pan as full as it has to be to play this pitch. So in spring it's seen to unfill.
+pub fn Look.ring(edit self, pan: Pan, pitch: Pitch) {
+  @water = srgb(pitch.color)
+  @level = F32(pan.kind.top - Int(pitch) + 1) / pans.pitches_per_pan
+  @ringing = 1
+}
+
+// `seconds` have passed on the screen, and `ticks` in the world.
+pub fn Look.move(edit self, pan: Pan, is_pouring: Bool, seconds: F32, ticks: F32) {
+  @tilt = mix(if is_pouring { 1 } else { 0 }, @tilt, exp(-ticks * 0.13))
   @foot = foot_of(pan).mix(@foot, exp(-seconds * 30))
   @ringing *= exp(-seconds * 4)
 }

@@ -43,8 +43,8 @@ pub fn Pine.paint(self, place: Vec2, light: Light) -> Rgba {
     down = at.y + 0.52 + F32(tier) * 0.16
     length = 0.4 - F32(tier) * 0.05
     bough = max(abs(at.x) - down * (0.72 - F32(tier) * 0.07), down - length + ragged * 0.07)
-    brush.fill(bough, rgb(0.025, 0.085, 0.07))
-    brush.fill(max(bough, down - length * 0.72 - ragged * 0.14), snow * 0.75)
+    brush.fill(bough, rgb(0.03, 0.11, 0.08) * (1.5 - down / length))
+    brush.fill(max(bough, down - length * 0.72 - ragged * 0.14 + light.thaw * 0.7), snow * 0.75)
   }
 
   brush.paint

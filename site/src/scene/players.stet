@@ -16,14 +16,16 @@ pub fn Players.new(world: World) -> Players {
 pub fn Players.follow(edit self, world: World, strikes: [Strike], seconds: F32) {
   ticks = F32(world.tick - replace(edit @tick, world.tick))
   for pan in world.water.pans {
-    @looks[pan.id].follow(pan, world.water.trickles, seconds, ticks)
+    unpoured = world.water.unpoured(pan.id)
+    @looks[pan.id].move(pan, not unpoured.is_empty(), seconds, ticks)
+    if world.season is not :spring(_, _) { @looks[pan.id].fill(pan, unpoured) }
   }
 
   // Splashes fade a little sooner in a hurry, or they would hide the village.
   for edit splash in @splashes { splash.age += max(seconds, ticks / 300) }
   @splashes.retain(splash => splash.age < splashes.lifetime)
   for strike in strikes {
-    @looks[strike.note.pan].ringing = 1
+    @looks[strike.note.pan].ring(world.water.pans[strike.note.pan], strike.note.pitch)
     @splashes.push(Splash.of(strike))
   }
 }

@@ -6,13 +6,15 @@ import shading { Camera2d, black, modulo, transparent }
 import ../rules/village { Ledge, Mountain }
 import ../rules/world { Strike, World }
 import ./chalets { Facade }
+import ./chart { Chart, Charter }
 import ./drips { Bead, Spike }
 import ./hillside
 import ./light { Light }
 import ./pines { Pine }
 import ./players { Players }
 import ./sky
-import ./stripes { Chart, Stripes }
+import ./stripes
+import ./thaw { Meadow }
 
 pub type Scene {
   mountain: Mountain,
@@ -21,8 +23,9 @@ pub type Scene {
   facades: gpu.Buffer<Facade>,
   pines: gpu.Buffer<Pine>,
   icicles: gpu.Buffer<Spike>,
-  stripes: Stripes,
+  charter: Charter,
   players: Players,
+  meadow: Meadow,
   seconds: F32 = 0,
 }
 
@@ -35,8 +38,9 @@ pub fn Scene.new(world: World) -> Scene {
     facades: gpu.Buffer.of(village.houses.map(Facade.of)),
     pines: gpu.Buffer.of(pines.plant(village)),
     icicles: gpu.Buffer.of(world.eave_icicles.map(Spike.of)),
-    stripes: Stripes(village),
+    charter: Charter(village),
     players: Players(world),
+    meadow: Meadow(),
   }
 }
 
@@ -44,13 +48,14 @@ pub fn Scene.new(world: World) -> Scene {
 pub fn Scene.follow(edit self, world: World, strikes: [Strike], seconds: F32) {
   // The clock wraps each hour, before an F32 gets too coarse to animate by.
   @seconds = modulo(@seconds + seconds, 3600)
-  @stripes.follow(world.water.ice)
+  @charter.follow(world.water.ice)
+  @meadow.follow(world)
   @players.follow(world, strikes, seconds)
 }
 
 pub fn Scene.draw(self, canvas: HTMLCanvasElement, world: World, camera: Camera2d) {
   var frame = Frame.new(canvas)
-  light = Light(world.tick, @seconds, camera.size.y / F32(frame.height))
+  light = Light(world.tick, @seconds, camera.size.y / F32(frame.height), thaw.progress(world))
 
   // The land is painted in its own colours first, so that one shader can light all of it.
   land = frame.render_to_texture(frame.width, frame.height, transparent, (edit pass) => {
@@ -58,20 +63,23 @@ pub fn Scene.draw(self, canvas: HTMLCanvasElement, world: World, camera: Camera2
     @paint_land(edit pass, light)
   })
 
-  ice = @stripes.chart(edit frame, world.water.ice)
+  ice = @charter.chart(edit frame, world.water.ice)
   seed = @mountain.seed
   frame.render_to_screen(black, (edit pass) => {
     pass.camera = camera
     pass.fill(pixel => {
       (at, paint) = (pixel.position_2d(), pixel.sample(land, pixel.uv))
-      var color =
-        paint.rgb() * (light.ambient() + light.sun_color() * ice.sunshine(at, light) + ice.glow(at))
+      var color = paint.rgb() * (
+        light.ambient() + light.sun_color() * stripes.sunshine(ice, at, light)
+          + stripes.glow(ice, at)
+      )
       if paint.a < 0.999 { color += sky.color_at(at, light, seed) * (1 - paint.a) }
-      glaze = ice.paint(at, light)
+      glaze = stripes.paint(ice, at, light)
       color * (1 - glaze.a) + glaze.rgb() + light.shafts(at)
     })
 
     @draw_drips(edit pass, world, ice, light)
+    thaw.draw_leaps(edit pass, world, light)
     @players.draw(edit pass, light)
   })
 }
@@ -82,7 +90,7 @@ fn Scene.draw_drips(self, edit pass: RenderPass, world: World, ice: Chart, light
     :premultiplied,
     spike => spike.quad(),
     (pixel, spike) => {
-      spike.paint(pixel.position_2d(), light, ice.sunshine(spike.root, light))
+      spike.paint(pixel.position_2d(), light, stripes.sunshine(ice, spike.root, light))
     },
   )
 
@@ -129,13 +137,15 @@ fn Scene.paint_land(self, edit pass: RenderPass, light: Light) {
     hillside.paint_shelf(shelf, pixel.position_2d(), light)
   })
 
+  pass.draw_quads(@streets, :premultiplied, hillside.ledge_quad, (pixel, street) => {
+    hillside.paint_street(street, pixel.position_2d(), light)
+  })
+
+  @meadow.draw(edit pass, light)
   pass.draw_quads(
     @facades,
     :premultiplied,
     facade => facade.quad(),
     (pixel, facade) => facade.paint(pixel.position_2d(), light),
   )
-  pass.draw_quads(@streets, :premultiplied, hillside.ledge_quad, (pixel, street) => {
-    hillside.paint_street(street, pixel.position_2d(), light)
-  })
 }

@@ -34,18 +34,23 @@ fn night_sky(at: Vec2, light: Light) -> Rgb {
 
 // Paints one range over what's behind it. Range 0 is the farthest, and the most lost in haze.
 fn with_range(behind: Rgb, at: Vec2, range: F32, haze: Rgb, light: Light, seed: F32) -> Rgb {
-  along = at.x * 0.009 + range * 31 + seed
-  ridge = 72 + range * 48 + peaks(along) * 62 + peaks(along * 3.3) * 17 + peaks(along * 11) * 4
+  along = at.x * 0.0085 + range * 31.4 + seed
+  ridge = 52
+    + range * 52
+    + abs(across_peak(along)) * 62
+    + noise(vec2(along * 0.9, 3)) * 50
+    + abs(across_peak(along * 5.3)) * 7
   depth = at.y - ridge
 
-  // Each spur has a bright side and a dark one, which wander as they run down from the ridge.
-  spur = along + (peaks(at.y * 0.09 + along * 2) - 0.4) * min(depth, 25) * 0.008
-  facing = smoothstep(0.001, -0.001, peaks(spur + 0.01) - peaks(spur - 0.01))
-  lit = light.ambient() * (0.9 - range * 0.18)
-    + (light.sun_color() * 0.4 + light.ambient() * 0.7) * (facing * smoothstep(75, 0, depth))
+  // Each peak has a bright side and a dark one, which meet in a zigzag below its summit.
+  spur = across_peak(along + (abs(across_peak(at.y * 0.05)) - 0.3) * min(depth, 30) * 0.012)
+  facing = smoothstep(0.004, -0.004, spur) * smoothstep(-0.5, -0.25, spur)
+  shade = light.ambient().min(rgb(0.3, 0.42, 0.68))
+  lit = shade * (0.9 - range * 0.18)
+    + (light.sun_color() * 0.4 + shade * 0.7) * (facing * smoothstep(75, 0, depth))
   mist = 0.45 - range * 0.17 + smoothstep(0, 110, depth) * 0.4
   behind.mix(lit.min(white).mix(haze * rgb(0.72, 0.8, 0.95), mist), coverage(-depth, light.pixel))
 }
 
-// Noise with sharp summits at 0.
-fn peaks(x: F32) -> F32 { abs(noise(vec2(x, 0.5)) * 2 - 1) }
+// This runs from -0.5 to 0.5 across each of a row of uneven peaks, and is 0 at their summits.
+fn across_peak(x: F32) -> F32 { fract(x + noise(vec2(x * 0.8, 0.5)) * 0.5) - 0.5 }
