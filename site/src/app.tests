@@ -3,7 +3,9 @@ import test_tabs { BrowserTab, TestColor, css, open_blank_tab, open_tab, wait }
 import ./rules/land { Cell }
 import ./rules/scale { Pitch }
 import ./rules/trickles { Puddle }
+import ./rules/world { Strike, World }
 import ./scene/thaw { Leap, is_fertile }
+import ./visit { morning_of, usual_day }
 
 with test_tabs
 
@@ -170,4 +172,22 @@ test "in spring the newest ice goes, its drops leap back, and the hillside turns
 
   grass = List.filled_by(8, k => color_of(tab, Cell.near(50 + k * 100, 497)))
   expect grass.count(color => color.g > color.b + 40) >= 3  // The rest is rock.
+}
+
+test "the winter carries on after the GPU is lost, and zooming in enlarges it" {
+  set_time_limit(240s)
+  tab = open_village()
+  wait(18s)
+  tab.lose_gpu(missing_for: 1s)
+  wait(3s)
+  tab.click("Zoom in")
+  look(tab)
+
+  // The sun has left the middle of the village by now, so these pans have stopped filling.
+  middle = twin_after(18s).water.pans.filter(pan => 220 < pan.at.x < 480 and 140 < pan.at.y < 370)
+  expect middle.size > 5
+  for pan in middle.filter(pan => not pan.water.is_empty()) {
+    enlarged = Cell.near(pan.at.x * 2 - 400, (pan.at.y - 3) * 2 - 250)
+    expect pitch_resembled(color_of(tab, enlarged)) == pan.water.last()?.pitch
+  }
 }

@@ -1,0 +1,87 @@
+// The canvas, and the loop that runs a visit on it.
+import browser
+import gpu
+import graphics
+import extra/gestures
+import extra/zoomable/buttons
+import ./scene/scene { Scene }
+import ./viewport
+import ./visit { Input, Visit }
+
+var has_gpu: Bool? = none
+var gpus_found = 0
+var inputs: List<Input> = []
+var zoom = 1.0
+
+// A browser may take its GPU away, as after a long sleep, and then have none for a while.
+task find_gpu {
+  loop {
+    @has_gpu = await gpu.start()
+    if @has_gpu == true {
+      @gpus_found += 1
+      await gpu.lost()
+      @has_gpu = none
+    }
+
+    await sleep(2s)
+  }
+}
+
+// The visit is far too large for a var, so handlers leave their input for its next frame.
+pub fn send(input: Input) {
+  if @has_gpu == true { @inputs.push(input) }
+}
+
+// A scene goes with its GPU, but the visit carries on with the next one.
+fn play(canvas: HTMLCanvasElement, seed: Int, day: Int) {
+  var visit = Visit(seed, day)
+  loop {
+    _ = await Window.next_frame()
+    if @has_gpu == true { await play_until_gpu_is_lost(canvas, edit visit) }
+  }
+}
+
+fn play_until_gpu_is_lost(canvas: HTMLCanvasElement, edit visit: Visit) {
+  gpu_number = @gpus_found
+  var scene = Scene(visit.world), last_frame = await Window.next_frame()
+  loop {
+    now = await Window.next_frame()
+    if @has_gpu != true or @gpus_found != gpu_number { return }
+
+    // A hidden tab gets no frames, so the gap is limited.
+    play_frame(canvas, edit visit, edit scene, min(now - last_frame, 100.0) / 1000.0)
+    last_frame = now
+  }
+}
+
+fn play_frame(canvas: HTMLCanvasElement, edit visit: Visit, edit scene: Scene, seconds: F64) {
+  graphics.resize_to_display(canvas)
+  visit.viewport.resize(F64(max(canvas.client_width, 1)), F64(max(canvas.client_height, 1)))
+  for input in replace(edit @inputs, []) { visit.handle(input) }
+
+  strikes = visit.advance(seconds)
+  scene.follow(visit.world, strikes, F32(seconds))
+  scene.draw(canvas, visit.world, visit.viewport.camera())
+  @zoom = visit.viewport.zoom.scale
+}
+
+pub view Stage(seed: Int, day: Int) {
+  var pointers = gestures.Pointers()
+
+  <canvas
+    role="img"
+    aria-label="A steep village hung with icicles, which drip into pans. The pans overflow into striped ice."
+    on.mount={await play(element, seed, day)}
+    on.pointerdown={@pointers.press(event)}
+    on.pointermove={if @pointers.move(event) is some(motion) { send(:motion(motion)) }}
+    on.pointerup={@pointers.lift(event)}
+    on.pointercancel={@pointers.cancel(event)}
+    on.wheel.prevent={send(:motion(gestures.wheel(event, always_zooms: true)))}
+  ></canvas>
+  <buttons.Buttons
+    can_zoom_in={@zoom < viewport.most_zoom}
+    can_zoom_out={@zoom > 1.0}
+    on.zoom={send(:magnify(value))}
+  />
+  if @has_gpu == false { <p class="alert">"This page needs WebGPU."</p> }
+}

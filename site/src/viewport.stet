@@ -1,0 +1,69 @@
+// Which part of the land the window shows. Zoomed out, the land's whole height fits.
+import shading { Camera2d, Vec2, vec2 }
+import extra/gestures { Motion }
+import extra/zoomable/zoom { Extent, Zoom, point_at }
+import ./rules/land { Cell }
+
+pub const most_zoom = 4.0
+
+// `width` and `height` are the window's, in CSS pixels. A window that's too narrow for the village
+// drifts after the `music`, which is from 0 to 1 across the land, unless it's been moved by hand in
+// the last few seconds.
+pub type Viewport {
+  pub readonly zoom: Zoom,
+  width: F64 = 1.0,
+  height: F64 = 1.0,
+  music: F64 = 0.2,
+  steered_for: F64 = 0.0,
+}
+
+pub fn Viewport.new() -> Viewport { Viewport { zoom: Zoom(x: 0.2) } }
+
+pub fn Viewport.resize(edit self, width: F64, height: F64) {
+  (@width, @height) = (width, height)
+  @keep_in_frame()
+}
+
+// A Zoom only learns where the window's edges are when it follows a motion.
+fn Viewport.keep_in_frame(edit self) {
+  @zoom.follow(Motion { x: 0.0, y: 0.0 }, @across(), @down(), most_zoom)
+}
+
+fn Viewport.across(self) -> Extent { Extent(@width, @height * land.width / land.height) }
+fn Viewport.down(self) -> Extent { Extent(@height, @height) }
+
+// The place on the land that's at this pixel of the window.
+pub fn Viewport.place_at(self, x: F64, y: F64) -> Vec2 {
+  across = point_at(x, @zoom.x, @zoom.scale, @across())
+  down = point_at(y, @zoom.y, @zoom.scale, @down())
+  vec2(F32(across), F32(down)) * land.size
+}
+
+pub fn Viewport.camera(self) -> Camera2d {
+  top_left = @place_at(0.0, 0.0)
+  Camera2d { top_left, size: @place_at(@width, @height) - top_left }
+}
+
+pub fn Viewport.shows(self, cell: Cell) -> Bool {
+  camera = @camera()
+  at = (cell.center() - camera.top_left) / camera.size
+  0 <= at.x <= 1 and 0 <= at.y <= 1
+}
+
+pub fn Viewport.steer(edit self, motion: Motion) {
+  @zoom.follow(motion, @across(), @down(), most_zoom)
+  @steered_for = 15.0
+}
+
+pub fn Viewport.magnify(edit self, scale: F64) {
+  @steer(Motion { x: @width / 2.0, y: @height / 2.0, scale })
+}
+
+pub fn Viewport.drift_after(edit self, notes: [Cell], seconds: F64) {
+  for note in notes { @music += (F64(note.x) / land.width - @music) * 0.15 }
+
+  @steered_for -= seconds
+  if @steered_for > 0.0 or @zoom.scale > 1.0 { return }
+  @zoom = Zoom(x: @zoom.x + (@music - @zoom.x) * min(seconds * 1.5, 1.0))
+  @keep_in_frame()
+}

@@ -1,0 +1,29 @@
+fn window_of(width: F64, height: F64) -> Viewport {
+  var viewport = Viewport()
+  viewport.resize(width, height)
+  viewport
+}
+
+test "a wide window has the whole land in its middle, unstretched" {
+  camera = window_of(2000.0, 1000.0).camera()
+  expect (camera.top_left - vec2(-100, 0)).length() < 0.01
+  expect (camera.size - vec2(1000, 500)).length() < 0.01
+}
+
+test "zooming keeps the place that's under the pointer" {
+  var viewport = window_of(1600.0, 1000.0)
+  viewport.steer(Motion { x: 400.0, y: 800.0, scale: 2.0 })
+  expect (viewport.place_at(400.0, 800.0) - vec2(200, 400)).length() < 0.01
+  expect viewport.shows(Cell { x: 200, y: 400 }) and not viewport.shows(Cell { x: 600, y: 400 })
+}
+
+test "a phone follows the music, unless it's just been steered" {
+  var viewport = window_of(390.0, 800.0)
+  note = Cell { x: 700, y: 300 }
+  viewport.steer(Motion { x: 0.0, y: 0.0 })
+  for _ in 0..100 { viewport.drift_after([note], 0.1) }
+  expect not viewport.shows(note)
+
+  for _ in 0..100 { viewport.drift_after([note], 0.1) }
+  expect viewport.shows(note)
+}
