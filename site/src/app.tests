@@ -191,3 +191,21 @@ test "the winter carries on after the GPU is lost, and zooming in enlarges it" {
     expect pitch_resembled(color_of(tab, enlarged)) == pan.water.last()?.pitch
   }
 }
+
+test "a dragged pan follows the pointer, and the promising drips are marked" {
+  set_time_limit(240s)
+  twin = twin_after(0s)
+  pan = twin.water.pans.filter(pan => pan.at.x > 500 and pan.water.size > 3)[0]
+  tab = open_village()
+  tab.point_at(css("canvas"), F64(pan.at.x), F64(pan.at.y - 3))
+  tab.pointer_down()
+  tab.point_at(css("canvas"), 700.0, 100.0)
+  wait(300ms)
+  look(tab)
+
+  expect pitch_shown(color_of(tab, Cell { x: 700, y: 100 })) == pan.water.last()?.pitch
+  expect pitch_shown(color_of(tab, Cell.near(pan.at.x, pan.at.y - 3))) is none
+  for drip in twin.promising_drips().filter(drip => drip.root.x > 500)[..3] {
+    expect brightness(color_of(tab, drip.tip())) > 245
+  }
+}

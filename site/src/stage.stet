@@ -12,6 +12,7 @@ var has_gpu: Bool? = none
 var gpus_found = 0
 var inputs: List<Input> = []
 var zoom = 1.0
+var cursor: Literal = "auto"
 
 // A browser may take its GPU away, as after a long sleep, and then have none for a while.
 task find_gpu {
@@ -60,22 +61,53 @@ fn play_frame(canvas: HTMLCanvasElement, edit visit: Visit, edit scene: Scene, s
   for input in replace(edit @inputs, []) { visit.handle(input) }
 
   strikes = visit.advance(seconds)
-  scene.follow(visit.world, strikes, F32(seconds))
+  chosen = visit.chosen_pan()?.id
+  scene.follow(visit.world, strikes, chosen, F32(seconds))
   scene.draw(canvas, visit.world, visit.viewport.camera())
   @zoom = visit.viewport.zoom.scale
+  @cursor = if visit.world.held is not none {
+    "grabbing"
+  } else if chosen is none {
+    "auto"
+  } else {
+    "grab"
+  }
 }
 
 pub view Stage(seed: Int, day: Int) {
   var pointers = gestures.Pointers()
 
+  fn press(event: PointerEvent) {
+    if event.button != 0 { return }
+    @pointers.press(event)
+
+    // A second finger begins a pinch.
+    if @pointers.count() > 1 { return send(:release) }
+    send(:point(event.x, event.y))
+    send(:press)
+  }
+
+  fn move(event: PointerEvent) {
+    send(:point(event.x, event.y))
+    if @pointers.move(event) is some(motion) { send(:motion(motion)) }
+  }
+
   <canvas
+    style.cursor={@cursor}
     role="img"
     aria-label="A steep village hung with icicles, which drip into pans. The pans overflow into striped ice."
     on.mount={await play(element, seed, day)}
-    on.pointerdown={@pointers.press(event)}
-    on.pointermove={if @pointers.move(event) is some(motion) { send(:motion(motion)) }}
-    on.pointerup={@pointers.lift(event)}
-    on.pointercancel={@pointers.cancel(event)}
+    on.pointerdown={press(event)}
+    on.pointermove={move(event)}
+    on.pointerup={
+      @pointers.lift(event)
+      send(:release)
+    }
+    on.pointercancel={
+      @pointers.cancel(event)
+      send(:release)
+    }
+    on.pointerleave={send(:leave)}
     on.wheel.prevent={send(:motion(gestures.wheel(event, always_zooms: true)))}
   ></canvas>
   <buttons.Buttons

@@ -1,5 +1,8 @@
 // A person's visit to one village: the world, their view of it, and what they do to them.
+import shading { Vec2 }
 import extra/gestures { Motion }
+import ./rules/land { Cell }
+import ./rules/pans { Pan }
 import ./rules/sun
 import ./rules/world { Strike, World }
 import ./viewport { Viewport }
@@ -13,10 +16,17 @@ const latest_day = 40
 pub fn morning_of(day: Int) -> Int { (day.clamp(1, latest_day) - 1) * sun.ticks_per_day + 300 }
 
 // Places are in the window's CSS pixels.
-pub type Input = motion(Motion) | magnify(F64)
+pub type Input = point(x: F64, y: F64) | leave | press | release | motion(Motion) | magnify(F64)
 
-// `ticks_due` begins at a half, so that a frame's jitter doesn't decide whether it gets a tick.
-pub type Visit { pub readonly world: World, pub viewport: Viewport, ticks_due: F64 = 0.5 }
+// `grip` goes from the pointer to the base of the pan that it holds. `ticks_due` begins at a half,
+// so that a frame's jitter doesn't decide whether it gets a tick.
+pub type Visit {
+  pub readonly world: World,
+  pub viewport: Viewport,
+  pointer: Vec2? = none,
+  grip: Vec2? = none,
+  ticks_due: F64 = 0.5,
+}
 
 pub fn Visit.new(seed: Int, day: Int) -> Visit {
   Visit { world: World.after(seed, morning_of(day)), viewport: Viewport() }
@@ -24,9 +34,40 @@ pub fn Visit.new(seed: Int, day: Int) -> Visit {
 
 pub fn Visit.handle(edit self, input: Input) {
   match input {
-    :motion(motion) => @viewport.steer(motion)
+    :point(x, y) => @point_at(@viewport.place_at(x, y))
+    :leave => @pointer = none
+    :press => @pick_up()
+    :release => @let_go()
+    :motion(motion) => if @grip is none { @viewport.steer(motion) }
     :magnify(scale) => @viewport.magnify(scale)
   }
+}
+
+fn Visit.point_at(edit self, at: Vec2) {
+  @pointer = at
+  if @world.held is some(pan) and @grip is some(grip) { @world.hold(pan, Cell.under(at + grip)) }
+}
+
+fn Visit.pick_up(edit self) {
+  @let_go()
+  (some(pan), some(pointer)) = (@chosen_pan(), @pointer) else return
+  @grip = pan.at.center() - pointer
+  @world.hold(pan.id, pan.at)
+}
+
+fn Visit.let_go(edit self) {
+  @grip = none
+  @world.put_down()
+}
+
+// The pan that's held, or else the one that a press would pick up.
+pub fn Visit.chosen_pan(self) -> Pan? {
+  pans = @world.water.pans
+  if @world.held is some(pan) { return pans[pan] }
+
+  pointer = try @pointer
+  within_reach = pans.filter(pan => (pan.mouth().center() - pointer).length() < 17)
+  within_reach.min_by(pan => pan.mouth().steps_to(Cell.under(pointer)))
 }
 
 // Lets real time pass, and returns the notes that were struck.
@@ -38,6 +79,9 @@ pub fn Visit.advance(edit self, seconds: F64) -> List<Strike> {
     @ticks_due -= 1.0
   }
 
-  @viewport.drift_after(strikes.map(strike => strike.at), seconds)
+  if @world.held is none {
+    @viewport.drift_after(strikes.map(strike => strike.at), seconds)
+  }
+
   strikes
 }

@@ -23,6 +23,13 @@ const beam_half_width = 105
 
 pub fn beam_at(tick: Int) -> Beam { Beam { progress: F32(time_of_day(tick)) / dusk } }
 
+// The beam at the time of day when its middle crosses this cell.
+pub fn beam_on(cell: Cell) -> Beam {
+  (dawn, sunset) =
+    (Beam { progress: 0 }.across(cell.center()), Beam { progress: 1 }.across(cell.center()))
+  Beam { progress: dawn / (dawn - sunset) }
+}
+
 // How far a place is to the right of the beam's middle. The beam leans away from the sun.
 pub fn Beam.across(self, at: Vec2) -> F32 {
   at.x - mix(-90, land.width + 90, @progress) - (at.y - 380) * mix(0.5, -0.5, @progress)

@@ -5,6 +5,7 @@ import ./houses { House }
 import ./land { Cell }
 
 const street_rows = [112, 190, 268, 346, 422]
+const pan_room = 17
 const margin = 22
 const shortest_street = 70
 
@@ -99,4 +100,15 @@ pub fn Village.floor_below(self, cell: Cell) -> Int {
 pub fn Village.nearest_spot(self, cell: Cell) -> Cell {
   spots = @streets.map(street => street.spot(cell.x))
   spots.min_by(spot => spot.steps_to(cell)) else panic("every village has streets")
+}
+
+// Where a pan that's let go comes to rest, clear of those at `taken`. It would much rather fall
+// than move any other way, so it stays under the drip that it was held to.
+pub fn Village.free_spot(self, from: Cell, taken: [Cell]) -> Cell {
+  spots = @streets.flat_map(
+    street => List.filled_by(street.right - street.left, k => street.spot(street.left + k))
+  )
+  free = spots.filter(spot => taken.all(other => other.steps_to(spot) >= pan_room))
+  free.min_by(spot => (spot.x - from.x).abs() * 8 + max(spot.y - from.y, (from.y - spot.y) * 4))
+    else panic("the streets have room for twice the pans")
 }

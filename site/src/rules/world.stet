@@ -15,6 +15,7 @@ pub const pan_spacing = 44
 // A drop that has just hit a pan. Everything that's heard is one of these.
 pub type Strike { pub readonly note: Note, pub readonly at: Cell }
 
+// `held` is the pan that the visitor is carrying.
 pub type World {
   pub readonly village: Village,
   pub readonly water: Water,
@@ -23,6 +24,7 @@ pub type World {
   pub readonly drops: List<Drop> = [],
   pub readonly tick: Int = 0,
   pub readonly season: Season = :winter(0),
+  pub readonly held: Size? = none,
   slope: Slope,
 }
 
@@ -51,6 +53,28 @@ fn World.set_out_pans(edit self, edit rng: Rng) {
       @water.set_out(Kind.all[@water.pans.size % Kind.all.size], spot)
     }
   }
+}
+
+// The lively icicles that the sun can still reach.
+pub fn World.promising_drips(self) -> List<Icicle> {
+  ice = @water.ice
+  @eave_icicles.filter(
+    icicle => icicle.is_lively() and sun.beam_on(icicle.tip()).warms(icicle.tip(), ice)
+  ) + @fed_icicles.filter(icicle => icicle.is_lively())
+}
+
+// Holds a pan in the air, where it still catches drops.
+pub fn World.hold(edit self, pan: Size, at: Cell) {
+  if @held != pan { @put_down() }
+  @held = pan
+  @water.move_pan(pan, at)
+}
+
+// Stands the held pan on the nearest bit of street that has no other.
+pub fn World.put_down(edit self) {
+  pan = @held.take() else return
+  taken = @water.pans.filter_map(other => if other.id == pan { none } else { other.at })
+  @water.move_pan(pan, @village.free_spot(@water.pans[pan].at, taken))
 }
 
 // Moves on by one tick, and returns the notes that were struck in it.

@@ -20,6 +20,7 @@ pub data Look {
   level: F32 = 0,
   tilt: F32 = 0,
   ringing: F32 = 0,
+  is_chosen: Bool = false,
 }
 
 table metal_of(kind: Kind) -> u32 {
@@ -81,6 +82,7 @@ pub fn Look.paint(self, place: Vec2, light: Light) -> Rgba {
 
   var brush = Brush { pixel: light.pixel }
   brush.fill(-1000, @water, exp(-at.length_squared() / 130) * @ringing)
+  if @is_chosen { brush.fill(whole - 1.8, rgb(1, 1, 1)) }
   brush.fill(whole - 0.55, rgb(0.012, 0.012, 0.025))
   brush.fill(whole, metal)
   brush.fill(body + 1.3, metal * 0.2 + @water * 0.14)

@@ -13,10 +13,11 @@ pub fn Players.new(world: World) -> Players {
   Players { looks: world.water.pans.map(Look.of), tick: world.tick }
 }
 
-pub fn Players.follow(edit self, world: World, strikes: [Strike], seconds: F32) {
+pub fn Players.follow(edit self, world: World, strikes: [Strike], chosen_pan: Size?, seconds: F32) {
   ticks = F32(world.tick - replace(edit @tick, world.tick))
   for pan in world.water.pans {
     unpoured = world.water.unpoured(pan.id)
+    @looks[pan.id].is_chosen = chosen_pan == pan.id
     @looks[pan.id].move(pan, not unpoured.is_empty(), seconds, ticks)
     if world.season is not :spring(_, _) { @looks[pan.id].fill(pan, unpoured) }
   }

@@ -8,6 +8,7 @@ import ../rules/world { Strike, World }
 import ./chalets { Facade }
 import ./chart { Chart, Charter }
 import ./drips { Bead, Spike }
+import ./guides
 import ./hillside
 import ./light { Light }
 import ./pines { Pine }
@@ -45,12 +46,12 @@ pub fn Scene.new(world: World) -> Scene {
 }
 
 // Catches up with the world, after `seconds` of real time in which it played `strikes`.
-pub fn Scene.follow(edit self, world: World, strikes: [Strike], seconds: F32) {
+pub fn Scene.follow(edit self, world: World, strikes: [Strike], chosen_pan: Size?, seconds: F32) {
   // The clock wraps each hour, before an F32 gets too coarse to animate by.
   @seconds = modulo(@seconds + seconds, 3600)
   @charter.follow(world.water.ice)
   @meadow.follow(world)
-  @players.follow(world, strikes, seconds)
+  @players.follow(world, strikes, chosen_pan, seconds)
 }
 
 pub fn Scene.draw(self, canvas: HTMLCanvasElement, world: World, camera: Camera2d) {
@@ -79,6 +80,10 @@ pub fn Scene.draw(self, canvas: HTMLCanvasElement, world: World, camera: Camera2
     })
 
     @draw_drips(edit pass, world, ice, light)
+    if world.held is not none and world.season is :winter(_) {
+      guides.draw(edit pass, world, light)
+    }
+
     thaw.draw_leaps(edit pass, world, light)
     @players.draw(edit pass, light)
   })

@@ -1,0 +1,45 @@
+import ./rules/land
+
+// In a window of this size, a pixel is a cell.
+fn first_morning() -> Visit {
+  var visit = Visit(1, 1)
+  visit.viewport.resize(land.width, land.height)
+  visit
+}
+
+fn drag(edit visit: Visit, from: Cell, to: Cell) {
+  visit.handle(:point(F64(from.x), F64(from.y)))
+  visit.handle(:press)
+  visit.handle(:point(F64(to.x), F64(to.y)))
+  visit.handle(:release)
+}
+
+test "a pan that's let go under a promising drip lands below it, and plays there" {
+  var visit = first_morning()
+  pans = copy visit.world.water.pans
+  unused = visit.world.promising_drips()
+    .filter(drip => drip.root.x > 400 and pans.all(pan => pan.at.steps_to(drip.tip()) > 45))
+  tip = unused[0].tip()
+  drag(edit visit, pans[0].at, tip)
+  expect visit.world.water.pans[0].at == Cell.near(tip.x, visit.world.village.floor_below(tip))
+  expect visit.advance(25.0).count(strike => strike.note.pan == 0 and strike.at.x == tip.x) >= 2
+}
+
+test "a drag that begins away from the pans moves none of them" {
+  var visit = first_morning()
+  pans = copy visit.world.water.pans
+  drag(edit visit, Cell { x: 20, y: 20 }, pans[0].at)
+  expect visit.world.water.pans == pans
+}
+
+test "pans that are all dropped in one place stand apart, on the streets" {
+  var visit = first_morning()
+  heap = Cell.near(each(0, 400, 799), each(0, 250, 499))
+  for pan in copy visit.world.water.pans { drag(edit visit, pan.at, heap) }
+
+  pans = visit.world.water.pans
+  for pan in pans {
+    expect visit.world.village.nearest_spot(pan.at) == pan.at
+    expect pans.count(other => other.at.steps_to(pan.at) < 17) == 1
+  }
+}
