@@ -5,6 +5,7 @@ import ./rules/scale { Pitch }
 import ./rules/trickles { Puddle }
 import ./rules/world { Strike, World }
 import ./scene/thaw { Leap, is_fertile }
+import ./speaker { Speaker }
 import ./visit { morning_of, usual_day }
 
 with test_tabs
@@ -208,4 +209,32 @@ test "a dragged pan follows the pointer, and the promising drips are marked" {
   for drip in twin.promising_drips().filter(drip => drip.root.x > 500)[..3] {
     expect brightness(color_of(tab, drip.tip())) > 245
   }
+}
+
+data Ear {}
+
+Ear is Speaker {
+  fn wake(self) {}
+  fn ring(self, _hertz: F64, _side: F64, _loudness: F64) {}
+}
+
+test "with the sound on, the notes that are heard are the drops that strike in view"
+    with Speaker = Ear {} {
+  set_time_limit(240s)
+  var twin = twin_after(1s), struck = List<F64>()
+  tab = open_village()
+  wait(1s)
+  tab.click("Zoom in")
+  tab.click("Sound")
+  wait(4s)
+
+  for _ in 0..240 {
+    for strike in twin.step() {
+      if 200 <= strike.at.x < 600 and 125 <= strike.at.y < 375 {
+        struck.push(strike.note.pitch.hertz())
+      }
+    }
+  }
+
+  expect struck.size > 3 and Speaker.ring.calls.map(call => call.args.hertz) == struck
 }

@@ -4,6 +4,7 @@ import gpu
 import graphics
 import extra/gestures
 import extra/zoomable/buttons
+import ./music
 import ./scene/scene { Scene }
 import ./viewport
 import ./visit { Input, Visit }
@@ -61,6 +62,7 @@ fn play_frame(canvas: HTMLCanvasElement, edit visit: Visit, edit scene: Scene, s
   for input in replace(edit @inputs, []) { visit.handle(input) }
 
   strikes = visit.advance(seconds)
+  music.play(strikes, visit.viewport, seconds)
   chosen = visit.chosen_pan()?.id
   scene.follow(visit.world, strikes, chosen, F32(seconds))
   scene.draw(canvas, visit.world, visit.viewport.camera())

@@ -44,9 +44,14 @@ pub fn Viewport.camera(self) -> Camera2d {
   Camera2d { top_left, size: @place_at(@width, @height) - top_left }
 }
 
-pub fn Viewport.shows(self, cell: Cell) -> Bool {
+// Where a cell is drawn, from (0, 0) at the window's top left to (1, 1) at its bottom right.
+pub fn Viewport.in_window(self, cell: Cell) -> Vec2 {
   camera = @camera()
-  at = (cell.center() - camera.top_left) / camera.size
+  (cell.center() - camera.top_left) / camera.size
+}
+
+pub fn Viewport.shows(self, cell: Cell) -> Bool {
+  at = @in_window(cell)
   0 <= at.x <= 1 and 0 <= at.y <= 1
 }
 
