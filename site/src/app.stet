@@ -1,5 +1,6 @@
 // The page. Its address has the seed of the village, and can have the day on which to open.
-import ./music
+import ./almanac { Almanac }
+import ./controls { Controls }
 import ./speaker { Speaker, WebAudio }
 import ./stage { Stage }
 import ./visit
@@ -7,8 +8,9 @@ import ./visit
 with Speaker = WebAudio {}
 
 view Page(seed: Int = 1, day: Int = visit.usual_day) at "/" {
-  <main class="dark">
-    <Stage key={(seed, day)} seed={seed} day={day}/>
-    <button aria-pressed={music.is_on} on.click={music.toggle()}>"Sound"</button>
+  <main class="dark" on.keydown={controls.press(event)}>
+    <Stage key={(seed, day, controls.restarts)} seed={seed} day={day}/>
+    <Almanac/>
+    <Controls seed={seed}/>
   </main>
 }

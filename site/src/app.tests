@@ -238,3 +238,44 @@ test "with the sound on, the notes that are heard are the drops that strike in v
 
   expect struck.size > 3 and Speaker.ring.calls.map(call => call.args.hertz) == struck
 }
+
+fn date_in(tab: BrowserTab) -> Text { tab.texts(css(".date"))[0] }
+
+test "the date stands still in a pause, and can be hurried on to spring" {
+  set_time_limit(240s)
+  tab = open_village(address: "/?day=28")
+  tab.click("Pause")
+  wait(30s)
+  frozen = World.after(1, morning_of(28)).water.ice.layers.size.with_commas()
+  expect date_in(tab) == "Winter, day 28 of 28 · {frozen} notes frozen"
+
+  tab.click("Hurry the days")
+  wait(5200ms)
+  expect date_in(tab) == "The last night of winter · {frozen} notes frozen"
+
+  tab.press("3")
+  wait(2s)
+  expect date_in(tab).starts_with("Spring · ") and tab.count(css("li.lit")) > 0
+  expect tab.is_visible("The thaw is playing the winter backward.")
+}
+
+test "the page names the pitches and the chosen pan, and its help leads to the first day" {
+  set_time_limit(240s)
+  tab = open_village(address: "/?seed=7")
+  expect tab.texts(css("li")).join(" ") == "F3 G3 A3 C4 D4 F4 G4 A4 C5 D5 F5 G5 A5 C6 D6 F6"
+  tab.click("Help")
+  expect tab.is_visible("Village 7")
+  tab.click("Start from the first day")
+  wait(300ms)
+  expect date_in(tab) == "Winter, day 1 of 28 · 0 notes frozen"
+  expect tab.is_visible("Drag a pan under a promising drip.")
+
+  pot = World(7).water.pans.filter(pan => pan.kind == :stockpot and pan.at.x > 350)[0]
+  tab.point_at(css("canvas"), F64(pot.at.x), F64(pot.rim()))
+  wait(100ms)
+  expect tab.is_visible("Stockpot: its next note is D4.")
+
+  tab.click("Another village")
+  wait(300ms)
+  expect date_in(tab).starts_with("Winter, day 8 of 28") and tab.address() != "/?seed=7"
+}

@@ -4,11 +4,13 @@ import gpu
 import graphics
 import extra/gestures
 import extra/zoomable/buttons
+import ./almanac
 import ./music
 import ./scene/scene { Scene }
 import ./viewport
-import ./visit { Input, Visit }
+import ./visit { Input, Pace, Visit }
 
+pub var pace = Pace.ordinary
 var has_gpu: Bool? = none
 var gpus_found = 0
 var inputs: List<Input> = []
@@ -28,6 +30,8 @@ task find_gpu {
     await sleep(2s)
   }
 }
+
+pub fn set_pace(chosen: Pace) { @pace = chosen }
 
 // The visit is far too large for a var, so handlers leave their input for its next frame.
 pub fn send(input: Input) {
@@ -61,7 +65,8 @@ fn play_frame(canvas: HTMLCanvasElement, edit visit: Visit, edit scene: Scene, s
   visit.viewport.resize(F64(max(canvas.client_width, 1)), F64(max(canvas.client_height, 1)))
   for input in replace(edit @inputs, []) { visit.handle(input) }
 
-  strikes = visit.advance(seconds)
+  strikes = visit.advance(seconds, @pace)
+  almanac.follow(visit, strikes, seconds)
   music.play(strikes, visit.viewport, seconds)
   chosen = visit.chosen_pan()?.id
   scene.follow(visit.world, strikes, chosen, F32(seconds))
@@ -112,10 +117,12 @@ pub view Stage(seed: Int, day: Int) {
     on.pointerleave={send(:leave)}
     on.wheel.prevent={send(:motion(gestures.wheel(event, always_zooms: true)))}
   ></canvas>
-  <buttons.Buttons
-    can_zoom_in={@zoom < viewport.most_zoom}
-    can_zoom_out={@zoom > 1.0}
-    on.zoom={send(:magnify(value))}
-  />
+  <div class="zoom-corner">
+    <buttons.Buttons
+      can_zoom_in={@zoom < viewport.most_zoom}
+      can_zoom_out={@zoom > 1.0}
+      on.zoom={send(:magnify(value))}
+    />
+  </div>
   if @has_gpu == false { <p class="alert">"This page needs WebGPU."</p> }
 }

@@ -15,8 +15,23 @@ const latest_day = 40
 
 pub fn morning_of(day: Int) -> Int { (day.clamp(1, latest_day) - 1) * sun.ticks_per_day + 300 }
 
-// Places are in the window's CSS pixels.
-pub type Input = point(x: F64, y: F64) | leave | press | release | motion(Motion) | magnify(F64)
+pub table Pace | label: Str        | ticks_per_second: F64 {
+  paused       | "Pause"           | 0.0
+  ordinary     | "Play"            | 60.0
+  days         | "Hurry the days"  | 240.0
+  weeks        | "Hurry the weeks" | 900.0
+}
+
+// A point is in the window's CSS pixels, and a nudge is in cells.
+pub type Input =
+  | point(x: F64, y: F64)
+  | leave
+  | press
+  | release
+  | motion(Motion)
+  | magnify(F64)
+  | next_pan
+  | nudge(dx: Int, dy: Int)
 
 // `grip` goes from the pointer to the base of the pan that it holds. `ticks_due` begins at a half,
 // so that a frame's jitter doesn't decide whether it gets a tick.
@@ -40,6 +55,8 @@ pub fn Visit.handle(edit self, input: Input) {
     :release => @let_go()
     :motion(motion) => if @grip is none { @viewport.steer(motion) }
     :magnify(scale) => @viewport.magnify(scale)
+    :next_pan => @pick_up_next()
+    :nudge(dx, dy) => @nudge(dx, dy)
   }
 }
 
@@ -53,6 +70,20 @@ fn Visit.pick_up(edit self) {
   (some(pan), some(pointer)) = (@chosen_pan(), @pointer) else return
   @grip = pan.at.center() - pointer
   @world.hold(pan.id, pan.at)
+}
+
+// Goes through the pans that are in view, from left to right.
+fn Visit.pick_up_next(edit self) {
+  seen = @world.water.pans.filter(pan => @viewport.shows(pan.at)).sorted_by(pan => pan.at.x)
+  place = seen.find_where(pan => @world.held == pan.id) else -1
+  next = seen.get(place + 1) else seen.first() else return
+  @world.hold(next.id, next.at)
+}
+
+fn Visit.nudge(edit self, dx: Int, dy: Int) {
+  pan = @world.held else return
+  at = @world.water.pans[pan].at
+  @world.hold(pan, Cell.near(at.x + dx, at.y + dy))
 }
 
 fn Visit.let_go(edit self) {
@@ -71,9 +102,9 @@ pub fn Visit.chosen_pan(self) -> Pan? {
 }
 
 // Lets real time pass, and returns the notes that were struck.
-pub fn Visit.advance(edit self, seconds: F64) -> List<Strike> {
+pub fn Visit.advance(edit self, seconds: F64, pace: Pace) -> List<Strike> {
   var strikes = List<Strike>()
-  @ticks_due += seconds * 60.0
+  @ticks_due += seconds * pace.ticks_per_second
   while @ticks_due >= 1.0 {
     strikes.append(@world.step())
     @ticks_due -= 1.0

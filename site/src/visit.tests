@@ -22,7 +22,9 @@ test "a pan that's let go under a promising drip lands below it, and plays there
   tip = unused[0].tip()
   drag(edit visit, pans[0].at, tip)
   expect visit.world.water.pans[0].at == Cell.near(tip.x, visit.world.village.floor_below(tip))
-  expect visit.advance(25.0).count(strike => strike.note.pan == 0 and strike.at.x == tip.x) >= 2
+  expect visit.advance(25.0, :ordinary)
+      .count(strike => strike.note.pan == 0 and strike.at.x == tip.x)
+    >= 2
 }
 
 test "a drag that begins away from the pans moves none of them" {
@@ -42,4 +44,14 @@ test "pans that are all dropped in one place stand apart, on the streets" {
     expect visit.world.village.nearest_spot(pan.at) == pan.at
     expect pans.count(other => other.at.steps_to(pan.at) < 17) == 1
   }
+}
+
+test "the keys pick up the second pan from the left, and carry it along its street" {
+  var visit = first_morning()
+  pan = visit.world.water.pans.sorted_by(pan => pan.at.x)[1]
+  for input in [Input.next_pan, :next_pan, :nudge(4, 0), :nudge(0, -8), :release] {
+    visit.handle(input)
+  }
+
+  expect visit.world.water.pans[pan.id].at == Cell.near(pan.at.x + 4, pan.at.y)
 }

@@ -1,0 +1,60 @@
+// The words in the corner: the date, and a key to the colours that lights up as they're played.
+import ./rules/scale { Pitch }
+import ./rules/seasons
+import ./rules/sun
+import ./rules/world { Strike, World }
+import ./visit { Visit }
+
+const lit_seconds = 0.15
+
+var date = ""
+var remark = ""
+
+// For each pitch, this has how much longer its key stays lit.
+var lit_for: List<F64> = List.filled(Pitch.all.size, 0.0)
+
+pub fn follow(visit: Visit, strikes: [Strike], seconds: F64) {
+  (@date, @remark) = (date_of(visit.world), remark_on(visit))
+  @lit_for = @lit_for.map(left => max(left - seconds, 0.0))
+  for strike in strikes { @lit_for[Int(strike.note.pitch)] = lit_seconds }
+}
+
+fn date_of(world: World) -> Text {
+  notes = world.water.ice.layers.size.with_noun("note", "notes")
+  days = seasons.winter_days
+  match world.season {
+    :winter(began) =>
+      "Winter, day {(world.tick - began) / sun.ticks_per_day + 1} of {days} · {notes} frozen"
+    :last_night => "The last night of winter · {notes} frozen"
+    :spring(_, _) => "Spring · {notes} to melt"
+    :summer(_) => "Summer · every note has been played back"
+  }
+}
+
+fn remark_on(visit: Visit) -> Text {
+  match (visit.world.season, visit.chosen_pan()) {
+    (:spring(_, _), _) => "The thaw is playing the winter backward."
+    (:summer(_), _) => "The snow will be back soon."
+    (_, some(pan)) => "{pan.kind.label}: its next note is {pan.pitch().label}."
+    (_, none) => "Drag a pan under a promising drip."
+  }
+}
+
+pub view Almanac() {
+  <header>
+    <h1>"The Saucepan Thaw"</h1>
+    <p class="date">{@date}</p>
+    <ol aria-label="The colour of each pitch">
+      for pitch in Pitch.all {
+        <li
+          class.lit={@lit_for[Int(pitch)] > 0.0}
+          class.deep={pitch is :f3 | :a3 | :d4}
+          style.background-color="rgb({pitch.color >> 16} {(pitch.color >> 8) & 255} {pitch.color & 255})"
+        >
+          {pitch.label}
+        </li>
+      }
+    </ol>
+    <p class="remark">{@remark}</p>
+  </header>
+}
