@@ -98,7 +98,7 @@ test "the houses stand under a blue sky, and the morning sun is on those at the 
   }
 }
 
-test "icicles and drops are drawn, and each pan shows the colour of its last note" {
+test "icicles, drops and villagers are drawn, and each pan shows the colour of its last note" {
   set_time_limit(240s)
   tab = open_village()
   wait(7s)
@@ -119,6 +119,10 @@ test "icicles and drops are drawn, and each pan shows the colour of its last not
   for icicle in twin.eave_icicles.filter(icicle => icicle.is_lively() and icicle.root.x > 700) {
     expect brightness(color_of(tab, Cell.near(icicle.root.x, icicle.root.y + 3))) > 180
   }
+
+  coats =
+    twin.villagers.map(villager => color_of(tab, Cell.near(villager.x, villager.street.y - 5)))
+  expect coats.count(coat => coat.r > coat.b * 3 / 2 and coat.r > coat.g * 4 / 3) * 2 > coats.size
 }
 
 test "a struck drop springs out of its pan in the colour of its note" {

@@ -5,7 +5,9 @@ import ./houses { House }
 import ./land { Cell }
 
 const street_rows = [112, 190, 268, 346, 422]
-const pan_room = 17
+
+// No two pans stand closer together than this.
+pub const pan_room = 17
 const margin = 22
 const shortest_street = 70
 
@@ -25,6 +27,8 @@ pub data Ledge { left: Int, right: Int, y: Int }
 
 // The cell of the ledge that's nearest to column x, leaving room for a pan at each end.
 pub fn Ledge.spot(self, x: Int) -> Cell { Cell.near(max(min(x, @right - 6), @left + 6), @y) }
+
+pub fn Ledge.has(self, cell: Cell) -> Bool { cell.y == @y and @left <= cell.x <= @right }
 
 pub type Village {
   pub readonly mountain: Mountain,

@@ -6,6 +6,7 @@ import ./pans { Kind, Note, Pan }
 import ./scale { Pitch }
 import ./slope { Slope }
 import ./trickles { Trickle }
+import ./village { Village }
 
 const cells_per_drop = 12
 const ticks_between_spilled_drops = 4
@@ -38,6 +39,12 @@ pub fn Water.new() -> Water { Water { ice: Ice(), owed: List.filled(Pitch.all.si
 pub fn Water.set_out(edit self, kind: Kind, at: Cell) { @pans.push(Pan(@pans.size, kind, at)) }
 
 pub fn Water.move_pan(edit self, pan: Size, to: Cell) { @pans[pan].at = to }
+
+// Stands a pan on the nearest bit of street that has no other.
+pub fn Water.stand_pan(edit self, pan: Size, village: Village) {
+  taken = @pans.filter_map(other => if other.id == pan { none } else { other.at })
+  @move_pan(pan, village.free_spot(@pans[pan].at, taken))
+}
 
 // A drop falls from `from` to the row `to`. This returns the note that it plays, if it plays one.
 pub fn Water.drip(edit self, from: Cell, to: Int, tick: Int, edit slope: Slope) -> Note? {

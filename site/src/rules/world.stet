@@ -7,15 +7,17 @@ import ./seasons { Season }
 import ./slope { Slope }
 import ./sun
 import ./village { Village }
+import ./villagers { Villager }
 import ./water { Water }
 
 // How far apart the villagers set their pans, so that each curtain has room to grow.
-pub const pan_spacing = 44
+const pan_spacing = 44
 
 // A drop that has just hit a pan. Everything that's heard is one of these.
 pub type Strike { pub readonly note: Note, pub readonly at: Cell }
 
-// `held` is the pan that the visitor is carrying.
+// `held` is the pan that the visitor is carrying, and `placed` has all that they've moved this
+// winter.
 pub type World {
   pub readonly village: Village,
   pub readonly water: Water,
@@ -25,15 +27,19 @@ pub type World {
   pub readonly tick: Int = 0,
   pub readonly season: Season = :winter(0),
   pub readonly held: Size? = none,
+  pub readonly villagers: List<Villager>,
+  placed: Set<Size> = Set(),
   slope: Slope,
+  rng: Rng,
 }
 
 pub fn World.new(seed: Int) -> World {
   village = Village(seed)
   var rng = random.stream(seed, 1)
   eave_icicles = icicles.hang_from_eaves(village, edit rng)
-  var world = World { slope: Slope(village), village, water: Water(), eave_icicles }
-  world.set_out_pans(edit rng)
+  villagers = village.streets.map(Villager.new)
+  var world = World { slope: Slope(village), village, water: Water(), eave_icicles, villagers, rng }
+  world.set_out_pans()
   world
 }
 
@@ -44,11 +50,11 @@ pub fn World.after(seed: Int, ticks: Int) -> World {
   world
 }
 
-fn World.set_out_pans(edit self, edit rng: Rng) {
+fn World.set_out_pans(edit self) {
   var drips = @eave_icicles.filter(icicle => icicle.is_lively())
-  rng.shuffle(edit drips)
+  @rng.shuffle(edit drips)
   for drip in drips {
-    spot = @village.nearest_spot(Cell.near(drip.root.x, @village.floor_below(drip.root)))
+    spot = @village.nearest_spot(@landing_of(drip))
     if @water.pans.all(pan => pan.at.steps_to(spot) >= pan_spacing) {
       @water.set_out(Kind.all[@water.pans.size % Kind.all.size], spot)
     }
@@ -63,18 +69,22 @@ pub fn World.promising_drips(self) -> List<Icicle> {
   ) + @fed_icicles.filter(icicle => icicle.is_lively())
 }
 
+// Where an icicle's drops would reach the ground.
+pub fn World.landing_of(self, icicle: Icicle) -> Cell {
+  Cell.near(icicle.root.x, @village.floor_below(icicle.tip()))
+}
+
 // Holds a pan in the air, where it still catches drops.
 pub fn World.hold(edit self, pan: Size, at: Cell) {
   if @held != pan { @put_down() }
   @held = pan
+  _ = @placed.add(pan)
+  for edit villager in @villagers { villager.give_up(pan) }
   @water.move_pan(pan, at)
 }
 
-// Stands the held pan on the nearest bit of street that has no other.
 pub fn World.put_down(edit self) {
-  pan = @held.take() else return
-  taken = @water.pans.filter_map(other => if other.id == pan { none } else { other.at })
-  @water.move_pan(pan, @village.free_spot(@water.pans[pan].at, taken))
+  if @held.take() is some(pan) { @water.stand_pan(pan, @village) }
 }
 
 // Moves on by one tick, and returns the notes that were struck in it.
@@ -87,16 +97,23 @@ pub fn World.step(edit self) -> List<Strike> {
     :summer(ends_at) => if @tick >= ends_at { @begin_winter() }
   }
 
+  for edit villager in @villagers { villager.step(@tick, @village, edit @water, edit @rng) }
   @water.run()
   @move_drops() + @land_echoes()
 }
 
 fn World.pass_winter(edit self, began: Int) {
   if @tick % sun.ticks_per_beat == 0 { @start_drops() }
+  if sun.time_of_day(@tick) == sun.dusk { @plan_errands() }
   if sun.time_of_day(@tick) == sun.frost { @freeze() }
   if @tick - began >= (seasons.winter_days - 1) * sun.ticks_per_day + sun.dusk {
     @season = :last_night
   }
+}
+
+fn World.plan_errands(edit self) {
+  drips = @promising_drips().map(icicle => @landing_of(icicle))
+  for edit villager in @villagers { villager.plan(@water.pans, @placed, drips, edit @rng) }
 }
 
 fn World.pass_last_night(edit self) {
@@ -127,7 +144,10 @@ fn World.pass_spring(edit self, layers: Int) {
 
 fn World.newest_note(self) -> Note? { @water.ice.layers.last()?.puddle.note }
 
-fn World.begin_winter(edit self) { (@season, @slope) = (:winter(@tick), Slope(@village)) }
+fn World.begin_winter(edit self) {
+  (@season, @slope) = (:winter(@tick), Slope(@village))
+  @placed.retain(pan => @held == pan)
+}
 
 fn World.start_drops(edit self) {
   (beam, beat) = (sun.beam_at(@tick), @tick / sun.ticks_per_beat)

@@ -94,3 +94,38 @@ test "ice is only added at night" {
     expect world.water.ice.layers.size == layers or sun.time_of_day(world.tick) > sun.dusk
   }
 }
+
+test "the villagers move pans, but not one that the visitor has taken from them" {
+  set_time_limit(120s)
+  var world = World(each(1, 2, 3))
+  at_first = world.water.pans.map(pan => pan.at)
+  while world.held is none {
+    _ = world.step()
+    if world.villagers.first_where(v => v.errand is :carry(_, _))?.errand is some(:carry(pan, _)) {
+      world.hold(pan, Cell { x: 0, y: 0 })
+    }
+  }
+
+  taken = world.held else panic("the loop ends with a pan held")
+  world.put_down()
+  placed_at = world.water.pans[taken].at
+  _ = run_days(edit world, 20)
+  expect world.water.pans[taken].at == placed_at
+  expect world.water.pans.count(pan => pan.at != at_first[pan.id]) > 10
+}
+
+test "however the pans are waved about, spring gives back exactly the winter's notes" {
+  set_time_limit(120s)
+  var rng = random.new(each(1, 2, 3)), winter = List<Note>(), spring = List<Note>()
+  var world = World(rng.below(1000))
+  while world.season is not :summer(_) {
+    if rng.chance(0.004) {
+      world.hold(rng.below(world.water.pans.size), Cell.from_index(rng.below(land.cell_count)))
+    }
+
+    notes = world.step().map(strike => strike.note)
+    if world.season is :spring(_, _) { spring.append(notes) } else { winter.append(notes) }
+  }
+
+  expect winter.size > 1000 and in_order(spring) == in_order(winter)
+}

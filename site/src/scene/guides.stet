@@ -12,7 +12,7 @@ data Guide { from: Vec2, to: Vec2, spacing: F32 }
 pub fn draw(edit pass: RenderPass, world: World, light: Light) {
   guides = world.promising_drips().map(icicle => Guide {
     from: icicle.tip().center(),
-    to: vec2(icicle.tip().center().x, F32(world.village.floor_below(icicle.tip()))),
+    to: world.landing_of(icicle).center(),
     spacing: 2 + F32(icicle.period) * 0.5,
   })
 

@@ -8,6 +8,7 @@ import ../rules/world { Strike, World }
 import ./chalets { Facade }
 import ./chart { Chart, Charter }
 import ./drips { Bead, Spike }
+import ./figures { Figure }
 import ./guides
 import ./hillside
 import ./light { Light }
@@ -62,6 +63,7 @@ pub fn Scene.draw(self, canvas: HTMLCanvasElement, world: World, camera: Camera2
   land = frame.render_to_texture(frame.width, frame.height, transparent, (edit pass) => {
     pass.camera = camera
     @paint_land(edit pass, light)
+    paint_villagers(edit pass, world, light)
   })
 
   ice = @charter.chart(edit frame, world.water.ice)
@@ -152,5 +154,14 @@ fn Scene.paint_land(self, edit pass: RenderPass, light: Light) {
     :premultiplied,
     facade => facade.quad(),
     (pixel, facade) => facade.paint(pixel.position_2d(), light),
+  )
+}
+
+fn paint_villagers(edit pass: RenderPass, world: World, light: Light) {
+  pass.draw_quads(
+    gpu.Buffer.of(world.villagers.map(Figure.of)),
+    :premultiplied,
+    figure => figure.quad(),
+    (pixel, figure) => figure.paint(pixel.position_2d(), light),
   )
 }
