@@ -2,6 +2,7 @@ import shading { srgb, vec3 }
 import test_tabs { BrowserTab, TestColor, css, open_blank_tab, open_tab, wait }
 import ./rules/land { Cell }
 import ./rules/scale { Pitch }
+import ./rules/sun
 import ./rules/trickles { Puddle }
 import ./rules/world { Strike, World }
 import ./scene/thaw { Leap, is_fertile }
@@ -282,4 +283,18 @@ test "the page names the pitches and the chosen pan, and its help leads to the f
   tab.click("Another village")
   wait(300ms)
   expect date_in(tab).starts_with("Winter, day 8 of 28") and tab.address() != "/?seed=7"
+}
+
+test "at night the sky is dark, the windows are lit, and the new band sparkles" {
+  set_time_limit(240s)
+  (tab, twin) = look_when(w => sun.time_of_day(w.tick) >= sun.frost + 72)
+  expect [300, 340, 380].any(x => brightness(color_of(tab, Cell.near(x, 2))) < 50)
+
+  longhouses = twin.village.houses.filter(house => house.style == :longhouse and house.ground > 300)
+  panes = longhouses.map(house => color_of(tab, Cell.near(house.x + 1, house.ground - 17)))
+  expect panes.count(pane => pane.r > 200 and pane.r > pane.b + 60) * 2 > panes.size
+
+  layers = twin.water.ice.layers
+  newest = layers[layers.size - 10..].map(layer => color_of(tab, layer.puddle.cells[0]))
+  expect newest.count(color => brightness(color) > 210) >= 5
 }

@@ -17,6 +17,7 @@ import ./players { Players }
 import ./sky
 import ./stripes
 import ./thaw { Meadow }
+import ./weather { Weather }
 
 pub type Scene {
   mountain: Mountain,
@@ -28,21 +29,24 @@ pub type Scene {
   charter: Charter,
   players: Players,
   meadow: Meadow,
+  weather: Weather,
   seconds: F32 = 0,
 }
 
 pub fn Scene.new(world: World) -> Scene {
   village = world.village
+  facades = village.houses.map(Facade.of)
   Scene {
     mountain: village.mountain,
     streets: gpu.Buffer.of(village.streets),
     shelves: gpu.Buffer.of(village.shelves),
-    facades: gpu.Buffer.of(village.houses.map(Facade.of)),
+    facades: gpu.Buffer.of(facades),
     pines: gpu.Buffer.of(pines.plant(village)),
     icicles: gpu.Buffer.of(world.eave_icicles.map(Spike.of)),
     charter: Charter(village),
     players: Players(world),
     meadow: Meadow(),
+    weather: Weather(facades),
   }
 }
 
@@ -81,6 +85,7 @@ pub fn Scene.draw(self, canvas: HTMLCanvasElement, world: World, camera: Camera2
       color * (1 - glaze.a) + glaze.rgb() + light.shafts(at)
     })
 
+    @weather.draw(edit pass, world, light)
     @draw_drips(edit pass, world, ice, light)
     if world.held is not none and world.season is :winter(_) {
       guides.draw(edit pass, world, light)
