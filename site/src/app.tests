@@ -173,8 +173,12 @@ test "in spring the newest ice goes, its drops leap back, and the hillside turns
       == p.note.pitch
   ) >= 4
 
-  leaps = twin.water.echoes[4..10].map(echo => (Leap.of(echo, twin).head, echo.note.pitch))
-  expect leaps.count(((at, pitch)) => pitch_shown(color_of(tab, Cell.under(at))) == pitch) >= 3
+  // A leaping drop can be hidden by the next one, or by the splashes as it nears its pan.
+  leaps =
+    twin.water.echoes[15..].map(echo => (Cell.under(Leap.of(echo, twin).head), echo.note.pitch))
+  alone = leaps.filter(leap => leaps.count(other => other.0.steps_to(leap.0) < 10) == 1)
+  expect alone.size >= 3
+  expect alone.count(((at, pitch)) => pitch_shown(color_of(tab, at)) == pitch) * 2 > alone.size
 
   grass = List.filled_by(8, k => color_of(tab, Cell.near(50 + k * 100, 497)))
   expect grass.count(color => color.g > color.b + 40) >= 3  // The rest is rock.

@@ -11,7 +11,8 @@ import ./village { Village }
 type Surface = open | bare | glazed
 
 // `drag` is the effort of running down into the cell, and `tilt` of running across. A cell with
-// more `lag` is wetted later than its neighbours, which draws a hem to a point.
+// more `lag` is wetted later than its neighbours, which draws a hem to a point. A terrace's `basin`
+// is negative.
 data Patch { surface: Surface, basin: Int, drag: Int, tilt: Int, lag: Int, is_street: Bool = false }
 
 const climbing_effort = 500
@@ -127,12 +128,17 @@ fn Slope.step_from(self, reach: Reach, flow: Direction) -> Reach? {
 
   effort = match flow {
     :up => climbing_effort
-    :down => there.drag
+    :down => if here.has_ridge_to(there) { ridge_effort } else { there.drag }
     :left | :right if there.is_street => street_effort
     :left | :right => if there.basin == here.basin { there.tilt } else { ridge_effort }
   }
 
   Reach { cell, flow, effort: reach.effort + effort, lag: there.lag }
+}
+
+// A gully winds, and water that's running down it follows the bends.
+fn Patch.has_ridge_to(self, other: Patch) -> Bool {
+  @surface != :open and @basin != other.basin and min(@basin, other.basin) >= 0
 }
 
 fn Slope.course_between(self, lip: Cell, end: Cell) -> Course {

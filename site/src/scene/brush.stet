@@ -1,5 +1,24 @@
 // Shapes are cut out of quads by their distance from the pixel, which is negative inside them.
-import shading { Rgb, Rgba, Vec2, saturate, transparent }
+import gpu
+import graphics { RenderPass }
+import shading { Quad, Rgb, Rgba, Vec2, saturate, transparent }
+import ./light { Light }
+
+// Draws each item on its quad. `paint` gives its premultiplied colour at a place on the land.
+pub fn paint_each<T: Plain>(
+  edit pass: RenderPass,
+  items: gpu.Buffer<T>,
+  light: Light,
+  quad: pure fn(T) -> Quad,
+  paint: pure fn(T, Vec2, Light) -> Rgba,
+) {
+  pass.draw_quads(
+    items,
+    :premultiplied,
+    quad,
+    (pixel, item) => paint(item, pixel.position_2d(), light),
+  )
+}
 
 // One pixel that's painted over, shape by shape. `pixel` is its width, and `paint` is
 // premultiplied.

@@ -1,8 +1,8 @@
-// The villagers, as they'd look in white light.
-import shading { Quad, Rgba, Vec2, abs, fract, rgb, sin, vec2 }
+// The villagers, who carry lanterns at night.
+import shading { Quad, Rgba, Vec2, abs, exp, fract, rgb, sin, vec2 }
 import ../rules/villagers { Villager }
 import ./brush { Brush, box, line }
-import ./light { Light }
+import ./light { Light, lamplight }
 
 // `hue` runs from 0 to 1.
 pub data Figure { foot: Vec2, hue: F32, is_carrying: Bool }
@@ -15,7 +15,7 @@ pub fn Figure.of(villager: Villager) -> Figure {
   }
 }
 
-pub fn Figure.quad(self) -> Quad { Quad.square(@foot - vec2(0, 6), 8) }
+pub fn Figure.quad(self) -> Quad { Quad.square(@foot - vec2(0, 6), 12) }
 
 pub fn Figure.paint(self, place: Vec2, light: Light) -> Rgba {
   at = place - @foot
@@ -33,10 +33,10 @@ pub fn Figure.paint(self, place: Vec2, light: Light) -> Rgba {
   brush.fill(head, rgb(0.9, 0.58, 0.42).mix(rgb(0.35, 0.18, 0.1), fract(@hue * 17)))
   brush.fill(min(max(head - 0.25, at.y + 9.3), (at + vec2(0, 11.2)).length() - 0.7), coat * 0.5)
   brush.fill(box(at + vec2(0, 7.4), vec2(1.7, 0.5), 0.4), rgb(0.9, 0.9, 0.85))
-  if not @is_carrying {
-    lantern = box(at - hand - vec2(0.5, 1.7), vec2(0.8, 1.1), 0.3)
-    brush.fill(lantern, light.lit_pane(rgb(0.05, 0.05, 0.05), 0.5))
-  }
 
-  brush.paint
+  lantern = at - (if @is_carrying { vec2(3, -3.5) } else { hand + vec2(0.5, 1.7) })
+  glow = lamplight * (1 - light.day)
+  brush.paint = brush.paint * (light.falling_on(place) + glow * 0.7).opaque()
+  brush.fill(box(lantern, vec2(0.8, 1.1), 0.3), glow + 0.03)
+  brush.paint + (glow * exp(-lantern.length_squared() * 0.12) * 0.35).with_alpha(0)
 }

@@ -3,7 +3,7 @@ import gpu
 import graphics { RenderPass }
 import shading { Quad, Rgba, Vec2, modulo, rgb, vec2 }
 import ../rules/world { World }
-import ./brush { Brush }
+import ./brush { Brush, paint_each }
 import ./light { Light }
 
 // The dots are closer together under a quicker drip.
@@ -16,11 +16,12 @@ pub fn draw(edit pass: RenderPass, world: World, light: Light) {
     spacing: 2 + F32(icicle.period) * 0.5,
   })
 
-  pass.draw_quads(
+  paint_each(
+    edit pass,
     gpu.Buffer.of(guides),
-    :premultiplied,
+    light,
     guide => Quad.stroke(guide.from, guide.to, 3.5),
-    (pixel, guide) => guide.paint(pixel.position_2d(), light),
+    Guide.paint,
   )
 }
 

@@ -27,7 +27,7 @@ pub fn Light.ambient(self) -> Rgb {
 }
 
 pub fn Light.sun_color(self) -> Rgb {
-  rgb(1, 0.76, 0.36).mix(rgb(1.15, 0.5, 0.16), @twilight)
+  rgb(1.05, 0.74, 0.25).mix(rgb(1.15, 0.5, 0.16), @twilight)
     * (smoothstep(0.1, 0.45, @day) * (1 - @thaw * 0.45))
 }
 

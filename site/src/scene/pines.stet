@@ -2,7 +2,7 @@
 import random
 import shading { Quad, Rgba, Vec2, abs, noise, rgb, vec2 }
 import ../rules/land { Cell }
-import ../rules/village { Village }
+import ../rules/village { Village, wall_depth }
 import ./brush { Brush, box }
 import ./light { Light, snow }
 
@@ -27,7 +27,12 @@ pub fn plant(village: Village) -> List<Pine> {
     }
   }
 
+  pines.retain(pine => not is_on_arcade(village, Cell.under(pine.foot)))
   pines.sorted_by(pine => Cell.under(pine.foot).y)
+}
+
+fn is_on_arcade(village: Village, cell: Cell) -> Bool {
+  village.floor_below(Cell.near(cell.x, cell.y - wall_depth - 4)) < cell.y
 }
 
 pub fn Pine.quad(self) -> Quad {

@@ -2,6 +2,7 @@
 import gpu
 import graphics { RenderPass }
 import ../rules/world { Strike, World }
+import ./brush { paint_each }
 import ./kitchenware { Look }
 import ./light { Light }
 import ./splashes { Splash }
@@ -32,16 +33,6 @@ pub fn Players.follow(edit self, world: World, strikes: [Strike], chosen_pan: Si
 }
 
 pub fn Players.draw(self, edit pass: RenderPass, light: Light) {
-  pass.draw_quads(
-    gpu.Buffer.of(@looks),
-    :premultiplied,
-    look => look.quad(),
-    (pixel, look) => look.paint(pixel.position_2d(), light),
-  )
-  pass.draw_quads(
-    gpu.Buffer.of(@splashes),
-    :premultiplied,
-    splash => splash.quad(),
-    (pixel, splash) => splash.paint(pixel.position_2d(), light),
-  )
+  paint_each(edit pass, gpu.Buffer.of(@looks), light, Look.quad, Look.paint)
+  paint_each(edit pass, gpu.Buffer.of(@splashes), light, Splash.quad, Splash.paint)
 }

@@ -2,12 +2,13 @@
 import browser
 import gpu
 import graphics { Frame, RenderPass }
-import shading { Camera2d, black, modulo, transparent }
+import shading { Camera2d, Rgb, Rgba, Vec2, black, modulo, transparent }
 import ../rules/village { Ledge, Mountain }
 import ../rules/world { Strike, World }
+import ./brush { paint_each }
 import ./chalets { Facade }
 import ./chart { Chart, Charter }
-import ./drips { Bead, Spike }
+import ./drips { Bead, Spike, Thread }
 import ./figures { Figure }
 import ./guides
 import ./hillside
@@ -67,33 +68,33 @@ pub fn Scene.draw(self, canvas: HTMLCanvasElement, world: World, camera: Camera2
   land = frame.render_to_texture(frame.width, frame.height, transparent, (edit pass) => {
     pass.camera = camera
     @paint_land(edit pass, light)
-    paint_villagers(edit pass, world, light)
   })
 
   ice = @charter.chart(edit frame, world.water.ice)
   seed = @mountain.seed
   frame.render_to_screen(black, (edit pass) => {
     pass.camera = camera
-    pass.fill(pixel => {
-      (at, paint) = (pixel.position_2d(), pixel.sample(land, pixel.uv))
-      var color = paint.rgb() * (
-        light.ambient() + light.sun_color() * stripes.sunshine(ice, at, light)
-          + stripes.glow(ice, at)
-      )
-      if paint.a < 0.999 { color += sky.color_at(at, light, seed) * (1 - paint.a) }
-      glaze = stripes.paint(ice, at, light)
-      color * (1 - glaze.a) + glaze.rgb() + light.shafts(at)
-    })
-
+    pass.fill(pixel => lit(pixel.sample(land, pixel.uv), pixel.position_2d(), ice, light, seed))
     @weather.draw(edit pass, world, light)
     @draw_drips(edit pass, world, ice, light)
     if world.held is not none and world.season is :winter(_) {
       guides.draw(edit pass, world, light)
     }
 
+    paint_villagers(edit pass, world, light)
     thaw.draw_leaps(edit pass, world, light)
     @players.draw(edit pass, light)
   })
+}
+
+// The land's paint in this moment's light, with the sky behind it and the ice in front.
+fn lit(paint: Rgba, at: Vec2, ice: Chart, light: Light, seed: F32) -> Rgb {
+  sunlight = light.sun_color() * stripes.sunshine(ice, at, light)
+  var color = paint.rgb() * (light.ambient() + sunlight + stripes.glow(ice, at))
+  if paint.a < 0.999 { color += sky.color_at(at, light, seed) * (1 - paint.a) }
+
+  glaze = stripes.paint(ice, at, light)
+  color * (1 - glaze.a) + glaze.rgb() + light.shafts(at)
 }
 
 fn Scene.draw_drips(self, edit pass: RenderPass, world: World, ice: Chart, light: Light) {
@@ -117,20 +118,10 @@ fn Scene.draw_drips(self, edit pass: RenderPass, world: World, ice: Chart, light
   )
 
   threads = gpu.Buffer.of(world.water.trickles.flat_map(drips.threads_of))
-  pass.draw_quads(
-    threads,
-    :premultiplied,
-    thread => thread.quad(),
-    (pixel, thread) => thread.paint(pixel.position_2d(), light),
-  )
+  paint_each(edit pass, threads, light, Thread.quad, Thread.paint)
 
   beads = gpu.Buffer.of(world.drops.map(drop => Bead.of(drop, world.tick)))
-  pass.draw_quads(
-    beads,
-    :premultiplied,
-    bead => bead.quad(),
-    (pixel, bead) => bead.paint(pixel.position_2d(), light),
-  )
+  paint_each(edit pass, beads, light, Bead.quad, Bead.paint)
 }
 
 fn Scene.paint_land(self, edit pass: RenderPass, light: Light) {
@@ -139,34 +130,14 @@ fn Scene.paint_land(self, edit pass: RenderPass, light: Light) {
     :replace,
     pixel => hillside.paint_mountain(mountain, pixel.position_2d(), light),
   )
-  pass.draw_quads(
-    @pines,
-    :premultiplied,
-    pine => pine.quad(),
-    (pixel, pine) => pine.paint(pixel.position_2d(), light),
-  )
-  pass.draw_quads(@shelves, :premultiplied, hillside.ledge_quad, (pixel, shelf) => {
-    hillside.paint_shelf(shelf, pixel.position_2d(), light)
-  })
-
-  pass.draw_quads(@streets, :premultiplied, hillside.ledge_quad, (pixel, street) => {
-    hillside.paint_street(street, pixel.position_2d(), light)
-  })
-
+  paint_each(edit pass, @streets, light, hillside.ledge_quad, hillside.paint_street)
+  paint_each(edit pass, @pines, light, Pine.quad, Pine.paint)
+  paint_each(edit pass, @shelves, light, hillside.ledge_quad, hillside.paint_shelf)
   @meadow.draw(edit pass, light)
-  pass.draw_quads(
-    @facades,
-    :premultiplied,
-    facade => facade.quad(),
-    (pixel, facade) => facade.paint(pixel.position_2d(), light),
-  )
+  paint_each(edit pass, @facades, light, Facade.quad, Facade.paint)
 }
 
 fn paint_villagers(edit pass: RenderPass, world: World, light: Light) {
-  pass.draw_quads(
-    gpu.Buffer.of(world.villagers.map(Figure.of)),
-    :premultiplied,
-    figure => figure.quad(),
-    (pixel, figure) => figure.paint(pixel.position_2d(), light),
-  )
+  figures = gpu.Buffer.of(world.villagers.map(Figure.of))
+  paint_each(edit pass, figures, light, Figure.quad, Figure.paint)
 }

@@ -48,8 +48,8 @@ fn with_range(behind: Rgb, at: Vec2, range: F32, haze: Rgb, light: Light, seed: 
   shade = light.ambient().min(rgb(0.3, 0.42, 0.68))
   lit = shade * (0.9 - range * 0.18)
     + (light.sun_color() * 0.4 + shade * 0.7) * (facing * smoothstep(75, 0, depth))
-  mist = 0.45 - range * 0.17 + smoothstep(0, 110, depth) * 0.4
-  behind.mix(lit.min(white).mix(haze * rgb(0.72, 0.8, 0.95), mist), coverage(-depth, light.pixel))
+  mist = 0.45 - range * 0.12 + smoothstep(0, 110, depth) * 0.55
+  behind.mix(lit.min(white).mix(haze * rgb(0.92, 0.95, 1.03), mist), coverage(-depth, light.pixel))
 }
 
 // This runs from -0.5 to 0.5 across each of a row of uneven peaks, and is 0 at their summits.

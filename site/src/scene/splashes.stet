@@ -36,7 +36,7 @@ pub fn Splash.paint(self, place: Vec2, light: Light) -> Rgba {
   head = vec2(@drift * sin(@age * 1.8) * 9, -22 * (1 - exp(-@age * 2.2)))
   quaver = quaver_at(at - head, smoothstep(0.1, 0.35, @age))
   fading = smoothstep(lifetime, lifetime - 0.45, @age)
-  brush.fill(quaver - 0.5, @color * 0.08, fading * 0.8)
+  brush.fill(quaver - 0.75, @color * 0.04, fading)
   brush.fill(quaver, @color, fading)
   brush.paint
 }

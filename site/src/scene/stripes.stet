@@ -46,7 +46,7 @@ fn polish(ice: Chart, stripe: Rgb, at: Vec2, light: Light) -> Rgb {
   shape = read(ice.relief, at)
   rim = saturate(1 - read(ice.soft, at + vec2(-1.1, -1.1)).a)
   glaze =
-    rgb(0.62, 0.85, 1) * (0.3 + light.day * 0.6) + light.sun_color() * light.sunshine(at) * 0.4
-  brightness = shape.r * (0.85 + light.sunshine(at) * light.day * 0.15)
+    rgb(0.62, 0.85, 1) * (0.3 + light.day * 0.45) + light.sun_color() * light.sunshine(at) * 0.4
+  brightness = shape.r * (1 - (1 - light.sunshine(at)) * light.day * 0.34)
   (stripe * brightness).mix(glaze.min(white), saturate(0.02 + shape.g * 0.9 + rim * 0.6))
 }

@@ -6,7 +6,7 @@ import shading { Quad, Rgb, Rgba, Vec2, abs, cos, rgb, saturate, srgb, vec2, whi
 import ../rules/land { Cell }
 import ../rules/water { Echo, leap_ticks }
 import ../rules/world { World }
-import ./brush { Brush, line }
+import ./brush { Brush, line, paint_each }
 import ./light { Light }
 
 // How much of the snow has gone, from 0 to 1. It comes back in summer's last night.
@@ -46,11 +46,12 @@ fn Leap.paint(self, at: Vec2, light: Light) -> Rgba {
 }
 
 pub fn draw_leaps(edit pass: RenderPass, world: World, light: Light) {
-  pass.draw_quads(
+  paint_each(
+    edit pass,
     gpu.Buffer.of(world.water.echoes.map(echo => Leap.of(echo, world))),
-    :premultiplied,
+    light,
     leap => Quad.square(leap.head, (leap.tail - leap.head).length() + 4),
-    (pixel, leap) => leap.paint(pixel.position_2d(), light),
+    Leap.paint,
   )
 }
 
@@ -77,11 +78,12 @@ pub fn Meadow.follow(edit self, world: World) {
 }
 
 pub fn Meadow.draw(self, edit pass: RenderPass, light: Light) {
-  pass.draw_quads(
+  paint_each(
+    edit pass,
     gpu.Buffer.of(@flowers),
-    :premultiplied,
+    light,
     flower => Quad.square(flower.at, 6),
-    (pixel, flower) => flower.paint(pixel.position_2d(), light),
+    Flower.paint,
   )
 }
 
