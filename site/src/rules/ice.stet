@@ -50,6 +50,10 @@ pub fn Ice.wet(edit self, take puddle: Puddle) { @puddles.push(puddle) }
 pub fn Ice.freeze(edit self) {
   spec older = old @layers.size
   claim @puddles.is_empty()
+  claim every layer in @layers[older..] {
+    every cell in layer.puddle.cells { @covers(cell) }
+  }
+
   claim @layers.size == older + old @puddles.size and @layers[..older] == old @layers
   claim is_permutation(@layers[older..].map(layer => layer.puddle), old @puddles)
   claim every pitch: Pitch { @count_of(pitch) == (old self).count_of(pitch) }

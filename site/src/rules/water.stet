@@ -135,4 +135,22 @@ pub fn Water.tip(edit self, pan: Size, edit slope: Slope) {
   @trickles.append(spill(spilled, @pans[pan].lip(), edit slope))
 }
 
-pub fn Water.is_played_back(self) -> Bool { @owed.all(count => count == 0) }
+pub fn Water.is_played_back(self) -> Bool {
+  // Spring can't end while any ice is left, or any drop is still on its way.
+  claim if result {
+    @ice.layers.is_empty()
+      and @ice.puddles.is_empty()
+      and @trickles.is_empty()
+      and @echoes.is_empty()
+  }
+
+  prove every pitch: Pitch {
+    @pans.sum(pan => pan.water.count(note => note.pitch == pitch)) >= 0
+  }
+
+  prove if @ice.layers.first() is some(layer) { @owed[Int(layer.puddle.note.pitch)] > 0 }
+  prove if @ice.puddles.first() is some(puddle) { @owed[Int(puddle.note.pitch)] > 0 }
+  prove if @trickles.first() is some(trickle) { @owed[Int(trickle.note.pitch)] > 0 }
+  prove if @echoes.first() is some(echo) { @owed[Int(echo.note.pitch)] > 0 }
+  @owed.all(count => count == 0)
+}
