@@ -144,10 +144,6 @@ pub fn Water.is_played_back(self) -> Bool {
       and @echoes.is_empty()
   }
 
-  prove every pitch: Pitch {
-    @pans.sum(pan => pan.water.count(note => note.pitch == pitch)) >= 0
-  }
-
   prove if @ice.layers.first() is some(layer) { @owed[Int(layer.puddle.note.pitch)] > 0 }
   prove if @ice.puddles.first() is some(puddle) { @owed[Int(puddle.note.pitch)] > 0 }
   prove if @trickles.first() is some(trickle) { @owed[Int(trickle.note.pitch)] > 0 }
