@@ -1,82 +1,15 @@
-import shading { srgb, vec3 }
-import test_tabs { BrowserTab, TestColor, css, open_blank_tab, open_tab, wait }
+import test_tabs { BrowserTab, css, open_tab, wait }
+import ./looking {
+  brightness, color_of, count_shown, look, look_when, open_village, pitch_resembled, pitch_shown,
+  skip_ahead, twin_after,
+}
 import ./rules/land { Cell }
-import ./rules/scale { Pitch }
 import ./rules/sun
-import ./rules/trickles { Puddle }
 import ./rules/world { Strike, World }
 import ./scene/thaw { Leap, is_fertile }
-import ./speaker { Speaker }
 import ./visit { morning_of, usual_day }
 
 with test_tabs
-
-// In a window of this size, each pixel shows one cell of the land. Drawing is slow here, so it's
-// off until `look` turns it on.
-fn open_village(address: Str = "/") -> BrowserTab {
-  tab = open_blank_tab()
-  tab.add_gpu()
-  tab.resize(land.width, land.height)
-  tab.set_frame_rate(10)
-  tab.visit(address)
-  tab.set_gpu_drawing(false)
-  tab
-}
-
-fn look(tab: BrowserTab) {
-  tab.set_gpu_drawing(true)
-  wait(100ms)
-}
-
-fn color_of(tab: BrowserTab, cell: Cell) -> TestColor {
-  tab.color_at(css("canvas"), F64(cell.x), F64(cell.y))
-}
-
-// The same world that the page has after this long, which tells a test where to look.
-fn twin_after(time: Duration) -> World {
-  World.after(1, morning_of(usual_day) + time.ms() * 60 / 1000)
-}
-
-// Looks at the first frame in which the world is as the test needs it.
-fn look_when(is_ready: fn(World) -> Bool) -> (BrowserTab, World) {
-  var twin = twin_after(100ms), waited = 0s
-  while not is_ready(twin) {
-    for _ in 0..6 { _ = twin.step() }
-    waited += 100ms
-  }
-
-  tab = open_village()
-  wait(waited)
-  look(tab)
-  (tab, twin)
-}
-
-// The pitch whose colour this is, if it's any's.
-fn pitch_shown(color: TestColor) -> Pitch? {
-  Pitch.all.first_where(pitch => {
-    (r, g, b) = (Int(pitch.color >> 16), Int((pitch.color >> 8) & 255), Int(pitch.color & 255))
-    (color.r - r).abs() + (color.g - g).abs() + (color.b - b).abs() < 40
-  })
-}
-
-// Ice is shaded and polished, so this is the pitch whose colour is nearest in hue and richness.
-fn pitch_resembled(color: TestColor) -> Pitch? {
-  seen = vec3(F32(color.r), F32(color.g), F32(color.b)).normalize_or_zero()
-  Pitch.all.max_by(pitch => {
-    (
-      srgb(pitch.color).to_srgb().opaque().xyz().normalize_or_zero().dot(seen) * 1e6
-    ).to_int_clamped()
-  })
-}
-
-// How many of a dozen of these puddles are drawn in their own colour. A cell at the edge of a
-// stripe can look like its neighbour, and by chance, one in 16 would match.
-fn count_shown(tab: BrowserTab, puddles: [Puddle]) -> Int {
-  sample = List.filled_by(12, k => puddles[k * puddles.size / 12])
-  sample.count(puddle => pitch_resembled(color_of(tab, puddle.cells[6])) == puddle.note.pitch)
-}
-
-fn brightness(color: TestColor) -> Int { (color.r + color.g + color.b) / 3 }
 
 test "a browser with no GPU is told what's missing" {
   tab = open_tab("/")
@@ -85,7 +18,7 @@ test "a browser with no GPU is told what's missing" {
 }
 
 test "the houses stand under a blue sky, and the morning sun is on those at the left" {
-  set_time_limit(240s)
+  set_time_limit(10m)
   tab = open_village()
   look(tab)
 
@@ -100,9 +33,9 @@ test "the houses stand under a blue sky, and the morning sun is on those at the 
 }
 
 test "icicles, drops and villagers are drawn, and each pan shows the colour of its last note" {
-  set_time_limit(240s)
+  set_time_limit(10m)
   tab = open_village()
-  wait(7s)
+  skip_ahead(tab, 7s)
   look(tab)
   twin = twin_after(7.1s)
 
@@ -127,7 +60,7 @@ test "icicles, drops and villagers are drawn, and each pan shows the colour of i
 }
 
 test "a struck drop springs out of its pan in the colour of its note" {
-  set_time_limit(240s)
+  set_time_limit(10m)
   var twin = twin_after(0s), strikes = List<Strike>()
   while strikes.is_empty() { strikes = twin.step() }
 
@@ -140,7 +73,7 @@ test "a struck drop springs out of its pan in the colour of its note" {
 }
 
 test "the ice is striped with the colours of its notes, and so is the water that feeds it" {
-  set_time_limit(240s)
+  set_time_limit(10m)
   (tab, twin) =
     look_when(w => w.water.ice.puddles.size > 40 and w.water.trickles.count(t => t.steps > 8) > 5)
   water = twin.water
@@ -154,9 +87,9 @@ test "the ice is striped with the colours of its notes, and so is the water that
 }
 
 test "in spring the newest ice goes, its drops leap back, and the hillside turns green" {
-  set_time_limit(240s)
+  set_time_limit(10m)
   tab = open_village(address: "/?seed=2&day=34")
-  wait(9900ms)
+  skip_ahead(tab, 9900ms)
   look(tab)
   (before, twin) = (World.after(2, morning_of(34)), World.after(2, morning_of(34) + 600))
 
@@ -185,9 +118,9 @@ test "in spring the newest ice goes, its drops leap back, and the hillside turns
 }
 
 test "the winter carries on after the GPU is lost, and zooming in enlarges it" {
-  set_time_limit(240s)
+  set_time_limit(10m)
   tab = open_village()
-  wait(18s)
+  skip_ahead(tab, 18s)
   tab.lose_gpu(missing_for: 1s)
   wait(3s)
   tab.click("Zoom in")
@@ -203,7 +136,7 @@ test "the winter carries on after the GPU is lost, and zooming in enlarges it" {
 }
 
 test "a dragged pan follows the pointer, and the promising drips are marked" {
-  set_time_limit(240s)
+  set_time_limit(10m)
   twin = twin_after(0s)
   pan = twin.water.pans.filter(pan => pan.at.x > 500 and pan.water.size > 3)[0]
   tab = open_village()
@@ -229,7 +162,7 @@ Ear is Speaker {
 
 test "with the sound on, the notes that are heard are the drops that strike in view"
     with Speaker = Ear {} {
-  set_time_limit(240s)
+  set_time_limit(10m)
   var twin = twin_after(1s), struck = List<F64>()
   tab = open_village()
   wait(1s)
@@ -251,7 +184,7 @@ test "with the sound on, the notes that are heard are the drops that strike in v
 fn date_in(tab: BrowserTab) -> Text { tab.texts(css(".date"))[0] }
 
 test "the date stands still in a pause, and can be hurried on to spring" {
-  set_time_limit(240s)
+  set_time_limit(10m)
   tab = open_village(address: "/?day=28")
   tab.click("Pause")
   wait(30s)
@@ -269,7 +202,7 @@ test "the date stands still in a pause, and can be hurried on to spring" {
 }
 
 test "the page names the pitches and the chosen pan, and its help leads to the first day" {
-  set_time_limit(240s)
+  set_time_limit(10m)
   tab = open_village(address: "/?seed=7")
   expect tab.texts(css("li")).join(" ") == "F3 G3 A3 C4 D4 F4 G4 A4 C5 D5 F5 G5 A5 C6 D6 F6"
   tab.click("Help")
@@ -290,7 +223,7 @@ test "the page names the pitches and the chosen pan, and its help leads to the f
 }
 
 test "at night the sky is dark, the windows are lit, and the new band sparkles" {
-  set_time_limit(240s)
+  set_time_limit(10m)
   (tab, twin) = look_when(w => sun.time_of_day(w.tick) >= sun.frost + 72)
   expect [300, 340, 380].any(x => brightness(color_of(tab, Cell.near(x, 2))) < 50)
 

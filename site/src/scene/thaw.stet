@@ -55,26 +55,27 @@ pub fn draw_leaps(edit pass: RenderPass, world: World, light: Light) {
   )
 }
 
-// A flower opens as the thaw goes on from `sown`.
-data Flower { at: Vec2, color: Rgb, sown: F32 }
+// A flower opens as the thaw goes on from `opens_at`.
+data Flower { at: Vec2, color: Rgb, opens_at: F32 }
 
-// `seen` is the landing time of the last melted drop that has had its chance to sow a flower.
-pub type Meadow { flowers: List<Flower> = [], seen: Int = 0 }
+pub type Meadow { flowers: List<Flower> = [] }
 
 pub fn Meadow.new() -> Meadow { Meadow {} }
 
 pub fn is_fertile(cell: Cell) -> Bool { shading.random(cell.index()) < 0.3 }
 
+// All of a spring's flowers are sown at once, each to open when the ice on it has melted.
 pub fn Meadow.follow(edit self, world: World) {
   if world.season is :winter(_) { @flowers.clear() }
-  for echo in world.water.echoes {
-    if echo.lands_at > @seen and is_fertile(echo.from) {
-      color = srgb(echo.note.pitch.color)
-      @flowers.push(Flower { at: echo.from.center(), color, sown: progress(world) })
+  :spring(layer_count, _) = world.season else return
+  if not @flowers.is_empty() { return }
+
+  for k, layer in world.water.ice.layers {
+    if layer.puddle.cells.last() is some(cell) and is_fertile(cell) {
+      color = srgb(layer.puddle.note.pitch.color)
+      @flowers.push(Flower { at: cell.center(), color, opens_at: 1 - F32(k) / F32(layer_count) })
     }
   }
-
-  @seen = world.water.echoes.last()?.lands_at else @seen
 }
 
 pub fn Meadow.draw(self, edit pass: RenderPass, light: Light) {
@@ -88,7 +89,7 @@ pub fn Meadow.draw(self, edit pass: RenderPass, light: Light) {
 }
 
 fn Flower.paint(self, place: Vec2, light: Light) -> Rgba {
-  size = saturate((light.thaw - @sown * 0.97) * 35) + 0.001
+  size = saturate((light.thaw - min(@opens_at, 0.97)) * 35) + 0.001
   at = (place - @at) / size
   var brush = Brush { pixel: light.pixel / size }
   brush.fill(line(at, Vec2.zero(), vec2(0.6, 5)) - 0.3, rgb(0.03, 0.12, 0.03))
