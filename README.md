@@ -32,7 +32,7 @@ Press `?` for the keys.
 - Proved: for each pitch, the notes that have been played and not yet played back are exactly as many as those in the pans, on the hillside and in the air. Only the newest layer of ice can melt, and its drop carries the same note. The winter doesn't count as played back while any ice, puddle, trickle or melted drop is left.
 - Only tested: that the seasons turn, and that each spring plays every note of its winter once, from the newest band to the oldest, however the pans are moved.
 
-Nothing about the picture is proved. site/src/app.tests opens the page with a GPU, reads its text, and looks for the sky, sunlight, houses, icicles, drops, pans, splashes, trickles, ice, frost, villagers, melted drops and flowers. The pines, smoke and snowflakes have only been looked at, and no test covers how the pans sound.
+Nothing about the picture is proved. site/src/app.tests opens the page with a GPU, reads its text, and looks for the sky, sunlight, houses, icicles, drops, pans, splashes, trickles, ice and its shadows, frost, villagers, melted drops and flowers. The pines, smoke and snowflakes have only been looked at, and no test covers how the pans sound.
 
 ## Where the brief was silent
 

@@ -235,3 +235,33 @@ test "at night the sky is dark, the windows are lit, and the new band sparkles" 
   newest = layers[layers.size - 10..].map(layer => color_of(tab, layer.puddle.cells[0]))
   expect newest.count(color => brightness(color) > 210) >= 5
 }
+
+test "late in the winter, the ice throws shadows on the roofs and is hung with icicles" {
+  set_time_limit(10m)
+  tab = open_village(address: "/?seed=5&day=27")
+  skip_ahead(tab, 7900ms)
+  look(tab)
+  twin = World.after(5, morning_of(27) + 480)
+  (beam, ice) = (sun.beam_at(twin.tick), twin.water.ice)
+
+  roofs = twin.village.houses
+    .filter(house => house.style == :longhouse)
+    .flat_map(
+      house => List.filled_by(
+        9,
+        k => Cell.near(house.x - 12 + k * 3, house.ground - house.wall - 5),
+      )
+    )
+    .filter(cell => beam.depth_at(cell.center()) > 15)
+  shaded = roofs.filter(cell => not beam.warms(cell, ice))
+  sunny = roofs.filter(cell => beam.warms(cell, ice))
+  expect shaded[..8].count(cell => color_of(tab, cell).r < 210) >= 5
+  expect sunny[..8].count(cell => color_of(tab, cell).r > 240) >= 5
+
+  fed = twin.fed_icicles.filter(
+    icicle => icicle.is_lively() and icicle.root.x < 250 and icicle.root.y < 450
+  )
+  expect fed[..8].count(
+    icicle => brightness(color_of(tab, Cell.near(icicle.root.x, icicle.root.y + 3))) > 190
+  ) >= 6
+}
