@@ -64,6 +64,8 @@ pub fn Ice.freeze(edit self) {
     @layers.push(Layer { puddle, night: @nights })
   }
 
+  // The new layers are the sorted band, which is the puddles in another order.
+  prove @layers[older..].map(layer => layer.puddle) == band
   @nights += 1
 }
 
