@@ -59,7 +59,21 @@ pub fn Ice.freeze(edit self) {
   claim every pitch: Pitch { @count_of(pitch) == (old self).count_of(pitch) }
 
   band = replace(edit @puddles, []).sorted_by(puddle => puddle.note.tick)
-  for puddle in band {
+
+  // Sorting changes no count.
+  prove every pitch: Pitch {
+    band.count(puddle => puddle.note.pitch == pitch)
+      == old @puddles.count(puddle => puddle.note.pitch == pitch)
+  }
+
+  for done, puddle in band {
+    // Each puddle so far has added one layer of its own pitch.
+    invariant every pitch: Pitch {
+      @layers.count(layer => layer.puddle.note.pitch == pitch)
+        == old @layers.count(layer => layer.puddle.note.pitch == pitch)
+          + band[..done].count(frozen => frozen.note.pitch == pitch)
+    }
+
     for cell in puddle.cells { @owners[cell.index()] = @layers.size }
     @layers.push(Layer { puddle, night: @nights })
   }
