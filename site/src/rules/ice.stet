@@ -10,7 +10,7 @@ pub fn Layer.is_no_newer_than(self, other: Layer) -> Bool {
   @night < other.night or (@night == other.night and @puddle.note.tick <= other.puddle.note.tick)
 }
 
-// For each cell, `owners` has the position in `layers` of the one that covers it, or else -1.
+// For each cell, `owners` has the position in `layers` of the oldest that covers it, or else -1.
 pub type Ice {
   pub readonly puddles: List<Puddle> = [],
   pub readonly layers: List<Layer> = [],
@@ -24,6 +24,10 @@ pub type Ice {
         @layers[owner].puddle.cells.any(cell => cell.index() == index)
       }
   }
+  // Every layer still covers all of its cells.
+  claim every k, layer in @layers {
+    every cell in layer.puddle.cells { 0 <= @owners[cell.index()] <= k }
+  }
   // The layers are in order of age.
   claim every later in 0..@layers.size {
     every earlier in 0..later { @layers[earlier].is_no_newer_than(@layers[later]) }
@@ -33,7 +37,7 @@ pub type Ice {
 pub fn Ice.new() -> Ice { Ice { owners: List.filled(land.cell_count, -1) } }
 
 pub fn Ice.covers(self, cell: Cell) -> Bool {
-  claim if result { @layers.any(layer => layer.puddle.cells.has(cell)) }
+  claim result == @layers.any(layer => layer.puddle.cells.has(cell))
 
   @owners[cell.index()] >= 0
 }
@@ -74,7 +78,10 @@ pub fn Ice.freeze(edit self) {
           + band[..done].count(frozen => frozen.note.pitch == pitch)
     }
 
-    for cell in puddle.cells { @owners[cell.index()] = @layers.size }
+    for cell in puddle.cells {
+      if @owners[cell.index()] < 0 { @owners[cell.index()] = @layers.size }
+    }
+
     @layers.push(Layer { puddle, night: @nights })
   }
 
@@ -92,9 +99,24 @@ pub fn Ice.melt(edit self) -> Layer? {
     identical(self, old self)
   }
 
+  // The melted cells are bare, unless older ice lay under them, and no other cell changes.
+  claim if result is some(melted) {
+    every cell: Cell {
+      @covers(cell)
+        == if melted.puddle.cells.has(cell) {
+          @layers.any(older => older.puddle.cells.has(cell))
+        } else {
+          (old self).covers(cell)
+        }
+    }
+  }
+
   claim @puddles == old @puddles
 
   newest = try @layers.pop()
-  for cell in newest.puddle.cells { @owners[cell.index()] = -1 }
+  for cell in newest.puddle.cells {
+    if @owners[cell.index()] == @layers.size { @owners[cell.index()] = -1 }
+  }
+
   newest
 }

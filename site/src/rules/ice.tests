@@ -40,3 +40,17 @@ test "the newest band melts first, and each band from its last note to its first
   while ice.melt() is some(layer) { ticks.push(layer.puddle.note.tick) }
   expect ticks == [9, 8, 1, 7, 4, 2]
 }
+
+test "melting a layer uncovers the older one beneath it, and leaves its neighbour alone" {
+  notes = ten_notes()
+  var ice = Ice()
+  for tick, x in [5, 6, 5] {
+    ice.wet(puddle_at(notes[tick], x))
+    ice.freeze()
+  }
+
+  for is_covered in [(true, true), (true, false), (false, false)] {
+    expect ice.melt() is not none
+    expect (ice.covers(Cell { x: 5, y: 10 }), ice.covers(Cell { x: 6, y: 10 })) == is_covered
+  }
+}
