@@ -1,3 +1,4 @@
+import ./icicles
 import ./pans { Note, Pan }
 import ./trickles { Course, Trickle }
 
@@ -8,8 +9,8 @@ fn ten_notes() -> List<Note> {
   pan.tip()
 }
 
-fn puddle_at(note: Note, x: Int) -> Puddle {
-  cell = Cell.near(x, 10)
+fn puddle_at(note: Note, x: Int, y: Int = 10) -> Puddle {
+  cell = Cell.near(x, y)
   var trickle = Trickle(note, cell, [Course.ending_at(cell)], 0)
   while not trickle.has_arrived() { trickle.run() }
   trickle.settle()
@@ -53,4 +54,12 @@ test "melting a layer uncovers the older one beneath it, and leaves its neighbou
     expect ice.melt() is not none
     expect (ice.covers(Cell { x: 5, y: 10 }), ice.covers(Cell { x: 6, y: 10 })) == is_covered
   }
+}
+
+test "a point of the ice feeds one icicle, however many layers lie on it" {
+  notes = ten_notes()
+  var ice = Ice()
+  for tick, y in [4, 10, 10] { ice.wet(puddle_at(notes[tick], 5, y)) }
+  ice.freeze()
+  expect icicles.hang_from_ice(ice).map(icicle => icicle.root) == [Cell { x: 5, y: 10 }]
 }

@@ -43,12 +43,12 @@ pub fn hang_from_eaves(village: Village, edit rng: Rng) -> List<Icicle> {
 }
 
 // The icicles that the ice feeds, which hang from the points of its hem. Each column keeps its own
-// rhythm as the ice grows down it.
+// rhythm as the ice grows down it. A point has one icicle, however many layers lie on it.
 pub fn hang_from_ice(ice: Ice) -> List<Icicle> {
-  var icicles = List<Icicle>()
+  var icicles = List<Icicle>(), roots = Set<Cell>()
   for layer in ice.layers {
     for cell in layer.puddle.cells {
-      if is_point_of(ice, cell) {
+      if is_point_of(ice, cell) and roots.add(cell) {
         var rng = random.new(cell.x)
         icicles.push(Icicle.random(edit rng, cell, cell.x % 11 == 0))
       }

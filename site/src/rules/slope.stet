@@ -79,8 +79,10 @@ fn Slope.carve(edit self, step: Step, basin: Int) {
 }
 
 // The courses from `lip` to the next `count` cells that its water wets, in order. Those cells
-// aren't bare afterward. There are fewer only if the hillside has no room left.
-pub fn Slope.pour(edit self, lip: Cell, count: Int) -> List<Course> {
+// aren't bare afterward. If there's too little bare ground in reach, the rest of the water stays
+// on top of the first cells that it ran over.
+pub fn Slope.pour(edit self, lip: Cell, count: Size) -> List<Course> {
+  claim result.size == count
   claim every course in result { course.source() == lip }
 
   ends = @glaze_nearest(lip, count)
@@ -93,9 +95,9 @@ fn is_sooner(a: Reach, b: Reach) -> Bool { a.effort + a.lag < b.effort + b.lag }
 
 // This is Dijkstra's search, except that a spill keeps to the first basin that it wets for as long
 // as it can. Spread over several, its stripes would be too thin to see.
-fn Slope.glaze_nearest(edit self, lip: Cell, count: Int) -> List<Cell> {
+fn Slope.glaze_nearest(edit self, lip: Cell, count: Size) -> List<Cell> {
   @searches += 1
-  var ends = List<Cell>(), frontier = Heap<Reach>(), filling: Int? = none
+  var ends = List<Cell>(), wetted = List<Cell>(), frontier = Heap<Reach>(), filling: Int? = none
   frontier.push(Reach { cell: lip, flow: :down, effort: 0 }, is_sooner)
   while ends.size < count and frontier.pop(is_sooner) is some(reach) {
     index = reach.cell.index()
@@ -112,13 +114,15 @@ fn Slope.glaze_nearest(edit self, lip: Cell, count: Int) -> List<Cell> {
       ends.push(reach.cell)
     }
 
+    if wetted.size < count and @patches[index].surface == :glazed { wetted.push(reach.cell) }
     (@visits[index], @flows[index]) = (@searches, reach.flow)
     for flow in Direction.all {
       if @step_from(reach, flow) is some(next) { frontier.push(next, is_sooner) }
     }
   }
 
-  ends
+  // Some cell was wetted, since there's hillside at the foot of every column.
+  ends + List.filled_by(count - ends.size, k => wetted[k % wetted.size])
 }
 
 fn Slope.step_from(self, reach: Reach, flow: Direction) -> Reach? {

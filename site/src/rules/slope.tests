@@ -2,6 +2,15 @@ import random
 
 fn ends_of(courses: [Course]) -> List<Cell> { courses.map(course => course.end()) }
 
+pub fn glazed_all_over(village: Village) -> Slope {
+  var slope = Slope(village)
+  for edit patch in slope.patches {
+    if patch.surface == :bare { patch.surface = :glazed }
+  }
+
+  slope
+}
+
 test "each spill reaches bare cells, over nothing but earlier water and open air" {
   village = Village(1)
   var slope = Slope(village), wet = Set<Cell>(), rng = random.new(each(1, 2, 3, 4))
@@ -28,4 +37,11 @@ test "water that's spilled on a street hangs below it, longer than it's wide" {
   deepest = ends.map(end => end.y - lip.y).max() else 0
   widest = ends.map(end => (end.x - lip.x).abs()).max() else 0
   expect deepest > widest
+}
+
+test "there's hillside at the foot of every column, so no spill falls off the land" (seed: Int) {
+  slope = Slope(Village(seed))
+  for x in 0..land.width {
+    expect slope.patches[Cell.near(x, land.height - 1).index()].surface == :bare
+  }
 }

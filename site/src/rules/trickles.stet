@@ -37,10 +37,12 @@ pub type Trickle {
   pub readonly delay: Size,
   pub readonly steps: Size = 0,
 }
+  claim @courses.size >= 1
   claim every course in @courses { course.source() == @lip }
 
 // `delay` is how many ticks pass before this drop's turn to leave the pan.
 pub fn Trickle.new(note: Note, lip: Cell, take courses: List<Course>, delay: Size) -> Trickle {
+  proved require courses.size >= 1
   proved require every course in courses { course.source() == lip }
 
   Trickle { note, lip, courses, delay }
@@ -57,6 +59,8 @@ pub fn Trickle.has_arrived(self) -> Bool { @courses.all(course => @steps >= cour
 
 // Where one drop has come to rest.
 pub type Puddle { pub readonly note: Note, pub readonly cells: List<Cell> }
+  // Every note leaves a stripe.
+  claim @cells.size >= 1
 
 pub fn Trickle.settle(self) -> Puddle {
   proved require @has_arrived()

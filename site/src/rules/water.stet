@@ -67,6 +67,7 @@ pub fn Water.drip(edit self, from: Cell, to: Int, tick: Int, edit slope: Slope) 
 // The oldest drop leaves first and stops soonest, so the stripes are in the order of the notes.
 fn spill(notes: [Note], lip: Cell, edit slope: Slope) -> List<Trickle> {
   claim result.map(trickle => trickle.note) == notes
+  claim every trickle in result { trickle.lip == lip and trickle.courses.size == 12 }
   claim every pitch: Pitch {
     result.count(trickle => trickle.note.pitch == pitch) == notes.count(note => note.pitch == pitch)
   }
@@ -74,8 +75,7 @@ fn spill(notes: [Note], lip: Cell, edit slope: Slope) -> List<Trickle> {
   courses = slope.pour(lip, notes.size * cells_per_drop)
   var trickles = List<Trickle>()
   for k, note in notes {
-    (first, last) = (k * cells_per_drop, (k + 1) * cells_per_drop)
-    share = courses[min(first, courses.size)..min(last, courses.size)]
+    share = courses[k * cells_per_drop..(k + 1) * cells_per_drop]
     trickles.push(Trickle(note, lip, share, (k + 3) * ticks_between_spilled_drops))
   }
 
@@ -110,9 +110,8 @@ pub fn Water.melt(edit self, tick: Int) {
   }
 
   layer = @ice.melt() else return
-  note = layer.puddle.note
-  from = layer.puddle.cells.last() else @pans[note.pan].at
-  @echoes.push(Echo { note, from, lands_at: tick + leap_ticks })
+  (note, cells) = (layer.puddle.note, layer.puddle.cells)
+  @echoes.push(Echo { note, from: cells[cells.size - 1], lands_at: tick + leap_ticks })
 }
 
 // Returns the note of the next melted drop, if it has reached its pan.

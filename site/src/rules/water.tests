@@ -1,3 +1,4 @@
+import ./slope { glazed_all_over }
 import ./village { Village }
 
 test "a milk pan's notes overflow, freeze beneath it, and come back in reverse" {
@@ -28,4 +29,21 @@ test "a milk pan's notes overflow, freeze beneath it, and come back in reverse" 
   while water.land_echo(1056) is some(note) { echoed.push(note) }
   expect echoed == played.reversed()
   expect water.is_played_back() and not water.ice.covers(spot)
+}
+
+test "a note leaves a stripe even on a hillside that has no room left" {
+  village = Village(1)
+  spot = village.nearest_spot(Cell { x: 400, y: 420 })
+  var slope = glazed_all_over(village), water = Water()
+  water.set_out(:milk_pan, spot)
+  for tick in 0..15 {
+    _ = water.drip(Cell.near(spot.x, spot.y - 20), spot.y, tick, edit slope)
+  }
+
+  for _ in 0..200 { water.run() }
+  water.freeze()
+
+  cells = water.ice.layers.flat_map(layer => layer.puddle.cells)
+  expect water.ice.layers.size == 15 and Set.of(cells).size == 15 * 12
+  expect cells.all(cell => village.is_hillside(cell) and cell.steps_to(spot) < 60)
 }
