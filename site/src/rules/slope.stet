@@ -4,7 +4,7 @@
 import shading { abs, fract }
 import ./basins { Step }
 import ./land { Cell }
-import ./trickles { Course, Direction }
+import ./trickles { Course, Direction, most_rows_climbed }
 import ./village { Village }
 
 // Water can't cling to the sky or to a warm house, so it falls straight past them.
@@ -22,20 +22,26 @@ const street_effort = 20
 // How much more effort a spill spends on its own basin before it turns to another.
 const loyalty = 600
 
-// `visits` has the number of the last search that reached each cell, and `flows` the direction in
-// which it came. They're kept between searches only to save clearing them.
+// `visits` has the number of the last search that reached each cell, `flows` the direction in
+// which it came, and `climbs` how many rows it had climbed. They're kept between searches only to
+// save clearing them.
 pub type Slope {
   patches: List<Patch>,
   visits: List<Int>,
   flows: List<Direction>,
+  climbs: List<u8>,
   searches: Int = 0,
 }
+  claim @patches.size == land.cell_count and @visits.size == land.cell_count
+  claim @flows.size == land.cell_count and @climbs.size == land.cell_count
+  claim every visit in @visits { visit <= @searches }
 
 pub fn Slope.new(village: Village) -> Slope {
   var slope = Slope {
     patches: List.filled_by(land.cell_count, k => gully_patch(village, Cell.from_index(k))),
     visits: List.filled(land.cell_count, 0),
     flows: List.filled(land.cell_count, Direction.down),
+    climbs: List.filled(land.cell_count, u8(0)),
   }
 
   for k, step in basins.terrace_steps(village) { slope.carve(step, -1 - k) }
@@ -89,17 +95,52 @@ pub fn Slope.pour(edit self, lip: Cell, count: Size) -> List<Course> {
   ends.map(end => @course_between(lip, end))
 }
 
-data Reach { cell: Cell, flow: Direction, effort: Int, lag: Int = 0, has_waited: Bool = false }
+data Reach {
+  cell: Cell,
+  flow: Direction,
+  effort: Int,
+  climbed: u8 = 0,
+  lag: Int = 0,
+  has_waited: Bool = false,
+}
+
+spec fn Slope.has_reached(self, cell: Cell) -> Bool { @visits[cell.index()] == @searches }
+
+// Water could run into this cell from one that the search has reached, and not climb too far.
+spec fn Slope.can_enter(self, lip: Cell, cell: Cell, flow: Direction, climbed: u8) -> Bool {
+  from = flow.upstream_of(cell)
+  climbed <= most_rows_climbed
+    and if cell != lip {
+      @has_reached(from) and climbed == @climbs[from.index()] + (if flow == :up { 1 } else { 0 })
+    }
+}
+
+// Each cell that the search has reached can be traced a step back toward the lip.
+spec fn Slope.is_traceable(self, lip: Cell) -> Bool {
+  every cell: Cell {
+    if @has_reached(cell) {
+      @can_enter(lip, cell, @flows[cell.index()], @climbs[cell.index()])
+    }
+  }
+}
 
 fn is_sooner(a: Reach, b: Reach) -> Bool { a.effort + a.lag < b.effort + b.lag }
 
 // This is Dijkstra's search, except that a spill keeps to the first basin that it wets for as long
 // as it can. Spread over several, its stripes would be too thin to see.
 fn Slope.glaze_nearest(edit self, lip: Cell, count: Size) -> List<Cell> {
+  claim result.size == count
+  claim @is_traceable(lip) and every end in result { @has_reached(end) }
+
   @searches += 1
   var ends = List<Cell>(), wetted = List<Cell>(), frontier = Heap<Reach>(), filling: Int? = none
   frontier.push(Reach { cell: lip, flow: :down, effort: 0 }, is_sooner)
   while ends.size < count and frontier.pop(is_sooner) is some(reach) {
+    invariant @is_traceable(lip)
+    invariant every next in frontier.items() { @can_enter(lip, next.cell, next.flow, next.climbed) }
+    invariant every cell in ends { @has_reached(cell) }
+    invariant every cell in wetted { @has_reached(cell) }
+
     index = reach.cell.index()
     if @visits[index] == @searches { continue }
     if @patches[index].surface == :bare {
@@ -115,8 +156,12 @@ fn Slope.glaze_nearest(edit self, lip: Cell, count: Size) -> List<Cell> {
     }
 
     if wetted.size < count and @patches[index].surface == :glazed { wetted.push(reach.cell) }
-    (@visits[index], @flows[index]) = (@searches, reach.flow)
+    (@visits[index], @flows[index], @climbs[index]) = (@searches, reach.flow, reach.climbed)
     for flow in Direction.all {
+      invariant every next in frontier.items() {
+        @can_enter(lip, next.cell, next.flow, next.climbed)
+      }
+
       if @step_from(reach, flow) is some(next) { frontier.push(next, is_sooner) }
     }
   }
@@ -129,6 +174,8 @@ fn Slope.step_from(self, reach: Reach, flow: Direction) -> Reach? {
   cell = Cell.near(reach.cell.x + flow.dx, reach.cell.y + flow.dy)
   (here, there) = (@patches[reach.cell.index()], @patches[cell.index()])
   if @visits[cell.index()] == @searches or (here.surface == :open and flow != :down) { return none }
+  climbed = if flow == :up { reach.climbed + 1 } else { reach.climbed }
+  if climbed > most_rows_climbed { return none }
 
   effort = match flow {
     :up => climbing_effort
@@ -137,7 +184,7 @@ fn Slope.step_from(self, reach: Reach, flow: Direction) -> Reach? {
     :left | :right => if there.basin == here.basin { there.tilt } else { ridge_effort }
   }
 
-  Reach { cell, flow, effort: reach.effort + effort, lag: there.lag }
+  Reach { cell, flow, effort: reach.effort + effort, climbed, lag: there.lag }
 }
 
 // A gully winds, and water that's running down it follows the bends.
@@ -146,9 +193,16 @@ fn Patch.has_ridge_to(self, other: Patch) -> Bool {
 }
 
 fn Slope.course_between(self, lip: Cell, end: Cell) -> Course {
+  proved require @is_traceable(lip) and @has_reached(end)
   claim result.source() == lip
 
   var course = Course.ending_at(end)
-  while course.source() != lip { course.trace_back(@flows[course.source().index()]) }
+  while course.source() != lip {
+    invariant @has_reached(course.source())
+    invariant course.climbed + @climbs[course.source().index()] <= most_rows_climbed
+
+    course.trace_back(@flows[course.source().index()])
+  }
+
   course
 }

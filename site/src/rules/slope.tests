@@ -45,3 +45,16 @@ test "there's hillside at the foot of every column, so no spill falls off the la
     expect slope.patches[Cell.near(x, land.height - 1).index()].surface == :bare
   }
 }
+
+fn rows_climbed(course: Course) -> Int {
+  List.filled_by(course.cells.size, k => max(course.after(k).y - course.after(k + 1).y, 0)).sum()
+}
+
+test "water that pools at the foot of the hill rises six rows, and then freezes over itself" {
+  var slope = Slope(Village(1)), courses = List<Course>()
+  for _ in 0..40 { courses.append(slope.pour(Cell { x: 400, y: 499 }, 180)) }
+  expect courses.map(rows_climbed).max() == 6
+
+  ends = ends_of(courses)
+  expect Set.of(ends[..7 * 800]).size == 7 * 800 and ends.all(end => end.y >= 493)
+}

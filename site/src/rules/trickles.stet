@@ -10,10 +10,25 @@ pub table Direction | dx: Int | dy: Int {
   right             | 1       | 0
 }
 
-// The way that one thread of water runs. It's traced upstream, so its end comes first.
-pub type Course { pub readonly cells: List<Cell> } where cells.size >= 1
+// The cell that water has just left, if it ran into `cell` in this direction.
+pub fn Direction.upstream_of(self, cell: Cell) -> Cell { Cell.near(cell.x - @dx, cell.y - @dy) }
+
+// Water wells up a little as it fills a hollow, but by no more than the shallowest pan is deep.
+pub const most_rows_climbed = 6
+
+// The way that one thread of water runs. It's traced upstream, so its end comes first. `climbed`
+// counts its steps uphill.
+pub type Course {
+  pub readonly cells: List<Cell>,
+  pub readonly climbed: Size = 0,
+} where cells.size >= 1
   // Water never jumps a cell.
   claim every k in 1..@cells.size { @cells[k].steps_to(@cells[k - 1]) <= 1 }
+  // Water is never more than six rows above anywhere that it has been.
+  claim @climbed <= 6
+  claim every earlier in 0..@cells.size {
+    every later in 0..earlier { @cells[earlier].y - @cells[later].y <= @climbed }
+  }
 
 pub fn Course.ending_at(end: Cell) -> Course { Course { cells: [end] } }
 
@@ -22,8 +37,10 @@ pub fn Course.end(self) -> Cell { @cells[0] }
 
 // Adds the cell that the water came from, given the direction in which it was running.
 pub fn Course.trace_back(edit self, flow: Direction) {
-  source = @source()
-  @cells.push(Cell.near(source.x - flow.dx, source.y - flow.dy))
+  proved require flow != :up or @climbed < most_rows_climbed
+
+  @cells.push(flow.upstream_of(@source()))
+  if flow == :up { @climbed += 1 }
 }
 
 // Where the water is after this many steps. It waits at the end.
