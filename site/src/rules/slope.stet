@@ -7,6 +7,8 @@ import ./land { Cell }
 import ./trickles { Course, Direction, most_rows_climbed }
 import ./village { Village }
 
+part slope_proofs
+
 // Water can't cling to the sky or to a warm house, so it falls straight past them.
 type Surface = open | bare | glazed
 
@@ -84,12 +86,56 @@ fn Slope.carve(edit self, step: Step, basin: Int) {
   }
 }
 
+spec fn Slope.surface_at(self, cell: Cell) -> Surface { @patches[cell.index()].surface }
+
+// The course crosses no dry ground, and falls straight down past the sky and the houses.
+spec fn Slope.can_carry(self, course: Course) -> Bool {
+  every k, cell in course.cells {
+    match @surface_at(cell) {
+      :bare => false
+      :glazed => true
+      :open => k > 0 and Direction.down.upstream_of(course.cells[k - 1]) == cell
+    }
+  }
+}
+
+// These cells have been glazed since the slope was as it is in `earlier`, and no others.
+spec fn Slope.has_glazed(self, ends: [Cell], earlier: Slope) -> Bool {
+  every cell: Cell {
+    if ends.has(cell) {
+      @surface_at(cell) == :glazed and earlier.surface_at(cell) != :open
+    } else {
+      @surface_at(cell) == earlier.surface_at(cell)
+    }
+  }
+}
+
+spec fn Slope.has_room_below(self, lip: Cell) -> Bool {
+  any cell: Cell {
+    cell.x == lip.x and cell.y >= lip.y and @surface_at(cell) == :bare
+  }
+}
+
+spec fn Slope.has_a_place_for_each(self, ends: [Cell]) -> Bool {
+  every k, end in ends {
+    @surface_at(end) == :bare and every other in 0..k { ends[other] != end }
+  }
+}
+
 // The courses from `lip` to the next `count` cells that its water wets, in order. Those cells
 // aren't bare afterward. If there's too little bare ground in reach, the rest of the water stays
 // on top of the first cells that it ran over.
 pub fn Slope.pour(edit self, lip: Cell, count: Size) -> List<Course> {
   claim result.size == count
-  claim every course in result { course.source() == lip }
+  claim every course in result { course.source() == lip and @can_carry(course) }
+
+  // Water clings only to the hillside, and wets nothing but the ends of its courses.
+  claim @has_glazed(result.map(course => course.end()), old self)
+
+  // Each thread has a bare cell to itself, so long as any ground is left straight below the lip.
+  claim if @has_room_below(lip) {
+    (old self).has_a_place_for_each(result.map(course => course.end()))
+  }
 
   ends = @glaze_nearest(lip, count)
   ends.map(end => @course_between(lip, end))
@@ -104,26 +150,6 @@ data Reach {
   has_waited: Bool = false,
 }
 
-spec fn Slope.has_reached(self, cell: Cell) -> Bool { @visits[cell.index()] == @searches }
-
-// Water could run into this cell from one that the search has reached, and not climb too far.
-spec fn Slope.can_enter(self, lip: Cell, cell: Cell, flow: Direction, climbed: u8) -> Bool {
-  from = flow.upstream_of(cell)
-  climbed <= most_rows_climbed
-    and if cell != lip {
-      @has_reached(from) and climbed == @climbs[from.index()] + (if flow == :up { 1 } else { 0 })
-    }
-}
-
-// Each cell that the search has reached can be traced a step back toward the lip.
-spec fn Slope.is_traceable(self, lip: Cell) -> Bool {
-  every cell: Cell {
-    if @has_reached(cell) {
-      @can_enter(lip, cell, @flows[cell.index()], @climbs[cell.index()])
-    }
-  }
-}
-
 fn is_sooner(a: Reach, b: Reach) -> Bool { a.effort + a.lag < b.effort + b.lag }
 
 // This is Dijkstra's search, except that a spill keeps to the first basin that it wets for as long
@@ -131,6 +157,8 @@ fn is_sooner(a: Reach, b: Reach) -> Bool { a.effort + a.lag < b.effort + b.lag }
 fn Slope.glaze_nearest(edit self, lip: Cell, count: Size) -> List<Cell> {
   claim result.size == count
   claim @is_traceable(lip) and every end in result { @has_reached(end) }
+  claim @has_glazed(result, old self)
+  claim if @has_room_below(lip) { (old self).has_a_place_for_each(result) }
 
   @searches += 1
   var ends = List<Cell>(), wetted = List<Cell>(), frontier = Heap<Reach>(), filling: Int? = none
@@ -139,8 +167,11 @@ fn Slope.glaze_nearest(edit self, lip: Cell, count: Size) -> List<Cell> {
     invariant @is_traceable(lip)
     invariant every next in frontier.items() { @can_enter(lip, next.cell, next.flow, next.climbed) }
     invariant every cell in ends { @has_reached(cell) }
-    invariant every cell in wetted { @has_reached(cell) }
+    invariant every cell in wetted { @has_reached(cell) and @surface_at(cell) == :glazed }
+    invariant @has_glazed(ends, old self) and (old self).has_a_place_for_each(ends)
+    invariant @keeps_falling(lip, frontier.items())
 
+    spec earlier = self
     index = reach.cell.index()
     if @visits[index] == @searches { continue }
     if @patches[index].surface == :bare {
@@ -157,20 +188,57 @@ fn Slope.glaze_nearest(edit self, lip: Cell, count: Size) -> List<Cell> {
 
     if wetted.size < count and @patches[index].surface == :glazed { wetted.push(reach.cell) }
     (@visits[index], @flows[index], @climbs[index]) = (@searches, reach.flow, reach.climbed)
-    for flow in Direction.all {
-      invariant every next in frontier.items() {
-        @can_enter(lip, next.cell, next.flow, next.climbed)
-      }
-
-      if @step_from(reach, flow) is some(next) { frontier.push(next, is_sooner) }
+    prove every cell: Cell {
+      @has_reached(cell) == (cell == reach.cell or earlier.has_reached(cell))
     }
+
+    prove every cell: Cell {
+      if earlier.has_reached(cell) { @will_reach(below(cell), frontier.items()) }
+    }
+
+    @spread(reach, edit frontier)
+  }
+
+  // A search that ran out of cells has been all the way down.
+  prove if ends.size < count { not @has_room_below(lip) } by {
+    has_fallen_to(self, lip, land.height - 1)
   }
 
   // Some cell was wetted, since there's hillside at the foot of every column.
   ends + List.filled_by(count - ends.size, k => wetted[k % wetted.size])
 }
 
+fn Slope.spread(self, reach: Reach, edit frontier: Heap<Reach>) {
+  proved require @has_reached(reach.cell) and @climbs[reach.cell.index()] == reach.climbed
+  proved require reach.climbed <= most_rows_climbed
+  claim every cell: Cell {
+    if @will_reach(cell, old frontier.items()) { @will_reach(cell, frontier.items()) }
+  }
+
+  claim @will_reach(below(reach.cell), frontier.items())
+  claim every next in frontier.items() {
+    (old frontier).items().has(next) or @follows_on(next.cell, next.flow, next.climbed)
+  }
+
+  for done, flow in Direction.all {
+    invariant done <= Int(Direction.down) or @will_reach(below(reach.cell), frontier.items())
+
+    if @step_from(reach, flow) is some(next) { frontier.push(next, is_sooner) }
+  }
+}
+
 fn Slope.step_from(self, reach: Reach, flow: Direction) -> Reach? {
+  proved require reach.climbed <= most_rows_climbed
+
+  // Nothing stops water from falling.
+  claim if flow == :down {
+    if result is some(next) {
+      next.cell == below(reach.cell)
+    } else {
+      @has_reached(below(reach.cell))
+    }
+  }
+
   cell = Cell.near(reach.cell.x + flow.dx, reach.cell.y + flow.dy)
   (here, there) = (@patches[reach.cell.index()], @patches[cell.index()])
   if @visits[cell.index()] == @searches or (here.surface == :open and flow != :down) { return none }
@@ -193,12 +261,12 @@ fn Patch.has_ridge_to(self, other: Patch) -> Bool {
 }
 
 fn Slope.course_between(self, lip: Cell, end: Cell) -> Course {
-  proved require @is_traceable(lip) and @has_reached(end)
-  claim result.source() == lip
+  proved require @is_traceable(lip) and @has_reached(end) and @surface_at(end) == :glazed
+  claim result.source() == lip and result.end() == end and @can_carry(result)
 
   var course = Course.ending_at(end)
   while course.source() != lip {
-    invariant @has_reached(course.source())
+    invariant @has_reached(course.source()) and course.end() == end and @can_carry(course)
     invariant course.climbed + @climbs[course.source().index()] <= most_rows_climbed
 
     course.trace_back(@flows[course.source().index()])

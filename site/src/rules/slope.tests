@@ -58,3 +58,13 @@ test "water that pools at the foot of the hill rises six rows, and then freezes 
   ends = ends_of(courses)
   expect Set.of(ends[..7 * 800]).size == 7 * 800 and ends.all(end => end.y >= 493)
 }
+
+test "water can cling to all of the hillside, and to no house and none of the sky" {
+  village = Village(each(1, 2, 3))
+  (slope, houses) = (Slope(village), Set.of(village.houses.flat_map(house => house.cells())))
+  for index, patch in slope.patches {
+    cell = Cell.from_index(index)
+    expect patch.surface
+      == if village.is_hillside(cell) and not houses.has(cell) { :bare } else { :open }
+  }
+}

@@ -18,10 +18,8 @@ pub const most_rows_climbed = 6
 
 // The way that one thread of water runs. It's traced upstream, so its end comes first. `climbed`
 // counts its steps uphill.
-pub type Course {
-  pub readonly cells: List<Cell>,
-  pub readonly climbed: Size = 0,
-} where cells.size >= 1
+pub type Course { pub readonly cells: List<Cell>, pub readonly climbed: Size = 0 }
+  where cells.size >= 1
   // Water never jumps a cell.
   claim every k in 1..@cells.size { @cells[k].steps_to(@cells[k - 1]) <= 1 }
   // Water is never more than six rows above anywhere that it has been.
