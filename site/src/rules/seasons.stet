@@ -14,6 +14,8 @@ pub type Season =
   | spring(layers: Int, melts_at: Int)
   | summer(ends_at: Int)
 
+pub spec fn Season.is_cold(self) -> Bool { self is :winter(_) | :last_night }
+
 // How long spring waits between two notes that were played at these ticks. It keeps their rhythm,
 // but skips the long silences.
 pub fn rest_between(later: Int, earlier: Int) -> Int {

@@ -39,6 +39,8 @@ pub fn Villager.give_up(edit self, taken: Size) {
 }
 
 pub fn Villager.step(edit self, tick: Int, village: Village, edit water: Water, edit rng: Rng) {
+  claim water.has_same_notes_as(old water)
+
   match copy @errand {
     :stroll(to) => if tick % 8 == 0 and @walk_to(to) and rng.chance(0.03) {
       @errand = :stroll(@street.spot(@x + rng.between(-40, 40)).x)

@@ -36,6 +36,25 @@ pub type Water {
 
 pub fn Water.new() -> Water { Water { ice: Ice(), owed: List.filled(Pitch.all.size, 0) } }
 
+pub spec fn Water.notes_owed(self, pitch: Pitch) -> Int { @owed[Int(pitch)] }
+
+// No note is waiting in a pan, running down the hillside or lying in a puddle.
+pub spec fn Water.has_nothing_to_freeze(self) -> Bool {
+  @pans.all(pan => pan.water.is_empty()) and @trickles.is_empty() and @ice.puddles.is_empty()
+}
+
+// What spring has still to play: the drops in the air, and then the ice from its newest layer.
+pub spec fn Water.playlist(self) -> [Note] {
+  @echoes.map(echo => echo.note) + @ice.layers.map(layer => layer.puddle.note).reversed()
+}
+
+// Nothing differs but where the pans are.
+pub spec fn Water.has_same_notes_as(self, other: Water) -> Bool {
+  (@trickles, @ice, @echoes, @owed) == (other.trickles, other.ice, other.echoes, other.owed)
+    and @pans.size == other.pans.size
+    and every k, pan in @pans { pan.water == other.pans[k].water }
+}
+
 pub fn Water.set_out(edit self, kind: Kind, at: Cell) { @pans.push(Pan(@pans.size, kind, at)) }
 
 pub fn Water.move_pan(edit self, pan: Size, to: Cell) { @pans[pan].at = to }
@@ -84,6 +103,10 @@ fn spill(notes: [Note], lip: Cell, edit slope: Slope) -> List<Trickle> {
 
 // Moves each trickle on by a cell. Those that have arrived become puddles.
 pub fn Water.run(edit self) {
+  claim identical(self, Water { ..old self, trickles: @trickles, ice: @ice })
+  claim @ice.layers == old @ice.layers
+  claim if old @trickles.is_empty() { identical(self, old self) }
+
   for k in reverse 0..@trickles.size { @run_trickle(k) }
 }
 
@@ -108,6 +131,8 @@ pub fn Water.melt(edit self, tick: Int) {
   claim if old @ice.layers.last() is some(newest) {
     @echoes.map(echo => echo.note) == old @echoes.map(echo => echo.note) + [newest.puddle.note]
   }
+
+  claim @playlist() == old @playlist()
 
   layer = @ice.melt() else return
   (note, cells) = (layer.puddle.note, layer.puddle.cells)

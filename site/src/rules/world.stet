@@ -3,6 +3,7 @@ import random { Rng }
 import ./icicles { Drop, Icicle }
 import ./land { Cell }
 import ./pans { Kind, Note }
+import ./scale { Pitch }
 import ./seasons { Season }
 import ./slope { Slope }
 import ./sun
@@ -32,6 +33,13 @@ pub type World {
   slope: Slope,
   rng: Rng,
 }
+  // Spring begins only when all of the winter is in the ice, and ends only when that's all gone.
+  claim match @season {
+    :winter(_) | :last_night => @water.echoes.is_empty()
+    :spring(_, _) => @drops.is_empty() and @water.has_nothing_to_freeze()
+    :summer(_) =>
+      @drops.is_empty() and @water.has_nothing_to_freeze() and @water.playlist().is_empty()
+  }
 
 pub fn World.new(seed: Int) -> World {
   village = Village(seed)
@@ -89,6 +97,29 @@ pub fn World.put_down(edit self) {
 
 // Moves on by one tick, and returns the notes that were struck in it.
 pub fn World.step(edit self) -> List<Strike> {
+  spec was_cold = old @season.is_cold()
+  claim @tick == old @tick + 1
+
+  // Winter records just the notes that are heard, and spring plays them back in reverse.
+  claim if was_cold {
+    every pitch: Pitch {
+      @water.notes_owed(pitch)
+        == (old @water).notes_owed(pitch) + result.count(strike => strike.note.pitch == pitch)
+    }
+  } else {
+    old @water.playlist() == result.map(strike => strike.note) + @water.playlist()
+  }
+
+  // No ice melts in winter, and it grows only at night.
+  claim if was_cold { (old @water.ice.layers).is_prefix_of(@water.ice.layers) }
+  claim @water.ice.layers.is_prefix_of(old @water.ice.layers)
+    or (was_cold and sun.time_of_day(@tick) > sun.dusk)
+
+  // There's a frost every night.
+  claim if old @season is :winter(_) and sun.time_of_day(@tick) == sun.frost {
+    @water.ice.layers.size == old (@water.ice.layers.size + @water.ice.puddles.size)
+  }
+
   @tick += 1
   match copy @season {
     :winter(began) => @pass_winter(began)
@@ -97,12 +128,25 @@ pub fn World.step(edit self) -> List<Strike> {
     :summer(ends_at) => if @tick >= ends_at { @begin_winter() }
   }
 
-  for edit villager in @villagers { villager.step(@tick, @village, edit @water, edit @rng) }
+  @move_villagers()
   @water.run()
   @move_drops() + @land_echoes()
 }
 
+fn World.move_villagers(edit self) {
+  claim identical(self, World { ..old self, villagers: @villagers, water: @water, rng: @rng })
+  claim @water.has_same_notes_as(old @water)
+
+  for edit villager in @villagers {
+    invariant @water.has_same_notes_as(old @water)
+
+    villager.step(@tick, @village, edit @water, edit @rng)
+  }
+}
+
 fn World.pass_winter(edit self, began: Int) {
+  proved require @season is :winter(_)
+
   if @tick % sun.ticks_per_beat == 0 { @start_drops() }
   if sun.time_of_day(@tick) == sun.dusk { @plan_errands() }
   if sun.time_of_day(@tick) == sun.frost { @freeze() }
@@ -117,6 +161,8 @@ fn World.plan_errands(edit self) {
 }
 
 fn World.pass_last_night(edit self) {
+  proved require @season is :last_night
+
   if not @drops.is_empty() { return }
   if @water.pans.find_where(pan => not pan.water.is_empty()) is some(pan) {
     @water.tip(pan, edit @slope)
@@ -128,6 +174,10 @@ fn World.pass_last_night(edit self) {
 
 // Melts the newest note, and any others of the same chord.
 fn World.pass_spring(edit self, layers: Int) {
+  proved require @season is :spring(_, _)
+  claim @water.playlist() == old @water.playlist()
+  claim @water.ice.layers.is_prefix_of(old @water.ice.layers)
+
   var rest = 0
   while rest == 0 and @newest_note() is some(note) {
     @water.melt(@tick)
@@ -145,11 +195,16 @@ fn World.pass_spring(edit self, layers: Int) {
 fn World.newest_note(self) -> Note? { @water.ice.layers.last()?.puddle.note }
 
 fn World.begin_winter(edit self) {
+  proved require @season is :summer(_)
+
   (@season, @slope) = (:winter(@tick), Slope(@village))
   @placed.retain(pan => @held == pan)
 }
 
 fn World.start_drops(edit self) {
+  proved require @season is :winter(_)
+  claim identical(self, World { ..old self, drops: @drops })
+
   (beam, beat) = (sun.beam_at(@tick), @tick / sun.ticks_per_beat)
 
   // The icicles that hang from the ice stand out as far as it does, so it doesn't shade them.
@@ -162,6 +217,14 @@ fn World.start_drops(edit self) {
 }
 
 fn World.move_drops(edit self) -> List<Strike> {
+  claim identical(self, World { ..old self, drops: @drops, water: @water, slope: @slope })
+  claim @water.ice == old @water.ice and @water.echoes == old @water.echoes
+  claim if old @drops.is_empty() { result.is_empty() }
+  claim every pitch: Pitch {
+    @water.notes_owed(pitch)
+      == (old @water).notes_owed(pitch) + result.count(strike => strike.note.pitch == pitch)
+  }
+
   var strikes = List<Strike>()
   for drop in replace(edit @drops, []) {
     (from, to) = (drop.place_at(@tick - 1), drop.place_at(@tick))
@@ -176,6 +239,12 @@ fn World.move_drops(edit self) -> List<Strike> {
 }
 
 fn World.land_echoes(edit self) -> List<Strike> {
+  claim identical(self, World { ..old self, water: @water })
+  claim @water.ice == old @water.ice
+  claim if old @water.echoes.is_empty() { identical(@water, old @water) }
+  claim old @water.echoes.map(echo => echo.note)
+    == result.map(strike => strike.note) + @water.echoes.map(echo => echo.note)
+
   var strikes = List<Strike>()
   while @water.land_echo(@tick) is some(note) {
     strikes.push(Strike { note, at: @water.pans[note.pan].mouth() })
