@@ -19,6 +19,10 @@ pub fn Icicle.tip(self) -> Cell { Cell.near(@root.x, @root.y + @length) }
 pub fn Icicle.is_lively(self) -> Bool { lively_periods.has(@period) }
 pub fn Icicle.is_due(self, beat: Int) -> Bool { (beat + @phase) % @period == 0 }
 
+pub spec fn Icicle.ends_at(self, cell: Cell) -> Bool {
+  cell.x == @root.x and cell.y == (@root.y + @length).clamp(0, land.height - 1)
+}
+
 fn Icicle.random(edit rng: Rng, root: Cell, is_lively: Bool) -> Icicle {
   Icicle {
     root,
@@ -73,9 +77,11 @@ pub const swelling_ticks = 18
 // A drop falls (ticks * ticks / this) rows.
 pub const slowness = 80
 
-// The drop clings for just long enough to land on a beat.
+// The drop clings for just long enough to reach the highest pan on a beat.
 pub fn Drop.new(tip: Cell, floor: Int, pans: [Pan], tick: Int) -> Drop {
-  target = pans.first_where(pan => pan.catches(tip, floor))?.rim() else floor
+  claim result.tip == tip and result.floor == floor and result.falls_at >= tick + swelling_ticks
+
+  target = pans.filter_map(pan => if pan.catches(tip, floor) { pan.rim() } else { none }).min() else floor
   var flight = 0
   while tip.y + flight * flight / slowness < target { flight += 1 }
 
@@ -84,6 +90,20 @@ pub fn Drop.new(tip: Cell, floor: Int, pans: [Pan], tick: Int) -> Drop {
 }
 
 pub fn Drop.place_at(self, tick: Int) -> Cell {
+  claim result.x == @tip.x and result.y == @row_at(tick)
+
   age = max(tick - @falls_at, 0)
   Cell.near(@tip.x, min(@tip.y + age * age / slowness, @floor))
+}
+
+// In this tick, the drop passes down through the pan's mouth. It doesn't call `Pan.catches`, so
+// that a slip in that is noticed.
+pub spec fn Drop.enters(self, pan: Pan, tick: Int) -> Bool {
+  pan.at.x - pan.kind.radius <= @tip.x <= pan.at.x + pan.kind.radius
+    and @row_at(tick - 1) < pan.at.y - pan.kind.depth <= @row_at(tick)
+}
+
+pub spec fn Drop.row_at(self, tick: Int) -> Int {
+  fallen = if tick <= @falls_at { 0 } else { (tick - @falls_at) * (tick - @falls_at) / slowness }
+  max(min(@tip.y + fallen, min(@floor, land.height - 1)), 0)
 }

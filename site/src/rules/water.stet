@@ -25,6 +25,7 @@ pub type Water {
   pub readonly echoes: List<Echo> = [],
   owed: List<Int>,
 } where owed.size == Pitch.all.size
+  claim every k, pan in @pans { pan.id == k }
   // No note is lost, made up or given another pitch along the way.
   claim every pitch: Pitch {
     @owed[Int(pitch)]
@@ -55,6 +56,11 @@ pub spec fn Water.has_same_notes_as(self, other: Water) -> Bool {
     and every k, pan in @pans { pan.water == other.pans[k].water }
 }
 
+pub spec fn Water.has_pans_placed_as(self, others: [Pan]) -> Bool {
+  @pans.size == others.size
+    and every k, pan in @pans { pan.at == others[k].at and pan.kind == others[k].kind }
+}
+
 pub fn Water.set_out(edit self, kind: Kind, at: Cell) { @pans.push(Pan(@pans.size, kind, at)) }
 
 pub fn Water.move_pan(edit self, pan: Size, to: Cell) { @pans[pan].at = to }
@@ -69,8 +75,13 @@ pub fn Water.stand_pan(edit self, pan: Size, village: Village) {
 pub fn Water.drip(edit self, from: Cell, to: Int, tick: Int, edit slope: Slope) -> Note? {
   claim (result is not none) == old @pans.any(pan => pan.catches(from, to))
   claim if result is some(note) {
-    old @pans.any(pan => pan.catches(from, to) and pan.pitch() == note.pitch)
+    note.tick == tick
+      and (old @pans).get(note.pan) is some(pan)
+      and pan.catches(from, to)
+      and pan.pitch() == note.pitch
   }
+
+  claim @has_pans_placed_as(old @pans)
 
   claim every pitch: Pitch {
     @owed[Int(pitch)] == (old @owed)[Int(pitch)] + (if result?.pitch == pitch { 1 } else { 0 })

@@ -2,14 +2,14 @@
 import random { Rng }
 import ./icicles { Drop, Icicle }
 import ./land { Cell }
-import ./pans { Kind, Note }
+import ./pans { Kind, Note, Pan }
 import ./scale { Pitch }
 import ./seasons { Season }
 import ./slope { Slope }
 import ./sun
 import ./village { Village }
 import ./villagers { Villager }
-import ./water { Water }
+import ./water { Echo, Water }
 
 // How far apart the villagers set their pans, so that each curtain has room to grow.
 const pan_spacing = 44
@@ -95,10 +95,54 @@ pub fn World.put_down(edit self) {
   if @held.take() is some(pan) { @water.stand_pan(pan, @village) }
 }
 
+spec fn is_caught(drop: Drop, pans: [Pan], tick: Int) -> Bool {
+  pans.any(pan => drop.enters(pan, tick))
+}
+
+// One of these drops has just entered the pan that sounded, and the strike is where that drop is.
+spec fn Strike.is_a_drop(self, drops: [Drop], pans: [Pan], tick: Int) -> Bool {
+  @note.tick == tick
+    and pans.get(@note.pan) is some(pan)
+    and drops.any(
+      drop => drop.enters(pan, tick) and @at.x == drop.tip.x and @at.y == drop.row_at(tick)
+    )
+}
+
+// This melted drop has ended its leap, at the mouth of the pan that first played it.
+spec fn Strike.is_the_echo(self, echo: Echo, pans: [Pan], tick: Int) -> Bool {
+  @note == echo.note
+    and echo.lands_at <= tick
+    and pans.get(@note.pan) is some(pan)
+    and @at.x == pan.at.x
+    and @at.y == max(pan.at.y - pan.kind.depth, 0)
+}
+
 // Moves on by one tick, and returns the notes that were struck in it.
 pub fn World.step(edit self) -> List<Strike> {
   spec was_cold = old @season.is_cold()
   claim @tick == old @tick + 1
+
+  // Every note is a drop at a pan's mouth, wherever that pan has got to.
+  claim every k, strike in result {
+    if was_cold {
+      strike.is_a_drop(old @drops, @water.pans, @tick)
+    } else {
+      (old @water.echoes).get(k) is some(echo) and strike.is_the_echo(echo, @water.pans, @tick)
+    }
+  }
+
+  // Each drop that reaches a pan plays one note, and is then gone.
+  claim if was_cold {
+    result.size == (old @drops).count(drop => is_caught(drop, @water.pans, @tick))
+  }
+
+  claim every drop in @drops { not is_caught(drop, @water.pans, @tick) }
+  claim every drop in old @drops {
+    @drops.has(drop) or is_caught(drop, @water.pans, @tick) or drop.row_at(@tick) >= drop.floor
+  }
+
+  // A new drop first swells at the tip of an icicle.
+  claim every drop in @drops { (old @drops).has(drop) or (old self).can_start(drop) }
 
   // Winter records just the notes that are heard, and spring plays them back in reverse.
   claim if was_cold {
@@ -121,16 +165,33 @@ pub fn World.step(edit self) -> List<Strike> {
   }
 
   @tick += 1
+  @pass_season()
+  @move_villagers()
+  @water.run()
+
+  // The drops that have just started are still at their tips.
+  prove every drop in @drops[old @drops.size..] { not is_caught(drop, @water.pans, @tick) }
+  prove @drops.count(drop => is_caught(drop, @water.pans, @tick))
+    == (old @drops).count(drop => is_caught(drop, @water.pans, @tick))
+
+  @move_drops() + @land_echoes()
+}
+
+fn World.pass_season(edit self) {
+  claim @tick == old @tick and @has_only_started_drops_since(old self)
+  claim every pitch: Pitch { @water.notes_owed(pitch) == (old @water).notes_owed(pitch) }
+  claim if old @season.is_cold() {
+    @water.echoes.is_empty()
+  } else {
+    @drops.is_empty() and @water.playlist() == old @water.playlist()
+  }
+
   match copy @season {
     :winter(began) => @pass_winter(began)
     :last_night => @pass_last_night()
     :spring(layers, melts_at) => if @tick >= melts_at { @pass_spring(layers) }
     :summer(ends_at) => if @tick >= ends_at { @begin_winter() }
   }
-
-  @move_villagers()
-  @water.run()
-  @move_drops() + @land_echoes()
 }
 
 fn World.move_villagers(edit self) {
@@ -146,6 +207,7 @@ fn World.move_villagers(edit self) {
 
 fn World.pass_winter(edit self, began: Int) {
   proved require @season is :winter(_)
+  claim @has_only_started_drops_since(old self)
 
   if @tick % sun.ticks_per_beat == 0 { @start_drops() }
   if sun.time_of_day(@tick) == sun.dusk { @plan_errands() }
@@ -176,6 +238,10 @@ fn World.pass_last_night(edit self) {
 fn World.pass_spring(edit self, layers: Int) {
   proved require @season is :spring(_, _)
   claim @water.playlist() == old @water.playlist()
+  claim every k, echo in @water.echoes {
+    (old @water.echoes).get(k) == echo or echo.lands_at > @tick
+  }
+
   claim @water.ice.layers.is_prefix_of(old @water.ice.layers)
 
   var rest = 0
@@ -201,8 +267,19 @@ fn World.begin_winter(edit self) {
   @placed.retain(pan => @held == pan)
 }
 
+spec fn World.can_start(self, drop: Drop) -> Bool {
+  drop.falls_at >= @tick + icicles.swelling_ticks
+    and (@eave_icicles + @fed_icicles).any(icicle => icicle.ends_at(drop.tip))
+}
+
+spec fn World.has_only_started_drops_since(self, earlier: World) -> Bool {
+  earlier.drops.is_prefix_of(@drops)
+    and every drop in @drops[earlier.drops.size..] { earlier.can_start(drop) }
+}
+
 fn World.start_drops(edit self) {
   proved require @season is :winter(_)
+  claim @has_only_started_drops_since(old self)
   claim identical(self, World { ..old self, drops: @drops })
 
   (beam, beat) = (sun.beam_at(@tick), @tick / sun.ticks_per_beat)
@@ -219,7 +296,12 @@ fn World.start_drops(edit self) {
 fn World.move_drops(edit self) -> List<Strike> {
   claim identical(self, World { ..old self, drops: @drops, water: @water, slope: @slope })
   claim @water.ice == old @water.ice and @water.echoes == old @water.echoes
-  claim if old @drops.is_empty() { result.is_empty() }
+  claim @water.has_pans_placed_as(old @water.pans)
+  claim every strike in result { strike.is_a_drop(old @drops, old @water.pans, @tick) }
+  claim result.size == old @drops.count(drop => is_caught(drop, @water.pans, @tick))
+  claim @drops == old @drops.filter(
+    drop => not is_caught(drop, @water.pans, @tick) and drop.row_at(@tick) < drop.floor
+  )
   claim every pitch: Pitch {
     @water.notes_owed(pitch)
       == (old @water).notes_owed(pitch) + result.count(strike => strike.note.pitch == pitch)
@@ -240,7 +322,11 @@ fn World.move_drops(edit self) -> List<Strike> {
 
 fn World.land_echoes(edit self) -> List<Strike> {
   claim identical(self, World { ..old self, water: @water })
-  claim @water.ice == old @water.ice
+  claim @water.ice == old @water.ice and @water.pans == old @water.pans
+  claim every k, strike in result {
+    (old @water.echoes).get(k) is some(echo) and strike.is_the_echo(echo, @water.pans, @tick)
+  }
+
   claim if old @water.echoes.is_empty() { identical(@water, old @water) }
   claim old @water.echoes.map(echo => echo.note)
     == result.map(strike => strike.note) + @water.echoes.map(echo => echo.note)

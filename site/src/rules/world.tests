@@ -129,3 +129,73 @@ test "however the pans are waved about, spring gives back exactly the winter's n
 
   expect winter.size > 1000 and in_order(spring) == in_order(winter)
 }
+
+// A keen visitor keeps one pan just under the lowest of the falling drops.
+fn chase_drops(edit world: World) {
+  falling = world.drops.filter(drop => drop.falls_at < world.tick)
+  lowest = falling.map(drop => drop.place_at(world.tick)).max_by(cell => cell.y) else return
+  world.hold(4, Cell.near(lowest.x, lowest.y + 8))
+}
+
+type Catch = held | from_the_ice | melted
+
+test "all year, every note is a drop in a pan, even one that's held" {
+  set_time_limit(120s)
+  var world = World(each(1, 5)), seen = Set<Catch>()
+  eave_tips = Set.of(world.eave_icicles.map(icicle => icicle.tip()))
+  while world.season is not :summer(_) {
+    if world.tick % 20 == 0 { chase_drops(edit world) }
+    (drops, echoes) = (copy world.drops, copy world.water.echoes)
+    strikes = world.step()
+    landing = echoes.filter(echo => echo.lands_at == world.tick).map(echo => echo.note)
+    if world.season is :spring(_, _) { expect strikes.map(strike => strike.note) == landing }
+
+    for strike in strikes {
+      pan = world.water.pans[strike.note.pan]
+      expect (strike.at.x - pan.at.x).abs() <= pan.kind.radius
+      expect pan.at.y - pan.kind.depth <= strike.at.y <= pan.at.y
+      if world.held == pan.id { seen.add(:held) }
+      if drops.first_where(drop => drop.place_at(world.tick) == strike.at) is some(drop) {
+        if not eave_tips.has(drop.tip) { seen.add(:from_the_ice) }
+      } else {
+        expect landing.has(strike.note)
+        seen.add(:melted)
+      }
+    }
+  }
+
+  expect seen == Set.of(Catch.all)
+}
+
+fn carried_pan(world: World) -> Pan? {
+  for villager in world.villagers {
+    if villager.errand is :carry(pan, _) and world.water.pans[pan].at.y < villager.street.y {
+      return world.water.pans[pan]
+    }
+  }
+
+  none
+}
+
+// Villagers carry pans after dusk, when hardly a drop falls, so this test adds its own.
+test "a pan that a villager is carrying catches a drop in the air" {
+  var world = World(1)
+  while carried_pan(world) is none { _ = world.step() }
+
+  pan = carried_pan(world) else panic("the loop ends with a pan carried")
+  tip = Cell.near(pan.at.x, pan.at.y - pan.kind.depth - 1)
+  world.drops = [Drop { tip, floor: land.height - 1, falls_at: world.tick - 8 }]
+  expect world.step().map(strike => (strike.note.pan, strike.at))
+    == [(pan.id, Cell.near(tip.x, tip.y + 1))]
+  expect world.drops.is_empty()
+}
+
+test "a pan that's held still above another plays on the beat" {
+  var world = World(1)
+  lower =
+    world.water.pans.first_where(pan => pan.kind == :milk_pan) else panic("there's no milk pan")
+  upper = lower.id + Kind.all.size
+  world.hold(upper, Cell.near(lower.at.x, lower.at.y - 8))
+  notes = run_days(edit world, 1).map(strike => strike.note).filter(note => note.pan == upper)
+  expect notes.size >= 3 and notes.all(note => note.tick % sun.ticks_per_beat == 0)
+}
