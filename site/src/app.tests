@@ -181,6 +181,24 @@ test "with the sound on, the notes that are heard are the drops that strike in v
   expect struck.size > 3 and Speaker.ring.calls.map(call => call.args.hertz) == struck
 }
 
+test "the page is silent until it's asked, and a hurried spring sounds only 40 notes a second"
+    with Speaker = Ear {} {
+  set_time_limit(10m)
+  tab = open_village(address: "/?day=30")
+  tab.click("Hurry the weeks")
+  wait(300ms)
+  expect Speaker.ring.calls.is_empty()
+
+  // The first frame has a full chord, and each of the next twenty has a tenth of a second's notes.
+  tab.click("Sound")
+  wait(2100ms)
+  expect Speaker.ring.calls.size == 12 + 80
+
+  tab.click("Sound")
+  wait(300ms)
+  expect Speaker.ring.calls.size == 12 + 80
+}
+
 fn date_in(tab: BrowserTab) -> Text { tab.texts(css(".date"))[0] }
 
 test "the date stands still in a pause, and can be hurried on to spring" {

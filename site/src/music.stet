@@ -2,13 +2,10 @@
 import ./rules/world { Strike }
 import ./speaker { Speaker }
 import ./viewport { Viewport }
-
-// When the days are hurried, more notes than this would only be noise, so the rest are just seen.
-const most_notes_a_second = 40.0
-const most_notes_at_once = 12.0
+import ./voices { Voices }
 
 pub var is_on = false
-var spare_voices = most_notes_at_once
+var spare_voices = Voices()
 
 pub fn toggle() {
   @is_on = not @is_on
@@ -17,11 +14,14 @@ pub fn toggle() {
 
 // A note is only heard if its drop can be seen.
 pub fn play(strikes: [Strike], viewport: Viewport, seconds: F64) {
+  claim before Speaker.ring(hertz, _, _) {
+    strikes.any(strike => viewport.shows(strike.at) and identical(hertz, strike.note.pitch.hertz()))
+  }
+
   if not @is_on { return }
-  @spare_voices = min(@spare_voices + seconds * most_notes_a_second, most_notes_at_once)
   seen = strikes.filter(strike => viewport.shows(strike.at))
-  chord = seen[..@spare_voices.to_int_clamped(0, seen.size)]
-  @spare_voices -= F64(chord.size)
+  micros = (seconds * 1e6).round().to_int_clamped(0, 1_000_000)
+  chord = seen[..@spare_voices.admit(seen.size, micros)]
   for strike in chord {
     side = F64(viewport.in_window(strike.at).x) * 2.0 - 1.0
     Speaker.ring(strike.note.pitch.hertz(), side, 1.0 / F64(chord.size).sqrt())

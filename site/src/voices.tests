@@ -1,0 +1,16 @@
+test "a flood of notes is cut to a first chord of 12, and then 40 a second, at any frame rate" {
+  rate = each(10, 50, 125)
+  frames = List.filled(10 * rate + 1, Frame { struck: 100, micros: 1_000_000 / rate })
+  expect sounded_in(frames, Voices()) == 12 + 400
+}
+
+test "a tune of 40 notes a second loses none" {
+  expect sounded_in(List.filled(100, Frame { struck: 4, micros: 100_000 }), Voices()) == 400
+}
+
+test "a long silence saves up only one chord" {
+  var voices = Voices()
+  expect voices.admit(0, 60_000_000) == 0
+  expect voices.admit(100, 0) == 12
+  expect voices.admit(100, 0) == 0
+}
