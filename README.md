@@ -38,7 +38,8 @@ Nothing about the picture is proved. site/src/app.tests opens the page with a GP
 
 - A pan that overflows tips out all that it holds. If it stayed full, it would play one note all winter, and its ice would have no stripes.
 - A drop that misses the pans sinks into the snow, with no sound and no ice.
-- In spring, each melted drop leaps back to the pan that first played it, and sounds the same note. So those notes come from drops hitting pans too. A note that waited in its pan for a day or two is in a later band, and comes back with that one.
+- In spring, each melted drop leaps back to the pan that first played it, and sounds the same note. So those notes come from drops hitting pans too.
+- A note waits in its pan until that tips, at its 15th drop or on the last night. It freezes in a band of that time, and comes back with that one, so spring reverses the ice exactly and the winter only roughly. With no pan touched, about one note in twenty freezes more than two days late, and one in village 519501 is 12 days late. In a pan that's moved away from the drips, a note can wait all winter.
 - Spring keeps the winter's rhythms at four times the speed, and skips its silences.
 - At most about 40 notes a second are sounded. The rest, as when the days are hurried, are only seen.
 

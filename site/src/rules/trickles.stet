@@ -67,6 +67,9 @@ pub fn Trickle.run(edit self) {
   claim identical(self, Trickle { ..old self, delay: @delay, steps: @steps })
   claim @steps <= old @steps + 1
 
+  // It never stalls or runs back.
+  claim @steps >= old @steps and @steps - @delay == old (@steps - @delay) + 1
+
   if @delay > 0 { @delay -= 1 } else { @steps += 1 }
 }
 

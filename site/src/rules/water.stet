@@ -179,6 +179,9 @@ pub fn Water.is_played_back(self) -> Bool {
       and @echoes.is_empty()
   }
 
+  // Nor does it go on once they've all been played.
+  claim if @has_nothing_to_freeze() and @playlist().is_empty() { result }
+
   prove if @ice.layers.first() is some(layer) { @owed[Int(layer.puddle.note.pitch)] > 0 }
   prove if @ice.puddles.first() is some(puddle) { @owed[Int(puddle.note.pitch)] > 0 }
   prove if @trickles.first() is some(trickle) { @owed[Int(trickle.note.pitch)] > 0 }

@@ -199,3 +199,20 @@ test "a pan that's held still above another plays on the beat" {
   notes = run_days(edit world, 1).map(strike => strike.note).filter(note => note.pan == upper)
   expect notes.size >= 3 and notes.all(note => note.tick % sun.ticks_per_beat == 0)
 }
+
+test "a note can wait 12 days in a quiet pan, but freezes within two frosts of being spilled" {
+  set_time_limit(120s)
+  var world = World(519501), spilled_at = Map<Note, Int>(), most_days_late = 0
+  while world.season is not :spring(_, _) {
+    older = world.water.ice.layers.size
+    _ = world.step()
+    for trickle in world.water.trickles { _ = spilled_at.get_or_insert(trickle.note, world.tick) }
+    for layer in world.water.ice.layers[older..] {
+      note = layer.puddle.note
+      expect spilled_at.get(note) is some(tick) and world.tick - tick < 2 * sun.ticks_per_day
+      most_days_late = max(most_days_late, (world.tick - note.tick) / sun.ticks_per_day)
+    }
+  }
+
+  expect most_days_late == 12
+}
