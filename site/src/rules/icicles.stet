@@ -81,7 +81,8 @@ pub const slowness = 80
 pub fn Drop.new(tip: Cell, floor: Int, pans: [Pan], tick: Int) -> Drop {
   claim result.tip == tip and result.floor == floor and result.falls_at >= tick + swelling_ticks
 
-  target = pans.filter_map(pan => if pan.catches(tip, floor) { pan.rim() } else { none }).min() else floor
+  target =
+    pans.filter_map(pan => if pan.catches(tip, floor) { pan.rim() } else { none }).min() else floor
   var flight = 0
   while tip.y + flight * flight / slowness < target { flight += 1 }
 

@@ -20,9 +20,17 @@ pub fn Villager.new(street: Ledge) -> Villager {
   Villager { street, x, errand: :stroll(x) }
 }
 
+pub spec fn Villager.wants(self, pan: Size) -> Bool {
+  @errand is :fetch(wanted, _) | :carry(wanted, _) and wanted == pan
+}
+
 // `drips` has the places where the promising drips land, and `placed` the pans that the visitor has
 // put somewhere, which are left alone.
 pub fn Villager.plan(edit self, pans: [Pan], placed: Set<Size>, drips: [Cell], edit rng: Rng) {
+  claim every pan in placed {
+    if @wants(pan) { (old self).wants(pan) }
+  }
+
   if @errand is not :stroll(_) { return }
   ours = pans.filter(pan => @street.has(pan.at) and not placed.has(pan.id))
   local_drips = drips.filter(drip => @street.has(drip))
@@ -40,6 +48,11 @@ pub fn Villager.give_up(edit self, taken: Size) {
 
 pub fn Villager.step(edit self, tick: Int, village: Village, edit water: Water, edit rng: Rng) {
   claim water.has_same_notes_as(old water)
+  claim every pan: Size {
+    if @wants(pan) { (old self).wants(pan) }
+  }
+
+  claim every id, pan in old water.pans { (old self).wants(id) or water.pans[id].at == pan.at }
 
   match copy @errand {
     :stroll(to) => if tick % 8 == 0 and @walk_to(to) and rng.chance(0.03) {

@@ -33,6 +33,11 @@ pub type World {
   slope: Slope,
   rng: Rng,
 }
+  // No villager goes for a pan that the visitor is holding or has placed.
+  claim if @held is some(pan) { @placed.has(pan) }
+  claim every villager in @villagers {
+    every pan in @placed { not villager.wants(pan) }
+  }
   // Spring begins only when all of the winter is in the ice, and ends only when that's all gone.
   claim match @season {
     :winter(_) | :last_night => @water.echoes.is_empty()
@@ -117,6 +122,12 @@ spec fn Strike.is_the_echo(self, echo: Echo, pans: [Pan], tick: Int) -> Bool {
     and @at.y == max(pan.at.y - pan.kind.depth, 0)
 }
 
+spec fn World.has_left_alone(self, placed: Set<Size>, pans: [Pan]) -> Bool {
+  every id, pan in pans {
+    if placed.has(id) { @water.pans.get(id)?.at == pan.at }
+  }
+}
+
 // Moves on by one tick, and returns the notes that were struck in it.
 pub fn World.step(edit self) -> List<Strike> {
   spec was_cold = old @season.is_cold()
@@ -164,8 +175,13 @@ pub fn World.step(edit self) -> List<Strike> {
     @water.ice.layers.size == old (@water.ice.layers.size + @water.ice.puddles.size)
   }
 
+  // The visitor's pans stay where they were put, until the next winter.
+  claim @has_left_alone(old @placed, old @water.pans)
+  claim @placed == old @placed or (old @season is :summer(_) and @season is :winter(_))
+
   @tick += 1
   @pass_season()
+  spec layers = @water.ice.layers
   @move_villagers()
   @water.run()
 
@@ -174,10 +190,15 @@ pub fn World.step(edit self) -> List<Strike> {
   prove @drops.count(drop => is_caught(drop, @water.pans, @tick))
     == (old @drops).count(drop => is_caught(drop, @water.pans, @tick))
 
-  @move_drops() + @land_echoes()
+  strikes = @move_drops() + @land_echoes()
+
+  // Only the season has changed the ice.
+  prove identical(@water.ice.layers, layers)
+  strikes
 }
 
 fn World.pass_season(edit self) {
+  claim @water.has_pans_placed_as(old @water.pans)
   claim @tick == old @tick and @has_only_started_drops_since(old self)
   claim every pitch: Pitch { @water.notes_owed(pitch) == (old @water).notes_owed(pitch) }
   claim if old @season.is_cold() {
@@ -185,6 +206,9 @@ fn World.pass_season(edit self) {
   } else {
     @drops.is_empty() and @water.playlist() == old @water.playlist()
   }
+
+  claim @water.ice.layers.is_prefix_of(old @water.ice.layers)
+    or (old @season.is_cold() and sun.time_of_day(@tick) > sun.dusk)
 
   match copy @season {
     :winter(began) => @pass_winter(began)
@@ -196,10 +220,13 @@ fn World.pass_season(edit self) {
 
 fn World.move_villagers(edit self) {
   claim identical(self, World { ..old self, villagers: @villagers, water: @water, rng: @rng })
-  claim @water.has_same_notes_as(old @water)
+  claim @water.has_same_notes_as(old @water) and @has_left_alone(@placed, old @water.pans)
 
   for edit villager in @villagers {
     invariant @water.has_same_notes_as(old @water)
+    invariant every id, pan in old @water.pans {
+      if @placed.has(id) { @water.pans[id].at == pan.at }
+    }
 
     villager.step(@tick, @village, edit @water, edit @rng)
   }
