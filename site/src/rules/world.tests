@@ -70,6 +70,10 @@ fn play_until(edit world: World, is_done: fn(Season) -> Bool) -> List<Note> {
 
 fn in_order(notes: [Note]) -> List<Note> { notes.sorted_by(n => (n.tick, n.pan, Int(n.pitch))) }
 
+fn frozen_cells(world: World) -> List<Cell> {
+  world.water.ice.layers.flat_map(layer => layer.puddle.cells)
+}
+
 test "each spring plays every note of its winter once, newest band first, and leaves no ice" {
   set_time_limit(120s)
   var world = World(each(1, 2, 3))
@@ -77,6 +81,9 @@ test "each spring plays every note of its winter once, newest band first, and le
     began = world.tick
     winter = play_until(edit world, season => season is :spring(_, _))
     expect winter.size > 4000 and (world.tick - began) / sun.ticks_per_day == 27
+
+    // With no pan touched, there's room for every stripe, and again the next year.
+    expect Set.of(frozen_cells(world)).size == winter.size * 12
 
     record = world.water.ice.layers.map(layer => layer.puddle.note)
     spring = play_until(edit world, season => season is :summer(_))
@@ -215,4 +222,48 @@ test "a note can wait 12 days in a quiet pan, but freezes within two frosts of b
   }
 
   expect most_days_late == 12
+}
+
+test "when a visitor crowds the hillside, each note still runs from its pan and leaves a stripe" {
+  set_time_limit(120s)
+  var world = World(1), played = 0, wetted = Set<Cell>()
+  while world.season is not :spring(_, _) {
+    if world.tick % 3 == 0 { chase_drops(edit world) }
+    running = world.water.trickles.map(trickle => trickle.note)
+    played += world.step().size
+    for trickle in world.water.trickles {
+      pan = world.water.pans[trickle.note.pan]
+      expect running.has(trickle.note) or trickle.lip.steps_to(pan.at) <= pan.kind.radius
+      for course in trickle.courses { wetted.add(course.after(trickle.steps)) }
+    }
+  }
+
+  cells = frozen_cells(world)
+  expect cells.size == played * 12 and Set.of(cells).size < cells.size
+  expect cells.all(cell => wetted.has(cell) and world.village.is_hillside(cell))
+}
+
+test "late in the winter, just the icicles in the sun drip, and none that the ice shades" {
+  set_time_limit(120s)
+  var world = World.after(1, 20 * sun.ticks_per_day), shaded = 0
+  for _ in 0..sun.ticks_per_day / sun.ticks_per_beat {
+    for _ in 1..sun.ticks_per_beat { _ = world.step() }
+    older = copy world.drops
+    _ = world.step()
+
+    (beam, beat) = (sun.beam_at(world.tick), world.tick / sun.ticks_per_beat)
+    var tips = List<Cell>()
+    for k, icicle in world.eave_icicles + world.fed_icicles {
+      if not icicle.is_due(beat) or not beam.reaches(icicle.tip()) { continue }
+      sunward = Cell.under(beam.sunward_of(icicle.tip().center()))
+      is_shaded = k < world.eave_icicles.size and world.water.ice.covers(sunward)
+      if is_shaded { shaded += 1 } else { tips.push(icicle.tip()) }
+    }
+
+    // A drop that starts at the foot of the land is gone at once.
+    tips.retain(tip => tip.y < land.height - 1)
+    expect world.drops.filter(drop => not older.has(drop)).map(drop => drop.tip) == tips
+  }
+
+  expect shaded > 20
 }
