@@ -185,6 +185,9 @@ pub fn World.step(edit self) -> List<Strike> {
   @move_villagers()
   @water.run()
 
+  // Only the villagers move pans.
+  prove @has_left_alone(old @placed, old @water.pans)
+
   // The drops that have just started are still at their tips.
   prove every drop in @drops[old @drops.size..] { not is_caught(drop, @water.pans, @tick) }
   prove @drops.count(drop => is_caught(drop, @water.pans, @tick))
@@ -199,6 +202,7 @@ pub fn World.step(edit self) -> List<Strike> {
 
 fn World.pass_season(edit self) {
   claim @water.has_pans_placed_as(old @water.pans)
+  claim @placed == old @placed or @villagers == old @villagers
   claim @tick == old @tick and @has_only_started_drops_since(old self)
   claim every pitch: Pitch { @water.notes_owed(pitch) == (old @water).notes_owed(pitch) }
   claim if old @season.is_cold() {
@@ -220,12 +224,15 @@ fn World.pass_season(edit self) {
 
 fn World.move_villagers(edit self) {
   claim identical(self, World { ..old self, villagers: @villagers, water: @water, rng: @rng })
-  claim @water.has_same_notes_as(old @water) and @has_left_alone(@placed, old @water.pans)
+  claim @water.has_same_notes_as(old @water)
+  claim every id, pan in old @water.pans {
+    @water.pans[id].at == pan.at or (old @villagers).any(villager => villager.wants(id))
+  }
 
   for edit villager in @villagers {
     invariant @water.has_same_notes_as(old @water)
     invariant every id, pan in old @water.pans {
-      if @placed.has(id) { @water.pans[id].at == pan.at }
+      @water.pans[id].at == pan.at or (old @villagers).any(other => other.wants(id))
     }
 
     villager.step(@tick, @village, edit @water, edit @rng)

@@ -1,8 +1,6 @@
 // The picture tests can only sample a few pixels, so these check all that the shaders are given.
 import shading { srgb }
-import ../rules/land { Cell }
 import ../rules/scale { Pitch }
-import ../rules/sun
 import ./kitchenware { Look }
 import ./splashes { Splash }
 import ./thaw { Leap }
