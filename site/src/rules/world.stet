@@ -177,7 +177,7 @@ pub fn World.step(edit self) -> List<Strike> {
 
   // The visitor's pans stay where they were put, until the next winter.
   claim @has_left_alone(old @placed, old @water.pans)
-  claim @placed == old @placed or (old @season is :summer(_) and @season is :winter(_))
+  claim identical(@placed, old @placed) or (old @season is :summer(_) and @season is :winter(_))
 
   @tick += 1
   @pass_season()
@@ -202,7 +202,7 @@ pub fn World.step(edit self) -> List<Strike> {
 
 fn World.pass_season(edit self) {
   claim @water.has_pans_placed_as(old @water.pans)
-  claim @placed == old @placed or @villagers == old @villagers
+  claim identical(@placed, old @placed) or (old @season is :summer(_) and @season is :winter(_))
   claim @tick == old @tick and @has_only_started_drops_since(old self)
   claim every pitch: Pitch { @water.notes_owed(pitch) == (old @water).notes_owed(pitch) }
   claim if old @season.is_cold() {
@@ -229,14 +229,7 @@ fn World.move_villagers(edit self) {
     @water.pans[id].at == pan.at or (old @villagers).any(villager => villager.wants(id))
   }
 
-  for edit villager in @villagers {
-    invariant @water.has_same_notes_as(old @water)
-    invariant every id, pan in old @water.pans {
-      @water.pans[id].at == pan.at or (old @villagers).any(other => other.wants(id))
-    }
-
-    villager.step(@tick, @village, edit @water, edit @rng)
-  }
+  for edit villager in @villagers { villager.step(@tick, @village, edit @water, edit @rng) }
 }
 
 fn World.pass_winter(edit self, began: Int) {
