@@ -16,21 +16,39 @@ Press `?` for the keys.
 
 ## Its rules
 
+The proofs reach as far as `World.step`, which is what the page calls for each tick. They're about calls that return, so it's only tested that a tick never panics or hangs, and that the page hands each tick's notes to the picture and the speaker.
+
 **Every note comes from a drop hitting a pan.**
-- Proved: a falling drop plays a note if and only if it crosses the mouth of a pan, and the pitch is that pan's. Filling a pan never raises its note, and three more drops lower it, until it tips. A stockpot is always deeper than a milk pan.
-- Only tested: where a pan's mouth is; that each note's drop was in the air, and lands on a beat; that the music follows the sun; and that the notes sent to the speaker are those struck in view.
+- Proved: in winter, each note is a drop that was already in the air, and has just crossed the mouth of the pan that sounds, whether that pan is standing, held or carried. A tick has as many notes as there are such drops, and those drops are then gone. Any other drop stays until it reaches the ground. Every drop begins by swelling at the tip of an icicle, on an eave or on the ice.
+- Proved: in spring, each note is a melted drop that has ended its leap, at the mouth of the pan that first played it.
+- Proved: a drop that lands in a pan takes that pan's pitch. Filling a pan never raises its note, and three more drops lower it, until it tips. A stockpot is always deeper than a milk pan.
+- Proved: only `music.play` rings the speaker, and only with the pitches of the strikes that it's given and that are in view. Working out what's in view, and a pitch's frequency, is only tested.
+- Only tested: that just the sunlit icicles drip; that a pan at rest plays on the beat; where the ground is; that a melted drop lands no later than it should; and that a drop is drawn where each note is struck.
+
+**At most 40 notes a second are sounded,** beyond a first chord of 12. The rest, as when the days are hurried, are only seen.
+- Proved: `Voices` keeps to that over any run of frames, and leaves a note out only when it has no time saved up for one.
+- Only tested: that the page goes by `Voices`, sounds the other notes in view, and is silent while the sound is off.
 
 **A pitch always has the same colour.**
 - Proved: the scale gives no two pitches the same colour.
-- Only tested: that the pans, splashes, trickles and ice are drawn in those colours. Shade and gloss make the ice darker or paler.
+- Only tested: that the pans, splashes, trickles, ice and melted drops are drawn in those colours. Shade and gloss make the ice darker or paler.
 
 **Ice builds only where water really ran.**
-- Proved: each thread of a trickle begins at the trickle's lip, and never skips a cell. A puddle lies just where its threads have run to. A cell has ice only if a puddle froze on it, and a frost turns every puddle to ice.
-- Only tested: that water runs over nothing but earlier water, houses and open air before it clings; that it freezes only at night; and that the ice shades eaves and feeds icicles.
+- Proved: each thread of a spill begins at its lip, and never skips a cell. It crosses no dry ground, falls straight through the open cells, and never ends in one. It's never more than six rows above anywhere that it has been.
+- Proved: a puddle lies just where its threads have run to. A cell has ice if and only if a puddle froze on it and hasn't melted. So a melt bares its own cells, unless older ice lies under them, and changes no others.
+- Proved: ice grows only on winter nights, and each night's frost turns every puddle to ice.
+- Checked on every spill, with a panic if it fails: that the water meets the hillside at all. A test finds hillside at the foot of every column.
+- Only tested: that the open cells are the sky and the houses; that a spill's lip is beside its pan; and that the ice shades eaves and feeds icicles.
 
 **The ice is a record of the winter, and spring plays it backward.**
-- Proved: for each pitch, the notes that have been played and not yet played back are exactly as many as those in the pans, on the hillside and in the air. Only the newest layer of ice can melt, and its drop carries the same note. The winter doesn't count as played back while any ice, puddle, trickle or melted drop is left.
-- Only tested: that the seasons turn, and that each spring plays every note of its winter once, from the newest band to the oldest, however the pans are moved.
+- Proved: for each pitch, the notes that have been struck and not yet played back are exactly as many as those in the pans, on the hillside and in the air.
+- Proved: every spilled note gets 12 threads, so it leaves a stripe. Each thread ends on a bare cell of its own, so long as any bare ground is left straight below the lip.
+- Proved: no ice melts in winter, and spring begins only when every note is in the ice. Spring plays the layers' notes in order, from the newest to the oldest, and skips or repeats none. Summer comes only when they've all been played.
+- Only tested: that the seasons do turn; that the notes in the ice are the very ones that were struck, and not just as many of each pitch; that an untouched winter has room for all its stripes; and that a spilled note freezes within two days.
+
+**The villagers leave your pans alone.**
+- Proved: no tick moves a pan that you're holding or that's marked as yours, and no tick clears that mark until winter begins.
+- Only tested: that a pan keeps its mark when you put it down, and comes to rest on a street, clear of the others.
 
 Nothing about the picture is proved. site/src/app.tests opens the page with a GPU, reads its text, and looks for the sky, sunlight, houses, icicles, drops, pans, splashes, trickles, ice and its shadows, frost, villagers, melted drops and flowers. The pines, smoke and snowflakes have only been looked at, and no test covers how the pans sound.
 
@@ -41,7 +59,8 @@ Nothing about the picture is proved. site/src/app.tests opens the page with a GP
 - In spring, each melted drop leaps back to the pan that first played it, and sounds the same note. So those notes come from drops hitting pans too.
 - A note waits in its pan until that tips, at its 15th drop or on the last night. It freezes in a band of that time, and comes back with that one, so spring reverses the ice exactly and the winter only roughly. With no pan touched, about one note in twenty freezes more than two days late, and one in village 519501 is 12 days late. In a pan that's moved away from the drips, a note can wait all winter.
 - Spring keeps the winter's rhythms at four times the speed, and skips its silences.
-- At most about 40 notes a second are sounded. The rest, as when the days are hurried, are only seen.
+- Water may well up by six rows as it fills a hollow. With no pan touched, the most that's been seen is three.
+- Water that finds no bare ground freezes on top of the ice that it first ran over, and hides those stripes until it melts. That has only been seen when a visitor keeps a pan under the drips for days.
 
 ## The code
 
