@@ -267,3 +267,18 @@ test "late in the winter, just the icicles in the sun drip, and none that the ic
 
   expect shaded > 20
 }
+
+test "village 158's overflow freezes that night, though it has a long way to run" {
+  set_time_limit(120s)
+  var world = World(158)
+  for _ in 1..seasons.winter_days {
+    _ = run_days(edit world, 1)
+    expect (world.water.trickles.size, world.water.ice.puddles.size) == (0, 0)
+  }
+}
+
+test "village 64's last night is over by dawn" {
+  set_time_limit(120s)
+  season = World.after(64, seasons.winter_days * sun.ticks_per_day).season
+  expect season is :spring(_, _)
+}
