@@ -170,9 +170,17 @@ pub fn World.step(edit self) -> List<Strike> {
   claim @water.ice.layers.is_prefix_of(old @water.ice.layers)
     or (was_cold and sun.time_of_day(@tick) > sun.dusk)
 
-  // There's a frost every night.
+  // There's a frost every night, and it catches all the water that has been spilled.
   claim if old @season is :winter(_) and sun.time_of_day(@tick) == sun.frost {
-    @water.ice.layers.size == old (@water.ice.layers.size + @water.ice.puddles.size)
+    @water.ice.layers.size
+      == old (@water.ice.layers.size + @water.ice.puddles.size + @water.trickles.size)
+  }
+
+  // Once the last drop has fallen and the pans are empty, nothing keeps the last night past dawn.
+  claim if old (@season is :last_night and @drops.is_empty())
+      and old @water.pans.all(pan => pan.water.is_empty())
+      and sun.time_of_day(@tick + 1) == 0 {
+    @season is :spring(_, _)
   }
 
   // The visitor's pans stay where they were put, until the next winter.

@@ -207,7 +207,7 @@ test "a pan that's held still above another plays on the beat" {
   expect notes.size >= 3 and notes.all(note => note.tick % sun.ticks_per_beat == 0)
 }
 
-test "a note can wait 12 days in a quiet pan, but freezes within two frosts of being spilled" {
+test "a note can wait 12 days in a quiet pan, but freezes on the night that it's spilled" {
   set_time_limit(120s)
   var world = World(519501), spilled_at = Map<Note, Int>(), most_days_late = 0
   while world.season is not :spring(_, _) {
@@ -216,7 +216,7 @@ test "a note can wait 12 days in a quiet pan, but freezes within two frosts of b
     for trickle in world.water.trickles { _ = spilled_at.get_or_insert(trickle.note, world.tick) }
     for layer in world.water.ice.layers[older..] {
       note = layer.puddle.note
-      expect spilled_at.get(note) is some(tick) and world.tick - tick < 2 * sun.ticks_per_day
+      expect spilled_at.get(note) is some(tick) and world.tick < sun.next_dawn(tick)
       most_days_late = max(most_days_late, (world.tick - note.tick) / sun.ticks_per_day)
     }
   }
@@ -281,4 +281,24 @@ test "village 64's last night is over by dawn" {
   set_time_limit(120s)
   season = World.after(64, seasons.winter_days * sun.ticks_per_day).season
   expect season is :spring(_, _)
+}
+
+test "wherever and however late a pan overflows, it's ice by dawn, and spring comes on time" {
+  set_time_limit(120s)
+  (untouched, day) = (World(1), each(1, seasons.winter_days))
+  var rng = random.new(day)
+  for _ in 0..30 {
+    var world = World { ..untouched, tick: (day - 1) * sun.ticks_per_day + sun.dusk - 1 }
+    world.hold(0, Cell.near(rng.below(land.width), rng.between(40, land.height)))
+
+    // The day's last drops can be in the air for three seconds after dusk.
+    mouth = world.water.pans[0].mouth()
+    (tip, falls_at) = (Cell.near(mouth.x, mouth.y - 1), world.tick + rng.below(180))
+    world.drops = List.filled(pans.capacity + 1, Drop { tip, floor: land.height - 1, falls_at })
+    while sun.time_of_day(world.tick) != 0 { _ = world.step() }
+
+    is_last = day == seasons.winter_days
+    expect world.water.ice.layers.size == if is_last { 16 } else { 15 }
+    expect (world.season is :spring(_, _)) == is_last
+  }
 }
