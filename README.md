@@ -36,7 +36,7 @@ The proofs reach as far as `World.step`, which is what the page calls for each t
 **Ice builds only where water really ran.**
 - Proved: each thread of a spill begins at its lip, and never skips a cell. It crosses no dry ground, falls straight through the open cells, and never ends in one. It's never more than six rows above anywhere that it has been.
 - Proved: a puddle lies just where its threads have run to. A cell has ice if and only if a puddle froze on it and hasn't melted. So a melt bares its own cells, unless older ice lies under them, and changes no others.
-- Proved: ice grows only on winter nights, and each night's frost turns every puddle to ice.
+- Proved: ice grows only on winter nights, and each night's frost freezes all that has been spilled by then. Once the last drop has fallen and the pans are empty, the last night ends by dawn.
 - Checked on every spill, with a panic if it fails: that the water meets the hillside at all. A test finds hillside at the foot of every column.
 - Only tested: that the open cells are the sky and the houses; that a spill's lip is beside its pan; and that the ice shades eaves and feeds icicles.
 
@@ -44,7 +44,7 @@ The proofs reach as far as `World.step`, which is what the page calls for each t
 - Proved: for each pitch, the notes that have been struck and not yet played back are exactly as many as those in the pans, on the hillside and in the air.
 - Proved: every spilled note gets 12 threads, so it leaves a stripe. Each thread ends on a bare cell of its own, so long as any bare ground is left straight below the lip.
 - Proved: no ice melts in winter, and spring begins only when every note is in the ice. Spring plays the layers' notes in order, from the newest to the oldest, and skips or repeats none. Summer comes only when they've all been played.
-- Only tested: that the seasons do turn; that the notes in the ice are the very ones that were struck, and not just as many of each pitch; that an untouched winter has room for all its stripes; and that a spilled note freezes within two days.
+- Only tested: that the seasons do turn; that the notes in the ice are the very ones that were struck, and not just as many of each pitch; that an untouched winter has room for all its stripes; and that the day's last drop has fallen before the frost.
 
 **The villagers leave your pans alone.**
 - Proved: no tick moves a pan that you're holding or that's marked as yours, and no tick clears that mark until winter begins.
@@ -59,6 +59,7 @@ Nothing about the picture is proved. site/src/app.tests opens the page with a GP
 - In spring, each melted drop leaps back to the pan that first played it, and sounds the same note. So those notes come from drops hitting pans too.
 - A note waits in its pan until that tips, at its 15th drop or on the last night. It freezes in a band of that time, and comes back with that one, so spring reverses the ice exactly and the winter only roughly. With no pan touched, about one note in twenty freezes more than two days late, and one in village 519501 is 12 days late. In a pan that's moved away from the drips, a note can wait all winter.
 - Spring keeps the winter's rhythms at four times the speed, and skips its silences.
+- Water runs a cell each tick, or faster if it would otherwise miss the night's frost.
 - Water may well up by six rows as it fills a hollow. With no pan touched, the most that's been seen is three.
 - Water that finds no bare ground freezes on top of the ice that it first ran over, and hides those stripes until it melts. That has only been seen when a visitor keeps a pan under the drips for days.
 

@@ -8,8 +8,9 @@ pub const ticks_per_beat = 9
 pub const ticks_per_day = 1944
 pub const dusk = 1512
 
-// The frost comes in the middle of the night, by when most of the day's trickles have settled.
+// The frost comes in the middle of the night.
 pub const frost = 1728
+pub const end_of_night = ticks_per_day - 1
 
 pub fn time_of_day(tick: Int) -> Int { tick.floor_mod(ticks_per_day) }
 pub fn next_dawn(tick: Int) -> Int { tick - time_of_day(tick) + ticks_per_day }

@@ -73,6 +73,20 @@ pub fn Trickle.run(edit self) {
   if @delay > 0 { @delay -= 1 } else { @steps += 1 }
 }
 
+// Runs for a tick. That's one step, or as many as it takes to arrive within `ticks_left` more.
+pub fn Trickle.run_in_time(edit self, ticks_left: Size) {
+  claim identical(self, Trickle { ..old self, delay: @delay, steps: @steps })
+  claim if ticks_left == 0 { @has_arrived() }
+
+  longest = @courses.max_by(course => course.cells.size) else panic("a trickle has a course")
+  steps_to_go = @delay + longest.cells.size - @steps
+  for done in 0..steps_to_go.ceil_div(ticks_left + 1) {
+    invariant @steps - @delay == old (@steps - @delay) + done
+
+    @run()
+  }
+}
+
 pub fn Trickle.has_arrived(self) -> Bool { @courses.all(course => @steps >= course.cells.size) }
 
 // Where one drop has come to rest.

@@ -112,17 +112,19 @@ fn spill(notes: [Note], lip: Cell, edit slope: Slope) -> List<Trickle> {
   trickles
 }
 
-// Moves each trickle on by a cell. Those that have arrived become puddles.
-pub fn Water.run(edit self) {
+// Moves each trickle on, so that it's a puddle within `ticks_left` more ticks.
+pub fn Water.run(edit self, ticks_left: Size) {
   claim identical(self, Water { ..old self, trickles: @trickles, ice: @ice })
   claim @ice.layers == old @ice.layers
   claim if old @trickles.is_empty() { identical(self, old self) }
+  claim @ice.puddles.size + @trickles.size == old (@ice.puddles.size + @trickles.size)
+  claim if ticks_left == 0 { @trickles.is_empty() }
 
-  for k in reverse 0..@trickles.size { @run_trickle(k) }
+  for k in reverse 0..@trickles.size { @run_trickle(k, ticks_left) }
 }
 
-fn Water.run_trickle(edit self, k: Size) {
-  @trickles[k].run()
+fn Water.run_trickle(edit self, k: Size, ticks_left: Size) {
+  @trickles[k].run_in_time(ticks_left)
   if @trickles[k].has_arrived() { @ice.wet(@trickles.remove(k).settle()) }
 }
 

@@ -18,7 +18,7 @@ test "a milk pan's notes overflow, freeze beneath it, and come back in reverse" 
   water.freeze()
   expect water.trickles.size == 15 and not water.ice.covers(spot)
 
-  for _ in 0..200 { water.run() }
+  for _ in 0..200 { water.run(1000) }
   water.freeze()
   expect water.trickles.is_empty() and water.ice.covers(spot)
 
@@ -40,7 +40,7 @@ test "a note leaves a stripe even on a hillside that has no room left" {
     _ = water.drip(Cell.near(spot.x, spot.y - 20), spot.y, tick, edit slope)
   }
 
-  for _ in 0..200 { water.run() }
+  for _ in 0..200 { water.run(1000) }
   water.freeze()
 
   cells = water.ice.layers.flat_map(layer => layer.puddle.cells)

@@ -179,7 +179,7 @@ pub fn World.step(edit self) -> List<Strike> {
   // Once the last drop has fallen and the pans are empty, nothing keeps the last night past dawn.
   claim if old (@season is :last_night and @drops.is_empty())
       and old @water.pans.all(pan => pan.water.is_empty())
-      and sun.time_of_day(@tick + 1) == 0 {
+      and sun.time_of_day(@tick) == sun.end_of_night {
     @season is :spring(_, _)
   }
 
@@ -188,10 +188,10 @@ pub fn World.step(edit self) -> List<Strike> {
   claim identical(@placed, old @placed) or (old @season is :summer(_) and @season is :winter(_))
 
   @tick += 1
+  @water.run(@ticks_until_frost())
   @pass_season()
   spec layers = @water.ice.layers
   @move_villagers()
-  @water.run()
 
   // Only the villagers move pans.
   prove @has_left_alone(old @placed, old @water.pans)
@@ -208,6 +208,12 @@ pub fn World.step(edit self) -> List<Strike> {
   strikes
 }
 
+// The last frost of winter can wait for the emptied pans, but not past dawn.
+fn World.ticks_until_frost(self) -> Size {
+  frost = if @season is :last_night { sun.end_of_night } else { sun.frost }
+  sun.time_of_day(frost - sun.time_of_day(@tick))
+}
+
 fn World.pass_season(edit self) {
   claim @water.has_pans_placed_as(old @water.pans)
   claim identical(@placed, old @placed) or (old @season is :summer(_) and @season is :winter(_))
@@ -221,6 +227,10 @@ fn World.pass_season(edit self) {
 
   claim @water.ice.layers.is_prefix_of(old @water.ice.layers)
     or (old @season.is_cold() and sun.time_of_day(@tick) > sun.dusk)
+  claim if old @season.is_cold() { (old @water.ice.layers).is_prefix_of(@water.ice.layers) }
+  claim if old @season is :winter(_) and sun.time_of_day(@tick) == sun.frost {
+    @water.ice.layers.size == old (@water.ice.layers.size + @water.ice.puddles.size)
+  }
 
   match copy @season {
     :winter(began) => @pass_winter(began)

@@ -295,7 +295,7 @@ test "wherever and however late a pan overflows, it's ice by dawn, and spring co
     mouth = world.water.pans[0].mouth()
     (tip, falls_at) = (Cell.near(mouth.x, mouth.y - 1), world.tick + rng.below(180))
     world.drops = List.filled(pans.capacity + 1, Drop { tip, floor: land.height - 1, falls_at })
-    while sun.time_of_day(world.tick) != 0 { _ = world.step() }
+    while sun.time_of_day(world.tick) != sun.end_of_night { _ = world.step() }
 
     is_last = day == seasons.winter_days
     expect world.water.ice.layers.size == if is_last { 16 } else { 15 }
