@@ -1,3 +1,7 @@
+import ./rules/seasons
+import ./rules/sun
+import ./rules/world { World }
+
 test "a flood of notes is cut to a first chord of 12, and then 40 a second, at any frame rate" {
   rate = each(10, 50, 125)
   frames = List.filled(10 * rate + 1, Frame { struck: 100, micros: 1_000_000 / rate })
@@ -13,4 +17,14 @@ test "a long silence saves up only one chord" {
   expect voices.admit(0, 60_000_000) == 0
   expect voices.admit(100, 0) == 12
   expect voices.admit(100, 0) == 0
+}
+
+test "at the ordinary pace, all of village 5's spring is sounded" {
+  set_time_limit(120s)
+  var world = World.after(5, seasons.winter_days * sun.ticks_per_day), frames = List<Frame>()
+  while world.season is :spring(_, _) {
+    frames.push(Frame { struck: world.step().size, micros: 16_667 })
+  }
+
+  expect sounded_in(frames, Voices()) == frames.sum(frame => frame.struck)
 }
