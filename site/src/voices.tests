@@ -1,6 +1,8 @@
+import random
 import ./rules/seasons
 import ./rules/sun
 import ./rules/world { World }
+import ./visit { Visit }
 
 test "a flood of notes is cut to a first chord of 12, and then 40 a second, at any frame rate" {
   rate = each(10, 50, 125)
@@ -27,4 +29,16 @@ test "at the ordinary pace, all of village 5's spring is sounded" {
   }
 
   expect sounded_in(frames, Voices()) == frames.sum(frame => frame.struck)
+}
+
+test "all year at the ordinary pace, no note is left out, however uneven the frames are" {
+  set_time_limit(120s)
+  longest_frame = each(20_000, 100_000)
+  var rng = random.new(longest_frame), voices = Voices()
+  var visit = Visit(rng.below(1_000_000), 1)
+  while visit.world.season is not :summer(_) {
+    micros = rng.between(4000, longest_frame)
+    struck = visit.advance(F64(micros) / 1e6, :ordinary).size
+    expect voices.admit(struck, micros) == struck
+  }
 }
