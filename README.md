@@ -25,9 +25,10 @@ The proofs reach as far as `World.step`, which is what the page calls for each t
 - Proved: only `music.play` rings the speaker, and only with the pitches of the strikes that it's given and that are in view. Working out what's in view, and a pitch's frequency, is only tested.
 - Only tested: that just the sunlit icicles drip; that a pan at rest plays on the beat; where the ground is; that a melted drop lands no later than it should; and that a drop is drawn where each note is struck.
 
-**At most 40 notes a second are sounded,** beyond a first chord of 12. The rest, as when the days are hurried, are only seen.
+**At most 40 notes a second are sounded,** beyond a first chord of 12. When the days are hurried, the rest are only seen.
 - Proved: `Voices` keeps to that over any run of frames, and leaves a note out only when it has no time saved up for one.
-- Only tested: that the page goes by `Voices`, sounds the other notes in view, and is silent while the sound is off.
+- Proved: each of spring's melts has at most 8 notes, and puts off the next by at least a fortieth of a second for each.
+- Only tested: that no note is left out at the ordinary pace; and that the page goes by `Voices`, sounds the other notes in view, and is silent while the sound is off.
 
 **A pitch always has the same colour.**
 - Proved: the scale gives no two pitches the same colour.
@@ -58,7 +59,7 @@ Nothing about the picture is proved. site/src/app.tests opens the page with a GP
 - A drop that misses the pans sinks into the snow, with no sound and no ice.
 - In spring, each melted drop leaps back to the pan that first played it, and sounds the same note. So those notes come from drops hitting pans too.
 - A note waits in its pan until that tips, at its 15th drop or on the last night. It freezes in a band of that time, and comes back with that one, so spring reverses the ice exactly and the winter only roughly. With no pan touched, about one note in twenty freezes more than two days late, and one in village 519501 is 12 days late. In a pan that's moved away from the drips, a note can wait all winter.
-- Spring keeps the winter's rhythms at four times the speed, and skips its silences.
+- Spring keeps the winter's rhythms at about four times the speed, and skips its silences. It slows down where that would be too many notes to sound.
 - Water runs a cell each tick, or faster if it would otherwise miss the night's frost.
 - Water may well up by six rows as it fills a hollow. With no pan touched, the most that's been seen is three.
 - Water that finds no bare ground freezes on top of the ice that it first ran over, and hides those stripes until it melts. That has only been seen when a visitor keeps a pan under the drips for days.

@@ -6,6 +6,12 @@ pub const winter_days = 28
 const spring_haste = 4
 const longest_rest = 6
 
+// Spring plays no more than the page can sound. That allows 12 notes at once, but a slow frame can
+// have four others beside a chord.
+pub const largest_chord = 8
+const most_notes_a_second = 40
+const ticks_per_second = 60
+
 // Each time is a tick. After winter's last dusk comes a `last_night`, in which the pans are emptied
 // and that freezes too. Spring began with `layers` of ice, and melts the next at `melts_at`.
 pub type Season =
@@ -25,3 +31,5 @@ pub fn rest_between(later: Int, earlier: Int) -> Int {
 expect rest_between(90, 90) == 0
 expect rest_between(108, 90) == 4
 expect rest_between(5000, 90) == 6
+
+pub fn ticks_to_sound(notes: Int) -> Int { (notes * ticks_per_second).ceil_div(most_notes_a_second) }

@@ -295,9 +295,12 @@ fn World.pass_spring(edit self, layers: Int) {
     (@water.echoes.size - old @water.echoes.size) * 60 <= 40 * (melts_at - @tick)
   }
 
-  var rest = 0
-  while rest == 0 and @newest_note() is some(note) {
+  var rest = 0, melted = 0
+  while rest == 0 and melted < seasons.largest_chord and @newest_note() is some(note) {
+    invariant @water.echoes.size == old @water.echoes.size + melted
+
     @water.melt(@tick)
+    melted += 1
     rest = seasons.rest_between(note.tick, @newest_note()?.tick else 0)
   }
 
@@ -305,7 +308,7 @@ fn World.pass_spring(edit self, layers: Int) {
   @season = if @water.is_played_back() {
     :summer(sun.next_dawn(@tick) + sun.ticks_per_day)
   } else {
-    :spring(layers, @tick + rest)
+    :spring(layers, @tick + max(rest, seasons.ticks_to_sound(melted)))
   }
 }
 
