@@ -24,3 +24,20 @@ test "a pan that overflows goes on glowing in the colour of the note that filled
     expect glows_with(players.looks[strike.note.pan], strike.note.pitch)
   }
 }
+
+test "in every frame of a year, a pan that glows has the colour of its last note" {
+  set_time_limit(120s)
+  var world = World(2), players = Players(world), last_pitches = Map<Size, Pitch>(), glows = 0
+  while world.season is not :summer(_) {
+    strikes = world.step()
+    players.follow(world, strikes, none, frame_seconds)
+    for strike in strikes { last_pitches[strike.note.pan] = strike.note.pitch }
+    for pan, look in players.looks {
+      if look.ringing < 0.1 { continue }
+      expect last_pitches.get(pan) is some(pitch) and glows_with(look, pitch)
+      glows += 1
+    }
+  }
+
+  expect glows > 100_000
+}
