@@ -9,7 +9,7 @@ import ./light { Light }
 const full_tilt = 1.45
 
 // How a pan looks, which follows the pan itself smoothly. `level`, `tilt` and `ringing` run from 0
-// to 1.
+// to 1. `glow` is the colour of the note that's ringing.
 pub data Look {
   foot: Vec2,
   half_size: Vec2,
@@ -17,6 +17,7 @@ pub data Look {
   metal: Rgb,
   has_ears: Bool,
   water: Rgb,
+  glow: Rgb = shading.black,
   level: F32 = 0,
   tilt: F32 = 0,
   ringing: F32 = 0,
@@ -53,7 +54,8 @@ pub fn Look.fill(edit self, pan: Pan, unpoured: [Note]) {
 
 // Shows the pan as full as it has to be to play this pitch. So in spring it's seen to unfill.
 pub fn Look.ring(edit self, pan: Pan, pitch: Pitch) {
-  @water = srgb(pitch.color)
+  @glow = srgb(pitch.color)
+  @water = @glow
   @level = F32(pan.kind.top - Int(pitch) + 1) / pans.pitches_per_pan
   @ringing = 1
 }
@@ -81,7 +83,7 @@ pub fn Look.paint(self, place: Vec2, light: Light) -> Rgba {
     + sin(at.x + light.seconds * 14) * @ringing * 0.5
 
   var brush = Brush { pixel: light.pixel }
-  brush.fill(-1000, @water, exp(-at.length_squared() / 130) * @ringing)
+  brush.fill(-1000, @glow, exp(-at.length_squared() / 130) * @ringing)
   if @is_chosen { brush.fill(whole - 1.8, rgb(1, 1, 1)) }
   brush.fill(whole - 0.55, rgb(0.012, 0.012, 0.025))
   brush.fill(whole, metal)
