@@ -23,7 +23,7 @@ The proofs reach as far as `World.step`, which is what the page calls for each t
 - Proved: in spring, each note is a melted drop that has ended its leap, at the mouth of the pan that first played it.
 - Proved: a drop that lands in a pan takes that pan's pitch. Filling a pan never raises its note, and three more drops lower it, until it tips. A stockpot is always deeper than a milk pan.
 - Proved: only `music.play` rings the speaker, and only with the pitches of the strikes that it's given and that are in view. Working out what's in view, and a pitch's frequency, is only tested.
-- Only tested: that just the sunlit icicles drip; that a pan at rest plays on the beat; where the ground is; that a melted drop lands no later than it should; and that a drop is drawn where each note is struck.
+- Only tested: that just the sunlit icicles drip; that a pan at rest plays on the beat; where the ground is; that a melted drop lands no later than it should; and that a drop is drawn where each note is struck, and touches the pan even as that tips.
 
 **At most 40 notes a second are sounded,** beyond a first chord of 12. When the days are hurried, the rest are only seen.
 - Proved: `Voices` keeps to that over any run of frames, and leaves a note out only when it has no time saved up for one.
@@ -32,7 +32,7 @@ The proofs reach as far as `World.step`, which is what the page calls for each t
 
 **A pitch always has the same colour.**
 - Proved: the scale gives no two pitches the same colour.
-- Only tested: that the pans, splashes, trickles, ice and melted drops are drawn in those colours. Shade and gloss make the ice darker or paler.
+- Only tested: that the pans and their glow, splashes, trickles, ice and melted drops are drawn in those colours. Shade and gloss make the ice darker or paler.
 
 **Ice builds only where water really ran.**
 - Proved: each thread of a spill begins at its lip, and never skips a cell. It crosses no dry ground, falls straight through the open cells, and never ends in one. It's never more than six rows above anywhere that it has been.
@@ -55,7 +55,7 @@ Nothing about the picture is proved. site/src/app.tests opens the page with a GP
 
 ## Where the brief was silent
 
-- A pan that overflows tips out all that it holds. If it stayed full, it would play one note all winter, and its ice would have no stripes.
+- A pan that overflows tips out all that it holds. If it stayed full, it would play one note all winter, and its ice would have no stripes. It goes on catching drops while it pours.
 - A drop that misses the pans sinks into the snow, with no sound and no ice.
 - In spring, each melted drop leaps back to the pan that first played it, and sounds the same note. So those notes come from drops hitting pans too.
 - A note waits in its pan until that tips, at its 15th drop or on the last night. It freezes in a band of that time, and comes back with that one, so spring reverses the ice exactly and the winter only roughly. With no pan touched, about one note in twenty freezes more than two days late, and one in village 519501 is 12 days late. In a pan that's moved away from the drips, a note can wait all winter.

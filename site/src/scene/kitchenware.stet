@@ -5,8 +5,13 @@ import ../rules/scale { Pitch }
 import ./brush { Brush, box, line }
 import ./light { Light }
 
-// How far a pan turns when it tips, in radians.
-const full_tilt = 1.45
+// How far a pan turns when it tips, in radians. It still catches drops, so a shallow one turns less
+// and stays as wide as its mouth.
+table full_tilt_of(kind: Kind) -> F32 {
+  :stockpot or :milk_pan  => 1.45
+  :casserole or :saucepan => 1.0
+  :skillet                => 0.5
+}
 
 // How a pan looks, which follows the pan itself smoothly. `level`, `tilt` and `ringing` run from 0
 // to 1. `glow` is the colour of the note that's ringing.
@@ -14,6 +19,7 @@ pub data Look {
   foot: Vec2,
   half_size: Vec2,
   side: F32,
+  full_tilt: F32,
   metal: Rgb,
   has_ears: Bool,
   water: Rgb,
@@ -37,6 +43,7 @@ pub fn Look.of(pan: Pan) -> Look {
     foot: foot_of(pan),
     half_size: vec2(F32(pan.kind.radius) + 0.5, F32(pan.kind.depth) / 2),
     side: F32(pan.pouring_side()),
+    full_tilt: full_tilt_of(pan.kind),
     metal: srgb(metal_of(pan.kind)),
     has_ears: pan.kind is :stockpot | :casserole,
     water: srgb(pan.pitch().color),
@@ -67,12 +74,16 @@ pub fn Look.move(edit self, pan: Pan, is_pouring: Bool, seconds: F32, ticks: F32
   @ringing *= exp(-seconds * 4)
 }
 
-fn Look.center(self) -> Vec2 { @foot - vec2(0, mix(@half_size.y, @half_size.x + 1, @tilt)) }
+// A tipping pan rests on its lowest corner.
+fn Look.center(self) -> Vec2 {
+  turn = direction(@tilt * @full_tilt)
+  @foot - vec2(0, @half_size.y * turn.x + @half_size.x * turn.y)
+}
 
 pub fn Look.quad(self) -> Quad { Quad.square(@center(), 24) }
 
 pub fn Look.paint(self, place: Vec2, light: Light) -> Rgba {
-  angle = @tilt * full_tilt + sin(light.seconds * 40) * @ringing * 0.04
+  angle = @tilt * @full_tilt + sin(light.seconds * 40) * @ringing * 0.04
   at = ((place - @center()) * vec2(@side, 1)).rotate(direction(-angle))
   gleam = 0.7 + exp(-(at.x * @side / @half_size.x + 0.5).powi(2) * 5) * 0.5
   metal = @metal * gleam * (light.falling_on(place) * 0.7 + 0.1 + light.day * 0.2)

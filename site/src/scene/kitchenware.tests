@@ -17,14 +17,13 @@ test "a drop that rings the edge of a pouring skillet is seen to touch it" {
   expect is_touched_by_drop(look, Cell { x: 108, y: 194 })
 }
 
-test "however far a pan has tipped, any drop that rings it has been seen to touch it" {
+test "however far a pan has tipped, any drop is touching it as it rings" {
   pan = Pan(each(0, 1), each(Kind.all), Cell { x: 100, y: 200 })
   var look = Look.of(pan)
   for _ in 0..40 {
     for x in 80..=120 {
       if not pan.catches(Cell.near(x, 0), pan.rim()) { continue }
-      fall = List.filled_by(16, k => Cell.near(x, pan.rim() - k))
-      expect fall.any(at => is_touched_by_drop(look, at))
+      expect is_touched_by_drop(look, Cell.near(x, pan.rim()))
     }
 
     look.move(pan, true, 1 / 60.0, 1)
