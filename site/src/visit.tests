@@ -55,3 +55,12 @@ test "the keys pick up the second pan from the left, and carry it along its stre
 
   expect visit.world.water.pans[pan.id].at == Cell.near(pan.at.x + 4, pan.at.y)
 }
+
+test "a pan that's dragged to the top of the window can still be seen" {
+  var visit = first_morning()
+  pan = visit.world.water.pans[0]
+  visit.handle(:point(F64(pan.at.x), F64(pan.at.y)))
+  visit.handle(:press)
+  visit.handle(:point(400.0, -30.0))
+  expect visit.world.water.pans[0].rim() > 0
+}
