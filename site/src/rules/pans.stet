@@ -42,12 +42,16 @@ pub type Note { pub readonly pitch: Pitch, pub readonly pan: Size, pub readonly 
 pub type Pan {
   pub readonly id: Size,
   pub readonly kind: Kind,
-  pub at: Cell,
+  pub readonly at: Cell,
   pub readonly water: List<Note> = [],
 }
   claim @water.size < capacity
+  // There's always room above its mouth to see a drop come down.
+  claim @at.y - @kind.depth >= 16
 
 pub fn Pan.new(id: Size, kind: Kind, at: Cell) -> Pan { Pan { id, kind, at } }
+
+pub fn Pan.move_to(edit self, at: Cell) { @at = at }
 
 // The note that the next drop will strike.
 pub fn Pan.pitch(self) -> Pitch { @kind.pitch_at(@water.size) }

@@ -63,7 +63,7 @@ pub spec fn Water.has_pans_placed_as(self, others: [Pan]) -> Bool {
 
 pub fn Water.set_out(edit self, kind: Kind, at: Cell) { @pans.push(Pan(@pans.size, kind, at)) }
 
-pub fn Water.move_pan(edit self, pan: Size, to: Cell) { @pans[pan].at = to }
+pub fn Water.move_pan(edit self, pan: Size, to: Cell) { @pans[pan].move_to(to) }
 
 // Stands a pan on the nearest bit of street that has no other.
 pub fn Water.stand_pan(edit self, pan: Size, village: Village) {

@@ -119,7 +119,7 @@ spec fn Strike.is_the_echo(self, echo: Echo, pans: [Pan], tick: Int) -> Bool {
     and echo.lands_at <= tick
     and pans.get(@note.pan) is some(pan)
     and @at.x == pan.at.x
-    and @at.y == max(pan.at.y - pan.kind.depth, 0)
+    and @at.y == pan.at.y - pan.kind.depth
 }
 
 spec fn World.has_left_alone(self, placed: Set<Size>, pans: [Pan]) -> Bool {
