@@ -20,7 +20,7 @@ The proofs reach as far as `World.step`, which is what the page calls for each t
 
 **Every note comes from a drop hitting a pan.**
 - Proved: in winter, each note is a drop that was already in the air, and has just crossed the mouth of the pan that sounds, whether that pan is standing, held or carried. A tick has as many notes as there are such drops, and those drops are then gone. Any other drop stays until it reaches the ground. Every drop begins by swelling at the tip of an icicle, on an eave or on the ice.
-- Proved: in spring, each note is a melted drop that has ended its leap, at the mouth of the pan that first played it.
+- Proved: in spring, each note is a melted drop that has ended its leap, at the mouth of the pan that first played it. No pan's mouth is ever within 16 rows of the top of the land.
 - Proved: a drop that lands in a pan takes that pan's pitch. Filling a pan never raises its note, and three more drops lower it, until it tips. A stockpot is always deeper than a milk pan.
 - Proved: only `music.play` rings the speaker, and only with the pitches of the strikes that it's given and that are in view. Working out what's in view, and a pitch's frequency, is only tested.
 - Only tested: that just the sunlit icicles drip; that a pan at rest plays on the beat; where the ground is; that a melted drop lands no later than it should; and that a drop is drawn where each note is struck, and touches the pan even as that tips.

@@ -7,6 +7,8 @@ pub const pitches_per_pan = 5
 const drops_per_pitch = 3
 pub const capacity = pitches_per_pan * drops_per_pitch
 
+const highest_rim = 16
+
 // `top` is the place in the scale of the note that the empty pan plays.
 pub table Kind | label: Str  | radius: Int | depth: Int | top: Int {
   stockpot     | "Stockpot"  | 8           | 14         | 4
@@ -34,6 +36,9 @@ pub proof fn a_stockpot_is_deeper_than_a_milk_pan(stock: Size, milk: Size) {
   claim Kind.stockpot.pitch_at(stock).midi < Kind.milk_pan.pitch_at(milk).midi
 }
 
+// A pan can't be lifted out of the picture.
+fn Kind.nearest_place(self, at: Cell) -> Cell { Cell.near(at.x, max(at.y, highest_rim + @depth)) }
+
 // A drop that has struck a pan. Only `Pan.strike` makes one, and nothing can change it afterward,
 // so it keeps its colour all the way into the ice and out again.
 pub type Note { pub readonly pitch: Pitch, pub readonly pan: Size, pub readonly tick: Int }
@@ -49,9 +54,9 @@ pub type Pan {
   // There's always room above its mouth to see a drop come down.
   claim @at.y - @kind.depth >= 16
 
-pub fn Pan.new(id: Size, kind: Kind, at: Cell) -> Pan { Pan { id, kind, at } }
+pub fn Pan.new(id: Size, kind: Kind, at: Cell) -> Pan { Pan { id, kind, at: kind.nearest_place(at) } }
 
-pub fn Pan.move_to(edit self, at: Cell) { @at = at }
+pub fn Pan.move_to(edit self, at: Cell) { @at = @kind.nearest_place(at) }
 
 // The note that the next drop will strike.
 pub fn Pan.pitch(self) -> Pitch { @kind.pitch_at(@water.size) }
