@@ -64,3 +64,15 @@ test "a pan that's dragged to the top of the window can still be seen" {
   visit.handle(:point(400.0, -30.0))
   expect visit.world.water.pans[0].rim() > 0
 }
+
+test "as the page opens, a pan that's let go on a dotted line from the ice stays on it" {
+  var visit = Visit(1, usual_day)
+  visit.viewport.resize(land.width, land.height)
+  world = copy visit.world
+  for drip in world.promising_drips().filter(drip => world.fed_icicles.has(drip)) {
+    (tip, landing) = (drip.tip(), world.landing_of(drip))
+    if world.water.pans.any(pan => pan.at.steps_to(landing) < 30) { continue }
+    drag(edit visit, visit.world.water.pans[4].at, Cell.near(tip.x, tip.y + 10))
+    expect visit.world.water.pans[4].catches(tip, landing.y)
+  }
+}
