@@ -302,3 +302,38 @@ test "wherever and however late a pan overflows, it's ice by dawn, and spring co
     expect (world.season is :spring(_, _)) == is_last
   }
 }
+
+test "any pan that's let go anywhere under a promising drip stays under one, if there's room" {
+  set_time_limit(120s)
+  var rng = random.new(each(1, 2, 3)), tried = 0
+  var world = World.after(rng.below(1_000_000), rng.between(8, 27) * sun.ticks_per_day)
+  lines = world.promising_drips().map(drip => (drip.tip(), world.landing_of(drip)))
+  for (tip, landing) in lines {
+    spot = world.village.nearest_spot(landing)
+    for id, kind in Kind.all {
+      if world.water.pans.any(pan => pan.id != id and pan.at.steps_to(spot) < 17) { continue }
+      home = world.water.pans[id].at
+      rim = rng.between(tip.y + 1, max(landing.y - kind.depth, tip.y + 1))
+      world.hold(id, Cell.near(tip.x + rng.between(-kind.radius, kind.radius), rim + kind.depth))
+      caught = lines.filter(((from, to)) => world.water.pans[id].catches(from, to.y))
+      world.put_down()
+
+      pan = world.water.pans[id]
+      expect caught.any(((from, to)) => pan.catches(from, to.y))
+      expect world.village.streets.any(street => street.has(pan.at))
+      tried += 1
+      world.water.move_pan(id, home)
+    }
+  }
+
+  expect tried > 200
+}
+
+test "a pan that's picked up and let go again stays where it stood" {
+  var world = World.after(each(1, 2, 3), 10 * sun.ticks_per_day + 600)
+  for pan in copy world.water.pans {
+    world.hold(pan.id, pan.at)
+    world.put_down()
+    expect world.water.pans[pan.id] == pan
+  }
+}
