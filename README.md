@@ -3,7 +3,7 @@
 A mountain village in the browser, drawn by WebGPU. Each day a beam of sunlight creeps across it, and the icicles that it touches drip into pans. Every pitch has a colour. A pan's note slides down as it fills, until it brims over and tips, and that night the overflow freezes in stripes. Over four weeks the hillside grows curtains, columns and terraces, which shade some eaves and hang new icicles of their own. Then spring melts it all, and plays the winter backward. A year takes about twenty minutes, and another follows it.
 
 - **Listen,** by pressing Sound, or read the notes by their colours.
-- **Drag a pan** under a drip. Dotted lines show the liveliest, and a pan plays even in your hand. The villagers move pans at night too, but leave yours alone until next winter.
+- **Drag a pan** under a drip. Dotted lines show the liveliest that it can stand beneath, and a pan that's let go on one drops down it. A pan plays even in your hand. The villagers move pans at night too, but leave yours alone until next winter.
 - **Hurry the days,** by 4 or 15 times, or pause.
 - **Scroll or pinch** to look closer. You hear only the pans that you can see.
 - **Visit another village.** The address has the seed, and can have the day to open on, as in `/?seed=5&day=27`. Otherwise the page opens on day 8, with the first week already played.
@@ -49,7 +49,7 @@ The proofs reach as far as `World.step`, which is what the page calls for each t
 
 **The villagers leave your pans alone.**
 - Proved: no tick moves a pan that you're holding or that's marked as yours, and no tick clears that mark until winter begins.
-- Only tested: that a pan keeps its mark when you put it down, and comes to rest on a street, clear of the others.
+- Only tested: that a pan keeps its mark when you put it down, and comes to rest on a street, clear of the others, and on its dotted line if there's room.
 
 Nothing about the picture is proved. site/src/app.tests opens the page with a GPU, reads its text, and looks for the sky, sunlight, houses, icicles, drops, pans, splashes, trickles, ice and its shadows, frost, villagers, melted drops and flowers. The pines, smoke and snowflakes have only been looked at, and no test covers how the pans sound.
 
@@ -58,7 +58,7 @@ Nothing about the picture is proved. site/src/app.tests opens the page with a GP
 - A pan that overflows tips out all that it holds. If it stayed full, it would play one note all winter, and its ice would have no stripes. It goes on catching drops while it pours.
 - A drop that misses the pans sinks into the snow, with no sound and no ice.
 - In spring, each melted drop leaps back to the pan that first played it, and sounds the same note. So those notes come from drops hitting pans too.
-- A note waits in its pan until that tips, at its 15th drop or on the last night. It freezes in a band of that time, and comes back with that one, so spring reverses the ice exactly and the winter only roughly. With no pan touched, about one note in twenty freezes more than two days late, and one in village 519501 is 12 days late. In a pan that's moved away from the drips, a note can wait all winter.
+- A note waits in its pan until that tips, at its 15th drop or on the last night. It freezes in a band of that time, and comes back with that one, so spring reverses the ice exactly and the winter only roughly. With no pan touched, about two notes in three miss the night of the day that they were played, and one in village 179's second winter is 15 days late. In a pan that's moved away from the drips, a note can wait all winter.
 - Spring keeps the winter's rhythms at about four times the speed, and skips its silences. It slows down where that would be too many notes to sound.
 - Water runs a cell each tick, or faster if it would otherwise miss the night's frost.
 - Water may well up by six rows as it fills a hollow. With no pan touched, the most that's been seen is three.

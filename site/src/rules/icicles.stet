@@ -19,6 +19,10 @@ pub fn Icicle.tip(self) -> Cell { Cell.near(@root.x, @root.y + @length) }
 pub fn Icicle.is_lively(self) -> Bool { lively_periods.has(@period) }
 pub fn Icicle.is_due(self, beat: Int) -> Bool { (beat + @phase) % @period == 0 }
 
+pub fn Icicle.drips_into(self, pan: Pan, village: Village) -> Bool {
+  pan.catches(@tip(), village.floor_below(@tip()))
+}
+
 pub spec fn Icicle.ends_at(self, cell: Cell) -> Bool {
   cell.x == @root.x and cell.y == (@root.y + @length).clamp(0, land.height - 1)
 }

@@ -54,7 +54,9 @@ pub type Pan {
   // There's always room above its mouth to see a drop come down.
   claim @at.y - @kind.depth >= 16
 
-pub fn Pan.new(id: Size, kind: Kind, at: Cell) -> Pan { Pan { id, kind, at: kind.nearest_place(at) } }
+pub fn Pan.new(id: Size, kind: Kind, at: Cell) -> Pan {
+  Pan { id, kind, at: kind.nearest_place(at) }
+}
 
 pub fn Pan.move_to(edit self, at: Cell) { @at = @kind.nearest_place(at) }
 

@@ -32,4 +32,6 @@ expect rest_between(90, 90) == 0
 expect rest_between(108, 90) == 4
 expect rest_between(5000, 90) == 6
 
-pub fn ticks_to_sound(notes: Int) -> Int { (notes * ticks_per_second).ceil_div(most_notes_a_second) }
+pub fn ticks_to_sound(notes: Int) -> Int {
+  (notes * ticks_per_second).ceil_div(most_notes_a_second)
+}

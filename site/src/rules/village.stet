@@ -106,13 +106,12 @@ pub fn Village.nearest_spot(self, cell: Cell) -> Cell {
   spots.min_by(spot => spot.steps_to(cell)) else panic("every village has streets")
 }
 
-// Where a pan that's let go comes to rest, clear of those at `taken`. It would much rather fall
-// than move any other way, so it stays under the drip that it was held to.
-pub fn Village.free_spot(self, from: Cell, taken: [Cell]) -> Cell {
+// Where a pan that's let go can come to rest, clear of those at `taken`, with the easiest place
+// first. It would much rather fall than move any other way.
+pub fn Village.free_spots(self, from: Cell, taken: [Cell]) -> List<Cell> {
   spots = @streets.flat_map(
     street => List.filled_by(street.right - street.left, k => street.spot(street.left + k))
   )
   free = spots.filter(spot => taken.all(other => other.steps_to(spot) >= pan_room))
-  free.min_by(spot => (spot.x - from.x).abs() * 8 + max(spot.y - from.y, (from.y - spot.y) * 4))
-    else panic("the streets have room for twice the pans")
+  free.sorted_by(spot => (spot.x - from.x).abs() * 8 + max(spot.y - from.y, (from.y - spot.y) * 4))
 }

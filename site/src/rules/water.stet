@@ -1,6 +1,7 @@
 // Every note's journey: into a pan, over its lip, down the hillside, into the ice, and in spring
 // back to the pan that played it.
 import ./ice { Ice }
+import ./icicles { Icicle }
 import ./land { Cell }
 import ./pans { Kind, Note, Pan }
 import ./scale { Pitch }
@@ -65,10 +66,16 @@ pub fn Water.set_out(edit self, kind: Kind, at: Cell) { @pans.push(Pan(@pans.siz
 
 pub fn Water.move_pan(edit self, pan: Size, to: Cell) { @pans[pan].move_to(to) }
 
-// Stands a pan on the nearest bit of street that has no other.
-pub fn Water.stand_pan(edit self, pan: Size, village: Village) {
-  taken = @pans.filter_map(other => if other.id == pan { none } else { other.at })
-  @move_pan(pan, village.free_spot(@pans[pan].at, taken))
+// Stands a pan on the nearest bit of street that has no other. If it's under any of `drips`, and
+// there's room, it stays under one.
+pub fn Water.stand_pan(edit self, id: Size, village: Village, drips: [Icicle] = []) {
+  pan = @pans[id]
+  taken = @pans.filter_map(other => if other.id == id { none } else { other.at })
+  caught = drips.filter(drip => drip.drips_into(pan, village))
+  spots = village.free_spots(pan.at, taken)
+  beneath =
+    spots.first_where(spot => caught.any(drip => drip.drips_into(Pan(id, pan.kind, spot), village)))
+  @move_pan(id, beneath else spots.first() else panic("the streets have room for twice the pans"))
 }
 
 // A drop falls from `from` to the row `to`. This returns the note that it plays, if it plays one.

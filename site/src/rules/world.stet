@@ -74,12 +74,18 @@ fn World.set_out_pans(edit self) {
   }
 }
 
-// The lively icicles that the sun can still reach.
+// The lively icicles that the sun can still reach, and that any pan can stand beneath.
 pub fn World.promising_drips(self) -> List<Icicle> {
   ice = @water.ice
-  @eave_icicles.filter(
+  lively = @eave_icicles.filter(
     icicle => icicle.is_lively() and sun.beam_on(icicle.tip()).warms(icicle.tip(), ice)
   ) + @fed_icicles.filter(icicle => icicle.is_lively())
+  lively.filter(icicle => @has_room_under(icicle))
+}
+
+fn World.has_room_under(self, icicle: Icicle) -> Bool {
+  spot = @village.nearest_spot(@landing_of(icicle))
+  Kind.all.all(kind => icicle.drips_into(Pan(0, kind, spot), @village))
 }
 
 // Where an icicle's drops would reach the ground.
@@ -97,7 +103,7 @@ pub fn World.hold(edit self, pan: Size, at: Cell) {
 }
 
 pub fn World.put_down(edit self) {
-  if @held.take() is some(pan) { @water.stand_pan(pan, @village) }
+  if @held.take() is some(pan) { @water.stand_pan(pan, @village, @promising_drips()) }
 }
 
 spec fn is_caught(drop: Drop, pans: [Pan], tick: Int) -> Bool {

@@ -207,9 +207,10 @@ test "a pan that's held still above another plays on the beat" {
   expect notes.size >= 3 and notes.all(note => note.tick % sun.ticks_per_beat == 0)
 }
 
-test "a note can wait 12 days in a quiet pan, but freezes on the night that it's spilled" {
+test "a note can wait 15 days in a quiet pan, but freezes on the night that it's spilled" {
   set_time_limit(120s)
-  var world = World(519501), spilled_at = Map<Note, Int>(), most_days_late = 0
+  var world = World(179), spilled_at = Map<Note, Int>(), most_days_late = 0
+  _ = play_until(edit world, season => season is :summer(_))
   while world.season is not :spring(_, _) {
     older = world.water.ice.layers.size
     _ = world.step()
@@ -221,7 +222,7 @@ test "a note can wait 12 days in a quiet pan, but freezes on the night that it's
     }
   }
 
-  expect most_days_late == 12
+  expect most_days_late == 15
 }
 
 test "when a visitor crowds the hillside, each note still runs from its pan and leaves a stripe" {
