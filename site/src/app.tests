@@ -283,3 +283,20 @@ test "late in the winter, the ice throws shadows on the roofs and is hung with i
     icicle => brightness(color_of(tab, Cell.near(icicle.root.x, icicle.root.y + 3))) > 190
   ) >= 6
 }
+
+test "zoomed in, the keys can reach a pan that's out of view" {
+  set_time_limit(10m)
+  tab = open_village(address: "/?day=1")
+  tab.press("0")
+  for _ in 0..2 { tab.click("Zoom in") }
+  for _ in 0..12 {
+    tab.press("shift+left")
+    tab.press("shift+down")
+  }
+
+  tab.press("p")
+  wait(200ms)
+  corner = World.after(1, morning_of(1)).water.pans.filter(pan => pan.at.y > 375)
+  pan = corner.min_by(pan => pan.at.x) else panic("the lowest street has pans")
+  expect tab.texts(css(".remark")) == ["{pan.kind.label}: its next note is {pan.pitch().label}."]
+}
