@@ -5,7 +5,7 @@ A mountain village in the browser, drawn by WebGPU. Each day a beam of sunlight 
 - **Listen,** by pressing Sound, or read the notes by their colours.
 - **Drag a pan** under a drip. Dotted lines show the liveliest that it can stand beneath, and a pan that's let go on one drops down it. A pan plays even in your hand. The villagers move pans at night too, but leave yours alone until next winter.
 - **Hurry the days,** by 4 or 15 times, or pause.
-- **Scroll or pinch** to look closer. You hear only the pans that you can see.
+- **Scroll or pinch** to look closer, and drag or press Shift and an arrow to look around. You hear only the pans that you can see.
 - **Visit another village.** The address has the seed, and can have the day to open on, as in `/?seed=5&day=27`. Otherwise the page opens on day 8, with the first week already played.
 
 Press `?` for the keys.

@@ -1,6 +1,7 @@
 // The buttons, the keys and the help.
 import icons { Icon }
 import router
+import extra/gestures { Motion }
 import widgets/dialog
 import widgets/shortcuts { Command }
 import widgets/tooltips
@@ -9,6 +10,11 @@ import ./stage
 import ./visit { Input, Pace }
 
 type Action = pace(Pace) | send(Input) | sound | new_village | restart(seed: Int) | help
+
+// The keys move the view as a drag the other way would.
+fn look(right: F64, down: F64) -> Action {
+  :send(:motion(Motion { x: 0.0, y: 0.0, dx: -right * 120.0, dy: -down * 120.0 }))
+}
 
 const commands: List<Command<Action>> = [
   Command { id: :pace(:paused), label: "Pause", keys: "0" },
@@ -22,6 +28,10 @@ const commands: List<Command<Action>> = [
   Command { id: :send(:nudge(0, -8)), label: "Carry it up", keys: "up" },
   Command { id: :send(:nudge(0, 8)), label: "Carry it down", keys: "down" },
   Command { id: :send(:release), label: "Put it down", keys: "escape" },
+  Command { id: look(-1.0, 0.0), label: "Look left", keys: "shift+left" },
+  Command { id: look(1.0, 0.0), label: "Look right", keys: "shift+right" },
+  Command { id: look(0.0, -1.0), label: "Look up", keys: "shift+up" },
+  Command { id: look(0.0, 1.0), label: "Look down", keys: "shift+down" },
   Command { id: :help, label: "Help", keys: "?" },
 ]
 
