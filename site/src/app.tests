@@ -300,3 +300,14 @@ test "zoomed in, the keys can reach a pan that's out of view" {
   pan = corner.min_by(pan => pan.at.x) else panic("the lowest street has pans")
   expect tab.texts(css(".remark")) == ["{pan.kind.label}: its next note is {pan.pitch().label}."]
 }
+
+test "the help opens at its title, and a stray key there doesn't throw the winter away" {
+  set_time_limit(10m)
+  tab = open_village(address: "/?day=2")
+  tab.press("?")
+  title = tab.bounding_box(css("h2"))
+  for key in ["enter", "space", "escape"] { tab.press(key) }
+  wait(300ms)
+  expect date_in(tab).starts_with("Winter, day 2 of 28")
+  expect title.y > 0.0 and tab.count(css("h2")) == 0
+}
