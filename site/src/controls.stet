@@ -105,7 +105,8 @@ view Tool(label: Str, icon: icons.Drawing, action: Action) {
 
 view Help(seed: Int) {
   <dialog.Dialog aria-label="About the village" on.close={@shows_help = false}>
-    <h2>"Village {seed}"</h2>
+    // Otherwise the first button would have the focus, and that one ends the winter.
+    <h2 tabindex="-1" autofocus>"Village {seed}"</h2>
     <p>
       "Wherever the sun falls, the icicles drip into pans. Each pitch has its own colour, and a "
       "pan's note slides down as it fills. The overflow freezes at night, so the ice is a record "
