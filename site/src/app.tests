@@ -311,3 +311,20 @@ test "the help opens at its title, and a stray key there doesn't throw the winte
   expect date_in(tab).starts_with("Winter, day 2 of 28")
   expect title.y > 0.0 and tab.count(css("h2")) == 0
 }
+
+test "a pan that's let go while the GPU is away doesn't stick to the pointer" {
+  set_time_limit(10m)
+  (tab, pan) = (open_village(address: "/?day=1"), World(1).water.pans.filter(p => p.at.y > 300)[0])
+  tab.point_at(css("canvas"), F64(pan.at.x), F64(pan.rim()))
+  tab.pointer_down()
+  wait(300ms)
+  expect not tab.is_visible("Drag a pan under a promising drip.")
+
+  tab.lose_gpu(missing_for: 1s)
+  wait(500ms)
+  tab.pointer_up()
+  wait(3s)
+  tab.point_at(css("canvas"), 780.0, 120.0)
+  wait(300ms)
+  expect tab.is_visible("Drag a pan under a promising drip.")
+}

@@ -76,3 +76,11 @@ test "as the page opens, a pan that's let go on a dotted line from the ice stays
     expect visit.world.water.pans[4].catches(tip, landing.y)
   }
 }
+
+test "a pan that the keys pick up during a drag doesn't jump to the pointer" {
+  var visit = first_morning()
+  [first, second, ..] = visit.world.water.pans.sorted_by(pan => pan.at.x) else panic("too few pans")
+  visit.handle(:point(F64(first.at.x), F64(first.at.y)))
+  for input in [Input.press, :next_pan, :point(400.0, 60.0)] { visit.handle(input) }
+  expect visit.world.water.pans[second.id].at == second.at
+}
