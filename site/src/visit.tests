@@ -1,3 +1,4 @@
+import random
 import ./rules/land
 
 // In a window of this size, a pixel is a cell.
@@ -83,4 +84,20 @@ test "a pan that the keys pick up during a drag doesn't jump to the pointer" {
   visit.handle(:point(F64(first.at.x), F64(first.at.y)))
   for input in [Input.press, :next_pan, :point(400.0, 60.0)] { visit.handle(input) }
   expect visit.world.water.pans[second.id].at == second.at
+}
+
+test "however keys and pointer are mixed, the pointer moves just the pan that it pressed on" {
+  var visit = first_morning(), rng = random.new(each(1, 2, 3)), pressed: Size? = none
+  for _ in 0..1000 {
+    pans = copy visit.world.water.pans
+    at = pans[rng.below(pans.size)].mouth()
+    visit.handle(:point(F64(at.x), F64(at.y)))
+    expect pans.all(pan => pressed == pan.id or visit.world.water.pans[pan.id] == pan)
+    if pressed is some(id) { expect visit.world.water.pans[id].mouth().steps_to(at) < 25 }
+
+    input = [Input.press, :release, :next_pan, :nudge(4, 8), :leave][rng.below(5)]
+    visit.handle(input)
+    if input is :press { pressed = visit.world.held }
+    if input is :release | :next_pan { pressed = none }
+  }
 }
