@@ -44,6 +44,9 @@ fn play(canvas: HTMLCanvasElement, seed: Int, day: Int) {
   loop {
     _ = await Window.next_frame()
     if @has_gpu == true { await play_until_gpu_is_lost(canvas, edit visit) }
+
+    // No input is heard without a GPU, so a drag can't outlast one.
+    visit.handle(:release)
   }
 }
 

@@ -77,6 +77,7 @@ fn Visit.pick_up_next(edit self) {
   seen = @world.water.pans.filter(pan => @viewport.shows(pan.at)).sorted_by(pan => pan.at.x)
   place = seen.find_where(pan => @world.held == pan.id) else -1
   next = seen.get(place + 1) else seen.first() else return
+  @grip = none
   @world.hold(next.id, next.at)
 }
 
