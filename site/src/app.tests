@@ -328,3 +328,19 @@ test "a pan that's let go while the GPU is away doesn't stick to the pointer" {
   wait(300ms)
   expect tab.is_visible("Drag a pan under a promising drip.")
 }
+
+test "an icicle that hangs out of the ice's shadow, and so drips, is drawn in sunlight" {
+  set_time_limit(10m)
+  tab = open_village(address: "/?seed=5&day=27")
+  skip_ahead(tab, 7900ms)
+  tab.press("0")
+  wait(1500ms)  // The splashes fade.
+  look(tab)
+  twin = World.after(5, morning_of(27) + 474)
+  (beam, ice) = (sun.beam_at(twin.tick), twin.water.ice)
+
+  long = twin.eave_icicles.filter(i => i.length >= 6 and beam.depth_at(i.tip().center()) > 20)
+  dripping = long.filter(i => beam.warms(i.tip(), ice) and not beam.warms(i.root, ice))
+  lit = dripping.count(i => color_of(tab, Cell.near(i.root.x, i.root.y + 1)).r > 225)
+  expect lit * 4 > dripping.size * 3
+}
