@@ -329,7 +329,7 @@ test "a pan that's let go while the GPU is away doesn't stick to the pointer" {
   expect tab.is_visible("Drag a pan under a promising drip.")
 }
 
-test "an icicle that hangs out of the ice's shadow, and so drips, is drawn in sunlight" {
+test "the icicles that look sunlit are the ones that drip, even at the edge of a shadow" {
   set_time_limit(10m)
   tab = open_village(address: "/?seed=5&day=27")
   skip_ahead(tab, 7900ms)
@@ -340,7 +340,12 @@ test "an icicle that hangs out of the ice's shadow, and so drips, is drawn in su
   (beam, ice) = (sun.beam_at(twin.tick), twin.water.ice)
 
   long = twin.eave_icicles.filter(i => i.length >= 6 and beam.depth_at(i.tip().center()) > 20)
-  dripping = long.filter(i => beam.warms(i.tip(), ice) and not beam.warms(i.root, ice))
-  lit = dripping.count(i => color_of(tab, Cell.near(i.root.x, i.root.y + 1)).r > 225)
-  expect lit * 4 > dripping.size * 3
+  for shade in [(false, false), (true, false), (true, true)] {
+    alike = long.filter(i => (not beam.warms(i.root, ice), not beam.warms(i.tip(), ice)) == shade)
+    lit = alike[..16].count(i => color_of(tab, Cell.near(i.root.x, i.root.y + 1)).r > 225)
+
+    // A shadow's edge is soft, and a drop or a thinner icicle can be in front.
+    (_, is_tip_shaded) = shade
+    expect if is_tip_shaded { lit < 4 } else { lit > 12 }
+  }
 }
