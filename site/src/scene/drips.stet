@@ -11,6 +11,9 @@ pub fn Spike.of(icicle: Icicle) -> Spike {
   Spike { root: icicle.root.center(), length: F32(icicle.length) }
 }
 
+// All of an icicle is lit as its tip is, since that's what makes it drip.
+pub fn Spike.tip(self) -> Vec2 { @root + vec2(0, @length) }
+
 pub fn Spike.quad(self) -> Quad {
   Quad.rectangle(@root + vec2(0, @length / 2), vec2(3.5, @length), 0)
 }

@@ -103,7 +103,7 @@ fn Scene.draw_drips(self, edit pass: RenderPass, world: World, ice: Chart, light
     :premultiplied,
     spike => spike.quad(),
     (pixel, spike) => {
-      spike.paint(pixel.position_2d(), light, stripes.sunshine(ice, spike.root, light))
+      spike.paint(pixel.position_2d(), light, stripes.sunshine(ice, spike.tip(), light))
     },
   )
 
@@ -113,7 +113,7 @@ fn Scene.draw_drips(self, edit pass: RenderPass, world: World, ice: Chart, light
     :premultiplied,
     spike => spike.quad(),
     (pixel, spike) => {
-      spike.paint(pixel.position_2d(), light, light.sunshine(spike.root))
+      spike.paint(pixel.position_2d(), light, light.sunshine(spike.tip()))
     },
   )
 
