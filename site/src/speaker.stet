@@ -11,7 +11,11 @@ pub port Speaker {
 pub data WebAudio {}
 
 pub WebAudio is Speaker {
-  fn wake(self) { open_valley() }
+  fn wake(self) {
+    open_valley()
+    resume()
+  }
+
   fn ring(self, hertz: F64, side: F64, loudness: F64) { strike(hertz, side, loudness) }
 }
 
@@ -33,6 +37,13 @@ fn open_valley() {
   echo_volume.connect(limiter)
   limiter.connect(context.destination)
   @valley = Valley { context, input }
+}
+
+// A browser may suspend the sound, as a phone does for a call.
+action resume() {
+  overlap if running
+
+  if @valley is some(valley) { await valley.context.resume() }
 }
 
 // What the mountains give back for a click, which is a soft hiss that dies away.
