@@ -31,15 +31,15 @@ The proofs reach as far as `World.step`, which is what the page calls for each t
 - Only tested: that no note is left out at the ordinary pace; and that the page goes by `Voices`, sounds the other notes in view, and is silent while the sound is off.
 
 **A pitch always has the same colour.**
-- Proved: the scale gives no two pitches the same colour.
+- Proved: any two pitches' colours differ by at least 40 of 255, in red, green or blue.
 - Only tested: that the pans and their glow, splashes, trickles, ice and melted drops are drawn in those colours. Shade and gloss make the ice darker or paler.
 
 **Ice builds only where water really ran.**
-- Proved: each thread of a spill begins at its lip, and never skips a cell. It crosses no dry ground, falls straight through the open cells, and never ends in one. It's never more than six rows above anywhere that it has been.
+- Proved: each thread of a spill begins under the pan that tipped, and never skips a cell. It crosses no dry ground, falls straight through the open cells, and never ends in one. It's never more than six rows above anywhere that it has been.
 - Proved: a puddle lies just where its threads have run to. A cell has ice if and only if a puddle froze on it and hasn't melted. So a melt bares its own cells, unless older ice lies under them, and changes no others.
 - Proved: ice grows only on winter nights, and each night's frost freezes all that has been spilled by then. Once the last drop has fallen and the pans are empty, the last night ends by dawn.
 - Checked on every spill, with a panic if it fails: that the water meets the hillside at all. A test finds hillside at the foot of every column.
-- Only tested: that the open cells are the sky and the houses; that a spill's lip is beside its pan; and that the ice shades eaves and feeds icicles.
+- Only tested: that the open cells are the sky and the houses; that the ground that counts as dry is just what no spill has wetted this winter; and that the ice shades eaves and feeds icicles.
 
 **The ice is a record of the winter, and spring plays it backward.**
 - Proved: for each pitch, the notes that have been struck and not yet played back are exactly as many as those in the pans, on the hillside and in the air.
@@ -48,8 +48,8 @@ The proofs reach as far as `World.step`, which is what the page calls for each t
 - Only tested: that the seasons do turn; that the notes in the ice are the very ones that were struck, and not just as many of each pitch; that an untouched winter has room for all its stripes; and that the day's last drop has fallen before the frost.
 
 **The villagers leave your pans alone.**
-- Proved: no tick moves a pan that you're holding or that's marked as yours, and no tick clears that mark until winter begins.
-- Only tested: that a pan keeps its mark when you put it down, and comes to rest on a street, clear of the others, and on its dotted line if there's room.
+- Proved: no tick moves a pan that you're holding or that's marked as yours, and no tick clears that mark until winter begins. Picking a pan up or putting it down clears no mark, loses no note, and moves no pan that wasn't in your hand.
+- Only tested: that a pan comes to rest on a street, clear of the others, and on its dotted line if there's room.
 
 Nothing about the picture is proved. site/src/app.tests opens the page with a GPU, reads its text, and looks for the sky, sunlight, houses, icicles, drops, pans, splashes, trickles, ice and its shadows, frost, villagers, melted drops and flowers. The pines, smoke and snowflakes have only been looked at, and no test covers how the pans sound.
 

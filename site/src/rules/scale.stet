@@ -21,9 +21,13 @@ pub table Pitch | label: Str | midi: Int | color: u32 {
   f6            | "F6"       | 89        | 0xe22fb0
 }
 
+spec fn Pitch.differs_plainly_from(self, other: Pitch) -> Bool {
+  [1, 256, 65536].any(place => (@color / place % 256 - other.color / place % 256).abs() >= 40)
+}
+
 // A colour names just one pitch, so the music can be read in silence.
 claim every a: Pitch {
-  every b: Pitch { a == b or a.color != b.color }
+  every b: Pitch { a == b or a.differs_plainly_from(b) }
 }
 
 // The table runs from the deepest pitch to the brightest.

@@ -11,6 +11,15 @@ pub fn glazed_all_over(village: Village) -> Slope {
   slope
 }
 
+pub fn glazed_cells(slope: Slope) -> Set<Cell> {
+  var cells = Set<Cell>()
+  for index, patch in slope.patches {
+    if patch.surface == :glazed { cells.add(Cell.from_index(index)) }
+  }
+
+  cells
+}
+
 test "each spill reaches bare cells, over nothing but earlier water and open air" {
   village = Village(1)
   var slope = Slope(village), wet = Set<Cell>(), rng = random.new(each(1, 2, 3, 4))

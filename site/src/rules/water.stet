@@ -78,6 +78,14 @@ pub fn Water.stand_pan(edit self, id: Size, village: Village, drips: [Icicle] = 
   @move_pan(id, beneath else spots.first() else panic("the streets have room for twice the pans"))
 }
 
+// Each trickle that's new since `earlier` starts from under this pan.
+spec fn Water.has_spilled_only_from(self, pan: Pan, earlier: [Trickle]) -> Bool {
+  earlier.is_prefix_of(@trickles) and every trickle in @trickles[earlier.size..] {
+    trickle.lip.y == pan.at.y
+      and pan.at.x - pan.kind.radius <= trickle.lip.x <= pan.at.x + pan.kind.radius
+  }
+}
+
 // A drop falls from `from` to the row `to`. This returns the note that it plays, if it plays one.
 pub fn Water.drip(edit self, from: Cell, to: Int, tick: Int, edit slope: Slope) -> Note? {
   claim (result is not none) == old @pans.any(pan => pan.catches(from, to))
@@ -86,6 +94,9 @@ pub fn Water.drip(edit self, from: Cell, to: Int, tick: Int, edit slope: Slope) 
       and (old @pans).get(note.pan) is some(pan)
       and pan.catches(from, to)
       and pan.pitch() == note.pitch
+      and @has_spilled_only_from(pan, old @trickles)
+  } else {
+    @trickles == old @trickles
   }
 
   claim @has_pans_placed_as(old @pans)
@@ -175,6 +186,8 @@ pub fn Water.land_echo(edit self, tick: Int) -> Note? {
 
 // Empties a pan that isn't full, so that the last notes of winter are recorded too.
 pub fn Water.tip(edit self, pan: Size, edit slope: Slope) {
+  claim (old @pans).get(pan) is some(tipped) and @has_spilled_only_from(tipped, old @trickles)
+
   spilled = @pans[pan].tip()
   @trickles.append(spill(spilled, @pans[pan].lip(), edit slope))
 }

@@ -95,6 +95,12 @@ pub fn World.landing_of(self, icicle: Icicle) -> Cell {
 
 // Holds a pan in the air, where it still catches drops.
 pub fn World.hold(edit self, pan: Size, at: Cell) {
+  claim @held == pan and every other in old @placed { @placed.has(other) }
+  claim @water.has_same_notes_as(old @water)
+  claim every id, other in old @water.pans {
+    id == pan or old @held == id or @water.pans[id].at == other.at
+  }
+
   if @held != pan { @put_down() }
   @held = pan
   _ = @placed.add(pan)
@@ -103,6 +109,10 @@ pub fn World.hold(edit self, pan: Size, at: Cell) {
 }
 
 pub fn World.put_down(edit self) {
+  claim @held is none and identical(@placed, old @placed)
+  claim @water.has_same_notes_as(old @water)
+  claim every id, pan in old @water.pans { old @held == id or @water.pans[id].at == pan.at }
+
   if @held.take() is some(pan) { @water.stand_pan(pan, @village, @promising_drips()) }
 }
 

@@ -1,4 +1,5 @@
 import ./ice { Ice }
+import ./slope { glazed_cells }
 
 pub fn run_days(edit world: World, days: Int) -> List<Strike> {
   var strikes = List<Strike>()
@@ -84,6 +85,9 @@ test "each spring plays every note of its winter once, newest band first, and le
 
     // With no pan touched, there's room for every stripe, and again the next year.
     expect Set.of(frozen_cells(world)).size == winter.size * 12
+
+    // The slope keeps its own record of which ground is dry.
+    expect glazed_cells(world.slope) == Set.of(frozen_cells(world))
 
     record = world.water.ice.layers.map(layer => layer.puddle.note)
     spring = play_until(edit world, season => season is :summer(_))
