@@ -7,6 +7,8 @@ test "every village has eaves for thousands of icicles" (seed: u32) {
   expect Village(seed).houses.sum(house => house.eaves().size) >= 2000
 }
 
+expect Village(3496739199).houses.sum(house => house.eaves().size) >= 2000
+
 test "every house stands on a street, clear of the others" (seed: u32) {
   village = Village(seed)
   for house in village.houses {
