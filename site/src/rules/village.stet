@@ -38,6 +38,9 @@ pub type Village {
 }
 
 pub fn Village.new(seed: Int) -> Village {
+  // There are eaves for thousands of icicles.
+  claim result.eave_count() >= 2000
+
   var rng = random.new(seed)
   mountain = Mountain { peak: F32(rng.between(310, 490)), seed: F32(rng.below(500)) }
   var village = Village { mountain }
@@ -48,6 +51,8 @@ pub fn Village.new(seed: Int) -> Village {
   village.houses[0].style = :chapel
   village
 }
+
+fn Village.eave_count(self) -> Int { @houses.sum(house => house.eaves().size) }
 
 // Each tier is broken into a few streets, a little above and below one another.
 fn Village.lay_streets(edit self, edit rng: Rng, row: Int) {
