@@ -55,6 +55,7 @@ Nothing about the picture is proved. site/src/app.tests opens the page with a GP
 
 ## Where the brief was silent
 
+- A village has at least 2,000 icicles. That's checked as it's laid out, and a seed that falls short lays out another.
 - A pan that overflows tips out all that it holds. If it stayed full, it would play one note all winter, and its ice would have no stripes. It goes on catching drops while it pours.
 - A drop that misses the pans sinks into the snow, with no sound and no ice.
 - In spring, each melted drop leaps back to the pan that first played it, and sounds the same note. So those notes come from drops hitting pans too.

@@ -10,6 +10,7 @@ const street_rows = [112, 190, 268, 346, 422]
 pub const pan_room = 17
 const margin = 22
 const shortest_street = 70
+const fewest_eaves = 2000
 
 // How far a street's retaining wall reaches down the hillside.
 pub const wall_depth = 16
@@ -42,6 +43,13 @@ pub fn Village.new(seed: Int) -> Village {
   claim result.eave_count() >= 2000
 
   var rng = random.new(seed)
+  loop {
+    village = Village.random(edit rng)
+    if village.eave_count() >= fewest_eaves { return village }
+  }
+}
+
+fn Village.random(edit rng: Rng) -> Village {
   mountain = Mountain { peak: F32(rng.between(310, 490)), seed: F32(rng.below(500)) }
   var village = Village { mountain }
   for row in street_rows { village.lay_streets(edit rng, row) }
