@@ -378,13 +378,22 @@ fn World.move_drops(edit self) -> List<Strike> {
   }
 
   var strikes = List<Strike>()
-  for drop in replace(edit @drops, []) {
+  for done, drop in replace(edit @drops, []) {
+    invariant @drops == (old @drops)[..done].filter(
+      other => not is_caught(other, old @water.pans, @tick) and other.row_at(@tick) < other.floor
+    )
+
     (from, to) = (drop.place_at(@tick - 1), drop.place_at(@tick))
     if from != to and @water.drip(from, to.y, @tick, edit @slope) is some(note) {
       strikes.push(Strike { note, at: to })
     } else if to.y < drop.floor {
       @drops.push(drop)
     }
+  }
+
+  // The pans have filled, but not moved.
+  prove every drop in old @drops {
+    is_caught(drop, @water.pans, @tick) == is_caught(drop, old @water.pans, @tick)
   }
 
   strikes
