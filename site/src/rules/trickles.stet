@@ -78,6 +78,10 @@ pub fn Trickle.run_in_time(edit self, ticks_left: Size) {
   claim identical(self, Trickle { ..old self, delay: @delay, steps: @steps })
   claim if ticks_left == 0 { @has_arrived() }
 
+  // Water that has time to spare doesn't hurry.
+  claim @steps <= old @steps + 1
+    or @courses.any(course => course.cells.size + old (@delay - @steps) > ticks_left + 1)
+
   longest = @courses.max_by(course => course.cells.size) else panic("a trickle has a course")
   steps_to_go = @delay + longest.cells.size - @steps
   for done in 0..steps_to_go.ceil_div(ticks_left + 1) {

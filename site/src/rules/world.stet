@@ -248,6 +248,8 @@ fn World.pass_season(edit self) {
     @water.ice.layers.size == old (@water.ice.layers.size + @water.ice.puddles.size)
   }
 
+  claim if old @season is :spring(_, melts_at) and @tick < melts_at { identical(self, old self) }
+
   match copy @season {
     :winter(began) => @pass_winter(began)
     :last_night => @pass_last_night()
