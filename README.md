@@ -14,6 +14,16 @@ Press `?` for the keys.
     stet prove    # proves the claims
     stet test     # runs the tests, which need Chromium
 
+## Open questions for the owner
+
+1. **Should spring reverse the winter exactly?** It reverses the ice, and about two notes in three freeze on a later night than they were played, because they wait in a pan. Emptying every pan at dusk would make it exact, but then the ice wouldn't be just overflow, and a slow pan would never reach its low notes.
+2. **Should a rising pan scoop up drops?** It catches only those that fall through its mouth. Lifted by a row each tick, it lets 4 drops in 10 pass through, and by three rows, 3 in 4. Catching any drop inside it would mend that, but drops would then ring it through its sides too.
+3. **Should a pan that's only been picked up count as yours?** It does, so the villagers also leave alone each pan that `P` passes over. Passing 30 cost the rest of the winter about 7% of its notes. It could count only once it's moved, but then a click couldn't pin one.
+4. **May new ice hide old stripes?** It does when a spill finds no bare ground. Chasing drops with a pan all winter hid up to a sixth of them, and 600 untouched winters hid none. The water could run off instead, but those notes would leave no stripe.
+5. **Should the fastest pace slow down on a slow device?** At 10 frames a second, 4 in 10 of its notes come from drops that fall between two frames, so just their splashes are seen. At 30, none do.
+6. **Should ice keep its exact colours?** Shade and gloss give it its shape, but can make a stripe look like another pitch. Nor does the palette allow for colour blindness.
+7. **Should a visit be saved?** A reload, Back or "Another village" forgets the pans that you moved and the ice that they made, without asking. The address could keep the moves.
+
 ## Its rules
 
 The proofs reach as far as `World.step`, which is what the page calls for each tick. They're about calls that return, so it's only tested that a tick never panics or hangs, and that the page hands each tick's notes to the picture and the speaker.
@@ -45,13 +55,13 @@ The proofs reach as far as `World.step`, which is what the page calls for each t
 - Proved: for each pitch, the notes that have been struck and not yet played back are exactly as many as those in the pans, on the hillside and in the air.
 - Proved: every spilled note gets 12 threads, so it leaves a stripe. Each thread ends on a bare cell of its own, so long as any bare ground is left straight below the lip.
 - Proved: no ice melts in winter, and spring begins only when every note is in the ice. Spring plays the layers' notes in order, from the newest to the oldest, and skips or repeats none. Summer comes only when they've all been played.
-- Only tested: that the seasons do turn; that the notes in the ice are the very ones that were struck, and not just as many of each pitch; that an untouched winter has room for all its stripes; and that the day's last drop has fallen before the frost.
+- Only tested: that the seasons do turn; that the notes in the ice are the very ones that were struck, and not just as many of each pitch; that an untouched winter has room for all its stripes; and that no drop falls so late that its spill misses the frost.
 
 **The villagers leave your pans alone.**
 - Proved: no tick moves a pan that you're holding or that's marked as yours, and no tick clears that mark until winter begins. Picking a pan up or putting it down clears no mark, loses no note, and moves no pan that wasn't in your hand.
 - Only tested: that a pan comes to rest on a street, clear of the others, and on its dotted line if there's room.
 
-Nothing about the picture is proved. site/src/app.tests opens the page with a GPU, reads its text, and looks for the sky, sunlight, houses, icicles, drops, pans, splashes, trickles, ice and its shadows, frost, villagers, melted drops and flowers. The pines, smoke and snowflakes have only been looked at, and no test covers how the pans sound.
+Nothing about the picture is proved. site/src/app.tests opens the page with a GPU, reads its text, and looks for the sky, sunlight, houses, icicles, drops, pans, splashes, trickles, ice and its shadows, frost, villagers, melted drops and flowers. The pines, smoke and snowflakes have only been looked at, and no test covers how the pans sound, or that Sound wakes audio that the browser has suspended.
 
 ## Where the brief was silent
 
@@ -59,7 +69,7 @@ Nothing about the picture is proved. site/src/app.tests opens the page with a GP
 - A pan that overflows tips out all that it holds. If it stayed full, it would play one note all winter, and its ice would have no stripes. It goes on catching drops while it pours.
 - A drop that misses the pans sinks into the snow, with no sound and no ice.
 - In spring, each melted drop leaps back to the pan that first played it, and sounds the same note. So those notes come from drops hitting pans too.
-- A note waits in its pan until that tips, at its 15th drop or on the last night. It freezes in a band of that time, and comes back with that one, so spring reverses the ice exactly and the winter only roughly. With no pan touched, about two notes in three miss the night of the day that they were played, and one in village 179's second winter is 15 days late. In a pan that's moved away from the drips, a note can wait all winter.
+- A note waits in its pan until that tips, at its 15th drop or on the last night. It freezes in a band of that time, and comes back with that one, so spring reverses the ice exactly and the winter only roughly. With no pan touched, one note in village 179's second winter is 15 days late. In a pan that's moved away from the drips, a note can wait all winter.
 - Spring keeps the winter's rhythms at about four times the speed, and skips its silences. It slows down where that would be too many notes to sound.
 - Water runs a cell each tick, or faster if it would otherwise miss the night's frost.
 - Water may well up by six rows as it fills a hollow. With no pan touched, the most that's been seen is three.
