@@ -16,7 +16,7 @@ Press `?` for the keys.
 
 ## Open questions for the owner
 
-1. **Should spring reverse the winter exactly?** It reverses the ice, and about two notes in three freeze on a later night than they were played, because they wait in a pan. Emptying every pan at dusk would make it exact, but then the ice wouldn't be just overflow, and a slow pan would never reach its low notes.
+1. **Should spring reverse the winter exactly?** It reverses the ice, and about two notes in three freeze on a later night than they were played, because they wait in a pan. Emptying every pan before each frost would make it exact, but then the ice wouldn't be just overflow, and a slow pan would never reach its low notes.
 2. **Should a rising pan scoop up drops?** It catches only those that fall through its mouth. Lifted by a row each tick, it lets 4 drops in 10 pass through, and by three rows, 3 in 4. Catching any drop inside it would mend that, but drops would then ring it through its sides too.
 3. **Should a pan that's only been picked up count as yours?** It does, so the villagers also leave alone each pan that `P` passes over. Passing 30 cost the rest of the winter about 7% of its notes. It could count only once it's moved, but then a click couldn't pin one.
 4. **May new ice hide old stripes?** It does when a spill finds no bare ground. Chasing drops with a pan all winter hid up to a sixth of them, and 600 untouched winters hid none. The water could run off instead, but those notes would leave no stripe.
