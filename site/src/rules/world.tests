@@ -342,3 +342,59 @@ test "a pan that's picked up and let go again stays where it stood" {
     expect world.water.pans[pan.id] == pan
   }
 }
+
+// It's after dusk, and beyond the end of the streets, so nothing else drips or catches here. The
+// empty stockpot has been in the hand for a tick, and the drop has been falling for `age` ticks.
+fn one_drop_and_a_pot(age: Int, mouth: Cell) -> World {
+  var world = World { ..World(1), tick: sun.dusk }
+  world.hold(0, Cell.near(mouth.x, mouth.y + Kind.stockpot.depth))
+  _ = world.step()
+  world.drops = [Drop { tip: Cell { x: 790, y: 100 }, floor: 499, falls_at: world.tick - age }]
+  world
+}
+
+fn swing_pot(edit world: World, dx: Int, dy: Int) -> List<Strike> {
+  at = world.water.pans[0].at
+  world.hold(0, Cell.near(at.x + dx, at.y + dy))
+  world.step()
+}
+
+test "a stockpot that's lifted past a falling drop catches it once, at its mouth" {
+  set_time_limit(120s)
+  speed = each(1, 3, 8, 40)
+  var world = one_drop_and_a_pot(1, Cell.near(each(782, 790, 798), each(200, 201)))
+  var strikes = List<Strike>()
+  while strikes.is_empty() and not world.drops.is_empty() {
+    strikes = swing_pot(edit world, 0, -speed)
+  }
+
+  pot = world.water.pans[0]
+  expect strikes.map(strike => (strike.note.pitch, strike.at)) == [(:d4, Cell.near(790, pot.rim()))]
+  expect world.drops.is_empty() and pot.water.size == 1
+  expect swing_pot(edit world, 0, -speed).is_empty()
+}
+
+test "a pan that's slid over a drop, or lifted just beside one, doesn't ring" {
+  (mouth, dx, dy) = each(
+    (Cell { x: 770, y: 100 }, 4, 0),
+    (Cell { x: 781, y: 130 }, 0, -8),
+    (Cell { x: 799, y: 130 }, 0, -8),
+  )
+  var world = one_drop_and_a_pot(10, mouth)
+  for _ in 0..6 { expect swing_pot(edit world, dx, dy).is_empty() }
+  expect world.drops.map(drop => drop.place_at(world.tick)) == [Cell { x: 790, y: 103 }]
+}
+
+test "a pan that's lowered past a drop doesn't ring through its base" {
+  set_time_limit(120s)
+  speed = each(3, 8, 40)
+  var world = one_drop_and_a_pot(20, Cell.near(790, each(80, 81, 82)))
+  while world.water.pans[0].rim() < 140 { expect swing_pot(edit world, 0, speed).is_empty() }
+  expect world.drops.size == 1 and world.drops[0].place_at(world.tick).y < 140
+}
+
+test "a drop that still clings to its icicle isn't scooped off" {
+  var world = one_drop_and_a_pot(-10, Cell { x: 790, y: 110 })
+  for _ in 0..10 { expect swing_pot(edit world, 0, -3).is_empty() }
+  expect world.water.pans[0].rim() == 80 and world.drops.size == 1
+}
