@@ -398,3 +398,55 @@ test "a drop that still clings to its icicle isn't scooped off" {
   for _ in 0..10 { expect swing_pot(edit world, 0, -3).is_empty() }
   expect world.water.pans[0].rim() == 80 and world.drops.size == 1
 }
+
+fn is_under(pan: Pan, cell: Cell) -> Bool { (cell.x - pan.at.x).abs() <= pan.kind.radius }
+
+// Where a drop splashes in this tick, if it does, as the pans go from `before` to where they are.
+fn expected_splash(drop: Drop, before: [Pan], world: World) -> Cell? {
+  (from, to) = (drop.place_at(world.tick - 1), drop.place_at(world.tick))
+  var scooped: Cell? = none
+  for pan in world.water.pans.filter(pan => is_under(pan, to)) {
+    falls_in = from.y < pan.rim() <= to.y
+    if world.held != pan.id {
+      if falls_in { return to }
+      continue
+    }
+
+    mouth = Cell.near(to.x, pan.rim())
+    if not is_under(before[pan.id], from) {
+      if falls_in { return mouth }
+    } else if drop.falls_at < world.tick and from.y < before[pan.id].rim() and to.y >= pan.rim() {
+      if falls_in { return mouth }
+      scooped = mouth
+    }
+  }
+
+  scooped
+}
+
+test "however a pan is swung among the drops, just those that cross a mouth from above ring" {
+  set_time_limit(120s)
+  var world = World(each(1, 2, 3)), rng = random.new(each(1, 2)), scooped = 0, id = 0
+  for _ in 0..2 * sun.ticks_per_day {
+    (drops, before) = (copy world.drops, copy world.water.pans)
+    if rng.chance(0.01) { id = rng.below(before.size) }
+
+    // The hand can move several times between two ticks, or not at all.
+    for _ in 0..rng.below(3) {
+      at = world.water.pans[id].at
+      near = if rng.chance(0.1) { rng.choice(drops)?.place_at(world.tick) else at } else { at }
+      world.hold(id, Cell.near(near.x + rng.between(-4, 4), near.y + rng.between(-20, 20)))
+      if rng.chance(0.005) { world.put_down() }
+    }
+
+    strikes = world.step()
+    expect strikes.map(strike => strike.at)
+      == drops.filter_map(drop => expected_splash(drop, before, world))
+    for drop in drops.filter(drop => expected_splash(drop, before, world) is not none) {
+      expect not world.drops.has(drop)
+      if expected_splash(drop, before, world) != drop.place_at(world.tick) { scooped += 1 }
+    }
+  }
+
+  expect scooped > 50
+}
