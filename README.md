@@ -17,7 +17,6 @@ Press `?` for the keys.
 ## Open questions for the owner
 
 1. **Should spring reverse the winter exactly?** It reverses the ice, and about two notes in three freeze on a later night than they were played, because they wait in a pan. Emptying every pan before each frost would make it exact, but then the ice wouldn't be just overflow, and a slow pan would never reach its low notes.
-2. **Should a rising pan scoop up drops?** It catches only those that fall through its mouth. Lifted by a row each tick, it lets 4 drops in 10 pass through, and by three rows, 3 in 4. Catching any drop inside it would mend that, but drops would then ring it through its sides too.
 3. **Should a pan that's only been picked up count as yours?** It does, so the villagers also leave alone each pan that `P` passes over. Passing 30 cost the rest of the winter about 7% of its notes. It could count only once it's moved, but then a click couldn't pin one.
 4. **May new ice hide old stripes?** It does when a spill finds no bare ground. Chasing drops with a pan all winter hid up to a sixth of them, and 600 untouched winters hid none. The water could run off instead, but those notes would leave no stripe.
 5. **Should the fastest pace slow down on a slow device?** At 10 frames a second, 4 in 10 of its notes come from drops that fall between two frames, so just their splashes are seen. At 30, none do.
@@ -29,7 +28,7 @@ Press `?` for the keys.
 The proofs reach as far as `World.step`, which is what the page calls for each tick. They're about calls that return, so it's only tested that a tick never panics or hangs, and that the page hands each tick's notes to the picture and the speaker.
 
 **Every note comes from a drop hitting a pan.**
-- Proved: in winter, each note is a drop that was already in the air, and has just crossed the mouth of the pan that sounds, whether that pan is standing, held or carried. A tick has as many notes as there are such drops, and those drops are then gone. Any other drop stays until it reaches the ground. Every drop begins by swelling at the tip of an icicle, on an eave or on the ice.
+- Proved: in winter, each note is a drop that has left its icicle, and has just crossed the mouth of the pan that sounds, whether that pan is standing, held or carried. If a pan in your hand is in line with a drop at two ticks running, it catches the drop just when that was above its mouth at the first and is at or below it at the second, however far the pan has moved. Its splash is at its mouth. A tick has as many notes as there are such drops, and those drops are then gone. Any other drop stays until it reaches the ground. Every drop begins by swelling at the tip of an icicle, on an eave or on the ice.
 - Proved: in spring, each note is a melted drop that has ended its leap, at the mouth of the pan that first played it. No pan's mouth is ever within 16 rows of the top of the land.
 - Proved: a drop that lands in a pan takes that pan's pitch. Filling a pan never raises its note, and three more drops lower it, until it tips. A stockpot is always deeper than a milk pan.
 - Proved: only `music.play` rings the speaker, and only with the pitches of the strikes that it's given and that are in view. Working out what's in view, and a pitch's frequency, is only tested.
@@ -67,6 +66,7 @@ Nothing about the picture is proved. site/src/app.tests opens the page with a GP
 
 - A village has at least 2,000 icicles. That's checked as it's laid out, and a seed that falls short lays out another.
 - A pan that overflows tips out all that it holds. If it stayed full, it would play one note all winter, and its ice would have no stripes. It goes on catching drops while it pours.
+- A pan that you swing in from the side catches a drop only if that falls through its mouth where it now is. A pan that you lift during a pause catches its drop when the pause ends. A drop that falls into one pan just as you lift another past it rings the first.
 - A drop that misses the pans sinks into the snow, with no sound and no ice.
 - In spring, each melted drop leaps back to the pan that first played it, and sounds the same note. So those notes come from drops hitting pans too.
 - A note waits in its pan until that tips, at its 15th drop or on the last night. It freezes in a band of that time, and comes back with that one, so spring reverses the ice exactly and the winter only roughly. With no pan touched, one note in village 179's second winter is 15 days late. In a pan that's moved away from the drips, a note can wait all winter.

@@ -101,3 +101,26 @@ test "however keys and pointer are mixed, the pointer moves just the pan that it
     if input is :release | :next_pan { pressed = none }
   }
 }
+
+test "a pan that's dragged up past a drop in a pause rings only once time goes on" {
+  var visit = first_morning()
+  while visit.world.drops.all(drop => drop.falls_at != visit.world.tick - 2) {
+    _ = visit.advance(1 / 60.0, :ordinary)
+  }
+
+  tip = visit.world.drops.filter(drop => drop.falls_at == visit.world.tick - 2)[0].tip
+  pot = visit.world.water.pans[0].mouth()
+  for input in [Input.point(F64(pot.x), F64(pot.y)), :press, :point(F64(tip.x), F64(tip.y + 30))] {
+    visit.handle(input)
+  }
+
+  _ = visit.advance(1 / 60.0, :ordinary)
+  for rows in [10, -10, -30] {
+    visit.handle(:point(F64(tip.x), F64(tip.y + rows)))
+    expect visit.advance(0.1, :paused).is_empty()
+  }
+
+  strikes = visit.advance(1 / 60.0, :ordinary).filter(strike => strike.at.x == tip.x)
+  expect strikes.map(strike => (strike.note.pan, strike.at))
+    == [(0, Cell.near(tip.x, visit.world.water.pans[0].rim()))]
+}

@@ -2,7 +2,7 @@
 import random { Rng }
 import ./ice { Ice }
 import ./land { Cell }
-import ./pans { Pan }
+import ./pans { Pan, Swing }
 import ./sun { ticks_per_beat }
 import ./village { Village }
 
@@ -101,11 +101,26 @@ pub fn Drop.place_at(self, tick: Int) -> Cell {
   Cell.near(@tip.x, min(@tip.y + age * age / slowness, @floor))
 }
 
-// In this tick, the drop passes down through the pan's mouth. It doesn't call `Pan.catches`, so
-// that a slip in that is noticed.
-pub spec fn Drop.enters(self, pan: Pan, tick: Int) -> Bool {
-  pan.at.x - pan.kind.radius <= @tip.x <= pan.at.x + pan.kind.radius
-    and @row_at(tick - 1) < pan.at.y - pan.kind.depth <= @row_at(tick)
+// The drop has left its icicle, and in this tick it goes from above the pan's mouth to at or below
+// it. A pan that has swung in from one side counts as having been where it is now. This doesn't
+// call `Pan.meets`, so that a slip in that is noticed.
+pub spec fn Drop.enters(self, pan: Pan, swing: Swing?, tick: Int) -> Bool {
+  was_at = if swing is some(swung)
+      and swung.pan == pan.id
+      and @is_within(pan.kind.radius, swung.from) {
+    swung.from
+  } else {
+    pan.at
+  }
+
+  @falls_at < tick
+    and @is_within(pan.kind.radius, pan.at)
+    and @row_at(tick - 1) < was_at.y - pan.kind.depth
+    and @row_at(tick) >= pan.at.y - pan.kind.depth
+}
+
+spec fn Drop.is_within(self, radius: Int, of: Cell) -> Bool {
+  of.x - radius <= @tip.x <= of.x + radius
 }
 
 pub spec fn Drop.row_at(self, tick: Int) -> Int {

@@ -71,6 +71,19 @@ pub fn Pan.catches(self, from: Cell, to: Int) -> Bool {
   (from.x - @at.x).abs() <= @kind.radius and from.y < @rim() <= to
 }
 
+// The pan that's in the visitor's hand, and where it was at the last tick.
+pub data Swing { pan: Size, from: Cell }
+
+// Like `catches`, but the pan may have moved too. If it's been in line with the drop since the last
+// tick, what counts is whether the drop was above its mouth then.
+pub fn Pan.meets(self, from: Cell, to: Int, swing: Swing?) -> Bool {
+  if swing is some(swung) and swung.pan == @id and (from.x - swung.from.x).abs() <= @kind.radius {
+    (from.x - @at.x).abs() <= @kind.radius and from.y < swung.from.y - @kind.depth and @rim() <= to
+  } else {
+    @catches(from, to)
+  }
+}
+
 // A pan tips away from its handle. This is -1 if that's to the left, and 1 if it's to the right.
 pub fn Pan.pouring_side(self) -> Int {
   if @id % 2 == 0 { -1 } else { 1 }

@@ -3,7 +3,7 @@
 import ./ice { Ice }
 import ./icicles { Icicle }
 import ./land { Cell }
-import ./pans { Kind, Note, Pan }
+import ./pans { Kind, Note, Pan, Swing }
 import ./scale { Pitch }
 import ./slope { Slope }
 import ./trickles { Trickle }
@@ -87,12 +87,19 @@ spec fn Water.has_spilled_only_from(self, pan: Pan, earlier: [Trickle]) -> Bool 
 }
 
 // A drop falls from `from` to the row `to`. This returns the note that it plays, if it plays one.
-pub fn Water.drip(edit self, from: Cell, to: Int, tick: Int, edit slope: Slope) -> Note? {
-  claim (result is not none) == old @pans.any(pan => pan.catches(from, to))
+pub fn Water.drip(
+  edit self,
+  from: Cell,
+  to: Int,
+  tick: Int,
+  edit slope: Slope,
+  swing: Swing? = none,
+) -> Note? {
+  claim (result is not none) == old @pans.any(pan => pan.meets(from, to, swing))
   claim if result is some(note) {
     note.tick == tick
       and (old @pans).get(note.pan) is some(pan)
-      and pan.catches(from, to)
+      and pan.meets(from, to, swing)
       and pan.pitch() == note.pitch
       and @has_spilled_only_from(pan, old @trickles)
   } else {
@@ -105,7 +112,9 @@ pub fn Water.drip(edit self, from: Cell, to: Int, tick: Int, edit slope: Slope) 
     @owed[Int(pitch)] == (old @owed)[Int(pitch)] + (if result?.pitch == pitch { 1 } else { 0 })
   }
 
-  hit = try @pans.find_where(pan => pan.catches(from, to))
+  // A rising pan doesn't steal a drop that falls into another in the same tick.
+  met = try @pans.find_where(pan => pan.meets(from, to, swing))
+  hit = @pans.find_where(pan => pan.meets(from, to, swing) and pan.catches(from, to)) else met
   (note, spilled) = @pans[hit].strike(tick)
   @owed[Int(note.pitch)] += 1
   @trickles.append(spill(spilled, @pans[hit].lip(), edit slope))

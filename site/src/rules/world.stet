@@ -2,7 +2,7 @@
 import random { Rng }
 import ./icicles { Drop, Icicle }
 import ./land { Cell }
-import ./pans { Kind, Note, Pan }
+import ./pans { Kind, Note, Pan, Swing }
 import ./scale { Pitch }
 import ./seasons { Season }
 import ./slope { Slope }
@@ -18,7 +18,7 @@ const pan_spacing = 44
 pub type Strike { pub readonly note: Note, pub readonly at: Cell }
 
 // `held` is the pan that the visitor is carrying, and `placed` has all that they've moved this
-// winter.
+// winter. `last_places` has where each pan was at the last tick.
 pub type World {
   pub readonly village: Village,
   pub readonly water: Water,
@@ -30,9 +30,11 @@ pub type World {
   pub readonly held: Size? = none,
   pub readonly villagers: List<Villager>,
   placed: Set<Size> = Set(),
+  last_places: List<Cell> = [],
   slope: Slope,
   rng: Rng,
 }
+  claim @last_places.size == @water.pans.size and if @held is some(pan) { pan < @water.pans.size }
   // No villager goes for a pan that the visitor is holding or has placed.
   claim if @held is some(pan) { @placed.has(pan) }
   claim every villager in @villagers {
@@ -70,6 +72,7 @@ fn World.set_out_pans(edit self) {
     spot = @village.nearest_spot(@landing_of(drip))
     if @water.pans.all(pan => pan.at.steps_to(spot) >= pan_spacing) {
       @water.set_out(Kind.all[@water.pans.size % Kind.all.size], spot)
+      @last_places = @water.pans.map(pan => pan.at)
     }
   }
 }
@@ -96,7 +99,7 @@ pub fn World.landing_of(self, icicle: Icicle) -> Cell {
 // Holds a pan in the air, where it still catches drops.
 pub fn World.hold(edit self, pan: Size, at: Cell) {
   claim @held == pan and every other in old @placed { @placed.has(other) }
-  claim @water.has_same_notes_as(old @water)
+  claim @water.has_same_notes_as(old @water) and @last_places == old @last_places
   claim every id, other in old @water.pans {
     id == pan or old @held == id or @water.pans[id].at == other.at
   }
@@ -110,22 +113,33 @@ pub fn World.hold(edit self, pan: Size, at: Cell) {
 
 pub fn World.put_down(edit self) {
   claim @held is none and identical(@placed, old @placed)
-  claim @water.has_same_notes_as(old @water)
+  claim @water.has_same_notes_as(old @water) and @last_places == old @last_places
   claim every id, pan in old @water.pans { old @held == id or @water.pans[id].at == pan.at }
 
   if @held.take() is some(pan) { @water.stand_pan(pan, @village, @promising_drips()) }
 }
 
-spec fn is_caught(drop: Drop, pans: [Pan], tick: Int) -> Bool {
-  pans.any(pan => drop.enters(pan, tick))
+fn World.swing(self) -> Swing? {
+  claim result?.pan == @held
+  claim if result is some(swing) { @last_places.get(swing.pan) == swing.from }
+
+  @held.map(pan => Swing { pan, from: @last_places[pan] })
 }
 
-// One of these drops has just entered the pan that sounded, and the strike is where that drop is.
-spec fn Strike.is_a_drop(self, drops: [Drop], pans: [Pan], tick: Int) -> Bool {
+spec fn is_caught(drop: Drop, pans: [Pan], swing: Swing?, tick: Int) -> Bool {
+  pans.any(pan => drop.enters(pan, swing, tick))
+}
+
+// One of these drops has just entered the pan that sounded. The strike is where that drop is, or at
+// the mouth of a pan that's in the hand.
+spec fn Strike.is_a_drop(self, drops: [Drop], pans: [Pan], swing: Swing?, tick: Int) -> Bool {
   @note.tick == tick
     and pans.get(@note.pan) is some(pan)
     and drops.any(
-      drop => drop.enters(pan, tick) and @at.x == drop.tip.x and @at.y == drop.row_at(tick)
+      drop => drop.enters(pan, swing, tick)
+        and @at.x == drop.tip.x
+        and @at.y
+          == if swing?.pan == @note.pan { pan.at.y - pan.kind.depth } else { drop.row_at(tick) }
     )
 }
 
@@ -147,12 +161,14 @@ spec fn World.has_left_alone(self, placed: Set<Size>, pans: [Pan]) -> Bool {
 // Moves on by one tick, and returns the notes that were struck in it.
 pub fn World.step(edit self) -> List<Strike> {
   spec was_cold = old @season.is_cold()
+  spec swing = old @swing()
   claim @tick == old @tick + 1
+  claim @last_places == @water.pans.map(pan => pan.at)
 
   // Every note is a drop at a pan's mouth, wherever that pan has got to.
   claim every k, strike in result {
     if was_cold {
-      strike.is_a_drop(old @drops, @water.pans, @tick)
+      strike.is_a_drop(old @drops, @water.pans, swing, @tick)
     } else {
       (old @water.echoes).get(k) is some(echo) and strike.is_the_echo(echo, @water.pans, @tick)
     }
@@ -160,12 +176,14 @@ pub fn World.step(edit self) -> List<Strike> {
 
   // Each drop that reaches a pan plays one note, and is then gone.
   claim if was_cold {
-    result.size == (old @drops).count(drop => is_caught(drop, @water.pans, @tick))
+    result.size == (old @drops).count(drop => is_caught(drop, @water.pans, swing, @tick))
   }
 
-  claim every drop in @drops { not is_caught(drop, @water.pans, @tick) }
+  claim every drop in @drops { not is_caught(drop, @water.pans, swing, @tick) }
   claim every drop in old @drops {
-    @drops.has(drop) or is_caught(drop, @water.pans, @tick) or drop.row_at(@tick) >= drop.floor
+    @drops.has(drop)
+      or is_caught(drop, @water.pans, swing, @tick)
+      or drop.row_at(@tick) >= drop.floor
   }
 
   // A new drop first swells at the tip of an icicle.
@@ -213,11 +231,17 @@ pub fn World.step(edit self) -> List<Strike> {
   prove @has_left_alone(old @placed, old @water.pans)
 
   // The drops that have just started are still at their tips.
-  prove every drop in @drops[old @drops.size..] { not is_caught(drop, @water.pans, @tick) }
-  prove @drops.count(drop => is_caught(drop, @water.pans, @tick))
-    == (old @drops).count(drop => is_caught(drop, @water.pans, @tick))
+  prove every drop in @drops[old @drops.size..] { not is_caught(drop, @water.pans, swing, @tick) }
+  prove @drops.count(drop => is_caught(drop, @water.pans, swing, @tick))
+    == (old @drops).count(drop => is_caught(drop, @water.pans, swing, @tick))
 
-  strikes = @move_drops() + @land_echoes()
+  // A drop that has just melted is still in the air.
+  prove every k, echo in @water.echoes {
+    (old @water.echoes).get(k) == echo or echo.lands_at > @tick
+  }
+
+  strikes = @move_drops(@swing()) + @land_echoes()
+  @last_places = @water.pans.map(pan => pan.at)
 
   // Only the season has changed the ice.
   prove identical(@water.ice.layers, layers)
@@ -365,14 +389,14 @@ fn World.start_drops(edit self) {
   }
 }
 
-fn World.move_drops(edit self) -> List<Strike> {
+fn World.move_drops(edit self, swing: Swing?) -> List<Strike> {
   claim identical(self, World { ..old self, drops: @drops, water: @water, slope: @slope })
   claim @water.ice == old @water.ice and @water.echoes == old @water.echoes
   claim @water.has_pans_placed_as(old @water.pans)
-  claim every strike in result { strike.is_a_drop(old @drops, old @water.pans, @tick) }
-  claim result.size == old @drops.count(drop => is_caught(drop, @water.pans, @tick))
+  claim every strike in result { strike.is_a_drop(old @drops, old @water.pans, swing, @tick) }
+  claim result.size == old @drops.count(drop => is_caught(drop, @water.pans, swing, @tick))
   claim @drops == old @drops.filter(
-    drop => not is_caught(drop, @water.pans, @tick) and drop.row_at(@tick) < drop.floor
+    drop => not is_caught(drop, @water.pans, swing, @tick) and drop.row_at(@tick) < drop.floor
   )
   claim every pitch: Pitch {
     @water.notes_owed(pitch)
@@ -382,12 +406,16 @@ fn World.move_drops(edit self) -> List<Strike> {
   var strikes = List<Strike>()
   for done, drop in replace(edit @drops, []) {
     invariant @drops == (old @drops)[..done].filter(
-      other => not is_caught(other, old @water.pans, @tick) and other.row_at(@tick) < other.floor
+      other => not is_caught(other, old @water.pans, swing, @tick)
+        and other.row_at(@tick) < other.floor
     )
 
     (from, to) = (drop.place_at(@tick - 1), drop.place_at(@tick))
-    if from != to and @water.drip(from, to.y, @tick, edit @slope) is some(note) {
-      strikes.push(Strike { note, at: to })
+    if drop.falls_at < @tick
+        and @water.drip(from, to.y, @tick, edit @slope, swing: swing) is some(note) {
+      // A pan in the hand may have risen far past the drop.
+      row = if swing?.pan == note.pan { @water.pans[note.pan].rim() } else { to.y }
+      strikes.push(Strike { note, at: Cell.near(to.x, row) })
     } else if to.y < drop.floor {
       @drops.push(drop)
     }
@@ -395,7 +423,7 @@ fn World.move_drops(edit self) -> List<Strike> {
 
   // The pans have filled, but not moved.
   prove every drop in old @drops {
-    is_caught(drop, @water.pans, @tick) == is_caught(drop, old @water.pans, @tick)
+    is_caught(drop, @water.pans, swing, @tick) == is_caught(drop, old @water.pans, swing, @tick)
   }
 
   strikes

@@ -148,6 +148,12 @@ fn chase_drops(edit world: World) {
   world.hold(4, Cell.near(lowest.x, lowest.y + 8))
 }
 
+// A pan in the hand splashes at its mouth, if the drop has got that far.
+fn splashes_at(drop: Drop, pan: Pan, world: World) -> Cell {
+  at = drop.place_at(world.tick)
+  if world.held == pan.id { Cell.near(at.x, min(at.y, pan.rim())) } else { at }
+}
+
 type Catch = held | from_the_ice | melted
 
 test "all year, every note is a drop in a pan, even one that's held" {
@@ -166,7 +172,7 @@ test "all year, every note is a drop in a pan, even one that's held" {
       expect (strike.at.x - pan.at.x).abs() <= pan.kind.radius
       expect pan.at.y - pan.kind.depth <= strike.at.y <= pan.at.y
       if world.held == pan.id { seen.add(:held) }
-      if drops.first_where(drop => drop.place_at(world.tick) == strike.at) is some(drop) {
+      if drops.first_where(drop => splashes_at(drop, pan, world) == strike.at) is some(drop) {
         if not eave_tips.has(drop.tip) { seen.add(:from_the_ice) }
       } else {
         expect landing.has(strike.note)
@@ -399,6 +405,13 @@ test "a drop that still clings to its icicle isn't scooped off" {
   expect world.water.pans[0].rim() == 80 and world.drops.size == 1
 }
 
+test "a drop that falls into a standing pan rings just that one, though another is lifted past it" {
+  var world = one_drop_and_a_pot(8, Cell { x: 790, y: 130 })
+  world.water.move_pan(1, Cell.near(790, 101 + world.water.pans[1].kind.depth))
+  expect swing_pot(edit world, 0, -40).map(strike => strike.note.pan) == [1]
+  expect world.drops.is_empty() and world.water.pans[0].water.is_empty()
+}
+
 fn is_under(pan: Pan, cell: Cell) -> Bool { (cell.x - pan.at.x).abs() <= pan.kind.radius }
 
 // Where a drop splashes in this tick, if it does, as the pans go from `before` to where they are.
@@ -427,7 +440,7 @@ fn expected_splash(drop: Drop, before: [Pan], world: World) -> Cell? {
 test "however a pan is swung among the drops, just those that cross a mouth from above ring" {
   set_time_limit(120s)
   var world = World(each(1, 2, 3)), rng = random.new(each(1, 2)), scooped = 0, id = 0
-  for _ in 0..2 * sun.ticks_per_day {
+  for _ in 0..3 * sun.ticks_per_day {
     (drops, before) = (copy world.drops, copy world.water.pans)
     if rng.chance(0.01) { id = rng.below(before.size) }
 
