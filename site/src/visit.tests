@@ -1,5 +1,7 @@
 import random
+import ./rules/icicles { Drop }
 import ./rules/land
+import ./scene/drips { Bead }
 
 // In a window of this size, a pixel is a cell.
 fn first_morning() -> Visit {
@@ -123,4 +125,51 @@ test "a pan that's dragged up past a drop in a pause rings only once time goes o
   strikes = visit.advance(1 / 60.0, :ordinary).filter(strike => strike.at.x == tip.x)
   expect strikes.map(strike => (strike.note.pan, strike.at))
     == [(0, Cell.near(tip.x, visit.world.water.pans[0].rim()))]
+}
+
+// The drops that would be drawn now, at no less than a third of their full size.
+fn drops_shown(world: World) -> List<Drop> {
+  world.drops.filter(drop => Bead.of(drop, world.tick).radius > 0.5)
+}
+
+// Plays one frame, and expects each of its notes to come from a drop that the last frame drew.
+fn watch_frame(edit visit: Visit, seconds: F64, pace: Pace) -> Int {
+  (drops, echoes) = (drops_shown(visit.world), copy visit.world.water.echoes)
+  strikes = visit.advance(seconds, pace)
+  for strike in strikes {
+    expect echoes.any(echo => echo.note == strike.note)
+      or drops.any(
+        drop => drop.tip.x == strike.at.x
+          and drop.place_at(strike.note.tick - 1).y < strike.at.y
+          and drop.place_at(strike.note.tick).y >= strike.at.y
+      )
+  }
+
+  strikes.size
+}
+
+fn hurry_until_day_12_ends(edit visit: Visit, frames_a_second: F64) -> Int {
+  var notes = 0
+  while visit.world.tick < 12 * sun.ticks_per_day {
+    notes += watch_frame(edit visit, 1 / frames_a_second, :weeks)
+  }
+
+  notes
+}
+
+test "at 10 frames a second as at 60, five hurried days have 1,475 notes, whose drops were drawn" {
+  set_time_limit(120s)
+  var visit = Visit(1, 8)
+  expect hurry_until_day_12_ends(edit visit, each(10.0, 60.0)) == 1475
+}
+
+test "at 10 frames a second, a hurried drop is drawn even if a pan is just under its icicle" {
+  set_time_limit(120s)
+  var visit = Visit(1, 8)
+  tip = visit.world.promising_drips().filter(drip => drip.period == 4)[0].tip()
+  visit.world.hold(0, Cell.near(tip.x, tip.y + 1 + visit.world.water.pans[0].kind.depth))
+  _ = hurry_until_day_12_ends(edit visit, 10.0)
+  expect visit.world.water.ice.layers.count(
+    layer => layer.puddle.note.pan == 0 and layer.puddle.note.tick > morning_of(8)
+  ) >= 15
 }
