@@ -104,6 +104,10 @@ pub fn Visit.chosen_pan(self) -> Pan? {
 
 // Lets real time pass, and returns the notes that were struck.
 pub fn Visit.advance(edit self, seconds: F64, pace: Pace) -> List<Strike> {
+  // A frame is drawn between two calls, and no note comes from a drop that the last one didn't
+  // have.
+  claim every strike in result { (old @world).shows_drop_of(strike) }
+
   var strikes = List<Strike>()
   @ticks_due += seconds * pace.ticks_per_second
   while @ticks_due >= 1.0 {

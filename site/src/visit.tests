@@ -133,7 +133,7 @@ fn drops_shown(world: World) -> List<Drop> {
 }
 
 // Plays one frame, and expects each of its notes to come from a drop that the last frame drew.
-fn watch_frame(edit visit: Visit, seconds: F64, pace: Pace) -> Int {
+fn watch_frame(edit visit: Visit, seconds: F64, pace: Pace) -> List<Strike> {
   (drops, echoes) = (drops_shown(visit.world), copy visit.world.water.echoes)
   strikes = visit.advance(seconds, pace)
   for strike in strikes {
@@ -145,13 +145,13 @@ fn watch_frame(edit visit: Visit, seconds: F64, pace: Pace) -> Int {
       )
   }
 
-  strikes.size
+  strikes
 }
 
 fn hurry_until_day_12_ends(edit visit: Visit, frames_a_second: F64) -> Int {
   var notes = 0
   while visit.world.tick < 12 * sun.ticks_per_day {
-    notes += watch_frame(edit visit, 1 / frames_a_second, :weeks)
+    notes += watch_frame(edit visit, 1 / frames_a_second, :weeks).size
   }
 
   notes
@@ -172,4 +172,39 @@ test "at 10 frames a second, a hurried drop is drawn even if a pan is just under
   expect visit.world.water.ice.layers.count(
     layer => layer.puddle.note.pan == 0 and layer.puddle.note.tick > morning_of(8)
   ) >= 15
+}
+
+test "at any pace and frame rate, a year has the same notes and ice, and each drop is drawn first" {
+  set_time_limit(120s)
+  var rng = random.new(each(1, 2, 3))
+  seed = rng.below(1_000_000)
+  var visit = Visit(seed, 1), twin = copy visit.world
+  while visit.world.season is not :summer(_) {
+    strikes = watch_frame(edit visit, F64(rng.between(4, 100)) / 1000, Pace.all[rng.below(4)])
+    var expected = List<Strike>()
+    while twin.tick < visit.world.tick { expected.append(twin.step()) }
+    expect strikes == expected
+      and visit.world.water.ice.layers.last() == twin.water.ice.layers.last()
+  }
+}
+
+fn ticks_in(edit visit: Visit, frames: Int, frames_a_second: F64, pace: Pace) -> Int {
+  began = visit.world.tick
+  for _ in 0..frames { _ = visit.advance(1 / frames_a_second, pace) }
+  visit.world.tick - began
+}
+
+test "no pace slows at 60 frames a second, nor the ordinary one at 10, and lost time stays lost" {
+  var visit = first_morning()
+  _ = ticks_in(edit visit, 10, 10.0, :weeks)
+  expect Pace.all.map(pace => ticks_in(edit visit, 60, 60.0, pace)) == [0, 60, 240, 900]
+  expect ticks_in(edit visit, 10, 10.0, :ordinary) == 60
+}
+
+test "village 1's winter has 8,601 notes, and its spring plays 8,601 back" {
+  set_time_limit(120s)
+  var world = World(1), winter = 0, spring = 0
+  while world.season is not :spring(_, _) { winter += world.step().size }
+  while world.season is not :winter(_) { spring += world.step().size }
+  expect (winter, spring) == (8601, 8601)
 }

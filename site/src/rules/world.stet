@@ -158,6 +158,18 @@ spec fn World.has_left_alone(self, placed: Set<Size>, pans: [Pan]) -> Bool {
   }
 }
 
+// The drop that will play this note can be seen now. It has melted, or else it's at least a sixth of
+// the way through its swelling, and will reach the splash just as the note sounds.
+pub spec fn World.shows_drop_of(self, strike: Strike) -> Bool {
+  rings_at = strike.note.tick
+  @water.echoes.any(echo => echo.note == strike.note) or @drops.any(
+    drop => drop.falls_at <= @tick + 15
+      and drop.tip.x == strike.at.x
+      and drop.row_at(rings_at) >= strike.at.y
+      and (rings_at == @tick + 1 or drop.row_at(rings_at - 1) < strike.at.y)
+  )
+}
+
 // Moves on by one tick, and returns the notes that were struck in it.
 pub fn World.step(edit self) -> List<Strike> {
   spec was_cold = old @season.is_cold()
