@@ -4,7 +4,7 @@ A mountain village in the browser, drawn by WebGPU. Each day a beam of sunlight 
 
 - **Listen,** by pressing Sound, or read the notes by their colours.
 - **Drag a pan** under a drip. Dotted lines show the liveliest that it can stand beneath, and a pan that's let go on one drops down it. A pan plays even in your hand. The villagers move pans at night too, but leave yours alone until next winter.
-- **Hurry the days,** by 4 or 15 times, or pause.
+- **Hurry the days,** by 4 or 15 times, or pause. A frame covers at most 24 ticks, so that every drop is seen. Below 38 frames a second that slows the fastest pace, and the time isn't made up.
 - **Scroll or pinch** to look closer, and drag or press Shift and an arrow to look around. You hear only the pans that you can see.
 - **Visit another village.** The address has the seed, and can have the day to open on, as in `/?seed=5&day=27`. Otherwise the page opens on day 8, with the first week already played.
 
@@ -19,20 +19,20 @@ Press `?` for the keys.
 1. **Should spring reverse the winter exactly?** It reverses the ice, and about two notes in three freeze on a later night than they were played, because they wait in a pan. Emptying every pan before each frost would make it exact, but then the ice wouldn't be just overflow, and a slow pan would never reach its low notes.
 3. **Should a pan that's only been picked up count as yours?** It does, so the villagers also leave alone each pan that `P` passes over. Passing 30 cost the rest of the winter about 7% of its notes. It could count only once it's moved, but then a click couldn't pin one.
 4. **May new ice hide old stripes?** It does when a spill finds no bare ground. Chasing drops with a pan all winter hid up to a sixth of them, and 600 untouched winters hid none. The water could run off instead, but those notes would leave no stripe.
-5. **Should the fastest pace slow down on a slow device?** At 10 frames a second, 4 in 10 of its notes come from drops that fall between two frames, so just their splashes are seen. At 30, none do.
 6. **Should ice keep its exact colours?** Shade and gloss give it its shape, but can make a stripe look like another pitch. Nor does the palette allow for colour blindness.
 7. **Should a visit be saved?** A reload, Back or "Another village" forgets the pans that you moved and the ice that they made, without asking. The address could keep the moves.
 
 ## Its rules
 
-The proofs reach as far as `World.step`, which is what the page calls for each tick. They're about calls that return, so it's only tested that a tick never panics or hangs, and that the page hands each tick's notes to the picture and the speaker.
+The proofs reach as far as `Visit.advance`, which the page calls for each frame, and `World.step`, which that calls for each tick. They're about calls that return, so it's only tested that a tick never panics or hangs, and that the page hands each tick's notes to the picture and the speaker.
 
 **Every note comes from a drop hitting a pan.**
 - Proved: in winter, each note is a drop that has left its icicle, and has just crossed the mouth of the pan that sounds, whether that pan is standing, held or carried. If a pan in your hand is in line with a drop at two ticks running, it catches the drop just when that was above its mouth at the first and is at or below it at the second, however far the pan has moved. Its splash is at its mouth. A tick has as many notes as there are such drops, and those drops are then gone. Any other drop stays until it reaches the ground. Every drop begins by swelling at the tip of an icicle, on an eave or on the ice.
 - Proved: in spring, each note is a melted drop that has ended its leap, at the mouth of the pan that first played it. No pan's mouth is ever within 16 rows of the top of the land.
+- Proved: at any pace and frame rate, each note of a frame comes from a drop that was there when the frame began, either melted or at least a sixth of the way through its swelling. That the page has drawn it by then is only tested, and no test covers the very first frame, before which no time passes. If you've zoomed in, it may have been drawn above the top of the window.
 - Proved: a drop that lands in a pan takes that pan's pitch. Filling a pan never raises its note, and three more drops lower it, until it tips. A stockpot is always deeper than a milk pan.
 - Proved: only `music.play` rings the speaker, and only with the pitches of the strikes that it's given and that are in view. Working out what's in view, and a pitch's frequency, is only tested.
-- Only tested: that just the sunlit icicles drip; that a pan at rest plays on the beat; where the ground is; that a melted drop lands no later than it should; and that a drop is drawn where each note is struck, and touches the pan even as that tips.
+- Only tested: that just the sunlit icicles drip; that a pan at rest plays on the beat; where the ground is; that a melted drop lands no later than it should; that the pace and the frame rate change no note and no ice; that each pace keeps its speed at 60 frames a second; and that a drop is drawn where each note is struck, and touches the pan even as that tips.
 
 **At most 40 notes a second are sounded,** beyond a first chord of 12. When the days are hurried, the rest are only seen.
 - Proved: `Voices` keeps to that over any run of frames, and leaves a note out only when it has no time saved up for one.

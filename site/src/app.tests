@@ -214,7 +214,7 @@ test "the date stands still in a pause, and can be hurried on to spring" {
   expect date_in(tab) == "The last night of winter · {frozen} notes frozen"
 
   tab.press("3")
-  wait(2s)
+  wait(7500ms)
   expect date_in(tab).starts_with("Spring · ") and tab.count(css("li.lit")) > 0
   expect tab.is_visible("The thaw is playing the winter backward.")
 }

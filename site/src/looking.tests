@@ -20,13 +20,13 @@ pub fn open_village(address: Str = "/") -> BrowserTab {
 }
 
 // Moves the world on as a wait would, but mostly at the fastest pace, since every frame is slow to
-// paint here. At that pace, one frame covers a second and a half.
+// paint here. At that pace, one frame covers 400 ms.
 pub fn skip_ahead(tab: BrowserTab, time: Duration) {
-  hurried_frames = max(time.ms() / 1500 - 1, 0)
+  hurried_frames = max(time.ms() / 400 - 1, 0)
   tab.press("3")
   wait(100ms * hurried_frames)
   tab.press("1")
-  wait(time - 1500ms * hurried_frames)
+  wait(time - 400ms * hurried_frames)
 }
 
 pub fn look(tab: BrowserTab) {

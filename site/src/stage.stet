@@ -52,13 +52,14 @@ fn play(canvas: HTMLCanvasElement, seed: Int, day: Int) {
 
 fn play_until_gpu_is_lost(canvas: HTMLCanvasElement, edit visit: Visit) {
   gpu_number = @gpus_found
-  var scene = Scene(visit.world), last_frame = await Window.next_frame()
+  var scene = Scene(visit.world), last_frame: F64? = none
   loop {
     now = await Window.next_frame()
     if @has_gpu != true or @gpus_found != gpu_number { return }
 
-    // A hidden tab gets no frames, so the gap is limited.
-    play_frame(canvas, edit visit, edit scene, min(now - last_frame, 100.0) / 1000.0)
+    // No time passes before the first frame, so the drops that are in the air are seen. A hidden
+    // tab gets no frames, so the gap is limited.
+    play_frame(canvas, edit visit, edit scene, min(now - (last_frame else now), 100.0) / 1000.0)
     last_frame = now
   }
 }

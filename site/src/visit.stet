@@ -4,7 +4,7 @@ import extra/gestures { Motion }
 import ./rules/land { Cell }
 import ./rules/pans { Pan }
 import ./rules/sun
-import ./rules/world { Strike, World }
+import ./rules/world { Strike, World, most_ticks_a_frame }
 import ./viewport { Viewport }
 
 // The page opens in the second week, so that there's some ice to see.
@@ -108,12 +108,10 @@ pub fn Visit.advance(edit self, seconds: F64, pace: Pace) -> List<Strike> {
   // have.
   claim every strike in result { (old @world).shows_drop_of(strike) }
 
-  var strikes = List<Strike>()
+  // The ticks that don't fit in a slow frame are lost, and not made up later.
   @ticks_due += seconds * pace.ticks_per_second
-  while @ticks_due >= 1.0 {
-    strikes.append(@world.step())
-    @ticks_due -= 1.0
-  }
+  strikes = @world.run_frame(@ticks_due.to_int_clamped(0, most_ticks_a_frame))
+  @ticks_due -= @ticks_due.floor()
 
   if @world.held is none {
     @viewport.drift_after(strikes.map(strike => strike.at), seconds)

@@ -25,9 +25,9 @@ test "a pan that's let go under a promising drip lands below it, and plays there
   tip = unused[0].tip()
   drag(edit visit, pans[0].at, tip)
   expect visit.world.water.pans[0].at == Cell.near(tip.x, visit.world.village.floor_below(tip))
-  expect visit.advance(25.0, :ordinary)
-      .count(strike => strike.note.pan == 0 and strike.at.x == tip.x)
-    >= 2
+  var strikes = List<Strike>()
+  for _ in 0..250 { strikes.append(visit.advance(0.1, :ordinary)) }
+  expect strikes.count(strike => strike.note.pan == 0 and strike.at.x == tip.x) >= 2
 }
 
 test "a drag that begins away from the pans moves none of them" {

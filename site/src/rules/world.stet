@@ -14,6 +14,10 @@ import ./water { Echo, Water }
 // How far apart the villagers set their pans, so that each curtain has room to grow.
 const pan_spacing = 44
 
+// A drop swells for 18 ticks and takes 9 more to fall its first row, so it can't be missed by
+// frames that are this close together.
+pub const most_ticks_a_frame = 24
+
 // A drop that has just hit a pan. Everything that's heard is one of these.
 pub type Strike { pub readonly note: Note, pub readonly at: Cell }
 
@@ -158,16 +162,54 @@ spec fn World.has_left_alone(self, placed: Set<Size>, pans: [Pan]) -> Bool {
   }
 }
 
-// The drop that will play this note can be seen now. It has melted, or else it's at least a sixth of
-// the way through its swelling, and will reach the splash just as the note sounds.
+// The drop that will play this note can be seen now. It has melted, or else it's at least a sixth
+// of the way through its swelling, and will reach the splash just as the note sounds.
 pub spec fn World.shows_drop_of(self, strike: Strike) -> Bool {
   rings_at = strike.note.tick
-  @water.echoes.any(echo => echo.note == strike.note) or @drops.any(
-    drop => drop.falls_at <= @tick + 15
-      and drop.tip.x == strike.at.x
-      and drop.row_at(rings_at) >= strike.at.y
-      and (rings_at == @tick + 1 or drop.row_at(rings_at - 1) < strike.at.y)
-  )
+  @water.echoes.any(echo => echo.note == strike.note)
+    or @drops.any(
+      drop => drop.falls_at <= @tick + 15
+        and drop.tip.x == strike.at.x
+        and drop.row_at(rings_at) >= strike.at.y
+        and (rings_at == @tick + 1 or drop.row_at(rings_at - 1) < strike.at.y)
+    )
+}
+
+// Moves on from one frame to the next, and returns the notes that were struck between them.
+pub fn World.run_frame(edit self, ticks: Size) -> List<Strike> {
+  proved require ticks <= most_ticks_a_frame
+  claim @tick == old @tick + ticks
+  claim every strike in result { (old self).shows_drop_of(strike) }
+
+  var strikes = List<Strike>()
+  for done in 0..ticks {
+    invariant @tick == old @tick + done
+    invariant done == 0 or @last_places == @water.pans.map(pan => pan.at)
+    invariant every drop in @drops { (old @drops).has(drop) or drop.falls_at > old @tick + 15 }
+    invariant every echo in @water.echoes {
+      (old @water.echoes).has(echo) or echo.lands_at > old @tick + most_ticks_a_frame
+    }
+
+    invariant every strike in strikes { (old self).shows_drop_of(strike) }
+
+    spec before = self
+    struck = @step()
+
+    // After the first tick no pan is swung, so a drop has to fall a row to ring.
+    prove if done > 0 and before.swing() is some(swing) { @water.pans[swing.pan].at == swing.from }
+    prove every drop in before.drops {
+      every pan in @water.pans {
+        if done > 0 and drop.enters(pan, before.swing(), @tick) {
+          drop.row_at(@tick - 1) < pan.rim() and drop.falls_at + 9 <= @tick
+        }
+      }
+    }
+
+    prove every strike in struck { (old self).shows_drop_of(strike) }
+    strikes.append(struck)
+  }
+
+  strikes
 }
 
 // Moves on by one tick, and returns the notes that were struck in it.
@@ -200,6 +242,11 @@ pub fn World.step(edit self) -> List<Strike> {
 
   // A new drop first swells at the tip of an icicle.
   claim every drop in @drops { (old @drops).has(drop) or (old self).can_start(drop) }
+
+  // A drop that has just melted has all of its leap to come.
+  claim every echo in @water.echoes {
+    (old @water.echoes).has(echo) or echo.lands_at == @tick + water.leap_ticks
+  }
 
   // Winter records just the notes that are heard, and spring plays them back in reverse.
   claim if was_cold {
@@ -249,7 +296,7 @@ pub fn World.step(edit self) -> List<Strike> {
 
   // A drop that has just melted is still in the air.
   prove every k, echo in @water.echoes {
-    (old @water.echoes).get(k) == echo or echo.lands_at > @tick
+    (old @water.echoes).get(k) == echo or echo.lands_at == @tick + water.leap_ticks
   }
 
   strikes = @move_drops(@swing()) + @land_echoes()
@@ -282,6 +329,12 @@ fn World.pass_season(edit self) {
   claim if old @season.is_cold() { (old @water.ice.layers).is_prefix_of(@water.ice.layers) }
   claim if old @season is :winter(_) and sun.time_of_day(@tick) == sun.frost {
     @water.ice.layers.size == old (@water.ice.layers.size + @water.ice.puddles.size)
+  }
+
+  claim if old (@season is :last_night and @drops.is_empty() and @water.trickles.is_empty())
+      and old @water.pans.all(pan => pan.water.is_empty())
+      and sun.time_of_day(@tick) >= sun.frost {
+    @season is :spring(_, _)
   }
 
   claim if old @season is :spring(_, melts_at) and @tick < melts_at { identical(self, old self) }
@@ -338,7 +391,7 @@ fn World.pass_spring(edit self, layers: Int) {
   proved require @season is :spring(_, _)
   claim @water.playlist() == old @water.playlist()
   claim every k, echo in @water.echoes {
-    (old @water.echoes).get(k) == echo or echo.lands_at > @tick
+    (old @water.echoes).get(k) == echo or echo.lands_at == @tick + water.leap_ticks
   }
 
   claim @water.ice.layers.is_prefix_of(old @water.ice.layers)
@@ -448,6 +501,7 @@ fn World.land_echoes(edit self) -> List<Strike> {
     (old @water.echoes).get(k) is some(echo) and strike.is_the_echo(echo, @water.pans, @tick)
   }
 
+  claim every echo in @water.echoes { (old @water.echoes).has(echo) }
   claim if old @water.echoes.is_empty() { identical(@water, old @water) }
   claim old @water.echoes.map(echo => echo.note)
     == result.map(strike => strike.note) + @water.echoes.map(echo => echo.note)
