@@ -5,6 +5,7 @@ import ./looking {
 }
 import ./rules/land { Cell }
 import ./rules/sun
+import ./rules/trickles { Puddle }
 import ./rules/world { Strike, World }
 import ./scene/thaw { Leap, is_fertile }
 import ./visit { morning_of, usual_day }
@@ -348,4 +349,39 @@ test "the icicles that look sunlit are the ones that drip, even at the edge of a
     (_, is_tip_shaded) = shade
     expect if is_tip_shaded { lit < 4 } else { lit > 12 }
   }
+}
+
+// How many of a dozen of these puddles have a flower of their own colour where they lay.
+fn count_flowers(tab: BrowserTab, sown: [Puddle]) -> Int {
+  sample = List.filled_by(12, k => sown[k * sown.size / 12])
+  sample.count(
+    p => pitch_resembled(color_of(tab, Cell.near(p.cells[11].x + 1, p.cells[11].y - 1)))
+      == p.note.pitch
+  )
+}
+
+test "a page that opens late in spring has its flowers, and keeps them if its GPU is lost in summer" {
+  set_time_limit(10m)
+  twin = World.after(1, morning_of(29) - 301)
+  puddles = twin.water.ice.layers.map(layer => layer.puddle)
+  fertile = puddles.filter(puddle => is_fertile(puddle.cells[11]))
+
+  // Grass is much like C5, and a flower can be hidden by another.
+  sown = fertile[fertile.size / 2..].filter(
+    p => p.note.pitch != :c5
+      and fertile.count(other => other.cells[11].steps_to(p.cells[11]) < 6) == 1
+  )
+
+  tab = open_village(address: "/?seed=1&day=40")
+  look(tab)
+  expect date_in(tab).starts_with("Spring") and count_flowers(tab, sown) >= 8
+
+  tab.set_gpu_drawing(false)
+  tab.press("3")
+  while not date_in(tab).starts_with("Summer") { wait(500ms) }
+  tab.press("0")
+  tab.lose_gpu(missing_for: 1s)
+  wait(3s)
+  look(tab)
+  expect count_flowers(tab, sown) >= 8
 }
