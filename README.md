@@ -54,6 +54,7 @@ The proofs reach as far as `Visit.advance`, which the page calls for each frame,
 - Proved: for each pitch, the notes that have been struck and not yet played back are exactly as many as those in the pans, on the hillside and in the air.
 - Proved: every spilled note gets 12 threads, so it leaves a stripe. Each thread ends on a bare cell of its own, so long as any bare ground is left straight below the lip.
 - Proved: no ice melts in winter, and spring begins only when every note is in the ice. Spring plays the layers' notes in order, from the newest to the oldest, and skips or repeats none. Summer comes only when they've all been played.
+- Proved: the world remembers the ice as spring found it, and forgets it when the next winter begins. The flowers are sown from that, so they're the same however late the page opens, or if it loses its GPU. Sowing them is only tested.
 - Only tested: that the seasons do turn; that the notes in the ice are the very ones that were struck, and not just as many of each pitch; that an untouched winter has room for all its stripes; and that no drop falls so late that its spill misses the frost.
 
 **The villagers leave your pans alone.**

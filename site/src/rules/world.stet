@@ -1,5 +1,6 @@
 // The whole village, a tick at a time.
 import random { Rng }
+import ./ice { Layer }
 import ./icicles { Drop, Icicle }
 import ./land { Cell }
 import ./pans { Kind, Note, Pan, Swing }
@@ -22,7 +23,7 @@ pub const most_ticks_a_frame = 24
 pub type Strike { pub readonly note: Note, pub readonly at: Cell }
 
 // `held` is the pan that the visitor is carrying, and `placed` has all that they've moved this
-// winter. `last_places` has where each pan was at the last tick.
+// winter. `last_places` has where each pan was at the last tick. Through spring and summer, `winter_ice` has all the layers that the winter left, melted or not.
 pub type World {
   pub readonly village: Village,
   pub readonly water: Water,
@@ -31,6 +32,7 @@ pub type World {
   pub readonly drops: List<Drop> = [],
   pub readonly tick: Int = 0,
   pub readonly season: Season = :winter(0),
+  pub readonly winter_ice: List<Layer> = [],
   pub readonly held: Size? = none,
   pub readonly villagers: List<Villager>,
   placed: Set<Size> = Set(),
@@ -46,7 +48,7 @@ pub type World {
   }
   // Spring begins only when all of the winter is in the ice, and ends only when that's all gone.
   claim match @season {
-    :winter(_) | :last_night => @water.echoes.is_empty()
+    :winter(_) | :last_night => @water.echoes.is_empty() and @winter_ice.is_empty()
     :spring(_, _) => @drops.is_empty() and @water.has_nothing_to_freeze()
     :summer(_) =>
       @drops.is_empty() and @water.has_nothing_to_freeze() and @water.playlist().is_empty()
@@ -276,6 +278,9 @@ pub fn World.step(edit self) -> List<Strike> {
     @season is :spring(_, _)
   }
 
+  // The winter's ice is remembered as spring found it, until the next winter.
+  claim if not @season.is_cold() { @winter_ice == if was_cold { @water.ice.layers } else { old @winter_ice } }
+
   // The visitor's pans stay where they were put, until the next winter.
   claim @has_left_alone(old @placed, old @water.pans)
   claim identical(@placed, old @placed) or (old @season is :summer(_) and @season is :winter(_))
@@ -337,6 +342,7 @@ fn World.pass_season(edit self) {
     @season is :spring(_, _)
   }
 
+  claim if not @season.is_cold() { @winter_ice == if old @season.is_cold() { @water.ice.layers } else { old @winter_ice } }
   claim if old @season is :spring(_, melts_at) and @tick < melts_at { identical(self, old self) }
 
   match copy @season {
@@ -382,6 +388,7 @@ fn World.pass_last_night(edit self) {
     @water.tip(pan, edit @slope)
   } else if @water.trickles.is_empty() and sun.time_of_day(@tick) >= sun.frost {
     @freeze()
+    @winter_ice = @water.ice.layers
     @season = :spring(@water.ice.layers.size, sun.next_dawn(@tick))
   }
 }
@@ -424,7 +431,7 @@ fn World.newest_note(self) -> Note? { @water.ice.layers.last()?.puddle.note }
 fn World.begin_winter(edit self) {
   proved require @season is :summer(_)
 
-  (@season, @slope) = (:winter(@tick), Slope(@village))
+  (@season, @slope, @winter_ice) = (:winter(@tick), Slope(@village), [])
   @placed.retain(pan => @held == pan)
 }
 

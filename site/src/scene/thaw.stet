@@ -66,11 +66,11 @@ pub fn is_fertile(cell: Cell) -> Bool { shading.random(cell.index()) < 0.3 }
 
 // All of a spring's flowers are sown at once, each to open when the ice on it has melted.
 pub fn Meadow.follow(edit self, world: World) {
-  if world.season is :winter(_) { @flowers.clear() }
-  :spring(layer_count, _) = world.season else return
+  layer_count = world.winter_ice.size
+  if layer_count == 0 { @flowers.clear() }
   if not @flowers.is_empty() { return }
 
-  for k, layer in world.water.ice.layers {
+  for k, layer in world.winter_ice {
     if layer.puddle.cells.last() is some(cell) and is_fertile(cell) {
       color = srgb(layer.puddle.note.pitch.color)
       @flowers.push(Flower { at: cell.center(), color, opens_at: 1 - F32(k) / F32(layer_count) })
