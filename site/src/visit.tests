@@ -208,3 +208,27 @@ test "village 1's winter has 8,601 notes, and its spring plays 8,601 back" {
   while world.season is not :winter(_) { spring += world.step().size }
   expect (winter, spring) == (8601, 8601)
 }
+
+test "after P has passed over every pan, the villagers leave alone just the two that were chosen" {
+  set_time_limit(120s)
+  var visit = Visit(1, 8)
+  visit.viewport.resize(land.width, land.height)
+  home = visit.world.water.pans[0].at
+  drag(edit visit, home, Cell.near(home.x + 60, home.y - 20))
+  for _ in 0..visit.world.water.pans.size + 3 { visit.handle(:next_pan) }
+
+  escaped = visit.world.held else panic("P leaves a pan in the hand")
+  visit.handle(:release)
+  left = copy visit.world.water.pans
+  expect escaped != 0 and left[0].at != home
+
+  var moved = Set<Size>()
+  while visit.world.season is not :summer(_) {
+    _ = visit.advance(0.1, :weeks)
+    for pan in visit.world.water.pans {
+      if pan.at != left[pan.id].at { moved.add(pan.id) }
+    }
+  }
+
+  expect moved.size > 20 and not moved.has(0) and not moved.has(escaped)
+}
