@@ -48,6 +48,17 @@ pub fn Visit.new(seed: Int, day: Int) -> Visit {
 }
 
 pub fn Visit.handle(edit self, input: Input) {
+  // A pan becomes the visitor's just when they move it, press on it or put it down.
+  claim every pan: Size {
+    @world.placed.has(pan)
+      == ((old @world.placed).has(pan) or match input {
+        :point(_, _) => old (@world.held == pan and @grip is not none)
+        :nudge(_, _) | :release => old @world.held == pan
+        :press => old @world.held == pan or @world.held == pan
+        :leave | :motion(_) | :magnify(_) | :next_pan => false
+      })
+  }
+
   match input {
     :point(x, y) => @point_at(@viewport.place_at(x, y))
     :leave => @pointer = none

@@ -220,7 +220,7 @@ test "after P has passed over every pan, the villagers leave alone just the two 
   escaped = visit.world.held else panic("P leaves a pan in the hand")
   visit.handle(:release)
   left = copy visit.world.water.pans
-  expect escaped != 0 and left[0].at != home
+  expect escaped != 0 and left[0].at != home and visit.world.placed == Set.of([0, escaped])
 
   var moved = Set<Size>()
   while visit.world.season is not :summer(_) {

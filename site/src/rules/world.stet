@@ -23,7 +23,8 @@ pub const most_ticks_a_frame = 24
 pub type Strike { pub readonly note: Note, pub readonly at: Cell }
 
 // `held` is the pan that the visitor is carrying, and `placed` has all that they've moved this
-// winter. `last_places` has where each pan was at the last tick. Through spring and summer, `winter_ice` has all the layers that the winter left, melted or not.
+// winter. `last_places` has where each pan was at the last tick. Through spring and summer,
+// `winter_ice` has all the layers that the winter left, melted or not.
 pub type World {
   pub readonly village: Village,
   pub readonly water: Water,
@@ -35,7 +36,7 @@ pub type World {
   pub readonly winter_ice: List<Layer> = [],
   pub readonly held: Size? = none,
   pub readonly villagers: List<Villager>,
-  placed: Set<Size> = Set(),
+  pub readonly placed: Set<Size> = Set(),
   last_places: List<Cell> = [],
   slope: Slope,
   rng: Rng,
@@ -279,7 +280,9 @@ pub fn World.step(edit self) -> List<Strike> {
   }
 
   // The winter's ice is remembered as spring found it, until the next winter.
-  claim if not @season.is_cold() { @winter_ice == if was_cold { @water.ice.layers } else { old @winter_ice } }
+  claim if not @season.is_cold() {
+    @winter_ice == if was_cold { @water.ice.layers } else { old @winter_ice }
+  }
 
   // The visitor's pans stay where they were put, until the next winter.
   claim @has_left_alone(old @placed, old @water.pans)
@@ -342,7 +345,10 @@ fn World.pass_season(edit self) {
     @season is :spring(_, _)
   }
 
-  claim if not @season.is_cold() { @winter_ice == if old @season.is_cold() { @water.ice.layers } else { old @winter_ice } }
+  claim if not @season.is_cold() {
+    @winter_ice == if old @season.is_cold() { @water.ice.layers } else { old @winter_ice }
+  }
+
   claim if old @season is :spring(_, melts_at) and @tick < melts_at { identical(self, old self) }
 
   match copy @season {
