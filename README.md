@@ -17,7 +17,6 @@ Press `?` for the keys.
 ## Open questions for the owner
 
 1. **Should spring reverse the winter exactly?** It reverses the ice, and about two notes in three freeze on a later night than they were played, because they wait in a pan. Emptying every pan before each frost would make it exact, but then the ice wouldn't be just overflow, and a slow pan would never reach its low notes.
-3. **Should a pan that's only been picked up count as yours?** It does, so the villagers also leave alone each pan that `P` passes over. Passing 30 cost the rest of the winter about 7% of its notes. It could count only once it's moved, but then a click couldn't pin one.
 4. **May new ice hide old stripes?** It does when a spill finds no bare ground. Chasing drops with a pan all winter hid up to a sixth of them, and 600 untouched winters hid none. The water could run off instead, but those notes would leave no stripe.
 6. **Should ice keep its exact colours?** Shade and gloss give it its shape, but can make a stripe look like another pitch. Nor does the palette allow for colour blindness.
 7. **Should a visit be saved?** A reload, Back or "Another village" forgets the pans that you moved and the ice that they made, without asking. The address could keep the moves.
@@ -59,7 +58,8 @@ The proofs reach as far as `Visit.advance`, which the page calls for each frame,
 
 **The villagers leave your pans alone.**
 - Proved: no tick moves a pan that you're holding or that's marked as yours, and no tick clears that mark until winter begins. Picking a pan up or putting it down clears no mark, loses no note, and moves no pan that wasn't in your hand.
-- Only tested: that a pan comes to rest on a street, clear of the others, and on its dotted line if there's room.
+- Proved: a pan is marked as yours just when you move it, press on it or put it down, as Escape or a click anywhere does. `P` marks neither the pan that it picks up nor the one that it leaves.
+- Only tested: that the villagers go on moving the other pans; and that a pan comes to rest on a street, clear of the others, and on its dotted line if there's room.
 
 Nothing about the picture is proved. site/src/app.tests opens the page with a GPU, reads its text, and looks for the sky, sunlight, houses, icicles, drops, pans, splashes, trickles, ice and its shadows, frost, villagers, melted drops and flowers. The pines, smoke and snowflakes have only been looked at, and no test covers how the pans sound, or that Sound wakes audio that the browser has suspended.
 

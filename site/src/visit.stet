@@ -83,13 +83,13 @@ fn Visit.pick_up(edit self) {
   @world.hold(pan.id, pan.at)
 }
 
-// Goes through the pans that are in view, from left to right.
+// Goes through the pans that are in view, from left to right, without making any the visitor's.
 fn Visit.pick_up_next(edit self) {
   seen = @world.water.pans.filter(pan => @viewport.shows(pan.at)).sorted_by(pan => pan.at.x)
   place = seen.find_where(pan => @world.held == pan.id) else -1
   next = seen.get(place + 1) else seen.first() else return
   @grip = none
-  @world.hold(next.id, next.at)
+  @world.take_in_hand(next.id)
 }
 
 fn Visit.nudge(edit self, dx: Int, dy: Int) {

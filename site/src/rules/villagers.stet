@@ -24,15 +24,15 @@ pub spec fn Villager.wants(self, pan: Size) -> Bool {
   @errand is :fetch(wanted, _) | :carry(wanted, _) and wanted == pan
 }
 
-// `drips` has the places where the promising drips land, and `placed` the pans that the visitor has
-// put somewhere, which are left alone.
-pub fn Villager.plan(edit self, pans: [Pan], placed: Set<Size>, drips: [Cell], edit rng: Rng) {
-  claim every pan in placed {
+// `drips` has the places where the promising drips land, and `reserved` the pans that the visitor
+// holds or has put somewhere, which are left alone.
+pub fn Villager.plan(edit self, pans: [Pan], reserved: Set<Size>, drips: [Cell], edit rng: Rng) {
+  claim every pan in reserved {
     if @wants(pan) { (old self).wants(pan) }
   }
 
   if @errand is not :stroll(_) { return }
-  ours = pans.filter(pan => @street.has(pan.at) and not placed.has(pan.id))
+  ours = pans.filter(pan => @street.has(pan.at) and not reserved.has(pan.id))
   local_drips = drips.filter(drip => @street.has(drip))
   wasted = local_drips.filter(drip => pans.all(pan => pan.at.steps_to(drip) >= pan_room))
   silent = ours.filter(pan => local_drips.all(drip => drip.steps_to(pan.at) > pan.kind.radius))

@@ -22,8 +22,8 @@ pub const most_ticks_a_frame = 24
 // A drop that has just hit a pan. Everything that's heard is one of these.
 pub type Strike { pub readonly note: Note, pub readonly at: Cell }
 
-// `held` is the pan that the visitor is carrying, and `placed` has all that they've moved this
-// winter. `last_places` has where each pan was at the last tick. Through spring and summer,
+// `held` is the pan that the visitor is carrying, and `placed` has all that they've made their own
+// this winter. `last_places` has where each pan was at the last tick. Through spring and summer,
 // `winter_ice` has all the layers that the winter left, melted or not.
 pub type World {
   pub readonly village: Village,
@@ -43,9 +43,11 @@ pub type World {
 }
   claim @last_places.size == @water.pans.size and if @held is some(pan) { pan < @water.pans.size }
   // No villager goes for a pan that the visitor is holding or has placed.
-  claim if @held is some(pan) { @placed.has(pan) }
   claim every villager in @villagers {
     every pan in @placed { not villager.wants(pan) }
+  }
+  claim every villager in @villagers {
+    if @held is some(pan) { not villager.wants(pan) }
   }
   // Spring begins only when all of the winter is in the ice, and ends only when that's all gone.
   claim match @season {
@@ -103,26 +105,47 @@ pub fn World.landing_of(self, icicle: Icicle) -> Cell {
   Cell.near(icicle.root.x, @village.floor_below(icicle.tip()))
 }
 
+// Takes a pan in place of any that's held, as one does to look through them. That doesn't make
+// either the visitor's.
+pub fn World.take_in_hand(edit self, pan: Size) {
+  require pan < @water.pans.size
+  claim @held == pan and identical(@placed, old @placed)
+  claim @water.has_same_notes_as(old @water) and @last_places == old @last_places
+  claim every id, other in old @water.pans { old @held == id or @water.pans[id].at == other.at }
+
+  if @held != pan { @empty_hand() }
+  @held = pan
+  for edit villager in @villagers { villager.give_up(pan) }
+}
+
 // Holds a pan in the air, where it still catches drops.
 pub fn World.hold(edit self, pan: Size, at: Cell) {
-  claim @held == pan and every other in old @placed { @placed.has(other) }
+  claim @held == pan
+  claim every id: Size { @placed.has(id) == (id == pan or (old @placed).has(id)) }
   claim @water.has_same_notes_as(old @water) and @last_places == old @last_places
   claim every id, other in old @water.pans {
     id == pan or old @held == id or @water.pans[id].at == other.at
   }
 
-  if @held != pan { @put_down() }
-  @held = pan
+  @take_in_hand(pan)
   _ = @placed.add(pan)
-  for edit villager in @villagers { villager.give_up(pan) }
   @water.move_pan(pan, at)
 }
 
 pub fn World.put_down(edit self) {
-  claim @held is none and identical(@placed, old @placed)
+  claim @held is none
+  claim every id: Size {
+    @placed.has(id) == (old @held == id or (old @placed).has(id))
+  }
+
   claim @water.has_same_notes_as(old @water) and @last_places == old @last_places
   claim every id, pan in old @water.pans { old @held == id or @water.pans[id].at == pan.at }
 
+  if @held is some(pan) { _ = @placed.add(pan) }
+  @empty_hand()
+}
+
+fn World.empty_hand(edit self) {
   if @held.take() is some(pan) { @water.stand_pan(pan, @village, @promising_drips()) }
 }
 
@@ -161,7 +184,7 @@ spec fn Strike.is_the_echo(self, echo: Echo, pans: [Pan], tick: Int) -> Bool {
 
 spec fn World.has_left_alone(self, placed: Set<Size>, pans: [Pan]) -> Bool {
   every id, pan in pans {
-    if placed.has(id) { @water.pans.get(id)?.at == pan.at }
+    if placed.has(id) or @held == id { @water.pans.get(id)?.at == pan.at }
   }
 }
 
@@ -284,8 +307,8 @@ pub fn World.step(edit self) -> List<Strike> {
     @winter_ice == if was_cold { @water.ice.layers } else { old @winter_ice }
   }
 
-  // The visitor's pans stay where they were put, until the next winter.
-  claim @has_left_alone(old @placed, old @water.pans)
+  // The pan in the hand stays there, and the visitor's stay where they were put until next winter.
+  claim @held == old @held and @has_left_alone(old @placed, old @water.pans)
   claim identical(@placed, old @placed) or (old @season is :summer(_) and @season is :winter(_))
 
   @tick += 1
@@ -383,7 +406,9 @@ fn World.pass_winter(edit self, began: Int) {
 
 fn World.plan_errands(edit self) {
   drips = @promising_drips().map(icicle => @landing_of(icicle))
-  for edit villager in @villagers { villager.plan(@water.pans, @placed, drips, edit @rng) }
+  var reserved = copy @placed
+  if @held is some(pan) { _ = reserved.add(pan) }
+  for edit villager in @villagers { villager.plan(@water.pans, reserved, drips, edit @rng) }
 }
 
 fn World.pass_last_night(edit self) {

@@ -463,3 +463,18 @@ test "however a pan is swung among the drops, just those that cross a mouth from
 
   expect scooped > 50
 }
+
+test "the villagers leave a pan alone while it's in the hand, though it isn't the visitor's" {
+  set_time_limit(120s)
+  var world = World(each(1, 2, 3))
+  while carried_pan(world) is none { _ = world.step() }
+
+  pan = carried_pan(world) else panic("the loop ends with a pan carried")
+  world.take_in_hand(pan.id)
+  _ = run_days(edit world, 10)
+  expect world.water.pans[pan.id].at == pan.at
+
+  world.take_in_hand((pan.id + 1) % world.water.pans.size)
+  expect world.placed.is_empty()
+  expect world.village.streets.any(street => street.has(world.water.pans[pan.id].at))
+}
