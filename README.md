@@ -41,6 +41,7 @@ The proofs reach as far as `Visit.advance`, which the page calls for each frame,
 **A pitch always has the same colour.**
 - Proved: any two pitches' colours differ by at least 40 of 255, in red, green or blue.
 - Only tested: that the pans and their glow, splashes, trickles, ice and melted drops are drawn in those colours. Shade and gloss make the ice darker or paler.
+- Only tested: that the loudest and longest part of each note's sound settles at the pitch that its colour names, with A4 at 440 Hz.
 
 **Ice builds only where water really ran.**
 - Proved: each thread of a spill begins under the pan that tipped, and never skips a cell. It crosses no dry ground, falls straight through the open cells, and never ends in one. It's never more than six rows above anywhere that it has been.
@@ -61,7 +62,7 @@ The proofs reach as far as `Visit.advance`, which the page calls for each frame,
 - Proved: a pan is marked as yours just when you move it, press on it or put it down, as Escape or a click anywhere does. `P` marks neither the pan that it picks up nor the one that it leaves.
 - Only tested: that the villagers go on moving the other pans; and that a pan comes to rest on a street, clear of the others, and on its dotted line if there's room.
 
-Nothing about the picture is proved. site/src/app.tests opens the page with a GPU, reads its text, and looks for the sky, sunlight, houses, icicles, drops, pans, splashes, trickles, ice and its shadows, frost, villagers, melted drops and flowers. The pines, smoke and snowflakes have only been looked at, and no test covers how the pans sound, or that Sound wakes audio that the browser has suspended.
+Nothing about the picture is proved. site/src/app.tests opens the page with a GPU, reads its text, and looks for the sky, sunlight, houses, icicles, drops, pans, splashes, trickles, ice and its shadows, frost, villagers, melted drops and flowers. The pines, smoke and snowflakes have only been looked at, and no test covers the calls that hand a note's tones to the browser, or that Sound wakes audio that the browser has suspended.
 
 ## Where the brief was silent
 

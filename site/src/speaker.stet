@@ -72,26 +72,37 @@ table Overtone | ratio: F64 | loudness: F64 | length: F64 {
   clink        | 5.4        | 0.14          | 0.06
 }
 
+// One part of a note's sound. It bends from `first_hertz` to `hertz`, where it stays.
+data Tone { first_hertz: F64, hertz: F64, gain: F64, seconds: F64 }
+
+fn tones_of(hertz: F64, loudness: F64) -> List<Tone> {
+  Overtone.all.map(overtone => Tone {
+    // The water bends the start of the note upward, which is the "plink".
+    first_hertz: hertz * overtone.ratio * 0.94,
+    hertz: hertz * overtone.ratio,
+    gain: 0.2 * loudness * overtone.loudness,
+    // A deep pan rings for longer.
+    seconds: overtone.length * 30.0 / hertz.sqrt(),
+  })
+}
+
 fn strike(hertz: F64, side: F64, loudness: F64) {
   Valley { context, input } = @valley else return
   if context.state != :running { return }
   now = context.current_time + 0.01
   panner = StereoPannerNode(context, pan: side * 0.8)
   panner.connect(input)
-  for overtone in Overtone.all {
-    // A deep pan rings for longer.
-    end = now + overtone.length * 30.0 / hertz.sqrt()
-    (tone, volume) = (OscillatorNode(context), GainNode(context, gain: 0.0))
-
-    // The water bends the start of the note upward, which is the "plink".
-    tone.frequency.set_value_at_time(hertz * overtone.ratio * 0.94, now)
-    tone.frequency.exponential_ramp_to_value_at_time(hertz * overtone.ratio, now + 0.025)
+  for tone in tones_of(hertz, loudness) {
+    end = now + tone.seconds
+    (oscillator, volume) = (OscillatorNode(context), GainNode(context, gain: 0.0))
+    oscillator.frequency.set_value_at_time(tone.first_hertz, now)
+    oscillator.frequency.exponential_ramp_to_value_at_time(tone.hertz, now + 0.025)
     volume.gain.set_value_at_time(0.0, now)
-    volume.gain.linear_ramp_to_value_at_time(0.2 * loudness * overtone.loudness, now + 0.003)
+    volume.gain.linear_ramp_to_value_at_time(tone.gain, now + 0.003)
     volume.gain.exponential_ramp_to_value_at_time(0.0003, end)
-    tone.connect(volume)
+    oscillator.connect(volume)
     volume.connect(panner)
-    tone.start(now)
-    tone.stop(end)
+    oscillator.start(now)
+    oscillator.stop(end)
   }
 }
