@@ -14,13 +14,6 @@ Press `?` for the keys.
     stet prove    # proves the claims
     stet test     # runs the tests, which need Chromium
 
-## Open questions for the owner
-
-1. **Should spring reverse the winter exactly?** It reverses the ice, and about two notes in three freeze on a later night than they were played, because they wait in a pan. Emptying every pan before each frost would make it exact, but then the ice wouldn't be just overflow, and a slow pan would never reach its low notes.
-4. **May new ice hide old stripes?** It does when a spill finds no bare ground. Chasing drops with a pan all winter hid up to a sixth of them, and 600 untouched winters hid none. The water could run off instead, but those notes would leave no stripe.
-6. **Should ice keep its exact colours?** Shade and gloss give it its shape, but can make a stripe look like another pitch. Nor does the palette allow for colour blindness.
-7. **Should a visit be saved?** A reload, Back or "Another village" forgets the pans that you moved and the ice that they made, without asking. The address could keep the moves.
-
 ## Its rules
 
 The proofs reach as far as `Visit.advance`, which the page calls for each frame, and `World.step`, which that calls for each tick. They're about calls that return, so it's only tested that a tick never panics or hangs, and that the page hands each tick's notes to the picture and the speaker.
@@ -71,11 +64,13 @@ Nothing about the picture is proved. site/src/app.tests opens the page with a GP
 - A pan that you swing in from the side catches a drop only if that falls through its mouth where it now is. A pan that you lift during a pause catches its drop when the pause ends. A drop that falls into one pan just as you lift another past it rings the first.
 - A drop that misses the pans sinks into the snow, with no sound and no ice.
 - In spring, each melted drop leaps back to the pan that first played it, and sounds the same note. So those notes come from drops hitting pans too.
-- A note waits in its pan until that tips, at its 15th drop or on the last night. It freezes in a band of that time, and comes back with that one, so spring reverses the ice exactly and the winter only roughly. With no pan touched, one note in village 179's second winter is 15 days late. In a pan that's moved away from the drips, a note can wait all winter.
+- A note waits in its pan until that tips, at its 15th drop or on the last night. It freezes in a band of that time, and comes back with that one, so spring reverses the ice exactly and the winter only roughly. About two notes in three freeze on a later night than they were played. With no pan touched, one note in village 179's second winter is 15 days late. In a pan that's moved away from the drips, a note can wait all winter.
 - Spring keeps the winter's rhythms at about four times the speed, and skips its silences. It slows down where that would be too many notes to sound.
 - Water runs a cell each tick, or faster if it would otherwise miss the night's frost.
 - Water may well up by six rows as it fills a hollow. With no pan touched, the most that's been seen is three.
 - Water that finds no bare ground freezes on top of the ice that it first ran over, and hides those stripes until it melts. That has only been seen when a visitor keeps a pan under the drips for days.
+- Ice keeps its shade and gloss, which give it its shape, though they can make a stripe look like another pitch. The palette doesn't allow for colour blindness.
+- A visit isn't saved. A reload, Back or "Another village" forgets the pans that you moved and the ice that they made, without asking.
 
 ## The code
 
