@@ -512,6 +512,8 @@ fn World.move_drops(edit self, swing: Swing?) -> List<Strike> {
       other => not is_caught(other, old @water.pans, swing, @tick)
         and other.row_at(@tick) < other.floor
     )
+    invariant strikes.size
+      == (old @drops)[..done].count(other => is_caught(other, old @water.pans, swing, @tick))
 
     (from, to) = (drop.place_at(@tick - 1), drop.place_at(@tick))
     if drop.falls_at < @tick
