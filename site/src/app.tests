@@ -360,7 +360,7 @@ fn count_flowers(tab: BrowserTab, sown: [Puddle]) -> Int {
   )
 }
 
-test "a page that opens late in spring has its flowers, and keeps them if its GPU is lost in summer" {
+test "a page that opens late in spring has its flowers, and keeps them whenever its GPU is lost" {
   set_time_limit(10m)
   twin = World.after(1, morning_of(29) - 301)
   puddles = twin.water.ice.layers.map(layer => layer.puddle)
@@ -376,12 +376,14 @@ test "a page that opens late in spring has its flowers, and keeps them if its GP
   look(tab)
   expect date_in(tab).starts_with("Spring") and count_flowers(tab, sown) >= 8
 
-  tab.set_gpu_drawing(false)
-  tab.press("3")
-  while not date_in(tab).starts_with("Summer") { wait(500ms) }
-  tab.press("0")
-  tab.lose_gpu(missing_for: 1s)
-  wait(3s)
-  look(tab)
-  expect count_flowers(tab, sown) >= 8
+  for season in ["Spring", "Summer"] {
+    tab.set_gpu_drawing(false)
+    tab.press("3")
+    while not date_in(tab).starts_with(season) { wait(500ms) }
+    tab.press("0")
+    tab.lose_gpu(missing_for: 1s)
+    wait(3s)
+    look(tab)
+    expect date_in(tab).starts_with(season) and count_flowers(tab, sown) >= 8
+  }
 }
