@@ -4,7 +4,7 @@ A mountain village in the browser, drawn by WebGPU. Each day a beam of sunlight 
 
 - **Listen,** by pressing Sound, or read the notes by their colours.
 - **Drag a pan** under a drip. Dotted lines show the liveliest that it can stand beneath, and a pan that's let go on one drops down it. A pan plays even in your hand. The villagers move pans at night too, but leave yours alone until next winter.
-- **Hurry the days,** by 4 or 15 times, or pause. A frame covers at most 24 ticks, so that every drop is seen. Below 38 frames a second that slows the fastest pace, and the time isn't made up.
+- **Hurry the days,** by 4 or 15 times, or pause. Below 38 frames a second the fastest pace slows down, so that every drop is drawn before it rings. The time isn't made up later.
 - **Scroll or pinch** to look closer, and drag or press Shift and an arrow to look around. You hear only the pans that you can see.
 - **Visit another village.** The address has the seed, and can have the day to open on, as in `/?seed=5&day=27`. Otherwise the page opens on day 8, with the first week already played.
 
@@ -19,9 +19,10 @@ Press `?` for the keys.
 The proofs reach as far as `Visit.advance`, which the page calls for each frame, and `World.step`, which that calls for each tick. They're about calls that return, so it's only tested that a tick never panics or hangs, and that the page hands each tick's notes to the picture and the speaker.
 
 **Every note comes from a drop hitting a pan.**
-- Proved: in winter, each note is a drop that has left its icicle, and has just crossed the mouth of the pan that sounds, whether that pan is standing, held or carried. If a pan in your hand is in line with a drop at two ticks running, it catches the drop just when that was above its mouth at the first and is at or below it at the second, however far the pan has moved. Its splash is at its mouth. A tick has as many notes as there are such drops, and those drops are then gone. Any other drop stays until it reaches the ground. Every drop begins by swelling at the tip of an icicle, on an eave or on the ice.
+- Proved: in winter, each note is a drop that has left its icicle, and has just crossed the mouth of the pan that sounds, whether that pan is standing, held or carried. A tick has as many notes as there are such drops, and those drops are then gone. Any other drop stays until it reaches the ground. Every drop begins by swelling at the tip of an icicle, on an eave or on the ice.
+- Proved: while a pan in your hand stays in line with a falling drop, the drop crosses its mouth just when it's above that at one tick and at or below it at the next. So the pan catches it however fast you lift it, and never through its base. The splash is at the mouth.
 - Proved: in spring, each note is a melted drop that has ended its leap, at the mouth of the pan that first played it. No pan's mouth is ever within 16 rows of the top of the land.
-- Proved: at any pace and frame rate, each note of a frame comes from a drop that was there when the frame began, either melted or at least a sixth of the way through its swelling. That the page has drawn it by then is only tested, and no test covers the very first frame, before which no time passes. If you've zoomed in, it may have been drawn above the top of the window.
+- Proved: at any pace and frame rate, each note of a frame comes from a drop that was there when the frame began, either melted or at least a sixth of the way through its swelling. So the frame before has drawn it, though that part is only tested. If you've zoomed in, it may have been drawn outside the window. No time passes before the page's first frame, which no test covers.
 - Proved: a drop that lands in a pan takes that pan's pitch. Filling a pan never raises its note, and three more drops lower it, until it tips. A stockpot is always deeper than a milk pan.
 - Proved: only `music.play` rings the speaker, and only with the pitches of the strikes that it's given and that are in view. Working out what's in view, and a pitch's frequency, is only tested.
 - Only tested: that just the sunlit icicles drip; that a pan at rest plays on the beat; where the ground is; that a melted drop lands no later than it should; that the pace and the frame rate change no note and no ice; that each pace keeps its speed at 60 frames a second; and that a drop is drawn where each note is struck, and touches the pan even as that tips.
@@ -52,7 +53,7 @@ The proofs reach as far as `Visit.advance`, which the page calls for each frame,
 
 **The villagers leave your pans alone.**
 - Proved: no tick moves a pan that you're holding or that's marked as yours, and no tick clears that mark until winter begins. Picking a pan up or putting it down clears no mark, loses no note, and moves no pan that wasn't in your hand.
-- Proved: a pan is marked as yours just when you move it, press on it or put it down, as Escape or a click anywhere does. `P` marks neither the pan that it picks up nor the one that it leaves.
+- Proved: your keys and pointer mark a pan as yours just when you move it, press on it or put it down, as Escape or a click anywhere does. `P` marks neither the pan that it picks up nor the one that it leaves.
 - Only tested: that the villagers go on moving the other pans; and that a pan comes to rest on a street, clear of the others, and on its dotted line if there's room.
 
 Nothing about the picture is proved. site/src/app.tests opens the page with a GPU, reads its text, and looks for the sky, sunlight, houses, icicles, drops, pans, splashes, trickles, ice and its shadows, frost, villagers, melted drops and flowers. The pines, smoke and snowflakes have only been looked at, and no test covers the calls that hand a note's tones to the browser, or that Sound wakes audio that the browser has suspended.
@@ -61,7 +62,7 @@ Nothing about the picture is proved. site/src/app.tests opens the page with a GP
 
 - A village has at least 2,000 icicles. That's checked as it's laid out, and a seed that falls short lays out another.
 - A pan that overflows tips out all that it holds. If it stayed full, it would play one note all winter, and its ice would have no stripes. It goes on catching drops while it pours.
-- A pan that you swing in from the side catches a drop only if that falls through its mouth where it now is. A pan that you lift during a pause catches its drop when the pause ends. A drop that falls into one pan just as you lift another past it rings the first.
+- A pan that you swing in from the side catches a drop only if that falls through its mouth where it now is. A pan that you lift during a pause catches its drop when the pause ends. A drop that falls into one pan just as you lift another past it rings only the first.
 - A drop that misses the pans sinks into the snow, with no sound and no ice.
 - In spring, each melted drop leaps back to the pan that first played it, and sounds the same note. So those notes come from drops hitting pans too.
 - A note waits in its pan until that tips, at its 15th drop or on the last night. It freezes in a band of that time, and comes back with that one, so spring reverses the ice exactly and the winter only roughly. About two notes in three freeze on a later night than they were played. With no pan touched, one note in village 179's second winter is 15 days late. In a pan that's moved away from the drips, a note can wait all winter.
