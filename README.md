@@ -4,8 +4,9 @@ A mountain village in the browser, drawn by WebGPU. Each day a beam of sunlight 
 
 - **Listen,** by pressing Sound, or read the notes by their colours.
 - **Drag a pan** under a drip. Dotted lines show the liveliest that it can stand beneath, and a pan that's let go on one drops down it. A pan plays even in your hand. The villagers move pans at night too, but leave yours alone until next winter.
+- **Choose the band** at the dresser, which begins with four spares of each kind. Drag a pan out of it, or click one, or press Enter on one. To put any pan away, let it go over the dresser, or press Delete or Backspace while it's in your hand.
 - **Hurry the days,** by 4 or 15 times, or pause. Below 38 frames a second the fastest pace slows down, so that every drop is drawn before it rings. The time isn't made up later.
-- **Scroll or pinch** to look closer, and drag or press Shift and an arrow to look around. You hear only the pans that you can see.
+- **Scroll or pinch** to look closer, and drag or press Shift and an arrow to look around. You hear only the pans that you can see, so none that's behind the dresser or another panel.
 - **Visit another village.** The address has the seed, and can have the day to open on, as in `/?seed=5&day=27`. Otherwise the page opens on day 8, with the first week already played.
 
 Press `?` for the keys.
@@ -13,6 +14,13 @@ Press `?` for the keys.
     stet run      # serves it at http://127.0.0.1:8080
     stet prove    # proves the claims
     stet test     # runs the tests, which need Chromium
+
+## The dresser
+
+- **Taking a pan out.** You get the one of that kind that went in last, or else a spare. It's empty, and yours until next winter. Any pan in your hand is put down first. If there's none of that kind, nothing changes, and the hint says why.
+- **Putting one away.** From then on it catches nothing, and nobody can pick it up. An empty one goes straight in. One with water still to pour goes back to where it last stood, or the nearest free place on a street. If it has never stood, it goes to the free place nearest its last note. There it tips and fades, and only then counts as inside.
+- **Spring.** The dresser is shut from the last night until the next winter begins, and a pan that's let go over it is simply put down. Before the first melt, each pan inside that has notes in the ice comes out, and stands where it last stood or at the nearest free place. Those go back in when winter begins, except one that's in your hand. The pans that you took out stay out, and the villagers may then move them. The villagers never use the dresser.
+- It works during a pause, though nothing pours until time passes.
 
 ## Its rules
 
