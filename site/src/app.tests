@@ -1,4 +1,4 @@
-import test_tabs { BrowserTab, css, open_tab, wait }
+import test_tabs { BoundingBox, BrowserTab, css, open_tab, wait }
 import ./looking {
   brightness, color_of, count_shown, look, look_when, open_village, pitch_resembled, pitch_shown,
   skip_ahead, twin_after,
@@ -161,24 +161,34 @@ Ear is Speaker {
   fn ring(self, _hertz: F64, _side: F64, _loudness: F64) {}
 }
 
-test "with the sound on, the notes that are heard are the drops that strike in view"
+fn is_in(box: BoundingBox, x: F64, y: F64) -> Bool {
+  box.x <= x <= box.x + box.width and box.y <= y <= box.y + box.height
+}
+
+test "with the sound on, the notes that are heard are the drops that strike in view, and behind no panel"
     with Speaker = Ear {} {
   set_time_limit(10m)
-  var twin = twin_after(1s), struck = List<F64>()
+  var twin = twin_after(1s), struck = List<F64>(), hidden = 0
   tab = open_village()
   wait(1s)
   tab.click("Zoom in")
   tab.click("Sound")
   wait(4s)
 
+  panels = tab.bounding_boxes(css("header, nav, .zoom-corner > *"))
   for _ in 0..240 {
     for strike in twin.step() {
-      if 200 <= strike.at.x < 600 and 125 <= strike.at.y < 375 {
+      if not (200 <= strike.at.x < 600 and 125 <= strike.at.y < 375) { continue }
+      (x, y) = (F64(strike.at.x - 200) * 2.0 + 1.0, F64(strike.at.y - 125) * 2.0 + 1.0)
+      if panels.any(panel => is_in(panel, x, y)) {
+        hidden += 1
+      } else {
         struck.push(strike.note.pitch.hertz())
       }
     }
   }
 
+  expect hidden > 0
   expect struck.size > 3 and Speaker.ring.calls.map(call => call.args.hertz) == struck
 }
 

@@ -15,11 +15,11 @@ pub fn toggle() {
 // A note is only heard if its drop can be seen.
 pub fn play(strikes: [Strike], viewport: Viewport, seconds: F64) {
   claim before Speaker.ring(hertz, _, _) {
-    strikes.any(strike => viewport.shows(strike.at) and identical(hertz, strike.note.pitch.hertz()))
+    strikes.any(strike => viewport.shows_clearly(strike.at) and identical(hertz, strike.note.pitch.hertz()))
   }
 
   if not @is_on { return }
-  seen = strikes.filter(strike => viewport.shows(strike.at))
+  seen = strikes.filter(strike => viewport.shows_clearly(strike.at))
   micros = (seconds * 1e6).round().to_int_clamped(0, 1_000_000)
   chord = seen[..@spare_voices.admit(seen.size, micros)]
   for strike in chord {

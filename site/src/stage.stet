@@ -2,6 +2,7 @@
 import browser
 import gpu
 import graphics
+import page
 import extra/gestures
 import extra/zoomable/buttons
 import ./almanac
@@ -9,6 +10,9 @@ import ./music
 import ./scene/scene { Scene }
 import ./viewport
 import ./visit { Input, Pace, Visit }
+
+// All that can lie over the picture. The last is a tooltip.
+const panels: List<Text> = ["main > header", "main > nav", ".zoom-corner > *", "dialog", ".floating-panel"]
 
 pub var pace = Pace.ordinary
 var has_gpu: Bool? = none
@@ -67,6 +71,7 @@ fn play_until_gpu_is_lost(canvas: HTMLCanvasElement, edit visit: Visit) {
 fn play_frame(canvas: HTMLCanvasElement, edit visit: Visit, edit scene: Scene, seconds: F64) {
   graphics.resize_to_display(canvas)
   visit.viewport.resize(F64(max(canvas.client_width, 1)), F64(max(canvas.client_height, 1)))
+  visit.viewport.panels = panels.filter_map(panel => page.rect(panel))
   for input in replace(edit @inputs, []) { visit.handle(input) }
 
   strikes = visit.advance(seconds, @pace)

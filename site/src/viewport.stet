@@ -1,4 +1,5 @@
 // Which part of the land the window shows. Zoomed out, the land's whole height fits.
+import page { Rect }
 import shading { Camera2d, Vec2, vec2 }
 import extra/gestures { Motion }
 import extra/zoomable/zoom { Extent, Zoom, point_at }
@@ -8,9 +9,10 @@ pub const most_zoom = 4.0
 
 // `width` and `height` are the window's, in CSS pixels. A window that's too narrow for the village
 // drifts after the `music`, which is from 0 to 1 across the land, unless it's been moved by hand in
-// the last few seconds.
+// the last few seconds. `panels` are the parts of the page that lie over the picture.
 pub type Viewport {
   pub readonly zoom: Zoom,
+  pub panels: List<Rect> = [],
   width: F64 = 1.0,
   height: F64 = 1.0,
   music: F64 = 0.2,
@@ -53,6 +55,17 @@ pub fn Viewport.in_window(self, cell: Cell) -> Vec2 {
 pub fn Viewport.shows(self, cell: Cell) -> Bool {
   at = @in_window(cell)
   0 <= at.x <= 1 and 0 <= at.y <= 1
+}
+
+pub fn Viewport.is_behind(self, place: Vec2, panel: Rect) -> Bool {
+  top_left = @place_at(panel.x, panel.y)
+  bottom_right = @place_at(panel.x + panel.width, panel.y + panel.height)
+  top_left.x <= place.x <= bottom_right.x and top_left.y <= place.y <= bottom_right.y
+}
+
+// The cell is in the window, and no panel is in front of it.
+pub fn Viewport.shows_clearly(self, cell: Cell) -> Bool {
+  @shows(cell) and not @panels.any(panel => @is_behind(cell.center(), panel))
 }
 
 pub fn Viewport.steer(edit self, motion: Motion) {

@@ -27,3 +27,16 @@ test "a phone follows the music, unless it's just been steered" {
   for _ in 0..100 { viewport.drift_after([note], 0.1) }
   expect viewport.shows(note)
 }
+
+test "a panel hides just the cells that are behind it, wherever the view has gone" {
+  var viewport = window_of(1600.0, 1000.0)
+  viewport.panels = [Rect { x: 100.0, y: 200.0, width: 300.0, height: 100.0 }]
+  across = [49, 50, 199, 200].map(x => viewport.shows_clearly(Cell.near(x, 120)))
+  down = [99, 100, 149, 150].map(y => viewport.shows_clearly(Cell.near(60, y)))
+  expect across == [true, false, false, true] and down == across
+
+  viewport.steer(Motion { x: 0.0, y: 0.0, scale: 2.0 })
+  expect viewport.shows_clearly(Cell { x: 60, y: 120 })
+  expect not viewport.shows_clearly(Cell { x: 30, y: 60 })
+  expect not viewport.shows_clearly(Cell { x: 500, y: 120 })
+}
