@@ -9,6 +9,8 @@ import ./slope { Slope }
 import ./trickles { Trickle }
 import ./village { Village }
 
+part shelves
+
 const cells_per_drop = 12
 const ticks_between_spilled_drops = 4
 
@@ -19,13 +21,15 @@ pub const leap_ticks = 56
 pub type Echo { pub readonly note: Note, pub readonly from: Cell, pub readonly lands_at: Int }
 
 // `owed` counts, for each pitch, the notes that winter has played and spring hasn't yet.
+// `spares` counts, for each kind, the pans that have never left the dresser.
 pub type Water {
   pub readonly pans: List<Pan> = [],
   pub readonly trickles: List<Trickle> = [],
   pub readonly ice: Ice,
   pub readonly echoes: List<Echo> = [],
   owed: List<Int>,
-} where owed.size == Pitch.all.size
+  spares: List<Int>,
+} where owed.size == Pitch.all.size and spares.size == Kind.all.size
   claim every k, pan in @pans { pan.id == k }
   // No note is lost, made up or given another pitch along the way.
   claim every pitch: Pitch {
@@ -36,7 +40,7 @@ pub type Water {
         + @echoes.count(echo => echo.note.pitch == pitch)
   }
 
-pub fn Water.new() -> Water { Water { ice: Ice(), owed: List.filled(Pitch.all.size, 0) } }
+pub fn Water.new() -> Water { Water { ice: Ice(), owed: List.filled(Pitch.all.size, 0), spares: List.filled(Kind.all.size, spares_of_each_kind) } }
 
 pub spec fn Water.notes_owed(self, pitch: Pitch) -> Int { @owed[Int(pitch)] }
 
@@ -75,7 +79,7 @@ pub fn Water.stand_pan(edit self, id: Size, village: Village, drips: [Icicle] = 
   spots = village.free_spots(pan.at, taken)
   beneath =
     spots.first_where(spot => caught.any(drip => drip.drips_into(Pan(id, pan.kind, spot), village)))
-  @move_pan(id, beneath else spots.first() else panic("the streets have room for twice the pans"))
+  @move_pan(id, beneath else spots.first() else panic("the streets have room for every pan"))
 }
 
 // Each trickle that's new since `earlier` starts from under this pan.

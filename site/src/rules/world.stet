@@ -12,6 +12,8 @@ import ./village { Village }
 import ./villagers { Villager }
 import ./water { Echo, Water }
 
+part dresser
+
 // How far apart the villagers set their pans, so that each curtain has room to grow.
 const pan_spacing = 44
 
