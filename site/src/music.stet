@@ -15,7 +15,9 @@ pub fn toggle() {
 // A note is only heard if its drop can be seen.
 pub fn play(strikes: [Strike], viewport: Viewport, seconds: F64) {
   claim before Speaker.ring(hertz, _, _) {
-    strikes.any(strike => viewport.shows_clearly(strike.at) and identical(hertz, strike.note.pitch.hertz()))
+    strikes.any(
+      strike => viewport.shows_clearly(strike.at) and identical(hertz, strike.note.pitch.hertz())
+    )
   }
 
   if not @is_on { return }

@@ -12,7 +12,9 @@ import ./viewport
 import ./visit { Input, Pace, Visit }
 
 // All that can lie over the picture. The last is a tooltip.
-const panels: List<Text> = ["main > header", "main > nav", ".zoom-corner > *", "dialog", ".floating-panel"]
+const panels: List<Text> = [
+  "main > header", "main > nav", ".zoom-corner > *", "dialog", ".floating-panel",
+]
 
 pub var pace = Pace.ordinary
 var has_gpu: Bool? = none

@@ -85,7 +85,9 @@ fn Visit.pick_up(edit self) {
 
 // Goes through the pans that are in view, from left to right, without making any the visitor's.
 fn Visit.pick_up_next(edit self) {
-  seen = @world.water.pans.filter(pan => @viewport.shows(pan.at)).sorted_by(pan => pan.at.x)
+  seen = @world.water.pans
+    .filter(pan => pan.is_in_play() and @viewport.shows(pan.at))
+    .sorted_by(pan => pan.at.x)
   place = seen.find_where(pan => @world.held == pan.id) else -1
   next = seen.get(place + 1) else seen.first() else return
   @grip = none
@@ -109,7 +111,8 @@ pub fn Visit.chosen_pan(self) -> Pan? {
   if @world.held is some(pan) { return pans[pan] }
 
   pointer = try @pointer
-  within_reach = pans.filter(pan => (pan.mouth().center() - pointer).length() < 17)
+  within_reach =
+    pans.filter(pan => pan.is_in_play() and (pan.mouth().center() - pointer).length() < 17)
   within_reach.min_by(pan => pan.mouth().steps_to(Cell.under(pointer)))
 }
 

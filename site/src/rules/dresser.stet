@@ -15,6 +15,15 @@ pub fn World.take_out(edit self, kind: Kind, at: Cell) {
   pan = @water.take_out(kind, at)
 
   // It hasn't swung here from anywhere, so it scoops up no drop on the way.
-  @last_places.push(@water.pans[pan].at)
+  place = @water.pans[pan].at
+  if pan < @last_places.size { @last_places[pan] = place } else { @last_places.push(place) }
   @hold(pan, at)
+}
+
+// Puts away the pan that's in the hand, if the dresser is open.
+pub fn World.put_away(edit self) {
+  if not @is_dresser_open() { return }
+  pan = @held.take() else return
+  @placed.retain(other => other != pan)
+  @water.put_away(pan, @tick, @village, edit @slope)
 }

@@ -11,6 +11,17 @@ fn sorted(notes: [Note]) -> List<Note> { notes.sorted_by(n => (n.tick, n.pan, In
 
 fn counts_inside(world: World) -> List<Int> { Kind.all.map(kind => world.water.count_inside(kind)) }
 
+fn pans_out(world: World) -> List<Pan> { world.water.pans.filter(pan => not pan.is_inside()) }
+
+fn put_one_away(edit world: World, pan: Size) {
+  world.hold(pan, Cell { x: 400, y: 480 })
+  world.put_away()
+}
+
+fn frozen_notes(world: World) -> List<Note> {
+  world.water.ice.layers.map(layer => layer.puddle.note)
+}
+
 fn take_one(edit world: World, kind: Kind, at: Cell) -> Size {
   expect world.can_take_out(kind)
   world.take_out(kind, at)
@@ -20,7 +31,7 @@ fn take_one(edit world: World, kind: Kind, at: Cell) -> Size {
 // The tips of the promising drips that have room for a pan, and none yet.
 fn unused_drips(world: World) -> List<Cell> {
   world.promising_drips()
-    .filter(drip => world.water.pans.all(pan => pan.at.steps_to(world.landing_of(drip)) >= 17))
+    .filter(drip => pans_out(world).all(pan => pan.at.steps_to(world.landing_of(drip)) >= 17))
     .map(drip => drip.tip())
 }
 
@@ -105,4 +116,85 @@ test "the streets have room for every pan and spare, however wastefully they sta
   world = World(each(0..12) * 83_333)
   room = world.village.streets.sum(street => (street.right - street.left - 11).ceil_div(33))
   expect room > world.water.pans.size + 20 + 1
+}
+
+// As the page opens, this is the stockpot on the top street.
+const top_pot = 0
+
+test "the top street's stockpot goes back to pour its 12 drops, and only then is inside" {
+  var world = as_it_opens()
+  pot = copy world.water.pans[top_pot]
+  expect world.water.drops_to_pour(top_pot) == 12
+  put_one_away(edit world, top_pot)
+  expect world.water.pans[top_pot].at == pot.at and world.held is none
+
+  var poured = List<Note>()
+  while not world.water.pans[top_pot].is_inside() {
+    expect counts_inside(world) == [4, 4, 4, 4, 4] and world.water.pans[top_pot].at == pot.at
+    _ = world.step()
+    for trickle in world.water.trickles.filter(t => t.note.pan == top_pot and t.steps == 1) {
+      expect trickle.lip == pot.lip()
+      poured.push(trickle.note)
+    }
+  }
+
+  expect poured.map(note => note.pitch.label).join(" ") == "D4 D4 D4 C4 C4 C4 A3 A3 A3 G3 G3 G3"
+  expect counts_inside(world) == [5, 4, 4, 4, 4]
+  while sun.time_of_day(world.tick) != sun.frost { _ = world.step() }
+  expect poured.all(note => frozen_notes(world).has(note))
+}
+
+test "a pan that has just overflowed finishes pouring before it goes in, and an empty one needn't" {
+  var world = as_it_opens()
+  (pouring, empty) = (copy world.water.pans[13], copy world.water.pans[34])
+  expect pouring.water.is_empty() and world.water.drops_to_pour(13) == 10
+  put_one_away(edit world, 13)
+  put_one_away(edit world, 34)
+  expect (pouring.kind, empty.kind) == (:skillet, :milk_pan)
+  expect counts_inside(world) == [4, 4, 4, 4, 5] and world.water.pans[13].at == pouring.at
+}
+
+test "a pan whose place has been taken pours from the nearest free one" {
+  var world = as_it_opens()
+  home = world.water.pans[top_pot].at
+  world.hold(top_pot, Cell { x: 400, y: 480 })
+  world.water.move_pan(1, Cell.near(home.x - 2, home.y))
+  world.put_away()
+  expect world.water.pans[top_pot].at == Cell.near(home.x + 15, home.y)
+}
+
+test "pans come out in the opposite order to that in which they went in, and then the spares" {
+  var world = as_it_opens()
+  spare = take_one(edit world, :stockpot, Cell { x: 400, y: 250 })
+  world.put_down()
+  for pot in [10, 25, 5, spare] { put_one_away(edit world, pot) }
+  for _ in 0..100 { _ = world.step() }
+
+  taken = List.filled_by(5, _ => take_one(edit world, :stockpot, Cell { x: 400, y: 250 }))
+  expect taken == [5, 25, 10, spare, spare + 1]
+}
+
+test "a pan that's taken out above a falling drop doesn't scoop it up from where it went in" {
+  var world = World { ..World(1), tick: sun.dusk }
+  world.hold(0, Cell { x: 790, y: 400 })
+  _ = world.step()
+  world.put_away()
+  world.drops = [Drop { tip: Cell { x: 790, y: 100 }, floor: 499, falls_at: world.tick - 20 }]
+  expect take_one(edit world, :stockpot, Cell { x: 790, y: 60 }) == 0
+  expect world.step().is_empty()
+}
+
+test "the villagers give up a pan that's put away, and stand others where it stood" {
+  set_time_limit(120s)
+  var world = World(1)
+  while not world.villagers.any(villager => villager.errand is :fetch(_, _)) { _ = world.step() }
+  wanted = world.villagers.filter_map(v => if v.errand is :fetch(pan, _) { pan } else { none })
+  for pan in wanted + [1, 2, 3, 4, 5, 6] {
+    if world.water.pans[pan].is_in_play() { put_one_away(edit world, pan) }
+  }
+
+  away = world.water.pans.filter(pan => not pan.is_in_play())
+  notes = notes_until(edit world, season => season is :last_night)
+  expect away.all(pan => world.water.pans[pan.id].at == pan.at and notes.all(n => n.pan != pan.id))
+  expect away.any(pan => pans_out(world).any(other => other.at.steps_to(pan.home) < 8))
 }

@@ -101,9 +101,9 @@ pub fn Drop.place_at(self, tick: Int) -> Cell {
   Cell.near(@tip.x, min(@tip.y + age * age / slowness, @floor))
 }
 
-// The drop has left its icicle, and in this tick it goes from above the pan's mouth to at or below
-// it. A pan that has swung in from one side counts as having been where it is now. This doesn't
-// call `Pan.meets`, so that a slip in that is noticed.
+// The pan hasn't been put away, the drop has left its icicle, and in this tick it goes from above
+// the pan's mouth to at or below it. A pan that has swung in from one side counts as having been
+// where it is now. This doesn't call `Pan.meets`, so that a slip in that is noticed.
 pub spec fn Drop.enters(self, pan: Pan, swing: Swing?, tick: Int) -> Bool {
   was_at = if swing is some(swung)
       and swung.pan == pan.id
@@ -113,7 +113,8 @@ pub spec fn Drop.enters(self, pan: Pan, swing: Swing?, tick: Int) -> Bool {
     pan.at
   }
 
-  @falls_at < tick
+  pan.whereabouts is :out
+    and @falls_at < tick
     and @is_within(pan.kind.radius, pan.at)
     and @row_at(tick - 1) < was_at.y - pan.kind.depth
     and @row_at(tick) >= pan.at.y - pan.kind.depth

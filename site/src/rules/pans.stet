@@ -43,22 +43,55 @@ fn Kind.nearest_place(self, at: Cell) -> Cell { Cell.near(at.x, max(at.y, highes
 // so it keeps its colour all the way into the ice and out again.
 pub type Note { pub readonly pitch: Pitch, pub readonly pan: Size, pub readonly tick: Int }
 
-// `at` is the middle of the pan's base. `water` has the oldest drop first.
+// A pan that's put away with water in it stands `fading` while it pours, and then goes `inside` the
+// dresser. Each time is a tick.
+pub type Whereabouts = out | fading(until: Int) | inside(since: Int)
+
+// `at` is the middle of the pan's base. `water` has the oldest drop first. `home` is where it last
+// stood, or where its last note was if it has never stood. Of two pans, the one that was put away
+// later has the greater `turn`.
 pub type Pan {
   pub readonly id: Size,
   pub readonly kind: Kind,
   pub readonly at: Cell,
   pub readonly water: List<Note> = [],
+  pub readonly whereabouts: Whereabouts = :out,
+  pub readonly home: Cell,
+  pub readonly has_stood: Bool = false,
+  pub readonly turn: Int = 0,
 }
   claim @water.size < capacity
+  // No note is shut away with its pan.
+  claim @whereabouts is :out or @water.is_empty()
   // There's always room above its mouth to see a drop come down.
   claim @at.y - @kind.depth >= 16
 
 pub fn Pan.new(id: Size, kind: Kind, at: Cell) -> Pan {
-  Pan { id, kind, at: kind.nearest_place(at) }
+  Pan { id, kind, at: kind.nearest_place(at), home: at }
 }
 
 pub fn Pan.move_to(edit self, at: Cell) { @at = @kind.nearest_place(at) }
+
+pub fn Pan.stand_at(edit self, spot: Cell) {
+  @move_to(spot)
+  (@home, @has_stood) = (spot, true)
+}
+
+pub fn Pan.remember_note(edit self, at: Cell) {
+  if not @has_stood { @home = at }
+}
+
+// Only a pan that's in play catches drops, or can be picked up.
+pub fn Pan.is_in_play(self) -> Bool { @whereabouts is :out }
+pub fn Pan.is_inside(self) -> Bool { @whereabouts is :inside(_) }
+
+pub fn Pan.go(edit self, whereabouts: Whereabouts) {
+  proved require @water.is_empty() or whereabouts is :out
+
+  @whereabouts = whereabouts
+}
+
+pub fn Pan.take_turn(edit self, turn: Int) { @turn = turn }
 
 // The note that the next drop will strike.
 pub fn Pan.pitch(self) -> Pitch { @kind.pitch_at(@water.size) }
@@ -68,7 +101,7 @@ pub fn Pan.mouth(self) -> Cell { Cell.near(@at.x, @rim()) }
 
 // Whether a drop that falls straight down from `from` to the row `to` lands in the pan.
 pub fn Pan.catches(self, from: Cell, to: Int) -> Bool {
-  (from.x - @at.x).abs() <= @kind.radius and from.y < @rim() <= to
+  (from.x - @at.x).abs() <= @kind.radius and from.y < @rim() <= to and @is_in_play()
 }
 
 // The pan that's in the visitor's hand, and where it was at the last tick.
@@ -78,7 +111,10 @@ pub data Swing { pan: Size, from: Cell }
 // tick, what counts is whether the drop was above its mouth then.
 pub fn Pan.meets(self, from: Cell, to: Int, swing: Swing?) -> Bool {
   if swing is some(swung) and swung.pan == @id and (from.x - swung.from.x).abs() <= @kind.radius {
-    (from.x - @at.x).abs() <= @kind.radius and from.y < swung.from.y - @kind.depth and @rim() <= to
+    (from.x - @at.x).abs() <= @kind.radius
+      and from.y < swung.from.y - @kind.depth
+      and @rim() <= to
+      and @is_in_play()
   } else {
     @catches(from, to)
   }
@@ -95,6 +131,7 @@ pub fn Pan.lip(self) -> Cell { Cell.near(@at.x + @pouring_side() * @kind.depth /
 // Takes a drop, and returns its note. If that fills the pan, it overflows and tips, and this also
 // returns all that it spills.
 pub fn Pan.strike(edit self, tick: Int) -> (Note, List<Note>) {
+  proved require @is_in_play()
   claim result.0 == Note { pitch: old @pitch(), pan: @id, tick }
   claim result.1 + @water == old @water + [result.0]
   claim every pitch: Pitch {

@@ -25,7 +25,7 @@ pub spec fn Villager.wants(self, pan: Size) -> Bool {
 }
 
 // `drips` has the places where the promising drips land, and `reserved` the pans that the visitor
-// holds or has put somewhere, which are left alone.
+// holds, has put somewhere or has put away, which are left alone.
 pub fn Villager.plan(edit self, pans: [Pan], reserved: Set<Size>, drips: [Cell], edit rng: Rng) {
   claim every pan in reserved {
     if @wants(pan) { (old self).wants(pan) }

@@ -3,7 +3,7 @@
 import ./ice { Ice }
 import ./icicles { Icicle }
 import ./land { Cell }
-import ./pans { Kind, Note, Pan, Swing }
+import ./pans { Kind, Note, Pan, Swing, capacity }
 import ./scale { Pitch }
 import ./slope { Slope }
 import ./trickles { Trickle }
@@ -21,7 +21,8 @@ pub const leap_ticks = 56
 pub type Echo { pub readonly note: Note, pub readonly from: Cell, pub readonly lands_at: Int }
 
 // `owed` counts, for each pitch, the notes that winter has played and spring hasn't yet.
-// `spares` counts, for each kind, the pans that have never left the dresser.
+// `spares` counts, for each kind, the pans that have never left the dresser, and `turns` the times
+// that one has been put away.
 pub type Water {
   pub readonly pans: List<Pan> = [],
   pub readonly trickles: List<Trickle> = [],
@@ -29,6 +30,7 @@ pub type Water {
   pub readonly echoes: List<Echo> = [],
   owed: List<Int>,
   spares: List<Int>,
+  turns: Int = 0,
 } where owed.size == Pitch.all.size and spares.size == Kind.all.size
   claim every k, pan in @pans { pan.id == k }
   // No note is lost, made up or given another pitch along the way.
@@ -40,7 +42,13 @@ pub type Water {
         + @echoes.count(echo => echo.note.pitch == pitch)
   }
 
-pub fn Water.new() -> Water { Water { ice: Ice(), owed: List.filled(Pitch.all.size, 0), spares: List.filled(Kind.all.size, spares_of_each_kind) } }
+pub fn Water.new() -> Water {
+  Water {
+    ice: Ice(),
+    owed: List.filled(Pitch.all.size, 0),
+    spares: List.filled(Kind.all.size, spares_of_each_kind),
+  }
+}
 
 pub spec fn Water.notes_owed(self, pitch: Pitch) -> Int { @owed[Int(pitch)] }
 
@@ -66,20 +74,28 @@ pub spec fn Water.has_pans_placed_as(self, others: [Pan]) -> Bool {
     and every k, pan in @pans { pan.at == others[k].at and pan.kind == others[k].kind }
 }
 
-pub fn Water.set_out(edit self, kind: Kind, at: Cell) { @pans.push(Pan(@pans.size, kind, at)) }
+pub fn Water.set_out(edit self, kind: Kind, at: Cell) {
+  var pan = Pan(@pans.size, kind, at)
+  pan.stand_at(at)
+  @pans.push(pan)
+}
 
 pub fn Water.move_pan(edit self, pan: Size, to: Cell) { @pans[pan].move_to(to) }
+
+// Where the other pans are, apart from those in the dresser.
+fn Water.places_beside(self, id: Size) -> List<Cell> {
+  @pans.filter_map(other => if other.id == id or other.is_inside() { none } else { other.at })
+}
 
 // Stands a pan on the nearest bit of street that has no other. If it's under any of `drips`, and
 // there's room, it stays under one.
 pub fn Water.stand_pan(edit self, id: Size, village: Village, drips: [Icicle] = []) {
   pan = @pans[id]
-  taken = @pans.filter_map(other => if other.id == id { none } else { other.at })
   caught = drips.filter(drip => drip.drips_into(pan, village))
-  spots = village.free_spots(pan.at, taken)
+  spots = village.free_spots(pan.at, @places_beside(id))
   beneath =
     spots.first_where(spot => caught.any(drip => drip.drips_into(Pan(id, pan.kind, spot), village)))
-  @move_pan(id, beneath else spots.first() else panic("the streets have room for every pan"))
+  @pans[id].stand_at(beneath else spots.first() else panic("the streets have room for every pan"))
 }
 
 // Each trickle that's new since `earlier` starts from under this pan.
@@ -120,6 +136,7 @@ pub fn Water.drip(
   met = try @pans.find_where(pan => pan.meets(from, to, swing))
   hit = @pans.find_where(pan => pan.meets(from, to, swing) and pan.catches(from, to)) else met
   (note, spilled) = @pans[hit].strike(tick)
+  @pans[hit].remember_note(Cell.near(from.x, @pans[hit].rim()))
   @owed[Int(note.pitch)] += 1
   @trickles.append(spill(spilled, @pans[hit].lip(), edit slope))
   note
@@ -197,7 +214,7 @@ pub fn Water.land_echo(edit self, tick: Int) -> Note? {
   note
 }
 
-// Empties a pan that isn't full, so that the last notes of winter are recorded too.
+// Empties a pan that isn't full, so that the notes in it are recorded too.
 pub fn Water.tip(edit self, pan: Size, edit slope: Slope) {
   claim (old @pans).get(pan) is some(tipped) and @has_spilled_only_from(tipped, old @trickles)
 

@@ -110,7 +110,7 @@ pub fn World.landing_of(self, icicle: Icicle) -> Cell {
 // Takes a pan in place of any that's held, as one does to look through them. That doesn't make
 // either the visitor's.
 pub fn World.take_in_hand(edit self, pan: Size) {
-  require pan < @water.pans.size
+  require pan < @water.pans.size and @water.pans[pan].is_in_play()
   claim @held == pan and identical(@placed, old @placed)
   claim @water.has_same_notes_as(old @water) and @last_places == old @last_places
   claim every id, other in old @water.pans { old @held == id or @water.pans[id].at == other.at }
@@ -315,6 +315,7 @@ pub fn World.step(edit self) -> List<Strike> {
 
   @tick += 1
   @water.run(@ticks_until_frost())
+  @water.take_in_faded(@tick)
   @pass_season()
   spec layers = @water.ice.layers
   @move_villagers()
@@ -410,7 +411,12 @@ fn World.plan_errands(edit self) {
   drips = @promising_drips().map(icicle => @landing_of(icicle))
   var reserved = copy @placed
   if @held is some(pan) { _ = reserved.add(pan) }
-  for edit villager in @villagers { villager.plan(@water.pans, reserved, drips, edit @rng) }
+  for pan in @water.pans {
+    if pan.whereabouts is not :out { _ = reserved.add(pan.id) }
+  }
+
+  in_sight = @water.pans.filter(pan => not pan.is_inside())
+  for edit villager in @villagers { villager.plan(in_sight, reserved, drips, edit @rng) }
 }
 
 fn World.pass_last_night(edit self) {
