@@ -198,3 +198,172 @@ test "the villagers give up a pan that's put away, and stand others where it sto
   expect away.all(pan => world.water.pans[pan.id].at == pan.at and notes.all(n => n.pan != pan.id))
   expect away.any(pan => pans_out(world).any(other => other.at.steps_to(pan.home) < 8))
 }
+
+// Plays to the end of spring, and returns the strikes that were in this pan.
+fn spring_in(edit world: World, pan: Size) -> List<Strike> {
+  _ = notes_until(edit world, season => season is :spring(_, _))
+  var strikes = List<Strike>()
+  while world.season is :spring(_, _) { strikes.append(world.step()) }
+  strikes.filter(strike => strike.note.pan == pan)
+}
+
+test "the stockpot that was put away is out again in spring, and plays its 27 notes" {
+  set_time_limit(120s)
+  var world = as_it_opens()
+  pot = copy world.water.pans[top_pot]
+  spilled = frozen_notes(world).filter(note => note.pan == top_pot)
+  put_one_away(edit world, top_pot)
+
+  strikes = spring_in(edit world, top_pot)
+  expect strikes.size == 27 and strikes.all(strike => strike.at == pot.mouth())
+  expect strikes.map(strike => strike.note) == (spilled + pot.water).reversed()
+  expect counts_inside(world) == [4, 4, 4, 4, 4]
+}
+
+test "the same stockpot comes out on day 9, and its 27 notes leap to it on the bottom street" {
+  set_time_limit(120s)
+  var world = as_it_opens()
+  put_one_away(edit world, top_pot)
+  for _ in 0..sun.ticks_per_day { _ = world.step() }
+  expect take_one(edit world, :stockpot, Cell { x: 650, y: 430 }) == top_pot
+  world.put_down()
+
+  pot = copy world.water.pans[top_pot]
+  older = spring_in(edit world, top_pot).filter(strike => strike.note.tick < 8 * sun.ticks_per_day)
+  expect pot.at.y == 430 and older.size == 27 and older.all(strike => strike.at == pot.mouth())
+  expect pans_out(world).count(pan => pan.kind == :stockpot) == 8
+}
+
+test "with all 40 pans put away, spring plays 1,799 notes, and the next year is silent" {
+  set_time_limit(120s)
+  var world = as_it_opens()
+  homes = world.water.pans.map(pan => pan.at)
+  for pan in 0..40 { put_one_away(edit world, pan) }
+  while sun.time_of_day(world.tick) != sun.frost { expect world.step().is_empty() }
+  expect world.water.ice.layers.size == 1799 and counts_inside(world) == [12, 12, 12, 12, 12]
+
+  expect notes_until(edit world, season => season is :spring(_, _)).is_empty()
+  expect pans_out(world).map(pan => pan.at) == homes and stand_clear(pans_out(world), world)
+  world.take_out(:skillet, homes[0])
+  expect world.held is none and counts_inside(world) == [4, 4, 4, 4, 4]
+  expect notes_until(edit world, season => season is :winter(_)).size == 1799
+  expect counts_inside(world) == [12, 12, 12, 12, 12]
+
+  expect notes_until(edit world, season => season is :spring(_, _)).is_empty()
+  expect notes_until(edit world, season => season is :summer(_)).is_empty()
+  expect pans_out(world).is_empty()
+}
+
+test "a saucepan that has never stood pours near its last note, and comes out there in spring" {
+  set_time_limit(120s)
+  var world = as_it_opens(), caught = List<Strike>()
+  unused = take_one(edit world, :skillet, Cell { x: 400, y: 250 })
+  world.put_away()
+  tip = unused_drips(world)[0]
+  pan = take_one(edit world, :saucepan, Cell.near(tip.x - 3, tip.y + 12))
+  while caught.size < 2 {
+    caught.append(world.step().filter(strike => strike.note.pan == pan))
+  }
+
+  // Carrying it off changes nothing.
+  put_one_away(edit world, pan)
+  spot = Cell.near(caught[1].at.x, world.village.floor_below(tip))
+  expect world.water.pans[pan].at == spot
+  expect world.water.unpoured(pan).map(note => note.pitch.label) == ["F5", "F5"]
+  for _ in 0..100 { _ = world.step() }
+  expect counts_inside(world) == [4, 4, 4, 4, 4]
+
+  // The villagers mustn't take its place meanwhile.
+  for other in pans_out(world) { world.hold(other.id, other.at) }
+  world.put_down()
+  strikes = spring_in(edit world, pan)
+  expect strikes.map(strike => strike.note) == caught.map(strike => strike.note).reversed()
+  expect world.water.pans[pan].at == spot and world.water.pans[unused].is_inside()
+}
+
+test "in spring, a pan that has lost its place doesn't take that of another" {
+  set_time_limit(120s)
+  var world = as_it_opens()
+  for pan in copy world.water.pans { world.hold(pan.id, pan.at) }
+  world.hold(17, Cell { x: 425, y: 110 })
+  world.put_down()
+  for pan in [top_pot, 17] { put_one_away(edit world, pan) }
+  for _ in 0..100 { _ = world.step() }
+  world.hold(1, Cell { x: 400, y: 110 })
+  world.put_down()
+
+  _ = notes_until(edit world, season => season is :spring(_, _))
+  expect [top_pot, 1, 17].map(pan => world.water.pans[pan].at.x) == [383, 400, 425]
+}
+
+test "the dresser is shut until winter, when all that came out go back in but the one in the hand" {
+  set_time_limit(120s)
+  var world = as_it_opens()
+  for pan in [0, 1] { put_one_away(edit world, pan) }
+  _ = notes_until(edit world, season => season is :last_night)
+  put_one_away(edit world, 2)
+  while world.season is not :winter(_) {
+    world.put_away()
+    world.take_out(:milk_pan, Cell { x: 400, y: 250 })
+    expect world.held is not none and counts_inside(world)[2..] == [4, 4, 4]
+    if world.season is :summer(_) and world.held == 2 {
+      for pan in [0, 1] { world.hold(pan, Cell { x: 400, y: 250 }) }
+    }
+
+    _ = world.step()
+  }
+
+  expect world.held == 1 and counts_inside(world) == [5, 4, 4, 4, 4]
+  world.put_down()
+  _ = notes_until(edit world, season => season is :summer(_))
+  _ = notes_until(edit world, season => season is :winter(_))
+  expect counts_inside(world) == [5, 4, 4, 4, 4]
+}
+
+// Takes a pan out, puts one away, or moves one, which is often to just under a drop.
+fn meddle(edit world: World, edit rng: Rng) {
+  drop = rng.choice(world.drops)?.place_at(world.tick + 20)
+  at = drop.map(cell => Cell.near(cell.x, cell.y + 16))
+    else Cell.from_index(rng.below(land.cell_count))
+  match rng.below(5) {
+    0 => world.take_out(Kind.all[rng.below(5)], at)
+    1 | 2 => world.put_away()
+    3 => world.put_down()
+    else => if rng.choice(world.water.pans.filter(pan => pan.is_in_play())) is some(pan) {
+      world.hold(pan.id, at)
+    }
+  }
+}
+
+test "however the dresser is used, no pan or note is lost, and each note is in a pan that's out" {
+  set_time_limit(120s)
+  var rng = random.new(each(1, 2, 3))
+  var world = World(rng.below(1_000_000))
+  stock = Kind.all.map(kind => world.water.pans.count(pan => pan.kind == kind) + 4)
+  for _year in 0..2 {
+    var winter = List<Note>(), spring = List<Note>(), lent = 0
+    while spring.is_empty() or world.season is not :winter(_) {
+      is_near_the_end = world.season is :winter(began) and world.tick - began > 53_900
+      if rng.chance(if is_near_the_end { 0.3 } else { 0.01 }) {
+        meddle(edit world, edit rng)
+        out = pans_out(world)
+        expect Kind.all.map(
+          kind => out.count(pan => pan.kind == kind) + world.water.count_inside(kind)
+        ) == stock
+        carried =
+          world.villagers.filter_map(v => if v.errand is :carry(pan, _) { pan } else { none })
+        expect stand_clear(
+          out.filter(pan => world.held != pan.id and not carried.has(pan.id)),
+          world,
+        )
+        lent = max(lent, out.count(pan => pan.whereabouts == :out_for_spring))
+      }
+
+      notes = world.step().map(strike => strike.note)
+      expect notes.all(note => world.water.pans[note.pan].is_in_play())
+      if world.season is :spring(_, _) { spring.append(notes) } else { winter.append(notes) }
+    }
+
+    expect winter.size > 500 and lent > 3 and sorted(spring) == sorted(winter)
+  }
+}

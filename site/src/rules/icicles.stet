@@ -113,7 +113,7 @@ pub spec fn Drop.enters(self, pan: Pan, swing: Swing?, tick: Int) -> Bool {
     pan.at
   }
 
-  pan.whereabouts is :out
+  pan.whereabouts is :out | :out_for_spring
     and @falls_at < tick
     and @is_within(pan.kind.radius, pan.at)
     and @row_at(tick - 1) < was_at.y - pan.kind.depth

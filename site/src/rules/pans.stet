@@ -44,8 +44,8 @@ fn Kind.nearest_place(self, at: Cell) -> Cell { Cell.near(at.x, max(at.y, highes
 pub type Note { pub readonly pitch: Pitch, pub readonly pan: Size, pub readonly tick: Int }
 
 // A pan that's put away with water in it stands `fading` while it pours, and then goes `inside` the
-// dresser. Each time is a tick.
-pub type Whereabouts = out | fading(until: Int) | inside(since: Int)
+// dresser. Each time is a tick. One that's `out_for_spring` goes back in when winter begins.
+pub type Whereabouts = out | fading(until: Int) | inside(since: Int) | out_for_spring
 
 // `at` is the middle of the pan's base. `water` has the oldest drop first. `home` is where it last
 // stood, or where its last note was if it has never stood. Of two pans, the one that was put away
@@ -62,7 +62,7 @@ pub type Pan {
 }
   claim @water.size < capacity
   // No note is shut away with its pan.
-  claim @whereabouts is :out or @water.is_empty()
+  claim @whereabouts is :out | :out_for_spring or @water.is_empty()
   // There's always room above its mouth to see a drop come down.
   claim @at.y - @kind.depth >= 16
 
@@ -82,7 +82,7 @@ pub fn Pan.remember_note(edit self, at: Cell) {
 }
 
 // Only a pan that's in play catches drops, or can be picked up.
-pub fn Pan.is_in_play(self) -> Bool { @whereabouts is :out }
+pub fn Pan.is_in_play(self) -> Bool { @whereabouts is :out | :out_for_spring }
 pub fn Pan.is_inside(self) -> Bool { @whereabouts is :inside(_) }
 
 pub fn Pan.go(edit self, whereabouts: Whereabouts) {

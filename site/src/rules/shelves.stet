@@ -51,6 +51,8 @@ pub fn Water.put_away(edit self, id: Size, tick: Int, village: Village, edit slo
 
 fn Water.stand_at_home(edit self, id: Size, village: Village) {
   home = @pans[id].home
+  if @has_free_home(id) { return @pans[id].stand_at(home) }
+
   nearest = village.free_spots(home, @places_beside(id)).min_by(spot => spot.steps_to(home))
   @pans[id].stand_at(nearest else panic("the streets have room for every pan"))
 }
@@ -59,6 +61,42 @@ pub fn Water.take_in_faded(edit self, tick: Int) {
   for id in 0..@pans.size {
     if @pans[id].whereabouts is :fading(until) and tick >= until and @drops_to_pour(id) == 0 {
       @pans[id].go(:inside(tick))
+    }
+  }
+}
+
+// Each pan that has notes in the ice comes out, so that its drops can leap back to it. Those whose
+// places are free go first, or a pan that has lost its own might take one.
+pub fn Water.bring_out_for_spring(edit self, village: Village) {
+  for id in 0..@pans.size {
+    if @is_needed_for_spring(id) and @has_free_home(id) { @bring_out(id, village) }
+  }
+
+  for id in 0..@pans.size {
+    if @is_needed_for_spring(id) { @bring_out(id, village) }
+  }
+}
+
+fn Water.is_needed_for_spring(self, id: Size) -> Bool {
+  not @pans[id].is_in_play() and @ice.layers.any(layer => layer.puddle.note.pan == id)
+}
+
+fn Water.has_free_home(self, id: Size) -> Bool {
+  pan = @pans[id]
+  pan.has_stood and @places_beside(id).all(other => other.steps_to(pan.home) >= pan_room)
+}
+
+fn Water.bring_out(edit self, id: Size, village: Village) {
+  @stand_at_home(id, village)
+  @pans[id].go(:out_for_spring)
+}
+
+pub fn Water.take_in_after_spring(edit self, held: Size?, tick: Int) {
+  proved require @has_nothing_to_freeze()
+
+  for id in 0..@pans.size {
+    if @pans[id].whereabouts is :out_for_spring {
+      @pans[id].go(if held == id { :out } else { :inside(tick) })
     }
   }
 }

@@ -7,7 +7,7 @@ import ./pans { Kind, Note, Pan, Swing, capacity }
 import ./scale { Pitch }
 import ./slope { Slope }
 import ./trickles { Trickle }
-import ./village { Village }
+import ./village { Village, pan_room }
 
 part shelves
 

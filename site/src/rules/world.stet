@@ -427,6 +427,7 @@ fn World.pass_last_night(edit self) {
     @water.tip(pan, edit @slope)
   } else if @water.trickles.is_empty() and sun.time_of_day(@tick) >= sun.frost {
     @freeze()
+    @water.bring_out_for_spring(@village)
     @winter_ice = @water.ice.layers
     @season = :spring(@water.ice.layers.size, sun.next_dawn(@tick))
   }
@@ -472,6 +473,7 @@ fn World.begin_winter(edit self) {
 
   (@season, @slope, @winter_ice) = (:winter(@tick), Slope(@village), [])
   @placed.retain(pan => @held == pan)
+  @water.take_in_after_spring(@held, @tick)
 }
 
 spec fn World.can_start(self, drop: Drop) -> Bool {
