@@ -6,6 +6,7 @@ import ./rules/world { Strike, World }
 import ./visit { Visit }
 
 const lit_seconds = 0.15
+const shut_remark = "The dresser is shut until next winter."
 
 var date = ""
 var remark = ""
@@ -32,11 +33,26 @@ fn date_of(world: World) -> Text {
 }
 
 fn remark_on(visit: Visit) -> Text {
+  if remark_on_dresser(visit) is some(remark) { return remark }
+
   match (visit.world.season, visit.chosen_pan()) {
     (:spring(_, _), _) => "The thaw is playing the winter backward."
     (:summer(_), _) => "The snow will be back soon."
     (_, some(pan)) => "{pan.kind.label}: its next note is {pan.pitch().label}."
     (_, none) => "Drag a pan under a promising drip."
+  }
+}
+
+fn remark_on_dresser(visit: Visit) -> Text? {
+  match (visit.refusal(), visit.pan_over_dresser()) {
+    (some(:shut), _) => shut_remark
+    (some(:none_left(kind)), _) => "No {kind.label.lower_ascii()} is left in the dresser."
+    (none, some(_)) if not visit.world.is_dresser_open() => shut_remark
+    (none, some(pan)) => match visit.world.water.drops_to_pour(pan.id) {
+      0 => "Let go to put it away. It has no drops to pour out."
+      drops => "Let go to put it away. It will pour out {drops.with_noun("drop", "drops")}."
+    }
+    (none, none) => none
   }
 }
 

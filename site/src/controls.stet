@@ -28,6 +28,8 @@ const commands: List<Command<Action>> = [
   Command { id: :send(:nudge(0, -8)), label: "Carry it up", keys: "up" },
   Command { id: :send(:nudge(0, 8)), label: "Carry it down", keys: "down" },
   Command { id: :send(:release), label: "Put it down", keys: "escape" },
+  Command { id: :send(:put_away), label: "Put it away", keys: "delete" },
+  Command { id: :send(:put_away), label: "Put it away", keys: "backspace" },
   Command { id: look(-1.0, 0.0), label: "Look left", keys: "shift+left" },
   Command { id: look(1.0, 0.0), label: "Look right", keys: "shift+right" },
   Command { id: look(0.0, -1.0), label: "Look up", keys: "shift+up" },

@@ -52,7 +52,7 @@ fn play(canvas: HTMLCanvasElement, seed: Int, day: Int) {
     if @has_gpu == true { await play_until_gpu_is_lost(canvas, edit visit) }
 
     // No input is heard without a GPU, so a drag can't outlast one.
-    visit.handle(:release)
+    visit.handle(:interrupt)
   }
 }
 
@@ -100,7 +100,7 @@ pub view Stage(seed: Int, day: Int) {
     @pointers.press(event)
 
     // A second finger begins a pinch.
-    if @pointers.count() > 1 { return send(:release) }
+    if @pointers.count() > 1 { return send(:interrupt) }
     send(:point(event.x, event.y))
     send(:press)
   }
@@ -123,7 +123,7 @@ pub view Stage(seed: Int, day: Int) {
     }
     on.pointercancel={
       @pointers.cancel(event)
-      send(:release)
+      send(:interrupt)
     }
     on.pointerleave={send(:leave)}
     on.wheel.prevent={send(:motion(gestures.wheel(event, always_zooms: true)))}

@@ -9,10 +9,12 @@ pub const most_zoom = 4.0
 
 // `width` and `height` are the window's, in CSS pixels. A window that's too narrow for the village
 // drifts after the `music`, which is from 0 to 1 across the land, unless it's been moved by hand in
-// the last few seconds. `panels` are the parts of the page that lie over the picture.
+// the last few seconds. `panels` are the parts of the page that lie over the picture, and the
+// `dresser` is one of them.
 pub type Viewport {
   pub readonly zoom: Zoom,
   pub panels: List<Rect> = [],
+  pub dresser: Rect? = none,
   width: F64 = 1.0,
   height: F64 = 1.0,
   music: F64 = 0.2,
@@ -41,6 +43,8 @@ pub fn Viewport.place_at(self, x: F64, y: F64) -> Vec2 {
   vec2(F32(across), F32(down)) * land.size
 }
 
+pub fn Viewport.middle(self) -> Vec2 { @place_at(@width / 2.0, @height / 2.0) }
+
 pub fn Viewport.camera(self) -> Camera2d {
   top_left = @place_at(0.0, 0.0)
   Camera2d { top_left, size: @place_at(@width, @height) - top_left }
@@ -57,10 +61,14 @@ pub fn Viewport.shows(self, cell: Cell) -> Bool {
   0 <= at.x <= 1 and 0 <= at.y <= 1
 }
 
-pub fn Viewport.is_behind(self, place: Vec2, panel: Rect) -> Bool {
+fn Viewport.is_behind(self, place: Vec2, panel: Rect) -> Bool {
   top_left = @place_at(panel.x, panel.y)
   bottom_right = @place_at(panel.x + panel.width, panel.y + panel.height)
   top_left.x <= place.x <= bottom_right.x and top_left.y <= place.y <= bottom_right.y
+}
+
+pub fn Viewport.is_at_dresser(self, place: Vec2) -> Bool {
+  @dresser is some(dresser) and @is_behind(place, dresser)
 }
 
 // The cell is in the window, and no panel is in front of it.

@@ -1,8 +1,8 @@
 // A person's visit to one village: the world, their view of it, and what they do to them.
-import shading { Vec2 }
+import shading { Vec2, vec2 }
 import extra/gestures { Motion }
 import ./rules/land { Cell }
-import ./rules/pans { Pan }
+import ./rules/pans { Kind, Pan }
 import ./rules/sun
 import ./rules/world { Strike, World, most_ticks_a_frame }
 import ./viewport { Viewport }
@@ -22,25 +22,40 @@ pub table Pace | label: Str        | ticks_per_second: F64 {
   weeks        | "Hurry the weeks" | 900.0
 }
 
-// A point is in the window's CSS pixels, and a nudge is in cells.
+// A point is in the window's CSS pixels, and a nudge is in cells. A `release` over the dresser puts
+// a pan away, which an `interrupt` never does. An `end_drag` releases only a pan that the pointer
+// holds, since the dresser may have given none.
 pub type Input =
   | point(x: F64, y: F64)
   | leave
   | press
   | release
+  | interrupt
   | motion(Motion)
   | magnify(F64)
   | next_pan
   | nudge(dx: Int, dy: Int)
+  | take_out(Kind)
+  | drag_out(kind: Kind, x: F64, y: F64)
+  | end_drag
+  | put_away
+
+// Why the dresser didn't do as it was asked.
+pub type Refusal = shut | none_left(Kind)
+
+const refusal_seconds = 6.0
 
 // `grip` goes from the pointer to the base of the pan that it holds. `ticks_due` begins at a half,
-// so that a frame's jitter doesn't decide whether it gets a tick.
+// so that a frame's jitter doesn't decide whether it gets a tick. `offered` is a pan that was taken
+// out by a click, until it's put down. `refused` is the last refusal, with how long ago it was.
 pub type Visit {
   pub readonly world: World,
   pub viewport: Viewport,
   pointer: Vec2? = none,
   grip: Vec2? = none,
   ticks_due: F64 = 0.5,
+  offered: Size? = none,
+  refused: (Refusal, F64)? = none,
 }
 
 pub fn Visit.new(seed: Int, day: Int) -> Visit {
@@ -48,26 +63,36 @@ pub fn Visit.new(seed: Int, day: Int) -> Visit {
 }
 
 pub fn Visit.handle(edit self, input: Input) {
-  // A pan becomes the visitor's just when they move it, press on it or put it down.
+  // A pan becomes the visitor's just when they move it, press on it, put it down or take it out,
+  // and is theirs unless they put it away.
   claim every pan: Size {
     @world.placed.has(pan)
-      == ((old @world.placed).has(pan) or match input {
-        :point(_, _) => old (@world.held == pan and @grip is not none)
-        :nudge(_, _) | :release => old @world.held == pan
-        :press => old @world.held == pan or @world.held == pan
-        :leave | :motion(_) | :magnify(_) | :next_pan => false
-      })
+      == (@world.water.is_in_play(pan)
+        and ((old @world.placed).has(pan) or match input {
+          :point(_, _) | :end_drag => old (@world.held == pan and @grip is not none)
+          :nudge(_, _) | :release | :interrupt => old @world.held == pan
+          :press => old @world.held == pan or @world.held == pan
+          :take_out(kind) | :drag_out(kind, _, _) =>
+            old @world.can_take_out(kind) and (old @world.held == pan or @world.held == pan)
+          :leave | :motion(_) | :magnify(_) | :next_pan | :put_away => false
+        }))
   }
 
+  if input is :press | :release | :next_pan | :nudge(_, _) { @refused = none }
   match input {
     :point(x, y) => @point_at(@viewport.place_at(x, y))
     :leave => @pointer = none
     :press => @pick_up()
-    :release => @let_go()
+    :release => @release()
+    :interrupt => @let_go()
     :motion(motion) => if @grip is none { @viewport.steer(motion) }
     :magnify(scale) => @viewport.magnify(scale)
     :next_pan => @pick_up_next()
     :nudge(dx, dy) => @nudge(dx, dy)
+    :take_out(kind) => if @take_out(kind, @viewport.middle()) { @offered = @world.held }
+    :drag_out(kind, x, y) => @drag_out(kind, @viewport.place_at(x, y))
+    :end_drag => if @grip is not none { @release() }
+    :put_away => @put_away()
   }
 }
 
@@ -77,7 +102,9 @@ fn Visit.point_at(edit self, at: Vec2) {
 }
 
 fn Visit.pick_up(edit self) {
-  @let_go()
+  // A finger has no arrows to carry a pan from the middle of the view, so it can take hold there.
+  is_offered = @offered is some(offered) and @is_within_reach(@world.water.pans[offered])
+  if not is_offered { @let_go() }
   (some(pan), some(pointer)) = (@chosen_pan(), @pointer) else return
   @grip = pan.at.center() - pointer
   @world.hold(pan.id, pan.at)
@@ -90,7 +117,7 @@ fn Visit.pick_up_next(edit self) {
     .sorted_by(pan => pan.at.x)
   place = seen.find_where(pan => @world.held == pan.id) else -1
   next = seen.get(place + 1) else seen.first() else return
-  @grip = none
+  (@grip, @offered) = (none, none)
   @world.take_in_hand(next.id)
 }
 
@@ -101,8 +128,63 @@ fn Visit.nudge(edit self, dx: Int, dy: Int) {
 }
 
 fn Visit.let_go(edit self) {
-  @grip = none
+  (@grip, @offered) = (none, none)
   @world.put_down()
+}
+
+fn Visit.release(edit self) {
+  if @pan_over_dresser() is not none { @world.put_away() }
+  @let_go()
+}
+
+// Returns whether a pan came out, with its middle at this place.
+fn Visit.take_out(edit self, kind: Kind, at: Vec2) -> Bool {
+  if not @world.can_take_out(kind) {
+    @refused = (if @world.is_dresser_open() { :none_left(kind) } else { :shut }, 0.0)
+    return false
+  }
+
+  (@grip, @offered, @refused) = (none, none, none)
+  @world.take_out(kind, Cell.under(at + middle_to_base(kind)))
+  true
+}
+
+fn Visit.drag_out(edit self, kind: Kind, at: Vec2) {
+  if @take_out(kind, at) { (@pointer, @grip) = (at, middle_to_base(kind)) }
+}
+
+fn middle_to_base(kind: Kind) -> Vec2 { vec2(0, F32(kind.depth) / 2) }
+
+fn Visit.put_away(edit self) {
+  if @world.held is none { return }
+  if @world.is_dresser_open() {
+    (@grip, @offered, @refused) = (none, none, none)
+    @world.put_away()
+  } else {
+    @refused = (:shut, 0.0)
+  }
+}
+
+// A pan that's dragged goes by where the pointer is, and any other by its own middle.
+pub fn Visit.pan_over_dresser(self) -> Pan? {
+  pan = @world.water.pans[try @world.held]
+  place = if @grip is none { pan.at.center() - middle_to_base(pan.kind) } else { try @pointer }
+  if @viewport.is_at_dresser(place) { pan } else { none }
+}
+
+// What the dresser has just refused, so long as it still would.
+pub fn Visit.refusal(self) -> Refusal? {
+  (refusal, seconds_ago) = try @refused
+  still_holds = match refusal {
+    :shut => not @world.is_dresser_open()
+    :none_left(kind) => @world.water.count_inside(kind) == 0
+  }
+
+  if still_holds and seconds_ago < refusal_seconds { refusal } else { none }
+}
+
+fn Visit.is_within_reach(self, pan: Pan) -> Bool {
+  pan.is_in_play() and @pointer is some(pointer) and (pan.mouth().center() - pointer).length() < 17
 }
 
 // The pan that's held, or else the one that a press would pick up.
@@ -111,9 +193,7 @@ pub fn Visit.chosen_pan(self) -> Pan? {
   if @world.held is some(pan) { return pans[pan] }
 
   pointer = try @pointer
-  within_reach =
-    pans.filter(pan => pan.is_in_play() and (pan.mouth().center() - pointer).length() < 17)
-  within_reach.min_by(pan => pan.mouth().steps_to(Cell.under(pointer)))
+  pans.filter(pan => @is_within_reach(pan)).min_by(pan => pan.mouth().steps_to(Cell.under(pointer)))
 }
 
 // Lets real time pass, and returns the notes that were struck.
@@ -127,6 +207,7 @@ pub fn Visit.advance(edit self, seconds: F64, pace: Pace) -> List<Strike> {
   strikes = @world.run_frame(@ticks_due.to_int_clamped(0, most_ticks_a_frame))
   @ticks_due -= @ticks_due.floor()
 
+  if edit @refused is some(refused) { refused.1 += seconds }
   if @world.held is none {
     @viewport.drift_after(strikes.map(strike => strike.at), seconds)
   }

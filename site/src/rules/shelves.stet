@@ -6,6 +6,10 @@ const spares_of_each_kind = 4
 // This is long enough for the fullest pan to pour.
 pub const fading_ticks = (capacity + 3) * ticks_between_spilled_drops
 
+pub spec fn Water.is_in_play(self, id: Size) -> Bool {
+  @pans.get(id) is some(pan) and pan.whereabouts is :out | :out_for_spring
+}
+
 pub fn Water.count_inside(self, kind: Kind) -> Int {
   @spares[Int(kind)] + @pans.count(pan => pan.kind == kind and pan.is_inside())
 }
