@@ -1,7 +1,8 @@
 // The pans. Each is drawn cut away, to show how full it is and the colour of its note.
-import shading { Quad, Rgb, Rgba, Vec2, abs, direction, exp, mix, rgb, sin, srgb, vec2 }
+import shading { Quad, Rgb, Rgba, Vec2, abs, direction, exp, mix, rgb, saturate, sin, srgb, vec2 }
 import ../rules/pans { Kind, Note, Pan }
 import ../rules/scale { Pitch }
+import ../rules/water { fading_ticks }
 import ./brush { Brush, box, line }
 import ./light { Light }
 
@@ -13,8 +14,8 @@ table full_tilt_of(kind: Kind) -> F32 {
   :skillet                => 0.5
 }
 
-// How a pan looks, which follows the pan itself smoothly. `level`, `tilt` and `ringing` run from 0
-// to 1. `glow` is the colour of the note that's ringing.
+// How a pan looks, which follows the pan itself smoothly. `level`, `tilt`, `ringing` and `opacity`
+// run from 0 to 1. `glow` is the colour of the note that's ringing.
 pub data Look {
   foot: Vec2,
   half_size: Vec2,
@@ -27,16 +28,20 @@ pub data Look {
   level: F32 = 0,
   tilt: F32 = 0,
   ringing: F32 = 0,
+  opacity: F32 = 1,
   is_chosen: Bool = false,
 }
 
-table metal_of(kind: Kind) -> u32 {
+pub table metal_of(kind: Kind) -> u32 {
   :stockpot  => 0xb9c2cf
   :casserole => 0xf0e6d2
   :saucepan  => 0xdb8450
   :skillet   => 0x596070
   :milk_pan  => 0xffffff
 }
+
+// The other kinds have one long handle.
+pub fn has_ears(kind: Kind) -> Bool { kind is :stockpot | :casserole }
 
 pub fn Look.of(pan: Pan) -> Look {
   Look {
@@ -45,7 +50,7 @@ pub fn Look.of(pan: Pan) -> Look {
     side: F32(pan.pouring_side()),
     full_tilt: full_tilt_of(pan.kind),
     metal: srgb(metal_of(pan.kind)),
-    has_ears: pan.kind is :stockpot | :casserole,
+    has_ears: has_ears(pan.kind),
     water: srgb(pan.pitch().color),
   }
 }
@@ -74,6 +79,15 @@ pub fn Look.move(edit self, pan: Pan, is_pouring: Bool, seconds: F32, ticks: F32
   @ringing *= exp(-seconds * 4)
 }
 
+// A pan that's put away pales at once, but can be seen until its last drop has left it.
+pub fn Look.fade(edit self, pan: Pan, tick: Int) {
+  @opacity = match pan.whereabouts {
+    :out | :out_for_spring => 1
+    :fading(until) => saturate(F32(until - tick) / fading_ticks).sqrt() * 0.8
+    :inside(_) => 0
+  }
+}
+
 // A tipping pan rests on its lowest corner.
 fn Look.center(self) -> Vec2 {
   turn = direction(@tilt * @full_tilt)
@@ -100,7 +114,7 @@ pub fn Look.paint(self, place: Vec2, light: Light) -> Rgba {
   brush.fill(whole, metal)
   brush.fill(body + 1.3, metal * 0.2 + @water * 0.14)
   brush.fill(max(body + 1.3, surface - at.y), @water * light.note_glow())
-  brush.paint
+  brush.paint * @opacity
 }
 
 fn Look.handles(self, at: Vec2) -> F32 {

@@ -17,9 +17,15 @@ pub fn Players.new(world: World) -> Players {
 pub fn Players.follow(edit self, world: World, strikes: [Strike], chosen_pan: Size?, seconds: F32) {
   ticks = F32(world.tick - replace(edit @tick, world.tick))
   for pan in world.water.pans {
+    // A pan that comes out of the dresser appears where it is, and doesn't slide there.
+    if pan.id == @looks.size { @looks.push(Look.of(pan)) }
+    if @looks[pan.id].opacity == 0 { @looks[pan.id] = Look.of(pan) }
+
     unpoured = world.water.unpoured(pan.id)
+    is_pouring = not unpoured.is_empty() or pan.whereabouts is :fading(_)
+    @looks[pan.id].fade(pan, world.tick)
     @looks[pan.id].is_chosen = chosen_pan == pan.id
-    @looks[pan.id].move(pan, not unpoured.is_empty(), seconds, ticks)
+    @looks[pan.id].move(pan, is_pouring, seconds, ticks)
     if world.season is not :spring(_, _) { @looks[pan.id].fill(pan, unpoured) }
   }
 

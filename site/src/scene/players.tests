@@ -1,4 +1,5 @@
 import shading { srgb, vec2 }
+import ../rules/land { Cell }
 import ../rules/scale { Pitch }
 import ../rules/sun
 
@@ -40,4 +41,32 @@ test "in every frame of a year, a pan that glows has the colour of its last note
   }
 
   expect glows > 100_000
+}
+
+test "a pan that's put away is seen to tip and fade where it stood, until it's empty" {
+  var world = World.after(1, 7 * sun.ticks_per_day + 300), players = Players(world)
+  foot = players.looks[0].foot
+  world.hold(0, Cell { x: 400, y: 480 })
+  players.follow(world, [], none, 1)
+  world.put_away()
+  players.follow(world, [], none, 1)
+  expect (players.looks[0].tilt, players.looks[0].level) == (0, 0.8)
+
+  while not world.water.pans[0].is_inside() {
+    before = copy players.looks[0]
+    strikes = world.step()
+    players.follow(world, strikes, none, frame_seconds)
+    look = players.looks[0]
+    expect look.opacity < before.opacity and look.level <= before.level
+    if look.level < before.level {
+      expect look.opacity > 0.3 and look.tilt > 0.7 and (look.foot - foot).length() < 0.1
+    }
+  }
+
+  expect players.looks[0].paint(foot - vec2(0, 5), noon()).a == 0
+
+  world.take_out(each(:stockpot, :skillet), Cell { x: 100, y: 100 })
+  players.follow(world, [], none, frame_seconds)
+  held = players.looks[world.held else panic("no pan came out")]
+  expect (held.foot, held.opacity, held.tilt, held.level) == (vec2(100.5, 100), 1, 0, 0)
 }

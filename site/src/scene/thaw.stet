@@ -4,6 +4,7 @@ import gpu
 import graphics { RenderPass }
 import shading { Quad, Rgb, Rgba, Vec2, abs, cos, rgb, saturate, srgb, vec2, white }
 import ../rules/land { Cell }
+import ../rules/sun
 import ../rules/water { Echo, leap_ticks }
 import ../rules/world { World }
 import ./brush { Brush, line, paint_each }
@@ -13,7 +14,9 @@ import ./light { Light }
 pub fn progress(world: World) -> F32 {
   match world.season {
     :winter(_) | :last_night => 0
-    :spring(layers, _) => 1 - F32(world.water.ice.layers.size) / F32(max(layers, 1))
+    // After a silent winter there's no ice to go by, and the snow goes by dawn.
+    :spring(0, dawn) => saturate(1 - F32(dawn - world.tick) / (sun.ticks_per_day - sun.frost))
+    :spring(layers, _) => 1 - F32(world.water.ice.layers.size) / F32(layers)
     :summer(ends_at) => saturate(F32(ends_at - world.tick) / 450)
   }
 }

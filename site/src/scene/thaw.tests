@@ -43,3 +43,20 @@ test "whenever a meadow is made, each fertile stripe has its flower there, until
     expect sown_at_once(world) == watched
   }
 }
+
+test "after a silent winter, the snow goes little by little" {
+  set_time_limit(120s)
+  var world = World(1)
+  for pan in copy world.water.pans {
+    world.take_in_hand(pan.id)
+    world.put_away()
+  }
+
+  while world.season is not :summer(_) {
+    before = progress(world)
+    _ = world.step()
+    expect 0 <= progress(world) - before < 0.01
+  }
+
+  expect progress(world) == 1
+}
