@@ -8,7 +8,7 @@ canvas { position: absolute; inset: 0; width: 100%; height: 100%; touch-action: 
 .alert { position: absolute; top: 45%; left: 50%; translate: -50%; }
 .zoom-corner { position: absolute; right: 0; bottom: 0; }
 
-/* On a phone, the controls are along the bottom. */
+/* On a phone, the controls and the dresser are along the bottom. */
 @media (max-width: 48rem) {
-  .zoom-corner { bottom: 4rem; }
+  .zoom-corner { bottom: auto; top: 9.25rem; }
 }

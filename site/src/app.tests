@@ -175,7 +175,7 @@ test "with the sound on, the notes that are heard are the drops that strike in v
   tab.click("Sound")
   wait(4s)
 
-  panels = tab.bounding_boxes(css("header, nav, .zoom-corner > *"))
+  panels = tab.bounding_boxes(css("header, nav, .dresser, .zoom-corner > *"))
   for _ in 0..240 {
     for strike in twin.step() {
       if not (200 <= strike.at.x < 600 and 125 <= strike.at.y < 375) { continue }
@@ -190,6 +190,43 @@ test "with the sound on, the notes that are heard are the drops that strike in v
 
   expect hidden > 0
   expect struck.size > 3 and Speaker.ring.calls.map(call => call.args.hertz) == struck
+}
+
+test "a pan behind the dresser isn't heard until the view moves off it" with Speaker = Ear {} {
+  set_time_limit(10m)
+  var twin = twin_after(0s), struck = List<F64>(), hidden = Set<Size>(), heard = Set<Size>()
+  tab = open_village()
+  tab.press("0")
+  tab.click("Zoom in")
+  tab.click("Sound")
+
+  // This drag brings the fourth street's left end down behind the dresser.
+  tab.point_at(css("canvas"), 100.0, 200.0)
+  tab.pointer_down()
+  tab.point_at(css("canvas"), 500.0, 260.0)
+  tab.pointer_up()
+  wait(100ms)
+  tab.press("1")
+
+  dresser = tab.bounding_box(css(".dresser"))
+  panels = tab.bounding_boxes(css("header, nav, .dresser, .zoom-corner > *"))
+  for top in [95, 155] {
+    wait(2s)
+    for _ in 0..120 {
+      for strike in twin.step() {
+        (x, y) = (F64(strike.at.x) * 2.0 + 1.0, F64(strike.at.y - top) * 2.0 + 1.0)
+        if is_in(dresser, x, y) { hidden.add(strike.note.pan) }
+        if x > 800.0 or not 0.0 < y < 500.0 or panels.any(panel => is_in(panel, x, y)) { continue }
+        struck.push(strike.note.pitch.hertz())
+        heard.add(strike.note.pan)
+      }
+    }
+
+    expect Speaker.ring.calls.map(call => call.args.hertz) == struck
+    tab.press("shift+down")
+  }
+
+  expect hidden.any(pan => heard.has(pan))
 }
 
 test "the page is silent until it's asked, and a hurried spring sounds only 40 notes a second"
@@ -235,7 +272,7 @@ test "the page names the pitches and the chosen pan, and its help leads to the f
   tab = open_village(address: "/?seed=7")
   expect tab.texts(css("li")).join(" ") == "F3 G3 A3 C4 D4 F4 G4 A4 C5 D5 F5 G5 A5 C6 D6 F6"
   tab.click("Help")
-  expect tab.is_visible("Village 7")
+  expect tab.is_visible("Village 7") and tab.has_text(css("dialog"), "The dresser has spare pans.")
   tab.click("Start from the first day")
   wait(300ms)
   expect date_in(tab) == "Winter, day 1 of 28 · 0 notes frozen"

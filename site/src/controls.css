@@ -11,5 +11,5 @@ nav {
 }
 
 @media (max-width: 48rem) {
-  nav { top: auto; right: 50%; bottom: 0.5rem; translate: 50%; }
+  nav { top: auto; right: 50%; bottom: 0.2rem; translate: 50%; padding: 0.25rem; }
 }

@@ -118,6 +118,11 @@ view Help(seed: Int) {
       "Drag a pan to move it, and dotted lines will show the liveliest drips. Scroll or pinch to "
       "look closer, and you'll hear only the pans that you can see."
     </p>
+    <p>
+      "The dresser has spare pans. Drag one out, or click it or press Enter on it and carry it with "
+      "the arrows. To put any pan away, let it go over the dresser, and it will pour out its water "
+      "first. The dresser is shut from the last night until the next winter."
+    </p>
     <shortcuts.Sheet commands={commands}/>
     <footer class="row">
       <button on.click={run(:restart(seed))}>"Start from the first day"</button>

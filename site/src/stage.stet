@@ -6,6 +6,7 @@ import page
 import extra/gestures
 import extra/zoomable/buttons
 import ./almanac
+import ./dresser
 import ./music
 import ./scene/scene { Scene }
 import ./viewport
@@ -13,7 +14,7 @@ import ./visit { Input, Pace, Visit }
 
 // All that can lie over the picture. The last is a tooltip.
 const panels: List<Text> = [
-  "main > header", "main > nav", ".zoom-corner > *", "dialog", ".floating-panel",
+  "main > header", "main > nav", ".dresser", ".zoom-corner > *", "dialog", ".floating-panel",
 ]
 
 pub var pace = Pace.ordinary
@@ -74,10 +75,12 @@ fn play_frame(canvas: HTMLCanvasElement, edit visit: Visit, edit scene: Scene, s
   graphics.resize_to_display(canvas)
   visit.viewport.resize(F64(max(canvas.client_width, 1)), F64(max(canvas.client_height, 1)))
   visit.viewport.panels = panels.filter_map(panel => page.rect(panel))
+  visit.viewport.dresser = page.rect(".dresser")
   for input in replace(edit @inputs, []) { visit.handle(input) }
 
   strikes = visit.advance(seconds, @pace)
   almanac.follow(visit, strikes, seconds)
+  dresser.follow(visit)
   music.play(strikes, visit.viewport, seconds)
   chosen = visit.chosen_pan()?.id
   scene.follow(visit.world, strikes, chosen, F32(seconds))

@@ -1,7 +1,7 @@
 // How pans come out of the dresser and go into it. dresser.stet says when they may.
 part of water
 
-const spares_of_each_kind = 4
+pub const spares_of_each_kind = 4
 
 // This is long enough for the fullest pan to pour.
 pub const fading_ticks = (capacity + 3) * ticks_between_spilled_drops

@@ -113,8 +113,12 @@ pub fn Look.paint(self, place: Vec2, light: Light) -> Rgba {
   brush.fill(whole - 0.55, rgb(0.012, 0.012, 0.025))
   brush.fill(whole, metal)
   brush.fill(body + 1.3, metal * 0.2 + @water * 0.14)
-  brush.fill(max(body + 1.3, surface - at.y), @water * light.note_glow())
-  brush.paint * @opacity
+
+  // Water that faded with its pan would look like another pitch.
+  brush.paint = brush.paint * @opacity
+  water_opacity = if @level > 0 { 1 } else { @opacity }
+  brush.fill(max(body + 1.3, surface - at.y), @water * light.note_glow(), water_opacity)
+  brush.paint
 }
 
 fn Look.handles(self, at: Vec2) -> F32 {

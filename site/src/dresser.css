@@ -1,0 +1,168 @@
+/* The lowest street is never more than 87% of the way down the window, and this fits beneath it. */
+.dresser {
+  --wood: #8a5330;
+  --dark-wood: #4a2916;
+  position: absolute;
+  bottom: 0.25rem;
+  left: 50%;
+  translate: -50%;
+  display: flex;
+  gap: 4px;
+  width: min(29rem, 100% - 1.5rem);
+  height: clamp(3.25rem, 13.5vh - 0.75rem, 5rem);
+  padding: 3px 5px 0;
+  border-radius: 0 0 0.35rem 0.35rem;
+  background: linear-gradient(var(--dark-wood), var(--wood) 30%, #6f3f22);
+  box-shadow: 0 0 0 1px #24130a, 0 3px 10px rgb(8 10 30 / 0.6);
+  transition: opacity 0.15s;
+  touch-action: none;
+  user-select: none;
+  -webkit-user-select: none;
+}
+
+/* Its cornice has a cap of snow, as the roofs do. */
+.dresser::before {
+  content: "";
+  position: absolute;
+  inset: -7px -5px auto;
+  height: 7px;
+  border-bottom: 3px solid #a8693c;
+  border-radius: 0.6rem 0.6rem 2px 2px;
+  background: linear-gradient(#f4f7ff, #c5d3f2);
+  box-shadow: 0 1px 0 #24130a;
+  transition: background 1s;
+}
+
+.dresser.shut::before { background: #c4854f; }
+
+/* The pan in the hand is drawn behind it. */
+.dresser.receiving { opacity: 0.7; }
+
+button {
+  position: relative;
+  display: flex;
+  flex: 1;
+  flex-direction: column;
+  gap: 0;
+  align-items: stretch;
+  min-width: 0;
+  min-height: 0;
+  padding: 0;
+  border-radius: 0.7rem 0.7rem 0 0;
+  background: none;
+  cursor: grab;
+  touch-action: none;
+}
+
+button.bare, .shut button { cursor: not-allowed; }
+button:focus-visible { outline: 2px solid white; outline-offset: 1px; }
+
+.nook {
+  position: relative;
+  flex: 1;
+  overflow: hidden;
+  border-radius: 0.7rem 0.7rem 0 0;
+  background:
+    radial-gradient(ellipse at 50% 100%, rgb(255 214 140 / 0.75), transparent 80%),
+    repeating-linear-gradient(90deg, #3f6482 0 10px, #30506b 10px 11px);
+  box-shadow: inset 0 2px 5px rgb(0 0 0 / 0.6);
+  transition: filter 0.15s;
+}
+
+.dresser:not(.shut) button:not(.bare):hover .nook, .arriving .nook { filter: brightness(1.25); }
+.arriving .nook { box-shadow: inset 0 0 0 2px #ffd98a; }
+
+.pan {
+  position: absolute;
+  inset: 2px 0 0;
+  width: 100%;
+  height: calc(100% - 2px);
+  fill: currentColor;
+  stroke: #0d0d18;
+  stroke-width: 0.5;
+  stroke-linecap: round;
+  stroke-linejoin: round;
+}
+
+.handles { fill: none; stroke: currentColor; stroke-width: 1.3; filter: drop-shadow(0 0 0.4px #0d0d18); }
+.shade { fill: rgb(20 24 60 / 0.25); stroke: none; }
+.gleam { stroke: rgb(255 255 255 / 0.55); stroke-width: 1.2; }
+.bare .pan { opacity: 0.2; }
+
+/* A latticed shutter comes down over each nook. */
+.door {
+  position: absolute;
+  inset: 0;
+  display: grid;
+  place-items: center start;
+  translate: 0 -100%;
+  visibility: hidden;
+  background:
+    repeating-linear-gradient(45deg, #a8693c 0 1.5px, transparent 1.5px 7px),
+    repeating-linear-gradient(-45deg, var(--wood) 0 1.5px, rgb(20 12 8 / 0.3) 1.5px 7px);
+  color: #ffd98a;
+  transition: translate 0.5s, visibility 0.5s;
+}
+
+.shut .door { translate: 0; visibility: visible; }
+.lock { display: flex; padding: 2px; border-radius: 0 50% 50% 0; background: #24130a; font-size: 0.7rem; }
+
+.count {
+  position: absolute;
+  top: 2px;
+  right: 2px;
+  min-width: 1rem;
+  padding: 0 0.15rem;
+  border-radius: 0.5rem;
+  background: linear-gradient(#ffe6a6, #d9a544);
+  box-shadow: 0 1px 2px rgb(0 0 0 / 0.6);
+  color: #2e1a08;
+  font: 700 0.7rem/1rem var(--font-sans);
+  text-align: center;
+}
+
+.bare .count { background: #b9b4ad; }
+
+/* The shelf's edging has the pan's pitches, from empty to full. */
+.trim { display: flex; gap: 1px; height: 0.55rem; border-top: 2px solid #c4854f; }
+i { flex: 1; border-radius: 0 0 0.5rem 0.5rem; box-shadow: 0 1px 1px rgb(0 0 0 / 0.45); }
+
+.name {
+  color: #fff3dd;
+  font: italic 500 0.78rem/1.05rem Georgia, "Iowan Old Style", serif;
+  text-align: center;
+  white-space: nowrap;
+}
+
+/* On a phone, it fits between that street and the controls. */
+@media (max-width: 48rem) {
+  .dresser { bottom: 2.95rem; height: 3.25rem; }
+  .name { font-size: 0.72rem; line-height: 0.9rem; }
+}
+
+/* Where the whole village is shown, it stands tall in the sky beside the top street, and hides no ice. */
+@media (min-height: 37rem) and (min-aspect-ratio: 8/5) {
+  .dresser {
+    inset: 4.25rem 1rem auto auto;
+    translate: none;
+    flex-direction: column;
+    gap: 0;
+    width: min(27vh, 14rem);
+    height: min(33.4vh - 4.25rem, 15rem);
+    padding: 1px 4px 2px;
+  }
+
+  button {
+    display: grid;
+    grid-template: "nook name count" 1fr "nook trim count" auto / 34% 1fr auto;
+    column-gap: 5px;
+    padding-top: 1px;
+    border-bottom: 2px solid #c4854f;
+    border-radius: 0;
+  }
+
+  .nook { grid-area: nook; border-radius: 0.5rem 0.5rem 0 0; }
+  .name { grid-area: name; align-self: end; font-size: clamp(0.78rem, 2vh, 0.95rem); line-height: 1.1; text-align: left; }
+  .trim { grid-area: trim; height: clamp(0.4rem, 1.2vh, 0.65rem); margin-bottom: clamp(2px, 2vh - 10px, 8px); border: 0; }
+  .count { position: static; grid-area: count; align-self: center; }
+}
