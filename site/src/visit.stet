@@ -3,6 +3,7 @@ import shading { Vec2, vec2 }
 import extra/gestures { Motion }
 import ./rules/land { Cell }
 import ./rules/pans { Kind, Pan }
+import ./rules/scale { Pitch }
 import ./rules/sun
 import ./rules/world { Strike, World, most_ticks_a_frame }
 import ./viewport { Viewport }
@@ -77,6 +78,15 @@ pub fn Visit.handle(edit self, input: Input) {
           :leave | :motion(_) | :magnify(_) | :next_pan | :put_away => false
         }))
   }
+
+  // Nothing that they do loses a pan or a note, or makes one up.
+  claim @world.water.has_the_pans_of(old @world.water)
+  claim every pitch: Pitch {
+    @world.water.notes_owed(pitch) == (old @world.water).notes_owed(pitch)
+  }
+
+  // While the dresser is shut, no pan goes in or comes out.
+  claim old @world.season is :winter(_) or @world.water.has_same_notes_as(old @world.water)
 
   if input is :press | :release | :next_pan | :nudge(_, _) { @refused = none }
   match input {
@@ -201,6 +211,7 @@ pub fn Visit.advance(edit self, seconds: F64, pace: Pace) -> List<Strike> {
   // A frame is drawn between two calls, and no note comes from a drop that the last one didn't
   // have.
   claim every strike in result { (old @world).shows_drop_of(strike) }
+  claim @world.water.has_the_pans_of(old @world.water)
 
   // The ticks that don't fit in a slow frame are lost, and not made up later.
   @ticks_due += seconds * pace.ticks_per_second

@@ -21,18 +21,23 @@ pub const leap_ticks = 56
 pub type Echo { pub readonly note: Note, pub readonly from: Cell, pub readonly lands_at: Int }
 
 // `owed` counts, for each pitch, the notes that winter has played and spring hasn't yet.
-// `spares` counts, for each kind, the pans that have never left the dresser, and `turns` the times
-// that one has been put away.
+// For each kind, `stock` counts all of the village's pans, and `spares` those that have never left
+// the dresser. `turns` counts the times that a pan has been put away.
 pub type Water {
   pub readonly pans: List<Pan> = [],
   pub readonly trickles: List<Trickle> = [],
   pub readonly ice: Ice,
   pub readonly echoes: List<Echo> = [],
   owed: List<Int>,
+  pub readonly stock: List<Int>,
   spares: List<Int>,
   turns: Int = 0,
-} where owed.size == Pitch.all.size and spares.size == Kind.all.size
+} where owed.size == Pitch.all.size and stock.size == Kind.all.size and spares.size == Kind.all.size
   claim every k, pan in @pans { pan.id == k }
+  // No pan is lost, doubled or made up.
+  claim every kind: Kind {
+    0 <= @spares[Int(kind)] == @stock[Int(kind)] - @pans.count(pan => pan.kind == kind)
+  }
   // No note is lost, made up or given another pitch along the way.
   claim every pitch: Pitch {
     @owed[Int(pitch)]
@@ -46,6 +51,7 @@ pub fn Water.new() -> Water {
   Water {
     ice: Ice(),
     owed: List.filled(Pitch.all.size, 0),
+    stock: List.filled(Kind.all.size, spares_of_each_kind),
     spares: List.filled(Kind.all.size, spares_of_each_kind),
   }
 }
@@ -65,19 +71,28 @@ pub spec fn Water.playlist(self) -> [Note] {
 // Nothing differs but where the pans are.
 pub spec fn Water.has_same_notes_as(self, other: Water) -> Bool {
   (@trickles, @ice, @echoes, @owed) == (other.trickles, other.ice, other.echoes, other.owed)
+    and @stock == other.stock
     and @pans.size == other.pans.size
-    and every k, pan in @pans { pan.water == other.pans[k].water }
+    and every k, pan in @pans {
+      pan.water == other.pans[k].water
+        and pan.kind == other.pans[k].kind
+        and pan.whereabouts == other.pans[k].whereabouts
+    }
 }
 
 pub spec fn Water.has_pans_placed_as(self, others: [Pan]) -> Bool {
-  @pans.size == others.size
-    and every k, pan in @pans { pan.at == others[k].at and pan.kind == others[k].kind }
+  @pans.size == others.size and every k, pan in @pans {
+    pan.at == others[k].at
+      and pan.kind == others[k].kind
+      and pan.whereabouts == others[k].whereabouts
+  }
 }
 
 pub fn Water.set_out(edit self, kind: Kind, at: Cell) {
   var pan = Pan(@pans.size, kind, at)
   pan.stand_at(at)
   @pans.push(pan)
+  @stock[Int(kind)] += 1
 }
 
 pub fn Water.move_pan(edit self, pan: Size, to: Cell) { @pans[pan].move_to(to) }
@@ -126,7 +141,7 @@ pub fn Water.drip(
     @trickles == old @trickles
   }
 
-  claim @has_pans_placed_as(old @pans)
+  claim @has_pans_placed_as(old @pans) and @stock == old @stock
 
   claim every pitch: Pitch {
     @owed[Int(pitch)] == (old @owed)[Int(pitch)] + (if result?.pitch == pitch { 1 } else { 0 })

@@ -43,7 +43,17 @@ pub type World {
   slope: Slope,
   rng: Rng,
 }
-  claim @last_places.size == @water.pans.size and if @held is some(pan) { pan < @water.pans.size }
+  claim @last_places.size == @water.pans.size
+  // Nobody holds or goes for a pan that's been put away.
+  claim if @held is some(pan) { @water.is_in_play(pan) }
+  claim every pan in @placed { @water.is_in_play(pan) }
+  claim every villager in @villagers {
+    every id, pan in @water.pans { pan.whereabouts is :out or not villager.wants(id) }
+  }
+  // Every note that spring has still to play has its pan out of the dresser.
+  claim @season.is_cold() or every note in @water.playlist() {
+    if @water.pans.get(note.pan) is some(pan) { pan.is_in_play() }
+  }
   // No villager goes for a pan that the visitor is holding or has placed.
   claim every villager in @villagers {
     every pan in @placed { not villager.wants(pan) }
@@ -175,11 +185,12 @@ spec fn Strike.is_a_drop(self, drops: [Drop], pans: [Pan], swing: Swing?, tick: 
     )
 }
 
-// This melted drop has ended its leap, at the mouth of the pan that first played it.
+// This melted drop has ended its leap, at the mouth of the pan that first played it, which is out.
 spec fn Strike.is_the_echo(self, echo: Echo, pans: [Pan], tick: Int) -> Bool {
   @note == echo.note
     and echo.lands_at <= tick
     and pans.get(@note.pan) is some(pan)
+    and pan.whereabouts is :out | :out_for_spring
     and @at.x == pan.at.x
     and @at.y == pan.at.y - pan.kind.depth
 }
@@ -206,12 +217,12 @@ pub spec fn World.shows_drop_of(self, strike: Strike) -> Bool {
 // Moves on from one frame to the next, and returns the notes that were struck between them.
 pub fn World.run_frame(edit self, ticks: Size) -> List<Strike> {
   proved require ticks <= most_ticks_a_frame
-  claim @tick == old @tick + ticks
+  claim @tick == old @tick + ticks and @water.has_the_pans_of(old @water)
   claim every strike in result { (old self).shows_drop_of(strike) }
 
   var strikes = List<Strike>()
   for done in 0..ticks {
-    invariant @tick == old @tick + done
+    invariant @tick == old @tick + done and @water.has_the_pans_of(old @water)
     invariant done == 0 or @last_places == @water.pans.map(pan => pan.at)
     invariant every drop in @drops { (old @drops).has(drop) or drop.falls_at > old @tick + 15 }
     invariant every echo in @water.echoes {
@@ -246,6 +257,16 @@ pub fn World.step(edit self) -> List<Strike> {
   spec swing = old @swing()
   claim @tick == old @tick + 1
   claim @last_places == @water.pans.map(pan => pan.at)
+  claim @water.has_the_pans_of(old @water) and @water.pans.size == old @water.pans.size
+
+  // Only the visitor puts a pan away, and nobody else takes one out in winter.
+  claim every id, pan in old @water.pans {
+    if pan.whereabouts is :out { @water.pans[id].whereabouts is :out }
+  }
+
+  claim every id, pan in old @water.pans {
+    if old @season is :winter(_) { @water.pans[id].is_in_play() == pan.is_in_play() }
+  }
 
   // Every note is a drop at a pan's mouth, wherever that pan has got to.
   claim every k, strike in result {
@@ -348,7 +369,16 @@ fn World.ticks_until_frost(self) -> Size {
 }
 
 fn World.pass_season(edit self) {
-  claim @water.has_pans_placed_as(old @water.pans)
+  claim @water.has_the_pans_of(old @water) and @water.pans.size == old @water.pans.size
+  claim every id, pan in old @water.pans {
+    if pan.is_in_play() { @water.pans[id].at == pan.at }
+  }
+
+  claim every id, pan in old @water.pans {
+    if pan.whereabouts is :out { @water.pans[id].whereabouts is :out }
+  }
+
+  claim old @season is :last_night | :summer(_) or @water.has_pans_placed_as(old @water.pans)
   claim identical(@placed, old @placed) or (old @season is :summer(_) and @season is :winter(_))
   claim @tick == old @tick and @has_only_started_drops_since(old self)
   claim every pitch: Pitch { @water.notes_owed(pitch) == (old @water).notes_owed(pitch) }
@@ -411,7 +441,15 @@ fn World.plan_errands(edit self) {
   drips = @promising_drips().map(icicle => @landing_of(icicle))
   var reserved = copy @placed
   if @held is some(pan) { _ = reserved.add(pan) }
-  for pan in @water.pans {
+  for done, pan in @water.pans {
+    invariant every id: Size {
+      if @placed.has(id) or @held == id { reserved.has(id) }
+    }
+
+    invariant every earlier in @water.pans[..done] {
+      earlier.whereabouts is :out or reserved.has(earlier.id)
+    }
+
     if pan.whereabouts is not :out { _ = reserved.add(pan.id) }
   }
 
@@ -505,7 +543,7 @@ fn World.start_drops(edit self) {
 fn World.move_drops(edit self, swing: Swing?) -> List<Strike> {
   claim identical(self, World { ..old self, drops: @drops, water: @water, slope: @slope })
   claim @water.ice == old @water.ice and @water.echoes == old @water.echoes
-  claim @water.has_pans_placed_as(old @water.pans)
+  claim @water.has_pans_placed_as(old @water.pans) and @water.stock == old @water.stock
   claim every strike in result { strike.is_a_drop(old @drops, old @water.pans, swing, @tick) }
   claim result.size == old @drops.count(drop => is_caught(drop, @water.pans, swing, @tick))
   claim @drops == old @drops.filter(
@@ -546,7 +584,9 @@ fn World.move_drops(edit self, swing: Swing?) -> List<Strike> {
 
 fn World.land_echoes(edit self) -> List<Strike> {
   claim identical(self, World { ..old self, water: @water })
-  claim @water.ice == old @water.ice and @water.pans == old @water.pans
+  claim @water.ice == old @water.ice
+    and @water.pans == old @water.pans
+    and @water.stock == old @water.stock
   claim every k, strike in result {
     (old @water.echoes).get(k) is some(echo) and strike.is_the_echo(echo, @water.pans, @tick)
   }
