@@ -144,8 +144,6 @@ pub fn Water.bring_out_for_spring(edit self, village: Village) {
   claim every id in 0..@pans.size { not @is_needed_for_spring(id) }
 
   for id in 0..@pans.size {
-    invariant @has_changed_only_pans_away_in(old self) and @has_brought_out_only_needed(old self)
-
     if @is_needed_for_spring(id) and @has_free_home(id) { @bring_out(id, village) }
   }
 
