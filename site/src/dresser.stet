@@ -43,7 +43,7 @@ view Shelf(kind: Kind, count: Int) {
   fn press(event: PointerEvent) {
     if event.button != 0 { return }
     @pointers.press(event)
-    @has_dragged = false
+    if @pointers.count() == 1 { @has_dragged = false }
   }
 
   fn move(event: PointerEvent) {

@@ -125,10 +125,15 @@ test "on a phone, a finger drags a pan out, taps another out, and drags that one
   tab.tap("Pause")
 
   tab.finger_down("Skillet, 4 inside", 30.0, 20.0)
-  for y in [600.0, 300.0] { tab.finger_move(css("canvas"), 200.0, y) }
+  tab.finger_move(css("canvas"), 200.0, 600.0)
+
+  // A second finger on the same shelf draws out no second pan.
+  wait(100ms)
+  tab.finger_down("Skillet, 3 inside", 30.0, 20.0, finger: 2)
+  tab.finger_move(css("canvas"), 200.0, 300.0)
   wait(100ms)
   expect hint_in(tab) == "Skillet: its next note is C6."
-  tab.finger_up()
+  for finger in [1, 2] { tab.finger_up(finger: finger) }
   wait(100ms)
   expect counts_in(tab) == "4 4 4 3 4" and hint_in(tab) == "Drag a pan under a promising drip."
 
