@@ -79,6 +79,13 @@ pub fn Visit.handle(edit self, input: Input) {
         }))
   }
 
+  // Only the pan in the hand is ever put away, and only by letting it go or by asking.
+  claim every pan: Size {
+    if (old @world.water).is_in_play(pan) and not @world.water.is_in_play(pan) {
+      old @world.held == pan and input is :release | :end_drag | :put_away
+    }
+  }
+
   // Nothing that they do loses a pan or a note, or makes one up.
   claim @world.water.has_the_pans_of(old @world.water)
   claim every pitch: Pitch {
