@@ -22,17 +22,27 @@ Press `?` for the keys.
 - **Spring.** The dresser is shut from the last night until the next winter begins, and a pan that's let go over it is simply put down. Before the first melt, each pan inside that has notes in the ice comes out, and stands where it last stood or at the nearest free place. Those go back in when winter begins, except one that's in your hand. The pans that you took out stay out, and the villagers may then move them. The villagers never use the dresser.
 - It works during a pause, though nothing pours until time passes.
 
+Where the ticket was silent:
+- A dragged pan is over the dresser when the pointer is, and one that the keys carry when its own middle is. So Escape puts away a pan that `P` picked up from behind the dresser, as the hint warns. A click elsewhere, a pinch or a lost GPU only puts a pan down.
+- A pan that a click or a tap took out waits in the air, and a press on it takes hold of it there.
+- A pan that has just overflowed still has water to pour. As with any pan that's moved while it pours, those drops run from where it overflowed.
+- A pan fades for 72 ticks, which is 1.2 seconds at the ordinary pace, however little it holds. Of those that go in at the same tick, the last that you put away is the first to come out.
+- In spring, the pans whose old places are free get them first.
+- The hint gives a refusal for six seconds, or until you pick up, move or put down a pan.
+- The panels that silence a note are the dresser, the title, the controls, the zoom buttons, the help and a tooltip.
+- In a wide window the dresser stands in the sky, under the controls. Otherwise it lies below the streets, and hides some ice. In a window under about 480 pixels high, or 770 on a phone, it can cover part of the lowest street.
+
 ## Its rules
 
 The proofs reach as far as `Visit.advance`, which the page calls for each frame, and `World.step`, which that calls for each tick. They're about calls that return, so it's only tested that a tick never panics or hangs, and that the page hands each tick's notes to the picture and the speaker.
 
 **Every note comes from a drop hitting a pan.**
-- Proved: in winter, each note is a drop that has left its icicle, and has just crossed the mouth of the pan that sounds, whether that pan is standing, held or carried. A tick has as many notes as there are such drops, and those drops are then gone. Any other drop stays until it reaches the ground. Every drop begins by swelling at the tip of an icicle, on an eave or on the ice.
+- Proved: in winter, each note is a drop that has left its icicle, and has just crossed the mouth of the pan that sounds, whether that pan is standing, held or carried. A pan that's been put away catches nothing. A tick has as many notes as there are such drops, and those drops are then gone. Any other drop stays until it reaches the ground. Every drop begins by swelling at the tip of an icicle, on an eave or on the ice.
 - Proved: while a pan in your hand stays in line with a falling drop, the drop crosses its mouth just when it's above that at one tick and at or below it at the next. So the pan catches it however fast you lift it, and never through its base. The splash is at the mouth.
-- Proved: in spring, each note is a melted drop that has ended its leap, at the mouth of the pan that first played it. No pan's mouth is ever within 16 rows of the top of the land.
+- Proved: in spring, each note is a melted drop that has ended its leap, at the mouth of the pan that first played it, and that pan is out of the dresser. No pan's mouth is ever within 16 rows of the top of the land.
 - Proved: at any pace and frame rate, each note of a frame comes from a drop that was there when the frame began, either melted or at least a sixth of the way through its swelling. So the frame before has drawn it, though that part is only tested. If you've zoomed in, it may have been drawn outside the window. No time passes before the page's first frame, which no test covers.
 - Proved: a drop that lands in a pan takes that pan's pitch. Filling a pan never raises its note, and three more drops lower it, until it tips. A stockpot is always deeper than a milk pan.
-- Proved: only `music.play` rings the speaker, and only with the pitches of the strikes that it's given and that are in view. Working out what's in view, and a pitch's frequency, is only tested.
+- Proved: only `music.play` rings the speaker, and only with the pitches of the strikes that it's given and that are in view and behind no panel. Working out what's in view, where the panels are, and a pitch's frequency, is only tested. No test has a note behind the help or a tooltip.
 - Only tested: that just the sunlit icicles drip; that a pan at rest plays on the beat; where the ground is; that a melted drop lands no later than it should; that the pace and the frame rate change no note and no ice; that each pace keeps its speed at 60 frames a second; and that a drop is drawn where each note is struck, and touches the pan even as that tips.
 
 **At most 40 notes a second are sounded,** beyond a first chord of 12. When the days are hurried, the rest are only seen.
@@ -61,10 +71,17 @@ The proofs reach as far as `Visit.advance`, which the page calls for each frame,
 
 **The villagers leave your pans alone.**
 - Proved: no tick moves a pan that you're holding or that's marked as yours, and no tick clears that mark until winter begins. Picking a pan up or putting it down clears no mark, loses no note, and moves no pan that wasn't in your hand.
-- Proved: your keys and pointer mark a pan as yours just when you move it, press on it or put it down, as Escape or a click anywhere does. `P` marks neither the pan that it picks up nor the one that it leaves.
+- Proved: your keys and pointer mark a pan as yours just when you move it, press on it, take it out or put it down, as Escape or a click anywhere does. They clear that mark only by putting it away. `P` marks neither the pan that it picks up nor the one that it leaves.
 - Only tested: that the villagers go on moving the other pans; and that a pan comes to rest on a street, clear of the others, and on its dotted line if there's room.
 
-Nothing about the picture is proved. site/src/app.tests opens the page with a GPU, reads its text, and looks for the sky, sunlight, houses, icicles, drops, pans, splashes, trickles, ice and its shadows, frost, villagers, melted drops and flowers. The pines, smoke and snowflakes have only been looked at, and no test covers the calls that hand a note's tones to the browser, or that Sound wakes audio that the browser has suspended.
+**The dresser loses no pan and no note.**
+- Proved: of each kind, the pans that are out and those inside add up to the village's stock. No tick, key or pointer changes that stock, or a pan's kind.
+- Proved: in winter, asking for a kind puts an empty one in your hand just when there's one inside. It's the one that went in last, going by the tick and the turn that were noted on it, or else a spare. Noting those is only tested.
+- Proved: only you put a pan away, and only the one in your hand. All of its water is spilled, in order, from where it then stands, and no key or pointer changes how many notes of each pitch are owed. It isn't inside while it has a drop to pour. While it's away, neither you nor a villager holds it or goes for it.
+- Proved: no key or pointer moves a pan into or out of the dresser except in winter, and no tick of winter brings one out. Through spring, each note that's still to be played has its pan out. Just the pans with notes in the ice come out for that.
+- Only tested: where a pan stands to pour and for spring, and that the streets have room; that a fading pan does go in; that the next winter takes back those that came out; what counts as over the dresser; the hint and the counts that the page shows; that a silent winter reaches summer; and that village 1's untouched winter has the notes and ice that it had before there was a dresser.
+
+Nothing about the picture is proved. site/src/app.tests opens the page with a GPU, reads its text, and looks for the sky, sunlight, houses, icicles, drops, pans, splashes, trickles, ice and its shadows, frost, villagers, melted drops and flowers. site/src/dresser.tests works the dresser by mouse, keys and touch, and checks that it covers no street of a hundred villages in four sizes of window. The dresser's woodwork and pictures, and the pines, smoke and snowflakes have only been looked at, and no test covers the calls that hand a note's tones to the browser, or that Sound wakes audio that the browser has suspended.
 
 ## Where the brief was silent
 
@@ -73,7 +90,7 @@ Nothing about the picture is proved. site/src/app.tests opens the page with a GP
 - A pan that you swing in from the side catches a drop only if that falls through its mouth where it now is. A pan that you lift during a pause catches its drop when the pause ends. A drop that falls into one pan just as you lift another past it rings only the first.
 - A drop that misses the pans sinks into the snow, with no sound and no ice.
 - In spring, each melted drop leaps back to the pan that first played it, and sounds the same note. So those notes come from drops hitting pans too.
-- A note waits in its pan until that tips, at its 15th drop or on the last night. It freezes in a band of that time, and comes back with that one, so spring reverses the ice exactly and the winter only roughly. About two notes in three freeze on a later night than they were played. With no pan touched, one note in village 179's second winter is 15 days late. In a pan that's moved away from the drips, a note can wait all winter.
+- A note waits in its pan until that tips, at its 15th drop, when it's put away or on the last night. It freezes in a band of that time, and comes back with that one, so spring reverses the ice exactly and the winter only roughly. About two notes in three freeze on a later night than they were played. With no pan touched, one note in village 179's second winter is 15 days late. In a pan that's moved away from the drips, a note can wait all winter.
 - Spring keeps the winter's rhythms at about four times the speed, and skips its silences. It slows down where that would be too many notes to sound.
 - Water runs a cell each tick, or faster if it would otherwise miss the night's frost.
 - Water may well up by six rows as it fills a hollow. With no pan touched, the most that's been seen is three.
@@ -83,6 +100,6 @@ Nothing about the picture is proved. site/src/app.tests opens the page with a GP
 
 ## The code
 
-It's all in site/src. rules/ is the world, with no drawing in it: start with world.stet, and then water.stet, which follows a note from its pan to the ice and back. scene/ draws it, from scene.stet, and has no images, since each shape is cut out by a shader. The other files are the page.
+It's all in site/src. rules/ is the world, with no drawing in it: start with world.stet, and then water.stet, which follows a note from its pan to the ice and back. dresser.stet and shelves.stet there are their parts for the dresser. scene/ draws it, from scene.stet, and has no images, since each shape is cut out by a shader. The other files are the page.
 
-The page uses Stet's look, icons, dialog, tooltips, shortcuts and gestures, and extra/zoomable's rules and buttons. It leaves out the `Zoomable` view, which enlarges finished markup, because here the camera has to zoom for the picture to stay sharp, and a drag may be meant for a pan. The hint is a line of text and not a toast, since it follows what the pointer is on.
+The page uses Stet's look, icons, dialog, tooltips, shortcuts and gestures, and extra/zoomable's rules and buttons. It leaves out the `Zoomable` view, which enlarges finished markup, because here the camera has to zoom for the picture to stay sharp, and a drag may be meant for a pan. The dresser doesn't use extra/sortable, since a pan is dragged to a place in the picture and not into a list. The hint is a line of text and not a toast, since it follows what the pointer is on.
