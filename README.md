@@ -30,7 +30,7 @@ Where the ticket was silent:
 - In spring, the pans whose old places are free get them first.
 - The hint gives a refusal for six seconds, or until you pick up, move or put down a pan.
 - The panels that silence a note are the dresser, the title, the controls, the zoom buttons, the help and a tooltip.
-- In a wide window the dresser stands in the sky, under the controls. Otherwise it lies below the streets, and hides some ice. In a window under about 480 pixels high, or 770 on a phone, it can cover part of the lowest street.
+- In a wide window the dresser stands in the sky, under the controls. Otherwise it lies below the streets, and hides some ice. In a window under about 460 pixels high, or 770 on a phone, it can cover part of the lowest street.
 
 ## Its rules
 

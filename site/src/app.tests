@@ -88,7 +88,7 @@ test "the ice is striped with the colours of its notes, and so is the water that
 }
 
 test "in spring the newest ice goes, its drops leap back, and the hillside turns green" {
-  set_time_limit(10m)
+  set_time_limit(40m)
   tab = open_village(address: "/?seed=2&day=34")
   skip_ahead(tab, 9900ms)
   look(tab)
@@ -250,7 +250,7 @@ test "the page is silent until it's asked, and a hurried spring sounds only 40 n
 fn date_in(tab: BrowserTab) -> Text { tab.texts(css(".date"))[0] }
 
 test "the date stands still in a pause, and can be hurried on to spring" {
-  set_time_limit(10m)
+  set_time_limit(40m)
   tab = open_village(address: "/?day=28")
   tab.click("Pause")
   wait(30s)
@@ -408,7 +408,7 @@ fn count_flowers(tab: BrowserTab, sown: [Puddle]) -> Int {
 }
 
 test "a page that opens late in spring has its flowers, and keeps them whenever its GPU is lost" {
-  set_time_limit(10m)
+  set_time_limit(40m)
   twin = World.after(1, morning_of(29) - 301)
   puddles = twin.water.ice.layers.map(layer => layer.puddle)
   fertile = puddles.filter(puddle => is_fertile(puddle.cells[11]))

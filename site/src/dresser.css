@@ -30,7 +30,6 @@
   border-radius: 0.6rem 0.6rem 2px 2px;
   background: linear-gradient(#f4f7ff, #c5d3f2);
   box-shadow: 0 1px 0 #24130a;
-  transition: background 1s;
 }
 
 .dresser.shut::before { background: #c4854f; }

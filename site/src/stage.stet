@@ -47,13 +47,15 @@ pub fn send(input: Input) {
 
 // A scene goes with its GPU, but the visit carries on with the next one.
 fn play(canvas: HTMLCanvasElement, seed: Int, day: Int) {
+  // Playing the earlier days can take seconds, so the page finishes loading first.
+  _ = await Window.next_frame()
   var visit = Visit(seed, day)
   loop {
-    _ = await Window.next_frame()
     if @has_gpu == true { await play_until_gpu_is_lost(canvas, edit visit) }
 
     // No input is heard without a GPU, so a drag can't outlast one.
     visit.handle(:interrupt)
+    _ = await Window.next_frame()
   }
 }
 
