@@ -1,0 +1,78 @@
+// Where the title, the controls, the zoom buttons and the dresser lie.
+import test_tabs { BoundingBox, BrowserTab, css, open_blank_tab, wait }
+
+with test_tabs
+
+type Device = mouse | touch_screen
+
+fn open_paused(device: Device, width: Int, height: Int, address: Str = "/?day=1") -> BrowserTab {
+  tab = open_blank_tab()
+  tab.add_gpu()
+  if device == :touch_screen { tab.add_touch_screen() }
+  tab.resize(width, height)
+  tab.set_frame_rate(10)
+  tab.visit(address)
+  tab.set_gpu_drawing(false)
+  tab.press("0")
+  wait(200ms)
+  tab
+}
+
+fn panels_in(tab: BrowserTab) -> List<BoundingBox> {
+  panels = tab.bounding_boxes(css("header, nav, .dresser, .zoom-corner > *"))
+  expect panels.size == 4
+  panels
+}
+
+fn is_inside(inner: BoundingBox, outer: BoundingBox) -> Bool {
+  outer.x <= inner.x
+    and outer.y <= inner.y
+    and inner.x + inner.width <= outer.x + outer.width
+    and inner.y + inner.height <= outer.y + outer.height
+}
+
+fn expect_panels_apart(tab: BrowserTab) {
+  (window, panels) = (tab.bounding_box(css("canvas")), panels_in(tab))
+  for k, panel in panels {
+    expect is_inside(panel, window)
+    for other in panels[..k] { expect not panel.overlaps(other) }
+  }
+}
+
+fn counts_in(tab: BrowserTab) -> Text { tab.texts(css(".dresser .count")).join(" ") }
+
+test "at 390 by 780 the controls are clear of the dresser, and a finger takes a pot out and back" {
+  set_time_limit(10m)
+  tab = open_paused(:touch_screen, 390, 780)
+  (controls, names) = (tab.bounding_box(css("nav")), tab.bounding_boxes(css(".dresser .name")))
+  expect names.size == 5 and not names.any(name => name.overlaps(controls))
+  expect not tab.overflows_horizontally(css(".dresser .name"))
+  expect_panels_apart(tab)
+
+  tab.finger_down("Stockpot, 4 inside", 30.0, 20.0)
+  tab.finger_move(css("canvas"), 200.0, 400.0)
+  wait(100ms)
+  expect counts_in(tab) == "3 4 4 4 4"
+  tab.finger_move(css(".dresser"), 100.0, 30.0)
+  tab.finger_up()
+  wait(100ms)
+  expect counts_in(tab) == "4 4 4 4 4"
+}
+
+test "at 360 by 640, Pause and Help are wholly in the window, and a tap on each works" {
+  set_time_limit(10m)
+  tab = open_paused(:touch_screen, 360, 640)
+  for label in ["Play", "Pause", "Help"] {
+    expect is_inside(tab.bounding_box(label), tab.bounding_box(css("canvas")))
+    tab.tap(label)
+    if label != "Help" { expect tab.attribute(label, "aria-pressed") == "true" }
+  }
+
+  expect tab.is_visible("Village 1")
+}
+
+test "at 780 by 600 and at 640 by 360, the panels are apart and in the window" {
+  set_time_limit(10m)
+  (width, height) = each((780, 600), (640, 360))
+  expect_panels_apart(open_paused(:touch_screen, width, height))
+}
