@@ -1,4 +1,5 @@
 // Where the title, the controls, the zoom buttons and the dresser lie.
+import random
 import test_tabs { BoundingBox, BrowserTab, css, open_blank_tab, wait }
 
 with test_tabs
@@ -75,4 +76,67 @@ test "at 780 by 600 and at 640 by 360, the panels are apart and in the window" {
   set_time_limit(10m)
   (width, height) = each((780, 600), (640, 360))
   expect_panels_apart(open_paused(:touch_screen, width, height))
+}
+
+// These are the ends of the range, common screens, each side of where the layout changes, and a few
+// sizes at random.
+fn windows() -> List<(Int, Int)> {
+  widths = [360, 390, 430, 639, 640, 780, 831, 832, 960, 1280, 3440]
+  heights = [360, 390, 527, 528, 592, 600, 640, 664, 800, 1440]
+  var sizes = widths.flat_map(width => heights.map(height => (width, height))), rng = random.new(1)
+  for _ in 0..30 { sizes.push((rng.between(360, 1600), rng.between(360, 1100))) }
+  sizes.filter(((width, height)) => max(width, height) >= 640)
+}
+
+// Each word and each button is wholly in its own panel, and none lies over another.
+fn expect_legible(tab: BrowserTab) {
+  for (panel, parts) in [
+    ("header", "h1, .date, header li, .remark"),
+    ("nav", "nav button"),
+    (".dresser", ".dresser .name, .dresser .count"),
+    (".dresser", ".dresser button"),
+    (".zoom-corner > *", ".zoom-corner button"),
+  ] {
+    (frame, boxes) = (tab.bounding_box(css(panel)), tab.bounding_boxes(css(parts)))
+    expect not tab.overflows_horizontally(css(parts))
+    for k, box in boxes {
+      expect is_inside(box, frame) and not boxes[..k].any(other => other.overlaps(box))
+    }
+  }
+}
+
+fn expect_sizes(tab: BrowserTab, selector: Str, count: Int, width: F64, height: F64) {
+  boxes = tab.bounding_boxes(css(selector))
+  expect boxes.size == count and boxes.all(box => box.width >= width and box.height >= height)
+}
+
+// Drags a pan from its shelf, and keeps it over the dresser, which gives the longest hint.
+fn hold_over_dresser(tab: BrowserTab) {
+  tab.point_at(css(".dresser button:first-child"), 10.0, 10.0)
+  tab.pointer_down()
+  tab.point_at(css(".dresser button:last-child"), 10.0, 10.0)
+  wait(100ms)
+  expect tab.is_visible("Let go to put it away. It has no drops to pour out.")
+}
+
+test "in any window, the panels are whole, apart and legible, and the hint moves none of them" {
+  set_time_limit(20m)
+  device = each(Device.mouse, :touch_screen)
+  tab = open_paused(device, 800, 500)
+  for (width, height) in windows() {
+    tab.resize(width, height)
+    wait(100ms)
+    expect_panels_apart(tab)
+    expect_sizes(tab, ".zoom-corner button", 3, 32.0, 32.0)
+    if device == :touch_screen {
+      expect_sizes(tab, ".segmented button", 4, 44.0, 38.0)
+      expect_sizes(tab, "nav > button", 3, 44.0, 44.0)
+    }
+
+    panels = panels_in(tab)
+    hold_over_dresser(tab)
+    expect panels_in(tab) == panels
+    expect_legible(tab)
+    tab.pointer_up()
+  }
 }
