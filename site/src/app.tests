@@ -172,14 +172,15 @@ test "with the sound on, the notes that are heard are the drops that strike in v
   tab = open_village()
   wait(1s)
   tab.click("Zoom in")
+  tab.press("shift+down")
   tab.click("Sound")
   wait(4s)
 
   panels = tab.bounding_boxes(css("header, nav, .dresser, .zoom-corner > *"))
   for _ in 0..240 {
     for strike in twin.step() {
-      if not (200 <= strike.at.x < 600 and 125 <= strike.at.y < 375) { continue }
-      (x, y) = (F64(strike.at.x - 200) * 2.0 + 1.0, F64(strike.at.y - 125) * 2.0 + 1.0)
+      if not (200 <= strike.at.x < 600 and 185 <= strike.at.y < 435) { continue }
+      (x, y) = (F64(strike.at.x - 200) * 2.0 + 1.0, F64(strike.at.y - 185) * 2.0 + 1.0)
       if panels.any(panel => is_in(panel, x, y)) {
         hidden += 1
       } else {

@@ -85,7 +85,7 @@ pub view Controls(seed: Int) {
       }
     </div>
     <button
-      class={if music.is_on { "ghost" } else { "primary" }}
+      class={if music.is_on { "sound ghost" } else { "sound primary" }}
       aria-pressed={music.is_on}
       on.click={run(:sound)}
     >

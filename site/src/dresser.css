@@ -1,30 +1,35 @@
-/* The lowest street is never more than 87% of the way down the window, and this fits beneath it. */
+/* Its box takes in all that's drawn of it, since that's what the picture goes by. */
 .dresser {
   --wood: #8a5330;
   --dark-wood: #4a2916;
-  position: absolute;
-  bottom: 0.25rem;
-  left: 50%;
-  translate: -50%;
+  position: relative;
+  isolation: isolate;
   display: flex;
   gap: 4px;
-  width: min(29rem, 100% - 1.5rem);
-  height: clamp(3.25rem, 13.5vh - 0.75rem, 5rem);
-  padding: 3px 5px 0;
-  border-radius: 0 0 0.35rem 0.35rem;
-  background: linear-gradient(var(--dark-wood), var(--wood) 30%, #6f3f22);
-  box-shadow: 0 0 0 1px #24130a, 0 3px 10px rgb(8 10 30 / 0.6);
+  width: min(29.5rem, 100%);
+  height: clamp(3.7rem, 13vh - 0.75rem, 5.45rem);
+  padding: 10px 8px 0;
   transition: opacity 0.15s;
   touch-action: none;
   user-select: none;
   -webkit-user-select: none;
 }
 
+.dresser::after {
+  content: "";
+  position: absolute;
+  inset: 7px 4px 0;
+  z-index: -1;
+  border-radius: 0 0 0.35rem 0.35rem;
+  background: linear-gradient(var(--dark-wood), var(--wood) 30%, #6f3f22);
+  box-shadow: 0 0 0 1px #24130a, 0 3px 10px rgb(8 10 30 / 0.6);
+}
+
 /* Its cornice has a cap of snow, as the roofs do. */
 .dresser::before {
   content: "";
   position: absolute;
-  inset: -7px -5px auto;
+  inset: 0 0 auto;
   height: 7px;
   border-bottom: 3px solid #a8693c;
   border-radius: 0.6rem 0.6rem 2px 2px;
@@ -133,22 +138,20 @@ i { flex: 1; border-radius: 0 0 0.5rem 0.5rem; box-shadow: 0 1px 1px rgb(0 0 0 /
   white-space: nowrap;
 }
 
-/* On a phone, it fits between that street and the controls. */
-@media (max-width: 48rem) {
-  .dresser { bottom: 2.95rem; height: 3.25rem; }
+/* In a small window, it leaves all the room that it can for the village. */
+@media (width < 52rem) or (height < 33rem) {
+  .dresser { gap: 2px; height: 3.7rem; padding-inline: 6px; }
   .name { font-size: 0.72rem; line-height: 0.9rem; }
 }
 
-/* Where the whole village is shown, it stands tall in the sky beside the top street, and hides no ice. */
-@media (min-height: 37rem) and (min-aspect-ratio: 8/5) {
+/* In the sky it stands tall, to the right of any village's top street and above its second. */
+@media (height >= 37rem) and (min-aspect-ratio: 8/5) {
   .dresser {
-    inset: 4.25rem 1rem auto auto;
-    translate: none;
     flex-direction: column;
     gap: 0;
-    width: min(27vh, 14rem);
-    height: min(33.4vh - 4.25rem, 15rem);
-    padding: 1px 4px 2px;
+    width: min(50vw - 53vh - 0.75rem, 27vh + 0.5rem, 14.5rem);
+    height: clamp(8.7rem, 30.75vh - 4rem, 15.45rem);
+    padding: 8px 8px 2px;
   }
 
   button {

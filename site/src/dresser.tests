@@ -71,7 +71,7 @@ test "a mouse drags one stockpot out to a drip, and another in, which is gone on
 
   point_to(tab, pot.mouth())
   tab.pointer_down()
-  point_to(tab, Cell { x: 500, y: 470 })
+  point_to(tab, Cell { x: 300, y: 470 })
   wait(100ms)
   expect hint_in(tab) == "Let go to put it away. It will pour out 12 drops."
   expect tab.texts(css(".arriving .name")) == ["Stockpot"]

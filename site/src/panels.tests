@@ -119,9 +119,8 @@ fn hold_over_dresser(tab: BrowserTab) {
   expect tab.is_visible("Let go to put it away. It has no drops to pour out.")
 }
 
-test "in any window, the panels are whole, apart and legible, and the hint moves none of them" {
-  set_time_limit(20m)
-  device = each(Device.mouse, :touch_screen)
+// The panels are whole, apart and legible, and the hint moves none of them.
+fn try_every_window(device: Device) {
   tab = open_paused(device, 800, 500)
   for (width, height) in windows() {
     tab.resize(width, height)
@@ -139,4 +138,14 @@ test "in any window, the panels are whole, apart and legible, and the hint moves
     expect_legible(tab)
     tab.pointer_up()
   }
+}
+
+test "the panels lie well in any window, with a mouse" {
+  set_time_limit(20m)
+  try_every_window(:mouse)
+}
+
+test "the panels lie well in any window, with a touch screen" {
+  set_time_limit(20m)
+  try_every_window(:touch_screen)
 }
