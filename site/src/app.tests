@@ -1,6 +1,6 @@
 import test_tabs { BoundingBox, BrowserTab, css, open_tab, wait }
 import ./looking {
-  brightness, color_of, count_shown, look, look_when, open_village, pitch_resembled, pitch_shown,
+  Ear, brightness, color_of, count_shown, look, look_when, open_village, pitch_resembled, pitch_shown,
   skip_ahead, twin_after,
 }
 import ./rules/land { Cell }
@@ -152,13 +152,6 @@ test "a dragged pan follows the pointer, and the promising drips are marked" {
   for drip in twin.promising_drips().filter(drip => drip.root.x > 500)[..3] {
     expect brightness(color_of(tab, drip.tip())) > 245
   }
-}
-
-data Ear {}
-
-Ear is Speaker {
-  fn wake(self) {}
-  fn ring(self, _hertz: F64, _side: F64, _loudness: F64) {}
 }
 
 fn is_in(box: BoundingBox, x: F64, y: F64) -> Bool {

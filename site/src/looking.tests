@@ -5,6 +5,7 @@ import ./rules/land { Cell }
 import ./rules/scale { Pitch }
 import ./rules/trickles { Puddle }
 import ./rules/world { World }
+import ./speaker { Speaker }
 import ./visit { morning_of, usual_day }
 
 // In a window of this size, each pixel shows one cell of the land. Drawing is slow here, so it's
@@ -83,3 +84,11 @@ pub fn count_shown(tab: BrowserTab, puddles: [Puddle]) -> Int {
 }
 
 pub fn brightness(color: TestColor) -> Int { (color.r + color.g + color.b) / 3 }
+
+// A speaker whose calls a test can read back.
+pub data Ear {}
+
+pub Ear is Speaker {
+  fn wake(self) {}
+  fn ring(self, _hertz: F64, _side: F64, _loudness: F64) {}
+}

@@ -1,6 +1,16 @@
 // Where the title, the controls, the zoom buttons and the dresser lie.
 import random
 import test_tabs { BoundingBox, BrowserTab, css, open_blank_tab, wait }
+import extra/gestures { Motion }
+import ./looking { Ear, look, pitch_shown }
+import ./rules/land { Cell }
+import ./rules/pans { Pan }
+import ./rules/sun
+import ./rules/village { Ledge, Village }
+import ./rules/world { World }
+import ./speaker { Speaker }
+import ./viewport { Viewport }
+import ./visit { morning_of }
 
 with test_tabs
 
@@ -76,6 +86,123 @@ test "at 780 by 600 and at 640 by 360, the panels are apart and in the window" {
   set_time_limit(10m)
   (width, height) = each((780, 600), (640, 360))
   expect_panels_apart(open_paused(:touch_screen, width, height))
+}
+
+// The same view that the page has, which tells a test where things are drawn.
+data Twin { viewport: Viewport, window: BoundingBox, panels: List<BoundingBox> }
+
+fn Twin.of(tab: BrowserTab) -> Twin {
+  (window, panels) = (tab.bounding_box(css("canvas")), panels_in(tab))
+  var viewport = Viewport()
+  viewport.resize(window.width, window.height)
+  Twin { viewport, window, panels }
+}
+
+fn Twin.drag(edit self, dx: F64) { @viewport.steer(Motion { x: 0.0, y: 0.0, dx }) }
+
+// Where this part of the land is drawn. It's measured in cells.
+fn Twin.box_of(self, left: Int, top: Int, right: Int, bottom: Int) -> BoundingBox {
+  camera = @viewport.camera()
+  scale = @window.height / F64(camera.size.y)
+  BoundingBox {
+    x: (F64(left) - F64(camera.top_left.x)) * scale,
+    y: (F64(top) - F64(camera.top_left.y)) * scale,
+    width: F64(right - left) * scale,
+    height: F64(bottom - top) * scale,
+  }
+}
+
+// This takes in a handle on either side.
+fn Twin.pan_box(self, pan: Pan) -> BoundingBox {
+  @box_of(pan.at.x - 19, pan.rim() - 2, pan.at.x + 20, pan.at.y + 1)
+}
+
+// This takes in a stockpot anywhere on the street, and a handle over either end.
+fn Twin.street_box(self, street: Ledge) -> BoundingBox {
+  @box_of(street.left - 13, street.y - 16, street.right + 14, street.y + 3)
+}
+
+fn Twin.is_clear(self, box: BoundingBox) -> Bool { not @panels.any(panel => panel.overlaps(box)) }
+
+fn Twin.middle_of(self, pan: Pan) -> BoundingBox {
+  @box_of(pan.at.x, pan.at.y - 4, pan.at.x, pan.at.y - 4)
+}
+
+// The hint names the pan in the hand, and it's still in the hand when the finger is far from it.
+fn expect_finger_takes(tab: BrowserTab, twin: Twin, pan: Pan) {
+  at = twin.middle_of(pan)
+  tab.finger_down(css("canvas"), at.x, at.y)
+  tab.finger_move(css("canvas"), at.x, at.y + if pan.at.y < 250 { 40.0 } else { -40.0 })
+  wait(100ms)
+  expect tab.is_visible("{pan.kind.label}: its next note is {pan.pitch().label}.")
+  tab.finger_move(css("canvas"), at.x, at.y)
+  tab.finger_up()
+  wait(100ms)
+}
+
+test "at 960 by 600, every note of village 2's eighth day is heard, the church's among them"
+    with Speaker = Ear {} {
+  set_time_limit(10m)
+  var world = World.after(2, morning_of(8)), struck = List<F64>(), on_top_street = 0
+  tab = open_paused(:mouse, 960, 600, address: "/?seed=2")
+  tab.click("Sound")
+  tab.press("1")
+  wait(22s)
+  for _ in 0..22 * 60 {
+    for strike in world.step() {
+      struck.push(strike.note.pitch.hertz())
+      if strike.note.pan == church_pot(world).id { on_top_street += 1 }
+    }
+  }
+
+  expect sun.time_of_day(world.tick) > sun.dusk and on_top_street > 0
+  expect Speaker.ring.calls.map(call => call.args.hertz) == struck
+}
+
+fn church_pot(world: World) -> Pan {
+  church = world.village.houses[0]
+  pot = world.water.pans.min_by(pan => pan.at.steps_to(Cell.near(church.x, church.ground)))
+  expect church.style == :chapel and pot?.kind == :stockpot
+  pot else panic("a village has pans")
+}
+
+test "at 390 by 664, a drag shows each pan clear of the panels, and a finger can take the lowest" {
+  set_time_limit(10m)
+  tab = open_paused(:touch_screen, 390, 664, address: "/")
+  pans = World.after(1, morning_of(8)).water.pans
+  var twin = Twin.of(tab), seen = Set<Size>()
+  for dx in [300.0, -300.0, -300.0, -300.0] {
+    // No pan is ever this high up.
+    tab.finger_down(css("canvas"), 195.0 - dx / 2.0, 20.0)
+    tab.finger_move(css("canvas"), 195.0 + dx / 2.0, 20.0)
+    tab.finger_up()
+    twin.drag(dx)
+
+    for pan in pans {
+      expect twin.is_clear(twin.pan_box(pan))
+      is_new = is_inside(twin.pan_box(pan), twin.window) and seen.add(pan.id)
+      if is_new and pan.at.y > 400 { expect_finger_takes(tab, twin, pan) }
+    }
+  }
+
+  expect seen.size == 40 and pans.size == 40
+}
+
+test "a phone that's turned on its side shows every street, and the church's pot where it's pressed" {
+  set_time_limit(10m)
+  tab = open_paused(:touch_screen, 390, 780, address: "/?seed=2")
+  tab.resize(844, 390)
+  look(tab)
+  (twin, world) = (Twin.of(tab), World.after(2, morning_of(8)))
+  expect world.village.streets.all(street => twin.is_clear(twin.street_box(street)))
+
+  for pan in world.water.pans.filter(pan => pan.water.size > 8) {
+    at = twin.middle_of(pan)
+    expect pitch_shown(tab.color_at(css("canvas"), at.x, at.y)) == pan.water.last()?.pitch
+  }
+
+  tab.set_gpu_drawing(false)
+  expect_finger_takes(tab, twin, church_pot(world))
 }
 
 // These are the ends of the range, common screens, each side of where the layout changes, and a few
