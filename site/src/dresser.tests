@@ -1,7 +1,6 @@
 import test_tabs { BrowserTab, css, open_blank_tab, open_tab, wait }
 import ./looking { color_of, look, open_village, pitch_shown, twin_after }
 import ./rules/land { Cell }
-import ./rules/village { Village }
 
 with test_tabs
 
@@ -26,32 +25,6 @@ test "the dresser shows each kind with its name, its five colours and its four s
   expect tab.count(css(".dresser i")) == 25
   first = tab.attribute(css("button:first-child i:first-child"), "style") else ""
   expect first.replace(",", "").contains("rgb(11 127 196)")
-}
-
-test "in any village, the dresser is in the window, and covers no street, pan or other panel" {
-  set_time_limit(10m)
-  (width, height) = each((960, 600), (390, 780), (800, 500), (1920, 1000))
-  tab = open_blank_tab()
-  tab.resize(width, height)
-  tab.visit("/?day=1")
-  box = tab.bounding_box(css(".dresser"))
-  expect box.x > 0.0 and box.x + box.width < F64(width) and box.y + box.height < F64(height)
-  expect not tab.bounding_boxes(css("header, nav, .zoom-corner > *"))
-    .any(panel => panel.overlaps(box))
-
-  scale = F64(height) / land.height
-  for seed in 0..100 {
-    for street in Village(seed).streets {
-      with_its_pans = test_tabs.BoundingBox {
-        x: F64(width) / 2.0 + F64(street.left - 400) * scale,
-        y: F64(street.y - 14) * scale,
-        width: F64(street.right - street.left) * scale,
-        height: 16.0 * scale,
-      }
-
-      expect not with_its_pans.overlaps(box)
-    }
-  }
 }
 
 test "a mouse drags one stockpot out to a drip, and another in, which is gone once it has poured" {

@@ -211,6 +211,7 @@ fn windows() -> List<(Int, Int)> {
   widths = [360, 390, 430, 639, 640, 780, 831, 832, 960, 1280, 3440]
   heights = [360, 390, 527, 528, 592, 600, 640, 664, 800, 1440]
   var sizes = widths.flat_map(width => heights.map(height => (width, height))), rng = random.new(1)
+  sizes.extend([(390, 780), (800, 500), (1920, 1000)])
   for _ in 0..30 { sizes.push((rng.between(360, 1600), rng.between(360, 1100))) }
   sizes.filter(((width, height)) => max(width, height) >= 640)
 }
@@ -246,13 +247,32 @@ fn hold_over_dresser(tab: BrowserTab) {
   expect tab.is_visible("Let go to put it away. It has no drops to pour out.")
 }
 
-// The panels are whole, apart and legible, and the hint moves none of them.
+// No panel covers one of these streets, or a pan on it, anywhere between the two ends of a drag.
+fn expect_streets_clear(tab: BrowserTab, streets: [Ledge]) {
+  var twin = Twin.of(tab)
+  twin.drag(-1e5)
+  leftmost = streets.map(street => twin.street_box(street))
+  twin.drag(1e5)
+  for k, street in streets {
+    (from, to) = (leftmost[k], twin.street_box(street))
+    expect twin.is_clear(BoundingBox { ..from, width: to.x + to.width - from.x })
+  }
+
+  // All of the land's height is in the window, and takes up most of it.
+  whole = twin.box_of(0, 0, land.width, land.height)
+  expect whole.y > -0.01 and whole.y + whole.height < twin.window.height + 0.01
+  expect whole.height > twin.window.height * 0.85
+}
+
+// The panels are whole, apart, legible and clear of the streets, and the hint moves none of them.
 fn try_every_window(device: Device) {
+  streets = List.filled_by(300, seed => Village(seed)).flat_map(village => village.streets)
   tab = open_paused(device, 800, 500)
   for (width, height) in windows() {
     tab.resize(width, height)
     wait(100ms)
     expect_panels_apart(tab)
+    expect_streets_clear(tab, streets)
     expect_sizes(tab, ".zoom-corner button", 3, 32.0, 32.0)
     if device == :touch_screen {
       expect_sizes(tab, ".segmented button", 4, 44.0, 38.0)
