@@ -1,7 +1,7 @@
 import test_tabs { BoundingBox, BrowserTab, css, open_tab, wait }
 import ./looking {
-  Ear, brightness, color_of, count_shown, look, look_when, open_village, pitch_resembled, pitch_shown,
-  skip_ahead, twin_after,
+  Ear, brightness, color_of, count_shown, look, look_when, open_village, pitch_resembled,
+  pitch_shown, skip_ahead, twin_after,
 }
 import ./rules/land { Cell }
 import ./rules/sun

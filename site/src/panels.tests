@@ -1,4 +1,5 @@
 // Where the title, the controls, the zoom buttons and the dresser lie.
+import page { Rect }
 import random
 import test_tabs { BoundingBox, BrowserTab, css, open_blank_tab, wait }
 import extra/gestures { Motion }
@@ -94,7 +95,8 @@ data Twin { viewport: Viewport, window: BoundingBox, panels: List<BoundingBox> }
 fn Twin.of(tab: BrowserTab) -> Twin {
   (window, panels) = (tab.bounding_box(css("canvas")), panels_in(tab))
   var viewport = Viewport()
-  viewport.resize(window.width, window.height)
+  among = panels.map(box => Rect { x: box.x, y: box.y, width: box.width, height: box.height })
+  viewport.resize(window.width, window.height, among: among)
   Twin { viewport, window, panels }
 }
 
@@ -126,6 +128,17 @@ fn Twin.is_clear(self, box: BoundingBox) -> Bool { not @panels.any(panel => pane
 
 fn Twin.middle_of(self, pan: Pan) -> BoundingBox {
   @box_of(pan.at.x, pan.at.y - 4, pan.at.x, pan.at.y - 4)
+}
+
+// Each pan in view that's more than half full shows its colour just where the twin has it.
+fn expect_pans_drawn(tab: BrowserTab, twin: Twin, world: World) {
+  pans =
+    world.water.pans.filter(pan => pan.water.size > 8 and is_inside(twin.pan_box(pan), twin.window))
+  expect pans.size >= 3
+  for pan in pans {
+    at = twin.middle_of(pan)
+    expect pitch_shown(tab.color_at(css("canvas"), at.x, at.y)) == pan.water.last()?.pitch
+  }
 }
 
 // The hint names the pan in the hand, and it's still in the hand when the finger is far from it.
@@ -172,9 +185,9 @@ test "at 390 by 664, a drag shows each pan clear of the panels, and a finger can
   pans = World.after(1, morning_of(8)).water.pans
   var twin = Twin.of(tab), seen = Set<Size>()
   for dx in [300.0, -300.0, -300.0, -300.0] {
-    // No pan is ever this high up.
-    tab.finger_down(css("canvas"), 195.0 - dx / 2.0, 20.0)
-    tab.finger_move(css("canvas"), 195.0 + dx / 2.0, 20.0)
+    // No pan is this high up, and the finger keeps away from the zoom buttons, which would take it.
+    tab.finger_down(css("canvas"), 160.0 - dx / 2.0, 20.0)
+    tab.finger_move(css("canvas"), 160.0 + dx / 2.0, 20.0)
     tab.finger_up()
     twin.drag(dx)
 
@@ -195,11 +208,7 @@ test "a phone that's turned on its side shows every street, and the church's pot
   look(tab)
   (twin, world) = (Twin.of(tab), World.after(2, morning_of(8)))
   expect world.village.streets.all(street => twin.is_clear(twin.street_box(street)))
-
-  for pan in world.water.pans.filter(pan => pan.water.size > 8) {
-    at = twin.middle_of(pan)
-    expect pitch_shown(tab.color_at(css("canvas"), at.x, at.y)) == pan.water.last()?.pitch
-  }
+  expect_pans_drawn(tab, twin, world)
 
   tab.set_gpu_drawing(false)
   expect_finger_takes(tab, twin, church_pot(world))
@@ -284,6 +293,37 @@ fn try_every_window(device: Device) {
     expect panels_in(tab) == panels
     expect_legible(tab)
     tab.pointer_up()
+  }
+}
+
+test "at 360 by 640, the longest hint can be read, and the village stays where it's drawn" {
+  set_time_limit(10m)
+  tab = open_paused(:touch_screen, 360, 640, address: "/")
+  (twin, world) = (Twin.of(tab), World.after(1, morning_of(8)))
+  look(tab)
+  expect_pans_drawn(tab, twin, world)
+
+  tab.set_gpu_drawing(false)
+  tab.tap("Skillet, 4 inside")
+  wait(100ms)
+  tab.finger_down(css("canvas"), 180.0, 320.0)
+  tab.finger_move(css(".dresser"), 180.0, 30.0)
+  look(tab)
+  expect tab.is_visible("Let go to put it away. It has no drops to pour out.")
+  expect_legible(tab)
+  expect_pans_drawn(tab, twin, world)
+  expect_streets_clear(tab, world.village.streets)
+}
+
+test "the longest date can be read in the narrowest title of each layout" {
+  set_time_limit(10m)
+  tab = open_paused(:touch_screen, 360, 640, address: "/?day=28")
+  tab.press("3")
+  while not tab.has_text(css(".date"), "The last night of winter") { wait(100ms) }
+  tab.press("0")
+  for (width, height) in [(360, 640), (640, 360), (832, 360), (832, 528)] {
+    tab.resize(width, height)
+    expect_legible(tab)
   }
 }
 

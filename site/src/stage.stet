@@ -12,10 +12,10 @@ import ./scene/scene { Scene }
 import ./viewport
 import ./visit { Input, Pace, Visit }
 
-// All that can lie over the picture. The last is a tooltip.
-const panels: List<Text> = [
-  "main > header", "main > nav", ".dresser", ".zoom-corner > *", "dialog", ".floating-panel",
-]
+// All that can lie over the picture. The village makes room for the fixed panels, but not for the
+// help or a tooltip.
+const fixed_panels: List<Text> = ["main > header", "main > nav", ".dresser", ".zoom-corner > *"]
+const passing_panels: List<Text> = ["dialog", ".floating-panel"]
 
 pub var pace = Pace.ordinary
 var has_gpu: Bool? = none
@@ -75,8 +75,10 @@ fn play_until_gpu_is_lost(canvas: HTMLCanvasElement, edit visit: Visit) {
 
 fn play_frame(canvas: HTMLCanvasElement, edit visit: Visit, edit scene: Scene, seconds: F64) {
   graphics.resize_to_display(canvas)
-  visit.viewport.resize(F64(max(canvas.client_width, 1)), F64(max(canvas.client_height, 1)))
-  visit.viewport.panels = panels.filter_map(panel => page.rect(panel))
+  (width, height) = (F64(max(canvas.client_width, 1)), F64(max(canvas.client_height, 1)))
+  fixed = fixed_panels.filter_map(panel => page.rect(panel))
+  visit.viewport.resize(width, height, among: fixed)
+  visit.viewport.panels = fixed + passing_panels.filter_map(panel => page.rect(panel))
   visit.viewport.dresser = page.rect(".dresser")
   for input in replace(edit @inputs, []) { visit.handle(input) }
 

@@ -1,31 +1,52 @@
-// Which part of the land the window shows. Zoomed out, the land's whole height fits.
+// Which part of the land the window shows. Zoomed out, the land's whole height fits, and its
+// streets are clear of the panels.
 import page { Rect }
 import shading { Camera2d, Vec2, vec2 }
 import extra/gestures { Motion }
 import extra/zoomable/zoom { Extent, Zoom, point_at }
-import ./rules/land { Cell }
+import ./framing { Framing, Layout }
+import ./rules/land { Area, Cell }
 
 pub const most_zoom = 4.0
 
 // `width` and `height` are the window's, in CSS pixels. A window that's too narrow for the village
 // drifts after the `music`, which is from 0 to 1 across the land, unless it's been moved by hand in
 // the last few seconds. `panels` are the parts of the page that lie over the picture, and the
-// `dresser` is one of them.
+// `dresser` is one of them. The `framing` is kept until the `layout` changes.
 pub type Viewport {
   pub readonly zoom: Zoom,
   pub panels: List<Rect> = [],
   pub dresser: Rect? = none,
   width: F64 = 1.0,
   height: F64 = 1.0,
+  layout: Layout = Layout { width: 1, height: 1 },
+  framing: Framing = Framing { top: 0, height: 1 },
   music: F64 = 0.2,
   steered_for: F64 = 0.0,
 }
 
 pub fn Viewport.new() -> Viewport { Viewport { zoom: Zoom(x: 0.2) } }
 
-pub fn Viewport.resize(edit self, width: F64, height: F64) {
+// Fits the land to the window, `among` the panels that have to leave its streets clear.
+pub fn Viewport.resize(edit self, width: F64, height: F64, among: [Rect] = []) {
   (@width, @height) = (width, height)
+  layout = Layout { width: pixels(width), height: pixels(height), panels: among.map(area_of) }
+  if layout != @layout { (@framing, @layout) = (layout.fit(), layout) }
   @keep_in_frame()
+}
+
+fn pixels(length: F64) -> Int {
+  length.to_int() else panic("the page has a length that isn't a number")
+}
+
+// All the pixels that a panel touches.
+fn area_of(panel: Rect) -> Area {
+  Area {
+    left: pixels(panel.x.floor()),
+    top: pixels(panel.y.floor()),
+    right: pixels((panel.x + panel.width).ceil()),
+    bottom: pixels((panel.y + panel.height).ceil()),
+  }
 }
 
 // A Zoom only learns where the window's edges are when it follows a motion.
@@ -33,13 +54,18 @@ fn Viewport.keep_in_frame(edit self) {
   @zoom.follow(Motion { x: 0.0, y: 0.0 }, @across(), @down(), most_zoom)
 }
 
-fn Viewport.across(self) -> Extent { Extent(@width, @height * land.width / land.height) }
+fn Viewport.across(self) -> Extent {
+  Extent(@width, F64(@framing.height) * land.width / land.height)
+}
+
+// What's zoomed is as high as the window, with any sky above the land and any hillside below it.
 fn Viewport.down(self) -> Extent { Extent(@height, @height) }
 
 // The place on the land that's at this pixel of the window.
 pub fn Viewport.place_at(self, x: F64, y: F64) -> Vec2 {
   across = point_at(x, @zoom.x, @zoom.scale, @across())
-  down = point_at(y, @zoom.y, @zoom.scale, @down())
+  zoomed_out_y = point_at(y, @zoom.y, @zoom.scale, @down()) * @height
+  down = (zoomed_out_y - F64(@framing.top)) / F64(@framing.height)
   vec2(F32(across), F32(down)) * land.size
 }
 

@@ -210,6 +210,24 @@ test "village 1's winter has 8,601 notes, and its spring plays 8,601 back" {
   expect (winter, spring) == (8601, 8601)
 }
 
+test "however the window changes, village 1's winter has the same 8,601 notes and the same ice" {
+  set_time_limit(120s)
+  var visit = Visit(1, 1), twin = World(1), rng = random.new(1), notes = 0
+  while twin.tick < visit.world.tick { notes += twin.step().size }
+  while visit.world.season is not :spring(_, _) {
+    (width, height) = (F64(rng.between(360, 1000)), F64(rng.between(360, 800)))
+    among = [0.0, height - 60.0].map(y => Rect { x: 0.0, y, width, height: 60.0 })
+    visit.viewport.resize(width, height, among: among)
+    strikes = visit.advance(0.1, :weeks)
+    var expected = List<Strike>()
+    while twin.tick < visit.world.tick { expected.append(twin.step()) }
+    expect strikes == expected
+    notes += strikes.size
+  }
+
+  expect notes == 8601 and visit.world.water.ice == twin.water.ice
+}
+
 test "after P has passed over every pan, the villagers leave alone just the two that were chosen" {
   set_time_limit(120s)
   var visit = Visit(1, 8)

@@ -10,6 +10,9 @@ pub type Column = Int where 0 <= it < width
 pub type Row = Int where 0 <= it < height
 pub data Cell { x: Column, y: Row }
 
+// A rectangle, which stops short of `right` and `bottom`.
+pub data Area { left: Int, top: Int, right: Int, bottom: Int }
+
 // The cell at (x, y), or the nearest one if that's off the land.
 pub fn Cell.near(x: Int, y: Int) -> Cell {
   Cell { x: x.clamp(0, width - 1), y: y.clamp(0, height - 1) }

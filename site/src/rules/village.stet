@@ -2,9 +2,16 @@
 import random { Rng }
 import shading { abs, noise, vec2 }
 import ./houses { House }
-import ./land { Cell }
+import ./land { Area, Cell }
 
 const street_rows = [112, 190, 268, 346, 422]
+
+// Every village has its streets in these, with any pan that stands, tips or is carried on one. The
+// first is the top street's, which the summit keeps narrow, wherever that is.
+pub const street_areas = [
+  Area { left: 135, top: 76, right: 665, bottom: 125 },
+  Area { left: 9, top: 154, right: 792, bottom: 435 },
+]
 
 // No two pans stand closer together than this.
 pub const pan_room = 17
