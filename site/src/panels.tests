@@ -3,7 +3,7 @@ import page { Rect }
 import random
 import test_tabs { BoundingBox, BrowserTab, css, open_blank_tab, wait }
 import extra/gestures { Motion }
-import ./looking { Ear, look, pitch_shown }
+import ./looking { Ear, brightness, look, pitch_shown }
 import ./rules/land { Cell }
 import ./rules/pans { Pan }
 import ./rules/sun
@@ -313,6 +313,25 @@ test "at 360 by 640, the longest hint can be read, and the village stays where i
   expect_legible(tab)
   expect_pans_drawn(tab, twin, world)
   expect_streets_clear(tab, world.village.streets)
+}
+
+test "below the land the hillside goes on, with none of the ice that reaches its edge" {
+  set_time_limit(10m)
+  tab = open_paused(:touch_screen, 630, 640, address: "/?seed=5&day=27")
+  tab.press("shift+left")
+  look(tab)
+  var twin = Twin.of(tab)
+  twin.drag(120.0)
+  ice = World.after(5, morning_of(27)).water.ice
+  columns = List.filled_by(500, x => x).filter(x => ice.covers(Cell.near(x, land.height - 1)))
+  expect columns.size > 20
+  for k in 0..10 {
+    x = columns[k * columns.size / 10]
+    at = twin.box_of(x, land.height + 30, x, land.height + 30)
+    color = tab.color_at(css("canvas"), at.x, at.y)
+    expect max(color.r, max(color.g, color.b)) - min(color.r, min(color.g, color.b)) < 70
+    expect brightness(color) > 30
+  }
 }
 
 test "the longest date can be read in the narrowest title of each layout" {

@@ -67,9 +67,10 @@ fn draw_dabs(edit pass: RenderPass, dabs: gpu.Buffer<Dab>) {
   pass.draw_points(dabs, :replace, dab => (dab.at, dab.color.opaque()))
 }
 
-// A wide window shows more than the land, and there's no ice out there.
+// A window can show more than the land, and there's no ice out there.
 pub fn read(chart: Texture, at: Vec2) -> Rgba {
-  if 0 <= at.x <= land.width { chart.sample(at / land.size) } else { transparent }
+  is_on_land = 0 <= at.x <= land.width and 0 <= at.y <= land.height
+  if is_on_land { chart.sample(at / land.size) } else { transparent }
 }
 
 pub fn blurred(chart: Texture, at: Vec2, reach: Vec2) -> Rgba {

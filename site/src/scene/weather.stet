@@ -11,7 +11,9 @@ import ../rules/world { World }
 import ./chalets { Facade }
 import ./light { Light }
 
-const flake_count = 3000
+// The snow falls through as many rows as a window can show, with the land at its smallest.
+const snowy_rows = land.height * 3 / 2
+const flake_count = 4500
 const puffs_per_chimney = 7
 const sparkle_ticks = 150
 
@@ -24,7 +26,7 @@ pub type Weather { flakes: gpu.Buffer<Flake>, puffs: gpu.Buffer<Puff> }
 
 pub fn Weather.new(facades: [Facade]) -> Weather {
   flakes = List.filled_by(flake_count, k => Flake {
-    start: vec2(random(3 * k) * 2 - 0.5, random(3 * k + 1)) * land.size,
+    start: vec2(random(3 * k) * 2 - 0.5, random(3 * k + 1)) * vec2(land.width, snowy_rows),
     size: 0.6 + random(3 * k + 2).powi(2),
     rank: F32(k) / flake_count,
   })
@@ -52,11 +54,11 @@ pub fn Weather.draw(self, edit pass: RenderPass, world: World, light: Light) {
     (pixel, _) => star(pixel.uv),
   )
 
-  heaviness = snowfall(world, light)
+  (heaviness, top) = (snowfall(world, light), pass.camera.top_left.y)
   pass.draw_quads(
     @flakes,
     :alpha,
-    flake => flake.quad(heaviness, light),
+    flake => flake.quad(heaviness, top, light),
     (pixel, _) => soft_dot(pixel.uv, 0.9, light),
   )
 }
@@ -71,8 +73,9 @@ fn snowfall(world: World, light: Light) -> F32 {
   }
 }
 
-fn Flake.quad(self, heaviness: F32, light: Light) -> Quad {
-  y = modulo(@start.y + light.seconds * @size * 16, land.height)
+// A flake that has fallen out of sight begins again at the row that's at the window's `top`.
+fn Flake.quad(self, heaviness: F32, top: F32, light: Light) -> Quad {
+  y = top + modulo(@start.y + light.seconds * @size * 16 - top, snowy_rows)
   x = @start.x + y * 0.15 + sin(light.seconds * 0.9 + @start.y) * 5
   Quad.square(vec2(x, y), @size * saturate((heaviness - @rank) * 30))
 }
