@@ -50,6 +50,16 @@ test "pans that are all dropped in one place stand apart, on the streets" {
   }
 }
 
+test "a press on the foot of a stockpot takes it, though a skillet's mouth is nearer" {
+  var visit = first_morning()
+  (pot, skillet) = (copy visit.world.water.pans[0], copy visit.world.water.pans[3])
+  drag(edit visit, skillet.at, Cell.near(pot.at.x + 17, pot.at.y))
+  expect visit.world.water.pans[skillet.id].at == Cell.near(pot.at.x + 17, pot.at.y)
+
+  give(edit visit, [:point(F64(pot.at.x + 6), F64(pot.at.y - 3)), :press])
+  expect visit.world.held == pot.id
+}
+
 test "the keys pick up the second pan from the left, and carry it along its street" {
   var visit = first_morning()
   pan = visit.world.water.pans.sorted_by(pan => pan.at.x)[1]
