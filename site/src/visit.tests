@@ -3,6 +3,8 @@ import random
 import ./rules/icicles { Drop }
 import ./rules/land
 import ./scene/drips { Bead }
+import ./scene/kitchenware { Look }
+import ./scene/light { Light }
 
 // In a window of this size, a pixel is a cell.
 fn first_morning() -> Visit {
@@ -58,6 +60,33 @@ test "a press on the foot of a stockpot takes it, though a skillet's mouth is ne
 
   give(edit visit, [:point(F64(pot.at.x + 6), F64(pot.at.y - 3)), :press])
   expect visit.world.held == pot.id
+}
+
+test "in any window, however the pans are crowded, the pointer chooses the one that it's on" {
+  set_time_limit(120s)
+  var visit = first_morning(), rng = random.new(each(1, 2, 3)), tried = 0
+  heap = Cell.near(rng.below(land.width), rng.below(land.height))
+  for pan in copy visit.world.water.pans {
+    if rng.chance(0.7) { drag(edit visit, pan.mouth(), heap) }
+  }
+
+  (width, height) = (F64(rng.between(360, 1600)), F64(rng.between(360, 1000)))
+  visit.viewport.resize(width, height, among: [Rect { x: 0.0, y: 0.0, width, height: 110.0 }])
+  (pans, camera) = (copy visit.world.water.pans, visit.viewport.camera())
+  light = Light(0, 0, 0.01, 0)
+  for _ in 0..3000 {
+    place = pans[rng.below(pans.size)].at.center()
+      + vec2(F32(rng.float() * 40.0 - 20.0), F32(rng.float() * -18.0))
+    on_top = pans.last_where(pan => Look.of(pan).paint(place, light).a > 0) else continue
+    if Look.of(on_top).paint(place, light).a < 1 { continue }
+
+    at = (place - camera.top_left) / camera.size
+    visit.handle(:point(F64(at.x) * width, F64(at.y) * height))
+    expect visit.chosen_pan()?.id == on_top.id
+    tried += 1
+  }
+
+  expect tried > 500
 }
 
 test "the keys pick up the second pan from the left, and carry it along its street" {
