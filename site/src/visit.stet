@@ -6,6 +6,7 @@ import ./rules/pans { Kind, Pan }
 import ./rules/scale { Pitch }
 import ./rules/sun
 import ./rules/world { Strike, World, most_ticks_a_frame }
+import ./scene/kitchenware
 import ./viewport { Viewport }
 
 // The page opens in the second week, so that there's some ice to see.
@@ -201,16 +202,21 @@ pub fn Visit.refusal(self) -> Refusal? {
 }
 
 fn Visit.is_within_reach(self, pan: Pan) -> Bool {
-  pan.is_in_play() and @pointer is some(pointer) and (pan.mouth().center() - pointer).length() < 17
+  pan.is_in_play()
+    and @pointer is some(pointer)
+    and ((pan.mouth().center() - pointer).length() < 17 or kitchenware.covers(pan, pointer))
 }
 
-// The pan that's held, or else the one that a press would pick up.
+// The pan that's held, or else the one that a press would pick up. That's the one that's drawn on
+// top at the pointer, or failing that the nearest.
 pub fn Visit.chosen_pan(self) -> Pan? {
   pans = @world.water.pans
   if @world.held is some(pan) { return pans[pan] }
 
   pointer = try @pointer
-  pans.filter(pan => @is_within_reach(pan)).min_by(pan => pan.mouth().steps_to(Cell.under(pointer)))
+  near = pans.filter(pan => @is_within_reach(pan))
+  if near.last_where(pan => kitchenware.covers(pan, pointer)) is some(pan) { return pan }
+  near.min_by(pan => pan.mouth().steps_to(Cell.under(pointer)))
 }
 
 // Lets real time pass, and returns the notes that were struck.

@@ -6,6 +6,8 @@ import ../rules/water { fading_ticks }
 import ./brush { Brush, box, line }
 import ./light { Light }
 
+const outline = 0.55
+
 // How far a pan turns when it tips, in radians. It still catches drops, so a shallow one turns less
 // and stays as wide as its mouth.
 table full_tilt_of(kind: Kind) -> F32 {
@@ -101,16 +103,14 @@ pub fn Look.paint(self, place: Vec2, light: Light) -> Rgba {
   at = ((place - @center()) * vec2(@side, 1)).rotate(direction(-angle))
   gleam = 0.7 + exp(-(at.x * @side / @half_size.x + 0.5).powi(2) * 5) * 0.5
   metal = @metal * gleam * (light.falling_on(place) * 0.7 + 0.1 + light.day * 0.2)
-  body = max(box(at + vec2(0, 3), @half_size + vec2(0, 3), 2.8), -at.y - @half_size.y)
-  rim = box(at + vec2(0, @half_size.y), vec2(@half_size.x + 0.8, 0.65), 0.6)
-  whole = min(min(body, rim), @handles(at))
+  (body, whole) = (@body(at), @whole(at))
   surface = mix(@half_size.y - 3, 0.8 - @half_size.y, @level)
     + sin(at.x + light.seconds * 14) * @ringing * 0.5
 
   var brush = Brush { pixel: light.pixel }
   brush.fill(-1000, @glow, exp(-at.length_squared() / 130) * @ringing)
   if @is_chosen { brush.fill(whole - 1.8, rgb(1, 1, 1)) }
-  brush.fill(whole - 0.55, rgb(0.012, 0.012, 0.025))
+  brush.fill(whole - outline, rgb(0.012, 0.012, 0.025))
   brush.fill(whole, metal)
   brush.fill(body + 1.3, metal * 0.2 + @water * 0.14)
 
@@ -119,6 +119,21 @@ pub fn Look.paint(self, place: Vec2, light: Light) -> Rgba {
   water_opacity = if @level > 0 { 1 } else { @opacity }
   brush.fill(max(body + 1.3, surface - at.y), @water * light.note_glow(), water_opacity)
   brush.paint
+}
+
+// Whether the pan is drawn at this place, as it stands upright.
+pub fn covers(pan: Pan, place: Vec2) -> Bool {
+  look = Look.of(pan)
+  look.whole((place - look.center()) * vec2(look.side, 1)) < outline
+}
+
+fn Look.whole(self, at: Vec2) -> F32 {
+  rim = box(at + vec2(0, @half_size.y), vec2(@half_size.x + 0.8, 0.65), 0.6)
+  min(min(@body(at), rim), @handles(at))
+}
+
+fn Look.body(self, at: Vec2) -> F32 {
+  max(box(at + vec2(0, 3), @half_size + vec2(0, 3), 2.8), -at.y - @half_size.y)
 }
 
 fn Look.handles(self, at: Vec2) -> F32 {
