@@ -6,7 +6,7 @@ A mountain village in the browser, drawn by WebGPU. Each day a beam of sunlight 
 - **Drag a pan** under a drip. Dotted lines show the liveliest that it can stand beneath, and a pan that's let go on one drops down it. A pan plays even in your hand. The villagers move pans at night too, but leave yours alone until next winter.
 - **Choose the band** at the dresser, which begins with four spares of each kind. Drag a pan out of it, or click one, or press Enter on one. To put any pan away, let it go over the dresser, or press Delete or Backspace while it's in your hand.
 - **Hurry the days,** by 4 or 15 times, or pause. Below 38 frames a second the fastest pace slows down, so that every drop is drawn before it rings. The time isn't made up later.
-- **Scroll or pinch** to look closer, and drag or press Shift and an arrow to look around. You hear only the pans that you can see, so none that's behind the dresser or another panel.
+- **Scroll or pinch** to look closer, and drag or press Shift and an arrow to look around. You hear only the pans that you can see, so none that's behind the dresser or another panel. Zoomed all the way out, the panels keep clear of the streets.
 - **Visit another village.** The address has the seed, and can have the day to open on, as in `/?seed=5&day=27`. Otherwise the page opens on day 8, with the first week already played.
 
 Press `?` for the keys.
@@ -30,7 +30,22 @@ Where the ticket was silent:
 - In spring, the pans whose old places are free get them first.
 - The hint gives a refusal for six seconds, or until you pick up, move or put down a pan.
 - The panels that silence a note are the dresser, the title, the controls, the zoom buttons, the help and a tooltip.
-- In a wide window the dresser stands in the sky, under the controls. Otherwise it lies below the streets, and hides some ice. In a window under about 460 pixels high, or 770 on a phone, it can cover part of the lowest street.
+
+## The panels
+
+This holds in any window that's at least 360 by 640, or 640 by 360, with a mouse or a touch screen. The title, the controls, the zoom buttons and the dresser are wholly in the window, apart from one another, and can be read in full. Zoomed all the way out, none of them covers a street or a pan on one, wherever the view drifts or is dragged. They may cover sky, roofs, the steeple and ice.
+
+- **On an upright phone,** the title and the zoom buttons are at the top, and the dresser is above the controls at the bottom.
+- **In a low or small window,** the title is a strip along the top, and the dresser is beside the controls at the bottom.
+- **In a larger one,** the title and the controls are in the top corners. The dresser stands in the sky if the window is wide, and otherwise lies below the streets.
+- **The village** is as large as it can be among them, and never higher than the window. On the smallest phone it takes up about seven eighths of the height. Sky and hillside fill the rest.
+- **In a smaller window,** or with much enlarged text, the panels may be cut off or hard to read. The village shrinks to as little as two thirds of the window's height. If that wouldn't clear the streets, it's drawn at the full height, and the panels may hide and silence pans.
+
+Where the ticket was silent:
+- A street is its paving, so a panel may cover the arches beneath the lowest. Room is also left for a pan that's tipping, or that a villager is carrying.
+- The room that's left is enough for any village, so all of them are drawn at the same size.
+- Where the controls are short of room, Sound has its word under its icon and is narrower. With a touch screen it's still at least as large as Help, and the other buttons keep their sizes.
+- A press takes the pan that's drawn on top there, handles included, going by how it stands upright. A press that just misses takes the pan whose mouth is nearest.
 
 ## Its rules
 
@@ -81,7 +96,12 @@ The proofs reach as far as `Visit.advance`, which the page calls for each frame,
 - Proved: no key or pointer moves a pan into or out of the dresser except in winter, and no tick of winter brings one out. Through spring, each note that's still to be played has its pan out. Just the pans with notes in the ice come out for that.
 - Only tested: where a pan stands to pour and for spring, and that the streets have room; that a fading pan does go in; that the next winter takes back those that came out; what counts as over the dresser; the hint and the counts that the page shows; that a silent winter reaches summer; and that village 1's untouched winter has the notes and ice that it had before there was a dresser.
 
-Nothing about the picture is proved. site/src/app.tests opens the page with a GPU, reads its text, and looks for the sky, sunlight, houses, icicles, drops, pans, splashes, trickles, ice and its shadows, frost, villagers, melted drops and flowers. site/src/dresser.tests works the dresser by mouse, keys and touch, and checks that it covers no street of a hundred villages in four sizes of window. The dresser's woodwork and pictures, and the pines, smoke and snowflakes have only been looked at, and no test covers the calls that hand a note's tones to the browser, or that Sound wakes audio that the browser has suspended.
+**Zoomed out, no panel hides a pan.**
+- Proved: given the sizes of the window and the panels, `Layout.fit` keeps the land's whole height in the window. If any framing of at least two thirds of that height keeps the panels off the streets' two areas, it picks one that does, and no larger one does. No place in those areas is then inside a panel, however far the land slides.
+- Only tested: that the streets of 3,000 villages lie in those areas, with their pans and notes; that the page measures its panels, and draws, listens and takes presses by that framing; that the window changes no note and no ice; and that a press takes the pan that's drawn under it.
+- Only tested, in over a hundred sizes of window, with a mouse and a touch screen: that there is such a framing, with the land over 85% of the window's height; that the panels are whole, apart and legible, and the buttons large enough; and that the longest hint moves none of them. That's in Chromium, with the fonts that it has.
+
+Nothing else about the picture is proved. site/src/app.tests opens the page with a GPU, reads its text, and looks for the sky, sunlight, houses, icicles, drops, pans, splashes, trickles, ice and its shadows, frost, villagers, melted drops and flowers. site/src/dresser.tests works the dresser by mouse, keys and touch, and site/src/panels.tests checks where the panels lie. The dresser's woodwork and pictures, and the pines, smoke and snowflakes have only been looked at, and no test covers the calls that hand a note's tones to the browser, or that Sound wakes audio that the browser has suspended.
 
 ## Where the brief was silent
 
@@ -100,6 +120,6 @@ Nothing about the picture is proved. site/src/app.tests opens the page with a GP
 
 ## The code
 
-It's all in site/src. rules/ is the world, with no drawing in it: start with world.stet, and then water.stet, which follows a note from its pan to the ice and back. dresser.stet and shelves.stet there are their parts for the dresser. scene/ draws it, from scene.stet, and has no images, since each shape is cut out by a shader. The other files are the page.
+It's all in site/src. rules/ is the world, with no drawing in it: start with world.stet, and then water.stet, which follows a note from its pan to the ice and back. dresser.stet and shelves.stet there are their parts for the dresser. scene/ draws it, from scene.stet, and has no images, since each shape is cut out by a shader. The other files are the page. site/style.css places the panels, and framing.stet fits the land among them.
 
 The page uses Stet's look, icons, dialog, tooltips, shortcuts and gestures, and extra/zoomable's rules and buttons. It leaves out the `Zoomable` view, which enlarges finished markup, because here the camera has to zoom for the picture to stay sharp, and a drag may be meant for a pan. The dresser doesn't use extra/sortable, since a pan is dragged to a place in the picture and not into a list. The hint is a line of text and not a toast, since it follows what the pointer is on.

@@ -40,3 +40,13 @@ test "a panel hides just the cells that are behind it, wherever the view has gon
   expect not viewport.shows_clearly(Cell { x: 30, y: 60 })
   expect not viewport.shows_clearly(Cell { x: 500, y: 120 })
 }
+
+test "the land is fitted again when a panel grows, and zooming still keeps the place under the pointer" {
+  var viewport = window_of(1600.0, 1000.0)
+  viewport.resize(1600.0, 1000.0, among: [Rect { x: 0.0, y: 0.0, width: 1600.0, height: 363.5 }])
+  expect (viewport.place_at(200.0, 250.0) - vec2(0, 0)).length() < 0.01
+  expect (viewport.place_at(1400.0, 1000.0) - vec2(800, 500)).length() < 0.01
+
+  viewport.steer(Motion { x: 650.0, y: 700.0, scale: 3.0 })
+  expect (viewport.place_at(650.0, 700.0) - vec2(300, 300)).length() < 0.01
+}
