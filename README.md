@@ -38,7 +38,7 @@ This holds in any window that's at least 360 by 640, or 640 by 360, with a mouse
 - **On an upright phone,** the title and the zoom buttons are at the top, and the dresser is above the controls at the bottom.
 - **In a low or small window,** the title is a strip along the top, and the dresser is beside the controls at the bottom.
 - **In a larger one,** the title and the controls are in the top corners. The dresser stands in the sky if the window is wide, and otherwise lies below the streets.
-- **The village** is as large as it can be among them, and never higher than the window. On the smallest phone it takes up about seven eighths of the height. Sky and hillside fill the rest.
+- **The village** is as large as it can be among them, and never higher than the window. On the smallest phone it takes up about nine tenths of the height. Sky and hillside fill the rest.
 - **In a smaller window,** or with much enlarged text, the panels may be cut off or hard to read. The village shrinks to as little as two thirds of the window's height. If that wouldn't clear the streets, it's drawn at the full height, and the panels may hide and silence pans.
 
 Where the ticket was silent:

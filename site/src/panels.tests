@@ -334,6 +334,19 @@ test "below the land the hillside goes on, with none of the ice that reaches its
   }
 }
 
+test "turning the sound on, or showing a tooltip, moves no panel" {
+  set_time_limit(10m)
+  tab = open_paused(:mouse, 800, 500)
+  for (width, height) in [(360, 640), (640, 360), (960, 600)] {
+    tab.resize(width, height)
+    panels = panels_in(tab)
+    tab.click("Sound")
+    tab.hover("Help")
+    wait(1500ms)
+    expect tab.is_visible(css(".floating-panel")) and panels_in(tab) == panels
+  }
+}
+
 test "the longest date can be read in the narrowest title of each layout" {
   set_time_limit(10m)
   tab = open_paused(:touch_screen, 360, 640, address: "/?day=28")
