@@ -3,6 +3,7 @@
 A mountain village in the browser, drawn by WebGPU. Each day a beam of sunlight creeps across it, and the icicles that it touches drip into pans. Every pitch has a colour. A pan's note slides down as it fills, until it brims over and tips, and that night the overflow freezes in stripes. Over four weeks the hillside grows curtains, columns and terraces, which shade some eaves and hang new icicles of their own. Then spring melts it all, and plays the winter backward. A year takes about twenty minutes, and another follows it.
 
 - **Listen,** by pressing Sound, or read the notes by their colours.
+- **Flick an icicle,** by a click or a tap, to play the pan beneath it yourself, by day or night.
 - **Drag a pan** under a drip. Dotted lines show the liveliest that it can stand beneath, and a pan that's let go on one drops down it. A pan plays even in your hand. The villagers move pans at night too, but leave yours alone until next winter.
 - **Choose the band** at the dresser, which begins with four spares of each kind. Drag a pan out of it, or click one, or press Enter on one. To put any pan away, let it go over the dresser, or press Delete or Backspace while it's in your hand.
 - **Hurry the days,** by 4 or 15 times, or pause. Below 38 frames a second the fastest pace slows down, so that every drop is drawn before it rings. The time isn't made up later.
@@ -14,6 +15,25 @@ Press `?` for the keys.
     stet run      # serves it at http://127.0.0.1:8080
     stet prove    # proves the claims
     stet test     # runs the tests, which need Chromium
+
+## Flicking an icicle
+
+A click or a tap flicks one drop from any icicle, on an eave or on the ice, in sun or shade, at any pace or zoom. The drop swells, falls and lands like any other, so it rings a pan on the beat or sinks into the snow. The sun's own drips go on as before.
+
+- **Which icicle.** It's the one that's drawn nearest the pointer, and the hint says when you can flick it. A press on a pan still takes the pan, and a flick beside one leaves it alone.
+- **What doesn't flick.** A drag or a pinch moves the view, even if it begins on an icicle. With a pan in your hand, a click pays no heed to the icicles.
+- **One drop at a time.** An icicle gives no second flicked drop while the first clings to it. During a pause, the drop waits at the tip.
+- A flick that makes no drop changes nothing, and the hint says why.
+
+Where the ticket was silent:
+- **From spring until the next winter, a flick makes no drop,** since spring plays only the winter's notes. An icicle counts only as far as it hasn't melted.
+- **On the last night, a flick works until it's too late for the ice.** It's refused if its drop, falling all the way to the ground, would leave too little time to empty every pan by dawn. So flicks never put off the thaw.
+- On any other night, what a flick spills after the frost lies wet until the next night's.
+- A finger may miss an icicle by 16 pixels, and a mouse or a pen by 4. A press that just misses both an icicle and a pan goes to the nearer. A pan that's pouring counts both upright and tipped.
+- The icicle is chosen as you press, and flicked as you let go. If the frost has covered it in between, there's no drop.
+- A drop of the sun's that clings to an icicle doesn't stop a flick. If the two might fall as one, yours waits a beat longer, so that each note has a drop that you can see.
+- A flicked drop begins half swollen, so that it shows at once, even in a pause.
+- The hint gives a refused flick's reason for as long as that holds, but for at least two seconds and at most six. It stops sooner if you press again, or point at another icicle that you can flick.
 
 ## The dresser
 
@@ -45,7 +65,7 @@ Where the ticket was silent:
 - A street is its paving, so a panel may cover the arches beneath the lowest. Room is also left for a pan that's tipping, or that a villager is carrying.
 - The room that's left is enough for any village, so all of them are drawn at the same size.
 - Where the controls are short of room, Sound has its word under its icon and is narrower. With a touch screen it's still at least as large as Help, and the other buttons keep their sizes.
-- A press takes the pan that's drawn on top there, handles included, going by how it stands upright. A press that just misses takes the pan whose mouth is nearest.
+- A press takes the pan that's drawn on top there, handles included, going by how it stands upright. A press that just misses takes the pan whose mouth is nearest, unless it's a flick.
 
 ## Its rules
 
