@@ -73,8 +73,8 @@ fn is_point_of(ice: Ice, cell: Cell) -> Bool {
 }
 
 // A drop swells at an icicle's tip until `falls_at`. If it meets no pan, it sinks into the snow at
-// the row `floor`, in silence.
-pub data Drop { tip: Cell, floor: Int, falls_at: Int }
+// the row `floor`, in silence. The sun's drops have no `flicked_from`.
+pub data Drop { tip: Cell, floor: Int, falls_at: Int, flicked_from: Icicle? = none }
 
 pub const swelling_ticks = 18
 
@@ -87,12 +87,19 @@ pub fn Drop.new(tip: Cell, floor: Int, pans: [Pan], tick: Int) -> Drop {
 
   target =
     pans.filter_map(pan => if pan.catches(tip, floor) { pan.rim() } else { none }).min() else floor
-  var flight = 0
-  while tip.y + flight * flight / slowness < target { flight += 1 }
-
+  flight = ticks_to_fall(tip, target)
   lands_at = (tick + swelling_ticks + flight).ceil_div(ticks_per_beat) * ticks_per_beat
   Drop { tip, floor, falls_at: lands_at - flight }
 }
+
+fn ticks_to_fall(tip: Cell, to: Int) -> Int {
+  var flight = 0
+  while tip.y + flight * flight / slowness < to { flight += 1 }
+  flight
+}
+
+// The tick by which the drop has gone, whether or not a pan catches it.
+pub fn Drop.sinks_at(self) -> Int { @falls_at + ticks_to_fall(@tip, @floor) }
 
 pub fn Drop.place_at(self, tick: Int) -> Cell {
   claim result.x == @tip.x and result.y == @row_at(tick)

@@ -13,6 +13,7 @@ import ./villagers { Villager }
 import ./water { Echo, Water }
 
 part dresser
+part flicks
 
 // How far apart the villagers set their pans, so that each curtain has room to grow.
 const pan_spacing = 44

@@ -1,0 +1,183 @@
+// Village 1 as the page opens, on day 8.
+fn on_day_8() -> World { World.after(1, 7 * sun.ticks_per_day + 300) }
+
+fn all_icicles(world: World) -> List<Icicle> { world.eave_icicles + world.fed_icicles }
+
+pub fn icicle_at(world: World, x: Int, y: Int) -> Icicle {
+  all_icicles(world).first_where(icicle => icicle.root == Cell.near(x, y)) else panic("no icicle")
+}
+
+// Flicks an icicle, and returns the notes that this adds to the sun's, which go on as they would.
+fn flick_and_listen(edit world: World, icicle: Icicle) -> List<Note> {
+  var twin = copy world, added = List<Note>()
+  expect world.flick(icicle) is none
+  while world.drops != twin.drops {
+    (heard, suns) = (world.step(), twin.step())
+    expect heard.filter(strike => suns.has(strike)) == suns
+    added.append(heard.filter(strike => not suns.has(strike)).map(strike => strike.note))
+  }
+
+  expect added.all(note => note.tick % sun.ticks_per_beat == 0)
+  added
+}
+
+fn flick_the_pots_icicle(edit world: World) -> Text {
+  notes = flick_and_listen(edit world, icicle_at(world, 408, 80))
+  expect notes.map(note => note.pan) == [0]
+  notes[0].pitch.label
+}
+
+test "four flicks before the sun comes ring F3, F3, F3 and D4, and the pot tips at the third" {
+  var world = on_day_8()
+  for (pitch, drops) in [("F3", 13), ("F3", 14), ("F3", 0), ("D4", 1)] {
+    expect flick_the_pots_icicle(edit world) == pitch and world.water.pans[0].water.size == drops
+  }
+
+  expect world.water.pans[0].at == Cell { x: 408, y: 110 } and world.placed.is_empty()
+}
+
+test "at dusk the pot holds two, and two flicks that night ring D4 and C4, before the frost or after" {
+  var world = on_day_8()
+  while sun.time_of_day(world.tick) < sun.dusk { _ = world.step() }
+  expect world.water.pans[0].water.size == 2
+
+  for _ in 0..each(0, 250) { _ = world.step() }
+  for pitch in ["D4", "C4"] { expect flick_the_pots_icicle(edit world) == pitch }
+  expect sun.time_of_day(world.tick) > sun.dusk
+}
+
+test "an icicle on the ice rings G5 in the skillet below it" {
+  var world = on_day_8()
+  icicle = icicle_at(world, 407, 292)
+  expect world.fed_icicles.has(icicle)
+  notes = flick_and_listen(edit world, icicle)
+  expect notes.map(note => (note.pitch, world.water.pans[note.pan].at))
+    == [(:g5, Cell { x: 412, y: 341 })]
+}
+
+test "a drop that has no pan under it sinks in silence, and the winter still strikes 8,601 notes" {
+  set_time_limit(120s)
+  var world = on_day_8(), untouched = copy world
+  expect flick_and_listen(edit world, icicle_at(world, 326, 76)).is_empty()
+  while world.season is not :spring(_, _) { _ = world.step() }
+  while untouched.season is not :spring(_, _) { _ = untouched.step() }
+  expect world.water.ice.layers.size == 8601 and world.water.ice == untouched.water.ice
+}
+
+test "an icicle gives no second drop until the first has left it, though its neighbour does" {
+  var world = on_day_8()
+  icicle = icicle_at(world, 408, 80)
+  expect world.flick(icicle) is none
+  first = world.drops.last() else panic("the flick made no drop")
+  expect world.flick(icicle_at(world, 409, 80)) is none
+  while world.tick <= first.falls_at {
+    drops = copy world.drops
+    expect world.flick(icicle) == :clinging and world.drops == drops
+    _ = world.step()
+  }
+
+  expect world.flick(icicle) is none and world.drops.count(drop => drop.tip == first.tip) == 2
+}
+
+test "two icicles that end at the same tip each give a drop" {
+  var world = on_day_8()
+  long = icicle_at(world, 408, 80)
+  short = Icicle { ..long, root: Cell { x: 408, y: 85 }, length: 4 }
+  world.fed_icicles.push(short)
+  expect world.flick(long) is none and world.flick(short) is none
+}
+
+test "whenever a sunlit icicle is flicked, its drop rings on the beat, and apart from the sun's" {
+  set_time_limit(120s)
+  var world = on_day_8()
+  icicle = icicle_at(world, 408, 80)
+  while not world.drops.any(drop => drop.tip == icicle.tip()) { _ = world.step() }
+  for _ in 0..icicle.period * sun.ticks_per_beat {
+    var flicked = copy world, twin = copy world, heard = List<Int>(), suns = List<Int>()
+    expect flicked.flick(icicle) is none
+    for _ in 0..120 {
+      heard.append(
+        flicked.step().filter(s => s.at.x == 408 and s.note.pan == 0).map(s => s.note.tick)
+      )
+      suns.append(twin.step().filter(s => s.at.x == 408 and s.note.pan == 0).map(s => s.note.tick))
+    }
+
+    expect suns.size > 0 and suns.all(tick => heard.has(tick)) and heard.size == suns.size + 1
+    expect Set.of(heard).size == heard.size and heard.all(tick => tick % sun.ticks_per_beat == 0)
+    _ = world.step()
+  }
+}
+
+test "an icicle that the frost has covered gives no drop" {
+  var world = on_day_8()
+  yesterdays = copy world.fed_icicles
+  while sun.time_of_day(world.tick) < sun.frost { _ = world.step() }
+  covered = yesterdays.filter(icicle => not world.fed_icicles.has(icicle))
+  expect covered.size > 10 and covered.all(icicle => world.why_no_drop(icicle) == :gone)
+}
+
+test "what a flick spills after the frost lies wet until the next night" {
+  var world = on_day_8()
+  while sun.time_of_day(world.tick) < sun.frost { _ = world.step() }
+  for icicle in world.eave_icicles.filter(i => i.drips_into(world.water.pans[0], world.village)) {
+    expect world.flick(icicle) is none
+  }
+
+  layers = world.water.ice.layers.size
+  while sun.time_of_day(world.tick) != 100 { _ = world.step() }
+  spilled = world.water.trickles.map(trickle => trickle.note)
+    + world.water.ice.puddles.map(puddle => puddle.note)
+  expect spilled.size >= 15 and world.water.ice.layers.size == layers
+
+  while sun.time_of_day(world.tick) != sun.frost { _ = world.step() }
+  expect spilled.all(note => world.water.ice.layers.any(layer => layer.puddle.note == note))
+}
+
+test "however the last night's icicles are flicked, every note is ice by dawn" {
+  set_time_limit(120s)
+  (seed, flicks_a_tick) = each((1, 1), (1, 60), (5, 8), (64, 8))
+  var world = World(seed), rng = random.new(seed), notes = 0, reasons = Set<NoDrop?>()
+  while world.season is not :last_night { notes += world.step().size }
+
+  (dawn, hanging) = (sun.next_dawn(world.tick), all_icicles(world))
+  lowest = hanging.max_by(icicle => icicle.tip().y) else panic("a village has icicles")
+  while world.season is :last_night and world.tick < dawn {
+    for _ in 0..flicks_a_tick { reasons.add(world.flick(hanging[rng.below(hanging.size)])) }
+    _ = world.flick(lowest)
+    notes += world.step().size
+  }
+
+  expect reasons.has(none) and reasons.has(:too_late)
+  expect world.season == :spring(notes, dawn)
+}
+
+test "a flick on the last night rings the pot, though it's been emptied" {
+  set_time_limit(120s)
+  var world = World.after(1, 27 * sun.ticks_per_day + sun.frost - 20)
+  expect world.season == :last_night and world.water.pans[0].water.is_empty()
+  pot = world.water.pans[0]
+  icicle = world.eave_icicles.filter(icicle => icicle.drips_into(pot, world.village))[0]
+  expect flick_and_listen(edit world, icicle).map(note => note.pitch) == [:d4]
+}
+
+test "however a winter is flicked, spring plays just its notes, and takes no flick until it's winter" {
+  set_time_limit(120s)
+  var rng = random.new(each(1, 2, 3)), winter = List<Note>(), spring = List<Note>(), flicked = 0
+  var world = World(rng.below(1_000_000))
+  while spring.is_empty() or world.season is not :winter(_) {
+    is_cold = world.season is :winter(_) | :last_night
+    hanging = if rng.chance(0.5) { world.eave_icicles[..] } else { world.fed_icicles[..] }
+    if rng.chance(0.1) and rng.choice(hanging) is some(icicle) {
+      reason = world.flick(copy icicle)
+      expect (reason == :not_winter) == not is_cold
+      if reason is none { flicked += 1 }
+    }
+
+    notes = world.step().map(strike => strike.note)
+    if is_cold { winter.append(notes) } else { spring.append(notes) }
+  }
+
+  expect flicked > 4000 and world.flick(world.eave_icicles[0]) is none
+  expect spring.sorted_by(n => (n.tick, n.pan, Int(n.pitch)))
+    == winter.sorted_by(n => (n.tick, n.pan, Int(n.pitch)))
+}
