@@ -47,13 +47,16 @@ pub type Refusal = shut | none_left(Kind)
 
 const refusal_seconds = 6.0
 
+// It's in the window's pixels, since the view can move while the pointer stays still.
+data Pointer { x: F64, y: F64 }
+
 // `grip` goes from the pointer to the base of the pan that it holds. `ticks_due` begins at a half,
 // so that a frame's jitter doesn't decide whether it gets a tick. `offered` is a pan that was taken
 // out by a click, until it's put down. `refused` is the last refusal, with how long ago it was.
 pub type Visit {
   pub readonly world: World,
   pub viewport: Viewport,
-  pointer: Vec2? = none,
+  pointer: Pointer? = none,
   grip: Vec2? = none,
   ticks_due: F64 = 0.5,
   offered: Size? = none,
@@ -98,7 +101,7 @@ pub fn Visit.handle(edit self, input: Input) {
 
   if input is :press | :release | :next_pan | :nudge(_, _) { @refused = none }
   match input {
-    :point(x, y) => @point_at(@viewport.place_at(x, y))
+    :point(x, y) => @point_at(Pointer { x, y })
     :leave => @pointer = none
     :press => @pick_up()
     :release => @release()
@@ -108,14 +111,17 @@ pub fn Visit.handle(edit self, input: Input) {
     :next_pan => @pick_up_next()
     :nudge(dx, dy) => @nudge(dx, dy)
     :take_out(kind) => if @take_out(kind, @viewport.middle()) { @offered = @world.held }
-    :drag_out(kind, x, y) => @drag_out(kind, @viewport.place_at(x, y))
+    :drag_out(kind, x, y) => @drag_out(kind, Pointer { x, y })
     :end_drag => if @grip is not none { @release() }
     :put_away => @put_away()
   }
 }
 
-fn Visit.point_at(edit self, at: Vec2) {
-  @pointer = at
+fn Visit.place_of(self, pointer: Pointer) -> Vec2 { @viewport.place_at(pointer.x, pointer.y) }
+
+fn Visit.point_at(edit self, pointer: Pointer) {
+  @pointer = pointer
+  at = @place_of(pointer)
   if @world.held is some(pan) and @grip is some(grip) { @world.hold(pan, Cell.under(at + grip)) }
 }
 
@@ -124,7 +130,7 @@ fn Visit.pick_up(edit self) {
   is_offered = @offered is some(offered) and @is_within_reach(@world.water.pans[offered])
   if not is_offered { @let_go() }
   (some(pan), some(pointer)) = (@chosen_pan(), @pointer) else return
-  @grip = pan.at.center() - pointer
+  @grip = pan.at.center() - @place_of(pointer)
   @world.hold(pan.id, pan.at)
 }
 
@@ -167,8 +173,8 @@ fn Visit.take_out(edit self, kind: Kind, at: Vec2) -> Bool {
   true
 }
 
-fn Visit.drag_out(edit self, kind: Kind, at: Vec2) {
-  if @take_out(kind, at) { (@pointer, @grip) = (at, middle_to_base(kind)) }
+fn Visit.drag_out(edit self, kind: Kind, pointer: Pointer) {
+  if @take_out(kind, @place_of(pointer)) { (@pointer, @grip) = (pointer, middle_to_base(kind)) }
 }
 
 fn middle_to_base(kind: Kind) -> Vec2 { vec2(0, F32(kind.depth) / 2) }
@@ -186,7 +192,12 @@ fn Visit.put_away(edit self) {
 // A pan that's dragged goes by where the pointer is, and any other by its own middle.
 pub fn Visit.pan_over_dresser(self) -> Pan? {
   pan = @world.water.pans[try @world.held]
-  place = if @grip is none { pan.at.center() - middle_to_base(pan.kind) } else { try @pointer }
+  place = if @grip is none {
+    pan.at.center() - middle_to_base(pan.kind)
+  } else {
+    @place_of(try @pointer)
+  }
+
   if @viewport.is_at_dresser(place) { pan } else { none }
 }
 
@@ -202,9 +213,8 @@ pub fn Visit.refusal(self) -> Refusal? {
 }
 
 fn Visit.is_within_reach(self, pan: Pan) -> Bool {
-  pan.is_in_play()
-    and @pointer is some(pointer)
-    and ((pan.mouth().center() - pointer).length() < 17 or kitchenware.covers(pan, pointer))
+  at = @place_of(@pointer else return false)
+  pan.is_in_play() and ((pan.mouth().center() - at).length() < 17 or kitchenware.covers(pan, at))
 }
 
 // The pan that's held, or else the one that a press would pick up. That's the one that's drawn on
@@ -213,10 +223,10 @@ pub fn Visit.chosen_pan(self) -> Pan? {
   pans = @world.water.pans
   if @world.held is some(pan) { return pans[pan] }
 
-  pointer = try @pointer
+  at = @place_of(try @pointer)
   near = pans.filter(pan => @is_within_reach(pan))
-  if near.last_where(pan => kitchenware.covers(pan, pointer)) is some(pan) { return pan }
-  near.min_by(pan => pan.mouth().steps_to(Cell.under(pointer)))
+  if near.last_where(pan => kitchenware.covers(pan, at)) is some(pan) { return pan }
+  near.min_by(pan => pan.mouth().steps_to(Cell.under(at)))
 }
 
 // Lets real time pass, and returns the notes that were struck.

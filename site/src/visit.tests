@@ -89,6 +89,17 @@ test "in any window, however the pans are crowded, the pointer chooses the one t
   expect tried > 500
 }
 
+test "when the view moves under a pointer that's still, it chooses what's there now" {
+  // This window begins with the left half of the land.
+  var visit = Visit(1, 1)
+  visit.viewport.resize(400.0, land.height)
+  pot = copy visit.world.water.pans[0]
+  visit.handle(:point(F64(pot.at.x - 100), F64(pot.rim())))
+  expect visit.chosen_pan()?.id != pot.id
+  visit.handle(:motion(Motion { x: 0.0, y: 0.0, dx: -100.0 }))
+  expect visit.chosen_pan()?.id == pot.id
+}
+
 test "the keys pick up the second pan from the left, and carry it along its street" {
   var visit = first_morning()
   pan = visit.world.water.pans.sorted_by(pan => pan.at.x)[1]
