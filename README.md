@@ -29,7 +29,7 @@ Where the ticket was silent:
 - **From spring until the next winter, a flick makes no drop,** since spring plays only the winter's notes. An icicle counts only as far as it hasn't melted.
 - **On the last night, a flick works until it's too late for the ice.** It's refused if its drop, falling all the way to the ground, would leave too little time to empty every pan by dawn. So flicks never put off the thaw.
 - On any other night, what a flick spills after the frost lies wet until the next night's.
-- A finger may miss an icicle by 16 pixels, and a mouse or a pen by 4. A press that just misses both an icicle and a pan goes to the nearer. A pan that's pouring counts both upright and tipped.
+- A finger may miss an icicle by 16 pixels, and a mouse or a pen by 4. A press that's on a pan, or nearer to one than to any icicle, is never a flick. For that, a pan that's pouring counts both upright and tipped.
 - The icicle is chosen as you press, and flicked as you let go. If the frost has covered it in between, there's no drop.
 - A drop of the sun's that clings to an icicle doesn't stop a flick. If the two might fall as one, yours waits a beat longer, so that each note has a drop that you can see.
 - A flicked drop begins half swollen, so that it shows at once, even in a pause.

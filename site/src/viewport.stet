@@ -69,6 +69,9 @@ pub fn Viewport.place_at(self, x: F64, y: F64) -> Vec2 {
   vec2(F32(across), F32(down)) * land.size
 }
 
+// How many cells of the land are drawn in this many pixels.
+pub fn Viewport.cells_in(self, length: F64) -> F32 { @camera().size.y * F32(length / @height) }
+
 pub fn Viewport.middle(self) -> Vec2 { @place_at(@width / 2.0, @height / 2.0) }
 
 pub fn Viewport.camera(self) -> Camera2d {

@@ -1,12 +1,15 @@
 // A person's visit to one village: the world, their view of it, and what they do to them.
 import shading { Vec2, vec2 }
 import extra/gestures { Motion }
+import ./rules/icicles { Icicle }
 import ./rules/land { Cell }
 import ./rules/pans { Kind, Pan }
 import ./rules/scale { Pitch }
 import ./rules/sun
 import ./rules/world { Strike, World, most_ticks_a_frame }
+import ./scene/drips { Spike }
 import ./scene/kitchenware
+import ./scene/thaw
 import ./viewport { Viewport }
 
 // The page opens in the second week, so that there's some ice to see.
@@ -24,14 +27,17 @@ pub table Pace | label: Str        | ticks_per_second: F64 {
   weeks        | "Hurry the weeks" | 900.0
 }
 
-// A point is in the window's CSS pixels, and a nudge is in cells. A `release` over the dresser puts
-// a pan away, which an `interrupt` never does. An `end_drag` releases only a pan that the pointer
-// holds, since the dresser may have given none.
+// A point is in the window's CSS pixels, and a nudge is in cells. A `touch` is a finger's point. A
+// `release` over the dresser puts a pan away, which an `interrupt` never does. A `tap` is the
+// release of a press that went nowhere. An `end_drag` releases only a pan that the pointer holds,
+// since the dresser may have given none.
 pub type Input =
   | point(x: F64, y: F64)
+  | touch(x: F64, y: F64)
   | leave
   | press
   | release
+  | tap
   | interrupt
   | motion(Motion)
   | magnify(F64)
@@ -48,11 +54,17 @@ pub type Refusal = shut | none_left(Kind)
 const refusal_seconds = 6.0
 
 // It's in the window's pixels, since the view can move while the pointer stays still.
-data Pointer { x: F64, y: F64 }
+data Pointer { x: F64, y: F64, is_finger: Bool = false }
+
+// By how many pixels it may miss an icicle.
+fn Pointer.slack(self) -> F64 {
+  if @is_finger { 16.0 } else { 4.0 }
+}
 
 // `grip` goes from the pointer to the base of the pan that it holds. `ticks_due` begins at a half,
 // so that a frame's jitter doesn't decide whether it gets a tick. `offered` is a pan that was taken
 // out by a click, until it's put down. `refused` is the last refusal, with how long ago it was.
+// `pressed` is the icicle that a press began on, which is flicked if that ends as a tap.
 pub type Visit {
   pub readonly world: World,
   pub viewport: Viewport,
@@ -60,6 +72,7 @@ pub type Visit {
   grip: Vec2? = none,
   ticks_due: F64 = 0.5,
   offered: Size? = none,
+  pressed: Icicle? = none,
   refused: (Refusal, F64)? = none,
 }
 
@@ -74,8 +87,8 @@ pub fn Visit.handle(edit self, input: Input) {
     @world.placed.has(pan)
       == (@world.water.is_in_play(pan)
         and ((old @world.placed).has(pan) or match input {
-          :point(_, _) | :end_drag => old (@world.held == pan and @grip is not none)
-          :nudge(_, _) | :release | :interrupt => old @world.held == pan
+          :point(_, _) | :touch(_, _) | :end_drag => old (@world.held == pan and @grip is not none)
+          :nudge(_, _) | :release | :tap | :interrupt => old @world.held == pan
           :press => old @world.held == pan or @world.held == pan
           :take_out(kind) | :drag_out(kind, _, _) =>
             old @world.can_take_out(kind) and (old @world.held == pan or @world.held == pan)
@@ -86,7 +99,7 @@ pub fn Visit.handle(edit self, input: Input) {
   // Only the pan in the hand is ever put away, and only by letting it go or by asking.
   claim every pan: Size {
     if (old @world.water).is_in_play(pan) and not @world.water.is_in_play(pan) {
-      old @world.held == pan and input is :release | :end_drag | :put_away
+      old @world.held == pan and input is :release | :tap | :end_drag | :put_away
     }
   }
 
@@ -99,12 +112,14 @@ pub fn Visit.handle(edit self, input: Input) {
   // While the dresser is shut, no pan goes in or comes out.
   claim old @world.season is :winter(_) or @world.water.has_same_notes_as(old @world.water)
 
-  if input is :press | :release | :next_pan | :nudge(_, _) { @refused = none }
+  if input is :press | :release | :tap | :next_pan | :nudge(_, _) { @refused = none }
   match input {
     :point(x, y) => @point_at(Pointer { x, y })
+    :touch(x, y) => @point_at(Pointer { x, y, is_finger: true })
     :leave => @pointer = none
-    :press => @pick_up()
+    :press => @press()
     :release => @release()
+    :tap => @tap()
     :interrupt => @let_go()
     :motion(motion) => if @grip is none { @viewport.steer(motion) }
     :magnify(scale) => @viewport.magnify(scale)
@@ -125,11 +140,24 @@ fn Visit.point_at(edit self, pointer: Pointer) {
   if @world.held is some(pan) and @grip is some(grip) { @world.hold(pan, Cell.under(at + grip)) }
 }
 
+fn Visit.press(edit self) {
+  @pressed = @chosen_icicle()
+  if @pressed is none { @pick_up() }
+}
+
+fn Visit.tap(edit self) {
+  if @pressed.take() is some(icicle) and @world.held is none {
+    _ = @world.flick(icicle)
+  } else {
+    @release()
+  }
+}
+
 fn Visit.pick_up(edit self) {
   // A finger has no arrows to carry a pan from the middle of the view, so it can take hold there.
   is_offered = @offered is some(offered) and @is_within_reach(@world.water.pans[offered])
   if not is_offered { @let_go() }
-  (some(pan), some(pointer)) = (@chosen_pan(), @pointer) else return
+  (some(pan), some(pointer)) = (@pan_at_hand(), @pointer) else return
   @grip = pan.at.center() - @place_of(pointer)
   @world.hold(pan.id, pan.at)
 }
@@ -152,7 +180,7 @@ fn Visit.nudge(edit self, dx: Int, dy: Int) {
 }
 
 fn Visit.let_go(edit self) {
-  (@grip, @offered) = (none, none)
+  (@grip, @offered, @pressed) = (none, none, none)
   @world.put_down()
 }
 
@@ -217,9 +245,14 @@ fn Visit.is_within_reach(self, pan: Pan) -> Bool {
   pan.is_in_play() and ((pan.mouth().center() - at).length() < 17 or kitchenware.covers(pan, at))
 }
 
-// The pan that's held, or else the one that a press would pick up. That's the one that's drawn on
-// top at the pointer, or failing that the nearest.
+// The pan that's held, or else the one that a press would pick up.
 pub fn Visit.chosen_pan(self) -> Pan? {
+  if @chosen_icicle() is none { @pan_at_hand() } else { none }
+}
+
+// The pan that's held, or else the one that's drawn on top at the pointer, or failing that the
+// nearest.
+fn Visit.pan_at_hand(self) -> Pan? {
   pans = @world.water.pans
   if @world.held is some(pan) { return pans[pan] }
 
@@ -227,6 +260,38 @@ pub fn Visit.chosen_pan(self) -> Pan? {
   near = pans.filter(pan => @is_within_reach(pan))
   if near.last_where(pan => kitchenware.covers(pan, at)) is some(pan) { return pan }
   near.min_by(pan => pan.mouth().steps_to(Cell.under(at)))
+}
+
+// The icicle that a tap would flick. It's the one that's drawn nearest the pointer, unless the
+// pointer is on a pan, or misses one by less.
+pub fn Visit.chosen_icicle(self) -> Icicle? {
+  if @world.held is not none { return none }
+
+  pointer = try @pointer
+  at = @place_of(pointer)
+  (icicle, gap) = try @icicle_within(@viewport.cells_in(pointer.slack()), of: at)
+  water = @world.water
+  is_for_a_pan = water.pans.any(
+    pan => pan.is_in_play()
+      and kitchenware.gap_to(pan, at, not water.unpoured(pan.id).is_empty()) < max(gap, 0)
+  )
+  if is_for_a_pan { none } else { icicle }
+}
+
+// The nearest icicle that hasn't melted, with how far off it is.
+fn Visit.icicle_within(self, slack: F32, of: Vec2) -> (Icicle, F32)? {
+  melted = thaw.progress(@world)
+  if melted >= 1 { return none }
+
+  var nearest: (Icicle, F32)? = none
+  for hanging in [@world.eave_icicles[..], @world.fed_icicles[..]] {
+    for icicle in hanging {
+      gap = Spike.of(icicle).gap_to(of, melted)
+      if gap <= (nearest?.1 else slack) { nearest = (icicle, gap) }
+    }
+  }
+
+  nearest
 }
 
 // Lets real time pass, and returns the notes that were struck.

@@ -401,6 +401,7 @@ test "however keys, pointer and dresser are mixed, each kind has twelve pans" {
       :press,
       :press,
       :release,
+      :tap,
       :interrupt,
       :leave,
       :next_pan,
@@ -422,4 +423,223 @@ test "however keys, pointer and dresser are mixed, each kind has twelve pans" {
   }
 
   expect poured.size > 10
+}
+
+// Village 1 as the page opens, where a pixel is a cell. The top street's stockpot is pan 0.
+fn as_it_opens() -> Visit {
+  var visit = Visit(1, usual_day)
+  visit.viewport.resize(land.width, land.height)
+  visit
+}
+
+fn click(edit visit: Visit, x: F64, y: F64) { give(edit visit, [:point(x, y), :press, :tap]) }
+
+// Where the icicles hang from, whose flicked drops are in the air.
+fn flicked_roots(visit: Visit) -> List<Cell> {
+  visit.world.drops.filter_map(drop => drop.flicked_from?.root)
+}
+
+const pots_icicle = Cell { x: 408, y: 80 }
+
+// The pitches that the stockpot rings until the flicked drops have gone.
+fn hear_the_pot(edit visit: Visit, pace: Pace = :ordinary) -> List<Text> {
+  var strikes = List<Strike>()
+  while not flicked_roots(visit).is_empty() { strikes.append(watch_frame(edit visit, 0.1, pace)) }
+  strikes.filter(strike => strike.note.pan == 0).map(strike => strike.note.pitch.label)
+}
+
+test "a click anywhere down the pot's icicle rings F3 at any pace, and leaves the pot alone" {
+  set_time_limit(120s)
+  opened = as_it_opens()
+  for (row, pace) in [(80.0, Pace.ordinary), (84.5, :days), (89.5, :weeks), (91.0, :ordinary)] {
+    var visit = copy opened
+    give(edit visit, [:point(408.5, row), :press])
+    expect visit.world.held is none and visit.chosen_pan() is none
+    visit.handle(:tap)
+    expect flicked_roots(visit) == [pots_icicle] and hear_the_pot(edit visit, pace: pace) == ["F3"]
+
+    pot = visit.world.water.pans[0]
+    expect (pot.at, pot.water.size) == (Cell { x: 408, y: 110 }, 13)
+    expect visit.world.held is none and visit.world.placed.is_empty()
+  }
+}
+
+test "four clicks ring F3, F3, F3 and D4, though the pot is tipping at the last" {
+  var visit = as_it_opens(), row = each(84.0, 89.0)
+  for pitch in ["F3", "F3", "F3", "D4"] {
+    click(edit visit, 408.5, row)
+    expect hear_the_pot(edit visit) == [pitch]
+  }
+
+  expect visit.world.placed.is_empty()
+}
+
+test "five clicks in a pause make one drop, which waits at the tip" {
+  var visit = as_it_opens()
+  for _ in 0..5 {
+    click(edit visit, 408.5, 84.0)
+    expect visit.advance(1.0, :paused).is_empty()
+    waiting = visit.world.drops.filter(drop => drop.flicked_from is not none)
+    expect waiting.map(drop => drop.place_at(visit.world.tick)) == [Cell { x: 408, y: 89 }]
+  }
+
+  expect hear_the_pot(edit visit) == ["F3"]
+}
+
+// Where this place on the land is in a window of this size.
+fn pixel_of(visit: Visit, place: Vec2, width: F64, height: F64) -> (F64, F64) {
+  camera = visit.viewport.camera()
+  at = (place - camera.top_left) / camera.size
+  (F64(at.x) * width, F64(at.y) * height)
+}
+
+test "at any zoom, a tap on any icicle flicks that one, unless it's behind a pan or another" {
+  set_time_limit(120s)
+  var visit = Visit(each(1, 5), 20), own = 0
+  visit.viewport.resize(390.0, 780.0)
+  visit.handle(:magnify(each(1.0, 4.0)))
+  (world, light) = (copy visit.world, Light(0, 0, 0.01, 0))
+  hanging = world.eave_icicles + world.fed_icicles
+  pouring = world.water.pans.filter(pan => not world.water.unpoured(pan.id).is_empty())
+  looks = world.water.pans.map(Look.of) + pouring.map(pan => Look { ..Look.of(pan), tilt: 1 })
+  for icicle in hanging {
+    place = icicle.root.center() + vec2(0, F32(icicle.length) / 2)
+    (x, y) = pixel_of(visit, place, 390.0, 780.0)
+    visit.handle(:touch(x, y))
+    if looks.any(look => look.paint(place, light).a > 0) { continue }
+
+    chosen = visit.chosen_icicle() else panic("no icicle is chosen")
+    expect chosen.root.x == icicle.root.x and Spike.of(chosen).paint(place, light, 0).a > 0
+    if chosen != icicle { continue }
+
+    give(edit visit, [:press, :tap])
+    expect visit.world.drops.last()?.tip == icicle.tip()
+    own += 1
+  }
+
+  expect flicked_roots(visit).size == own and own * 100 > hanging.size * 95
+  expect visit.world.water.pans == world.water.pans and visit.world.placed.is_empty()
+}
+
+test "at any zoom, a finger may miss an icicle by 16 pixels, and a mouse by 4" {
+  var visit = as_it_opens()
+  visit.handle(:magnify(each(1.0, 4.0)))
+  leftmost = visit.world.eave_icicles.filter(icicle => icicle.root.y < 112).min_by(i => i.root.x)
+  root = leftmost?.root else panic("the top street has icicles")
+  (x, y) = pixel_of(visit, root.center() - vec2(0.6, 0), land.width, land.height)
+  for (input, is_flicked) in [
+    (Input.touch(x - 15.0, y), true),
+    (Input.touch(x - 17.0, y), false),
+    (Input.point(x - 3.0, y), true),
+    (Input.point(x - 5.0, y), false),
+  ] {
+    visit.handle(input)
+    expect visit.chosen_icicle()?.root == if is_flicked { root } else { none }
+  }
+}
+
+test "a finger between the pot and its icicles goes to the nearer, and one on the pot takes it" {
+  opened = as_it_opens()
+  for (row, takes_the_pot) in [(91.0, false), (93.5, true), (96.0, true), (105.0, true)] {
+    var visit = copy opened
+    give(edit visit, [:touch(408.5, row), :press])
+    expect (visit.world.held == 0) == takes_the_pot
+    visit.handle(:tap)
+    expect visit.world.placed.has(0) == takes_the_pot
+    expect flicked_roots(visit) == if takes_the_pot { [] } else { [pots_icicle] }
+  }
+}
+
+test "a press on a tipped pan flicks no icicle behind its handle, and takes the pan as it did" {
+  var visit = as_it_opens(), tried = 0
+  saucepan = copy visit.world.water.pans[17]
+  for icicle in copy visit.world.eave_icicles {
+    if icicle.drips_into(saucepan, visit.world.village) {
+      click(edit visit, F64(icicle.root.x) + 0.5, F64(icicle.root.y))
+    }
+  }
+
+  while visit.world.water.unpoured(17).is_empty() { _ = visit.advance(0.1, :ordinary) }
+  (tipped, light) = (Look { ..Look.of(saucepan), tilt: 1 }, Light(0, 0, 0.01, 0))
+  for k in 0..40 * 40 {
+    place = saucepan.at.center() + vec2(F32(k % 40 - 20), F32(-k / 40))
+    if tipped.paint(place, light).a < 1 { continue }
+    visit.handle(:touch(F64(place.x), F64(place.y)))
+    is_near = (place - saucepan.mouth().center()).length() < 17
+    expect visit.chosen_icicle() is none and (visit.chosen_pan()?.id == 17) == is_near
+    if place.y < 91 { tried += 1 }
+  }
+
+  expect tried > 0
+}
+
+test "a press on an icicle that ends as a drag or a pinch flicks nothing, and moves the view" {
+  var visit = as_it_opens()
+  visit.handle(:magnify(2.0))
+  (x, y) = pixel_of(visit, vec2(407.5, 297), land.width, land.height)
+  before = visit.viewport.middle()
+  give(edit visit, [:touch(x, y), :press, :motion(Motion { x, y, dx: 40.0, pointer_count: 1 })])
+  expect visit.pressed?.root == Cell { x: 407, y: 292 }
+  give(edit visit, [each(Input.release, :interrupt), :tap])
+  expect (visit.viewport.middle() - before + vec2(20, 0)).length() < 0.01
+  expect flicked_roots(visit).is_empty() and visit.world.placed.is_empty()
+}
+
+test "the icicle that's flicked is the one that was pressed, though the view has drifted" {
+  var visit = as_it_opens()
+  visit.viewport.resize(400.0, land.height)
+  give(edit visit, [:point(208.5, 84.0), :press])
+  _ = visit.advance(0.1, :paused)
+  expect visit.chosen_icicle()?.root != pots_icicle
+  visit.handle(:tap)
+  expect flicked_roots(visit) == [pots_icicle]
+}
+
+test "with a pan in the hand, a click on an icicle puts it down, and takes any that's near" {
+  var visit = as_it_opens()
+  (x, y, takes_the_pot) = each((408.5, 84.0, true), (326.5, 80.0, false))
+  visit.handle(:take_out(:skillet))
+  click(edit visit, x, y)
+  expect visit.world.placed.has(40) and visit.world.placed.has(0) == takes_the_pot
+  expect visit.world.held is none and flicked_roots(visit).is_empty()
+}
+
+test "a pan that the keys pick up during a press is put down by the click, which flicks nothing" {
+  var visit = as_it_opens()
+  give(edit visit, [:point(408.5, 84.0), :press, :next_pan, :tap])
+  expect visit.world.held is none and visit.world.placed.size == 1
+  expect flicked_roots(visit).is_empty()
+}
+
+test "as an icicle melts, less of it can be pressed, and in summer a press there takes the pan" {
+  set_time_limit(120s)
+  var visit = Visit(1, 29)
+  visit.viewport.resize(land.width, land.height)
+  visit.handle(:point(326.5, 88.0))
+  expect visit.chosen_icicle()?.root == Cell { x: 326, y: 76 }
+  while thaw.progress(visit.world) < 0.6 { _ = visit.advance(0.1, :weeks) }
+  expect visit.chosen_icicle() is none
+
+  while visit.world.season is not :summer(_) { _ = visit.advance(0.1, :weeks) }
+  for icicle in copy visit.world.eave_icicles {
+    visit.handle(:touch(F64(icicle.root.x), F64(icicle.root.y)))
+    expect visit.chosen_icicle() is none and visit.chosen_pan() == visit.pan_at_hand()
+  }
+}
+
+test "a visit that points, presses and drags among the icicles has the same notes and ice" {
+  set_time_limit(120s)
+  var visit = as_it_opens(), twin = copy visit.world, rng = random.new(1)
+  while visit.world.season is not :spring(_, _) {
+    root = twin.eave_icicles[rng.below(twin.eave_icicles.size)].root
+    visit.handle(:touch(F64(root.x), F64(root.y)))
+    if visit.chosen_pan() is none { give(edit visit, [:press, :release]) }
+
+    strikes = visit.advance(0.1, :weeks)
+    var expected = List<Strike>()
+    while twin.tick < visit.world.tick { expected.append(twin.step()) }
+    expect strikes == expected
+  }
+
+  expect visit.world.water.ice == twin.water.ice
 }

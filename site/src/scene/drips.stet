@@ -18,11 +18,22 @@ pub fn Spike.quad(self) -> Quad {
   Quad.rectangle(@root + vec2(0, @length / 2), vec2(3.5, @length), 0)
 }
 
+// Half its width, this far below its root. It draws back as `thaw` goes from 0 to 1.
+fn Spike.radius_at(self, depth: F32, thaw: F32) -> F32 {
+  (0.4 + @length * 0.06) * saturate(1 - thaw - depth / @length)
+}
+
+// How far a place is from what's drawn of it. That's negative inside.
+pub fn Spike.gap_to(self, place: Vec2, thaw: F32) -> F32 {
+  at = place - @root
+  depth = min(max(at.y, 0), @length * (1 - thaw))
+  (at - vec2(0, depth)).length() - @radius_at(depth, thaw)
+}
+
 // `sunshine` is how much of the sun reaches it, from 0 to 1.
 pub fn Spike.paint(self, place: Vec2, light: Light, sunshine: F32) -> Rgba {
   at = place - @root
-  taper = saturate(1 - light.thaw - at.y / @length)
-  radius = (0.4 + @length * 0.06) * taper
+  radius = @radius_at(at.y, light.thaw)
   glint = smoothstep(0.9, 1, sin(light.seconds * 2 + @root.x * 12.9 + @root.y * 7.7))
   shade = light.ambient() * 1.5 + rgb(0.05, 0.12, 0.12)
   color = (shade + light.sun_color() * (sunshine * (0.42 + glint))) * (1 - at.x * 0.4)

@@ -122,9 +122,18 @@ pub fn Look.paint(self, place: Vec2, light: Light) -> Rgba {
 }
 
 // Whether the pan is drawn at this place, as it stands upright.
-pub fn covers(pan: Pan, place: Vec2) -> Bool {
-  look = Look.of(pan)
-  look.whole((place - look.center()) * vec2(look.side, 1)) < outline
+pub fn covers(pan: Pan, place: Vec2) -> Bool { Look.of(pan).gap_to(place) < 0 }
+
+// How far a place is from the pan, which is negative on it. One that's pouring counts both
+// upright and tipped.
+pub fn gap_to(pan: Pan, place: Vec2, is_pouring: Bool) -> F32 {
+  upright = Look.of(pan)
+  tipped = Look { ..upright, tilt: if is_pouring { 1 } else { 0 } }
+  min(upright.gap_to(place), tipped.gap_to(place))
+}
+
+fn Look.gap_to(self, place: Vec2) -> F32 {
+  @whole(((place - @center()) * vec2(@side, 1)).rotate(direction(-@tilt * @full_tilt))) - outline
 }
 
 fn Look.whole(self, at: Vec2) -> F32 {
