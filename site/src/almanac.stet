@@ -2,7 +2,7 @@
 import ./rules/scale { Pitch }
 import ./rules/seasons
 import ./rules/sun
-import ./rules/world { Strike, World }
+import ./rules/world { NoDrop, Strike, World }
 import ./visit { Visit }
 
 const lit_seconds = 0.15
@@ -33,7 +33,12 @@ fn date_of(world: World) -> Text {
 }
 
 fn remark_on(visit: Visit) -> Text {
-  if remark_on_dresser(visit) is some(remark) { return remark }
+  if remark_on_request(visit) is some(remark) { return remark }
+  if visit.chosen_icicle() is some(icicle) {
+    reason = visit.world.why_no_drop(icicle)
+    if reason is none { return "Click or tap to flick a drop from this icicle." }
+    if reason == :clinging { return "Your drop is swelling at this icicle's tip." }
+  }
 
   match (visit.world.season, visit.chosen_pan()) {
     (:spring(_, _), _) => "The thaw is playing the winter backward."
@@ -43,10 +48,12 @@ fn remark_on(visit: Visit) -> Text {
   }
 }
 
-fn remark_on_dresser(visit: Visit) -> Text? {
+// What's just been refused, or what the dresser is about to be asked.
+fn remark_on_request(visit: Visit) -> Text? {
   match (visit.refusal(), visit.pan_over_dresser()) {
     (some(:shut), _) => shut_remark
     (some(:none_left(kind)), _) => "No {kind.label.lower_ascii()} is left in the dresser."
+    (some(:no_drop(_, reason)), _) => "No new drop: {words_for(reason)}."
     (none, some(_)) if not visit.world.is_dresser_open() => shut_remark
     (none, some(pan)) => match visit.world.water.drops_to_pour(pan.id) {
       0 => "Let go to put it away. It has no drops to pour out."
@@ -54,6 +61,13 @@ fn remark_on_dresser(visit: Visit) -> Text? {
     }
     (none, none) => none
   }
+}
+
+table words_for(reason: NoDrop) -> Str {
+  :not_winter => "flicks have to wait for winter"
+  :gone       => "the ice has grown over that icicle"
+  :clinging   => "your last one was still clinging"
+  :too_late   => "it couldn't freeze before spring"
 }
 
 pub view Almanac() {

@@ -1,6 +1,6 @@
 import page { Rect }
 import ./rules/land
-import ./visit { Input, usual_day }
+import ./visit { Input, Pace, usual_day }
 
 // A pixel is a cell, and the dresser is below the streets.
 fn visit_on(day: Int) -> Visit {
@@ -57,4 +57,83 @@ test "in spring, the hint says that the dresser is shut, however it's asked" {
   for visit in [asked, deleted, held] {
     expect remark_on(visit) == "The dresser is shut until next winter."
   }
+}
+
+const can_flick = "Click or tap to flick a drop from this icicle."
+const still_clinging = "No new drop: your last one was still clinging."
+
+fn click(edit visit: Visit, x: F64, y: F64) {
+  for input in [Input.point(x, y), :press, :tap] { visit.handle(input) }
+}
+
+test "the hint offers the pot's icicle, and after a second click in a pause says why there's no drop" {
+  var visit = visit_on(usual_day)
+  visit.handle(:point(408.5, 100.0))
+  expect remark_on(visit) == "Stockpot: its next note is F3."
+  visit.handle(:point(408.5, 84.0))
+  expect remark_on(visit) == can_flick
+
+  click(edit visit, 408.5, 84.0)
+  expect remark_on(visit) == "Your drop is swelling at this icicle's tip."
+  for _ in 2..=5 {
+    click(edit visit, 408.5, 84.0)
+    _ = visit.advance(5.0, :paused)
+    expect remark_on(visit) == still_clinging
+  }
+
+  // A finger leaves as it's lifted.
+  visit.handle(:leave)
+  expect remark_on(visit) == still_clinging
+  var waited = copy visit
+  _ = waited.advance(2.0, :paused)
+  expect remark_on(waited) == "Drag a pan under a promising drip."
+  visit.handle(:point(326.5, 80.0))
+  expect remark_on(visit) == can_flick
+}
+
+test "at any pace, there's time to read why a flick made no drop" {
+  var visit = visit_on(usual_day)
+  pace = each(Pace.ordinary, :weeks)
+  for _ in 0..2 { click(edit visit, 408.5, 84.0) }
+  for _ in 0..7 { _ = visit.advance(0.25, pace) }
+  expect remark_on(visit) == still_clinging
+  _ = visit.advance(0.25, pace)
+  expect remark_on(visit) == can_flick
+}
+
+fn wait_until(edit visit: Visit, time_of_day: Int) {
+  while sun.time_of_day(visit.world.tick) < time_of_day { _ = visit.advance(0.1, :ordinary) }
+}
+
+test "the hint says if the frost has covered an icicle since it was pressed" {
+  var visit = visit_on(usual_day)
+  wait_until(edit visit, sun.frost - 12)
+  var frosted = copy visit
+  wait_until(edit frosted, sun.frost)
+  root = visit.world.fed_icicles.filter(icicle => not frosted.world.fed_icicles.has(icicle))[0].root
+  for input in [Input.point(F64(root.x) + 0.5, F64(root.y) + 1.0), :press] { visit.handle(input) }
+  wait_until(edit visit, sun.frost)
+  visit.handle(:tap)
+  expect remark_on(visit) == "No new drop: the ice has grown over that icicle."
+  expect visit.world.drops == frosted.world.drops
+}
+
+test "at the end of the last night and in spring, no icicle is offered, and the hint says why" {
+  set_time_limit(120s)
+  var visit = visit_on(28)
+  wait_until(edit visit, sun.dusk)
+
+  // Each flick holds back the frost for a little longer.
+  while not remark_on(visit).starts_with("No new drop") {
+    expect visit.world.season == :last_night
+    for _ in 0..7 { _ = visit.advance(0.1, :ordinary) }
+    click(edit visit, 326.5, 80.0)
+  }
+
+  expect remark_on(visit) == "No new drop: it couldn't freeze before spring."
+  for _ in 0..30 { _ = visit.advance(0.1, :ordinary) }
+  expect remark_on(visit) == "The thaw is playing the winter backward."
+  click(edit visit, 408.5, 84.0)
+  expect remark_on(visit) == "No new drop: flicks have to wait for winter."
+  expect visit.world.drops.is_empty() and visit.world.placed.is_empty()
 }

@@ -6,7 +6,7 @@ import ./rules/land { Cell }
 import ./rules/pans { Kind, Pan }
 import ./rules/scale { Pitch }
 import ./rules/sun
-import ./rules/world { Strike, World, most_ticks_a_frame }
+import ./rules/world { NoDrop, Strike, World, most_ticks_a_frame }
 import ./scene/drips { Spike }
 import ./scene/kitchenware
 import ./scene/thaw
@@ -48,10 +48,13 @@ pub type Input =
   | end_drag
   | put_away
 
-// Why the dresser didn't do as it was asked.
-pub type Refusal = shut | none_left(Kind)
+// Why the dresser or an icicle didn't do as it was asked.
+pub type Refusal = shut | none_left(Kind) | no_drop(Icicle, NoDrop)
 
 const refusal_seconds = 6.0
+
+// A drop clings for far less time than it takes to read that it did.
+const reading_seconds = 2.0
 
 // It's in the window's pixels, since the view can move while the pointer stays still.
 data Pointer { x: F64, y: F64, is_finger: Bool = false }
@@ -147,7 +150,7 @@ fn Visit.press(edit self) {
 
 fn Visit.tap(edit self) {
   if @pressed.take() is some(icicle) and @world.held is none {
-    _ = @world.flick(icicle)
+    if @world.flick(icicle) is some(reason) { @refused = (:no_drop(icicle, reason), 0.0) }
   } else {
     @release()
   }
@@ -229,12 +232,15 @@ pub fn Visit.pan_over_dresser(self) -> Pan? {
   if @viewport.is_at_dresser(place) { pan } else { none }
 }
 
-// What the dresser has just refused, so long as it still would.
+// What has just been refused, so long as it still would be.
 pub fn Visit.refusal(self) -> Refusal? {
   (refusal, seconds_ago) = try @refused
   still_holds = match refusal {
     :shut => not @world.is_dresser_open()
     :none_left(kind) => @world.water.count_inside(kind) == 0
+    :no_drop(icicle, reason) => (seconds_ago < reading_seconds
+        or @world.why_no_drop(icicle) == reason)
+      and (@icicle_to_flick() else icicle) == icicle
   }
 
   if still_holds and seconds_ago < refusal_seconds { refusal } else { none }
@@ -262,7 +268,13 @@ fn Visit.pan_at_hand(self) -> Pan? {
   near.min_by(pan => pan.mouth().steps_to(Cell.under(at)))
 }
 
-// The icicle that a tap would flick. It's the one that's drawn nearest the pointer, unless the
+// The icicle from which a tap would flick a drop.
+pub fn Visit.icicle_to_flick(self) -> Icicle? {
+  icicle = try @chosen_icicle()
+  if @world.why_no_drop(icicle) is none { icicle } else { none }
+}
+
+// The icicle that a tap is meant for. It's the one that's drawn nearest the pointer, unless the
 // pointer is on a pan, or misses one by less.
 pub fn Visit.chosen_icicle(self) -> Icicle? {
   if @world.held is not none { return none }
