@@ -115,6 +115,10 @@ view Help(seed: Int) {
       "of the music. Spring plays it backward."
     </p>
     <p>
+      "Click or tap an icicle to flick a drop from it, and play the pan below. That works all "
+      "winter, in sun or shade and by day or night."
+    </p>
+    <p>
       "Drag a pan to move it, and dotted lines will show the liveliest drips. Scroll or pinch to "
       "look closer, and you'll hear only the pans that you can see."
     </p>

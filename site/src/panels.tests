@@ -6,6 +6,7 @@ import extra/gestures { Motion }
 import ./looking { Ear, brightness, look, pitch_shown }
 import ./rules/land { Cell }
 import ./rules/pans { Pan }
+import ./rules/scale { Pitch }
 import ./rules/sun
 import ./rules/village { Ledge, Village }
 import ./rules/world { World }
@@ -332,6 +333,59 @@ test "below the land the hillside goes on, with none of the ice that reaches its
     expect max(color.r, max(color.g, color.b)) - min(color.r, min(color.g, color.b)) < 70
     expect brightness(color) > 30
   }
+}
+
+test "what the hint says of an icicle can be read in the narrowest title of each layout" {
+  set_time_limit(10m)
+  tab = open_paused(:mouse, 800, 500)
+  tab.point_at(css("canvas"), 408.5, 84.0)
+  for hint in ["Click or tap to flick", "Your drop is swelling", "No new drop"] {
+    wait(100ms)
+    expect tab.has_text(css(".remark"), hint)
+    expect_legible(tab)
+    tab.click(css("canvas"))
+  }
+
+  for (width, height) in [(360, 640), (640, 360), (832, 360), (832, 528)] {
+    tab.resize(width, height)
+    expect tab.has_text(css(".remark"), "No new drop")
+    expect_legible(tab)
+  }
+}
+
+test "at 390 by 780, a drag from the pot's icicle moves the view, a press takes the pot, and a tap flicks"
+    with Speaker = Ear {} {
+  set_time_limit(10m)
+  tab = open_paused(:touch_screen, 390, 780, address: "/")
+  tab.tap("Sound")
+  var twin = Twin.of(tab)
+  for dx in [300.0, -300.0, -100.0] {
+    tab.finger_down(css("canvas"), 160.0 - dx / 2.0, 400.0)
+    tab.finger_move(css("canvas"), 160.0 + dx / 2.0, 400.0)
+    tab.finger_up()
+    twin.drag(dx)
+  }
+
+  from = twin.box_of(408, 84, 409, 85)
+  tab.finger_down(css("canvas"), from.x + from.width / 2.0, from.y)
+  tab.finger_move(css("canvas"), from.x + from.width / 2.0 - 60.0, from.y)
+  tab.finger_up()
+  twin.drag(-60.0)
+  expect_finger_takes(tab, twin, World.after(1, morning_of(8)).water.pans[0])
+
+  // A pinch flicks nothing either, even if neither finger moves.
+  at = twin.box_of(408, 84, 409, 85)
+  for finger in [1, 2] { tab.finger_down(css("canvas"), at.x + F64(finger), at.y, finger: finger) }
+  for finger in [1, 2] { tab.finger_up(finger: finger) }
+
+  // This is a near miss, below the tips of all the icicles there.
+  tab.finger_down(css("canvas"), at.x + at.width / 2.0, twin.box_of(408, 91, 408, 91).y)
+  tab.finger_up()
+  wait(100ms)
+  expect tab.is_visible("Drag a pan under a promising drip.")
+  tab.tap("Play")
+  wait(2s)
+  expect Speaker.ring.calls.map(call => call.args.hertz) == [Pitch.f3.hertz()]
 }
 
 test "turning the sound on, or showing a tooltip, moves no panel" {

@@ -92,11 +92,17 @@ fn play_frame(canvas: HTMLCanvasElement, edit visit: Visit, edit scene: Scene, s
   @zoom = visit.viewport.zoom.scale
   @cursor = if visit.world.held is not none {
     "grabbing"
-  } else if chosen is none {
-    "auto"
-  } else {
+  } else if chosen is not none {
     "grab"
+  } else if visit.icicle_to_flick() is not none {
+    "pointer"
+  } else {
+    "auto"
   }
+}
+
+fn point_to(event: PointerEvent) {
+  send(if event.touch { :touch(event.x, event.y) } else { :point(event.x, event.y) })
 }
 
 pub view Stage(seed: Int, day: Int) {
@@ -108,12 +114,12 @@ pub view Stage(seed: Int, day: Int) {
 
     // A second finger begins a pinch.
     if @pointers.count() > 1 { return send(:interrupt) }
-    send(:point(event.x, event.y))
+    point_to(event)
     send(:press)
   }
 
   fn move(event: PointerEvent) {
-    send(:point(event.x, event.y))
+    point_to(event)
     if @pointers.move(event) is some(motion) { send(:motion(motion)) }
   }
 
@@ -124,10 +130,7 @@ pub view Stage(seed: Int, day: Int) {
     on.mount={await play(element, seed, day)}
     on.pointerdown={press(event)}
     on.pointermove={move(event)}
-    on.pointerup={
-      @pointers.lift(event)
-      send(:release)
-    }
+    on.pointerup={send(if @pointers.lift(event) { :tap } else { :release })}
     on.pointercancel={
       @pointers.cancel(event)
       send(:interrupt)

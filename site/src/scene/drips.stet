@@ -47,9 +47,12 @@ pub data Bead { at: Vec2, radius: F32, streak: F32 }
 pub fn Bead.of(drop: Drop, tick: Int) -> Bead {
   age = F32(tick - drop.falls_at)
   fallen = max(age, 0).powi(2) / slowness
+
+  // A flicked drop shows at once, even in a pause.
+  least: F32 = if drop.flicked_from is none { 0 } else { 0.6 }
   Bead {
     at: drop.tip.center() + vec2(0, fallen),
-    radius: 1.45 * saturate(1.2 + age / swelling_ticks),
+    radius: 1.45 * max(saturate(1.2 + age / swelling_ticks), least),
     streak: min(fallen, max(age, 0) * 0.14),
   }
 }

@@ -1,0 +1,90 @@
+// Flicks on the page itself. panels.tests has those on a phone.
+import test_tabs { BrowserTab, css, wait }
+import ./looking { Ear, brightness, color_of, look, open_village, pitch_shown, skip_ahead }
+import ./rules/land { Cell }
+import ./rules/scale { Pitch }
+import ./speaker { Speaker }
+
+with test_tabs
+
+fn hint_in(tab: BrowserTab) -> Text { tab.texts(css(".remark"))[0] }
+
+fn hover_at(tab: BrowserTab, x: F64, y: F64) {
+  tab.point_at(css("canvas"), x, y)
+  wait(100ms)
+}
+
+fn click_at(tab: BrowserTab, x: F64, y: F64) {
+  tab.point_at(css("canvas"), x, y)
+  tab.pointer_down()
+  tab.pointer_up()
+  wait(100ms)
+}
+
+fn hertz_of(pitches: [Pitch]) -> List<F64> { pitches.map(pitch => pitch.hertz()) }
+
+test "five clicks in a pause show one drop at the tip, which then falls and colours the pot" {
+  set_time_limit(10m)
+  tab = open_village()
+  tab.press("0")
+  hover_at(tab, 408.5, 84.0)
+  expect hint_in(tab) == "Click or tap to flick a drop from this icicle."
+  expect (tab.attribute(css("canvas"), "style") else "").contains("pointer")
+  look(tab)
+  tip = Cell { x: 408, y: 89 }
+  bare = color_of(tab, tip)
+
+  tab.set_gpu_drawing(false)
+  for click in 1..=5 {
+    click_at(tab, 408.5, 84.0)
+    expect (hint_in(tab) == "No new drop: your last one was still clinging.") == (click > 1)
+  }
+
+  look(tab)
+  expect brightness(color_of(tab, tip)) > brightness(bare) + 40
+  tab.set_gpu_drawing(false)
+  tab.press("1")
+  wait(2s)
+  look(tab)
+  expect color_of(tab, tip).b < 240 and pitch_shown(color_of(tab, Cell { x: 408, y: 105 })) == :f3
+
+  // It was one drop, since two more leave the pot empty.
+  tab.set_gpu_drawing(false)
+  for next_note in ["F3", "D4"] {
+    click_at(tab, 408.5, 84.0)
+    wait(1200ms)
+    hover_at(tab, 408.5, 105.0)
+    expect hint_in(tab) == "Stockpot: its next note is {next_note}."
+  }
+}
+
+test "at night, two clicks are heard as D4 and C4, and a drag or a right click as nothing"
+    with Speaker = Ear {} {
+  set_time_limit(10m)
+  tab = open_village()
+  skip_ahead(tab, 22s)
+  tab.click("Sound")
+
+  // This drag ends where it began.
+  tab.point_at(css("canvas"), 408.5, 84.0)
+  tab.pointer_down()
+  for x in [440.0, 408.5] { hover_at(tab, x, 84.0) }
+  tab.pointer_up()
+  tab.right_click(css("canvas"))
+  wait(1200ms)
+  expect Speaker.ring.calls.is_empty()
+
+  for _ in 0..2 {
+    click_at(tab, 408.5, 84.0)
+    wait(1200ms)
+  }
+
+  expect Speaker.ring.calls.map(call => call.args.hertz) == hertz_of([:d4, :c4])
+}
+
+test "the help tells of flicking" {
+  set_time_limit(10m)
+  tab = open_village(address: "/?day=1")
+  tab.click("Help")
+  expect tab.has_text(css("dialog"), "Click or tap an icicle to flick a drop from it")
+}
