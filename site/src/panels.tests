@@ -375,7 +375,10 @@ test "at 390 by 780, a drag from the pot's icicle moves the view, a press takes 
 
   // A pinch flicks nothing either, even if neither finger moves.
   at = twin.box_of(408, 84, 409, 85)
-  for finger in [1, 2] { tab.finger_down(css("canvas"), at.x + F64(finger), at.y, finger: finger) }
+  for finger in [1, 2] {
+    tab.finger_down(css("canvas"), at.x + F64(finger), at.y, finger: finger)
+  }
+
   for finger in [1, 2] { tab.finger_up(finger: finger) }
 
   // This is a near miss, below the tips of all the icicles there.

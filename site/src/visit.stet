@@ -115,6 +115,28 @@ pub fn Visit.handle(edit self, input: Input) {
   // While the dresser is shut, no pan goes in or comes out.
   claim old @world.season is :winter(_) or @world.water.has_same_notes_as(old @world.water)
 
+  // Only a tap with an empty hand makes a drop, and then just one, from the icicle that was
+  // pressed. With or without a drop, a flick changes nothing else in the world.
+  claim if input is :tap and old @world.held is none and old @pressed is some(icicle) {
+    identical(@world, old @world) or @world.has_flicked(icicle, old @world)
+  } else {
+    @world.drops == old @world.drops
+  }
+
+  claim if input is :tap and old (@world.held is none and @world.season is :winter(_)) {
+    if old @pressed is some(icicle) and (old @world).is_ready(icicle) {
+      @world.drops.size == old @world.drops.size + 1
+    }
+  }
+
+  // A press on an icicle needs an empty hand and touches no pan. It's good for one tap at most.
+  claim if input is :press and @pressed is not none {
+    @world.held is none and identical(@world, old @world)
+  }
+
+  claim if input is not :press { @pressed is none or @pressed == old @pressed }
+  claim if input is :tap | :release | :interrupt { @pressed is none }
+
   if input is :press | :release | :tap | :next_pan | :nudge(_, _) { @refused = none }
   match input {
     :point(x, y) => @point_at(Pointer { x, y })

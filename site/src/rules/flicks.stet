@@ -18,8 +18,31 @@ pub fn World.why_no_drop(self, icicle: Icicle) -> NoDrop? {
   none
 }
 
+// The icicle is there, and no drop that was flicked from it has still to leave it.
+pub spec fn World.is_ready(self, icicle: Icicle) -> Bool {
+  (@eave_icicles.has(icicle) or @fed_icicles.has(icicle))
+    and every drop in @drops { drop.flicked_from != icicle or drop.falls_at < @tick }
+}
+
+// All that has changed is that there's one more drop, with all its swelling to come at this tip.
+pub spec fn World.has_flicked(self, icicle: Icicle, earlier: World) -> Bool {
+  earlier.season.is_cold()
+    and earlier.is_ready(icicle)
+    and identical(self, World { ..earlier, drops: @drops })
+    and @drops.last() is some(drop)
+    and @drops == earlier.drops + [drop]
+    and icicle.ends_at(drop.tip)
+    and drop.flicked_from == icicle
+    and drop.falls_at >= @tick + icicles.swelling_ticks
+}
+
 // Starts a drop at the icicle's tip, or else returns why it can't.
 pub fn World.flick(edit self, icicle: Icicle) -> NoDrop? {
+  claim if result is none { @has_flicked(icicle, old self) } else { identical(self, old self) }
+
+  // Before the last night, sun and shade have no say in it.
+  claim if old @season is :winter(_) { (result is none) == (old self).is_ready(icicle) }
+
   if @why_no_drop(icicle) is some(reason) { return reason }
   @drops.push(@drop_flicked_from(icicle))
   none
