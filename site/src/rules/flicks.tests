@@ -181,3 +181,31 @@ test "however a winter is flicked, spring plays just its notes, and takes no fli
   expect spring.sorted_by(n => (n.tick, n.pan, Int(n.pitch)))
     == winter.sorted_by(n => (n.tick, n.pan, Int(n.pitch)))
 }
+
+test "with every icicle flicked at once, each drop over a pan rings on a beat, and is frozen" {
+  set_time_limit(120s)
+  var world = World(5), notes = 0, added = 0
+  are_pans_at_rest = each(true, false)
+  while world.tick < 26 * sun.ticks_per_day + sun.frost + 100 { notes += world.step().size }
+
+  // A pan that a villager carries into a drop's way, or out of it, upsets the count and the beat.
+  expect world.villagers.any(villager => villager.errand is :carry(_, _))
+  while are_pans_at_rest and world.villagers.any(villager => villager.errand is not :stroll(_)) {
+    notes += world.step().size
+  }
+
+  var twin = copy world
+  hanging = all_icicles(world)
+  over_pans = hanging.count(i => world.water.pans.any(pan => i.drips_into(pan, world.village)))
+  for icicle in hanging { expect world.flick(icicle) is none }
+  while world.drops != twin.drops {
+    strikes = world.step()
+    expect strikes.is_empty() or world.tick % sun.ticks_per_beat == 0 or not are_pans_at_rest
+    notes += strikes.size
+    added += strikes.size - twin.step().size
+  }
+
+  if are_pans_at_rest { expect added == over_pans }
+  while world.season is not :spring(_, _) { notes += world.step().size }
+  expect hanging.size > 3000 and added > 900 and world.water.ice.layers.size == notes
+}
