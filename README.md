@@ -32,8 +32,10 @@ Where the ticket was silent:
 - A finger may miss an icicle by 16 pixels, and a mouse or a pen by 4. A press that's on a pan, or nearer to one than to any icicle, is never a flick. For that, a pan that's pouring counts both upright and tipped.
 - The icicle is chosen as you press, and flicked as you let go. If the frost has covered it in between, there's no drop.
 - A drop of the sun's that clings to an icicle doesn't stop a flick. If the two might fall as one, yours waits a beat longer, so that each note has a drop that you can see.
-- A flicked drop begins half swollen, so that it shows at once, even in a pause.
-- The hint gives a refused flick's reason for as long as that holds, but for at least two seconds and at most six. It stops sooner if you press again, or point at another icicle that you can flick.
+- As with the sun's drops, the beat is for pans at rest. One that you or a villager carry into a drop's way rings when they meet.
+- A flicked drop begins partly swollen, so that it shows at once, even in a pause.
+- The hint gives a refused flick's reason for as long as that holds, but for at least two seconds and at most six. It stops sooner if you press again, or point at another icicle that you can flick. A refusal at the dresser comes before the offer of an icicle.
+- A flick doesn't steer the view, so a narrow window goes on drifting after the music, yours included. The hint follows whatever that brings under the pointer.
 
 ## The dresser
 
@@ -78,12 +80,12 @@ The proofs reach as far as `Visit.advance`, which the page calls for each frame,
 - Proved: at any pace and frame rate, each note of a frame comes from a drop that was there when the frame began, either melted or at least a sixth of the way through its swelling. So the frame before has drawn it, though that part is only tested. If you've zoomed in, it may have been drawn outside the window. No time passes before the page's first frame, which no test covers.
 - Proved: a drop that lands in a pan takes that pan's pitch. Filling a pan never raises its note, and three more drops lower it, until it tips. A stockpot is always deeper than a milk pan.
 - Proved: only `music.play` rings the speaker, and only with the pitches of the strikes that it's given and that are in view and behind no panel. Working out what's in view, where the panels are, and a pitch's frequency, is only tested. No test has a note behind the help or a tooltip.
-- Only tested: that just the sunlit icicles drip; that a pan at rest plays on the beat; where the ground is; that a melted drop lands no later than it should; that the pace and the frame rate change no note and no ice; that each pace keeps its speed at 60 frames a second; and that a drop is drawn where each note is struck, and touches the pan even as that tips.
+- Only tested: that just the sunlit icicles drip by themselves; that a pan at rest plays on the beat; where the ground is; that a melted drop lands no later than it should; that the pace and the frame rate change no note and no ice; that each pace keeps its speed at 60 frames a second; and that a drop is drawn where each note is struck, and touches the pan even as that tips.
 
 **At most 40 notes a second are sounded,** beyond a first chord of 12. When the days are hurried, the rest are only seen.
 - Proved: `Voices` keeps to that over any run of frames, and leaves a note out only when it has no time saved up for one.
 - Proved: each of spring's melts has at most 8 notes, and puts off the next by at least a fortieth of a second for each.
-- Only tested: that no note is left out at the ordinary pace; and that the page goes by `Voices`, sounds the other notes in view, and is silent while the sound is off.
+- Only tested: that no note is left out at the ordinary pace, unless you flick a crowd of drops in a pause; and that the page goes by `Voices`, sounds the other notes in view, and is silent while the sound is off.
 
 **A pitch always has the same colour.**
 - Proved: any two pitches' colours differ by at least 40 of 255, in red, green or blue.
@@ -102,7 +104,13 @@ The proofs reach as far as `Visit.advance`, which the page calls for each frame,
 - Proved: every spilled note gets 12 threads, so it leaves a stripe. Each thread ends on a bare cell of its own, so long as any bare ground is left straight below the lip.
 - Proved: no ice melts in winter, and spring begins only when every note is in the ice. Spring plays the layers' notes in order, from the newest to the oldest, and skips or repeats none. Summer comes only when they've all been played.
 - Proved: the world remembers the ice as spring found it, and forgets it when the next winter begins. The flowers are sown from that, so they're the same however late the page opens, or if it loses its GPU. Sowing them is only tested.
-- Only tested: that the seasons do turn; that the notes in the ice are the very ones that were struck, and not just as many of each pitch; that an untouched winter has room for all its stripes; and that no drop falls so late that its spill misses the frost.
+- Only tested: that the seasons do turn; that the notes in the ice are the very ones that were struck, and not just as many of each pitch; that an untouched winter has room for all its stripes; and that no drop of the sun's falls so late that its spill misses the frost.
+
+**One flick makes one drop at most, at the tip of the icicle that you flicked.**
+- Proved: of all your keys and presses, only a click or a tap with an empty hand makes a drop. It makes one at most, with all its swelling to come, at the tip of the icicle that was chosen as you pressed. One press is good for one tap.
+- Proved: pressing on an icicle and flicking it change nothing in the world but for that drop, so no pan is picked up, moved or made yours. A flick that makes no drop changes nothing there at all.
+- Proved: before the last night, a flick makes its drop just when the icicle is still there, and no drop that was flicked from it still clings. It never makes one in spring or summer. Once a drop is made, all that's proved above of drops and notes holds for it too.
+- Only tested: which icicle or pan a press chooses; that the page tells a tap from a drag or a pinch; the hint; that a flicked drop is drawn, rings on the beat and falls apart from the sun's; that the sun's drips go on as before; that the last night takes flicks, and still ends by dawn; and that village 1's winter with no flicks has the notes and ice that it had before.
 
 **The villagers leave your pans alone.**
 - Proved: no tick moves a pan that you're holding or that's marked as yours, and no tick clears that mark until winter begins. Picking a pan up or putting it down clears no mark, loses no note, and moves no pan that wasn't in your hand.
@@ -121,7 +129,7 @@ The proofs reach as far as `Visit.advance`, which the page calls for each frame,
 - Only tested: that the streets of 3,000 villages lie in those areas, with their pans and notes; that the page measures its panels, and draws, listens and takes presses by that framing; that the window changes no note and no ice; and that a press takes the pan that's drawn under it.
 - Only tested, in over a hundred sizes of window, with a mouse and a touch screen: that there is such a framing, with the land over 85% of the window's height; that the panels are whole, apart and legible, and the buttons large enough; and that the longest hint moves none of them. That's in Chromium, with the fonts that it has.
 
-Nothing else about the picture is proved. site/src/app.tests opens the page with a GPU, reads its text, and looks for the sky, sunlight, houses, icicles, drops, pans, splashes, trickles, ice and its shadows, frost, villagers, melted drops and flowers. site/src/dresser.tests works the dresser by mouse, keys and touch, and site/src/panels.tests checks where the panels lie. The dresser's woodwork and pictures, and the pines, smoke and snowflakes have only been looked at, and no test covers the calls that hand a note's tones to the browser, or that Sound wakes audio that the browser has suspended.
+Nothing else about the picture is proved. site/src/app.tests opens the page with a GPU, reads its text, and looks for the sky, sunlight, houses, icicles, drops, pans, splashes, trickles, ice and its shadows, frost, villagers, melted drops and flowers. site/src/dresser.tests works the dresser by mouse, keys and touch, site/src/stage.tests flicks icicles with a mouse, and site/src/panels.tests checks where the panels lie, and flicks on a phone. The dresser's woodwork and pictures, and the pines, smoke and snowflakes have only been looked at, and no test covers the calls that hand a note's tones to the browser, or that Sound wakes audio that the browser has suspended.
 
 ## Where the brief was silent
 
@@ -140,6 +148,6 @@ Nothing else about the picture is proved. site/src/app.tests opens the page with
 
 ## The code
 
-It's all in site/src. rules/ is the world, with no drawing in it: start with world.stet, and then water.stet, which follows a note from its pan to the ice and back. dresser.stet and shelves.stet there are their parts for the dresser. scene/ draws it, from scene.stet, and has no images, since each shape is cut out by a shader. The other files are the page. site/style.css places the panels, and framing.stet fits the land among them.
+It's all in site/src. rules/ is the world, with no drawing in it: start with world.stet, and then water.stet, which follows a note from its pan to the ice and back. dresser.stet and shelves.stet there are their parts for the dresser, and flicks.stet is the world's part for flicks. scene/ draws it, from scene.stet, and has no images, since each shape is cut out by a shader. The other files are the page. site/style.css places the panels, and framing.stet fits the land among them.
 
 The page uses Stet's look, icons, dialog, tooltips, shortcuts and gestures, and extra/zoomable's rules and buttons. It leaves out the `Zoomable` view, which enlarges finished markup, because here the camera has to zoom for the picture to stay sharp, and a drag may be meant for a pan. The dresser doesn't use extra/sortable, since a pan is dragged to a place in the picture and not into a list. The hint is a line of text and not a toast, since it follows what the pointer is on.
