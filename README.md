@@ -71,19 +71,23 @@ Where the ticket was silent:
 
 ## Its rules
 
-The proofs reach as far as `Visit.advance`, which the page calls for each frame, and `World.step`, which that calls for each tick. They're about calls that return, so it's only tested that a tick never panics or hangs, and that the page hands each tick's notes to the picture and the speaker.
+The world moves in ticks, of which the ordinary pace has 60 a second. The proofs cover what a tick does (`World.step`), a frame (`Visit.advance`), and a key or a press (`Visit.handle`). For every rule below, these are only tested:
+- that your keys, clicks and touches are taken for what you meant, such as a flick, a drag or a request at the dresser, and for the right pan or icicle;
+- that each tick's notes reach the picture and the speaker;
+- that nothing panics or hangs.
 
 **Every note comes from a drop hitting a pan.**
 - Proved: in winter, each note is a drop that has left its icicle, and has just crossed the mouth of the pan that sounds, whether that pan is standing, held or carried. A pan that's been put away catches nothing. A tick has as many notes as there are such drops, and those drops are then gone. Any other drop stays until it reaches the ground. Every drop begins by swelling at the tip of an icicle, on an eave or on the ice.
-- Proved: while a pan in your hand stays in line with a falling drop, the drop crosses its mouth just when it's above that at one tick and at or below it at the next. So the pan catches it however fast you lift it, and never through its base. The splash is at the mouth.
+- Only crossing a mouth counts as hitting a pan. So where an icicle's tip hangs inside one, its drops don't ring it.
+- Proved: a pan in your hand that stays in line with a falling drop catches it however fast you lift it, unless another pan does, and never through its base. The splash is at the mouth.
 - Proved: in spring, each note is a melted drop that has ended its leap, at the mouth of the pan that first played it, and that pan is out of the dresser. No pan's mouth is ever within 16 rows of the top of the land.
-- Proved: at any pace and frame rate, each note of a frame comes from a drop that was there when the frame began, either melted or at least a sixth of the way through its swelling. So the frame before has drawn it, though that part is only tested. If you've zoomed in, it may have been drawn outside the window. No time passes before the page's first frame, which no test covers.
+- Proved: at any pace and frame rate, each note of a frame comes from a drop that was there when the frame began, either melted or at least a sixth of the way through its swelling. That the frame before drew it is only tested. It may have been drawn outside the window, or just where another drop is. No time passes before the page's first frame, which no test covers.
 - Proved: a drop that lands in a pan takes that pan's pitch. Filling a pan never raises its note, and three more drops lower it, until it tips. A stockpot is always deeper than a milk pan.
 - Proved: only `music.play` rings the speaker, and only with the pitches of the strikes that it's given and that are in view and behind no panel. Working out what's in view, where the panels are, and a pitch's frequency, is only tested. No test has a note behind the help or a tooltip.
 - Only tested: that just the sunlit icicles drip by themselves; that a pan at rest plays on the beat; where the ground is; that a melted drop lands no later than it should; that the pace and the frame rate change no note and no ice; that each pace keeps its speed at 60 frames a second; and that a drop is drawn where each note is struck, and touches the pan even as that tips.
 
-**At most 40 notes a second are sounded,** beyond a first chord of 12. When the days are hurried, the rest are only seen.
-- Proved: `Voices` keeps to that over any run of frames, and leaves a note out only when it has no time saved up for one.
+**At most 40 notes a second are sounded,** beyond a first chord of 12. When the days are hurried, the rest are only seen, even if you flicked them.
+- Proved: the limiter, `Voices`, keeps to that over any run of frames, and leaves a note out only when its allowance has run out.
 - Proved: each of spring's melts has at most 8 notes, and puts off the next by at least a fortieth of a second for each.
 - Only tested: that no note is left out at the ordinary pace, unless you flick a crowd of drops in a pause; and that the page goes by `Voices`, sounds the other notes in view, and is silent while the sound is off.
 
@@ -93,7 +97,7 @@ The proofs reach as far as `Visit.advance`, which the page calls for each frame,
 - Only tested: that the loudest and longest part of each note's sound settles at the pitch that its colour names, with A4 at 440 Hz.
 
 **Ice builds only where water really ran.**
-- Proved: each thread of a spill begins under the pan that tipped, and never skips a cell. It crosses no dry ground, falls straight through the open cells, and never ends in one. It's never more than six rows above anywhere that it has been.
+- Proved: spilled water runs in threads. Each begins under the pan that tipped, and never skips a cell. It crosses no dry ground, falls straight through the open cells, and never ends in one. It's never more than six rows above anywhere that it has been.
 - Proved: a puddle lies just where its threads have run to. A cell has ice if and only if a puddle froze on it and hasn't melted. So a melt bares its own cells, unless older ice lies under them, and changes no others.
 - Proved: ice grows only on winter nights, and each night's frost freezes all that has been spilled by then. Once the last drop has fallen and the pans are empty, the last night ends by dawn.
 - Checked on every spill, with a panic if it fails: that the water meets the hillside at all. A test finds hillside at the foot of every column.
@@ -108,9 +112,9 @@ The proofs reach as far as `Visit.advance`, which the page calls for each frame,
 
 **One flick makes one drop at most, at the tip of the icicle that you flicked.**
 - Proved: of all your keys and presses, only a click or a tap with an empty hand makes a drop. It makes one at most, with all its swelling to come, at the tip of the icicle that was chosen as you pressed. One press is good for one tap.
-- Proved: pressing on an icicle and flicking it change nothing in the world but for that drop, so no pan is picked up, moved or made yours. A flick that makes no drop changes nothing there at all.
-- Proved: before the last night, a flick makes its drop just when the icicle is still there, and no drop that was flicked from it still clings. It never makes one in spring or summer. Once a drop is made, all that's proved above of drops and notes holds for it too.
-- Only tested: which icicle or pan a press chooses; that the page tells a tap from a drag or a pinch; the hint; that a flicked drop is drawn, rings on the beat and falls apart from the sun's; that the sun's drips go on as before; that the last night takes flicks, and still ends by dawn; and that village 1's winter with no flicks has the notes and ice that it had before.
+- Proved: a press that chooses an icicle, and its flick, change nothing in the world but for that drop, so no pan is picked up, moved or made yours. A flick that makes no drop changes nothing there at all.
+- Proved: in winter, up to the last night, a flick is refused just when the icicle has gone, or your last drop from it still clings. In spring and summer, every flick is refused. Once a drop is made, all that's proved above of drops and notes holds for it too.
+- Only tested: the hint; that a flicked drop is drawn, falls and rings on the beat; that it keeps apart from the sun's drops on the same icicle; that the sun's drips go on as before; that the last night takes flicks, and still ends by dawn; and that village 1's winter with no flicks has the notes and ice that it had before.
 
 **The villagers leave your pans alone.**
 - Proved: no tick moves a pan that you're holding or that's marked as yours, and no tick clears that mark until winter begins. Picking a pan up or putting it down clears no mark, loses no note, and moves no pan that wasn't in your hand.
@@ -119,15 +123,15 @@ The proofs reach as far as `Visit.advance`, which the page calls for each frame,
 
 **The dresser loses no pan and no note.**
 - Proved: of each kind, the pans that are out and those inside add up to the village's stock. No tick, key or pointer changes that stock, or a pan's kind.
-- Proved: in winter, asking for a kind puts an empty one in your hand just when there's one inside. It's the one that went in last, going by the tick and the turn that were noted on it, or else a spare. Noting those is only tested.
+- Proved: in winter, asking for a kind puts an empty one in your hand just when there's one inside. It's the one that's noted as having gone in last, or else a spare. Noting that order is only tested.
 - Proved: only you put a pan away, and only the one in your hand. All of its water is spilled, in order, from where it then stands, and no key or pointer changes how many notes of each pitch are owed. It isn't inside while it has a drop to pour. While it's away, neither you nor a villager holds it or goes for it.
 - Proved: no key or pointer moves a pan into or out of the dresser except in winter, and no tick of winter brings one out. Through spring, each note that's still to be played has its pan out. Just the pans with notes in the ice come out for that.
 - Only tested: where a pan stands to pour and for spring, and that the streets have room; that a fading pan does go in; that the next winter takes back those that came out; what counts as over the dresser; the hint and the counts that the page shows; that a silent winter reaches summer; and that village 1's untouched winter has the notes and ice that it had before there was a dresser.
 
 **Zoomed out, no panel hides a pan.**
-- Proved: given the sizes of the window and the panels, `Layout.fit` keeps the land's whole height in the window. If any framing of at least two thirds of that height keeps the panels off the streets' two areas, it picks one that does, and no larger one does. No place in those areas is then inside a panel, however far the land slides.
-- Only tested: that the streets of 3,000 villages lie in those areas, with their pans and notes; that the page measures its panels, and draws, listens and takes presses by that framing; that the window changes no note and no ice; and that a press takes the pan that's drawn under it.
-- Only tested, in over a hundred sizes of window, with a mouse and a touch screen: that there is such a framing, with the land over 85% of the window's height; that the panels are whole, apart and legible, and the buttons large enough; and that the longest hint moves none of them. That's in Chromium, with the fonts that it has.
+- Proved: given the sizes of the window and the panels, `Layout.fit` keeps the land's whole height in the window. It makes the land as large as it can be with no panel on the two areas that are set aside for the streets, however far the view slides. That holds whenever the land can fit so at two thirds of the window's height or more.
+- Only tested: that the streets of 3,000 villages lie in those areas, with their pans and notes; that the page measures its panels, and draws, listens and takes presses by that fit; that the window changes no note and no ice; and that a press on an upright pan takes that pan.
+- Only tested, in over a hundred sizes of window, with a mouse and a touch screen: that the land does fit clear of the panels, at over 85% of the window's height; that the panels are whole, apart and legible, and the buttons large enough; and that the longest hint moves none of them. That's in Chromium, with the fonts that it has.
 
 Nothing else about the picture is proved. site/src/app.tests opens the page with a GPU, reads its text, and looks for the sky, sunlight, houses, icicles, drops, pans, splashes, trickles, ice and its shadows, frost, villagers, melted drops and flowers. site/src/dresser.tests works the dresser by mouse, keys and touch, site/src/stage.tests flicks icicles with a mouse, and site/src/panels.tests checks where the panels lie, and flicks on a phone. The dresser's woodwork and pictures, and the pines, smoke and snowflakes have only been looked at, and no test covers the calls that hand a note's tones to the browser, or that Sound wakes audio that the browser has suspended.
 
