@@ -2,6 +2,7 @@
 import ./rules/world { Strike }
 import ./speaker { Speaker }
 import ./viewport { Viewport }
+import ./visit { Pace }
 import ./voices { Voices }
 
 pub var is_on = false
@@ -13,11 +14,16 @@ pub fn toggle() {
 }
 
 // A note is only heard if its drop can be seen.
-pub fn play(strikes: [Strike], viewport: Viewport, seconds: F64) {
+pub fn play(strikes: [Strike], viewport: Viewport, seconds: F64, pace: Pace) {
   claim before Speaker.ring(hertz, _, _) {
     strikes.any(
       strike => viewport.shows_clearly(strike.at) and identical(hertz, strike.note.pitch.hertz())
     )
+  }
+
+  // At the ordinary pace, each note that's seen is heard, however many there are.
+  claim if old @is_on and pace == :ordinary {
+    Speaker.ring.calls.size == strikes.count(strike => viewport.shows_clearly(strike.at))
   }
 
   if not @is_on { return }

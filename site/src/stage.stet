@@ -85,7 +85,7 @@ fn play_frame(canvas: HTMLCanvasElement, edit visit: Visit, edit scene: Scene, s
   strikes = visit.advance(seconds, @pace)
   almanac.follow(visit, strikes, seconds)
   dresser.follow(visit)
-  music.play(strikes, visit.viewport, seconds)
+  music.play(strikes, visit.viewport, seconds, @pace)
   chosen = visit.chosen_pan()?.id
   scene.follow(visit.world, strikes, chosen, F32(seconds))
   scene.draw(canvas, visit.world, visit.viewport.camera())
