@@ -86,10 +86,11 @@ The world moves in ticks, of which the ordinary pace has 60 a second. The proofs
 - Proved: only `music.play` rings the speaker, and only with the pitches of the strikes that it's given and that are in view and behind no panel. Working out what's in view, where the panels are, and a pitch's frequency, is only tested. No test has a note behind the help or a tooltip.
 - Only tested: that just the sunlit icicles drip by themselves; that a pan at rest plays on the beat; where the ground is; that a melted drop lands no later than it should; that the pace and the frame rate change no note and no ice; that each pace keeps its speed at 60 frames a second; and that a drop is drawn where each note is struck, and touches the pan even as that tips.
 
-**At most 40 notes a second are sounded,** beyond a first chord of 12. When the days are hurried, the rest are only seen, even if you flicked them.
-- Proved: the limiter, `Voices`, keeps to that over any run of frames, and leaves a note out only when its allowance has run out.
+**At the ordinary pace, every note that you can see is heard.** When the days are hurried, at most 40 a second are, beyond a first chord of 12, and the rest are only seen, even if you flicked them. The larger a chord is, the softer each of its notes.
+- Proved: at the ordinary pace with the sound on, `music.play` rings the speaker as many times as it's given strikes that are in view and behind no panel.
+- Proved: the limiter, `Voices`, keeps the hurried frames of any run to their limit, however the pace is changed, and leaves a note out only when its allowance has run out.
 - Proved: each of spring's melts has at most 8 notes, and puts off the next by at least a fortieth of a second for each.
-- Only tested: that no note is left out at the ordinary pace, unless you flick a crowd of drops in a pause; and that the page goes by `Voices`, sounds the other notes in view, and is silent while the sound is off.
+- Only tested: that each of those rings is its own strike's pitch; that a chord is softened; and that the page gives `music.play` its pace, goes by `Voices` in a hurry, and is silent while the sound is off.
 
 **A pitch always has the same colour.**
 - Proved: any two pitches' colours differ by at least 40 of 255, in red, green or blue.

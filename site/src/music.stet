@@ -29,7 +29,7 @@ pub fn play(strikes: [Strike], viewport: Viewport, seconds: F64, pace: Pace) {
   if not @is_on { return }
   seen = strikes.filter(strike => viewport.shows_clearly(strike.at))
   micros = (seconds * 1e6).round().to_int_clamped(0, 1_000_000)
-  chord = seen[..@spare_voices.admit(seen.size, micros)]
+  chord = seen[..@spare_voices.admit(seen.size, micros, pace)]
   for strike in chord {
     side = F64(viewport.in_window(strike.at).x) * 2.0 - 1.0
     Speaker.ring(strike.note.pitch.hertz(), side, 1.0 / F64(chord.size).sqrt())

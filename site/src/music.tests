@@ -68,6 +68,8 @@ test "with 20 spares under the middle drips, a day is all heard, and a hurry onl
     totals.push(Speaker.ring.calls.size)
   }
 
-  // Five seconds take in a frame at each end.
-  expect List.filled_by(50, k => totals[k + 51] - totals[k]).all(notes => 100 < notes <= 212)
+  // Five seconds take in a frame at each end, and each of those frames has 24 ticks.
+  in_five_seconds = List.filled_by(50, k => totals[k + 51] - totals[k])
+  expect strikes_in(edit twin, 51 * 24).size > 400 and in_five_seconds[0] > 150
+  expect in_five_seconds.all(notes => notes <= 212)
 }

@@ -16,12 +16,21 @@ test "a tune of 40 notes a second loses none" {
 
 test "a long silence saves up only one chord" {
   var voices = Voices()
-  expect voices.admit(0, 60_000_000) == 0
-  expect voices.admit(100, 0) == 12
-  expect voices.admit(100, 0) == 0
+  pace = each(Pace.days, :weeks)
+  expect voices.admit(0, 60_000_000, pace) == 0
+  expect voices.admit(100, 0, pace) == 12
+  expect voices.admit(100, 0, pace) == 0
 }
 
-test "at the ordinary pace, all of village 5's spring is sounded" {
+test "the ordinary pace sounds any chord, even after a hurry, and saves up for the next hurry" {
+  var voices = Voices()
+  expect voices.admit(100, 0, :weeks) == 12
+  expect voices.admit(100, 0, :ordinary) == 100
+  expect voices.admit(100, 100_000, :ordinary) == 100
+  expect voices.admit(100, 0, :weeks) == 4
+}
+
+test "at the ordinary pace, village 5's spring is no denser than a hurry may be" {
   set_time_limit(120s)
   var world = World.after(5, seasons.winter_days * sun.ticks_per_day), frames = List<Frame>()
   while world.season is :spring(_, _) {
@@ -39,6 +48,6 @@ test "all year at the ordinary pace, no note is left out, however uneven the fra
   while visit.world.season is not :summer(_) {
     micros = rng.between(4000, longest_frame)
     struck = visit.advance(F64(micros) / 1e6, :ordinary).size
-    expect voices.admit(struck, micros) == struck
+    expect voices.admit(struck, micros, :ordinary) == struck
   }
 }

@@ -6,8 +6,8 @@ pub const winter_days = 28
 const spring_haste = 4
 const longest_rest = 6
 
-// Spring plays no more than the page can sound. That allows 12 notes at once, but a slow frame can
-// have four others beside a chord.
+// Spring is no denser than hurried music may be, since more would only be noise. That allows 12
+// notes at once, but a slow frame can have four others beside a chord.
 pub const largest_chord = 8
 const most_notes_a_second = 40
 const ticks_per_second = 60

@@ -482,7 +482,7 @@ fn World.pass_spring(edit self, layers: Int) {
 
   claim @water.ice.layers.is_prefix_of(old @water.ice.layers)
 
-  // It never melts more than can be heard, which is 40 notes a second.
+  // It never melts more than 40 notes a second.
   claim @water.echoes.size - old @water.echoes.size <= 8
   claim if @season is :spring(_, melts_at) {
     (@water.echoes.size - old @water.echoes.size) * 60 <= 40 * (melts_at - @tick)
