@@ -643,3 +643,51 @@ test "a visit that points, presses and drags among the icicles has the same note
 
   expect visit.world.water.ice == twin.water.ice
 }
+
+// A phone that has been dragged until the top street's stockpot is in the middle.
+fn on_a_phone() -> Visit {
+  var visit = Visit(1, usual_day)
+  visit.viewport.resize(390.0, 780.0)
+  (x, _) = pixel_of(visit, pots_icicle.center(), 390.0, 780.0)
+  visit.handle(:motion(Motion { x: 0.0, y: 0.0, dx: 195.0 - x }))
+  expect (visit.viewport.middle().x - 408.5).abs() < 0.01
+  visit
+}
+
+// Lets this many tenths of a second pass, and returns whether the view moved.
+fn drifts_in(edit visit: Visit, tenths: Int, pace: Pace) -> Bool {
+  before = visit.viewport.middle()
+  for _ in 0..tenths { _ = visit.advance(0.1, pace) }
+  visit.viewport.middle() != before
+}
+
+fn tap_the_pots_icicle(edit visit: Visit) {
+  (x, y) = pixel_of(visit, vec2(408.5, 84), 390.0, 780.0)
+  give(edit visit, [:touch(x, y), :press, :tap, :leave])
+}
+
+test "a phone's view stays on the pot through 40 seconds of flicks, and drifts 15 after the last" {
+  var visit = on_a_phone()
+  for _ in 0..40 {
+    expect not drifts_in(edit visit, 10, :ordinary)
+    tap_the_pots_icicle(edit visit)
+  }
+
+  expect flicked_roots(visit).has(pots_icicle)
+  expect not drifts_in(edit visit, 149, :ordinary) and drifts_in(edit visit, 2, :ordinary)
+}
+
+test "a phone's view stays where it is through a pause of 40 seconds, and then drifts again" {
+  var visit = on_a_phone()
+  expect not drifts_in(edit visit, 400, :paused) and drifts_in(edit visit, 1, :ordinary)
+}
+
+test "a flick that makes no drop doesn't hold the view" {
+  var visit = on_a_phone()
+  for _ in 0..2 {
+    tap_the_pots_icicle(edit visit)
+    expect flicked_roots(visit) == [pots_icicle] and not drifts_in(edit visit, 100, :paused)
+  }
+
+  expect drifts_in(edit visit, 1, :ordinary)
+}
