@@ -22,7 +22,7 @@ pub type Viewport {
   layout: Layout = Layout { width: 1, height: 1 },
   framing: Framing = Framing { top: 0, height: 1 },
   music: F64 = 0.2,
-  steered_for: F64 = 0.0,
+  pub readonly steered_for: F64 = 0.0,
 }
 
 pub fn Viewport.new() -> Viewport { Viewport { zoom: Zoom(x: 0.2) } }

@@ -129,6 +129,9 @@ pub fn Visit.handle(edit self, input: Input) {
     }
   }
 
+  // Whatever makes a drop holds the view for 15 seconds.
+  claim if @world.drops.size > old @world.drops.size { @viewport.steered_for == 15.0 }
+
   // A press on an icicle needs an empty hand and touches no pan. It's good for one tap at most.
   claim if input is :press and @pressed is not none {
     @world.held is none and identical(@world, old @world)
@@ -334,6 +337,11 @@ pub fn Visit.advance(edit self, seconds: F64, pace: Pace) -> List<Strike> {
   // have.
   claim every strike in result { (old @world).shows_drop_of(strike) }
   claim @world.water.has_the_pans_of(old @world.water)
+
+  // The view doesn't move in a pause, or until its hold has run out.
+  claim if pace == :paused or old @viewport.steered_for - seconds > 0.0 {
+    identical(@viewport.zoom, old @viewport.zoom)
+  }
 
   // The ticks that don't fit in a slow frame are lost, and not made up later.
   @ticks_due += seconds * pace.ticks_per_second
