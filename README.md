@@ -23,6 +23,7 @@ A click or a tap flicks one drop from any icicle, on an eave or on the ice, in s
 - **Which icicle.** It's the one that's drawn nearest the pointer, and the hint says when you can flick it. A press on a pan still takes the pan, and a flick beside one leaves it alone.
 - **What doesn't flick.** A drag or a pinch moves the view, even if it begins on an icicle. With a pan in your hand, a click pays no heed to the icicles.
 - **One drop at a time.** An icicle gives no second flicked drop while the first clings to it. During a pause, the drop waits at the tip.
+- **The view waits for you.** A narrow window drifts after the music, but a flick that makes a drop holds it for 15 seconds, as a drag does. During a pause it doesn't drift at all.
 - A flick that makes no drop changes nothing, and the hint says why.
 
 Where the ticket was silent:
@@ -35,7 +36,7 @@ Where the ticket was silent:
 - As with the sun's drops, the beat is for pans at rest. One that you or a villager carry into a drop's way rings when they meet.
 - A flicked drop begins partly swollen, so that it shows at once, even in a pause.
 - The hint gives a refused flick's reason for as long as that holds, but for at least two seconds and at most six. It stops sooner if you press again, or point at another icicle that you can flick. A refusal at the dresser comes before the offer of an icicle.
-- A flick doesn't steer the view, so a narrow window goes on drifting after the music, yours included. The hint follows whatever that brings under the pointer.
+- A hold on the view runs out in real time, even in a pause, but not while a pan is in your hand. When the view drifts, the hint follows whatever that brings under the pointer.
 
 ## The dresser
 
@@ -116,6 +117,10 @@ The world moves in ticks, of which the ordinary pace has 60 a second. The proofs
 - Proved: a press that chooses an icicle, and its flick, change nothing in the world but for that drop, so no pan is picked up, moved or made yours. A flick that makes no drop changes nothing there at all.
 - Proved: in winter, up to the last night, a flick is refused just when the icicle has gone, or your last drop from it still clings. In spring and summer, every flick is refused. Once a drop is made, all that's proved above of drops and notes holds for it too.
 - Only tested: the hint; that a flicked drop is drawn, falls and rings on the beat; that it keeps apart from the sun's drops on the same icicle; that the sun's drips go on as before; that the last night takes flicks, and still ends by dawn; and that village 1's winter with no flicks has the notes and ice that it had before.
+
+**The view doesn't slide away while you play or pause.**
+- Proved: any key or press that makes a drop sets the view's hold to 15 seconds. No frame moves the view in a pause, or while some of that hold is left.
+- Only tested: that the hold lasts those 15 seconds, and the view then drifts again; and that a refused flick doesn't hold it.
 
 **The villagers leave your pans alone.**
 - Proved: no tick moves a pan that you're holding or that's marked as yours, and no tick clears that mark until winter begins. Picking a pan up or putting it down clears no mark, loses no note, and moves no pan that wasn't in your hand.

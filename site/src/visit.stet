@@ -130,7 +130,7 @@ pub fn Visit.handle(edit self, input: Input) {
   }
 
   // Whatever makes a drop holds the view for 15 seconds.
-  claim if @world.drops.size > old @world.drops.size { @viewport.steered_for == 15.0 }
+  claim if @world.drops.size > old @world.drops.size { @viewport.held_for == 15.0 }
 
   // A press on an icicle needs an empty hand and touches no pan. It's good for one tap at most.
   claim if input is :press and @pressed is not none {
@@ -175,7 +175,10 @@ fn Visit.press(edit self) {
 
 fn Visit.tap(edit self) {
   if @pressed.take() is some(icicle) and @world.held is none {
-    if @world.flick(icicle) is some(reason) { @refused = (:no_drop(icicle, reason), 0.0) }
+    match @world.flick(icicle) {
+      none => @viewport.hold()
+      some(reason) => @refused = (:no_drop(icicle, reason), 0.0)
+    }
   } else {
     @release()
   }
@@ -339,7 +342,7 @@ pub fn Visit.advance(edit self, seconds: F64, pace: Pace) -> List<Strike> {
   claim @world.water.has_the_pans_of(old @world.water)
 
   // The view doesn't move in a pause, or until its hold has run out.
-  claim if pace == :paused or old @viewport.steered_for - seconds > 0.0 {
+  claim if pace == :paused or old @viewport.held_for - seconds > 0.0 {
     identical(@viewport.zoom, old @viewport.zoom)
   }
 
@@ -350,7 +353,7 @@ pub fn Visit.advance(edit self, seconds: F64, pace: Pace) -> List<Strike> {
 
   if edit @refused is some(refused) { refused.1 += seconds }
   if @world.held is none {
-    @viewport.drift_after(strikes.map(strike => strike.at), seconds)
+    @viewport.drift_after(strikes.map(strike => strike.at), seconds, is_paused: pace == :paused)
   }
 
   strikes

@@ -589,7 +589,7 @@ test "the icicle that's flicked is the one that was pressed, though the view has
   var visit = as_it_opens()
   visit.viewport.resize(400.0, land.height)
   give(edit visit, [:point(208.5, 84.0), :press])
-  _ = visit.advance(0.1, :paused)
+  _ = visit.advance(0.1, :ordinary)
   expect visit.chosen_icicle()?.root != pots_icicle
   visit.handle(:tap)
   expect flicked_roots(visit) == [pots_icicle]
