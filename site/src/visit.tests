@@ -5,6 +5,7 @@ import ./rules/land
 import ./scene/drips { Bead }
 import ./scene/kitchenware { Look }
 import ./scene/light { Light }
+import ./scene/players { Players }
 
 // In a window of this size, a pixel is a cell.
 fn first_morning() -> Visit {
@@ -690,4 +691,66 @@ test "a flick that makes no drop doesn't hold the view" {
   }
 
   expect drifts_in(edit visit, 1, :ordinary)
+}
+
+// Plays a frame as the page does, so that the pans look as they would on it.
+fn draw_frame(edit visit: Visit, edit players: Players, seconds: F64, pace: Pace) {
+  strikes = visit.advance(seconds, pace)
+  players.follow(visit.world, strikes, none, F32(seconds))
+}
+
+// Whether the pan itself is painted here, and not just its glow, at this moment of its wobble.
+fn is_painted(look: Look, place: Vec2, seconds: F32 = 0) -> Bool {
+  look.paint(place, Light(0, seconds, 0.01, 0)).a > 0.999
+}
+
+// The middle of each cell in which a pan is painted, from the top down.
+fn painted_places(look: Look) -> List<Vec2> {
+  List
+    .filled_by(41 * 30, k => look.foot + vec2(F32(k % 41 - 20), F32(k / 41) - 29.5))
+    .filter(place => is_painted(look, place))
+}
+
+test "from when the pot begins to tip until it's upright, a press anywhere on it takes it" {
+  set_time_limit(120s)
+  var visit = as_it_opens(), players = Players(visit.world), moments = 0
+  for clicks in 1..=3 {
+    click(edit visit, 408.0, 84.0)
+    if clicks < 3 {
+      for _ in 0..66 { draw_frame(edit visit, edit players, 1 / 60.0, :ordinary) }
+    }
+  }
+
+  while players.looks[0].tilt == 0 { draw_frame(edit visit, edit players, 1 / 60.0, :ordinary) }
+  while players.looks[0].tilt > 0.001 {
+    var paused = copy visit
+    places = painted_places(players.looks[0])
+    for place in reverse places {
+      paused.handle(:point(F64(place.x), F64(place.y)))
+      expect paused.chosen_pan()?.id == 0
+    }
+
+    paused.handle(:press)
+    expect paused.world.held == 0 and places.size > 250
+    paused.handle(:tap)
+    expect paused.world.drops == visit.world.drops
+    draw_frame(edit visit, edit players, 1 / 60.0, :ordinary)
+    moments += 1
+  }
+
+  click(edit visit, 408.0, 84.0)
+  expect moments > 100 and flicked_roots(visit) == [pots_icicle]
+}
+
+test "while the pot rights itself in a pause, a click on it at 410, 91 takes it and makes no drop" {
+  var visit = as_it_opens(), players = Players(visit.world)
+  for frames in [11, 11, 19] {
+    click(edit visit, 408.0, 84.0)
+    for _ in 0..frames { draw_frame(edit visit, edit players, 0.1, :ordinary) }
+  }
+
+  draw_frame(edit visit, edit players, 1.0, :paused)
+  expect is_painted(players.looks[0], vec2(410, 91))
+  click(edit visit, 410.0, 91.0)
+  expect flicked_roots(visit).is_empty() and visit.world.placed.has(0)
 }

@@ -8,7 +8,7 @@ import ./light { Light }
 import ./splashes { Splash }
 
 // `tick` is the world's, as of the last frame.
-pub type Players { looks: List<Look>, splashes: List<Splash> = [], tick: Int }
+pub type Players { pub readonly looks: List<Look>, splashes: List<Splash> = [], tick: Int }
 
 pub fn Players.new(world: World) -> Players {
   Players { looks: world.water.pans.map(Look.of), tick: world.tick }
