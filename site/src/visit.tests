@@ -754,3 +754,60 @@ test "while the pot rights itself in a pause, a click on it at 410, 91 takes it 
   click(edit visit, 410.0, 91.0)
   expect flicked_roots(visit).is_empty() and visit.world.placed.has(0)
 }
+
+fn is_painted_near(look: Look, place: Vec2) -> Bool {
+  [vec2(0, 0), vec2(1, 0), vec2(-1, 0), vec2(0, 1), vec2(0, -1)].any(
+    offset => is_painted(look, place + offset)
+  )
+}
+
+type Pose = leaning | wobbling | sliding | held | fading
+
+test "however the pans lean, wobble and slide, a press takes the one that's painted on top" {
+  set_time_limit(120s)
+  var rng = random.new(each(1, 2, 3)), poses = Set<Pose>(), tried = 0
+  var visit = Visit(rng.below(1_000_000), rng.between(8, 20)), players = Players(visit.world)
+  visit.viewport.resize(land.width, land.height)
+  for _ in 0..600 {
+    // Some pans are stood as close as they can be, and the keys carry others or put them away.
+    mouths = visit.world.water.pans.map(pan => pan.mouth())
+    if rng.chance(0.05) {
+      drag(edit visit, mouths[rng.below(mouths.size)], mouths[rng.below(mouths.size)])
+    }
+
+    if rng.chance(0.05) { give(edit visit, [:next_pan, :nudge(4, -16)]) }
+    if rng.chance(0.02) { visit.handle(:put_away) }
+    draw_frame(edit visit, edit players, F64(rng.between(4, 100)) / 1000, Pace.all[rng.below(4)])
+
+    (pans, seconds) = (copy visit.world.water.pans, F32(rng.float()))
+    solid = players.looks.map(look => Look { ..look, opacity: look.opacity.ceil(), level: 0 })
+    for pan in pans {
+      look = solid[pan.id]
+      place = look.foot + vec2(F32(rng.float() * 40.0 - 20.0), F32(rng.float() * -26.0))
+      if not is_painted(look, place, seconds: seconds) { continue }
+      if solid[pan.id + 1..].any(above => is_painted_near(above, place)) { continue }
+
+      visit.handle(:touch(F64(place.x), F64(place.y)))
+      expect visit.chosen_icicle() is none
+      if not pan.is_in_play() {
+        poses.add(:fading)
+        continue
+      }
+
+      if 0.1 < look.tilt < 0.9 { poses.add(:leaning) }
+      if not is_painted(look, place) { poses.add(:wobbling) }
+      if (look.foot - Look.of(pan).foot).length() > 2 { poses.add(:sliding) }
+      if visit.world.held == pan.id { poses.add(:held) }
+      if visit.world.held is none { expect visit.chosen_pan()?.id == pan.id }
+      tried += 1
+      if visit.world.held != pan.id and rng.chance(0.99) { continue }
+
+      visit.handle(:press)
+      expect visit.world.held == pan.id and visit.world.water.pans[pan.id].at == pan.at
+      visit.handle(:tap)
+      break
+    }
+  }
+
+  expect poses == Set.of(Pose.all) and tried > 2000 and flicked_roots(visit).is_empty()
+}
