@@ -20,7 +20,7 @@ Press `?` for the keys.
 
 A click or a tap flicks one drop from any icicle, on an eave or on the ice, in sun or shade, at any pace or zoom. The drop swells, falls and lands like any other, so it rings a pan on the beat or sinks into the snow. The sun's own drips go on as before.
 
-- **Which icicle.** It's the one that's drawn nearest the pointer, and the hint says when you can flick it. A press on a pan still takes the pan, and a flick beside one leaves it alone.
+- **Which icicle.** It's the one that's drawn nearest the pointer, and the hint says when you can flick it. A press anywhere that a pan is drawn, at any tilt and handles included, takes that pan and makes no drop. A flick beside one leaves it alone.
 - **What doesn't flick.** A drag or a pinch moves the view, even if it begins on an icicle. With a pan in your hand, a click pays no heed to the icicles.
 - **One drop at a time.** An icicle gives no second flicked drop while the first clings to it. During a pause, the drop waits at the tip.
 - **The view waits for you.** A narrow window drifts after the music, but a flick that makes a drop holds it for 15 seconds, as a drag does. During a pause it doesn't drift at all.
@@ -30,7 +30,7 @@ Where the ticket was silent:
 - **From spring until the next winter, a flick makes no drop,** since spring plays only the winter's notes. An icicle counts only as far as it hasn't melted.
 - **On the last night, a flick works until it's too late for the ice.** It's refused if its drop, falling all the way to the ground, would leave too little time to empty every pan by dawn. So flicks never put off the thaw.
 - On any other night, what a flick spills after the frost lies wet until the next night's.
-- A finger may miss an icicle by 16 pixels, and a mouse or a pen by 4. A press that's on a pan, or nearer to one than to any icicle, is never a flick. For that, a pan that's pouring counts both upright and tipped.
+- A finger may miss an icicle by 16 pixels, and a mouse or a pen by 4. A press that's on a pan, or nearer to one than to any icicle, is never a flick. For that, a pan counts as it's drawn, and one that's pouring also both upright and tipped. So a press on one that you've put away, as it fades, neither flicks nor takes it.
 - The icicle is chosen as you press, and flicked as you let go. If the frost has covered it in between, there's no drop.
 - A drop of the sun's that clings to an icicle doesn't stop a flick. If the two might fall as one, yours waits a beat longer, so that each note has a drop that you can see.
 - As with the sun's drops, the beat is for pans at rest. One that you or a villager carry into a drop's way rings when they meet.
@@ -68,7 +68,7 @@ Where the ticket was silent:
 - A street is its paving, so a panel may cover the arches beneath the lowest. Room is also left for a pan that's tipping, or that a villager is carrying.
 - The room that's left is enough for any village, so all of them are drawn at the same size.
 - Where the controls are short of room, Sound has its word under its icon and is narrower. With a touch screen it's still at least as large as Help, and the other buttons keep their sizes.
-- A press takes the pan that's drawn on top there, handles included, going by how it stands upright. A press that just misses takes the pan whose mouth is nearest, unless it's a flick.
+- A press takes the pan that's drawn on top there, with all that it wobbles through as it rings. One that's sliding, or that the keys are holding, is caught where it's seen. A press that just misses takes the pan whose mouth is nearest, unless it's a flick.
 
 ## Its rules
 
@@ -136,7 +136,7 @@ The world moves in ticks, of which the ordinary pace has 60 a second. The proofs
 
 **Zoomed out, no panel hides a pan.**
 - Proved: given the sizes of the window and the panels, `Layout.fit` keeps the land's whole height in the window. It makes the land as large as it can be with no panel on the two areas that are set aside for the streets, however far the view slides. That holds whenever the land can fit so at two thirds of the window's height or more.
-- Only tested: that the streets of 3,000 villages lie in those areas, with their pans and notes; that the page measures its panels, and draws, listens and takes presses by that fit; that the window changes no note and no ice; and that a press on an upright pan takes that pan.
+- Only tested: that the streets of 3,000 villages lie in those areas, with their pans and notes; that the page measures its panels, and draws, listens and takes presses by that fit; that the window changes no note and no ice; and that a press on a pan takes that pan, however it leans.
 - Only tested, in over a hundred sizes of window, with a mouse and a touch screen: that the land does fit clear of the panels, at over 85% of the window's height; that the panels are whole, apart and legible, and the buttons large enough; and that the longest hint moves none of them. That's in Chromium, with the fonts that it has.
 
 Nothing else about the picture is proved. site/src/app.tests opens the page with a GPU, reads its text, and looks for the sky, sunlight, houses, icicles, drops, pans, splashes, trickles, ice and its shadows, frost, villagers, melted drops and flowers. site/src/dresser.tests works the dresser by mouse, keys and touch, site/src/stage.tests flicks icicles with a mouse, and site/src/panels.tests checks where the panels lie, and flicks on a phone. The dresser's woodwork and pictures, and the pines, smoke and snowflakes have only been looked at, and no test covers the calls that hand a note's tones to the browser, or that Sound wakes audio that the browser has suspended.
@@ -158,6 +158,6 @@ Nothing else about the picture is proved. site/src/app.tests opens the page with
 
 ## The code
 
-It's all in site/src. rules/ is the world, with no drawing in it: start with world.stet, and then water.stet, which follows a note from its pan to the ice and back. dresser.stet and shelves.stet there are their parts for the dresser, and flicks.stet is the world's part for flicks. scene/ draws it, from scene.stet, and has no images, since each shape is cut out by a shader. The other files are the page. site/style.css places the panels, and framing.stet fits the land among them.
+It's all in site/src. rules/ is the world, with no drawing in it: start with world.stet, and then water.stet, which follows a note from its pan to the ice and back. dresser.stet and shelves.stet there are their parts for the dresser, and flicks.stet is the world's part for flicks. scene/ draws it, from scene.stet, and has no images, since each shape is cut out by a shader. The other files are the page. Its `Visit` keeps the pans as they're drawn, so that a press and the picture go by the same shapes. site/style.css places the panels, and framing.stet fits the land among them.
 
 The page uses Stet's look, icons, dialog, tooltips, shortcuts and gestures, and extra/zoomable's rules and buttons. It leaves out the `Zoomable` view, which enlarges finished markup, because here the camera has to zoom for the picture to stay sharp, and a drag may be meant for a pan. The dresser doesn't use extra/sortable, since a pan is dragged to a place in the picture and not into a list. The hint is a line of text and not a toast, since it follows what the pointer is on.

@@ -87,8 +87,8 @@ fn play_frame(canvas: HTMLCanvasElement, edit visit: Visit, edit scene: Scene, s
   dresser.follow(visit)
   music.play(strikes, visit.viewport, seconds, @pace)
   chosen = visit.chosen_pan()?.id
-  scene.follow(visit.world, strikes, chosen, F32(seconds))
-  scene.draw(canvas, visit.world, visit.viewport.camera())
+  scene.follow(visit.world, F32(seconds))
+  scene.draw(canvas, visit.world, visit.players, chosen, visit.viewport.camera())
   @zoom = visit.viewport.zoom.scale
   @cursor = if visit.world.held is not none {
     "grabbing"

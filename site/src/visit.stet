@@ -9,6 +9,7 @@ import ./rules/sun
 import ./rules/world { NoDrop, Strike, World, most_ticks_a_frame }
 import ./scene/drips { Spike }
 import ./scene/kitchenware
+import ./scene/players { Players }
 import ./scene/thaw
 import ./viewport { Viewport }
 
@@ -67,9 +68,11 @@ fn Pointer.slack(self) -> F64 {
 // `grip` goes from the pointer to the base of the pan that it holds. `ticks_due` begins at a half,
 // so that a frame's jitter doesn't decide whether it gets a tick. `offered` is a pan that was taken
 // out by a click, until it's put down. `refused` is the last refusal, with how long ago it was.
-// `pressed` is the icicle that a press began on, which is flicked if that ends as a tap.
+// `pressed` is the icicle that a press began on, which is flicked if that ends as a tap. `players`
+// has the pans as they're drawn, which is what a press goes by.
 pub type Visit {
   pub readonly world: World,
+  pub readonly players: Players,
   pub viewport: Viewport,
   pointer: Pointer? = none,
   grip: Vec2? = none,
@@ -80,7 +83,8 @@ pub type Visit {
 }
 
 pub fn Visit.new(seed: Int, day: Int) -> Visit {
-  Visit { world: World.after(seed, morning_of(day)), viewport: Viewport() }
+  world = World.after(seed, morning_of(day))
+  Visit { players: Players(world), world, viewport: Viewport() }
 }
 
 pub fn Visit.handle(edit self, input: Input) {
@@ -185,12 +189,21 @@ fn Visit.tap(edit self) {
 }
 
 fn Visit.pick_up(edit self) {
-  // A finger has no arrows to carry a pan from the middle of the view, so it can take hold there.
-  is_offered = @offered is some(offered) and @is_within_reach(@world.water.pans[offered])
-  if not is_offered { @let_go() }
+  // A finger has no arrows to carry a pan from the middle of the view, so it can take hold there,
+  // even by a near miss.
+  drawn = @pan_under_pointer()
+  is_in_hand = match drawn {
+    some(pan) => @world.held == pan.id
+    none => @offered is some(offered) and @is_within_reach(@world.water.pans[offered])
+  }
+
+  if not is_in_hand { @let_go() }
   (some(pan), some(pointer)) = (@pan_at_hand(), @pointer) else return
-  @grip = pan.at.center() - @place_of(pointer)
-  @world.hold(pan.id, pan.at)
+
+  // A pan that's still sliding to its place is caught where it's seen.
+  base = if drawn is none { pan.at } else { @players.looks[pan.id].base() }
+  @grip = base.center() - @place_of(pointer)
+  @world.hold(pan.id, base)
 }
 
 // Goes through the pans that are in view, from left to right, without making any the visitor's.
@@ -289,11 +302,15 @@ pub fn Visit.chosen_pan(self) -> Pan? {
 fn Visit.pan_at_hand(self) -> Pan? {
   pans = @world.water.pans
   if @world.held is some(pan) { return pans[pan] }
+  if @pan_under_pointer() is some(pan) { return pan }
 
+  at = Cell.under(@place_of(try @pointer))
+  pans.filter(pan => @is_within_reach(pan)).min_by(pan => pan.mouth().steps_to(at))
+}
+
+fn Visit.pan_under_pointer(self) -> Pan? {
   at = @place_of(try @pointer)
-  near = pans.filter(pan => @is_within_reach(pan))
-  if near.last_where(pan => kitchenware.covers(pan, at)) is some(pan) { return pan }
-  near.min_by(pan => pan.mouth().steps_to(Cell.under(at)))
+  @world.water.pans.last_where(pan => pan.is_in_play() and @players.shows(pan.id, at))
 }
 
 // The icicle from which a tap would flick a drop.
@@ -312,8 +329,9 @@ pub fn Visit.chosen_icicle(self) -> Icicle? {
   (icicle, gap) = try @icicle_within(@viewport.cells_in(pointer.slack()), of: at)
   water = @world.water
   is_for_a_pan = water.pans.any(
-    pan => pan.is_in_play()
-      and kitchenware.gap_to(pan, at, not water.unpoured(pan.id).is_empty()) < max(gap, 0)
+    pan => @players.shows(pan.id, at, within: max(gap, 0))
+      or (pan.is_in_play()
+        and kitchenware.gap_to(pan, at, not water.unpoured(pan.id).is_empty()) < max(gap, 0))
   )
   if is_for_a_pan { none } else { icicle }
 }
@@ -350,6 +368,7 @@ pub fn Visit.advance(edit self, seconds: F64, pace: Pace) -> List<Strike> {
   @ticks_due += seconds * pace.ticks_per_second
   strikes = @world.run_frame(@ticks_due.to_int_clamped(0, most_ticks_a_frame))
   @ticks_due -= @ticks_due.floor()
+  @players.follow(@world, strikes, F32(seconds))
 
   if edit @refused is some(refused) { refused.1 += seconds }
   if @world.held is none {

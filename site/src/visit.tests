@@ -5,7 +5,6 @@ import ./rules/land
 import ./scene/drips { Bead }
 import ./scene/kitchenware { Look }
 import ./scene/light { Light }
-import ./scene/players { Players }
 
 // In a window of this size, a pixel is a cell.
 fn first_morning() -> Visit {
@@ -69,6 +68,7 @@ test "in any window, however the pans are crowded, the pointer chooses the one t
   heap = Cell.near(rng.below(land.width), rng.below(land.height))
   for pan in copy visit.world.water.pans {
     if rng.chance(0.7) { drag(edit visit, pan.mouth(), heap) }
+    _ = visit.advance(1.0, :paused)
   }
 
   (width, height) = (F64(rng.between(360, 1600)), F64(rng.between(360, 1000)))
@@ -468,7 +468,8 @@ test "a click anywhere down the pot's icicle rings F3 at any pace, and leaves th
 test "four clicks ring F3, F3, F3 and D4, though the pot is tipping at the last" {
   var visit = as_it_opens(), row = each(84.0, 89.0)
   for pitch in ["F3", "F3", "F3", "D4"] {
-    click(edit visit, 408.5, row)
+    // The tipping pot covers the end of the icicle.
+    click(edit visit, 408.5, if pitch == "D4" { 84.0 } else { row })
     expect hear_the_pot(edit visit) == [pitch]
   }
 
@@ -693,12 +694,6 @@ test "a flick that makes no drop doesn't hold the view" {
   expect drifts_in(edit visit, 1, :ordinary)
 }
 
-// Plays a frame as the page does, so that the pans look as they would on it.
-fn draw_frame(edit visit: Visit, edit players: Players, seconds: F64, pace: Pace) {
-  strikes = visit.advance(seconds, pace)
-  players.follow(visit.world, strikes, none, F32(seconds))
-}
-
 // Whether the pan itself is painted here, and not just its glow, at this moment of its wobble.
 fn is_painted(look: Look, place: Vec2, seconds: F32 = 0) -> Bool {
   look.paint(place, Light(0, seconds, 0.01, 0)).a > 0.999
@@ -713,18 +708,18 @@ fn painted_places(look: Look) -> List<Vec2> {
 
 test "from when the pot begins to tip until it's upright, a press anywhere on it takes it" {
   set_time_limit(120s)
-  var visit = as_it_opens(), players = Players(visit.world), moments = 0
+  var visit = as_it_opens(), moments = 0
   for clicks in 1..=3 {
     click(edit visit, 408.0, 84.0)
     if clicks < 3 {
-      for _ in 0..66 { draw_frame(edit visit, edit players, 1 / 60.0, :ordinary) }
+      for _ in 0..66 { _ = visit.advance(1 / 60.0, :ordinary) }
     }
   }
 
-  while players.looks[0].tilt == 0 { draw_frame(edit visit, edit players, 1 / 60.0, :ordinary) }
-  while players.looks[0].tilt > 0.001 {
+  while visit.players.looks[0].tilt == 0 { _ = visit.advance(1 / 60.0, :ordinary) }
+  while visit.players.looks[0].tilt > 0.001 {
     var paused = copy visit
-    places = painted_places(players.looks[0])
+    places = painted_places(visit.players.looks[0])
     for place in reverse places {
       paused.handle(:point(F64(place.x), F64(place.y)))
       expect paused.chosen_pan()?.id == 0
@@ -734,7 +729,7 @@ test "from when the pot begins to tip until it's upright, a press anywhere on it
     expect paused.world.held == 0 and places.size > 250
     paused.handle(:tap)
     expect paused.world.drops == visit.world.drops
-    draw_frame(edit visit, edit players, 1 / 60.0, :ordinary)
+    _ = visit.advance(1 / 60.0, :ordinary)
     moments += 1
   }
 
@@ -743,14 +738,14 @@ test "from when the pot begins to tip until it's upright, a press anywhere on it
 }
 
 test "while the pot rights itself in a pause, a click on it at 410, 91 takes it and makes no drop" {
-  var visit = as_it_opens(), players = Players(visit.world)
+  var visit = as_it_opens()
   for frames in [11, 11, 19] {
     click(edit visit, 408.0, 84.0)
-    for _ in 0..frames { draw_frame(edit visit, edit players, 0.1, :ordinary) }
+    for _ in 0..frames { _ = visit.advance(0.1, :ordinary) }
   }
 
-  draw_frame(edit visit, edit players, 1.0, :paused)
-  expect is_painted(players.looks[0], vec2(410, 91))
+  _ = visit.advance(1.0, :paused)
+  expect is_painted(visit.players.looks[0], vec2(410, 91))
   click(edit visit, 410.0, 91.0)
   expect flicked_roots(visit).is_empty() and visit.world.placed.has(0)
 }
@@ -766,7 +761,7 @@ type Pose = leaning | wobbling | sliding | held | fading
 test "however the pans lean, wobble and slide, a press takes the one that's painted on top" {
   set_time_limit(120s)
   var rng = random.new(each(1, 2, 3)), poses = Set<Pose>(), tried = 0
-  var visit = Visit(rng.below(1_000_000), rng.between(8, 20)), players = Players(visit.world)
+  var visit = Visit(rng.below(1_000_000), rng.between(8, 20))
   visit.viewport.resize(land.width, land.height)
   for _ in 0..600 {
     // Some pans are stood as close as they can be, and the keys carry others or put them away.
@@ -777,10 +772,10 @@ test "however the pans lean, wobble and slide, a press takes the one that's pain
 
     if rng.chance(0.05) { give(edit visit, [:next_pan, :nudge(4, -16)]) }
     if rng.chance(0.02) { visit.handle(:put_away) }
-    draw_frame(edit visit, edit players, F64(rng.between(4, 100)) / 1000, Pace.all[rng.below(4)])
+    _ = visit.advance(F64(rng.between(4, 100)) / 1000, Pace.all[rng.below(4)])
 
     (pans, seconds) = (copy visit.world.water.pans, F32(rng.float()))
-    solid = players.looks.map(look => Look { ..look, opacity: look.opacity.ceil(), level: 0 })
+    solid = visit.players.looks.map(look => Look { ..look, opacity: look.opacity.ceil(), level: 0 })
     for pan in pans {
       look = solid[pan.id]
       place = look.foot + vec2(F32(rng.float() * 40.0 - 20.0), F32(rng.float() * -26.0))
@@ -803,7 +798,8 @@ test "however the pans lean, wobble and slide, a press takes the one that's pain
       if visit.world.held != pan.id and rng.chance(0.99) { continue }
 
       visit.handle(:press)
-      expect visit.world.held == pan.id and visit.world.water.pans[pan.id].at == pan.at
+      expect visit.world.held == pan.id
+      expect (Look.of(visit.world.water.pans[pan.id]).foot - look.foot).length() < 0.75
       visit.handle(:tap)
       break
     }

@@ -1,5 +1,6 @@
 // The pans. Each is drawn cut away, to show how full it is and the colour of its note.
 import shading { Quad, Rgb, Rgba, Vec2, abs, direction, exp, mix, rgb, saturate, sin, srgb, vec2 }
+import ../rules/land { Cell }
 import ../rules/pans { Kind, Note, Pan }
 import ../rules/scale { Pitch }
 import ../rules/water { fading_ticks }
@@ -7,6 +8,9 @@ import ./brush { Brush, box, line }
 import ./light { Light }
 
 const outline = 0.55
+
+// How far a pan that's just been struck rocks to each side, in radians.
+const wobble = 0.04
 
 // How far a pan turns when it tips, in radians. It still catches drops, so a shallow one turns less
 // and stays as wide as its mouth.
@@ -59,6 +63,9 @@ pub fn Look.of(pan: Pan) -> Look {
 
 fn foot_of(pan: Pan) -> Vec2 { pan.at.center() - vec2(0, 0.5) }
 
+// Where a pan would have to be, to rest just as this is drawn.
+pub fn Look.base(self) -> Cell { Cell.under(@foot + vec2(0, 0.5)) }
+
 // Shows the water that's in the pan, with any that it has still to pour out.
 pub fn Look.fill(edit self, pan: Pan, unpoured: [Note]) {
   pitch = unpoured.first()?.pitch else pan.water.last()?.pitch else pan.pitch()
@@ -99,7 +106,7 @@ fn Look.center(self) -> Vec2 {
 pub fn Look.quad(self) -> Quad { Quad.square(@center(), 24) }
 
 pub fn Look.paint(self, place: Vec2, light: Light) -> Rgba {
-  angle = @tilt * @full_tilt + sin(light.seconds * 40) * @ringing * 0.04
+  angle = @tilt * @full_tilt + sin(light.seconds * 40) * @ringing * wobble
   at = ((place - @center()) * vec2(@side, 1)).rotate(direction(-angle))
   gleam = 0.7 + exp(-(at.x * @side / @half_size.x + 0.5).powi(2) * 5) * 0.5
   metal = @metal * gleam * (light.falling_on(place) * 0.7 + 0.1 + light.day * 0.2)
@@ -121,7 +128,7 @@ pub fn Look.paint(self, place: Vec2, light: Light) -> Rgba {
   brush.paint
 }
 
-// Whether the pan is drawn at this place, as it stands upright.
+// Whether the pan would be drawn at this place, if it stood upright.
 pub fn covers(pan: Pan, place: Vec2) -> Bool { Look.of(pan).gap_to(place) < 0 }
 
 // How far a place is from the pan, which is negative on it. One that's pouring counts both
@@ -132,8 +139,10 @@ pub fn gap_to(pan: Pan, place: Vec2, is_pouring: Bool) -> F32 {
   min(upright.gap_to(place), tipped.gap_to(place))
 }
 
-fn Look.gap_to(self, place: Vec2) -> F32 {
-  @whole(((place - @center()) * vec2(@side, 1)).rotate(direction(-@tilt * @full_tilt))) - outline
+// This counts all that it wobbles through as it rings.
+pub fn Look.gap_to(self, place: Vec2) -> F32 {
+  at = ((place - @center()) * vec2(@side, 1)).rotate(direction(-@tilt * @full_tilt))
+  @whole(at) - outline - at.length() * @ringing * wobble
 }
 
 fn Look.whole(self, at: Vec2) -> F32 {

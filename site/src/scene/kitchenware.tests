@@ -1,4 +1,3 @@
-import ../rules/land { Cell }
 import ../rules/sun
 
 // With its dark edge, a drop is drawn about two cells in radius.

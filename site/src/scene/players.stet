@@ -1,6 +1,7 @@
 // The pans and their splashes, which are animated in real time.
 import gpu
 import graphics { RenderPass }
+import shading { Vec2 }
 import ../rules/world { Strike, World }
 import ./brush { paint_each }
 import ./kitchenware { Look }
@@ -14,7 +15,7 @@ pub fn Players.new(world: World) -> Players {
   Players { looks: world.water.pans.map(Look.of), tick: world.tick }
 }
 
-pub fn Players.follow(edit self, world: World, strikes: [Strike], chosen_pan: Size?, seconds: F32) {
+pub fn Players.follow(edit self, world: World, strikes: [Strike], seconds: F32) {
   ticks = F32(world.tick - replace(edit @tick, world.tick))
   for pan in world.water.pans {
     // A pan that comes out of the dresser appears where it is, and doesn't slide there.
@@ -24,7 +25,6 @@ pub fn Players.follow(edit self, world: World, strikes: [Strike], chosen_pan: Si
     unpoured = world.water.unpoured(pan.id)
     is_pouring = not unpoured.is_empty() or pan.whereabouts is :fading(_)
     @looks[pan.id].fade(pan, world.tick)
-    @looks[pan.id].is_chosen = chosen_pan == pan.id
     @looks[pan.id].move(pan, is_pouring, seconds, ticks)
     if world.season is not :spring(_, _) { @looks[pan.id].fill(pan, unpoured) }
   }
@@ -38,7 +38,14 @@ pub fn Players.follow(edit self, world: World, strikes: [Strike], chosen_pan: Si
   }
 }
 
-pub fn Players.draw(self, edit pass: RenderPass, light: Light) {
-  paint_each(edit pass, gpu.Buffer.of(@looks), light, Look.quad, Look.paint)
+// Whether the pan is drawn at this place, or `within` so many cells of it.
+pub fn Players.shows(self, pan: Size, place: Vec2, within: F32 = 0) -> Bool {
+  @looks.get(pan) is some(look) and look.opacity > 0 and look.gap_to(place) < within
+}
+
+pub fn Players.draw(self, edit pass: RenderPass, light: Light, chosen_pan: Size?) {
+  var looks = copy @looks
+  if chosen_pan is some(pan) { looks[pan].is_chosen = true }
+  paint_each(edit pass, gpu.Buffer.of(looks), light, Look.quad, Look.paint)
   paint_each(edit pass, gpu.Buffer.of(@splashes), light, Splash.quad, Splash.paint)
 }

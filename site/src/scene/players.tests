@@ -17,10 +17,10 @@ test "a pan that overflows goes on glowing in the colour of the note that filled
   var world = World(1), players = Players(world), strikes = List<Strike>()
   while world.water.trickles.is_empty() {
     strikes = world.step()
-    players.follow(world, strikes, none, frame_seconds)
+    players.follow(world, strikes, frame_seconds)
   }
 
-  players.follow(world, [], none, frame_seconds)
+  players.follow(world, [], frame_seconds)
   for strike in strikes {
     expect glows_with(players.looks[strike.note.pan], strike.note.pitch)
   }
@@ -31,7 +31,7 @@ test "in every frame of a year, a pan that glows has the colour of its last note
   var world = World(2), players = Players(world), last_pitches = Map<Size, Pitch>(), glows = 0
   while world.season is not :summer(_) {
     strikes = world.step()
-    players.follow(world, strikes, none, frame_seconds)
+    players.follow(world, strikes, frame_seconds)
     for strike in strikes { last_pitches[strike.note.pan] = strike.note.pitch }
     for pan, look in players.looks {
       if look.ringing < 0.1 { continue }
@@ -47,15 +47,15 @@ test "a pan that's put away is seen to tip and fade where it stood, until it's e
   var world = World.after(1, 7 * sun.ticks_per_day + 300), players = Players(world)
   foot = players.looks[0].foot
   world.hold(0, Cell { x: 400, y: 480 })
-  players.follow(world, [], none, 1)
+  players.follow(world, [], 1)
   world.put_away()
-  players.follow(world, [], none, 1)
+  players.follow(world, [], 1)
   expect (players.looks[0].tilt, players.looks[0].level) == (0, 0.8)
 
   while not world.water.pans[0].is_inside() {
     before = copy players.looks[0]
     strikes = world.step()
-    players.follow(world, strikes, none, frame_seconds)
+    players.follow(world, strikes, frame_seconds)
     look = players.looks[0]
     expect look.opacity < before.opacity and look.level <= before.level
     if look.level < before.level {
@@ -66,7 +66,7 @@ test "a pan that's put away is seen to tip and fade where it stood, until it's e
   expect players.looks[0].paint(foot - vec2(0, 5), noon()).a == 0
 
   world.take_out(each(:stockpot, :skillet), Cell { x: 100, y: 100 })
-  players.follow(world, [], none, frame_seconds)
+  players.follow(world, [], frame_seconds)
   held = players.looks[world.held else panic("no pan came out")]
   expect (held.foot, held.opacity, held.tilt, held.level) == (vec2(100.5, 100), 1, 0, 0)
 }

@@ -4,7 +4,7 @@ import gpu
 import graphics { Frame, RenderPass }
 import shading { Camera2d, Rgb, Rgba, Vec2, black, modulo, transparent }
 import ../rules/village { Ledge, Mountain }
-import ../rules/world { Strike, World }
+import ../rules/world { World }
 import ./brush { paint_each }
 import ./chalets { Facade }
 import ./chart { Chart, Charter }
@@ -28,7 +28,6 @@ pub type Scene {
   pines: gpu.Buffer<Pine>,
   icicles: gpu.Buffer<Spike>,
   charter: Charter,
-  players: Players,
   meadow: Meadow,
   weather: Weather,
   seconds: F32 = 0,
@@ -45,22 +44,20 @@ pub fn Scene.new(world: World) -> Scene {
     pines: gpu.Buffer.of(pines.plant(village)),
     icicles: gpu.Buffer.of(world.eave_icicles.map(Spike.of)),
     charter: Charter(village),
-    players: Players(world),
     meadow: Meadow(),
     weather: Weather(facades),
   }
 }
 
-// Catches up with the world, after `seconds` of real time in which it played `strikes`.
-pub fn Scene.follow(edit self, world: World, strikes: [Strike], chosen_pan: Size?, seconds: F32) {
+// Catches up with the world, after `seconds` of real time.
+pub fn Scene.follow(edit self, world: World, seconds: F32) {
   // The clock wraps each hour, before an F32 gets too coarse to animate by.
   @seconds = modulo(@seconds + seconds, 3600)
   @charter.follow(world.water.ice)
   @meadow.follow(world)
-  @players.follow(world, strikes, chosen_pan, seconds)
 }
 
-pub fn Scene.draw(self, canvas: HTMLCanvasElement, world: World, camera: Camera2d) {
+pub fn Scene.draw(self, canvas: HTMLCanvasElement, world: World, players: Players, chosen_pan: Size?, camera: Camera2d) {
   var frame = Frame.new(canvas)
   light = Light(world.tick, @seconds, camera.size.y / F32(frame.height), thaw.progress(world))
 
@@ -83,7 +80,7 @@ pub fn Scene.draw(self, canvas: HTMLCanvasElement, world: World, camera: Camera2
 
     paint_villagers(edit pass, world, light)
     thaw.draw_leaps(edit pass, world, light)
-    @players.draw(edit pass, light)
+    players.draw(edit pass, light, chosen_pan)
   })
 }
 
