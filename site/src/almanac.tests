@@ -137,3 +137,39 @@ test "at the end of the last night and in spring, no icicle is offered, and the 
   expect remark_on(visit) == "No new drop: flicks have to wait for winter."
   expect visit.world.drops.is_empty() and visit.world.placed.is_empty()
 }
+
+test "an icicle that hangs into a stockpot isn't offered, and says why, until the pot is moved" {
+  set_time_limit(120s)
+  var visit = visit_on(24)
+  before = copy visit.world
+  pot = before.water.pans.filter(pan => (pan.at.x, pan.at.y) == (352, 259))[0]
+  visit.handle(:point(352.0, 243.0))
+  expect remark_on(visit) == "Drag a pan under a promising drip."
+
+  click(edit visit, 352.0, 243.0)
+  expect remark_on(visit) == "No new drop: that icicle's tip is inside a pan."
+  expect visit.world.drops == before.drops and visit.world.placed.is_empty()
+  expect visit.world.water.pans[pot.id] == pot and pot.water.size == 10
+
+  for input in [Input.point(352.0, 255.0), :press, :point(452.0, 255.0), :release] {
+    visit.handle(input)
+  }
+
+  click(edit visit, 352.0, 243.0)
+  expect remark_on(visit) == "Your drop is swelling at this icicle's tip."
+  expect visit.world.drops.size == before.drops.size + 1
+}
+
+test "an icicle that reaches the foot of the land isn't offered, and says why" {
+  set_time_limit(120s)
+  var visit = visit_on(20)
+  visit.viewport.resize(1600.0, 1000.0)
+  drops = copy visit.world.drops
+  visit.handle(:point(837.0, 985.0))
+  expect visit.chosen_icicle()?.tip().y == 499
+  expect remark_on(visit) == "Drag a pan under a promising drip."
+
+  click(edit visit, 837.0, 985.0)
+  expect remark_on(visit) == "No new drop: that icicle's tip is in the ground."
+  expect visit.world.drops == drops
+}
