@@ -807,3 +807,45 @@ test "however the pans lean, wobble and slide, a press takes the one that's pain
 
   expect poses == Set.of(Pose.all) and tried > 2000 and flicked_roots(visit).is_empty()
 }
+
+// Some of a drop that has swollen at this tip is in front of no pan.
+fn leaves_room_to_see(looks: [Look], tip: Cell) -> Bool {
+  edges = List.filled_by(16, k => tip.center() + shading.direction(F32(k) * 0.3927) * 1.6)
+  edges.any(edge => not looks.any(look => is_painted(look, edge)))
+}
+
+test "however the pans tip and fade, an icicle is offered only if its drop would be seen" {
+  set_time_limit(120s)
+  var visit = Visit(each(1, 5), 24), rng = random.new(1), offered = 0, hidden = Set<Cell>()
+  visit.viewport.resize(land.width, land.height)
+  for _ in 0..60 {
+    if rng.chance(0.2) {
+      visit.world.hold(rng.below(40), Cell { x: 400, y: 480 })
+      visit.handle(:put_away)
+    }
+
+    for _ in 0..3 { _ = visit.advance(0.1, :ordinary) }
+    _ = visit.advance(2.0, :paused)
+    looks = visit.players.looks.map(look => Look { ..look, opacity: look.opacity.ceil(), level: 0 })
+    for icicle in visit.world.eave_icicles + visit.world.fed_icicles {
+      tip = icicle.tip()
+      near = looks.filter(look => look.tilt > 0.1 and (look.foot - tip.center()).length() < 20)
+      if near.is_empty() { continue }
+
+      visit.handle(:point(F64(icicle.root.x) + 0.5, F64(icicle.root.y) + 0.5))
+      if visit.chosen_icicle() != icicle { continue }
+      is_offered = visit.icicle_to_flick() == icicle
+      if is_offered { offered += 1 }
+      if not near.any(look => is_painted(look, tip.center())) {
+        expect is_offered == (visit.world.why_no_drop(icicle) is none)
+      } else if not leaves_room_to_see(near, tip) {
+        drops = copy visit.world.drops
+        give(edit visit, [:press, :tap])
+        expect not is_offered and visit.world.drops == drops and visit.refusal() is not none
+        hidden.add(tip)
+      }
+    }
+  }
+
+  expect offered > 500 and hidden.size > 5
+}

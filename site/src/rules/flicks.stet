@@ -40,6 +40,15 @@ pub spec fn World.has_flicked(self, icicle: Icicle, earlier: World) -> Bool {
 pub fn World.flick(edit self, icicle: Icicle) -> NoDrop? {
   claim if result is none { @has_flicked(icicle, old self) } else { identical(self, old self) }
 
+  // The drop has somewhere to fall, and isn't below the mouth of a pan that it's in.
+  claim if result is none and @drops.last() is some(drop) {
+    drop.tip.y < drop.floor and every pan in @water.pans {
+      pan.whereabouts is :inside(_)
+        or (drop.tip.x - pan.at.x).abs() > pan.kind.radius
+        or not pan.at.y - pan.kind.depth <= drop.tip.y <= pan.at.y
+    }
+  }
+
   // Before the last night, sun and shade have no say in it.
   claim if old @season is :winter(_) { (result is none) == (old self).is_ready(icicle) }
 
