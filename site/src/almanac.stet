@@ -35,7 +35,7 @@ fn date_of(world: World) -> Text {
 fn remark_on(visit: Visit) -> Text {
   if remark_on_request(visit) is some(remark) { return remark }
   if visit.chosen_icicle() is some(icicle) {
-    reason = visit.world.why_no_drop(icicle)
+    reason = visit.why_no_drop(icicle)
     if reason is none { return "Click or tap to flick a drop from this icicle." }
     if reason == :clinging { return "Your drop is swelling at this icicle's tip." }
   }
@@ -66,6 +66,8 @@ fn remark_on_request(visit: Visit) -> Text? {
 table words_for(reason: NoDrop) -> Str {
   :not_winter => "flicks have to wait for winter"
   :gone       => "the ice has grown over that icicle"
+  :in_ground  => "that icicle's tip is in the ground"
+  :in_pan     => "that icicle's tip is inside a pan"
   :clinging   => "your last one was still clinging"
   :too_late   => "it couldn't freeze before spring"
 }

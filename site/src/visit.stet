@@ -128,7 +128,9 @@ pub fn Visit.handle(edit self, input: Input) {
   }
 
   claim if input is :tap and old (@world.held is none and @world.season is :winter(_)) {
-    if old @pressed is some(icicle) and (old @world).is_ready(icicle) {
+    if old @pressed is some(icicle)
+        and (old @world).is_ready(icicle)
+        and not (old self).is_hidden(icicle) {
       @world.drops.size == old @world.drops.size + 1
     }
   }
@@ -179,7 +181,7 @@ fn Visit.press(edit self) {
 
 fn Visit.tap(edit self) {
   if @pressed.take() is some(icicle) and @world.held is none {
-    match @world.flick(icicle) {
+    match @why_no_drop(icicle) else @world.flick(icicle) {
       none => @viewport.hold()
       some(reason) => @refused = (:no_drop(icicle, reason), 0.0)
     }
@@ -279,8 +281,7 @@ pub fn Visit.refusal(self) -> Refusal? {
   still_holds = match refusal {
     :shut => not @world.is_dresser_open()
     :none_left(kind) => @world.water.count_inside(kind) == 0
-    :no_drop(icicle, reason) => (seconds_ago < reading_seconds
-        or @world.why_no_drop(icicle) == reason)
+    :no_drop(icicle, reason) => (seconds_ago < reading_seconds or @why_no_drop(icicle) == reason)
       and (@icicle_to_flick() else icicle) == icicle
   }
 
@@ -316,7 +317,17 @@ fn Visit.pan_under_pointer(self) -> Pan? {
 // The icicle from which a tap would flick a drop.
 pub fn Visit.icicle_to_flick(self) -> Icicle? {
   icicle = try @chosen_icicle()
-  if @world.why_no_drop(icicle) is none { icicle } else { none }
+  if @why_no_drop(icicle) is none { icicle } else { none }
+}
+
+// The world's pans are always upright, so it doesn't know when a tip is inside one that leans.
+pub fn Visit.why_no_drop(self, icicle: Icicle) -> NoDrop? {
+  if @world.why_no_drop(icicle) is some(reason) { return reason }
+  if @is_hidden(icicle) { :in_pan } else { none }
+}
+
+fn Visit.is_hidden(self, icicle: Icicle) -> Bool {
+  @world.water.pans.any(pan => @players.leans_over(pan, icicle.tip()))
 }
 
 // The icicle that a tap is meant for. It's the one that's drawn nearest the pointer, unless the

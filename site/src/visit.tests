@@ -514,6 +514,14 @@ test "at any zoom, a tap on any icicle flicks that one, unless it's behind a pan
     expect chosen.root.x == icicle.root.x and Spike.of(chosen).paint(place, light, 0).a > 0
     if chosen != icicle { continue }
 
+    // A tip that's in the ground or behind a pan takes no flick.
+    tip = icicle.tip()
+    if tip.y == land.height - 1 or visit.icicle_to_flick() is none {
+      expect visit.icicle_to_flick() is none
+      expect tip.y == land.height - 1 or looks.any(look => is_painted(look, tip.center()))
+      continue
+    }
+
     give(edit visit, [:press, :tap])
     expect visit.world.drops.last()?.tip == icicle.tip()
     own += 1
@@ -808,44 +816,55 @@ test "however the pans lean, wobble and slide, a press takes the one that's pain
   expect poses == Set.of(Pose.all) and tried > 2000 and flicked_roots(visit).is_empty()
 }
 
-// Some of a drop that has swollen at this tip is in front of no pan.
-fn leaves_room_to_see(looks: [Look], tip: Cell) -> Bool {
-  edges = List.filled_by(16, k => tip.center() + shading.direction(F32(k) * 0.3927) * 1.6)
-  edges.any(edge => not looks.any(look => is_painted(look, edge)))
+// Some of this drop's edge is behind no pan.
+fn can_be_seen(bead: Bead, looks: [Look]) -> Bool {
+  near = looks.filter(look => (look.foot - bead.at).length() < 30)
+  List
+    .filled_by(16, k => bead.at + shading.direction(F32(k) * 0.3927) * bead.radius)
+    .any(edge => not near.any(look => is_painted(look, edge)))
 }
 
-test "however the pans tip and fade, an icicle is offered only if its drop would be seen" {
+test "however the pans tip and fade, a flick makes a drop just if it's offered, and that is seen" {
   set_time_limit(120s)
-  var visit = Visit(each(1, 5), 24), rng = random.new(1), offered = 0, hidden = Set<Cell>()
+  var visit = Visit(each(1, 5), 24), rng = random.new(1), unseen = List<Icicle>()
+  var made = 0, refused = 0
   visit.viewport.resize(land.width, land.height)
-  for _ in 0..60 {
-    if rng.chance(0.2) {
-      visit.world.hold(rng.below(40), Cell { x: 400, y: 480 })
+  for _ in 0..1100 {
+    pan = copy visit.world.water.pans[rng.below(visit.world.water.pans.size)]
+    if rng.chance(0.01) and pan.is_in_play() {
+      visit.world.hold(pan.id, pan.at)
       visit.handle(:put_away)
     }
 
-    for _ in 0..3 { _ = visit.advance(0.1, :ordinary) }
-    _ = visit.advance(2.0, :paused)
+    _ = visit.advance(1 / 60.0, :ordinary)
     looks = visit.players.looks.map(look => Look { ..look, opacity: look.opacity.ceil(), level: 0 })
-    for icicle in visit.world.eave_icicles + visit.world.fed_icicles {
-      tip = icicle.tip()
-      near = looks.filter(look => look.tilt > 0.1 and (look.foot - tip.center()).length() < 20)
-      if near.is_empty() { continue }
+    unseen.retain(icicle => {
+      drop = visit.world.drops.last_where(drop => drop.flicked_from == icicle)
+      not can_be_seen(Bead.of(drop else panic("a drop went unseen"), visit.world.tick), looks)
+    })
 
-      visit.handle(:point(F64(icicle.root.x) + 0.5, F64(icicle.root.y) + 0.5))
-      if visit.chosen_icicle() != icicle { continue }
-      is_offered = visit.icicle_to_flick() == icicle
-      if is_offered { offered += 1 }
-      if not near.any(look => is_painted(look, tip.center())) {
-        expect is_offered == (visit.world.why_no_drop(icicle) is none)
-      } else if not leaves_room_to_see(near, tip) {
-        drops = copy visit.world.drops
-        give(edit visit, [:press, :tap])
-        expect not is_offered and visit.world.drops == drops and visit.refusal() is not none
-        hidden.add(tip)
-      }
+    leaning = rng.choice(looks.filter(look => look.tilt > 0.1)) else continue
+    near = (visit.world.eave_icicles + visit.world.fed_icicles).filter(
+      icicle => (leaning.foot - icicle.tip().center()).length() < 21
+    )
+    root = rng.choice(near)?.root else continue
+    visit.handle(:point(F64(root.x) + 0.5, F64(root.y) + 0.5))
+    icicle = visit.chosen_icicle() else continue
+    if visit.world.why_no_drop(icicle) == :clinging { continue }
+
+    (is_offered, drops) = (visit.icicle_to_flick() == icicle, visit.world.drops.size)
+    give(edit visit, [:press, :tap])
+    expect visit.world.drops.size == drops + Int(is_offered)
+    if is_offered {
+      unseen.push(icicle)
+      made += 1
+    } else {
+      expect visit.refusal() == :no_drop(icicle, :in_pan)
+      expect visit.world.why_no_drop(icicle) == :in_pan
+        or looks.any(look => is_painted_near(look, icicle.tip().center()))
+      refused += 1
     }
   }
 
-  expect offered > 500 and hidden.size > 5
+  expect made > 100 and refused > 20
 }

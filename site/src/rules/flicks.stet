@@ -2,11 +2,15 @@
 part of world
 
 // Why a flick makes no drop. An icicle is `gone` once the ice has grown over it.
-pub type NoDrop = not_winter | gone | clinging | too_late
+pub type NoDrop = not_winter | gone | in_ground | in_pan | clinging | too_late
 
 pub fn World.why_no_drop(self, icicle: Icicle) -> NoDrop? {
   if @season is :spring(_, _) | :summer(_) { return :not_winter }
   if not @eave_icicles.has(icicle) and not @fed_icicles.has(icicle) { return :gone }
+
+  tip = icicle.tip()
+  if tip.y >= @village.floor_below(tip) { return :in_ground }
+  if @water.pans.any(pan => pan.encloses(tip)) { return :in_pan }
   if @drops.any(drop => drop.flicked_from == icicle and drop.falls_at >= @tick) { return :clinging }
 
   // The pans are emptied one in each tick, once no drop is in the air, and have to freeze by dawn.
@@ -18,9 +22,12 @@ pub fn World.why_no_drop(self, icicle: Icicle) -> NoDrop? {
   none
 }
 
-// The icicle is there, and no drop that was flicked from it has still to leave it.
+// The icicle is there, its tip is in the open, and no drop that was flicked from it has still to
+// leave it.
 pub spec fn World.is_ready(self, icicle: Icicle) -> Bool {
   (@eave_icicles.has(icicle) or @fed_icicles.has(icicle))
+    and icicle.tip().y < @village.floor_below(icicle.tip())
+    and every pan in @water.pans { not pan.encloses(icicle.tip()) }
     and every drop in @drops { drop.flicked_from != icicle or drop.falls_at < @tick }
 }
 

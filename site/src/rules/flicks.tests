@@ -79,6 +79,28 @@ test "an icicle gives no second drop until the first has left it, though its nei
   expect world.flick(icicle) is none and world.drops.count(drop => drop.tip == first.tip) == 2
 }
 
+test "a tip takes no flick from a pan's mouth to its base, and one just above its mouth rings it" {
+  opened = on_day_8()
+  for (x, y, reason) in [
+    (408, 95, none),
+    (408, 96, some(NoDrop.in_pan)),
+    (400, 103, some(:in_pan)),
+    (416, 110, some(:in_pan)),
+    (399, 103, none),
+    (417, 103, none),
+    (790, 498, none),
+    (790, 499, some(:in_ground)),
+  ] {
+    var world = copy opened
+    icicle = Icicle { root: Cell.near(x, y - 4), length: 4, period: 900, phase: 0 }
+    world.fed_icicles.push(icicle)
+    expect world.why_no_drop(icicle) == reason
+    if reason is none {
+      expect flick_and_listen(edit world, icicle).size == Int(y == 95)
+    }
+  }
+}
+
 test "two icicles that end at the same tip each give a drop" {
   var world = on_day_8()
   long = icicle_at(world, 408, 80)
@@ -195,7 +217,10 @@ test "with every icicle flicked at once, each drop over a pan rings on a beat, a
   }
 
   var twin = copy world
-  hanging = all_icicles(world)
+  hanging = all_icicles(world).filter(
+    icicle => icicle.tip().y < land.height - 1
+      and not world.water.pans.any(pan => pan.encloses(icicle.tip()))
+  )
   over_pans = hanging.count(i => world.water.pans.any(pan => i.drips_into(pan, world.village)))
   for icicle in hanging { expect world.flick(icicle) is none }
   while world.drops != twin.drops {

@@ -104,6 +104,11 @@ pub fn Pan.catches(self, from: Cell, to: Int) -> Bool {
   (from.x - @at.x).abs() <= @kind.radius and from.y < @rim() <= to and @is_in_play()
 }
 
+// Whether the cell is between the pan's mouth and its base. A pan that's fading still hides a drop.
+pub fn Pan.encloses(self, cell: Cell) -> Bool {
+  (cell.x - @at.x).abs() <= @kind.radius and @rim() <= cell.y <= @at.y and not @is_inside()
+}
+
 // The pan that's in the visitor's hand, and where it was at the last tick.
 pub data Swing { pan: Size, from: Cell }
 

@@ -2,6 +2,8 @@
 import gpu
 import graphics { RenderPass }
 import shading { Vec2 }
+import ../rules/land { Cell }
+import ../rules/pans { Pan }
 import ../rules/world { Strike, World }
 import ./brush { paint_each }
 import ./kitchenware { Look }
@@ -41,6 +43,15 @@ pub fn Players.follow(edit self, world: World, strikes: [Strike], seconds: F32) 
 // Whether the pan is drawn at this place, or `within` so many cells of it.
 pub fn Players.shows(self, pan: Size, place: Vec2, within: F32 = 0) -> Bool {
   @looks.get(pan) is some(look) and look.opacity > 0 and look.gap_to(place) < within
+}
+
+// Whether the pan leans over this tip, and also would once it's fully tipped. One that only sweeps
+// past a tip doesn't hide its drop for long.
+pub fn Players.leans_over(self, pan: Pan, tip: Cell) -> Bool {
+  lean = @looks.get(pan.id)?.tilt else return false
+  lean > 0.1
+    and not pan.is_inside()
+    and [lean, 1].all(tilt => Look { ..Look.of(pan), tilt }.gap_to(tip.center()) < 0)
 }
 
 pub fn Players.draw(self, edit pass: RenderPass, light: Light, chosen_pan: Size?) {

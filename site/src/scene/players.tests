@@ -1,5 +1,4 @@
 import shading { srgb, vec2 }
-import ../rules/land { Cell }
 import ../rules/scale { Pitch }
 import ../rules/sun
 
@@ -69,4 +68,19 @@ test "a pan that's put away is seen to tip and fade where it stood, until it's e
   players.follow(world, [], frame_seconds)
   held = players.looks[world.held else panic("no pan came out")]
   expect (held.foot, held.opacity, held.tilt, held.level) == (vec2(100.5, 100), 1, 0, 0)
+}
+
+test "a tipped stockpot covers the lowest of the eaves' tips, and only sweeps past its own icicle's" {
+  world = World.after(1, 7 * sun.ticks_per_day + 300)
+  var players = Players(world)
+  pot = world.water.pans[0]
+  expect not players.leans_over(pot, Cell { x: 408, y: 94 })
+  for is_pouring in [true, false] {
+    for _ in 0..68 {
+      players.looks[0].move(pot, is_pouring, frame_seconds, 1)
+      expect not players.leans_over(pot, Cell { x: 408, y: 89 })
+    }
+
+    expect players.leans_over(pot, Cell { x: 408, y: 94 }) == is_pouring
+  }
 }
