@@ -868,3 +868,35 @@ test "however the pans tip and fade, a flick makes a drop just if it's offered, 
 
   expect made > 100 and refused > 20
 }
+
+// The notes of the next two seconds from the two icicles that share a tip, over a stockpot.
+fn hear_the_shared_tip(edit visit: Visit) -> List<(Pitch, Int)> {
+  var strikes = List<Strike>()
+  for _ in 0..20 { strikes.append(watch_frame(edit visit, 0.1, :ordinary)) }
+  strikes
+    .filter(strike => strike.at.x == 554 and 250 < strike.at.y < 266)
+    .map(strike => (strike.note.pitch, strike.note.tick))
+}
+
+test "two icicles that share a tip are flicked in a pause, and ring D4 and then C4 a beat later" {
+  var visit = as_it_opens()
+  for row in [240.0, 246.0] { click(edit visit, 554.5, row) }
+  expect flicked_roots(visit) == [Cell { x: 554, y: 238 }, Cell { x: 554, y: 245 }]
+
+  notes = hear_the_shared_tip(edit visit)
+  expect notes == [(:d4, notes[0].1), (:c4, notes[0].1 + sun.ticks_per_beat)]
+  expect visit.world.water.pans.any(
+    pan => pan.at == Cell { x: 554, y: 266 } and pan.water.size == 4
+  )
+}
+
+test "a flick rings a beat after the sun's drop from the other icicle at its tip, which is on time" {
+  var visit = as_it_opens()
+  for _ in 0..39 { _ = visit.advance(0.25, :ordinary) }
+  var untouched = copy visit
+  click(edit visit, 554.5, 246.0)
+
+  (notes, suns) = (hear_the_shared_tip(edit visit), hear_the_shared_tip(edit untouched))
+  expect notes[..2] == [(:c4, suns[0].1), (:c4, suns[0].1 + sun.ticks_per_beat)]
+  expect suns[0].0 == :c4 and notes.size == suns.size + 1
+}
