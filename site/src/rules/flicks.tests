@@ -130,6 +130,44 @@ test "whenever a sunlit icicle is flicked, its drop rings on the beat, and apart
   }
 }
 
+test "however one tip is flicked and the pan under it moved, each flick falls by itself" {
+  set_time_limit(120s)
+  var world = on_day_8(), rng = random.new(each(1, 2, 3)), flicks = 0, fallen = List<Drop>()
+  long = icicle_at(world, 408, 80)
+  for length in [2, 4] {
+    root = Cell.near(408, long.tip().y - length)
+    world.fed_icicles.push(Icicle { root, length, period: 4, phase: rng.below(4) })
+  }
+
+  var twin = copy world
+  sharing = all_icicles(world).filter(icicle => icicle.tip() == long.tip())
+  for _ in 0..1200 {
+    // This changes when the next drops leave, since each is timed to reach the pot on a beat.
+    if rng.chance(0.1) {
+      at = Cell.near(408, rng.between(104, 112))
+      world.hold(0, at)
+      twin.hold(0, at)
+    }
+
+    if rng.chance(0.1) {
+      if world.flick(sharing[rng.below(sharing.size)]) is none { flicks += 1 }
+    }
+
+    _ = (world.step(), twin.step())
+    expect world.drops.filter(drop => drop.flicked_from is none) == twin.drops
+    fallen.append(
+      world.drops.filter(drop => drop.tip == long.tip() and drop.falls_at == world.tick)
+    )
+  }
+
+  flicked = fallen.filter(drop => drop.flicked_from is not none)
+  waiting = world.drops.count(drop => drop.flicked_from is not none and drop.falls_at > world.tick)
+  expect flicked.size + waiting == flicks and flicks > 30 and fallen.size > flicked.size + 10
+  for drop in flicked {
+    expect fallen.count(other => (other.falls_at - drop.falls_at).abs() < sun.ticks_per_beat) == 1
+  }
+}
+
 test "an icicle that the frost has covered gives no drop" {
   var world = on_day_8()
   yesterdays = copy world.fed_icicles

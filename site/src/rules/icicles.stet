@@ -98,6 +98,14 @@ fn ticks_to_fall(tip: Cell, to: Int) -> Int {
   flight
 }
 
+// They leave different tips, or a beat or more apart, unless both are the sun's.
+pub spec fn Drop.keeps_apart_from(self, other: Drop) -> Bool {
+  @tip != other.tip
+    or @falls_at + 9 <= other.falls_at
+    or other.falls_at + 9 <= @falls_at
+    or (@flicked_from is none and other.flicked_from is none)
+}
+
 // The tick by which the drop has gone, whether or not a pan catches it.
 pub fn Drop.sinks_at(self) -> Int { @falls_at + ticks_to_fall(@tip, @floor) }
 

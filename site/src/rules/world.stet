@@ -45,6 +45,10 @@ pub type World {
   rng: Rng,
 }
   claim @last_places.size == @water.pans.size
+  // A flicked drop never falls as one with another.
+  claim every i, drop in @drops {
+    every j, other in @drops { i == j or drop.keeps_apart_from(other) }
+  }
   // Nobody holds or goes for a pan that's been put away.
   claim if @held is some(pan) { @water.is_in_play(pan) }
   claim every pan in @placed { @water.is_in_play(pan) }
