@@ -24,6 +24,7 @@ A click or a tap flicks one drop from an icicle, on an eave or on the ice, in su
 - **What doesn't flick.** A drag or a pinch moves the view, even if it begins on an icicle. With a pan in your hand, a click pays no heed to the icicles.
 - **A tip that's inside a pan or in the ground** takes no flick, and the hint doesn't offer it. Once the pan is moved, it can be flicked again.
 - **One drop at a time.** An icicle gives no second flicked drop while the first clings to it. During a pause, the drop waits at the tip.
+- **Each drop falls by itself.** A flicked drop never falls as one with another from the same tip, yours or the sun's, whichever icicle that's from. The later flick waits for a free beat.
 - **The view waits for you.** A narrow window drifts after the music, but a flick that makes a drop holds it for 15 seconds, as a drag does. During a pause it doesn't drift at all.
 - A flick that makes no drop changes nothing, and the hint says why.
 
@@ -35,7 +36,7 @@ Where the ticket was silent:
 - A tip is inside a pan from its mouth to its base, even if that's fading. It also is while a tipped pan covers it, but not while one only sweeps past it.
 - A tip is in the ground if it reaches the foot of the land. One that hangs in front of a street's edge can be flicked, since its drop is seen to fall to the next.
 - The icicle is chosen as you press, and flicked as you let go. If the frost has covered it in between, there's no drop.
-- A drop of the sun's that clings to an icicle doesn't stop a flick. If the two might fall as one, yours waits a beat longer, so that each note has a drop that you can see.
+- A drop of the sun's that clings to an icicle doesn't stop a flick. The sun's keeps its time, and yours waits, even if yours began first. Two drops fall as one if they'd leave less than a beat apart.
 - As with the sun's drops, the beat is for pans at rest. One that you or a villager carry into a drop's way rings when they meet.
 - A flicked drop begins partly swollen, so that it shows at once, even in a pause.
 - The hint gives a refused flick's reason for as long as that holds, but for at least two seconds and at most six. It stops sooner if you press again, or point at another icicle that you can flick. A refusal at the dresser comes before the offer of an icicle.
@@ -81,7 +82,7 @@ The world moves in ticks, of which the ordinary pace has 60 a second. The proofs
 - that nothing panics or hangs.
 
 **Every note comes from a drop hitting a pan.**
-- Proved: in winter, each note is a drop that has left its icicle, and has just crossed the mouth of the pan that sounds, whether that pan is standing, held or carried. A pan that's been put away catches nothing. A tick has as many notes as there are such drops, and those drops are then gone. Any other drop stays until it reaches the ground. Every drop begins by swelling at the tip of an icicle, on an eave or on the ice.
+- Proved: in winter, each note is a drop that has left its icicle, and has just crossed the mouth of the pan that sounds, whether that pan is standing, held or carried. A pan that's been put away catches nothing. A tick has as many notes as there are such drops, and those drops are then gone. Any other drop stays until it reaches the ground, though a flicked one that's still clinging may be put off. Every drop begins by swelling at the tip of an icicle, on an eave or on the ice.
 - Only crossing a mouth counts as hitting a pan. So where an icicle's tip hangs inside one, the sun's drops from it don't ring it.
 - Proved: a pan in your hand that stays in line with a falling drop catches it however fast you lift it, unless another pan does, and never through its base. The splash is at the mouth.
 - Proved: in spring, each note is a melted drop that has ended its leap, at the mouth of the pan that first played it, and that pan is out of the dresser. No pan's mouth is ever within 16 rows of the top of the land.
@@ -119,7 +120,8 @@ The world moves in ticks, of which the ordinary pace has 60 a second. The proofs
 - Proved: of all your keys and presses, only a click or a tap with an empty hand makes a drop. It makes one at most, with all its swelling to come, at the tip of the icicle that was chosen as you pressed. One press is good for one tap.
 - Proved: a press that chooses an icicle, and its flick, change nothing in the world but for that drop, so no pan is picked up, moved or made yours. A flick that makes no drop changes nothing there at all.
 - Proved: in winter, up to the last night, a flick is refused just when the icicle has gone, its tip is in the ground or in a pan, or your last drop from it still clings. No flicked drop begins at the ground, or between the mouth and the base of a pan. In spring and summer, every flick is refused. Once a drop is made, all that's proved above of drops and notes holds for it too.
-- Only tested: the hint; which tips a tipped pan covers; that a flicked drop is drawn, falls and rings on the beat; that it keeps apart from the sun's drops on the same icicle; that the sun's drips go on as before; that the last night takes flicks, and still ends by dawn; and that village 1's winter with no flicks has the notes and ice that it had before.
+- Proved: whatever you flick and however the pans move, a flicked drop is due to leave its tip at least a beat before or after any other that's then clinging there or falling from it. No drop of the sun's is ever put off.
+- Only tested: the hint; which tips a tipped pan covers; that a flicked drop is drawn, falls and rings on the beat; that it waits no longer than it must; that the sun's drips go on as before; that the last night takes flicks, and still ends by dawn; and that village 1's winter with no flicks has the notes and ice that it had before.
 
 **The view doesn't slide away while you play or pause.**
 - Proved: any key or press that makes a drop sets the view's hold to 15 seconds. No frame moves the view in a pause, or while some of that hold is left.

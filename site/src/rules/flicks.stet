@@ -9,7 +9,7 @@ pub fn World.why_no_drop(self, icicle: Icicle) -> NoDrop? {
   if not @eave_icicles.has(icicle) and not @fed_icicles.has(icicle) { return :gone }
 
   tip = icicle.tip()
-  if tip.y >= @village.floor_below(tip) { return :in_ground }
+  if tip.y == land.height - 1 { return :in_ground }
   if @water.pans.any(pan => pan.encloses(tip)) { return :in_pan }
   if @drops.any(drop => drop.flicked_from == icicle and drop.falls_at >= @tick) { return :clinging }
 
@@ -26,7 +26,7 @@ pub fn World.why_no_drop(self, icicle: Icicle) -> NoDrop? {
 // leave it.
 pub spec fn World.is_ready(self, icicle: Icicle) -> Bool {
   (@eave_icicles.has(icicle) or @fed_icicles.has(icicle))
-    and icicle.tip().y < @village.floor_below(icicle.tip())
+    and icicle.root.y + icicle.length < land.height - 1
     and every pan in @water.pans { not pan.encloses(icicle.tip()) }
     and every drop in @drops { drop.flicked_from != icicle or drop.falls_at < @tick }
 }
@@ -67,10 +67,5 @@ pub fn World.flick(edit self, icicle: Icicle) -> NoDrop? {
 fn World.drop_flicked_from(self, icicle: Icicle) -> Drop {
   tip = icicle.tip()
   drop = Drop(tip, @village.floor_below(tip), @water.pans, @tick)
-
-  // A drop that the sun began on this beat would fall just as this one does, and hide it.
-  beat = (drop.falls_at - icicles.swelling_ticks) / sun.ticks_per_beat
-  is_hidden = icicle.is_due(beat) and sun.beam_at(beat * sun.ticks_per_beat).reaches(tip)
-  falls_at = if is_hidden { drop.falls_at + sun.ticks_per_beat } else { drop.falls_at }
-  Drop { ..drop, falls_at, flicked_from: icicle }
+  Drop { ..drop, flicked_from: icicle }.on_a_free_beat(@drops)
 }

@@ -98,12 +98,62 @@ fn ticks_to_fall(tip: Cell, to: Int) -> Int {
   flight
 }
 
+fn Drop.falls_with(self, other: Drop) -> Bool {
+  @tip == other.tip and (@falls_at - other.falls_at).abs() < ticks_per_beat
+}
+
+// The same drop, clinging for as many more beats as it takes to fall with none of the others.
+pub fn Drop.on_a_free_beat(self, others: [Drop]) -> Drop {
+  claim result == Drop { ..self, falls_at: result.falls_at } and result.falls_at >= @falls_at
+  claim every other in others { not result.falls_with(other) }
+
+  // It keeps to the beat, and waits only if it has to.
+  claim (result.falls_at - @falls_at) % 9 == 0
+  claim result == self or others.any(other => @falls_with(other))
+
+  var drop = copy self
+  while others.any(other => drop.falls_with(other)) { drop.falls_at += ticks_per_beat }
+  drop
+}
+
 // They leave different tips, or a beat or more apart, unless both are the sun's.
-pub spec fn Drop.keeps_apart_from(self, other: Drop) -> Bool {
+spec fn Drop.keeps_apart_from(self, other: Drop) -> Bool {
   @tip != other.tip
     or @falls_at + 9 <= other.falls_at
     or other.falls_at + 9 <= @falls_at
     or (@flicked_from is none and other.flicked_from is none)
+}
+
+pub spec fn are_apart(drops: [Drop]) -> Bool {
+  every i, drop in drops {
+    every j, other in drops { i == j or drop.keeps_apart_from(other) }
+  }
+}
+
+// This is a flicked drop that was still clinging at `tick`, and now has longer to wait.
+pub spec fn Drop.is_put_off_from(self, earlier: Drop, tick: Int) -> Bool {
+  (@tip, @floor, @flicked_from) == (earlier.tip, earlier.floor, earlier.flicked_from)
+    and @flicked_from is not none
+    and tick < earlier.falls_at < @falls_at
+}
+
+// The sun's drop keeps its time, so any flicked one that would fall with it waits for a free beat.
+pub fn add_suns_drop(edit drops: List<Drop>, suns: Drop) {
+  proved require suns.flicked_from is none and are_apart(drops)
+  claim are_apart(drops) and drops.size == old drops.size + 1 and drops.last() == suns
+  claim every k, drop in old drops {
+    drops[k] == drop
+      or (drop.tip == suns.tip
+        and drops[k].is_put_off_from(drop, suns.falls_at - 9)
+        and drops[k].falls_at > suns.falls_at)
+  }
+
+  drops.push(suns)
+  for k in 0..drops.size {
+    if drops[k].flicked_from is not none and drops[k].falls_with(suns) {
+      drops[k] = drops[k].on_a_free_beat(drops)
+    }
+  }
 }
 
 // The tick by which the drop has gone, whether or not a pan catches it.

@@ -46,9 +46,7 @@ pub type World {
 }
   claim @last_places.size == @water.pans.size
   // A flicked drop never falls as one with another.
-  claim every i, drop in @drops {
-    every j, other in @drops { i == j or drop.keeps_apart_from(other) }
-  }
+  claim icicles.are_apart(@drops)
   // Nobody holds or goes for a pan that's been put away.
   claim if @held is some(pan) { @water.is_in_play(pan) }
   claim every pan in @placed { @water.is_in_play(pan) }
@@ -292,6 +290,7 @@ pub fn World.step(edit self) -> List<Strike> {
     @drops.has(drop)
       or is_caught(drop, @water.pans, swing, @tick)
       or drop.row_at(@tick) >= drop.floor
+      or @drops.any(later => later.is_put_off_from(drop, @tick))
   }
 
   // A new drop first swells at the tip of an icicle.
@@ -524,9 +523,15 @@ spec fn World.can_start(self, drop: Drop) -> Bool {
     and (@eave_icicles + @fed_icicles).any(icicle => icicle.ends_at(drop.tip))
 }
 
+// A flicked drop that's put off starts over.
 spec fn World.has_only_started_drops_since(self, earlier: World) -> Bool {
-  earlier.drops.is_prefix_of(@drops)
-    and every drop in @drops[earlier.drops.size..] { earlier.can_start(drop) }
+  earlier.drops.size <= @drops.size and every k, drop in @drops {
+    if earlier.drops.get(k) is some(before) {
+      drop == before or (drop.is_put_off_from(before, earlier.tick) and earlier.can_start(drop))
+    } else {
+      earlier.can_start(drop)
+    }
+  }
 }
 
 fn World.start_drops(edit self) {
@@ -541,7 +546,10 @@ fn World.start_drops(edit self) {
     icicle => icicle.is_due(beat) and beam.warms(icicle.tip(), @water.ice)
   ) + @fed_icicles.filter(icicle => icicle.is_due(beat) and beam.reaches(icicle.tip()))
   for icicle in dripping {
-    @drops.push(Drop(icicle.tip(), @village.floor_below(icicle.tip()), @water.pans, @tick))
+    invariant @has_only_started_drops_since(old self)
+
+    drop = Drop(icicle.tip(), @village.floor_below(icicle.tip()), @water.pans, @tick)
+    icicles.add_suns_drop(edit @drops, drop)
   }
 }
 

@@ -57,7 +57,14 @@ pub fn Scene.follow(edit self, world: World, seconds: F32) {
   @meadow.follow(world)
 }
 
-pub fn Scene.draw(self, canvas: HTMLCanvasElement, world: World, players: Players, chosen_pan: Size?, camera: Camera2d) {
+pub fn Scene.draw(
+  self,
+  canvas: HTMLCanvasElement,
+  world: World,
+  players: Players,
+  chosen_pan: Size?,
+  camera: Camera2d,
+) {
   var frame = Frame.new(canvas)
   light = Light(world.tick, @seconds, camera.size.y / F32(frame.height), thaw.progress(world))
 
