@@ -7,6 +7,7 @@ import ./rules/land { Cell }
 import ./rules/sun
 import ./rules/trickles { Puddle }
 import ./rules/world { Strike, World }
+import ./scene/kitchenware { Look }
 import ./scene/thaw { Leap, is_fertile }
 import ./visit { morning_of, usual_day }
 
@@ -58,6 +59,28 @@ test "icicles, drops and villagers are drawn, and each pan shows the colour of i
   coats =
     twin.villagers.map(villager => color_of(tab, Cell.near(villager.x, villager.street.y - 5)))
   expect coats.count(coat => coat.r > coat.b * 3 / 2 and coat.r > coat.g * 4 / 3) * 2 > coats.size
+}
+
+// Where a swollen drop is about to ring a stockpot that's fully tipped, and is well inside its
+// outline.
+fn drop_over_tipped_pot(world: World) -> Cell? {
+  for pot in world.water.pans.filter(pan => pan.kind == :stockpot) {
+    if not 0 < world.water.unpoured(pot.id).size < 9 { continue }
+    for drop in world.drops.filter(drop => drop.falls_at <= world.tick) {
+      at = drop.place_at(world.tick)
+      tipped = Look { ..Look.of(pot), tilt: 1 }
+      if pot.catches(at, drop.floor) and tipped.gap_to(at.center()) < -1.5 { return at }
+    }
+  }
+
+  none
+}
+
+test "a drop that's about to ring a tipped pot isn't hidden by it" {
+  set_time_limit(10m)
+  (tab, twin) = look_when(world => drop_over_tipped_pot(world) is not none)
+  at = drop_over_tipped_pot(twin) else panic("the twin is as it was asked to be")
+  expect brightness(color_of(tab, at)) > 240
 }
 
 test "a struck drop springs out of its pan in the colour of its note" {
