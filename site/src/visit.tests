@@ -900,3 +900,29 @@ test "a flick rings a beat after the sun's drop from the other icicle at its tip
   expect notes[..2] == [(:c4, suns[0].1), (:c4, suns[0].1 + sun.ticks_per_beat)]
   expect suns[0].0 == :c4 and notes.size == suns.size + 1
 }
+
+// Two of the sun's drops leave one tip together in village 6.
+test "all winter, each note has a drop of its own that's been seen, behind no pan or other drop" {
+  set_time_limit(120s)
+  var visit = Visit(each(1, 6), 1), seen = Set<(Drop, Int)>(), notes = 0
+  while visit.world.season is :winter(_) {
+    (drops, beads) = (copy visit.world.drops, drips.beads_of(visit.world))
+    for k, bead in beads {
+      id = (drops[k], drops[..k].count(other => other == drops[k]))
+      if seen.has(id) or bead.radius < 1 { continue }
+      if beads[..k].any(other => (other.at - bead.at).length() < 1) { continue }
+      if bead.is_in_front or can_be_seen(bead, visit.players.looks) { seen.add(id) }
+    }
+
+    strikes = visit.advance(1 / 60.0, :ordinary)
+    for strike in strikes {
+      own = seen.count(id => drops.has(id.0) and id.0.place_at(strike.note.tick) == strike.at)
+      expect own >= strikes.count(other => other.at == strike.at)
+      notes += 1
+    }
+
+    seen.retain(id => drops.has(id.0))
+  }
+
+  expect notes > 8000
+}

@@ -2,6 +2,7 @@
 import shading { Quad, Rgb, Rgba, Vec2, abs, rgb, saturate, sin, smoothstep, srgb, vec2 }
 import ../rules/icicles { Drop, Icicle, slowness, swelling_ticks }
 import ../rules/trickles { Trickle }
+import ../rules/world { World }
 import ./brush { Brush, coverage, line }
 import ./light { Light }
 
@@ -41,8 +42,8 @@ pub fn Spike.paint(self, place: Vec2, light: Light, sunshine: F32) -> Rgba {
     * (coverage(abs(at.x) - radius, light.pixel) * saturate(radius * 3 / light.pixel) * 0.92)
 }
 
-// `streak` is how far it has fallen in the last moment.
-pub data Bead { at: Vec2, radius: F32, streak: F32 }
+// `streak` is how far it has fallen in the last moment. One that `is_in_front` is drawn over the pans.
+pub data Bead { at: Vec2, radius: F32, streak: F32, is_in_front: Bool = false }
 
 pub fn Bead.of(drop: Drop, tick: Int) -> Bead {
   age = F32(tick - drop.falls_at)
@@ -56,6 +57,8 @@ pub fn Bead.of(drop: Drop, tick: Int) -> Bead {
     streak: min(fallen, max(age, 0) * 0.14),
   }
 }
+
+pub fn beads_of(world: World) -> List<Bead> { world.drops.map(drop => Bead.of(drop, world.tick)) }
 
 pub fn Bead.quad(self) -> Quad { Quad.square(@at, @streak + 3) }
 

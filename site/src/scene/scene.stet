@@ -124,7 +124,7 @@ fn Scene.draw_drips(self, edit pass: RenderPass, world: World, ice: Chart, light
   threads = gpu.Buffer.of(world.water.trickles.flat_map(drips.threads_of))
   paint_each(edit pass, threads, light, Thread.quad, Thread.paint)
 
-  beads = gpu.Buffer.of(world.drops.map(drop => Bead.of(drop, world.tick)))
+  beads = gpu.Buffer.of(drips.beads_of(world))
   paint_each(edit pass, beads, light, Bead.quad, Bead.paint)
 }
 
