@@ -86,10 +86,10 @@ The world moves in ticks, of which the ordinary pace has 60 a second. The proofs
 - Only crossing a mouth counts as hitting a pan. So where an icicle's tip hangs inside one, the sun's drops from it don't ring it.
 - Proved: a pan in your hand that stays in line with a falling drop catches it however fast you lift it, unless another pan does, and never through its base. The splash is at the mouth.
 - Proved: in spring, each note is a melted drop that has ended its leap, at the mouth of the pan that first played it, and that pan is out of the dresser. No pan's mouth is ever within 16 rows of the top of the land.
-- Proved: at any pace and frame rate, each note of a frame comes from a drop that was there when the frame began, either melted or at least a sixth of the way through its swelling. That the frame before drew it is only tested. It may have been drawn outside the window, or just where another drop is. No time passes before the page's first frame, which no test covers.
+- Proved: at any pace and frame rate, each note of a frame comes from a drop that was there when the frame began, either melted or at least a sixth of the way through its swelling. That the frame before drew it is only tested. It may have been drawn outside the window. No time passes before the page's first frame, which no test covers.
 - Proved: a drop that lands in a pan takes that pan's pitch. Filling a pan never raises its note, and three more drops lower it, until it tips. A stockpot is always deeper than a milk pan.
 - Proved: only `music.play` rings the speaker, and only with the pitches of the strikes that it's given and that are in view and behind no panel. Working out what's in view, where the panels are, and a pitch's frequency, is only tested. No test has a note behind the help or a tooltip.
-- Only tested: that just the sunlit icicles drip by themselves; that a pan at rest plays on the beat; where the ground is; that a melted drop lands no later than it should; that the pace and the frame rate change no note and no ice; that each pace keeps its speed at 60 frames a second; and that a drop is drawn where each note is struck, and touches the pan even as that tips.
+- Only tested: that just the sunlit icicles drip by themselves; that a pan at rest plays on the beat; where the ground is; that a melted drop lands no later than it should; that the pace and the frame rate change no note and no ice; that each pace keeps its speed at 60 frames a second; and that a drop is drawn where each note is struck, touches the pan even as that tips, and isn't hidden by a pan or by another drop.
 
 **At the ordinary pace, every note that you can see is heard.** When the days are hurried, at most 40 a second are, beyond a first chord of 12, and the rest are only seen, even if you flicked them. The larger a chord is, the softer each of its notes.
 - Proved: at the ordinary pace with the sound on, `music.play` rings the speaker as many times as it's given strikes that are in view and behind no panel.
@@ -151,6 +151,7 @@ Nothing else about the picture is proved. site/src/app.tests opens the page with
 - A village has at least 2,000 icicles. That's checked as it's laid out, and a seed that falls short lays out another.
 - A pan that overflows tips out all that it holds. If it stayed full, it would play one note all winter, and its ice would have no stripes. It goes on catching drops while it pours.
 - A pan that you swing in from the side catches a drop only if that falls through its mouth where it now is. A pan that you lift during a pause catches its drop when the pause ends. A drop that falls into one pan just as you lift another past it rings only the first.
+- A drop that's bound for a pan is drawn in front of it, even as that tips. If two of the sun's leave one tip together, they're drawn apart as they fall, and ring together.
 - A drop that misses the pans sinks into the snow, with no sound and no ice.
 - In spring, each melted drop leaps back to the pan that first played it, and sounds the same note. So those notes come from drops hitting pans too.
 - A note waits in its pan until that tips, at its 15th drop, when it's put away or on the last night. It freezes in a band of that time, and comes back with that one, so spring reverses the ice exactly and the winter only roughly. About two notes in three freeze on a later night than they were played. With no pan touched, one note in village 179's second winter is 15 days late. In a pan that's moved away from the drips, a note can wait all winter.

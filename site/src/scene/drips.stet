@@ -58,7 +58,25 @@ pub fn Bead.of(drop: Drop, tick: Int) -> Bead {
   }
 }
 
-pub fn beads_of(world: World) -> List<Bead> { world.drops.map(drop => Bead.of(drop, world.tick)) }
+// A drop that's bound for a pan has to be seen, even if that has tipped up over it. If two of the
+// sun's leave one tip together, the second veers toward the pan's middle.
+pub fn beads_of(world: World) -> List<Bead> {
+  var beads = List<Bead>()
+  for k, drop in world.drops {
+    var bead = Bead.of(drop, world.tick)
+    at = drop.place_at(world.tick)
+    if world.water.pans.first_where(pan => pan.catches(at, drop.floor)) is some(pan) {
+      twins = world.drops[..k].count(other => other == drop)
+      spacing = if at.x < pan.at.x { 3 } else { -3 }
+      bead.at.x += F32(twins * spacing) * saturate(F32(world.tick - drop.falls_at) / 6)
+      bead.is_in_front = true
+    }
+
+    beads.push(bead)
+  }
+
+  beads
+}
 
 pub fn Bead.quad(self) -> Quad { Quad.square(@at, @streak + 3) }
 

@@ -75,12 +75,13 @@ pub fn Scene.draw(
   })
 
   ice = @charter.chart(edit frame, world.water.ice)
-  seed = @mountain.seed
+  (seed, beads) = (@mountain.seed, drips.beads_of(world))
   frame.render_to_screen(black, (edit pass) => {
     pass.camera = camera
     pass.fill(pixel => lit(pixel.sample(land, pixel.uv), pixel.position_2d(), ice, light, seed))
     @weather.draw(edit pass, world, light)
     @draw_drips(edit pass, world, ice, light)
+    paint_beads(edit pass, beads.filter(bead => not bead.is_in_front), light)
     if world.held is not none and world.season is :winter(_) {
       guides.draw(edit pass, world, light)
     }
@@ -88,6 +89,7 @@ pub fn Scene.draw(
     paint_villagers(edit pass, world, light)
     thaw.draw_leaps(edit pass, world, light)
     players.draw(edit pass, light, chosen_pan)
+    paint_beads(edit pass, beads.filter(bead => bead.is_in_front), light)
   })
 }
 
@@ -124,8 +126,6 @@ fn Scene.draw_drips(self, edit pass: RenderPass, world: World, ice: Chart, light
   threads = gpu.Buffer.of(world.water.trickles.flat_map(drips.threads_of))
   paint_each(edit pass, threads, light, Thread.quad, Thread.paint)
 
-  beads = gpu.Buffer.of(drips.beads_of(world))
-  paint_each(edit pass, beads, light, Bead.quad, Bead.paint)
 }
 
 fn Scene.paint_land(self, edit pass: RenderPass, light: Light) {
@@ -139,6 +139,10 @@ fn Scene.paint_land(self, edit pass: RenderPass, light: Light) {
   paint_each(edit pass, @shelves, light, hillside.ledge_quad, hillside.paint_shelf)
   @meadow.draw(edit pass, light)
   paint_each(edit pass, @facades, light, Facade.quad, Facade.paint)
+}
+
+fn paint_beads(edit pass: RenderPass, beads: [Bead], light: Light) {
+  paint_each(edit pass, gpu.Buffer.of(beads), light, Bead.quad, Bead.paint)
 }
 
 fn paint_villagers(edit pass: RenderPass, world: World, light: Light) {
