@@ -82,6 +82,37 @@ test "at night, two clicks are heard as D4 and C4, and a drag or a right click a
   expect Speaker.ring.calls.map(call => call.args.hertz) == hertz_of([:d4, :c4])
 }
 
+test "a pot that's paused as it rights itself is offered and taken at 410, 91" {
+  set_time_limit(10m)
+  tab = open_village()
+  for rest in [1s, 1s, 1800ms] {
+    click_at(tab, 408.0, 84.0)
+    wait(rest)
+  }
+
+  tab.press("0")
+  hover_at(tab, 410.0, 91.0)
+  expect hint_in(tab) == "Stockpot: its next note is D4."
+  tab.pointer_down()
+  hover_at(tab, 410.0, 30.0)
+  expect hint_in(tab) == "Stockpot: its next note is D4."
+}
+
+test "on day 24, a click on the icicle in a stockpot says why there's no drop, until the pot is moved" {
+  set_time_limit(10m)
+  tab = open_village(address: "/?day=24")
+  tab.press("0")
+  click_at(tab, 352.0, 243.0)
+  expect hint_in(tab) == "No new drop: that icicle's tip is inside a pan."
+
+  hover_at(tab, 352.0, 255.0)
+  tab.pointer_down()
+  hover_at(tab, 452.0, 255.0)
+  tab.pointer_up()
+  click_at(tab, 352.0, 243.0)
+  expect hint_in(tab) == "Your drop is swelling at this icicle's tip."
+}
+
 test "the help tells of flicking" {
   set_time_limit(10m)
   tab = open_village(address: "/?day=1")
