@@ -144,7 +144,7 @@ The world moves in ticks, of which the ordinary pace has 60 a second. The proofs
 - Only tested: that the streets of 3,000 villages lie in those areas, with their pans and notes; that the page measures its panels, and draws, listens and takes presses by that fit; that the window changes no note and no ice; and that a press on a pan takes that pan, however it leans.
 - Only tested, in over a hundred sizes of window, with a mouse and a touch screen: that the land does fit clear of the panels, at over 85% of the window's height; that the panels are whole, apart and legible, and the buttons large enough; and that the longest hint moves none of them. That's in Chromium, with the fonts that it has.
 
-Nothing else about the picture is proved. site/src/app.tests opens the page with a GPU, reads its text, and looks for the sky, sunlight, houses, icicles, drops, pans, splashes, trickles, ice and its shadows, frost, villagers, melted drops and flowers. site/src/dresser.tests works the dresser by mouse, keys and touch, site/src/stage.tests flicks icicles with a mouse, and site/src/panels.tests checks where the panels lie, and flicks on a phone. The dresser's woodwork and pictures, and the pines, smoke and snowflakes have only been looked at, and no test covers the calls that hand a note's tones to the browser, or that Sound wakes audio that the browser has suspended.
+Nothing else about the picture is proved. site/src/app.tests opens the page with a GPU, reads its text, and looks for the sky, sunlight, houses, icicles, drops, pans, splashes, trickles, ice and its shadows, frost, villagers, melted drops and flowers. site/src/dresser.tests works the dresser by mouse, keys and touch, site/src/stage.tests flicks icicles with a mouse, site/src/music.tests listens to large chords, and site/src/panels.tests checks where the panels lie, and flicks on a phone. The dresser's woodwork and pictures, and the pines, smoke and snowflakes have only been looked at, and no test covers the calls that hand a note's tones to the browser, or that Sound wakes audio that the browser has suspended.
 
 ## Where the brief was silent
 
@@ -161,6 +161,14 @@ Nothing else about the picture is proved. site/src/app.tests opens the page with
 - Water that finds no bare ground freezes on top of the ice that it first ran over, and hides those stripes until it melts. That has only been seen when a visitor keeps a pan under the drips for days.
 - Ice keeps its shade and gloss, which give it its shape, though they can make a stripe look like another pitch. The palette doesn't allow for colour blindness.
 - A visit isn't saved. A reload, Back or "Another village" forgets the pans that you moved and the ice that they made, without asking.
+
+## Known limits
+
+REVIEWS.md has the steps for each.
+
+- **The wheel.** After some runs of notches in and back out, such as four each way, a narrow window looks zoomed out but no longer follows the music.
+- **The right click.** If the keys hold a pan behind the dresser, a right click on the picture puts it away, where it should only put it down.
+- **The top of a dotted line.** A pan that's let go at the very top of one can, rarely, land on another street, away from its drip.
 
 ## The code
 

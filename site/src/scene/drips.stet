@@ -42,7 +42,8 @@ pub fn Spike.paint(self, place: Vec2, light: Light, sunshine: F32) -> Rgba {
     * (coverage(abs(at.x) - radius, light.pixel) * saturate(radius * 3 / light.pixel) * 0.92)
 }
 
-// `streak` is how far it has fallen in the last moment. One that `is_in_front` is drawn over the pans.
+// `streak` is how far it has fallen in the last moment. One that `is_in_front` is drawn over the
+// pans.
 pub data Bead { at: Vec2, radius: F32, streak: F32, is_in_front: Bool = false }
 
 pub fn Bead.of(drop: Drop, tick: Int) -> Bead {

@@ -125,7 +125,6 @@ fn Scene.draw_drips(self, edit pass: RenderPass, world: World, ice: Chart, light
 
   threads = gpu.Buffer.of(world.water.trickles.flat_map(drips.threads_of))
   paint_each(edit pass, threads, light, Thread.quad, Thread.paint)
-
 }
 
 fn Scene.paint_land(self, edit pass: RenderPass, light: Light) {
