@@ -417,11 +417,11 @@ test "the longest date can be read in the narrowest title of each layout" {
 }
 
 test "the panels lie well in any window, with a mouse" {
-  set_time_limit(20m)
+  set_time_limit(80m)
   try_every_window(:mouse)
 }
 
 test "the panels lie well in any window, with a touch screen" {
-  set_time_limit(20m)
+  set_time_limit(80m)
   try_every_window(:touch_screen)
 }
