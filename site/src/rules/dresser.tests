@@ -1,13 +1,8 @@
-// Village 1 as the page opens, on day 8.
-fn as_it_opens() -> World { World.after(1, 7 * sun.ticks_per_day + 300) }
-
-fn notes_until(edit world: World, is_done: fn(Season) -> Bool) -> List<Note> {
-  var notes = List<Note>()
-  while not is_done(world.season) { notes.append(world.step().map(strike => strike.note)) }
-  notes
+import ../helpers/worlds {
+  empty_milk_pan, in_order, notes_until, pouring_skillet, strikes_in, top_pot, top_saucepan,
+  world_on,
 }
-
-fn sorted(notes: [Note]) -> List<Note> { notes.sorted_by(n => (n.tick, n.pan, Int(n.pitch))) }
+import ../visit { morning_of }
 
 fn counts_inside(world: World) -> List<Int> { Kind.all.map(kind => world.water.count_inside(kind)) }
 
@@ -69,7 +64,7 @@ test "a winter that never uses the dresser has the notes and the ice that it had
 
 test "a new stockpot plays D4, D4, D4 and C4, is left alone all winter, and stays out for the next" {
   set_time_limit(120s)
-  var world = as_it_opens()
+  var world = world_on(8)
   expect counts_inside(world) == [4, 4, 4, 4, 4]
   pot = stand_under_a_drip(edit world, :stockpot)
   expect counts_inside(world) == [3, 4, 4, 4, 4]
@@ -99,14 +94,13 @@ test "a pan that's taken out replaces the one in the hand, unless there's none o
 test "with all 20 spares under drips, 60 pans stand clear, and spring plays all that winter did" {
   set_time_limit(120s)
   var world = World(1)
-  var winter = List<Note>()
-  while world.tick < 7 * sun.ticks_per_day + 300 { winter.append(world.step().map(s => s.note)) }
+  var winter = strikes_in(edit world, morning_of(8)).map(strike => strike.note)
   for k in 0..20 { _ = stand_under_a_drip(edit world, Kind.all[k % 5]) }
   expect world.water.pans.size == 60 and stand_clear(world.water.pans, world)
 
   winter.append(notes_until(edit world, season => season is :spring(_, _)))
   spring = notes_until(edit world, season => season is :winter(_))
-  expect winter.size > 8601 and sorted(spring) == sorted(winter)
+  expect winter.size > 8601 and in_order(spring) == in_order(winter)
   expect stand_clear(world.water.pans, world) and counts_inside(world) == [0, 0, 0, 0, 0]
 }
 
@@ -118,11 +112,8 @@ test "the streets have room for every pan and spare, however wastefully they sta
   expect room > world.water.pans.size + 20 + 1
 }
 
-// As the page opens, this is the stockpot on the top street.
-const top_pot = 0
-
 test "the top street's stockpot goes back to pour its 12 drops, and only then is inside" {
-  var world = as_it_opens()
+  var world = world_on(8)
   pot = copy world.water.pans[top_pot]
   expect world.water.drops_to_pour(top_pot) == 12
   put_one_away(edit world, top_pot)
@@ -145,17 +136,18 @@ test "the top street's stockpot goes back to pour its 12 drops, and only then is
 }
 
 test "a pan that has just overflowed finishes pouring before it goes in, and an empty one needn't" {
-  var world = as_it_opens()
-  (pouring, empty) = (copy world.water.pans[13], copy world.water.pans[34])
-  expect pouring.water.is_empty() and world.water.drops_to_pour(13) == 10
-  put_one_away(edit world, 13)
-  put_one_away(edit world, 34)
+  var world = world_on(8)
+  (pouring, empty) = (copy world.water.pans[pouring_skillet], copy world.water.pans[empty_milk_pan])
+  expect pouring.water.is_empty() and world.water.drops_to_pour(pouring_skillet) == 10
+  put_one_away(edit world, pouring_skillet)
+  put_one_away(edit world, empty_milk_pan)
   expect (pouring.kind, empty.kind) == (:skillet, :milk_pan)
-  expect counts_inside(world) == [4, 4, 4, 4, 5] and world.water.pans[13].at == pouring.at
+  expect counts_inside(world) == [4, 4, 4, 4, 5]
+  expect world.water.pans[pouring_skillet].at == pouring.at
 }
 
 test "a pan whose place has been taken pours from the nearest free one" {
-  var world = as_it_opens()
+  var world = world_on(8)
   home = world.water.pans[top_pot].at
   world.hold(top_pot, Cell { x: 400, y: 480 })
   world.water.move_pan(1, Cell.near(home.x - 2, home.y))
@@ -164,7 +156,7 @@ test "a pan whose place has been taken pours from the nearest free one" {
 }
 
 test "pans come out in the opposite order to that in which they went in, and then the spares" {
-  var world = as_it_opens()
+  var world = world_on(8)
   spare = take_one(edit world, :stockpot, Cell { x: 400, y: 250 })
   world.put_down()
   for pot in [10, 25, 5, spare] { put_one_away(edit world, pot) }
@@ -209,7 +201,7 @@ fn spring_in(edit world: World, pan: Size) -> List<Strike> {
 
 test "the stockpot that was put away is out again in spring, and plays its 27 notes" {
   set_time_limit(120s)
-  var world = as_it_opens()
+  var world = world_on(8)
   pot = copy world.water.pans[top_pot]
   spilled = frozen_notes(world).filter(note => note.pan == top_pot)
   put_one_away(edit world, top_pot)
@@ -222,7 +214,7 @@ test "the stockpot that was put away is out again in spring, and plays its 27 no
 
 test "the same stockpot comes out on day 9, and its 27 notes leap to it on the bottom street" {
   set_time_limit(120s)
-  var world = as_it_opens()
+  var world = world_on(8)
   put_one_away(edit world, top_pot)
   for _ in 0..sun.ticks_per_day { _ = world.step() }
   expect take_one(edit world, :stockpot, Cell { x: 650, y: 430 }) == top_pot
@@ -236,7 +228,7 @@ test "the same stockpot comes out on day 9, and its 27 notes leap to it on the b
 
 test "with all 40 pans put away, spring plays 1,799 notes, and the next year is silent" {
   set_time_limit(120s)
-  var world = as_it_opens()
+  var world = world_on(8)
   homes = world.water.pans.map(pan => pan.at)
   for pan in 0..40 { put_one_away(edit world, pan) }
   while sun.time_of_day(world.tick) != sun.frost { expect world.step().is_empty() }
@@ -256,7 +248,7 @@ test "with all 40 pans put away, spring plays 1,799 notes, and the next year is 
 
 test "a saucepan that has never stood pours near its last note, and comes out there in spring" {
   set_time_limit(120s)
-  var world = as_it_opens(), caught = List<Strike>()
+  var world = world_on(8), caught = List<Strike>()
   unused = take_one(edit world, :skillet, Cell { x: 400, y: 250 })
   world.put_away()
   tip = unused_drips(world)[0]
@@ -283,22 +275,22 @@ test "a saucepan that has never stood pours near its last note, and comes out th
 
 test "in spring, a pan that has lost its place doesn't take that of another" {
   set_time_limit(120s)
-  var world = as_it_opens()
+  var world = world_on(8)
   for pan in copy world.water.pans { world.hold(pan.id, pan.at) }
-  world.hold(17, Cell { x: 425, y: 110 })
+  world.hold(top_saucepan, Cell { x: 425, y: 110 })
   world.put_down()
-  for pan in [top_pot, 17] { put_one_away(edit world, pan) }
+  for pan in [top_pot, top_saucepan] { put_one_away(edit world, pan) }
   for _ in 0..100 { _ = world.step() }
   world.hold(1, Cell { x: 400, y: 110 })
   world.put_down()
 
   _ = notes_until(edit world, season => season is :spring(_, _))
-  expect [top_pot, 1, 17].map(pan => world.water.pans[pan].at.x) == [383, 400, 425]
+  expect [top_pot, 1, top_saucepan].map(pan => world.water.pans[pan].at.x) == [383, 400, 425]
 }
 
 test "the dresser is shut until winter, when all that came out go back in but the one in the hand" {
   set_time_limit(120s)
-  var world = as_it_opens()
+  var world = world_on(8)
   for pan in [0, 1] { put_one_away(edit world, pan) }
   _ = notes_until(edit world, season => season is :last_night)
   put_one_away(edit world, 2)
@@ -364,6 +356,6 @@ test "however the dresser is used, no pan or note is lost, and each note is in a
       if world.season is :spring(_, _) { spring.append(notes) } else { winter.append(notes) }
     }
 
-    expect winter.size > 500 and lent > 3 and sorted(spring) == sorted(winter)
+    expect winter.size > 500 and lent > 3 and in_order(spring) == in_order(winter)
   }
 }

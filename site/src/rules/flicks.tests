@@ -1,9 +1,6 @@
-// Village 1 as the page opens, on day 8.
-fn on_day_8() -> World { World.after(1, 7 * sun.ticks_per_day + 300) }
+import ../helpers/worlds { all_icicles, in_order, top_pot, world_on }
 
-fn all_icicles(world: World) -> List<Icicle> { world.eave_icicles + world.fed_icicles }
-
-pub fn icicle_at(world: World, x: Int, y: Int) -> Icicle {
+fn icicle_at(world: World, x: Int, y: Int) -> Icicle {
   all_icicles(world).first_where(icicle => icicle.root == Cell.near(x, y)) else panic("no icicle")
 }
 
@@ -23,23 +20,24 @@ fn flick_and_listen(edit world: World, icicle: Icicle) -> List<Note> {
 
 fn flick_the_pots_icicle(edit world: World) -> Text {
   notes = flick_and_listen(edit world, icicle_at(world, 408, 80))
-  expect notes.map(note => note.pan) == [0]
+  expect notes.map(note => note.pan) == [top_pot]
   notes[0].pitch.label
 }
 
 test "four flicks before the sun comes ring F3, F3, F3 and D4, and the pot tips at the third" {
-  var world = on_day_8()
+  var world = world_on(8)
   for (pitch, drops) in [("F3", 13), ("F3", 14), ("F3", 0), ("D4", 1)] {
-    expect flick_the_pots_icicle(edit world) == pitch and world.water.pans[0].water.size == drops
+    expect flick_the_pots_icicle(edit world) == pitch
+      and world.water.pans[top_pot].water.size == drops
   }
 
-  expect world.water.pans[0].at == Cell { x: 408, y: 110 } and world.placed.is_empty()
+  expect world.water.pans[top_pot].at == Cell { x: 408, y: 110 } and world.placed.is_empty()
 }
 
 test "at dusk the pot holds two, and two flicks that night ring D4 and C4, before the frost or after" {
-  var world = on_day_8()
+  var world = world_on(8)
   while sun.time_of_day(world.tick) < sun.dusk { _ = world.step() }
-  expect world.water.pans[0].water.size == 2
+  expect world.water.pans[top_pot].water.size == 2
 
   for _ in 0..each(0, 250) { _ = world.step() }
   for pitch in ["D4", "C4"] { expect flick_the_pots_icicle(edit world) == pitch }
@@ -47,7 +45,7 @@ test "at dusk the pot holds two, and two flicks that night ring D4 and C4, befor
 }
 
 test "an icicle on the ice rings G5 in the skillet below it" {
-  var world = on_day_8()
+  var world = world_on(8)
   icicle = icicle_at(world, 407, 292)
   expect world.fed_icicles.has(icicle)
   notes = flick_and_listen(edit world, icicle)
@@ -57,7 +55,7 @@ test "an icicle on the ice rings G5 in the skillet below it" {
 
 test "a drop that has no pan under it sinks in silence, and the winter still strikes 8,601 notes" {
   set_time_limit(120s)
-  var world = on_day_8(), untouched = copy world
+  var world = world_on(8), untouched = copy world
   expect flick_and_listen(edit world, icicle_at(world, 326, 76)).is_empty()
   while world.season is not :spring(_, _) { _ = world.step() }
   while untouched.season is not :spring(_, _) { _ = untouched.step() }
@@ -65,7 +63,7 @@ test "a drop that has no pan under it sinks in silence, and the winter still str
 }
 
 test "an icicle gives no second drop until the first has left it, though its neighbour does" {
-  var world = on_day_8()
+  var world = world_on(8)
   icicle = icicle_at(world, 408, 80)
   expect world.flick(icicle) is none
   first = world.drops.last() else panic("the flick made no drop")
@@ -80,7 +78,7 @@ test "an icicle gives no second drop until the first has left it, though its nei
 }
 
 test "a tip takes no flick from a pan's mouth to its base, and one just above its mouth rings it" {
-  opened = on_day_8()
+  opened = world_on(8)
   for (x, y, reason) in [
     (408, 95, none),
     (408, 96, some(NoDrop.in_pan)),
@@ -102,7 +100,7 @@ test "a tip takes no flick from a pan's mouth to its base, and one just above it
 }
 
 test "two icicles that end at the same tip each give a drop" {
-  var world = on_day_8()
+  var world = world_on(8)
   long = icicle_at(world, 408, 80)
   short = Icicle { ..long, root: Cell { x: 408, y: 85 }, length: 4 }
   world.fed_icicles.push(short)
@@ -111,7 +109,7 @@ test "two icicles that end at the same tip each give a drop" {
 
 test "whenever a sunlit icicle is flicked, its drop rings on the beat, and apart from the sun's" {
   set_time_limit(120s)
-  var world = on_day_8()
+  var world = world_on(8)
   icicle = icicle_at(world, 408, 80)
   while not world.drops.any(drop => drop.tip == icicle.tip()) { _ = world.step() }
   for _ in 0..icicle.period * sun.ticks_per_beat {
@@ -119,9 +117,11 @@ test "whenever a sunlit icicle is flicked, its drop rings on the beat, and apart
     expect flicked.flick(icicle) is none
     for _ in 0..120 {
       heard.append(
-        flicked.step().filter(s => s.at.x == 408 and s.note.pan == 0).map(s => s.note.tick)
+        flicked.step().filter(s => s.at.x == 408 and s.note.pan == top_pot).map(s => s.note.tick)
       )
-      suns.append(twin.step().filter(s => s.at.x == 408 and s.note.pan == 0).map(s => s.note.tick))
+      suns.append(
+        twin.step().filter(s => s.at.x == 408 and s.note.pan == top_pot).map(s => s.note.tick)
+      )
     }
 
     expect suns.size > 0 and suns.all(tick => heard.has(tick)) and heard.size == suns.size + 1
@@ -132,7 +132,7 @@ test "whenever a sunlit icicle is flicked, its drop rings on the beat, and apart
 
 test "however one tip is flicked and the pan under it moved, each flick falls by itself" {
   set_time_limit(120s)
-  var world = on_day_8(), rng = random.new(each(1, 2, 3)), flicks = 0, fallen = List<Drop>()
+  var world = world_on(8), rng = random.new(each(1, 2, 3)), flicks = 0, fallen = List<Drop>()
   long = icicle_at(world, 408, 80)
   for length in [2, 4] {
     root = Cell.near(408, long.tip().y - length)
@@ -145,8 +145,8 @@ test "however one tip is flicked and the pan under it moved, each flick falls by
     // This changes when the next drops leave, since each is timed to reach the pot on a beat.
     if rng.chance(0.1) {
       at = Cell.near(408, rng.between(104, 112))
-      world.hold(0, at)
-      twin.hold(0, at)
+      world.hold(top_pot, at)
+      twin.hold(top_pot, at)
     }
 
     if rng.chance(0.1) {
@@ -169,7 +169,7 @@ test "however one tip is flicked and the pan under it moved, each flick falls by
 }
 
 test "an icicle that the frost has covered gives no drop" {
-  var world = on_day_8()
+  var world = world_on(8)
   yesterdays = copy world.fed_icicles
   while sun.time_of_day(world.tick) < sun.frost { _ = world.step() }
   covered = yesterdays.filter(icicle => not world.fed_icicles.has(icicle))
@@ -177,9 +177,11 @@ test "an icicle that the frost has covered gives no drop" {
 }
 
 test "what a flick spills after the frost lies wet until the next night" {
-  var world = on_day_8()
+  var world = world_on(8)
   while sun.time_of_day(world.tick) < sun.frost { _ = world.step() }
-  for icicle in world.eave_icicles.filter(i => i.drips_into(world.water.pans[0], world.village)) {
+  for icicle in world.eave_icicles.filter(
+    i => i.drips_into(world.water.pans[top_pot], world.village)
+  ) {
     expect world.flick(icicle) is none
   }
 
@@ -214,8 +216,8 @@ test "however the last night's icicles are flicked, every note is ice by dawn" {
 test "a flick on the last night rings the pot, though it's been emptied" {
   set_time_limit(120s)
   var world = World.after(1, 27 * sun.ticks_per_day + sun.frost - 20)
-  expect world.season == :last_night and world.water.pans[0].water.is_empty()
-  pot = world.water.pans[0]
+  expect world.season == :last_night and world.water.pans[top_pot].water.is_empty()
+  pot = world.water.pans[top_pot]
   icicle = world.eave_icicles.filter(icicle => icicle.drips_into(pot, world.village))[0]
   expect flick_and_listen(edit world, icicle).map(note => note.pitch) == [:d4]
 }
@@ -238,8 +240,7 @@ test "however a winter is flicked, spring plays just its notes, and takes no fli
   }
 
   expect flicked > 4000 and world.flick(world.eave_icicles[0]) is none
-  expect spring.sorted_by(n => (n.tick, n.pan, Int(n.pitch)))
-    == winter.sorted_by(n => (n.tick, n.pan, Int(n.pitch)))
+  expect in_order(spring) == in_order(winter)
 }
 
 test "with every icicle flicked at once, each drop over a pan rings on a beat, and is frozen" {

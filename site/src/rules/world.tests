@@ -1,11 +1,6 @@
+import ../helpers/worlds { in_order, notes_until, strikes_in }
 import ./ice { Ice }
 import ./slope { glazed_cells }
-
-pub fn run_days(edit world: World, days: Int) -> List<Strike> {
-  var strikes = List<Strike>()
-  for _ in 0..days * sun.ticks_per_day { strikes.append(world.step()) }
-  strikes
-}
 
 test "every note of a day is a drop that was in the air, landing in its pan on a beat" {
   var world = World(each(1, 2, 3)), heard = 0
@@ -26,7 +21,7 @@ test "every note of a day is a drop that was in the air, landing in its pan on a
 
 test "the music crosses the village with the sun, and the night is silent" {
   var world = World(1)
-  strikes = run_days(edit world, 1)
+  strikes = strikes_in(edit world, sun.ticks_per_day)
   morning = strikes.filter(strike => strike.note.tick < 400)
   evening = strikes.filter(strike => strike.note.tick > 1200)
   expect morning.size > 10 and morning.all(strike => strike.at.x < 300)
@@ -51,7 +46,7 @@ test "ice lies only where a trickle was seen to run" {
 test "after two weeks, the ice shades some eaves and feeds icicles of its own" {
   set_time_limit(120s)
   var world = World(1)
-  _ = run_days(edit world, 14)
+  _ = strikes_in(edit world, 14 * sun.ticks_per_day)
   (noon, ice, no_ice) = (sun.beam_at(sun.dusk / 2), world.water.ice, Ice())
   lit_at_first = world.eave_icicles.count(icicle => noon.warms(icicle.tip(), no_ice))
   lit_now = world.eave_icicles.count(icicle => noon.warms(icicle.tip(), ice))
@@ -63,14 +58,6 @@ test "after two weeks, the ice shades some eaves and feeds icicles of its own" {
   expect world.drops.any(drop => world.fed_icicles.any(icicle => icicle.tip() == drop.tip))
 }
 
-fn play_until(edit world: World, is_done: fn(Season) -> Bool) -> List<Note> {
-  var notes = List<Note>()
-  while not is_done(world.season) { notes.append(world.step().map(strike => strike.note)) }
-  notes
-}
-
-fn in_order(notes: [Note]) -> List<Note> { notes.sorted_by(n => (n.tick, n.pan, Int(n.pitch))) }
-
 fn frozen_cells(world: World) -> List<Cell> {
   world.water.ice.layers.flat_map(layer => layer.puddle.cells)
 }
@@ -80,7 +67,7 @@ test "each spring plays every note of its winter once, newest band first, and le
   var world = World(each(1, 2, 3))
   for _year in 0..2 {
     began = world.tick
-    winter = play_until(edit world, season => season is :spring(_, _))
+    winter = notes_until(edit world, season => season is :spring(_, _))
     expect winter.size > 4000 and (world.tick - began) / sun.ticks_per_day == 27
 
     // With no pan touched, there's room for every stripe, and again the next year.
@@ -90,10 +77,10 @@ test "each spring plays every note of its winter once, newest band first, and le
     expect glazed_cells(world.slope) == Set.of(frozen_cells(world))
 
     record = world.water.ice.layers.map(layer => layer.puddle.note)
-    spring = play_until(edit world, season => season is :summer(_))
+    spring = notes_until(edit world, season => season is :summer(_))
     expect spring == record.reversed() and in_order(spring) == in_order(winter)
     expect world.water.ice.layers.is_empty() and world.fed_icicles.is_empty()
-    expect play_until(edit world, season => season is :winter(_)).is_empty()
+    expect notes_until(edit world, season => season is :winter(_)).is_empty()
   }
 }
 
@@ -120,7 +107,7 @@ test "the villagers move pans, but not one that the visitor has taken from them"
   taken = world.held else panic("the loop ends with a pan held")
   world.put_down()
   placed_at = world.water.pans[taken].at
-  _ = run_days(edit world, 20)
+  _ = strikes_in(edit world, 20 * sun.ticks_per_day)
   expect world.water.pans[taken].at == placed_at
   expect world.water.pans.count(pan => pan.at != at_first[pan.id]) > 10
 }
@@ -213,14 +200,16 @@ test "a pan that's held still above another plays on the beat" {
     world.water.pans.first_where(pan => pan.kind == :milk_pan) else panic("there's no milk pan")
   upper = lower.id + Kind.all.size
   world.hold(upper, Cell.near(lower.at.x, lower.at.y - 8))
-  notes = run_days(edit world, 1).map(strike => strike.note).filter(note => note.pan == upper)
+  notes = strikes_in(edit world, sun.ticks_per_day)
+    .map(strike => strike.note)
+    .filter(note => note.pan == upper)
   expect notes.size >= 3 and notes.all(note => note.tick % sun.ticks_per_beat == 0)
 }
 
 test "a note can wait 15 days in a quiet pan, but freezes on the night that it's spilled" {
   set_time_limit(120s)
   var world = World(179), spilled_at = Map<Note, Int>(), most_days_late = 0
-  _ = play_until(edit world, season => season is :summer(_))
+  _ = notes_until(edit world, season => season is :summer(_))
   while world.season is not :spring(_, _) {
     older = world.water.ice.layers.size
     _ = world.step()
@@ -283,7 +272,7 @@ test "village 158's overflow freezes that night, though it has a long way to run
   set_time_limit(120s)
   var world = World(158)
   for _ in 1..seasons.winter_days {
-    _ = run_days(edit world, 1)
+    _ = strikes_in(edit world, sun.ticks_per_day)
     expect (world.water.trickles.size, world.water.ice.puddles.size) == (0, 0)
   }
 }
@@ -471,7 +460,7 @@ test "the villagers leave a pan alone while it's in the hand, though it isn't th
 
   pan = carried_pan(world) else panic("the loop ends with a pan carried")
   world.take_in_hand(pan.id)
-  _ = run_days(edit world, 10)
+  _ = strikes_in(edit world, 10 * sun.ticks_per_day)
   expect world.water.pans[pan.id].at == pan.at
 
   world.take_in_hand((pan.id + 1) % world.water.pans.size)

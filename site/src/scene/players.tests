@@ -1,4 +1,5 @@
 import shading { srgb, vec2 }
+import ../helpers/worlds { top_pot, world_on }
 import ../rules/scale { Pitch }
 import ../rules/sun
 
@@ -43,26 +44,26 @@ test "in every frame of a year, a pan that glows has the colour of its last note
 }
 
 test "a pan that's put away is seen to tip and fade where it stood, until it's empty" {
-  var world = World.after(1, 7 * sun.ticks_per_day + 300), players = Players(world)
-  foot = players.looks[0].foot
-  world.hold(0, Cell { x: 400, y: 480 })
+  var world = world_on(8), players = Players(world)
+  foot = players.looks[top_pot].foot
+  world.hold(top_pot, Cell { x: 400, y: 480 })
   players.follow(world, [], 1)
   world.put_away()
   players.follow(world, [], 1)
-  expect (players.looks[0].tilt, players.looks[0].level) == (0, 0.8)
+  expect (players.looks[top_pot].tilt, players.looks[top_pot].level) == (0, 0.8)
 
-  while not world.water.pans[0].is_inside() {
-    before = copy players.looks[0]
+  while not world.water.pans[top_pot].is_inside() {
+    before = copy players.looks[top_pot]
     strikes = world.step()
     players.follow(world, strikes, frame_seconds)
-    look = players.looks[0]
+    look = players.looks[top_pot]
     expect look.opacity < before.opacity and look.level <= before.level
     if look.level < before.level {
       expect look.opacity > 0.3 and look.tilt > 0.7 and (look.foot - foot).length() < 0.1
     }
   }
 
-  expect players.looks[0].paint(foot - vec2(0, 5), noon()).a == 0
+  expect players.looks[top_pot].paint(foot - vec2(0, 5), noon()).a == 0
 
   world.take_out(each(:stockpot, :skillet), Cell { x: 100, y: 100 })
   players.follow(world, [], frame_seconds)
@@ -71,13 +72,13 @@ test "a pan that's put away is seen to tip and fade where it stood, until it's e
 }
 
 test "a tipped stockpot covers the lowest of the eaves' tips, and only sweeps past its own icicle's" {
-  world = World.after(1, 7 * sun.ticks_per_day + 300)
+  world = world_on(8)
   var players = Players(world)
-  pot = world.water.pans[0]
+  pot = world.water.pans[top_pot]
   expect not players.leans_over(pot, Cell { x: 408, y: 94 })
   for is_pouring in [true, false] {
     for _ in 0..68 {
-      players.looks[0].move(pot, is_pouring, frame_seconds, 1)
+      players.looks[top_pot].move(pot, is_pouring, frame_seconds, 1)
       expect not players.leans_over(pot, Cell { x: 408, y: 89 })
     }
 

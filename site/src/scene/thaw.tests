@@ -1,4 +1,5 @@
 import random
+import ../helpers/worlds { world_on }
 import ../visit { morning_of }
 
 fn sown_at_once(world: World) -> Meadow {
@@ -9,13 +10,13 @@ fn sown_at_once(world: World) -> Meadow {
 
 test "village 1 opens on day 40 with the flowers of a visit that has watched since day 28" {
   set_time_limit(120s)
-  var world = World.after(1, morning_of(28)), watched = Meadow()
+  var world = world_on(28), watched = Meadow()
   while world.tick < morning_of(40) {
     _ = world.step()
     watched.follow(world)
   }
 
-  opened = sown_at_once(World.after(1, morning_of(40)))
+  opened = sown_at_once(world_on(40))
   expect opened.flowers.size == watched.flowers.size
   expect opened.flowers.size > 2000 and opened.flowers == watched.flowers
 }

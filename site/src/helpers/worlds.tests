@@ -1,0 +1,33 @@
+// Helpers for the tests that play a World.
+import ../rules/icicles { Icicle }
+import ../rules/pans { Note }
+import ../rules/seasons { Season }
+import ../rules/world { Strike, World }
+import ../visit { morning_of }
+
+// These are pans of village 1, as they are when the page opens on day 8. The first two are on the
+// top street.
+pub const top_pot = 0
+pub const top_saucepan = 17
+pub const casserole_with_one_drop = 11
+pub const pouring_skillet = 13
+pub const empty_milk_pan = 34
+
+// The world that the page opens with on this day.
+pub fn world_on(day: Int, seed: Int = 1) -> World { World.after(seed, morning_of(day)) }
+
+pub fn strikes_in(edit world: World, ticks: Int) -> List<Strike> {
+  var strikes = List<Strike>()
+  for _ in 0..ticks { strikes.append(world.step()) }
+  strikes
+}
+
+pub fn notes_until(edit world: World, is_done: fn(Season) -> Bool) -> List<Note> {
+  var notes = List<Note>()
+  while not is_done(world.season) { notes.append(world.step().map(strike => strike.note)) }
+  notes
+}
+
+pub fn in_order(notes: [Note]) -> List<Note> { notes.sorted_by(n => (n.tick, n.pan, Int(n.pitch))) }
+
+pub fn all_icicles(world: World) -> List<Icicle> { world.eave_icicles + world.fed_icicles }
