@@ -1,29 +1,20 @@
-import page { Rect }
-import ./rules/land
-import ./visit { Input, Pace, usual_day }
-
-// A pixel is a cell, and the dresser is below the streets.
-fn visit_on(day: Int) -> Visit {
-  var visit = Visit(1, day)
-  visit.viewport.resize(land.width, land.height)
-  visit.viewport.dresser = Rect { x: 200.0, y: 440.0, width: 400.0, height: 50.0 }
-  visit
-}
+import ./helpers/visits { click, drag, give, in_dresser, point_to, visit_on, with_dresser }
+import ./helpers/worlds { casserole_with_one_drop, empty_milk_pan, pouring_skillet, top_pot }
+import ./rules/land { Cell }
+import ./visit { Input, Pace }
 
 fn hold_over_dresser(edit visit: Visit, pan: Size) {
   mouth = visit.world.water.pans[pan].mouth()
-  for input in [Input.point(F64(mouth.x), F64(mouth.y)), :press, :point(400.0, 460.0)] {
-    visit.handle(input)
-  }
+  give(edit visit, [point_to(mouth), :press, point_to(in_dresser)])
 }
 
 test "over the dresser, the hint counts the drops that a pan will pour, even if it's begun to" {
-  var visit = visit_on(usual_day)
+  var visit = with_dresser(visit_on(8))
   (pan, ending) = each(
-    (0, "will pour out 12 drops"),
-    (11, "will pour out 1 drop"),
-    (13, "will pour out 10 drops"),
-    (34, "has no drops to pour out"),
+    (top_pot, "will pour out 12 drops"),
+    (casserole_with_one_drop, "will pour out 1 drop"),
+    (pouring_skillet, "will pour out 10 drops"),
+    (empty_milk_pan, "has no drops to pour out"),
   )
   hold_over_dresser(edit visit, pan)
   expect remark_on(visit) == "Let go to put it away. It {ending}."
@@ -33,7 +24,7 @@ test "over the dresser, the hint counts the drops that a pan will pour, even if 
 }
 
 test "the hint says that no milk pan is left, until the visitor goes on or there is one" {
-  var visit = visit_on(1)
+  var visit = with_dresser(visit_on(1))
   for _ in 0..5 { visit.handle(:take_out(:milk_pan)) }
   visit.handle(:point(10.0, 10.0))
   _ = visit.advance(5.0, :paused)
@@ -48,12 +39,12 @@ test "the hint says that no milk pan is left, until the visitor goes on or there
 
 test "in spring, the hint says that the dresser is shut, however it's asked" {
   set_time_limit(120s)
-  spring = visit_on(29)
+  spring = with_dresser(visit_on(29))
   expect remark_on(spring) == "The thaw is playing the winter backward."
   var asked = copy spring, deleted = copy spring, held = copy spring
   asked.handle(:take_out(:skillet))
-  for input in [Input.next_pan, :put_away] { deleted.handle(input) }
-  hold_over_dresser(edit held, 0)
+  give(edit deleted, [:next_pan, :put_away])
+  hold_over_dresser(edit held, top_pot)
   for visit in [asked, deleted, held] {
     expect remark_on(visit) == "The dresser is shut until next winter."
   }
@@ -62,12 +53,8 @@ test "in spring, the hint says that the dresser is shut, however it's asked" {
 const can_flick = "Click or tap to flick a drop from this icicle."
 const still_clinging = "No new drop: your last one was still clinging."
 
-fn click(edit visit: Visit, x: F64, y: F64) {
-  for input in [Input.point(x, y), :press, :tap] { visit.handle(input) }
-}
-
 test "the hint offers the pot's icicle, and after a second click in a pause says why there's no drop" {
-  var visit = visit_on(usual_day)
+  var visit = visit_on(8)
   visit.handle(:point(408.5, 100.0))
   expect remark_on(visit) == "Stockpot: its next note is F3."
   visit.handle(:point(408.5, 84.0))
@@ -92,7 +79,7 @@ test "the hint offers the pot's icicle, and after a second click in a pause says
 }
 
 test "at any pace, there's time to read why a flick made no drop" {
-  var visit = visit_on(usual_day)
+  var visit = visit_on(8)
   pace = each(Pace.ordinary, :weeks)
   for _ in 0..2 { click(edit visit, 408.5, 84.0) }
   for _ in 0..7 { _ = visit.advance(0.25, pace) }
@@ -106,12 +93,12 @@ fn wait_until(edit visit: Visit, time_of_day: Int) {
 }
 
 test "the hint says if the frost has covered an icicle since it was pressed" {
-  var visit = visit_on(usual_day)
+  var visit = visit_on(8)
   wait_until(edit visit, sun.frost - 12)
   var frosted = copy visit
   wait_until(edit frosted, sun.frost)
   root = visit.world.fed_icicles.filter(icicle => not frosted.world.fed_icicles.has(icicle))[0].root
-  for input in [Input.point(F64(root.x) + 0.5, F64(root.y) + 1.0), :press] { visit.handle(input) }
+  give(edit visit, [:point(F64(root.x) + 0.5, F64(root.y) + 1.0), :press])
   wait_until(edit visit, sun.frost)
   visit.handle(:tap)
   expect remark_on(visit) == "No new drop: the ice has grown over that icicle."
@@ -151,10 +138,7 @@ test "an icicle that hangs into a stockpot isn't offered, and says why, until th
   expect visit.world.drops == before.drops and visit.world.placed.is_empty()
   expect visit.world.water.pans[pot.id] == pot and pot.water.size == 10
 
-  for input in [Input.point(352.0, 255.0), :press, :point(452.0, 255.0), :release] {
-    visit.handle(input)
-  }
-
+  drag(edit visit, Cell { x: 352, y: 255 }, Cell { x: 452, y: 255 })
   click(edit visit, 352.0, 243.0)
   expect remark_on(visit) == "Your drop is swelling at this icicle's tip."
   expect visit.world.drops.size == before.drops.size + 1

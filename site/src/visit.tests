@@ -1,27 +1,17 @@
 import page { Rect }
 import random
+import ./helpers/visits {
+  catch_up, click, drag, give, in_dresser, point_to, visit_on, with_dresser,
+}
+import ./helpers/worlds { all_icicles, top_saucepan }
 import ./rules/icicles { Drop }
 import ./rules/land
 import ./scene/drips { Bead }
 import ./scene/kitchenware { Look }
 import ./scene/light { Light }
 
-// In a window of this size, a pixel is a cell.
-fn first_morning() -> Visit {
-  var visit = Visit(1, 1)
-  visit.viewport.resize(land.width, land.height)
-  visit
-}
-
-fn drag(edit visit: Visit, from: Cell, to: Cell) {
-  visit.handle(:point(F64(from.x), F64(from.y)))
-  visit.handle(:press)
-  visit.handle(:point(F64(to.x), F64(to.y)))
-  visit.handle(:release)
-}
-
 test "a pan that's let go under a promising drip lands below it, and plays there" {
-  var visit = first_morning()
+  var visit = visit_on(1)
   pans = copy visit.world.water.pans
   unused = visit.world.promising_drips()
     .filter(drip => drip.root.x > 400 and pans.all(pan => pan.at.steps_to(drip.tip()) > 45))
@@ -34,14 +24,14 @@ test "a pan that's let go under a promising drip lands below it, and plays there
 }
 
 test "a drag that begins away from the pans moves none of them" {
-  var visit = first_morning()
+  var visit = visit_on(1)
   pans = copy visit.world.water.pans
   drag(edit visit, Cell { x: 20, y: 20 }, pans[0].at)
   expect visit.world.water.pans == pans
 }
 
 test "pans that are all dropped in one place stand apart, on the streets" {
-  var visit = first_morning()
+  var visit = visit_on(1)
   heap = Cell.near(each(0, 400, 799), each(0, 250, 499))
   for pan in copy visit.world.water.pans { drag(edit visit, pan.at, heap) }
 
@@ -53,7 +43,7 @@ test "pans that are all dropped in one place stand apart, on the streets" {
 }
 
 test "a press on the foot of a stockpot takes it, though a skillet's mouth is nearer" {
-  var visit = first_morning()
+  var visit = visit_on(1)
   (pot, skillet) = (copy visit.world.water.pans[0], copy visit.world.water.pans[3])
   drag(edit visit, skillet.at, Cell.near(pot.at.x + 17, pot.at.y))
   expect visit.world.water.pans[skillet.id].at == Cell.near(pot.at.x + 17, pot.at.y)
@@ -64,7 +54,7 @@ test "a press on the foot of a stockpot takes it, though a skillet's mouth is ne
 
 test "in any window, however the pans are crowded, the pointer chooses the one that it's on" {
   set_time_limit(120s)
-  var visit = first_morning(), rng = random.new(each(1, 2, 3)), tried = 0
+  var visit = visit_on(1), rng = random.new(each(1, 2, 3)), tried = 0
   heap = Cell.near(rng.below(land.width), rng.below(land.height))
   for pan in copy visit.world.water.pans {
     if rng.chance(0.7) { drag(edit visit, pan.mouth(), heap) }
@@ -92,8 +82,7 @@ test "in any window, however the pans are crowded, the pointer chooses the one t
 
 test "when the view moves under a pointer that's still, it chooses what's there now" {
   // This window begins with the left half of the land.
-  var visit = Visit(1, 1)
-  visit.viewport.resize(400.0, land.height)
+  var visit = visit_on(1, window: (400.0, 500.0))
   pot = copy visit.world.water.pans[0]
   visit.handle(:point(F64(pot.at.x - 100), F64(pot.rim())))
   expect visit.chosen_pan()?.id != pot.id
@@ -102,7 +91,7 @@ test "when the view moves under a pointer that's still, it chooses what's there 
 }
 
 test "the keys pick up the second pan from the left, and carry it along its street" {
-  var visit = first_morning()
+  var visit = visit_on(1)
   pan = visit.world.water.pans.sorted_by(pan => pan.at.x)[1]
   for input in [Input.next_pan, :next_pan, :nudge(4, 0), :nudge(0, -8), :release] {
     visit.handle(input)
@@ -112,17 +101,16 @@ test "the keys pick up the second pan from the left, and carry it along its stre
 }
 
 test "a pan that's dragged to the top of the window can still be seen" {
-  var visit = first_morning()
+  var visit = visit_on(1)
   pan = visit.world.water.pans[0]
-  visit.handle(:point(F64(pan.at.x), F64(pan.at.y)))
+  visit.handle(point_to(pan.at))
   visit.handle(:press)
   visit.handle(:point(400.0, -30.0))
   expect visit.world.water.pans[0].rim() > 0
 }
 
 test "as the page opens, a pan that's let go on a dotted line from the ice stays on it" {
-  var visit = Visit(1, usual_day)
-  visit.viewport.resize(land.width, land.height)
+  var visit = visit_on(8)
   world = copy visit.world
   for drip in world.promising_drips().filter(drip => world.fed_icicles.has(drip)) {
     (tip, landing) = (drip.tip(), world.landing_of(drip))
@@ -133,19 +121,19 @@ test "as the page opens, a pan that's let go on a dotted line from the ice stays
 }
 
 test "a pan that the keys pick up during a drag doesn't jump to the pointer" {
-  var visit = first_morning()
+  var visit = visit_on(1)
   [first, second, ..] = visit.world.water.pans.sorted_by(pan => pan.at.x) else panic("too few pans")
-  visit.handle(:point(F64(first.at.x), F64(first.at.y)))
+  visit.handle(point_to(first.at))
   for input in [Input.press, :next_pan, :point(400.0, 60.0)] { visit.handle(input) }
   expect visit.world.water.pans[second.id].at == second.at
 }
 
 test "however keys and pointer are mixed, the pointer moves just the pan that it pressed on" {
-  var visit = first_morning(), rng = random.new(each(1, 2, 3)), pressed: Size? = none
+  var visit = visit_on(1), rng = random.new(each(1, 2, 3)), pressed: Size? = none
   for _ in 0..1000 {
     pans = copy visit.world.water.pans
     at = pans[rng.below(pans.size)].mouth()
-    visit.handle(:point(F64(at.x), F64(at.y)))
+    visit.handle(point_to(at))
     expect pans.all(pan => pressed == pan.id or visit.world.water.pans[pan.id] == pan)
     if pressed is some(id) { expect visit.world.water.pans[id].mouth().steps_to(at) < 25 }
 
@@ -157,16 +145,14 @@ test "however keys and pointer are mixed, the pointer moves just the pan that it
 }
 
 test "a pan that's dragged up past a drop in a pause rings only once time goes on" {
-  var visit = first_morning()
+  var visit = visit_on(1)
   while visit.world.drops.all(drop => drop.falls_at != visit.world.tick - 2) {
     _ = visit.advance(1 / 60.0, :ordinary)
   }
 
   tip = visit.world.drops.filter(drop => drop.falls_at == visit.world.tick - 2)[0].tip
   pot = visit.world.water.pans[0].mouth()
-  for input in [Input.point(F64(pot.x), F64(pot.y)), :press, :point(F64(tip.x), F64(tip.y + 30))] {
-    visit.handle(input)
-  }
+  for input in [point_to(pot), :press, :point(F64(tip.x), F64(tip.y + 30))] { visit.handle(input) }
 
   _ = visit.advance(1 / 60.0, :ordinary)
   for rows in [10, -10, -30] {
@@ -211,13 +197,13 @@ fn hurry_until_day_12_ends(edit visit: Visit, frames_a_second: F64) -> Int {
 
 test "at 10 frames a second as at 60, five hurried days have 1,475 notes, whose drops were drawn" {
   set_time_limit(120s)
-  var visit = Visit(1, 8)
+  var visit = visit_on(8)
   expect hurry_until_day_12_ends(edit visit, each(10.0, 60.0)) == 1475
 }
 
 test "at 10 frames a second, a hurried drop is drawn even if a pan is just under its icicle" {
   set_time_limit(120s)
-  var visit = Visit(1, 8)
+  var visit = visit_on(8)
   tip = visit.world.promising_drips().filter(drip => drip.period == 4)[0].tip()
   visit.world.hold(0, Cell.near(tip.x, tip.y + 1 + visit.world.water.pans[0].kind.depth))
   _ = hurry_until_day_12_ends(edit visit, 10.0)
@@ -230,13 +216,11 @@ test "at any pace and frame rate, a year has the same notes and ice, and each dr
   set_time_limit(120s)
   var rng = random.new(each(1, 2, 3))
   seed = rng.below(1_000_000)
-  var visit = Visit(seed, 1), twin = copy visit.world
+  var visit = visit_on(1, seed: seed), twin = copy visit.world
   while visit.world.season is not :summer(_) {
     strikes = watch_frame(edit visit, F64(rng.between(4, 100)) / 1000, Pace.all[rng.below(4)])
-    var expected = List<Strike>()
-    while twin.tick < visit.world.tick { expected.append(twin.step()) }
-    expect strikes == expected
-      and visit.world.water.ice.layers.last() == twin.water.ice.layers.last()
+    expect strikes == catch_up(edit twin, visit)
+    expect visit.world.water.ice.layers.last() == twin.water.ice.layers.last()
   }
 }
 
@@ -247,7 +231,7 @@ fn ticks_in(edit visit: Visit, frames: Int, frames_a_second: F64, pace: Pace) ->
 }
 
 test "no pace slows at 60 frames a second, nor the ordinary one at 10, and lost time stays lost" {
-  var visit = first_morning()
+  var visit = visit_on(1)
   _ = ticks_in(edit visit, 10, 10.0, :weeks)
   expect Pace.all.map(pace => ticks_in(edit visit, 60, 60.0, pace)) == [0, 60, 240, 900]
   expect ticks_in(edit visit, 10, 10.0, :ordinary) == 60
@@ -263,16 +247,14 @@ test "village 1's winter has 8,601 notes, and its spring plays 8,601 back" {
 
 test "however the window changes, village 1's winter has the same 8,601 notes and the same ice" {
   set_time_limit(120s)
-  var visit = Visit(1, 1), twin = World(1), rng = random.new(1), notes = 0
-  while twin.tick < visit.world.tick { notes += twin.step().size }
+  var visit = visit_on(1), twin = World(1), rng = random.new(1)
+  var notes = catch_up(edit twin, visit).size
   while visit.world.season is not :spring(_, _) {
     (width, height) = (F64(rng.between(360, 1000)), F64(rng.between(360, 800)))
     among = [0.0, height - 60.0].map(y => Rect { x: 0.0, y, width, height: 60.0 })
     visit.viewport.resize(width, height, among: among)
     strikes = visit.advance(0.1, :weeks)
-    var expected = List<Strike>()
-    while twin.tick < visit.world.tick { expected.append(twin.step()) }
-    expect strikes == expected
+    expect strikes == catch_up(edit twin, visit)
     notes += strikes.size
   }
 
@@ -281,8 +263,7 @@ test "however the window changes, village 1's winter has the same 8,601 notes an
 
 test "after P has passed over every pan, the villagers leave alone just the two that were chosen" {
   set_time_limit(120s)
-  var visit = Visit(1, 8)
-  visit.viewport.resize(land.width, land.height)
+  var visit = visit_on(8)
   home = visit.world.water.pans[0].at
   drag(edit visit, home, Cell.near(home.x + 60, home.y - 20))
   for _ in 0..visit.world.water.pans.size + 3 { visit.handle(:next_pan) }
@@ -303,22 +284,8 @@ test "after P has passed over every pan, the villagers leave alone just the two 
   expect moved.size > 20 and not moved.has(0) and not moved.has(escaped)
 }
 
-// A pixel is a cell, and the dresser is below the streets.
-fn at_the_dresser(day: Int) -> Visit {
-  var visit = Visit(1, day)
-  visit.viewport.resize(land.width, land.height)
-  visit.viewport.dresser = Rect { x: 200.0, y: 440.0, width: 400.0, height: 50.0 }
-  visit
-}
-
-fn give(edit visit: Visit, inputs: [Input]) {
-  for input in inputs { visit.handle(input) }
-}
-
-const in_dresser = Cell { x: 400, y: 460 }
-
 test "a pan that's let go over the dresser is back where it stood, where P and the pointer pass it by" {
-  var visit = at_the_dresser(usual_day), picked = Set<Size?>()
+  var visit = with_dresser(visit_on(8)), picked = Set<Size?>()
   pot = copy visit.world.water.pans[0]
   drag(edit visit, pot.mouth(), in_dresser)
   expect visit.world.water.pans[0].at == pot.at and visit.world.water.count_inside(:stockpot) == 4
@@ -340,7 +307,7 @@ test "a pan that's let go over the dresser is back where it stood, where P and t
 }
 
 test "a click takes a pan out in the middle of the view, and the arrows can carry it back" {
-  var visit = at_the_dresser(1)
+  var visit = with_dresser(visit_on(1))
   give(edit visit, [:magnify(2.0), :motion(Motion { x: 0.0, y: 0.0, dx: 100.0, dy: 60.0 })])
   visit.handle(:take_out(:casserole))
   expect visit.chosen_pan()?.at == Cell { x: 350, y: 225 }
@@ -351,7 +318,7 @@ test "a click takes a pan out in the middle of the view, and the arrows can carr
 }
 
 test "a finger can take hold of the pan that a tap took out, and a press elsewhere puts it down" {
-  var visit = at_the_dresser(1)
+  var visit = with_dresser(visit_on(1))
   give(edit visit, [:take_out(:skillet), :point(405.0, 245.0), :press, :point(605.0, 45.0)])
   expect visit.chosen_pan()?.at == Cell { x: 600, y: 53 }
 
@@ -360,7 +327,7 @@ test "a finger can take hold of the pan that a tap took out, and a press elsewhe
 }
 
 test "a pan that's dragged out follows the pointer, and goes back if it's let go over the dresser" {
-  var visit = at_the_dresser(1)
+  var visit = with_dresser(visit_on(1))
   give(edit visit, [:drag_out(:stockpot, 250.0, 460.0), :point(300.0, 100.0)])
   expect visit.chosen_pan()?.at == Cell { x: 300, y: 107 }
   give(edit visit, [:point(250.0, 460.0), :end_drag])
@@ -368,7 +335,7 @@ test "a pan that's dragged out follows the pointer, and goes back if it's let go
 }
 
 test "a click or a drag on a kind that has run out leaves the skillet in the hand" {
-  var visit = at_the_dresser(1)
+  var visit = with_dresser(visit_on(1))
   give(edit visit, List.filled(4, Input.take_out(:milk_pan)) + [:take_out(:skillet)])
   (held, pans) = (visit.world.held, copy visit.world.water.pans)
   give(edit visit, [
@@ -380,9 +347,9 @@ test "a click or a drag on a kind that has run out leaves the skillet in the han
 test "a pan over the dresser is simply put down by a pinch, by taking another, or in spring" {
   set_time_limit(120s)
   (day, input) = each((1, Input.interrupt), (1, :take_out(:skillet)), (29, :release))
-  var visit = at_the_dresser(day)
+  var visit = with_dresser(visit_on(day))
   mouth = visit.world.water.pans[0].mouth()
-  give(edit visit, [:point(F64(mouth.x), F64(mouth.y)), :press, :point(400.0, 460.0), input])
+  give(edit visit, [point_to(mouth), :press, point_to(in_dresser), input])
   pot = visit.world.water.pans[0]
   expect pot.is_in_play()
     and visit.world.held != 0
@@ -391,7 +358,7 @@ test "a pan over the dresser is simply put down by a pinch, by taking another, o
 
 test "however keys, pointer and dresser are mixed, each kind has twelve pans" {
   set_time_limit(120s)
-  var visit = at_the_dresser(1), rng = random.new(each(1, 2, 3)), poured = Set<Size>()
+  var visit = with_dresser(visit_on(1)), rng = random.new(each(1, 2, 3)), poured = Set<Size>()
   for _ in 0..4000 {
     pans = copy visit.world.water.pans
     at = if rng.chance(0.5) { in_dresser } else { pans[rng.below(pans.size)].mouth() }
@@ -426,15 +393,6 @@ test "however keys, pointer and dresser are mixed, each kind has twelve pans" {
   expect poured.size > 10
 }
 
-// Village 1 as the page opens, where a pixel is a cell. The top street's stockpot is pan 0.
-fn as_it_opens() -> Visit {
-  var visit = Visit(1, usual_day)
-  visit.viewport.resize(land.width, land.height)
-  visit
-}
-
-fn click(edit visit: Visit, x: F64, y: F64) { give(edit visit, [:point(x, y), :press, :tap]) }
-
 // Where the icicles hang from, whose flicked drops are in the air.
 fn flicked_roots(visit: Visit) -> List<Cell> {
   visit.world.drops.filter_map(drop => drop.flicked_from?.root)
@@ -451,7 +409,7 @@ fn hear_the_pot(edit visit: Visit, pace: Pace = :ordinary) -> List<Text> {
 
 test "a click anywhere down the pot's icicle rings F3 at any pace, and leaves the pot alone" {
   set_time_limit(120s)
-  opened = as_it_opens()
+  opened = visit_on(8)
   for (row, pace) in [(80.0, Pace.ordinary), (84.5, :days), (89.5, :weeks), (91.0, :ordinary)] {
     var visit = copy opened
     give(edit visit, [:point(408.5, row), :press])
@@ -466,7 +424,7 @@ test "a click anywhere down the pot's icicle rings F3 at any pace, and leaves th
 }
 
 test "four clicks ring F3, F3, F3 and D4, though the pot is tipping at the last" {
-  var visit = as_it_opens(), row = each(84.0, 89.0)
+  var visit = visit_on(8), row = each(84.0, 89.0)
   for pitch in ["F3", "F3", "F3", "D4"] {
     // The tipping pot covers the end of the icicle.
     click(edit visit, 408.5, if pitch == "D4" { 84.0 } else { row })
@@ -477,7 +435,7 @@ test "four clicks ring F3, F3, F3 and D4, though the pot is tipping at the last"
 }
 
 test "five clicks in a pause make one drop, which waits at the tip" {
-  var visit = as_it_opens()
+  var visit = visit_on(8)
   for _ in 0..5 {
     click(edit visit, 408.5, 84.0)
     expect visit.advance(1.0, :paused).is_empty()
@@ -497,11 +455,10 @@ fn pixel_of(visit: Visit, place: Vec2, width: F64, height: F64) -> (F64, F64) {
 
 test "at any zoom, a tap on any icicle flicks that one, unless it's behind a pan or another" {
   set_time_limit(120s)
-  var visit = Visit(each(1, 5), 20), own = 0
-  visit.viewport.resize(390.0, 780.0)
+  var visit = visit_on(20, seed: each(1, 5), window: (390.0, 780.0)), own = 0
   visit.handle(:magnify(each(1.0, 4.0)))
   (world, light) = (copy visit.world, Light(0, 0, 0.01, 0))
-  hanging = world.eave_icicles + world.fed_icicles
+  hanging = all_icicles(world)
   pouring = world.water.pans.filter(pan => not world.water.unpoured(pan.id).is_empty())
   looks = world.water.pans.map(Look.of) + pouring.map(pan => Look { ..Look.of(pan), tilt: 1 })
   for icicle in hanging {
@@ -532,7 +489,7 @@ test "at any zoom, a tap on any icicle flicks that one, unless it's behind a pan
 }
 
 test "at any zoom, a finger may miss an icicle by 16 pixels, and a mouse by 4" {
-  var visit = as_it_opens()
+  var visit = visit_on(8)
   visit.handle(:magnify(each(1.0, 4.0)))
   leftmost = visit.world.eave_icicles.filter(icicle => icicle.root.y < 112).min_by(i => i.root.x)
   root = leftmost?.root else panic("the top street has icicles")
@@ -549,7 +506,7 @@ test "at any zoom, a finger may miss an icicle by 16 pixels, and a mouse by 4" {
 }
 
 test "a finger between the pot and its icicles goes to the nearer, and one on the pot takes it" {
-  opened = as_it_opens()
+  opened = visit_on(8)
   for (row, takes_the_pot) in [(91.0, false), (93.5, true), (96.0, true), (105.0, true)] {
     var visit = copy opened
     give(edit visit, [:touch(408.5, row), :press])
@@ -561,22 +518,22 @@ test "a finger between the pot and its icicles goes to the nearer, and one on th
 }
 
 test "a press on a tipped pan flicks no icicle behind its handle, and takes the pan as it did" {
-  var visit = as_it_opens(), tried = 0
-  saucepan = copy visit.world.water.pans[17]
+  var visit = visit_on(8), tried = 0
+  saucepan = copy visit.world.water.pans[top_saucepan]
   for icicle in copy visit.world.eave_icicles {
     if icicle.drips_into(saucepan, visit.world.village) {
       click(edit visit, F64(icicle.root.x) + 0.5, F64(icicle.root.y))
     }
   }
 
-  while visit.world.water.unpoured(17).is_empty() { _ = visit.advance(0.1, :ordinary) }
+  while visit.world.water.unpoured(top_saucepan).is_empty() { _ = visit.advance(0.1, :ordinary) }
   (tipped, light) = (Look { ..Look.of(saucepan), tilt: 1 }, Light(0, 0, 0.01, 0))
   for k in 0..40 * 40 {
     place = saucepan.at.center() + vec2(F32(k % 40 - 20), F32(-k / 40))
     if tipped.paint(place, light).a < 1 { continue }
     visit.handle(:touch(F64(place.x), F64(place.y)))
     is_near = (place - saucepan.mouth().center()).length() < 17
-    expect visit.chosen_icicle() is none and (visit.chosen_pan()?.id == 17) == is_near
+    expect visit.chosen_icicle() is none and (visit.chosen_pan()?.id == top_saucepan) == is_near
     if place.y < 91 { tried += 1 }
   }
 
@@ -584,7 +541,7 @@ test "a press on a tipped pan flicks no icicle behind its handle, and takes the 
 }
 
 test "a press on an icicle that ends as a drag or a pinch flicks nothing, and moves the view" {
-  var visit = as_it_opens()
+  var visit = visit_on(8)
   visit.handle(:magnify(2.0))
   (x, y) = pixel_of(visit, vec2(407.5, 297), land.width, land.height)
   before = visit.viewport.middle()
@@ -596,7 +553,7 @@ test "a press on an icicle that ends as a drag or a pinch flicks nothing, and mo
 }
 
 test "the icicle that's flicked is the one that was pressed, though the view has drifted" {
-  var visit = as_it_opens()
+  var visit = visit_on(8)
   visit.viewport.resize(400.0, land.height)
   give(edit visit, [:point(208.5, 84.0), :press])
   _ = visit.advance(0.1, :ordinary)
@@ -606,16 +563,17 @@ test "the icicle that's flicked is the one that was pressed, though the view has
 }
 
 test "with a pan in the hand, a click on an icicle puts it down, and takes any that's near" {
-  var visit = as_it_opens()
+  var visit = visit_on(8)
   (x, y, takes_the_pot) = each((408.5, 84.0, true), (326.5, 80.0, false))
   visit.handle(:take_out(:skillet))
+  skillet = visit.world.water.pans.size - 1
   click(edit visit, x, y)
-  expect visit.world.placed.has(40) and visit.world.placed.has(0) == takes_the_pot
+  expect visit.world.placed.has(skillet) and visit.world.placed.has(0) == takes_the_pot
   expect visit.world.held is none and flicked_roots(visit).is_empty()
 }
 
 test "a pan that the keys pick up during a press is put down by the click, which flicks nothing" {
-  var visit = as_it_opens()
+  var visit = visit_on(8)
   give(edit visit, [:point(408.5, 84.0), :press, :next_pan, :tap])
   expect visit.world.held is none and visit.world.placed.size == 1
   expect flicked_roots(visit).is_empty()
@@ -623,8 +581,7 @@ test "a pan that the keys pick up during a press is put down by the click, which
 
 test "as an icicle melts, less of it can be pressed, and in summer a press there takes the pan" {
   set_time_limit(120s)
-  var visit = Visit(1, 29)
-  visit.viewport.resize(land.width, land.height)
+  var visit = visit_on(29)
   visit.handle(:point(326.5, 88.0))
   expect visit.chosen_icicle()?.root == Cell { x: 326, y: 76 }
   while thaw.progress(visit.world) < 0.6 { _ = visit.advance(0.1, :weeks) }
@@ -639,16 +596,14 @@ test "as an icicle melts, less of it can be pressed, and in summer a press there
 
 test "a visit that points, presses and drags among the icicles has the same notes and ice" {
   set_time_limit(120s)
-  var visit = as_it_opens(), twin = copy visit.world, rng = random.new(1)
+  var visit = visit_on(8), twin = copy visit.world, rng = random.new(1)
   while visit.world.season is not :spring(_, _) {
     root = twin.eave_icicles[rng.below(twin.eave_icicles.size)].root
     visit.handle(:touch(F64(root.x), F64(root.y)))
     if visit.chosen_pan() is none { give(edit visit, [:press, :release]) }
 
     strikes = visit.advance(0.1, :weeks)
-    var expected = List<Strike>()
-    while twin.tick < visit.world.tick { expected.append(twin.step()) }
-    expect strikes == expected
+    expect strikes == catch_up(edit twin, visit)
   }
 
   expect visit.world.water.ice == twin.water.ice
@@ -656,8 +611,7 @@ test "a visit that points, presses and drags among the icicles has the same note
 
 // A phone that has been dragged until the top street's stockpot is in the middle.
 fn on_a_phone() -> Visit {
-  var visit = Visit(1, usual_day)
-  visit.viewport.resize(390.0, 780.0)
+  var visit = visit_on(8, window: (390.0, 780.0))
   (x, _) = pixel_of(visit, pots_icicle.center(), 390.0, 780.0)
   visit.handle(:motion(Motion { x: 0.0, y: 0.0, dx: 195.0 - x }))
   expect (visit.viewport.middle().x - 408.5).abs() < 0.01
@@ -716,7 +670,7 @@ fn painted_places(look: Look) -> List<Vec2> {
 
 test "from when the pot begins to tip until it's upright, a press anywhere on it takes it" {
   set_time_limit(120s)
-  var visit = as_it_opens(), moments = 0
+  var visit = visit_on(8), moments = 0
   for clicks in 1..=3 {
     click(edit visit, 408.0, 84.0)
     if clicks < 3 {
@@ -746,7 +700,7 @@ test "from when the pot begins to tip until it's upright, a press anywhere on it
 }
 
 test "while the pot rights itself in a pause, a click on it at 410, 91 takes it and makes no drop" {
-  var visit = as_it_opens()
+  var visit = visit_on(8)
   for frames in [11, 11, 19] {
     click(edit visit, 408.0, 84.0)
     for _ in 0..frames { _ = visit.advance(0.1, :ordinary) }
@@ -769,8 +723,8 @@ type Pose = leaning | wobbling | sliding | held | fading
 test "however the pans lean, wobble and slide, a press takes the one that's painted on top" {
   set_time_limit(120s)
   var rng = random.new(each(1, 2, 3)), poses = Set<Pose>(), tried = 0
-  var visit = Visit(rng.below(1_000_000), rng.between(8, 20))
-  visit.viewport.resize(land.width, land.height)
+  seed = rng.below(1_000_000)
+  var visit = visit_on(rng.between(8, 20), seed: seed)
   for _ in 0..600 {
     // Some pans are stood as close as they can be, and the keys carry others or put them away.
     mouths = visit.world.water.pans.map(pan => pan.mouth())
@@ -826,9 +780,8 @@ fn can_be_seen(bead: Bead, looks: [Look]) -> Bool {
 
 test "however the pans tip and fade, a flick makes a drop just if it's offered, and that is seen" {
   set_time_limit(120s)
-  var visit = Visit(each(1, 5), 24), rng = random.new(1), unseen = List<Icicle>()
+  var visit = visit_on(24, seed: each(1, 5)), rng = random.new(1), unseen = List<Icicle>()
   var made = 0, refused = 0
-  visit.viewport.resize(land.width, land.height)
   for _ in 0..1100 {
     pan = copy visit.world.water.pans[rng.below(visit.world.water.pans.size)]
     if rng.chance(0.01) and pan.is_in_play() {
@@ -844,9 +797,8 @@ test "however the pans tip and fade, a flick makes a drop just if it's offered, 
     })
 
     leaning = rng.choice(looks.filter(look => look.tilt > 0.1)) else continue
-    near = (visit.world.eave_icicles + visit.world.fed_icicles).filter(
-      icicle => (leaning.foot - icicle.tip().center()).length() < 21
-    )
+    near = all_icicles(visit.world)
+      .filter(icicle => (leaning.foot - icicle.tip().center()).length() < 21)
     root = rng.choice(near)?.root else continue
     visit.handle(:point(F64(root.x) + 0.5, F64(root.y) + 0.5))
     icicle = visit.chosen_icicle() else continue
@@ -879,7 +831,7 @@ fn hear_the_shared_tip(edit visit: Visit) -> List<(Pitch, Int)> {
 }
 
 test "two icicles that share a tip are flicked in a pause, and ring D4 and then C4 a beat later" {
-  var visit = as_it_opens()
+  var visit = visit_on(8)
   for row in [240.0, 246.0] { click(edit visit, 554.5, row) }
   expect flicked_roots(visit) == [Cell { x: 554, y: 238 }, Cell { x: 554, y: 245 }]
 
@@ -891,7 +843,7 @@ test "two icicles that share a tip are flicked in a pause, and ring D4 and then 
 }
 
 test "a flick rings a beat after the sun's drop from the other icicle at its tip, which is on time" {
-  var visit = as_it_opens()
+  var visit = visit_on(8)
   for _ in 0..39 { _ = visit.advance(0.25, :ordinary) }
   var untouched = copy visit
   click(edit visit, 554.5, 246.0)
@@ -904,7 +856,7 @@ test "a flick rings a beat after the sun's drop from the other icicle at its tip
 // Two of the sun's drops leave one tip together in village 6.
 test "all winter, each note has a drop of its own that's been seen, behind no pan or other drop" {
   set_time_limit(120s)
-  var visit = Visit(each(1, 6), 1), seen = Set<(Drop, Int)>(), notes = 0
+  var visit = visit_on(1, seed: each(1, 6)), seen = Set<(Drop, Int)>(), notes = 0
   while visit.world.season is :winter(_) {
     (drops, beads) = (copy visit.world.drops, drips.beads_of(visit.world))
     for k, bead in beads {
