@@ -1,8 +1,9 @@
 import test_tabs { BoundingBox, BrowserTab, css, open_tab, wait }
-import ./looking {
-  Ear, brightness, color_of, count_shown, look, look_when, open_village, pitch_resembled,
-  pitch_shown, skip_ahead, twin_after,
+import ./helpers/pictures {
+  brightness, color_of, count_shown, look, look_when, pitch_resembled, pitch_shown,
 }
+import ./helpers/tabs { Ear, date_in, hint_in, open_village, panels_in, skip_ahead, twin_after }
+import ./helpers/worlds { world_on }
 import ./rules/land { Cell }
 import ./rules/sun
 import ./rules/trickles { Puddle }
@@ -115,7 +116,7 @@ test "in spring the newest ice goes, its drops leap back, and the hillside turns
   tab = open_village(address: "/?seed=2&day=34")
   skip_ahead(tab, 9900ms)
   look(tab)
-  (before, twin) = (World.after(2, morning_of(34)), World.after(2, morning_of(34) + 600))
+  (before, twin) = (world_on(34, seed: 2), World.after(2, morning_of(34) + 600))
 
   (layers, left) = (before.water.ice.layers, twin.water.ice.layers.size)
   expect count_shown(tab, layers[..left].map(layer => layer.puddle)) >= 6
@@ -192,7 +193,7 @@ test "with the sound on, the notes that are heard are the drops that strike in v
   tab.click("Sound")
   wait(4s)
 
-  panels = tab.bounding_boxes(css("header, nav, .dresser, .zoom-corner > *"))
+  panels = panels_in(tab)
   for _ in 0..240 {
     for strike in twin.step() {
       if not (200 <= strike.at.x < 600 and 185 <= strike.at.y < 435) { continue }
@@ -226,7 +227,7 @@ test "a pan behind the dresser isn't heard until the view moves off it" with Spe
   tab.press("1")
 
   dresser = tab.bounding_box(css(".dresser"))
-  panels = tab.bounding_boxes(css("header, nav, .dresser, .zoom-corner > *"))
+  panels = panels_in(tab)
   for top in [95, 155] {
     wait(2s)
     for _ in 0..120 {
@@ -264,14 +265,12 @@ test "the page is silent until it's asked, and a hurried spring sounds only 40 n
   expect Speaker.ring.calls.size == 12 + 80
 }
 
-fn date_in(tab: BrowserTab) -> Text { tab.texts(css(".date"))[0] }
-
 test "the date stands still in a pause, and can be hurried on to spring" {
   set_time_limit(40m)
   tab = open_village(address: "/?day=28")
   tab.click("Pause")
   wait(30s)
-  frozen = World.after(1, morning_of(28)).water.ice.layers.size.with_commas()
+  frozen = world_on(28).water.ice.layers.size.with_commas()
   expect date_in(tab) == "Winter, day 28 of 28 · {frozen} notes frozen"
 
   tab.click("Hurry the days")
@@ -361,9 +360,9 @@ test "zoomed in, the keys can reach a pan that's out of view" {
 
   tab.press("p")
   wait(200ms)
-  corner = World.after(1, morning_of(1)).water.pans.filter(pan => pan.at.y > 375)
+  corner = world_on(1).water.pans.filter(pan => pan.at.y > 375)
   pan = corner.min_by(pan => pan.at.x) else panic("the lowest street has pans")
-  expect tab.texts(css(".remark")) == ["{pan.kind.label}: its next note is {pan.pitch().label}."]
+  expect hint_in(tab) == "{pan.kind.label}: its next note is {pan.pitch().label}."
 }
 
 test "the help opens at its title, and a stray key there doesn't throw the winter away" {

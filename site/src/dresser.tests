@@ -1,18 +1,12 @@
 import test_tabs { BrowserTab, css, open_blank_tab, open_tab, wait }
-import ./looking { color_of, look, open_village, pitch_shown, twin_after }
+import ./helpers/pictures { color_of, look, pitch_shown }
+import ./helpers/tabs { counts_in, date_in, hint_in, open_village, press_all, twin_after }
+import ./helpers/worlds { top_pot }
 import ./rules/land { Cell }
 
 with test_tabs
 
-fn counts_in(tab: BrowserTab) -> Text { tab.texts(css(".dresser .count")).join(" ") }
-fn hint_in(tab: BrowserTab) -> Text { tab.texts(css(".remark"))[0] }
-
 fn point_to(tab: BrowserTab, cell: Cell) { tab.point_at(css("canvas"), F64(cell.x), F64(cell.y)) }
-
-fn press_all(tab: BrowserTab, keys: [Str]) {
-  for key in keys { tab.press(key) }
-  wait(100ms)
-}
 
 test "the dresser shows each kind with its name, its five colours and its four spares" {
   tab = open_tab("/?day=1")
@@ -30,7 +24,7 @@ test "the dresser shows each kind with its name, its five colours and its four s
 test "a mouse drags one stockpot out to a drip, and another in, which is gone once it has poured" {
   set_time_limit(10m)
   (tab, twin) = (open_village(), twin_after(0s))
-  pot = twin.water.pans[0]
+  pot = twin.water.pans[top_pot]
   tab.press("0")
   tab.hover("Stockpot, 4 inside")
   tab.pointer_down()
@@ -88,13 +82,7 @@ test "the keys take out four milk pans, keep a skillet when there's no fifth, an
 
 test "on a phone, a finger drags a pan out, taps another out, and drags that one back" {
   set_time_limit(10m)
-  tab = open_blank_tab()
-  tab.add_gpu()
-  tab.add_touch_screen()
-  tab.resize(390, 780)
-  tab.set_frame_rate(10)
-  tab.visit("/?day=1")
-  tab.set_gpu_drawing(false)
+  tab = open_village(address: "/?day=1", window: (390, 780), device: :touch_screen)
   tab.tap("Pause")
 
   tab.finger_down("Skillet, 4 inside", 30.0, 20.0)
@@ -133,7 +121,7 @@ test "on the last night the shutters come down, and the dresser gives nothing" {
   tab.press("0")
   tab.click("Skillet, 4 inside")
   wait(600ms)
-  expect tab.texts(css(".date"))[0].starts_with("The last night")
+  expect date_in(tab).starts_with("The last night")
   expect tab.is_visible(css(".door")) and counts_in(tab) == "4 4 4 4 4"
   expect hint_in(tab) == "The dresser is shut until next winter."
 }

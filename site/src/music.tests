@@ -1,6 +1,7 @@
 // Which notes the page sounds at each pace. app.tests has those that are out of view.
 import test_tabs { css, wait }
-import ./looking { Ear, open_village }
+import ./helpers/tabs { Ear, open_village }
+import ./helpers/worlds { strikes_in, world_on }
 import ./rules/land { Cell }
 import ./rules/pans { Kind }
 import ./rules/sun
@@ -8,12 +9,6 @@ import ./rules/world { World }
 import ./visit { morning_of, usual_day }
 
 with test_tabs
-
-fn strikes_in(edit world: World, ticks: Int) -> List<Strike> {
-  var strikes = List<Strike>()
-  for _ in 0..ticks { strikes.append(world.step()) }
-  strikes
-}
 
 fn hertz_of(strikes: [Strike]) -> List<F64> { strikes.map(strike => strike.note.pitch.hertz()) }
 
@@ -40,7 +35,7 @@ fn middle_line(world: World) -> Cell {
 test "with 20 spares under the middle drips, a day is all heard, and a hurry only 40 notes a second"
     with Speaker = Ear {} {
   set_time_limit(20m)
-  var twin = World.after(5, morning_of(usual_day))
+  var twin = world_on(8, seed: 5)
   tab = open_village(address: "/?seed=5")
   tab.press("0")
   for k in 0..20 {

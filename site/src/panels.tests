@@ -3,7 +3,9 @@ import page { Rect }
 import random
 import test_tabs { BoundingBox, BrowserTab, css, open_blank_tab, wait }
 import extra/gestures { Motion }
-import ./looking { Ear, brightness, look, pitch_shown }
+import ./helpers/pictures { brightness, look, pitch_shown }
+import ./helpers/tabs { Device, Ear, counts_in, open_village, panels_in, paused }
+import ./helpers/worlds { top_pot, world_on }
 import ./rules/land { Cell }
 import ./rules/pans { Pan }
 import ./rules/scale { Pitch }
@@ -15,27 +17,6 @@ import ./viewport { Viewport }
 import ./visit { morning_of }
 
 with test_tabs
-
-type Device = mouse | touch_screen
-
-fn open_paused(device: Device, width: Int, height: Int, address: Str = "/?day=1") -> BrowserTab {
-  tab = open_blank_tab()
-  tab.add_gpu()
-  if device == :touch_screen { tab.add_touch_screen() }
-  tab.resize(width, height)
-  tab.set_frame_rate(10)
-  tab.visit(address)
-  tab.set_gpu_drawing(false)
-  tab.press("0")
-  wait(200ms)
-  tab
-}
-
-fn panels_in(tab: BrowserTab) -> List<BoundingBox> {
-  panels = tab.bounding_boxes(css("header, nav, .dresser, .zoom-corner > *"))
-  expect panels.size == 4
-  panels
-}
 
 fn is_inside(inner: BoundingBox, outer: BoundingBox) -> Bool {
   outer.x <= inner.x
@@ -52,11 +33,9 @@ fn expect_panels_apart(tab: BrowserTab) {
   }
 }
 
-fn counts_in(tab: BrowserTab) -> Text { tab.texts(css(".dresser .count")).join(" ") }
-
 test "at 390 by 780 the controls are clear of the dresser, and a finger takes a pot out and back" {
   set_time_limit(10m)
-  tab = open_paused(:touch_screen, 390, 780)
+  tab = paused(open_village(address: "/?day=1", window: (390, 780), device: :touch_screen))
   (controls, names) = (tab.bounding_box(css("nav")), tab.bounding_boxes(css(".dresser .name")))
   expect names.size == 5 and not names.any(name => name.overlaps(controls))
   expect not tab.overflows_horizontally(css(".dresser .name"))
@@ -74,7 +53,7 @@ test "at 390 by 780 the controls are clear of the dresser, and a finger takes a 
 
 test "at 360 by 640, Pause and Help are wholly in the window, and a tap on each works" {
   set_time_limit(10m)
-  tab = open_paused(:touch_screen, 360, 640)
+  tab = paused(open_village(address: "/?day=1", window: (360, 640), device: :touch_screen))
   for label in ["Play", "Pause", "Help"] {
     expect is_inside(tab.bounding_box(label), tab.bounding_box(css("canvas")))
     tab.tap(label)
@@ -86,8 +65,10 @@ test "at 360 by 640, Pause and Help are wholly in the window, and a tap on each 
 
 test "at 780 by 600 and at 640 by 360, the panels are apart and in the window" {
   set_time_limit(10m)
-  (width, height) = each((780, 600), (640, 360))
-  expect_panels_apart(open_paused(:touch_screen, width, height))
+  window = each((780, 600), (640, 360))
+  expect_panels_apart(
+    paused(open_village(address: "/?day=1", window: window, device: :touch_screen))
+  )
 }
 
 // The same view that the page has, which tells a test where things are drawn.
@@ -157,8 +138,8 @@ fn expect_finger_takes(tab: BrowserTab, twin: Twin, pan: Pan) {
 test "at 960 by 600, every note of village 2's eighth day is heard, the church's among them"
     with Speaker = Ear {} {
   set_time_limit(10m)
-  var world = World.after(2, morning_of(8)), struck = List<F64>(), on_top_street = 0
-  tab = open_paused(:mouse, 960, 600, address: "/?seed=2")
+  var world = world_on(8, seed: 2), struck = List<F64>(), on_top_street = 0
+  tab = paused(open_village(address: "/?seed=2", window: (960, 600)))
   tab.click("Sound")
   tab.press("1")
   wait(22s)
@@ -182,8 +163,8 @@ fn church_pot(world: World) -> Pan {
 
 test "at 390 by 664, a drag shows each pan clear of the panels, and a finger can take the lowest" {
   set_time_limit(10m)
-  tab = open_paused(:touch_screen, 390, 664, address: "/")
-  pans = World.after(1, morning_of(8)).water.pans
+  tab = paused(open_village(window: (390, 664), device: :touch_screen))
+  pans = world_on(8).water.pans
   var twin = Twin.of(tab), seen = Set<Size>()
   for dx in [300.0, -300.0, -300.0, -300.0] {
     // No pan is this high up, and the finger keeps away from the zoom buttons, which would take it.
@@ -204,10 +185,10 @@ test "at 390 by 664, a drag shows each pan clear of the panels, and a finger can
 
 test "a phone that's turned on its side shows every street, and the church's pot where it's pressed" {
   set_time_limit(10m)
-  tab = open_paused(:touch_screen, 390, 780, address: "/?seed=2")
+  tab = paused(open_village(address: "/?seed=2", window: (390, 780), device: :touch_screen))
   tab.resize(844, 390)
   look(tab)
-  (twin, world) = (Twin.of(tab), World.after(2, morning_of(8)))
+  (twin, world) = (Twin.of(tab), world_on(8, seed: 2))
   expect world.village.streets.all(street => twin.is_clear(twin.street_box(street)))
   expect_pans_drawn(tab, twin, world)
 
@@ -277,7 +258,7 @@ fn expect_streets_clear(tab: BrowserTab, streets: [Ledge]) {
 // The panels are whole, apart, legible and clear of the streets, and the hint moves none of them.
 fn try_every_window(device: Device) {
   streets = List.filled_by(300, seed => Village(seed)).flat_map(village => village.streets)
-  tab = open_paused(device, 800, 500)
+  tab = paused(open_village(address: "/?day=1", device: device))
   for (width, height) in windows() {
     tab.resize(width, height)
     wait(100ms)
@@ -299,8 +280,8 @@ fn try_every_window(device: Device) {
 
 test "at 360 by 640, the longest hint can be read, and the village stays where it's drawn" {
   set_time_limit(10m)
-  tab = open_paused(:touch_screen, 360, 640, address: "/")
-  (twin, world) = (Twin.of(tab), World.after(1, morning_of(8)))
+  tab = paused(open_village(window: (360, 640), device: :touch_screen))
+  (twin, world) = (Twin.of(tab), world_on(8))
   look(tab)
   expect_pans_drawn(tab, twin, world)
 
@@ -318,12 +299,12 @@ test "at 360 by 640, the longest hint can be read, and the village stays where i
 
 test "below the land the hillside goes on, with none of the ice that reaches its edge" {
   set_time_limit(10m)
-  tab = open_paused(:touch_screen, 630, 640, address: "/?seed=5&day=27")
+  tab = paused(open_village(address: "/?seed=5&day=27", window: (630, 640), device: :touch_screen))
   tab.press("shift+left")
   look(tab)
   var twin = Twin.of(tab)
   twin.drag(120.0)
-  ice = World.after(5, morning_of(27)).water.ice
+  ice = world_on(27, seed: 5).water.ice
   columns = List.filled_by(500, x => x).filter(x => ice.covers(Cell.near(x, land.height - 1)))
   expect columns.size > 20
   for k in 0..10 {
@@ -337,7 +318,7 @@ test "below the land the hillside goes on, with none of the ice that reaches its
 
 test "what the hint says of an icicle can be read in the narrowest title of each layout" {
   set_time_limit(10m)
-  tab = open_paused(:mouse, 800, 500)
+  tab = paused(open_village(address: "/?day=1"))
   tab.point_at(css("canvas"), 408.5, 84.0)
   for hint in ["Click or tap to flick", "Your drop is swelling", "No new drop"] {
     wait(100ms)
@@ -356,7 +337,7 @@ test "what the hint says of an icicle can be read in the narrowest title of each
 test "at 390 by 780, a drag from the pot's icicle moves the view, a press takes the pot, and a tap flicks"
     with Speaker = Ear {} {
   set_time_limit(10m)
-  tab = open_paused(:touch_screen, 390, 780, address: "/")
+  tab = paused(open_village(window: (390, 780), device: :touch_screen))
   tab.tap("Sound")
   var twin = Twin.of(tab)
   for dx in [300.0, -300.0, -100.0] {
@@ -371,7 +352,7 @@ test "at 390 by 780, a drag from the pot's icicle moves the view, a press takes 
   tab.finger_move(css("canvas"), from.x + from.width / 2.0 - 60.0, from.y)
   tab.finger_up()
   twin.drag(-60.0)
-  expect_finger_takes(tab, twin, World.after(1, morning_of(8)).water.pans[0])
+  expect_finger_takes(tab, twin, world_on(8).water.pans[top_pot])
 
   // A pinch flicks nothing either, even if neither finger moves.
   at = twin.box_of(408, 84, 409, 85)
@@ -393,7 +374,7 @@ test "at 390 by 780, a drag from the pot's icicle moves the view, a press takes 
 
 test "turning the sound on, or showing a tooltip, moves no panel" {
   set_time_limit(10m)
-  tab = open_paused(:mouse, 800, 500)
+  tab = paused(open_village(address: "/?day=1"))
   for (width, height) in [(360, 640), (640, 360), (960, 600)] {
     tab.resize(width, height)
     panels = panels_in(tab)
@@ -406,7 +387,7 @@ test "turning the sound on, or showing a tooltip, moves no panel" {
 
 test "the longest date can be read in the narrowest title of each layout" {
   set_time_limit(10m)
-  tab = open_paused(:touch_screen, 360, 640, address: "/?day=28")
+  tab = paused(open_village(address: "/?day=28", window: (360, 640), device: :touch_screen))
   tab.press("3")
   while not tab.has_text(css(".date"), "The last night of winter") { wait(100ms) }
   tab.press("0")

@@ -1,27 +1,12 @@
 // Flicks on the page itself. panels.tests has those on a phone.
 import test_tabs { BrowserTab, css, wait }
-import ./looking { Ear, brightness, color_of, look, open_village, pitch_shown, skip_ahead }
+import ./helpers/pictures { brightness, color_of, look, pitch_shown }
+import ./helpers/tabs { Ear, click_at, hint_in, hover_at, open_village, skip_ahead }
 import ./rules/land { Cell }
 import ./rules/scale { Pitch }
 import ./speaker { Speaker }
 
 with test_tabs
-
-fn hint_in(tab: BrowserTab) -> Text { tab.texts(css(".remark"))[0] }
-
-fn hover_at(tab: BrowserTab, x: F64, y: F64) {
-  tab.point_at(css("canvas"), x, y)
-  wait(100ms)
-}
-
-fn click_at(tab: BrowserTab, x: F64, y: F64) {
-  tab.point_at(css("canvas"), x, y)
-  tab.pointer_down()
-  tab.pointer_up()
-  wait(100ms)
-}
-
-fn hertz_of(pitches: [Pitch]) -> List<F64> { pitches.map(pitch => pitch.hertz()) }
 
 test "five clicks in a pause show one drop at the tip, which then falls and colours the pot" {
   set_time_limit(10m)
@@ -79,7 +64,7 @@ test "at night, two clicks are heard as D4 and C4, and a drag or a right click a
     wait(1200ms)
   }
 
-  expect Speaker.ring.calls.map(call => call.args.hertz) == hertz_of([:d4, :c4])
+  expect Speaker.ring.calls.map(call => call.args.hertz) == [Pitch.d4.hertz(), Pitch.c4.hertz()]
 }
 
 test "a pot that's paused as it rights itself is offered and taken at 410, 91" {

@@ -1,34 +1,11 @@
 // Helpers for the tests that look at the picture.
 import shading { srgb, vec3 }
-import test_tabs { BrowserTab, TestColor, css, open_blank_tab, wait }
-import ./rules/land { Cell }
-import ./rules/scale { Pitch }
-import ./rules/trickles { Puddle }
-import ./rules/world { World }
-import ./speaker { Speaker }
-import ./visit { morning_of, usual_day }
-
-// In a window of this size, each pixel shows one cell of the land. Drawing is slow here, so it's
-// off until `look` turns it on.
-pub fn open_village(address: Str = "/") -> BrowserTab {
-  tab = open_blank_tab()
-  tab.add_gpu()
-  tab.resize(land.width, land.height)
-  tab.set_frame_rate(10)
-  tab.visit(address)
-  tab.set_gpu_drawing(false)
-  tab
-}
-
-// Moves the world on as a wait would, but mostly at the fastest pace, since every frame is slow to
-// paint here. At that pace, one frame covers 400 ms.
-pub fn skip_ahead(tab: BrowserTab, time: Duration) {
-  hurried_frames = max(time.ms() / 400 - 1, 0)
-  tab.press("3")
-  wait(100ms * hurried_frames)
-  tab.press("1")
-  wait(time - 400ms * hurried_frames)
-}
+import test_tabs { BrowserTab, TestColor, css, wait }
+import ../rules/land { Cell }
+import ../rules/scale { Pitch }
+import ../rules/trickles { Puddle }
+import ../rules/world { World }
+import ./tabs { open_village, skip_ahead, twin_after }
 
 pub fn look(tab: BrowserTab) {
   tab.set_gpu_drawing(true)
@@ -37,11 +14,6 @@ pub fn look(tab: BrowserTab) {
 
 pub fn color_of(tab: BrowserTab, cell: Cell) -> TestColor {
   tab.color_at(css("canvas"), F64(cell.x), F64(cell.y))
-}
-
-// The same world that the page has after this long, which tells a test where to look.
-pub fn twin_after(time: Duration) -> World {
-  World.after(1, morning_of(usual_day) + time.ms() * 60 / 1000)
 }
 
 // Looks at the first frame in which the world is as the test needs it.
@@ -84,11 +56,3 @@ pub fn count_shown(tab: BrowserTab, puddles: [Puddle]) -> Int {
 }
 
 pub fn brightness(color: TestColor) -> Int { (color.r + color.g + color.b) / 3 }
-
-// A speaker whose calls a test can read back.
-pub data Ear {}
-
-pub Ear is Speaker {
-  fn wake(self) {}
-  fn ring(self, _hertz: F64, _side: F64, _loudness: F64) {}
-}
