@@ -1,8 +1,8 @@
-import test_tabs { BoundingBox, BrowserTab, css, open_tab, wait }
+import test_tabs { BrowserTab, css, open_tab, wait }
 import ./helpers/pictures {
   brightness, color_of, count_shown, look, look_when, pitch_resembled, pitch_shown,
 }
-import ./helpers/tabs { Ear, date_in, hint_in, open_village, panels_in, skip_ahead, twin_after }
+import ./helpers/tabs { date_in, hint_in, open_village, skip_ahead, twin_after }
 import ./helpers/worlds { world_on }
 import ./rules/land { Cell }
 import ./rules/sun
@@ -176,93 +176,6 @@ test "a dragged pan follows the pointer, and the promising drips are marked" {
   for drip in twin.promising_drips().filter(drip => drip.root.x > 500)[..3] {
     expect brightness(color_of(tab, drip.tip())) > 245
   }
-}
-
-fn is_in(box: BoundingBox, x: F64, y: F64) -> Bool {
-  box.x <= x <= box.x + box.width and box.y <= y <= box.y + box.height
-}
-
-test "with the sound on, the notes that are heard are the drops that strike in view, and behind no panel"
-    with Speaker = Ear {} {
-  set_time_limit(10m)
-  var twin = twin_after(1s), struck = List<F64>(), hidden = 0
-  tab = open_village()
-  wait(1s)
-  tab.click("Zoom in")
-  tab.press("shift+down")
-  tab.click("Sound")
-  wait(4s)
-
-  panels = panels_in(tab)
-  for _ in 0..240 {
-    for strike in twin.step() {
-      if not (200 <= strike.at.x < 600 and 185 <= strike.at.y < 435) { continue }
-      (x, y) = (F64(strike.at.x - 200) * 2.0 + 1.0, F64(strike.at.y - 185) * 2.0 + 1.0)
-      if panels.any(panel => is_in(panel, x, y)) {
-        hidden += 1
-      } else {
-        struck.push(strike.note.pitch.hertz())
-      }
-    }
-  }
-
-  expect hidden > 0
-  expect struck.size > 3 and Speaker.ring.calls.map(call => call.args.hertz) == struck
-}
-
-test "a pan behind the dresser isn't heard until the view moves off it" with Speaker = Ear {} {
-  set_time_limit(10m)
-  var twin = twin_after(0s), struck = List<F64>(), hidden = Set<Size>(), heard = Set<Size>()
-  tab = open_village()
-  tab.press("0")
-  tab.click("Zoom in")
-  tab.click("Sound")
-
-  // This drag brings the fourth street's left end down behind the dresser.
-  tab.point_at(css("canvas"), 100.0, 200.0)
-  tab.pointer_down()
-  tab.point_at(css("canvas"), 500.0, 260.0)
-  tab.pointer_up()
-  wait(100ms)
-  tab.press("1")
-
-  dresser = tab.bounding_box(css(".dresser"))
-  panels = panels_in(tab)
-  for top in [95, 155] {
-    wait(2s)
-    for _ in 0..120 {
-      for strike in twin.step() {
-        (x, y) = (F64(strike.at.x) * 2.0 + 1.0, F64(strike.at.y - top) * 2.0 + 1.0)
-        if is_in(dresser, x, y) { hidden.add(strike.note.pan) }
-        if x > 800.0 or not 0.0 < y < 500.0 or panels.any(panel => is_in(panel, x, y)) { continue }
-        struck.push(strike.note.pitch.hertz())
-        heard.add(strike.note.pan)
-      }
-    }
-
-    expect Speaker.ring.calls.map(call => call.args.hertz) == struck
-    tab.press("shift+down")
-  }
-
-  expect hidden.any(pan => heard.has(pan))
-}
-
-test "the page is silent until it's asked, and a hurried spring sounds only 40 notes a second"
-    with Speaker = Ear {} {
-  set_time_limit(10m)
-  tab = open_village(address: "/?day=30")
-  tab.click("Hurry the weeks")
-  wait(300ms)
-  expect Speaker.ring.calls.is_empty()
-
-  // The first frame has a full chord, and each of the next twenty has a tenth of a second's notes.
-  tab.click("Sound")
-  wait(2100ms)
-  expect Speaker.ring.calls.size == 12 + 80
-
-  tab.click("Sound")
-  wait(300ms)
-  expect Speaker.ring.calls.size == 12 + 80
 }
 
 test "the date stands still in a pause, and can be hurried on to spring" {

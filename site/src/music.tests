@@ -1,16 +1,104 @@
-// Which notes the page sounds at each pace. app.tests has those that are out of view.
-import test_tabs { css, wait }
-import ./helpers/tabs { Ear, open_village }
-import ./helpers/worlds { strikes_in, world_on }
+// What the page sounds: first by what's in view, and then by the pace.
+import test_tabs { BoundingBox, css, wait }
+import ./helpers/tabs { Ear, open_village, panels_in, paused, twin_after }
+import ./helpers/worlds { church_pot, strikes_in, world_on }
 import ./rules/land { Cell }
 import ./rules/pans { Kind }
 import ./rules/sun
 import ./rules/world { World }
-import ./visit { morning_of, usual_day }
+import ./visit { morning_of }
 
 with test_tabs
 
 fn hertz_of(strikes: [Strike]) -> List<F64> { strikes.map(strike => strike.note.pitch.hertz()) }
+
+fn is_in(box: BoundingBox, x: F64, y: F64) -> Bool {
+  box.x <= x <= box.x + box.width and box.y <= y <= box.y + box.height
+}
+
+test "with the sound on, the notes that are heard are the drops that strike in view, and behind no panel"
+    with Speaker = Ear {} {
+  set_time_limit(10m)
+  var twin = twin_after(1s), struck = List<F64>(), hidden = 0
+  tab = open_village()
+  wait(1s)
+  tab.click("Zoom in")
+  tab.press("shift+down")
+  tab.click("Sound")
+  wait(4s)
+
+  panels = panels_in(tab)
+  for _ in 0..240 {
+    for strike in twin.step() {
+      if not (200 <= strike.at.x < 600 and 185 <= strike.at.y < 435) { continue }
+      (x, y) = (F64(strike.at.x - 200) * 2.0 + 1.0, F64(strike.at.y - 185) * 2.0 + 1.0)
+      if panels.any(panel => is_in(panel, x, y)) {
+        hidden += 1
+      } else {
+        struck.push(strike.note.pitch.hertz())
+      }
+    }
+  }
+
+  expect hidden > 0
+  expect struck.size > 3 and Speaker.ring.calls.map(call => call.args.hertz) == struck
+}
+
+test "a pan behind the dresser isn't heard until the view moves off it" with Speaker = Ear {} {
+  set_time_limit(10m)
+  var twin = twin_after(0s), struck = List<F64>(), hidden = Set<Size>(), heard = Set<Size>()
+  tab = open_village()
+  tab.press("0")
+  tab.click("Zoom in")
+  tab.click("Sound")
+
+  // This drag brings the fourth street's left end down behind the dresser.
+  tab.point_at(css("canvas"), 100.0, 200.0)
+  tab.pointer_down()
+  tab.point_at(css("canvas"), 500.0, 260.0)
+  tab.pointer_up()
+  wait(100ms)
+  tab.press("1")
+
+  dresser = tab.bounding_box(css(".dresser"))
+  panels = panels_in(tab)
+  for top in [95, 155] {
+    wait(2s)
+    for _ in 0..120 {
+      for strike in twin.step() {
+        (x, y) = (F64(strike.at.x) * 2.0 + 1.0, F64(strike.at.y - top) * 2.0 + 1.0)
+        if is_in(dresser, x, y) { hidden.add(strike.note.pan) }
+        if x > 800.0 or not 0.0 < y < 500.0 or panels.any(panel => is_in(panel, x, y)) { continue }
+        struck.push(strike.note.pitch.hertz())
+        heard.add(strike.note.pan)
+      }
+    }
+
+    expect Speaker.ring.calls.map(call => call.args.hertz) == struck
+    tab.press("shift+down")
+  }
+
+  expect hidden.any(pan => heard.has(pan))
+}
+
+test "at 960 by 600, every note of village 2's eighth day is heard, the church's among them"
+    with Speaker = Ear {} {
+  set_time_limit(10m)
+  var world = world_on(8, seed: 2), struck = List<F64>(), on_top_street = 0
+  tab = paused(open_village(address: "/?seed=2", window: (960, 600)))
+  tab.click("Sound")
+  tab.press("1")
+  wait(22s)
+  for _ in 0..22 * 60 {
+    for strike in world.step() {
+      struck.push(strike.note.pitch.hertz())
+      if strike.note.pan == church_pot(world).id { on_top_street += 1 }
+    }
+  }
+
+  expect sun.time_of_day(world.tick) > sun.dusk and on_top_street > 0
+  expect Speaker.ring.calls.map(call => call.args.hertz) == struck
+}
 
 test "all 14 notes of village 27's largest chord are sounded, and softly" with Speaker = Ear {} {
   set_time_limit(10m)
@@ -67,4 +155,22 @@ test "with 20 spares under the middle drips, a day is all heard, and a hurry onl
   in_five_seconds = List.filled_by(50, k => totals[k + 51] - totals[k])
   expect strikes_in(edit twin, 51 * 24).size > 400 and in_five_seconds[0] > 150
   expect in_five_seconds.all(notes => notes <= 212)
+}
+
+test "the page is silent until it's asked, and a hurried spring sounds only 40 notes a second"
+    with Speaker = Ear {} {
+  set_time_limit(10m)
+  tab = open_village(address: "/?day=30")
+  tab.click("Hurry the weeks")
+  wait(300ms)
+  expect Speaker.ring.calls.is_empty()
+
+  // The first frame has a full chord, and each of the next twenty has a tenth of a second's notes.
+  tab.click("Sound")
+  wait(2100ms)
+  expect Speaker.ring.calls.size == 12 + 80
+
+  tab.click("Sound")
+  wait(300ms)
+  expect Speaker.ring.calls.size == 12 + 80
 }

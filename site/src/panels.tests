@@ -1,20 +1,18 @@
 // Where the title, the controls, the zoom buttons and the dresser lie.
 import page { Rect }
 import random
-import test_tabs { BoundingBox, BrowserTab, css, open_blank_tab, wait }
+import test_tabs { BoundingBox, BrowserTab, css, wait }
 import extra/gestures { Motion }
 import ./helpers/pictures { brightness, look, pitch_shown }
 import ./helpers/tabs { Device, Ear, counts_in, open_village, panels_in, paused }
-import ./helpers/worlds { top_pot, world_on }
+import ./helpers/worlds { church_pot, top_pot, world_on }
 import ./rules/land { Cell }
 import ./rules/pans { Pan }
 import ./rules/scale { Pitch }
-import ./rules/sun
 import ./rules/village { Ledge, Village }
 import ./rules/world { World }
 import ./speaker { Speaker }
 import ./viewport { Viewport }
-import ./visit { morning_of }
 
 with test_tabs
 
@@ -133,32 +131,6 @@ fn expect_finger_takes(tab: BrowserTab, twin: Twin, pan: Pan) {
   tab.finger_move(css("canvas"), at.x, at.y)
   tab.finger_up()
   wait(100ms)
-}
-
-test "at 960 by 600, every note of village 2's eighth day is heard, the church's among them"
-    with Speaker = Ear {} {
-  set_time_limit(10m)
-  var world = world_on(8, seed: 2), struck = List<F64>(), on_top_street = 0
-  tab = paused(open_village(address: "/?seed=2", window: (960, 600)))
-  tab.click("Sound")
-  tab.press("1")
-  wait(22s)
-  for _ in 0..22 * 60 {
-    for strike in world.step() {
-      struck.push(strike.note.pitch.hertz())
-      if strike.note.pan == church_pot(world).id { on_top_street += 1 }
-    }
-  }
-
-  expect sun.time_of_day(world.tick) > sun.dusk and on_top_street > 0
-  expect Speaker.ring.calls.map(call => call.args.hertz) == struck
-}
-
-fn church_pot(world: World) -> Pan {
-  church = world.village.houses[0]
-  pot = world.water.pans.min_by(pan => pan.at.steps_to(Cell.near(church.x, church.ground)))
-  expect church.style == :chapel and pot?.kind == :stockpot
-  pot else panic("a village has pans")
 }
 
 test "at 390 by 664, a drag shows each pan clear of the panels, and a finger can take the lowest" {

@@ -1,6 +1,7 @@
 // Helpers for the tests that play a World.
 import ../rules/icicles { Icicle }
-import ../rules/pans { Note }
+import ../rules/land { Cell }
+import ../rules/pans { Note, Pan }
 import ../rules/seasons { Season }
 import ../rules/world { Strike, World }
 import ../visit { morning_of }
@@ -31,3 +32,10 @@ pub fn notes_until(edit world: World, is_done: fn(Season) -> Bool) -> List<Note>
 pub fn in_order(notes: [Note]) -> List<Note> { notes.sorted_by(n => (n.tick, n.pan, Int(n.pitch))) }
 
 pub fn all_icicles(world: World) -> List<Icicle> { world.eave_icicles + world.fed_icicles }
+
+pub fn church_pot(world: World) -> Pan {
+  church = world.village.houses[0]
+  pot = world.water.pans.min_by(pan => pan.at.steps_to(Cell.near(church.x, church.ground)))
+  expect church.style == :chapel and pot?.kind == :stockpot
+  pot else panic("a village has pans")
+}
