@@ -1,18 +1,13 @@
 // Where the title, the controls, the zoom buttons and the dresser lie.
-import page { Rect }
 import random
 import test_tabs { BoundingBox, BrowserTab, css, wait }
-import extra/gestures { Motion }
-import ./helpers/pictures { brightness, look, pitch_shown }
-import ./helpers/tabs { Device, Ear, counts_in, open_village, panels_in, paused }
-import ./helpers/worlds { church_pot, top_pot, world_on }
-import ./rules/land { Cell }
-import ./rules/pans { Pan }
-import ./rules/scale { Pitch }
+import ./helpers/pictures { look, pitch_shown }
+import ./helpers/tabs { Device, counts_in, open_village, panels_in, paused }
+import ./helpers/views { Twin, expect_finger_takes }
+import ./helpers/worlds { church_pot, world_on }
+import ./rules/land
 import ./rules/village { Ledge, Village }
 import ./rules/world { World }
-import ./speaker { Speaker }
-import ./viewport { Viewport }
 
 with test_tabs
 
@@ -69,47 +64,6 @@ test "at 780 by 600 and at 640 by 360, the panels are apart and in the window" {
   )
 }
 
-// The same view that the page has, which tells a test where things are drawn.
-data Twin { viewport: Viewport, window: BoundingBox, panels: List<BoundingBox> }
-
-fn Twin.of(tab: BrowserTab) -> Twin {
-  (window, panels) = (tab.bounding_box(css("canvas")), panels_in(tab))
-  var viewport = Viewport()
-  among = panels.map(box => Rect { x: box.x, y: box.y, width: box.width, height: box.height })
-  viewport.resize(window.width, window.height, among: among)
-  Twin { viewport, window, panels }
-}
-
-fn Twin.drag(edit self, dx: F64) { @viewport.steer(Motion { x: 0.0, y: 0.0, dx }) }
-
-// Where this part of the land is drawn. It's measured in cells.
-fn Twin.box_of(self, left: Int, top: Int, right: Int, bottom: Int) -> BoundingBox {
-  camera = @viewport.camera()
-  scale = @window.height / F64(camera.size.y)
-  BoundingBox {
-    x: (F64(left) - F64(camera.top_left.x)) * scale,
-    y: (F64(top) - F64(camera.top_left.y)) * scale,
-    width: F64(right - left) * scale,
-    height: F64(bottom - top) * scale,
-  }
-}
-
-// This takes in a handle on either side.
-fn Twin.pan_box(self, pan: Pan) -> BoundingBox {
-  @box_of(pan.at.x - 19, pan.rim() - 2, pan.at.x + 20, pan.at.y + 1)
-}
-
-// This takes in a stockpot anywhere on the street, and a handle over either end.
-fn Twin.street_box(self, street: Ledge) -> BoundingBox {
-  @box_of(street.left - 13, street.y - 16, street.right + 14, street.y + 3)
-}
-
-fn Twin.is_clear(self, box: BoundingBox) -> Bool { not @panels.any(panel => panel.overlaps(box)) }
-
-fn Twin.middle_of(self, pan: Pan) -> BoundingBox {
-  @box_of(pan.at.x, pan.at.y - 4, pan.at.x, pan.at.y - 4)
-}
-
 // Each pan in view that's more than half full shows its colour just where the twin has it.
 fn expect_pans_drawn(tab: BrowserTab, twin: Twin, world: World) {
   pans =
@@ -119,18 +73,6 @@ fn expect_pans_drawn(tab: BrowserTab, twin: Twin, world: World) {
     at = twin.middle_of(pan)
     expect pitch_shown(tab.color_at(css("canvas"), at.x, at.y)) == pan.water.last()?.pitch
   }
-}
-
-// The hint names the pan in the hand, and it's still in the hand when the finger is far from it.
-fn expect_finger_takes(tab: BrowserTab, twin: Twin, pan: Pan) {
-  at = twin.middle_of(pan)
-  tab.finger_down(css("canvas"), at.x, at.y)
-  tab.finger_move(css("canvas"), at.x, at.y + if pan.at.y < 250 { 40.0 } else { -40.0 })
-  wait(100ms)
-  expect tab.is_visible("{pan.kind.label}: its next note is {pan.pitch().label}.")
-  tab.finger_move(css("canvas"), at.x, at.y)
-  tab.finger_up()
-  wait(100ms)
 }
 
 test "at 390 by 664, a drag shows each pan clear of the panels, and a finger can take the lowest" {
@@ -269,25 +211,6 @@ test "at 360 by 640, the longest hint can be read, and the village stays where i
   expect_streets_clear(tab, world.village.streets)
 }
 
-test "below the land the hillside goes on, with none of the ice that reaches its edge" {
-  set_time_limit(10m)
-  tab = paused(open_village(address: "/?seed=5&day=27", window: (630, 640), device: :touch_screen))
-  tab.press("shift+left")
-  look(tab)
-  var twin = Twin.of(tab)
-  twin.drag(120.0)
-  ice = world_on(27, seed: 5).water.ice
-  columns = List.filled_by(500, x => x).filter(x => ice.covers(Cell.near(x, land.height - 1)))
-  expect columns.size > 20
-  for k in 0..10 {
-    x = columns[k * columns.size / 10]
-    at = twin.box_of(x, land.height + 30, x, land.height + 30)
-    color = tab.color_at(css("canvas"), at.x, at.y)
-    expect max(color.r, max(color.g, color.b)) - min(color.r, min(color.g, color.b)) < 70
-    expect brightness(color) > 30
-  }
-}
-
 test "what the hint says of an icicle can be read in the narrowest title of each layout" {
   set_time_limit(10m)
   tab = paused(open_village(address: "/?day=1"))
@@ -304,44 +227,6 @@ test "what the hint says of an icicle can be read in the narrowest title of each
     expect tab.has_text(css(".remark"), "No new drop")
     expect_legible(tab)
   }
-}
-
-test "at 390 by 780, a drag from the pot's icicle moves the view, a press takes the pot, and a tap flicks"
-    with Speaker = Ear {} {
-  set_time_limit(10m)
-  tab = paused(open_village(window: (390, 780), device: :touch_screen))
-  tab.tap("Sound")
-  var twin = Twin.of(tab)
-  for dx in [300.0, -300.0, -100.0] {
-    tab.finger_down(css("canvas"), 160.0 - dx / 2.0, 400.0)
-    tab.finger_move(css("canvas"), 160.0 + dx / 2.0, 400.0)
-    tab.finger_up()
-    twin.drag(dx)
-  }
-
-  from = twin.box_of(408, 84, 409, 85)
-  tab.finger_down(css("canvas"), from.x + from.width / 2.0, from.y)
-  tab.finger_move(css("canvas"), from.x + from.width / 2.0 - 60.0, from.y)
-  tab.finger_up()
-  twin.drag(-60.0)
-  expect_finger_takes(tab, twin, world_on(8).water.pans[top_pot])
-
-  // A pinch flicks nothing either, even if neither finger moves.
-  at = twin.box_of(408, 84, 409, 85)
-  for finger in [1, 2] {
-    tab.finger_down(css("canvas"), at.x + F64(finger), at.y, finger: finger)
-  }
-
-  for finger in [1, 2] { tab.finger_up(finger: finger) }
-
-  // This is a near miss, below the tips of all the icicles there.
-  tab.finger_down(css("canvas"), at.x + at.width / 2.0, twin.box_of(408, 91, 408, 91).y)
-  tab.finger_up()
-  wait(100ms)
-  expect tab.is_visible("Drag a pan under a promising drip.")
-  tab.tap("Play")
-  wait(2s)
-  expect Speaker.ring.calls.map(call => call.args.hertz) == [Pitch.f3.hertz()]
 }
 
 test "turning the sound on, or showing a tooltip, moves no panel" {

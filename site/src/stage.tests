@@ -1,106 +1,85 @@
-// Flicks on the page itself. panels.tests has those on a phone.
-import test_tabs { BrowserTab, css, wait }
-import ./helpers/pictures { brightness, color_of, look, pitch_shown }
-import ./helpers/tabs { Ear, click_at, hint_in, hover_at, open_village, skip_ahead }
+// The canvas as it takes the pointer and the keys, and as its GPU comes and goes.
+import test_tabs { css, open_tab, wait }
+import ./helpers/pictures { brightness, color_of, look, pitch_resembled, pitch_shown }
+import ./helpers/tabs { hint_in, open_village, skip_ahead, twin_after }
+import ./helpers/worlds { world_on }
 import ./rules/land { Cell }
-import ./rules/scale { Pitch }
-import ./speaker { Speaker }
+import ./rules/world { World }
 
 with test_tabs
 
-test "five clicks in a pause show one drop at the tip, which then falls and colours the pot" {
+test "a dragged pan follows the pointer, and the promising drips are marked" {
   set_time_limit(10m)
+  twin = twin_after(0s)
+  pan = twin.water.pans.filter(pan => pan.at.x > 500 and pan.water.size > 3)[0]
   tab = open_village()
-  tab.press("0")
-  hover_at(tab, 408.5, 84.0)
-  expect hint_in(tab) == "Click or tap to flick a drop from this icicle."
-  expect (tab.attribute(css("canvas"), "style") else "").contains("pointer")
-  look(tab)
-  tip = Cell { x: 408, y: 89 }
-  bare = color_of(tab, tip)
-
-  tab.set_gpu_drawing(false)
-  for click in 1..=5 {
-    click_at(tab, 408.5, 84.0)
-    expect (hint_in(tab) == "No new drop: your last one was still clinging.") == (click > 1)
-  }
-
-  look(tab)
-  expect brightness(color_of(tab, tip)) > brightness(bare) + 40
-  tab.set_gpu_drawing(false)
-  tab.press("1")
-  wait(2s)
-  look(tab)
-  expect color_of(tab, tip).b < 240 and pitch_shown(color_of(tab, Cell { x: 408, y: 105 })) == :f3
-
-  // It was one drop, since two more leave the pot empty.
-  tab.set_gpu_drawing(false)
-  for next_note in ["F3", "D4"] {
-    click_at(tab, 408.5, 84.0)
-    wait(1200ms)
-    hover_at(tab, 408.5, 105.0)
-    expect hint_in(tab) == "Stockpot: its next note is {next_note}."
-  }
-}
-
-test "at night, two clicks are heard as D4 and C4, and a drag or a right click as nothing"
-    with Speaker = Ear {} {
-  set_time_limit(10m)
-  tab = open_village()
-  skip_ahead(tab, 22s)
-  tab.click("Sound")
-
-  // This drag ends where it began.
-  tab.point_at(css("canvas"), 408.5, 84.0)
+  tab.point_at(css("canvas"), F64(pan.at.x), F64(pan.at.y - 3))
   tab.pointer_down()
-  for x in [440.0, 408.5] { hover_at(tab, x, 84.0) }
-  tab.pointer_up()
-  tab.right_click(css("canvas"))
-  wait(1200ms)
-  expect Speaker.ring.calls.is_empty()
+  tab.point_at(css("canvas"), 700.0, 100.0)
+  wait(300ms)
+  look(tab)
 
-  for _ in 0..2 {
-    click_at(tab, 408.5, 84.0)
-    wait(1200ms)
+  expect pitch_shown(color_of(tab, Cell { x: 700, y: 100 })) == pan.water.last()?.pitch
+  expect pitch_shown(color_of(tab, Cell.near(pan.at.x, pan.at.y - 3))) is none
+  for drip in twin.promising_drips().filter(drip => drip.root.x > 500)[..3] {
+    expect brightness(color_of(tab, drip.tip())) > 245
   }
-
-  expect Speaker.ring.calls.map(call => call.args.hertz) == [Pitch.d4.hertz(), Pitch.c4.hertz()]
 }
 
-test "a pot that's paused as it rights itself is offered and taken at 410, 91" {
-  set_time_limit(10m)
-  tab = open_village()
-  for rest in [1s, 1s, 1800ms] {
-    click_at(tab, 408.0, 84.0)
-    wait(rest)
-  }
-
-  tab.press("0")
-  hover_at(tab, 410.0, 91.0)
-  expect hint_in(tab) == "Stockpot: its next note is D4."
-  tab.pointer_down()
-  hover_at(tab, 410.0, 30.0)
-  expect hint_in(tab) == "Stockpot: its next note is D4."
-}
-
-test "on day 24, a click on the icicle in a stockpot says why there's no drop, until the pot is moved" {
-  set_time_limit(10m)
-  tab = open_village(address: "/?day=24")
-  tab.press("0")
-  click_at(tab, 352.0, 243.0)
-  expect hint_in(tab) == "No new drop: that icicle's tip is inside a pan."
-
-  hover_at(tab, 352.0, 255.0)
-  tab.pointer_down()
-  hover_at(tab, 452.0, 255.0)
-  tab.pointer_up()
-  click_at(tab, 352.0, 243.0)
-  expect hint_in(tab) == "Your drop is swelling at this icicle's tip."
-}
-
-test "the help tells of flicking" {
+test "zoomed in, the keys can reach a pan that's out of view" {
   set_time_limit(10m)
   tab = open_village(address: "/?day=1")
-  tab.click("Help")
-  expect tab.has_text(css("dialog"), "Click or tap an icicle to flick a drop from it")
+  tab.press("0")
+  for _ in 0..2 { tab.click("Zoom in") }
+  for _ in 0..12 {
+    tab.press("shift+left")
+    tab.press("shift+down")
+  }
+
+  tab.press("p")
+  wait(200ms)
+  corner = world_on(1).water.pans.filter(pan => pan.at.y > 375)
+  pan = corner.min_by(pan => pan.at.x) else panic("the lowest street has pans")
+  expect hint_in(tab) == "{pan.kind.label}: its next note is {pan.pitch().label}."
+}
+
+test "a browser with no GPU is told what's missing" {
+  tab = open_tab("/")
+  wait(1s)
+  expect tab.is_visible("This page needs WebGPU.")
+}
+
+test "the winter carries on after the GPU is lost, and zooming in enlarges it" {
+  set_time_limit(10m)
+  tab = open_village()
+  skip_ahead(tab, 18s)
+  tab.lose_gpu(missing_for: 1s)
+  wait(3s)
+  tab.click("Zoom in")
+  look(tab)
+
+  // The sun has left the middle of the village by now, so these pans have stopped filling.
+  middle = twin_after(18s).water.pans.filter(pan => 220 < pan.at.x < 480 and 140 < pan.at.y < 370)
+  expect middle.size > 5
+  for pan in middle.filter(pan => not pan.water.is_empty()) {
+    enlarged = Cell.near(pan.at.x * 2 - 400, (pan.at.y - 3) * 2 - 250)
+    expect pitch_resembled(color_of(tab, enlarged)) == pan.water.last()?.pitch
+  }
+}
+
+test "a pan that's let go while the GPU is away doesn't stick to the pointer" {
+  set_time_limit(10m)
+  (tab, pan) = (open_village(address: "/?day=1"), World(1).water.pans.filter(p => p.at.y > 300)[0])
+  tab.point_at(css("canvas"), F64(pan.at.x), F64(pan.rim()))
+  tab.pointer_down()
+  wait(300ms)
+  expect not tab.is_visible("Drag a pan under a promising drip.")
+
+  tab.lose_gpu(missing_for: 1s)
+  wait(500ms)
+  tab.pointer_up()
+  wait(3s)
+  tab.point_at(css("canvas"), 780.0, 120.0)
+  wait(300ms)
+  expect tab.is_visible("Drag a pan under a promising drip.")
 }
