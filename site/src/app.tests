@@ -1,10 +1,27 @@
 // The page as a whole: its address, its date and its help.
 import test_tabs { css, wait }
-import ./helpers/tabs { date_in, open_village }
+import ./helpers/tabs { Ear, counts_in, date_in, hint_in, open_village, paused }
 import ./helpers/worlds { world_on }
 import ./rules/world { World }
 
 with test_tabs
+
+test "a day before the first opens the first, and a seed can be negative" {
+  set_time_limit(10m)
+  expect date_in(paused(open_village(address: "/?day=0"))) == "Winter, day 1 of 28 · 0 notes frozen"
+
+  tab = paused(open_village(address: "/?seed=-3"))
+  expect date_in(tab) == "Winter, day 8 of 28 · 1,755 notes frozen"
+  tab.click("Help")
+  expect tab.texts(css("h2")) == ["Village -3"]
+}
+
+test "a day after the fortieth opens the fortieth, which is in spring" {
+  set_time_limit(10m)
+  date = date_in(paused(open_village(address: "/?day=99")))
+  expect date == "Spring · {world_on(40).water.ice.layers.size.with_commas()} notes to melt"
+  expect date == date_in(paused(open_village(address: "/?day=40")))
+}
 
 test "the date stands still in a pause, and can be hurried on to spring" {
   set_time_limit(40m)
@@ -22,6 +39,44 @@ test "the date stands still in a pause, and can be hurried on to spring" {
   wait(7500ms)
   expect date_in(tab).starts_with("Spring · ") and tab.count(css("li.lit")) > 0
   expect tab.is_visible("The thaw is playing the winter backward.")
+}
+
+test "summer has its own date and hint, keeps the dresser shut, and leads to a new winter" {
+  set_time_limit(20m)
+  tab = open_village(address: "/?day=40")
+  tab.click("Hurry the weeks")
+  wait(100ms)
+  while date_in(tab).starts_with("Spring") { wait(500ms) }
+  expect date_in(tab) == "Summer · every note has been played back"
+  expect hint_in(tab) == "The snow will be back soon."
+
+  tab.click("Skillet, 4 inside")
+  wait(100ms)
+  expect hint_in(tab) == "The dresser is shut until next winter."
+  while date_in(tab).starts_with("Summer") { wait(100ms) }
+  expect date_in(tab) == "Winter, day 1 of 28 · 0 notes frozen"
+}
+
+test "another village has a fresh dresser, hand and view, but keeps the pause and the sound"
+    with Speaker = Ear {} {
+  set_time_limit(10m)
+  tab = paused(open_village())
+  for button in ["Sound", "Skillet, 4 inside", "Zoom in"] { tab.click(button) }
+  wait(100ms)
+  expect counts_in(tab) == "4 4 4 3 4" and hint_in(tab) == "Skillet: its next note is C6."
+  expect not tab.is_disabled("Zoom out")
+
+  tab.click("Another village")
+  wait(300ms)
+  expect date_in(tab).starts_with("Winter, day 8 of 28") and tab.is_disabled("Zoom out")
+  expect counts_in(tab) == "4 4 4 4 4" and hint_in(tab) == "Drag a pan under a promising drip."
+  for button in ["Pause", "Sound"] { expect tab.attribute(button, "aria-pressed") == "true" }
+
+  wait(3s)
+  expect Speaker.ring.calls.is_empty()
+  tab.click("Play")
+  wait(3s)
+  expect not Speaker.ring.calls.is_empty()
 }
 
 test "the page names the pitches and the chosen pan, and its help leads to the first day" {

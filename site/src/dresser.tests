@@ -1,6 +1,8 @@
 import test_tabs { BrowserTab, css, open_blank_tab, open_tab, wait }
 import ./helpers/pictures { color_of, look, pitch_shown }
-import ./helpers/tabs { counts_in, date_in, hint_in, open_village, press_all, twin_after }
+import ./helpers/tabs {
+  counts_in, date_in, hint_in, hover_at, open_village, paused, press_all, twin_after,
+}
 import ./helpers/worlds { top_pot }
 import ./rules/land { Cell }
 
@@ -78,6 +80,25 @@ test "the keys take out four milk pans, keep a skillet when there's no fifth, an
     press_all(tab, [key])
     expect counts_in(tab) == "4 4 4 4 0"
   }
+}
+
+test "the hint says for six seconds that no milk pan is left, and only then offers an icicle" {
+  set_time_limit(10m)
+  tab = paused(open_village())
+  for inside in reverse 1..=4 {
+    tab.click("Milk pan, {inside} inside")
+    press_all(tab, ["escape"])
+  }
+
+  tab.click("Milk pan, 0 inside")
+  hover_at(tab, 408.0, 84.0)
+  for _ in 0..58 {
+    expect hint_in(tab) == "No milk pan is left in the dresser."
+    wait(100ms)
+  }
+
+  wait(200ms)
+  expect hint_in(tab) == "Click or tap to flick a drop from this icicle."
 }
 
 test "on a phone, a finger drags a pan out, taps another out, and drags that one back" {

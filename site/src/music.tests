@@ -1,9 +1,10 @@
-// What the page sounds: first by what's in view, and then by the pace.
+// What the page sounds: which notes, how loud, and how many at each pace.
 import test_tabs { BoundingBox, css, wait }
-import ./helpers/tabs { Ear, open_village, panels_in, paused, twin_after }
+import ./helpers/tabs { Ear, click_at, open_village, panels_in, paused, skip_ahead, twin_after }
 import ./helpers/worlds { church_pot, strikes_in, world_on }
 import ./rules/land { Cell }
 import ./rules/pans { Kind }
+import ./rules/scale { Pitch }
 import ./rules/sun
 import ./rules/world { World }
 import ./visit { morning_of }
@@ -79,6 +80,40 @@ test "a pan behind the dresser isn't heard until the view moves off it" with Spe
   }
 
   expect hidden.any(pan => heard.has(pan))
+}
+
+test "the days go on behind the help, and just the notes that nothing hides are heard"
+    with Speaker = Ear {} {
+  set_time_limit(10m)
+  var twin = twin_after(0s)
+  tab = open_village()
+  for key in ["s", "?"] { tab.press(key) }
+  wait(20s)
+
+  panels = panels_in(tab) + [tab.bounding_box(css("dialog"))]
+  struck = strikes_in(edit twin, 20 * 60)
+  seen = struck.filter(
+    strike => not panels.any(panel => is_in(panel, F64(strike.at.x) + 0.5, F64(strike.at.y) + 0.5))
+  )
+  expect struck.size == 260 and 0 < seen.size < 260
+  expect Speaker.ring.calls.map(call => call.args.hertz) == hertz_of(seen)
+}
+
+test "a note that's alone is at full loudness, and comes from the side where it's struck"
+    with Speaker = Ear {} {
+  set_time_limit(10m)
+  tab = open_village()
+  skip_ahead(tab, 22s)
+  tab.click("Sound")
+  for (x, y) in [(408.0, 84.0), (554.0, 240.0)] {
+    click_at(tab, x, y)
+    wait(1100ms)
+  }
+
+  heard = Speaker.ring.calls.map(
+    call => (call.args.hertz, call.args.loudness, call.args.side.to_fixed(2))
+  )
+  expect heard == [(Pitch.d4.hertz(), 1.0, "0.02"), (Pitch.g3.hertz(), 1.0, "0.39")]
 }
 
 test "at 960 by 600, every note of village 2's eighth day is heard, the church's among them"

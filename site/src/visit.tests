@@ -646,6 +646,14 @@ test "a phone's view stays where it is through a pause of 40 seconds, and then d
   expect not drifts_in(edit visit, 400, :paused) and drifts_in(edit visit, 1, :ordinary)
 }
 
+test "a phone's view stays put while P holds a pan, and drifts 15 seconds after Escape" {
+  var visit = visit_on(8, window: (390.0, 780.0))
+  give(edit visit, [:motion(Motion { x: 0.0, y: 0.0, dx: -200.0 }), :next_pan])
+  expect not drifts_in(edit visit, 400, :ordinary)
+  visit.handle(:release)
+  expect not drifts_in(edit visit, 149, :ordinary) and drifts_in(edit visit, 2, :ordinary)
+}
+
 test "a flick that makes no drop doesn't hold the view" {
   var visit = on_a_phone()
   for _ in 0..2 {
