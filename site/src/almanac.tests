@@ -1,7 +1,8 @@
 import ./helpers/visits { click, drag, give, in_dresser, point_to, visit_on, with_dresser }
 import ./helpers/worlds { casserole_with_one_drop, empty_milk_pan, pouring_skillet, top_pot }
+import ./pace { Pace }
 import ./rules/land { Cell }
-import ./visit { Input, Pace }
+import ./visit { Input }
 
 fn hold_over_dresser(edit visit: Visit, pan: Size) {
   mouth = visit.world.water.pans[pan].mouth()

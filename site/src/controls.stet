@@ -6,8 +6,9 @@ import widgets/dialog
 import widgets/shortcuts { Command }
 import widgets/tooltips
 import ./music
+import ./pace { Pace }
 import ./stage
-import ./visit { Input, Pace }
+import ./visit { Input }
 
 type Action = pace(Pace) | send(Input) | sound | new_village | restart(seed: Int) | help
 

@@ -1,8 +1,8 @@
 // Chooses which of the struck notes are heard.
+import ./pace { Pace }
 import ./rules/world { Strike }
 import ./speaker { Speaker }
 import ./viewport { Viewport }
-import ./visit { Pace }
 import ./voices { Voices }
 
 pub var is_on = false

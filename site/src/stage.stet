@@ -8,9 +8,10 @@ import extra/zoomable/buttons
 import ./almanac
 import ./dresser
 import ./music
+import ./pace { Pace }
 import ./scene/scene { Scene }
 import ./viewport
-import ./visit { Input, Pace, Visit }
+import ./visit { Input, Visit }
 
 // All that can lie over the picture. The village makes room for the fixed panels, but not for the
 // help or a tooltip.

@@ -116,7 +116,7 @@ pub fn Viewport.magnify(edit self, scale: F64) {
   @steer(Motion { x: @width / 2.0, y: @height / 2.0, scale })
 }
 
-pub fn Viewport.drift_after(edit self, notes: [Cell], seconds: F64, is_paused: Bool = false) {
+pub fn Viewport.drift_after(edit self, notes: [Cell], seconds: F64, is_paused: Bool) {
   claim if is_paused or old @held_for - seconds > 0.0 { identical(@zoom, old @zoom) }
 
   for note in notes { @music += (F64(note.x) / land.width - @music) * 0.15 }

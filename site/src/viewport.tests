@@ -21,10 +21,10 @@ test "a phone follows the music, unless it's just been steered" {
   var viewport = window_of(390.0, 800.0)
   note = Cell { x: 700, y: 300 }
   viewport.steer(Motion { x: 0.0, y: 0.0 })
-  for _ in 0..100 { viewport.drift_after([note], 0.1) }
+  for _ in 0..100 { viewport.drift_after([note], 0.1, is_paused: false) }
   expect not viewport.shows(note)
 
-  for _ in 0..100 { viewport.drift_after([note], 0.1) }
+  for _ in 0..100 { viewport.drift_after([note], 0.1, is_paused: false) }
   expect viewport.shows(note)
 }
 

@@ -1,6 +1,7 @@
 // A person's visit to one village: the world, their view of it, and what they do to them.
 import shading { Vec2, vec2 }
 import extra/gestures { Motion }
+import ./pace { Pace }
 import ./rules/icicles { Icicle }
 import ./rules/land { Cell }
 import ./rules/pans { Kind, Pan }
@@ -20,13 +21,6 @@ pub const usual_day = 8
 const latest_day = 40
 
 pub fn morning_of(day: Int) -> Int { (day.clamp(1, latest_day) - 1) * sun.ticks_per_day + 300 }
-
-pub table Pace | label: Str        | ticks_per_second: F64 {
-  paused       | "Pause"           | 0.0
-  ordinary     | "Play"            | 60.0
-  days         | "Hurry the days"  | 240.0
-  weeks        | "Hurry the weeks" | 900.0
-}
 
 // A point is in the window's CSS pixels, and a nudge is in cells. A `touch` is a finger's point. A
 // `release` over the dresser puts a pan away, which an `interrupt` never does. A `tap` is the

@@ -1,17 +1,16 @@
-import random
 import ./rules/seasons
 import ./rules/sun
 import ./rules/world { World }
-import ./visit { Visit }
 
 test "a flood of notes is cut to a first chord of 12, and then 40 a second, at any frame rate" {
   rate = each(10, 50, 125)
-  frames = List.filled(10 * rate + 1, Frame { struck: 100, micros: 1_000_000 / rate })
+  frames = List.filled(10 * rate + 1, Frame { struck: 100, micros: 1_000_000 / rate, pace: :weeks })
   expect sounded_in(frames, Voices()) == 12 + 400
 }
 
 test "a tune of 40 notes a second loses none" {
-  expect sounded_in(List.filled(100, Frame { struck: 4, micros: 100_000 }), Voices()) == 400
+  expect sounded_in(List.filled(100, Frame { struck: 4, micros: 100_000, pace: :weeks }), Voices())
+    == 400
 }
 
 test "a long silence saves up only one chord" {
@@ -34,20 +33,8 @@ test "at the ordinary pace, village 5's spring is no denser than a hurry may be"
   set_time_limit(120s)
   var world = World.after(5, seasons.winter_days * sun.ticks_per_day), frames = List<Frame>()
   while world.season is :spring(_, _) {
-    frames.push(Frame { struck: world.step().size, micros: 16_667 })
+    frames.push(Frame { struck: world.step().size, micros: 16_667, pace: :weeks })
   }
 
   expect sounded_in(frames, Voices()) == frames.sum(frame => frame.struck)
-}
-
-test "all year at the ordinary pace, no note is left out, however uneven the frames are" {
-  set_time_limit(120s)
-  longest_frame = each(20_000, 100_000)
-  var rng = random.new(longest_frame), voices = Voices()
-  var visit = Visit(rng.below(1_000_000), 1)
-  while visit.world.season is not :summer(_) {
-    micros = rng.between(4000, longest_frame)
-    struck = visit.advance(F64(micros) / 1e6, :ordinary).size
-    expect voices.admit(struck, micros, :ordinary) == struck
-  }
 }

@@ -1,4 +1,5 @@
 // The turn of the year.
+import ./hearing { most_notes_a_second, most_notes_at_once }
 
 pub const winter_days = 28
 
@@ -6,10 +7,9 @@ pub const winter_days = 28
 const spring_haste = 4
 const longest_rest = 6
 
-// Spring is no denser than hurried music may be, since more would only be noise. That allows 12
-// notes at once, but a slow frame can have four others beside a chord.
-pub const largest_chord = 8
-const most_notes_a_second = 40
+// Spring is no denser than hurried music may be. A slow frame, of a tenth of a second, can have
+// that long's notes beside a chord.
+pub const largest_chord = most_notes_at_once - most_notes_a_second / 10
 const ticks_per_second = 60
 
 // Each time is a tick. After winter's last dusk comes a `last_night`, in which the pans are emptied
