@@ -1,4 +1,5 @@
 // The words in the corner: the date, and a key to the colours that lights up as they're played.
+import ./css_colors { css_color }
 import ./rules/scale { Pitch }
 import ./rules/seasons
 import ./rules/sun
@@ -81,7 +82,7 @@ pub view Almanac() {
         <li
           class.lit={@lit_for[Int(pitch)] > 0.0}
           class.deep={pitch is :f3 | :a3 | :d4}
-          style.background-color="rgb({pitch.color >> 16} {(pitch.color >> 8) & 255} {pitch.color & 255})"
+          style.background-color={css_color(pitch.color)}
         >
           {pitch.label}
         </li>

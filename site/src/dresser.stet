@@ -1,6 +1,7 @@
 // The dresser as it's seen on the page, with a shelf for each kind of pan.
 import icons { Icon }
 import extra/gestures
+import ./css_colors { css_color }
 import ./rules/pans { Kind, capacity, pitches_per_pan }
 import ./rules/scale { Pitch }
 import ./rules/water { spares_of_each_kind }
@@ -82,7 +83,7 @@ view Shelf(kind: Kind, count: Int) {
     </span>
     <span class="trim">
       for pitch in pitches_of(kind) {
-        <i style.background-color="rgb({pitch.color >> 16} {(pitch.color >> 8) & 255} {pitch.color & 255})"></i>
+        <i style.background-color={css_color(pitch.color)}></i>
       }
     </span>
     <span class="name">{kind.label}</span>
@@ -101,12 +102,7 @@ view Portrait(kind: Kind) {
 
   left = if has_ears(kind) { -17.0 } else { -17.0 - radius / 2.0 }
 
-  <svg
-    class="pan"
-    viewBox="{left} -16 34 16.5"
-    aria-hidden="true"
-    style.color="rgb({metal >> 16} {(metal >> 8) & 255} {metal & 255})"
-  >
+  <svg class="pan" viewBox="{left} -16 34 16.5" aria-hidden="true" style.color={css_color(metal)}>
     <path class="handles" d={handles}/>
     <path d="M{-radius} {-depth} V-2.8 q0 2.8 2.8 2.8 H{radius - 2.8} q2.8 0 2.8 -2.8 V{-depth} z"/>
     <path

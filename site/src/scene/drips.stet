@@ -59,6 +59,12 @@ pub fn Bead.of(drop: Drop, tick: Int) -> Bead {
   }
 }
 
+// Twins are drawn this many cells apart, which is just over a drop's width.
+const twin_spacing = 3
+
+// They have parted after this many ticks, which is before a drop has fallen its first row.
+const parting_ticks = 6
+
 // A drop that's bound for a pan has to be seen, even if that has tipped up over it. If two of the
 // sun's leave one tip together, the second veers toward the pan's middle.
 pub fn beads_of(world: World) -> List<Bead> {
@@ -68,8 +74,8 @@ pub fn beads_of(world: World) -> List<Bead> {
     at = drop.place_at(world.tick)
     if world.water.pans.first_where(pan => pan.catches(at, drop.floor)) is some(pan) {
       twins = world.drops[..k].count(other => other == drop)
-      spacing = if at.x < pan.at.x { 3 } else { -3 }
-      bead.at.x += F32(twins * spacing) * saturate(F32(world.tick - drop.falls_at) / 6)
+      spacing = if at.x < pan.at.x { twin_spacing } else { -twin_spacing }
+      bead.at.x += F32(twins * spacing) * saturate(F32(world.tick - drop.falls_at) / parting_ticks)
       bead.is_in_front = true
     }
 
