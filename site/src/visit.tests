@@ -4,7 +4,7 @@ import ./helpers/visits {
   catch_up, click, drag, give, in_dresser, point_to, visit_on, with_dresser,
 }
 import ./helpers/worlds { all_icicles, top_saucepan }
-import ./rules/icicles { Drop }
+import ./rules/drops { Drop }
 import ./rules/land
 import ./scene/drips { Bead }
 import ./scene/kitchenware { Look }

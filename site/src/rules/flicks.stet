@@ -40,7 +40,7 @@ pub spec fn World.has_flicked(self, icicle: Icicle, earlier: World) -> Bool {
     and @drops == earlier.drops + [drop]
     and icicle.ends_at(drop.tip)
     and drop.flicked_from == icicle
-    and drop.falls_at >= @tick + icicles.swelling_ticks
+    and drop.falls_at >= @tick + swelling_ticks
 }
 
 // Starts a drop at the icicle's tip, or else returns why it can't.
@@ -66,6 +66,5 @@ pub fn World.flick(edit self, icicle: Icicle) -> NoDrop? {
 
 fn World.drop_flicked_from(self, icicle: Icicle) -> Drop {
   tip = icicle.tip()
-  drop = Drop(tip, @village.floor_below(tip), @water.pans, @tick)
-  Drop { ..drop, flicked_from: icicle }.on_a_free_beat(@drops)
+  Drop(tip, @village.floor_below(tip), @water.pans, @tick).as_flicked(icicle, @drops)
 }

@@ -1,7 +1,8 @@
 // The whole village, a tick at a time.
 import random { Rng }
+import ./drops { Drop, add_suns_drop, are_apart, swelling_ticks }
 import ./ice { Layer }
-import ./icicles { Drop, Icicle }
+import ./icicles { Icicle }
 import ./land { Cell }
 import ./pans { Kind, Note, Pan, Swing }
 import ./scale { Pitch }
@@ -46,7 +47,7 @@ pub type World {
 }
   claim @last_places.size == @water.pans.size
   // A flicked drop never falls as one with another.
-  claim icicles.are_apart(@drops)
+  claim are_apart(@drops)
   // Nobody holds or goes for a pan that's been put away.
   claim if @held is some(pan) { @water.is_in_play(pan) }
   claim every pan in @placed { @water.is_in_play(pan) }
@@ -519,7 +520,7 @@ fn World.begin_winter(edit self) {
 }
 
 spec fn World.can_start(self, drop: Drop) -> Bool {
-  drop.falls_at >= @tick + icicles.swelling_ticks
+  drop.falls_at >= @tick + swelling_ticks
     and (@eave_icicles + @fed_icicles).any(icicle => icicle.ends_at(drop.tip))
 }
 
@@ -549,7 +550,7 @@ fn World.start_drops(edit self) {
     invariant @has_only_started_drops_since(old self)
 
     drop = Drop(icicle.tip(), @village.floor_below(icicle.tip()), @water.pans, @tick)
-    icicles.add_suns_drop(edit @drops, drop)
+    add_suns_drop(edit @drops, drop)
   }
 }
 

@@ -1,6 +1,7 @@
 // Icicles, and the clear drops that fall from them.
 import shading { Quad, Rgb, Rgba, Vec2, abs, rgb, saturate, sin, smoothstep, srgb, vec2 }
-import ../rules/icicles { Drop, Icicle, slowness, swelling_ticks }
+import ../rules/drops { Drop, slowness, swelling_ticks }
+import ../rules/icicles { Icicle }
 import ../rules/trickles { Trickle }
 import ../rules/world { World }
 import ./brush { Brush, coverage, line }
