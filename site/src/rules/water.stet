@@ -9,7 +9,7 @@ import ./slope { Slope }
 import ./trickles { Trickle }
 import ./village { Village, pan_room }
 
-part shelves
+part water/dresser
 
 const cells_per_drop = 12
 const ticks_between_spilled_drops = 4

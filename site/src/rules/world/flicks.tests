@@ -1,4 +1,4 @@
-import ../helpers/worlds { all_icicles, in_order, top_pot, world_on }
+import ../../helpers/worlds { all_icicles, in_order, top_pot, world_on }
 
 fn icicle_at(world: World, x: Int, y: Int) -> Icicle {
   all_icicles(world).first_where(icicle => icicle.root == Cell.near(x, y)) else panic("no icicle")

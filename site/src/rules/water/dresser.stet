@@ -1,4 +1,4 @@
-// How pans come out of the dresser and go into it. dresser.stet says when they may.
+// How pans come out of the dresser and go into it. world/dresser.stet says when they may.
 part of water
 
 pub const spares_of_each_kind = 4

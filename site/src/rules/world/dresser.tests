@@ -1,8 +1,8 @@
-import ../helpers/worlds {
+import ../../helpers/worlds {
   empty_milk_pan, in_order, notes_until, pouring_skillet, strikes_in, top_pot, top_saucepan,
   world_on,
 }
-import ../visit { morning_of }
+import ../../visit { morning_of }
 
 fn counts_inside(world: World) -> List<Int> { Kind.all.map(kind => world.water.count_inside(kind)) }
 
