@@ -89,7 +89,7 @@ fn play_frame(canvas: HTMLCanvasElement, edit visit: Visit, edit scene: Scene, s
   music.play(strikes, visit.viewport, seconds, @pace)
   chosen = visit.chosen_pan()?.id
   scene.follow(visit.world, F32(seconds))
-  scene.draw(canvas, visit.world, visit.players, chosen, visit.viewport.camera())
+  scene.draw(canvas, visit.world, visit.drawn_pans, chosen, visit.viewport.camera())
   @zoom = visit.viewport.zoom.scale
   @cursor = if visit.world.held is not none {
     "grabbing"

@@ -9,9 +9,12 @@ import ./rules/land { Area, Cell }
 
 pub const most_zoom = 4.0
 
+// How long the view doesn't drift, once the visitor has moved it or flicked a drop.
+const still_seconds = 15.0
+
 // `width` and `height` are the window's, in CSS pixels. A window that's too narrow for the village
-// drifts after the `music`, which is from 0 to 1 across the land, unless it's `held_for` some
-// seconds more. `panels` are the parts of the page that lie over the picture, and the
+// drifts after the `music`, which is from 0 to 1 across the land, unless it's to keep `still_for`
+// some seconds more. `panels` are the parts of the page that lie over the picture, and the
 // `dresser` is one of them. The `framing` is kept until the `layout` changes.
 pub type Viewport {
   pub readonly zoom: Zoom,
@@ -22,7 +25,7 @@ pub type Viewport {
   layout: Layout = Layout { width: 1, height: 1 },
   framing: Framing = Framing { top: 0, height: 1 },
   music: F64 = 0.2,
-  pub readonly held_for: F64 = 0.0,
+  pub readonly still_for: F64 = 0.0,
 }
 
 pub fn Viewport.new() -> Viewport { Viewport { zoom: Zoom(x: 0.2) } }
@@ -107,22 +110,22 @@ pub fn Viewport.shows_clearly(self, cell: Cell) -> Bool {
 
 pub fn Viewport.steer(edit self, motion: Motion) {
   @zoom.follow(motion, @across(), @down(), most_zoom)
-  @hold()
+  @keep_still()
 }
 
-pub fn Viewport.hold(edit self) { @held_for = 15.0 }
+pub fn Viewport.keep_still(edit self) { @still_for = still_seconds }
 
 pub fn Viewport.magnify(edit self, scale: F64) {
   @steer(Motion { x: @width / 2.0, y: @height / 2.0, scale })
 }
 
 pub fn Viewport.drift_after(edit self, notes: [Cell], seconds: F64, is_paused: Bool) {
-  claim if is_paused or old @held_for - seconds > 0.0 { identical(@zoom, old @zoom) }
+  claim if is_paused or old @still_for - seconds > 0.0 { identical(@zoom, old @zoom) }
 
   for note in notes { @music += (F64(note.x) / land.width - @music) * 0.15 }
 
-  @held_for -= seconds
-  if is_paused or @held_for > 0.0 or @zoom.scale > 1.0 { return }
+  @still_for -= seconds
+  if is_paused or @still_for > 0.0 or @zoom.scale > 1.0 { return }
   @zoom = Zoom(x: @zoom.x + (@music - @zoom.x) * min(seconds * 1.5, 1.0))
   @keep_in_frame()
 }

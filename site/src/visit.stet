@@ -8,9 +8,9 @@ import ./rules/pans { Kind, Pan }
 import ./rules/scale { Pitch }
 import ./rules/sun
 import ./rules/world { NoDrop, Strike, World, most_ticks_a_frame }
+import ./scene/drawn_pans { DrawnPans }
 import ./scene/drips { Spike }
 import ./scene/kitchenware
-import ./scene/players { Players }
 import ./scene/thaw
 import ./viewport { Viewport }
 
@@ -62,11 +62,11 @@ fn Pointer.slack(self) -> F64 {
 // `grip` goes from the pointer to the base of the pan that it holds. `ticks_due` begins at a half,
 // so that a frame's jitter doesn't decide whether it gets a tick. `offered` is a pan that was taken
 // out by a click, until it's put down. `refused` is the last refusal, with how long ago it was.
-// `pressed` is the icicle that a press began on, which is flicked if that ends as a tap. `players`
-// has the pans as they're drawn, which is what a press goes by.
+// `pressed` is the icicle that a press began on, which is flicked if that ends as a tap.
+// `drawn_pans` has the pans as they're drawn, which is what a press goes by.
 pub type Visit {
   pub readonly world: World,
-  pub readonly players: Players,
+  pub readonly drawn_pans: DrawnPans,
   pub viewport: Viewport,
   pointer: Pointer? = none,
   grip: Vec2? = none,
@@ -78,7 +78,7 @@ pub type Visit {
 
 pub fn Visit.new(seed: Int, day: Int) -> Visit {
   world = World.after(seed, morning_of(day))
-  Visit { players: Players(world), world, viewport: Viewport() }
+  Visit { drawn_pans: DrawnPans(world), world, viewport: Viewport() }
 }
 
 pub fn Visit.handle(edit self, input: Input) {
@@ -129,8 +129,8 @@ pub fn Visit.handle(edit self, input: Input) {
     }
   }
 
-  // Whatever makes a drop holds the view for 15 seconds.
-  claim if @world.drops.size > old @world.drops.size { @viewport.held_for == 15.0 }
+  // Whatever makes a drop keeps the view still for 15 seconds.
+  claim if @world.drops.size > old @world.drops.size { @viewport.still_for == 15.0 }
 
   // A press on an icicle needs an empty hand and touches no pan. It's good for one tap at most.
   claim if input is :press and @pressed is not none {
@@ -176,7 +176,7 @@ fn Visit.press(edit self) {
 fn Visit.tap(edit self) {
   if @pressed.take() is some(icicle) and @world.held is none {
     match @why_no_drop(icicle) else @world.flick(icicle) {
-      none => @viewport.hold()
+      none => @viewport.keep_still()
       some(reason) => @refused = (:no_drop(icicle, reason), 0.0)
     }
   } else {
@@ -197,7 +197,7 @@ fn Visit.pick_up(edit self) {
   (some(pan), some(pointer)) = (@pan_at_hand(), @pointer) else return
 
   // A pan that's still sliding to its place is caught where it's seen.
-  base = if drawn is none { pan.at } else { @players.looks[pan.id].base() }
+  base = if drawn is none { pan.at } else { @drawn_pans.looks[pan.id].base() }
   @grip = base.center() - @place_of(pointer)
   @world.hold(pan.id, base)
 }
@@ -305,7 +305,7 @@ fn Visit.pan_at_hand(self) -> Pan? {
 
 fn Visit.pan_under_pointer(self) -> Pan? {
   at = @place_of(try @pointer)
-  @world.water.pans.last_where(pan => pan.is_in_play() and @players.shows(pan.id, at))
+  @world.water.pans.last_where(pan => pan.is_in_play() and @drawn_pans.shows(pan.id, at))
 }
 
 // The icicle from which a tap would flick a drop.
@@ -321,7 +321,7 @@ pub fn Visit.why_no_drop(self, icicle: Icicle) -> NoDrop? {
 }
 
 fn Visit.is_hidden(self, icicle: Icicle) -> Bool {
-  @world.water.pans.any(pan => @players.leans_over(pan, icicle.tip()))
+  @world.water.pans.any(pan => @drawn_pans.leans_over(pan, icicle.tip()))
 }
 
 // The icicle that a tap is meant for. It's the one that's drawn nearest the pointer, unless the
@@ -334,7 +334,7 @@ pub fn Visit.chosen_icicle(self) -> Icicle? {
   (icicle, gap) = try @icicle_within(@viewport.cells_in(pointer.slack()), of: at)
   water = @world.water
   is_for_a_pan = water.pans.any(
-    pan => @players.shows(pan.id, at, within: max(gap, 0))
+    pan => @drawn_pans.shows(pan.id, at, within: max(gap, 0))
       or (pan.is_in_play()
         and kitchenware.gap_to(pan, at, not water.unpoured(pan.id).is_empty()) < max(gap, 0))
   )
@@ -364,8 +364,8 @@ pub fn Visit.advance(edit self, seconds: F64, pace: Pace) -> List<Strike> {
   claim every strike in result { (old @world).shows_drop_of(strike) }
   claim @world.water.has_the_pans_of(old @world.water)
 
-  // The view doesn't move in a pause, or until its hold has run out.
-  claim if pace == :paused or old @viewport.held_for - seconds > 0.0 {
+  // The view doesn't move in a pause, or while it's being kept still.
+  claim if pace == :paused or old @viewport.still_for - seconds > 0.0 {
     identical(@viewport.zoom, old @viewport.zoom)
   }
 
@@ -373,7 +373,7 @@ pub fn Visit.advance(edit self, seconds: F64, pace: Pace) -> List<Strike> {
   @ticks_due += seconds * pace.ticks_per_second
   strikes = @world.run_frame(@ticks_due.to_int_clamped(0, most_ticks_a_frame))
   @ticks_due -= @ticks_due.floor()
-  @players.follow(@world, strikes, F32(seconds))
+  @drawn_pans.follow(@world, strikes, F32(seconds))
 
   if edit @refused is some(refused) { refused.1 += seconds }
   if @world.held is none {

@@ -654,7 +654,7 @@ test "a phone's view stays put while P holds a pan, and drifts 15 seconds after 
   expect not drifts_in(edit visit, 149, :ordinary) and drifts_in(edit visit, 2, :ordinary)
 }
 
-test "a flick that makes no drop doesn't hold the view" {
+test "a flick that makes no drop doesn't keep the view still" {
   var visit = on_a_phone()
   for _ in 0..2 {
     tap_the_pots_icicle(edit visit)
@@ -686,10 +686,10 @@ test "from when the pot begins to tip until it's upright, a press anywhere on it
     }
   }
 
-  while visit.players.looks[0].tilt == 0 { _ = visit.advance(1 / 60.0, :ordinary) }
-  while visit.players.looks[0].tilt > 0.001 {
+  while visit.drawn_pans.looks[0].tilt == 0 { _ = visit.advance(1 / 60.0, :ordinary) }
+  while visit.drawn_pans.looks[0].tilt > 0.001 {
     var paused = copy visit
-    places = painted_places(visit.players.looks[0])
+    places = painted_places(visit.drawn_pans.looks[0])
     for place in reverse places {
       paused.handle(:point(F64(place.x), F64(place.y)))
       expect paused.chosen_pan()?.id == 0
@@ -715,7 +715,7 @@ test "while the pot rights itself in a pause, a click on it at 410, 91 takes it 
   }
 
   _ = visit.advance(1.0, :paused)
-  expect is_painted(visit.players.looks[0], vec2(410, 91))
+  expect is_painted(visit.drawn_pans.looks[0], vec2(410, 91))
   click(edit visit, 410.0, 91.0)
   expect flicked_roots(visit).is_empty() and visit.world.placed.has(0)
 }
@@ -745,7 +745,8 @@ test "however the pans lean, wobble and slide, a press takes the one that's pain
     _ = visit.advance(F64(rng.between(4, 100)) / 1000, Pace.all[rng.below(4)])
 
     (pans, seconds) = (copy visit.world.water.pans, F32(rng.float()))
-    solid = visit.players.looks.map(look => Look { ..look, opacity: look.opacity.ceil(), level: 0 })
+    solid =
+      visit.drawn_pans.looks.map(look => Look { ..look, opacity: look.opacity.ceil(), level: 0 })
     for pan in pans {
       look = solid[pan.id]
       place = look.foot + vec2(F32(rng.float() * 40.0 - 20.0), F32(rng.float() * -26.0))
@@ -798,7 +799,8 @@ test "however the pans tip and fade, a flick makes a drop just if it's offered, 
     }
 
     _ = visit.advance(1 / 60.0, :ordinary)
-    looks = visit.players.looks.map(look => Look { ..look, opacity: look.opacity.ceil(), level: 0 })
+    looks =
+      visit.drawn_pans.looks.map(look => Look { ..look, opacity: look.opacity.ceil(), level: 0 })
     unseen.retain(icicle => {
       drop = visit.world.drops.last_where(drop => drop.flicked_from == icicle)
       not can_be_seen(Bead.of(drop else panic("a drop went unseen"), visit.world.tick), looks)
@@ -871,7 +873,7 @@ test "all winter, each note has a drop of its own that's been seen, behind no pa
       id = (drops[k], drops[..k].count(other => other == drops[k]))
       if seen.has(id) or bead.radius < 1 { continue }
       if beads[..k].any(other => (other.at - bead.at).length() < 1) { continue }
-      if bead.is_in_front or can_be_seen(bead, visit.players.looks) { seen.add(id) }
+      if bead.is_in_front or can_be_seen(bead, visit.drawn_pans.looks) { seen.add(id) }
     }
 
     strikes = visit.advance(1 / 60.0, :ordinary)

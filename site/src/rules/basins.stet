@@ -19,7 +19,7 @@ pub fn Step.holds(self, at: Vec2) -> Bool {
 
 pub fn terrace_steps(village: Village) -> List<Step> {
   var steps = List<Step>()
-  for shelf in village.shelves {
+  for shelf in village.rock_shelves {
     half_width = F32(shelf.right - shelf.left) / 2
     center = vec2(F32(shelf.left) + half_width, F32(shelf.y))
     steps.push(Step { center: center - vec2(0, 4), half_size: vec2(half_width * 0.7, 3) })

@@ -49,7 +49,7 @@ pub type Whereabouts = out | fading(until: Int) | inside(since: Int) | out_for_s
 
 // `at` is the middle of the pan's base. `water` has the oldest drop first. `home` is where it last
 // stood, or where its last note was if it has never stood. Of two pans, the one that was put away
-// later has the greater `turn`.
+// later has the greater `put_away_order`.
 pub type Pan {
   pub readonly id: Size,
   pub readonly kind: Kind,
@@ -58,7 +58,7 @@ pub type Pan {
   pub readonly whereabouts: Whereabouts = :out,
   pub readonly home: Cell,
   pub readonly has_stood: Bool = false,
-  pub readonly turn: Int = 0,
+  pub readonly put_away_order: Int = 0,
 }
   claim @water.size < capacity
   // No note is shut away with its pan.
@@ -91,7 +91,7 @@ pub fn Pan.go(edit self, whereabouts: Whereabouts) {
   @whereabouts = whereabouts
 }
 
-pub fn Pan.take_turn(edit self, turn: Int) { @turn = turn }
+pub fn Pan.set_put_away_order(edit self, order: Int) { @put_away_order = order }
 
 // The note that the next drop will strike.
 pub fn Pan.pitch(self) -> Pitch { @kind.pitch_at(@water.size) }

@@ -41,7 +41,7 @@ pub fn Ledge.has(self, cell: Cell) -> Bool { cell.y == @y and @left <= cell.x <=
 pub type Village {
   pub readonly mountain: Mountain,
   pub readonly streets: List<Ledge> = [],
-  pub readonly shelves: List<Ledge> = [],
+  pub readonly rock_shelves: List<Ledge> = [],
   pub readonly houses: List<House> = [],
 }
 
@@ -102,8 +102,8 @@ fn Village.try_shelf(edit self, edit rng: Rng) {
   }
 
   if @streets.any(street => shelf.crowds(street, 40, wall_depth + 7)) { return }
-  if @shelves.any(other => shelf.crowds(other, 10, 10)) { return }
-  @shelves.push(shelf)
+  if @rock_shelves.any(other => shelf.crowds(other, 10, 10)) { return }
+  @rock_shelves.push(shelf)
 }
 
 fn Ledge.crowds(self, other: Ledge, above: Int, below: Int) -> Bool {

@@ -22,7 +22,7 @@ pub type Echo { pub readonly note: Note, pub readonly from: Cell, pub readonly l
 
 // `owed` counts, for each pitch, the notes that winter has played and spring hasn't yet.
 // For each kind, `stock` counts all of the village's pans, and `spares` those that have never left
-// the dresser. `turns` counts the times that a pan has been put away.
+// the dresser. `times_put_away` gives each pan that goes in its order.
 pub type Water {
   pub readonly pans: List<Pan> = [],
   pub readonly trickles: List<Trickle> = [],
@@ -31,7 +31,7 @@ pub type Water {
   owed: List<Int>,
   pub readonly stock: List<Int>,
   spares: List<Int>,
-  turns: Int = 0,
+  times_put_away: Int = 0,
 } where owed.size == Pitch.all.size and stock.size == Kind.all.size and spares.size == Kind.all.size
   claim every k, pan in @pans { pan.id == k }
   // No pan is lost, doubled or made up.

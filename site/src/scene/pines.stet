@@ -20,7 +20,7 @@ pub fn plant(village: Village) -> List<Pine> {
     }
   }
 
-  for shelf in village.shelves {
+  for shelf in village.rock_shelves {
     for _ in 0..rng.below(3) {
       foot = shelf.spot(rng.between(shelf.left, shelf.right)).center()
       pines.push(Pine { foot, height: F32(rng.between(10, 21)) })

@@ -8,13 +8,13 @@ import ../rules/world { World }
 import ./brush { paint_each }
 import ./chalets { Facade }
 import ./chart { Chart, Charter }
+import ./drawn_pans { DrawnPans }
 import ./drips { Bead, Spike, Thread }
 import ./figures { Figure }
 import ./guides
 import ./hillside
 import ./light { Light }
 import ./pines { Pine }
-import ./players { Players }
 import ./sky
 import ./stripes
 import ./thaw { Meadow }
@@ -23,7 +23,7 @@ import ./weather { Weather }
 pub type Scene {
   mountain: Mountain,
   streets: gpu.Buffer<Ledge>,
-  shelves: gpu.Buffer<Ledge>,
+  rock_shelves: gpu.Buffer<Ledge>,
   facades: gpu.Buffer<Facade>,
   pines: gpu.Buffer<Pine>,
   icicles: gpu.Buffer<Spike>,
@@ -39,7 +39,7 @@ pub fn Scene.new(world: World) -> Scene {
   Scene {
     mountain: village.mountain,
     streets: gpu.Buffer.of(village.streets),
-    shelves: gpu.Buffer.of(village.shelves),
+    rock_shelves: gpu.Buffer.of(village.rock_shelves),
     facades: gpu.Buffer.of(facades),
     pines: gpu.Buffer.of(pines.plant(village)),
     icicles: gpu.Buffer.of(world.eave_icicles.map(Spike.of)),
@@ -61,7 +61,7 @@ pub fn Scene.draw(
   self,
   canvas: HTMLCanvasElement,
   world: World,
-  players: Players,
+  drawn_pans: DrawnPans,
   chosen_pan: Size?,
   camera: Camera2d,
 ) {
@@ -88,7 +88,7 @@ pub fn Scene.draw(
 
     paint_villagers(edit pass, world, light)
     thaw.draw_leaps(edit pass, world, light)
-    players.draw(edit pass, light, chosen_pan)
+    drawn_pans.draw(edit pass, light, chosen_pan)
     paint_beads(edit pass, beads.filter(bead => bead.is_in_front), light)
   })
 }
@@ -135,7 +135,7 @@ fn Scene.paint_land(self, edit pass: RenderPass, light: Light) {
   )
   paint_each(edit pass, @streets, light, hillside.ledge_quad, hillside.paint_street)
   paint_each(edit pass, @pines, light, Pine.quad, Pine.paint)
-  paint_each(edit pass, @shelves, light, hillside.ledge_quad, hillside.paint_shelf)
+  paint_each(edit pass, @rock_shelves, light, hillside.ledge_quad, hillside.paint_shelf)
   @meadow.draw(edit pass, light)
   paint_each(edit pass, @facades, light, Facade.quad, Facade.paint)
 }

@@ -38,7 +38,7 @@ pub fn Water.count_inside(self, kind: Kind) -> Int {
 
 fn Water.last_in(self, kind: Kind) -> Size? {
   inside = @pans.filter_map(pan => if pan.kind == kind and pan.whereabouts is :inside(since) {
-    (since, pan.turn, pan.id)
+    (since, pan.put_away_order, pan.id)
   } else {
     none
   })
@@ -62,7 +62,7 @@ pub fn Water.take_out(edit self, kind: Kind, at: Cell) -> Size {
   claim if (old @pans).get(result) is some(pan) {
     pan.whereabouts is :inside(last) and every other in old @pans {
       if other.kind == kind and other.whereabouts is :inside(since) {
-        since < last or (since == last and other.turn <= pan.turn)
+        since < last or (since == last and other.put_away_order <= pan.put_away_order)
       }
     }
   } else {
@@ -102,8 +102,8 @@ pub fn Water.put_away(edit self, id: Size, tick: Int, village: Village, edit slo
   claim @has_spilled_only_from(@pans[id], old @trickles)
   claim @pans[id].is_inside() == (old @drops_to_pour(id) == 0)
 
-  @turns += 1
-  @pans[id].take_turn(@turns)
+  @times_put_away += 1
+  @pans[id].set_put_away_order(@times_put_away)
   if @drops_to_pour(id) == 0 { return @pans[id].go(:inside(tick)) }
 
   @stand_at_home(id, village)

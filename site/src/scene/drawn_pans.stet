@@ -1,4 +1,4 @@
-// The pans and their splashes, which are animated in real time.
+// The pans as they're drawn, with their splashes. They follow the world's pans in real time.
 import gpu
 import graphics { RenderPass }
 import shading { Vec2 }
@@ -11,13 +11,13 @@ import ./light { Light }
 import ./splashes { Splash }
 
 // `tick` is the world's, as of the last frame.
-pub type Players { pub readonly looks: List<Look>, splashes: List<Splash> = [], tick: Int }
+pub type DrawnPans { pub readonly looks: List<Look>, splashes: List<Splash> = [], tick: Int }
 
-pub fn Players.new(world: World) -> Players {
-  Players { looks: world.water.pans.map(Look.of), tick: world.tick }
+pub fn DrawnPans.new(world: World) -> DrawnPans {
+  DrawnPans { looks: world.water.pans.map(Look.of), tick: world.tick }
 }
 
-pub fn Players.follow(edit self, world: World, strikes: [Strike], seconds: F32) {
+pub fn DrawnPans.follow(edit self, world: World, strikes: [Strike], seconds: F32) {
   ticks = F32(world.tick - replace(edit @tick, world.tick))
   for pan in world.water.pans {
     // A pan that comes out of the dresser appears where it is, and doesn't slide there.
@@ -41,20 +41,20 @@ pub fn Players.follow(edit self, world: World, strikes: [Strike], seconds: F32) 
 }
 
 // Whether the pan is drawn at this place, or `within` so many cells of it.
-pub fn Players.shows(self, pan: Size, place: Vec2, within: F32 = 0) -> Bool {
+pub fn DrawnPans.shows(self, pan: Size, place: Vec2, within: F32 = 0) -> Bool {
   @looks.get(pan) is some(look) and look.opacity > 0 and look.gap_to(place) < within
 }
 
 // Whether the pan leans over this tip, and also would once it's fully tipped. One that only sweeps
 // past a tip doesn't hide its drop for long.
-pub fn Players.leans_over(self, pan: Pan, tip: Cell) -> Bool {
+pub fn DrawnPans.leans_over(self, pan: Pan, tip: Cell) -> Bool {
   lean = @looks.get(pan.id)?.tilt else return false
   lean > 0.1
     and not pan.is_inside()
     and [lean, 1].all(tilt => Look { ..Look.of(pan), tilt }.gap_to(tip.center()) < 0)
 }
 
-pub fn Players.draw(self, edit pass: RenderPass, light: Light, chosen_pan: Size?) {
+pub fn DrawnPans.draw(self, edit pass: RenderPass, light: Light, chosen_pan: Size?) {
   var looks = copy @looks
   if chosen_pan is some(pan) { looks[pan].is_chosen = true }
   paint_each(edit pass, gpu.Buffer.of(looks), light, Look.quad, Look.paint)
