@@ -60,7 +60,8 @@ fn Layout.is_clear(self, framing: Framing) -> Bool {
   )
 }
 
-// Wherever the land's left edge has slid to, no place on the streets is drawn inside a panel.
+// Wherever the land's left edge has slid to, no place on the streets is drawn inside a panel. The
+// land is 800 cells by 500, and a pixel has 500 parts.
 pub proof fn no_panel_hides(layout: Layout, framing: Framing, left_edge: Int, x: Int, y: Int) {
   require framing.height >= 0 and layout.is_clear(framing)
 

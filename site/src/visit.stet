@@ -129,7 +129,7 @@ pub fn Visit.handle(edit self, input: Input) {
     }
   }
 
-  // Whatever makes a drop keeps the view still for 15 seconds.
+  // Whatever makes a drop keeps the view still for 15 seconds. This checks `still_seconds`.
   claim if @world.drops.size > old @world.drops.size { @viewport.still_for == 15.0 }
 
   // A press on an icicle needs an empty hand and touches no pan. It's good for one tap at most.

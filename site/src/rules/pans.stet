@@ -63,7 +63,7 @@ pub type Pan {
   claim @water.size < capacity
   // No note is shut away with its pan.
   claim @whereabouts is :out | :out_for_spring or @water.is_empty()
-  // There's always room above its mouth to see a drop come down.
+  // There's always room above its mouth to see a drop come down. This checks `highest_rim`.
   claim @at.y - @kind.depth >= 16
 
 pub fn Pan.new(id: Size, kind: Kind, at: Cell) -> Pan {

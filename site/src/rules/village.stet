@@ -46,7 +46,7 @@ pub type Village {
 }
 
 pub fn Village.new(seed: Int) -> Village {
-  // There are eaves for thousands of icicles.
+  // There are eaves for thousands of icicles. This checks `fewest_eaves`.
   claim result.eave_count() >= 2000
 
   var rng = random.new(seed)

@@ -160,6 +160,8 @@ pub fn Water.drip(
 // The oldest drop leaves first and stops soonest, so the stripes are in the order of the notes.
 fn spill(notes: [Note], lip: Cell, edit slope: Slope) -> List<Trickle> {
   claim result.map(trickle => trickle.note) == notes
+
+  // Each note gets 12 threads, which make its stripe. This checks `cells_per_drop`.
   claim every trickle in result { trickle.lip == lip and trickle.courses.size == 12 }
   claim every pitch: Pitch {
     result.count(trickle => trickle.note.pitch == pitch) == notes.count(note => note.pitch == pitch)

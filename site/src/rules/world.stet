@@ -93,6 +93,7 @@ pub fn World.after(seed: Int, ticks: Int) -> World {
 
 // The drop that will play this note can be seen now. It has melted, or else it's at least a sixth
 // of the way through its swelling, and will reach the splash just as the note sounds.
+// Swelling takes 18 ticks, so that leaves 15 at most.
 pub spec fn World.shows_drop_of(self, strike: Strike) -> Bool {
   rings_at = strike.note.tick
   @water.echoes.any(echo => echo.note == strike.note)
@@ -114,6 +115,8 @@ pub fn World.run_frame(edit self, ticks: Size) -> List<Strike> {
   for done in 0..ticks {
     invariant @tick == old @tick + done and @water.has_the_pans_of(old @water)
     invariant done == 0 or @last_places == @water.pans.map(pan => pan.at)
+
+    // A drop that started in this frame has more than `shows_drop_of`'s 15 ticks to swell.
     invariant every drop in @drops { (old @drops).has(drop) or drop.falls_at > old @tick + 15 }
     invariant every echo in @water.echoes {
       (old @water.echoes).has(echo) or echo.lands_at > old @tick + most_ticks_a_frame
@@ -124,7 +127,7 @@ pub fn World.run_frame(edit self, ticks: Size) -> List<Strike> {
     spec before = self
     struck = @step()
 
-    // After the first tick no pan is swung, so a drop has to fall a row to ring.
+    // After the first tick no pan is swung, so a drop has to fall a row to ring, in 9 ticks.
     prove if done > 0 and before.swing() is some(swing) { @water.pans[swing.pan].at == swing.from }
     prove every drop in before.drops {
       every pan in @water.pans {

@@ -84,7 +84,8 @@ fn World.pass_spring(edit self, layers: Int) {
 
   claim @water.ice.layers.is_prefix_of(old @water.ice.layers)
 
-  // It never melts more than 40 notes a second.
+  // It never melts more than 8 notes at once, or 40 in a second of 60 ticks. These are spelled out,
+  // so that a slip in the constants is noticed.
   claim @water.echoes.size - old @water.echoes.size <= 8
   claim if @season is :spring(_, melts_at) {
     (@water.echoes.size - old @water.echoes.size) * 60 <= 40 * (melts_at - @tick)
