@@ -14,6 +14,12 @@ import ./scene/kitchenware
 import ./scene/thaw
 import ./viewport { Viewport }
 
+part visit/choice
+part visit/dresser
+part visit/flicks
+part visit/hand
+part visit/refusals
+
 // The page opens in the second week, so that there's some ice to see.
 pub const usual_day = 8
 
@@ -42,22 +48,6 @@ pub type Input =
   | drag_out(kind: Kind, x: F64, y: F64)
   | end_drag
   | put_away
-
-// Why the dresser or an icicle didn't do as it was asked.
-pub type Refusal = shut | none_left(Kind) | no_drop(Icicle, NoDrop)
-
-const refusal_seconds = 6.0
-
-// A drop clings for far less time than it takes to read that it did.
-const reading_seconds = 2.0
-
-// It's in the window's pixels, since the view can move while the pointer stays still.
-data Pointer { x: F64, y: F64, is_finger: Bool = false }
-
-// By how many pixels it may miss an icicle.
-fn Pointer.slack(self) -> F64 {
-  if @is_finger { 16.0 } else { 4.0 }
-}
 
 // `grip` goes from the pointer to the base of the pan that it holds. `ticks_due` begins at a half,
 // so that a frame's jitter doesn't decide whether it gets a tick. `offered` is a pan that was taken
@@ -160,14 +150,6 @@ pub fn Visit.handle(edit self, input: Input) {
   }
 }
 
-fn Visit.place_of(self, pointer: Pointer) -> Vec2 { @viewport.place_at(pointer.x, pointer.y) }
-
-fn Visit.point_at(edit self, pointer: Pointer) {
-  @pointer = pointer
-  at = @place_of(pointer)
-  if @world.held is some(pan) and @grip is some(grip) { @world.hold(pan, Cell.under(at + grip)) }
-}
-
 fn Visit.press(edit self) {
   @pressed = @chosen_icicle()
   if @pressed is none { @pick_up() }
@@ -182,179 +164,6 @@ fn Visit.tap(edit self) {
   } else {
     @release()
   }
-}
-
-fn Visit.pick_up(edit self) {
-  // A finger has no arrows to carry a pan from the middle of the view, so it can take hold there,
-  // even by a near miss.
-  drawn = @pan_under_pointer()
-  is_in_hand = match drawn {
-    some(pan) => @world.held == pan.id
-    none => @offered is some(offered) and @is_within_reach(@world.water.pans[offered])
-  }
-
-  if not is_in_hand { @let_go() }
-  (some(pan), some(pointer)) = (@pan_at_hand(), @pointer) else return
-
-  // A pan that's still sliding to its place is caught where it's seen.
-  base = if drawn is none { pan.at } else { @drawn_pans.looks[pan.id].base() }
-  @grip = base.center() - @place_of(pointer)
-  @world.hold(pan.id, base)
-}
-
-// Goes through the pans that are in view, from left to right, without making any the visitor's.
-fn Visit.pick_up_next(edit self) {
-  seen = @world.water.pans
-    .filter(pan => pan.is_in_play() and @viewport.shows(pan.at))
-    .sorted_by(pan => pan.at.x)
-  place = seen.find_where(pan => @world.held == pan.id) else -1
-  next = seen.get(place + 1) else seen.first() else return
-  (@grip, @offered) = (none, none)
-  @world.take_in_hand(next.id)
-}
-
-fn Visit.nudge(edit self, dx: Int, dy: Int) {
-  pan = @world.held else return
-  at = @world.water.pans[pan].at
-  @world.hold(pan, Cell.near(at.x + dx, at.y + dy))
-}
-
-fn Visit.let_go(edit self) {
-  (@grip, @offered, @pressed) = (none, none, none)
-  @world.put_down()
-}
-
-fn Visit.release(edit self) {
-  if @pan_over_dresser() is not none { @world.put_away() }
-  @let_go()
-}
-
-// Returns whether a pan came out, with its middle at this place.
-fn Visit.take_out(edit self, kind: Kind, at: Vec2) -> Bool {
-  if not @world.can_take_out(kind) {
-    @refused = (if @world.is_dresser_open() { :none_left(kind) } else { :shut }, 0.0)
-    return false
-  }
-
-  (@grip, @offered, @refused) = (none, none, none)
-  @world.take_out(kind, Cell.under(at + middle_to_base(kind)))
-  true
-}
-
-fn Visit.drag_out(edit self, kind: Kind, pointer: Pointer) {
-  if @take_out(kind, @place_of(pointer)) { (@pointer, @grip) = (pointer, middle_to_base(kind)) }
-}
-
-fn middle_to_base(kind: Kind) -> Vec2 { vec2(0, F32(kind.depth) / 2) }
-
-fn Visit.put_away(edit self) {
-  if @world.held is none { return }
-  if @world.is_dresser_open() {
-    (@grip, @offered, @refused) = (none, none, none)
-    @world.put_away()
-  } else {
-    @refused = (:shut, 0.0)
-  }
-}
-
-// A pan that's dragged goes by where the pointer is, and any other by its own middle.
-pub fn Visit.pan_over_dresser(self) -> Pan? {
-  pan = @world.water.pans[try @world.held]
-  place = if @grip is none {
-    pan.at.center() - middle_to_base(pan.kind)
-  } else {
-    @place_of(try @pointer)
-  }
-
-  if @viewport.is_at_dresser(place) { pan } else { none }
-}
-
-// What has just been refused, so long as it still would be.
-pub fn Visit.refusal(self) -> Refusal? {
-  (refusal, seconds_ago) = try @refused
-  still_holds = match refusal {
-    :shut => not @world.is_dresser_open()
-    :none_left(kind) => @world.water.count_inside(kind) == 0
-    :no_drop(icicle, reason) => (seconds_ago < reading_seconds or @why_no_drop(icicle) == reason)
-      and (@icicle_to_flick() else icicle) == icicle
-  }
-
-  if still_holds and seconds_ago < refusal_seconds { refusal } else { none }
-}
-
-fn Visit.is_within_reach(self, pan: Pan) -> Bool {
-  at = @place_of(@pointer else return false)
-  pan.is_in_play() and ((pan.mouth().center() - at).length() < 17 or kitchenware.covers(pan, at))
-}
-
-// The pan that's held, or else the one that a press would pick up.
-pub fn Visit.chosen_pan(self) -> Pan? {
-  if @chosen_icicle() is none { @pan_at_hand() } else { none }
-}
-
-// The pan that's held, or else the one that's drawn on top at the pointer, or failing that the
-// nearest.
-fn Visit.pan_at_hand(self) -> Pan? {
-  pans = @world.water.pans
-  if @world.held is some(pan) { return pans[pan] }
-  if @pan_under_pointer() is some(pan) { return pan }
-
-  at = Cell.under(@place_of(try @pointer))
-  pans.filter(pan => @is_within_reach(pan)).min_by(pan => pan.mouth().steps_to(at))
-}
-
-fn Visit.pan_under_pointer(self) -> Pan? {
-  at = @place_of(try @pointer)
-  @world.water.pans.last_where(pan => pan.is_in_play() and @drawn_pans.shows(pan.id, at))
-}
-
-// The icicle from which a tap would flick a drop.
-pub fn Visit.icicle_to_flick(self) -> Icicle? {
-  icicle = try @chosen_icicle()
-  if @why_no_drop(icicle) is none { icicle } else { none }
-}
-
-// The world's pans are always upright, so it doesn't know when a tip is inside one that leans.
-pub fn Visit.why_no_drop(self, icicle: Icicle) -> NoDrop? {
-  if @world.why_no_drop(icicle) is some(reason) { return reason }
-  if @is_hidden(icicle) { :in_pan } else { none }
-}
-
-fn Visit.is_hidden(self, icicle: Icicle) -> Bool {
-  @world.water.pans.any(pan => @drawn_pans.leans_over(pan, icicle.tip()))
-}
-
-// The icicle that a tap is meant for. It's the one that's drawn nearest the pointer, unless the
-// pointer is on a pan, or misses one by less.
-pub fn Visit.chosen_icicle(self) -> Icicle? {
-  if @world.held is not none { return none }
-
-  pointer = try @pointer
-  at = @place_of(pointer)
-  (icicle, gap) = try @icicle_within(@viewport.cells_in(pointer.slack()), of: at)
-  water = @world.water
-  is_for_a_pan = water.pans.any(
-    pan => @drawn_pans.shows(pan.id, at, within: max(gap, 0))
-      or (pan.is_in_play()
-        and kitchenware.gap_to(pan, at, not water.unpoured(pan.id).is_empty()) < max(gap, 0))
-  )
-  if is_for_a_pan { none } else { icicle }
-}
-
-// The nearest icicle that hasn't melted, with how far off it is.
-fn Visit.icicle_within(self, slack: F32, of: Vec2) -> (Icicle, F32)? {
-  melted = thaw.progress(@world)
-  if melted >= 1 { return none }
-
-  var nearest: (Icicle, F32)? = none
-  for hanging in [@world.eave_icicles[..], @world.fed_icicles[..]] {
-    for icicle in hanging {
-      gap = Spike.of(icicle).gap_to(of, melted)
-      if gap <= (nearest?.1 else slack) { nearest = (icicle, gap) }
-    }
-  }
-
-  nearest
 }
 
 // Lets real time pass, and returns the notes that were struck.
