@@ -35,13 +35,15 @@ fn date_of(world: World) -> Text {
 
 fn remark_on(visit: Visit) -> Text {
   if remark_on_request(visit) is some(remark) { return remark }
-  if visit.chosen_icicle() is some(icicle) {
+
+  choice = visit.choice()
+  if choice is :icicle(icicle) {
     reason = visit.why_no_drop(icicle)
     if reason is none { return "Click or tap to flick a drop from this icicle." }
     if reason == :clinging { return "Your drop is swelling at this icicle's tip." }
   }
 
-  match (visit.world.season, visit.chosen_pan()) {
+  match (visit.world.season, choice.as_pan()) {
     (:spring(_, _), _) => "The thaw is playing the winter backward."
     (:summer(_), _) => "The snow will be back soon."
     (_, some(pan)) => "{pan.kind.label}: its next note is {pan.pitch().label}."

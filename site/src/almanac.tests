@@ -151,7 +151,7 @@ test "an icicle that reaches the foot of the land isn't offered, and says why" {
   visit.viewport.resize(1600.0, 1000.0)
   drops = copy visit.world.drops
   visit.handle(:point(837.0, 985.0))
-  expect visit.chosen_icicle()?.tip().y == 499
+  expect visit.choice().as_icicle()?.tip().y == 499
   expect remark_on(visit) == "Drag a pan under a promising drip."
 
   click(edit visit, 837.0, 985.0)

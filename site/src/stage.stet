@@ -87,18 +87,14 @@ fn play_frame(canvas: HTMLCanvasElement, edit visit: Visit, edit scene: Scene, s
   almanac.follow(visit, strikes, seconds)
   dresser.follow(visit)
   music.play(strikes, visit.viewport, seconds, @pace)
-  chosen = visit.chosen_pan()?.id
+  choice = visit.choice()
   scene.follow(visit.world, F32(seconds))
-  scene.draw(canvas, visit.world, visit.drawn_pans, chosen, visit.viewport.camera())
+  scene.draw(canvas, visit.world, visit.drawn_pans, choice.as_pan()?.id, visit.viewport.camera())
   @zoom = visit.viewport.zoom.scale
-  @cursor = if visit.world.held is not none {
-    "grabbing"
-  } else if chosen is not none {
-    "grab"
-  } else if visit.icicle_to_flick() is not none {
-    "pointer"
-  } else {
-    "auto"
+  @cursor = match choice {
+    :pan(_) => if visit.world.held is none { "grab" } else { "grabbing" }
+    :icicle(icicle) if visit.why_no_drop(icicle) is none => "pointer"
+    :icicle(_) | :nothing => "auto"
   }
 }
 

@@ -114,7 +114,7 @@ pub fn Visit.handle(edit self, input: Input) {
   claim if input is :tap and old (@world.held is none and @world.season is :winter(_)) {
     if old @pressed is some(icicle)
         and (old @world).is_ready(icicle)
-        and not (old self).is_hidden(icicle) {
+        and not (old self).is_under_leaning_pan(icicle) {
       @world.drops.size == old @world.drops.size + 1
     }
   }
@@ -147,22 +147,6 @@ pub fn Visit.handle(edit self, input: Input) {
     :drag_out(kind, x, y) => @drag_out(kind, Pointer { x, y })
     :end_drag => if @grip is not none { @release() }
     :put_away => @put_away()
-  }
-}
-
-fn Visit.press(edit self) {
-  @pressed = @chosen_icicle()
-  if @pressed is none { @pick_up() }
-}
-
-fn Visit.tap(edit self) {
-  if @pressed.take() is some(icicle) and @world.held is none {
-    match @why_no_drop(icicle) else @world.flick(icicle) {
-      none => @viewport.keep_still()
-      some(reason) => @refused = (:no_drop(icicle, reason), 0.0)
-    }
-  } else {
-    @release()
   }
 }
 

@@ -73,7 +73,7 @@ test "in any window, however the pans are crowded, the pointer chooses the one t
 
     at = (place - camera.top_left) / camera.size
     visit.handle(:point(F64(at.x) * width, F64(at.y) * height))
-    expect visit.chosen_pan()?.id == on_top.id
+    expect visit.choice().as_pan()?.id == on_top.id
     tried += 1
   }
 
@@ -85,9 +85,9 @@ test "when the view moves under a pointer that's still, it chooses what's there 
   var visit = visit_on(1, window: (400.0, 500.0))
   pot = copy visit.world.water.pans[0]
   visit.handle(:point(F64(pot.at.x - 100), F64(pot.rim())))
-  expect visit.chosen_pan()?.id != pot.id
+  expect visit.choice().as_pan()?.id != pot.id
   visit.handle(:motion(Motion { x: 0.0, y: 0.0, dx: -100.0 }))
-  expect visit.chosen_pan()?.id == pot.id
+  expect visit.choice().as_pan()?.id == pot.id
 }
 
 test "the keys pick up the second pan from the left, and carry it along its street" {
@@ -310,7 +310,7 @@ test "a click takes a pan out in the middle of the view, and the arrows can carr
   var visit = with_dresser(visit_on(1))
   give(edit visit, [:magnify(2.0), :motion(Motion { x: 0.0, y: 0.0, dx: 100.0, dy: 60.0 })])
   visit.handle(:take_out(:casserole))
-  expect visit.chosen_pan()?.at == Cell { x: 350, y: 225 }
+  expect visit.choice().as_pan()?.at == Cell { x: 350, y: 225 }
   expect visit.world.water.count_inside(:casserole) == 3
 
   give(edit visit, List.filled(13, Input.nudge(0, 8)) + [:release])
@@ -320,7 +320,7 @@ test "a click takes a pan out in the middle of the view, and the arrows can carr
 test "a finger can take hold of the pan that a tap took out, and a press elsewhere puts it down" {
   var visit = with_dresser(visit_on(1))
   give(edit visit, [:take_out(:skillet), :point(405.0, 245.0), :press, :point(605.0, 45.0)])
-  expect visit.chosen_pan()?.at == Cell { x: 600, y: 53 }
+  expect visit.choice().as_pan()?.at == Cell { x: 600, y: 53 }
 
   give(edit visit, [:take_out(:skillet), :point(20.0, 20.0), :press])
   expect visit.world.held is none and visit.world.water.count_inside(:skillet) == 2
@@ -329,7 +329,7 @@ test "a finger can take hold of the pan that a tap took out, and a press elsewhe
 test "a pan that's dragged out follows the pointer, and goes back if it's let go over the dresser" {
   var visit = with_dresser(visit_on(1))
   give(edit visit, [:drag_out(:stockpot, 250.0, 460.0), :point(300.0, 100.0)])
-  expect visit.chosen_pan()?.at == Cell { x: 300, y: 107 }
+  expect visit.choice().as_pan()?.at == Cell { x: 300, y: 107 }
   give(edit visit, [:point(250.0, 460.0), :end_drag])
   expect visit.world.held is none and visit.world.water.count_inside(:stockpot) == 4
 }
@@ -386,7 +386,7 @@ test "however keys, pointer and dresser are mixed, each kind has twelve pans" {
     water = visit.world.water
     out = water.pans.count(pan => pan.kind == kind and not pan.is_inside())
     expect out + water.count_inside(kind) == 12
-    expect visit.chosen_pan()?.is_in_play() != false
+    expect visit.choice().as_pan()?.is_in_play() != false
     for pan in water.pans.filter(pan => pan.whereabouts is :fading(_)) { poured.add(pan.id) }
   }
 
@@ -413,7 +413,7 @@ test "a click anywhere down the pot's icicle rings F3 at any pace, and leaves th
   for (row, pace) in [(80.0, Pace.ordinary), (84.5, :days), (89.5, :weeks), (91.0, :ordinary)] {
     var visit = copy opened
     give(edit visit, [:point(408.5, row), :press])
-    expect visit.world.held is none and visit.chosen_pan() is none
+    expect visit.world.held is none and visit.choice().as_pan() is none
     visit.handle(:tap)
     expect flicked_roots(visit) == [pots_icicle] and hear_the_pot(edit visit, pace: pace) == ["F3"]
 
@@ -467,7 +467,7 @@ test "at any zoom, a tap on any icicle flicks that one, unless it's behind a pan
     visit.handle(:touch(x, y))
     if looks.any(look => look.paint(place, light).a > 0) { continue }
 
-    chosen = visit.chosen_icicle() else panic("no icicle is chosen")
+    chosen = visit.choice().as_icicle() else panic("no icicle is chosen")
     expect chosen.root.x == icicle.root.x and Spike.of(chosen).paint(place, light, 0).a > 0
     if chosen != icicle { continue }
 
@@ -501,7 +501,7 @@ test "at any zoom, a finger may miss an icicle by 16 pixels, and a mouse by 4" {
     (Input.point(x - 5.0, y), false),
   ] {
     visit.handle(input)
-    expect visit.chosen_icicle()?.root == if is_flicked { root } else { none }
+    expect visit.choice().as_icicle()?.root == if is_flicked { root } else { none }
   }
 }
 
@@ -533,7 +533,8 @@ test "a press on a tipped pan flicks no icicle behind its handle, and takes the 
     if tipped.paint(place, light).a < 1 { continue }
     visit.handle(:touch(F64(place.x), F64(place.y)))
     is_near = (place - saucepan.mouth().center()).length() < 17
-    expect visit.chosen_icicle() is none and (visit.chosen_pan()?.id == top_saucepan) == is_near
+    expect visit.choice().as_icicle() is none
+      and (visit.choice().as_pan()?.id == top_saucepan) == is_near
     if place.y < 91 { tried += 1 }
   }
 
@@ -557,7 +558,7 @@ test "the icicle that's flicked is the one that was pressed, though the view has
   visit.viewport.resize(400.0, land.height)
   give(edit visit, [:point(208.5, 84.0), :press])
   _ = visit.advance(0.1, :ordinary)
-  expect visit.chosen_icicle()?.root != pots_icicle
+  expect visit.choice().as_icicle()?.root != pots_icicle
   visit.handle(:tap)
   expect flicked_roots(visit) == [pots_icicle]
 }
@@ -583,14 +584,16 @@ test "as an icicle melts, less of it can be pressed, and in summer a press there
   set_time_limit(120s)
   var visit = visit_on(29)
   visit.handle(:point(326.5, 88.0))
-  expect visit.chosen_icicle()?.root == Cell { x: 326, y: 76 }
+  expect visit.choice().as_icicle()?.root == Cell { x: 326, y: 76 }
   while thaw.progress(visit.world) < 0.6 { _ = visit.advance(0.1, :weeks) }
-  expect visit.chosen_icicle() is none
+  expect visit.choice().as_icicle() is none
 
   while visit.world.season is not :summer(_) { _ = visit.advance(0.1, :weeks) }
   for icicle in copy visit.world.eave_icicles {
-    visit.handle(:touch(F64(icicle.root.x), F64(icicle.root.y)))
-    expect visit.chosen_icicle() is none and visit.chosen_pan() == visit.pan_at_hand()
+    (x, y) = (F64(icicle.root.x), F64(icicle.root.y))
+    visit.handle(:touch(x, y))
+    expect visit.choice().as_icicle() is none
+    expect visit.choice().as_pan() == visit.pan_for(visit.viewport.place_at(x, y))
   }
 }
 
@@ -600,7 +603,7 @@ test "a visit that points, presses and drags among the icicles has the same note
   while visit.world.season is not :spring(_, _) {
     root = twin.eave_icicles[rng.below(twin.eave_icicles.size)].root
     visit.handle(:touch(F64(root.x), F64(root.y)))
-    if visit.chosen_pan() is none { give(edit visit, [:press, :release]) }
+    if visit.choice().as_pan() is none { give(edit visit, [:press, :release]) }
 
     strikes = visit.advance(0.1, :weeks)
     expect strikes == catch_up(edit twin, visit)
@@ -692,7 +695,7 @@ test "from when the pot begins to tip until it's upright, a press anywhere on it
     places = painted_places(visit.drawn_pans.looks[0])
     for place in reverse places {
       paused.handle(:point(F64(place.x), F64(place.y)))
-      expect paused.chosen_pan()?.id == 0
+      expect paused.choice().as_pan()?.id == 0
     }
 
     paused.handle(:press)
@@ -754,7 +757,7 @@ test "however the pans lean, wobble and slide, a press takes the one that's pain
       if solid[pan.id + 1..].any(above => is_painted_near(above, place)) { continue }
 
       visit.handle(:touch(F64(place.x), F64(place.y)))
-      expect visit.chosen_icicle() is none
+      expect visit.choice().as_icicle() is none
       if not pan.is_in_play() {
         poses.add(:fading)
         continue
@@ -764,7 +767,7 @@ test "however the pans lean, wobble and slide, a press takes the one that's pain
       if not is_painted(look, place) { poses.add(:wobbling) }
       if (look.foot - Look.of(pan).foot).length() > 2 { poses.add(:sliding) }
       if visit.world.held == pan.id { poses.add(:held) }
-      if visit.world.held is none { expect visit.chosen_pan()?.id == pan.id }
+      if visit.world.held is none { expect visit.choice().as_pan()?.id == pan.id }
       tried += 1
       if visit.world.held != pan.id and rng.chance(0.99) { continue }
 
@@ -811,7 +814,7 @@ test "however the pans tip and fade, a flick makes a drop just if it's offered, 
       .filter(icicle => (leaning.foot - icicle.tip().center()).length() < 21)
     root = rng.choice(near)?.root else continue
     visit.handle(:point(F64(root.x) + 0.5, F64(root.y) + 0.5))
-    icicle = visit.chosen_icicle() else continue
+    icicle = visit.choice().as_icicle() else continue
     if visit.world.why_no_drop(icicle) == :clinging { continue }
 
     (is_offered, drops) = (visit.icicle_to_flick() == icicle, visit.world.drops.size)

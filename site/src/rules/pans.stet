@@ -85,6 +85,11 @@ pub fn Pan.remember_note(edit self, at: Cell) {
 pub fn Pan.is_in_play(self) -> Bool { @whereabouts is :out | :out_for_spring }
 pub fn Pan.is_inside(self) -> Bool { @whereabouts is :inside(_) }
 
+// A pan stays tipped while it has `unpoured` drops, and for as long as it's fading.
+pub fn Pan.is_pouring(self, unpoured: [Note]) -> Bool {
+  not unpoured.is_empty() or @whereabouts is :fading(_)
+}
+
 pub fn Pan.go(edit self, whereabouts: Whereabouts) {
   proved require @water.is_empty() or whereabouts is :out
 

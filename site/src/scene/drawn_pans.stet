@@ -25,9 +25,8 @@ pub fn DrawnPans.follow(edit self, world: World, strikes: [Strike], seconds: F32
     if @looks[pan.id].opacity == 0 { @looks[pan.id] = Look.of(pan) }
 
     unpoured = world.water.unpoured(pan.id)
-    is_pouring = not unpoured.is_empty() or pan.whereabouts is :fading(_)
     @looks[pan.id].fade(pan, world.tick)
-    @looks[pan.id].move(pan, is_pouring, seconds, ticks)
+    @looks[pan.id].move(pan, pan.is_pouring(unpoured), seconds, ticks)
     if world.season is not :spring(_, _) { @looks[pan.id].fill(pan, unpoured) }
   }
 
@@ -51,7 +50,7 @@ pub fn DrawnPans.leans_over(self, pan: Pan, tip: Cell) -> Bool {
   lean = @looks.get(pan.id)?.tilt else return false
   lean > 0.1
     and not pan.is_inside()
-    and [lean, 1].all(tilt => Look { ..Look.of(pan), tilt }.gap_to(tip.center()) < 0)
+    and [lean, 1].all(tilt => kitchenware.gap_to(pan, tip.center(), tilt: tilt) < 0)
 }
 
 pub fn DrawnPans.draw(self, edit pass: RenderPass, light: Light, chosen_pan: Size?) {

@@ -128,15 +128,10 @@ pub fn Look.paint(self, place: Vec2, light: Light) -> Rgba {
   brush.paint
 }
 
-// Whether the pan would be drawn at this place, if it stood upright.
-pub fn covers(pan: Pan, place: Vec2) -> Bool { Look.of(pan).gap_to(place) < 0 }
-
-// How far a place is from the pan, which is negative on it. One that's pouring counts both
-// upright and tipped.
-pub fn gap_to(pan: Pan, place: Vec2, is_pouring: Bool) -> F32 {
-  upright = Look.of(pan)
-  tipped = Look { ..upright, tilt: if is_pouring { 1 } else { 0 } }
-  min(upright.gap_to(place), tipped.gap_to(place))
+// How far a place is from the pan, if that were at rest where the world has it, at this tilt. It's
+// negative on the pan.
+pub fn gap_to(pan: Pan, place: Vec2, tilt: F32 = 0) -> F32 {
+  Look { ..Look.of(pan), tilt }.gap_to(place)
 }
 
 // This counts all that it wobbles through as it rings.

@@ -1,5 +1,14 @@
-// What a press would be for: a pan, an icicle, or nothing.
+// What a press is for: a pan, an icicle, or nothing.
+//
+// It goes by two outlines of a pan. `DrawnPans.shows` has the pan as it's drawn, leaning, wobbling
+// or sliding, so that a press on what's seen always takes it. `kitchenware.gap_to` has it where the
+// world does, which stays put, so that a press doesn't miss a pan that has just moved from under
+// it.
 part of visit
+
+// A press this many cells from the middle of a pan's mouth still takes it. That's about a pan's
+// width, and just takes in the foot of a stockpot.
+const reach = 17
 
 // It's in the window's pixels, since the view can move while the pointer stays still.
 data Pointer { x: F64, y: F64, is_finger: Bool = false }
@@ -11,47 +20,80 @@ fn Pointer.slack(self) -> F64 {
 
 fn Visit.place_of(self, pointer: Pointer) -> Vec2 { @viewport.place_at(pointer.x, pointer.y) }
 
-// The pan that's held, or else the one that a press would pick up.
-pub fn Visit.chosen_pan(self) -> Pan? {
-  if @chosen_icicle() is none { @pan_at_hand() } else { none }
+pub type Choice = pan(Pan) | icicle(Icicle) | nothing
+
+pub fn Choice.as_pan(self) -> Pan? {
+  if self is :pan(pan) { pan } else { none }
 }
 
-// The pan that's held, or else the one that's drawn on top at the pointer, or failing that the
-// nearest.
-fn Visit.pan_at_hand(self) -> Pan? {
-  pans = @world.water.pans
-  if @world.held is some(pan) { return pans[pan] }
-  if @pan_under_pointer() is some(pan) { return pan }
-
-  at = Cell.under(@place_of(try @pointer))
-  pans.filter(pan => @is_within_reach(pan)).min_by(pan => pan.mouth().steps_to(at))
+pub fn Choice.as_icicle(self) -> Icicle? {
+  if self is :icicle(icicle) { icicle } else { none }
 }
 
-fn Visit.pan_under_pointer(self) -> Pan? {
-  at = @place_of(try @pointer)
+// The pan that's in the hand, or else what a press would flick or pick up.
+pub fn Visit.choice(self) -> Choice {
+  if @world.held is some(pan) { return :pan(@world.water.pans[pan]) }
+
+  pointer = @pointer else return :nothing
+  if @icicle_for(pointer) is some(icicle) { return :icicle(icicle) }
+  if @pan_for(@place_of(pointer)) is some(pan) { :pan(pan) } else { :nothing }
+}
+
+fn Visit.press(edit self) {
+  @pressed = @choice().as_icicle()
+  if @pressed is not none { return }
+
+  // A press that isn't on the pan in the hand puts it down, and may take another, but no icicle.
+  at = @place_of(@pointer else return @let_go())
+  if @world.held is some(pan) and @is_for_held(pan, at) { return @take_hold(pan, at) }
+  @let_go()
+  if @pan_for(at)?.id is some(pan) { @take_hold(pan, at) }
+}
+
+// A finger has no arrows to carry a pan from the middle of the view, where a tap on the dresser
+// leaves it. So it can take hold of that one even by a near miss.
+fn Visit.is_for_held(self, held: Size, at: Vec2) -> Bool {
+  match @pan_drawn_at(at) {
+    some(pan) => pan.id == held
+    none => @offered is not none and is_within_reach(@world.water.pans[held], at)
+  }
+}
+
+// The pan that's drawn on top here, or else the one in reach whose mouth is nearest.
+fn Visit.pan_for(self, at: Vec2) -> Pan? {
+  if @pan_drawn_at(at) is some(pan) { return pan }
+
+  in_reach = @world.water.pans.filter(pan => is_within_reach(pan, at))
+  in_reach.min_by(pan => pan.mouth().steps_to(Cell.under(at)))
+}
+
+fn Visit.pan_drawn_at(self, at: Vec2) -> Pan? {
   @world.water.pans.last_where(pan => pan.is_in_play() and @drawn_pans.shows(pan.id, at))
 }
 
-fn Visit.is_within_reach(self, pan: Pan) -> Bool {
-  at = @place_of(@pointer else return false)
-  pan.is_in_play() and ((pan.mouth().center() - at).length() < 17 or kitchenware.covers(pan, at))
+// The end of a long handle is further from the mouth than `reach`.
+fn is_within_reach(pan: Pan, at: Vec2) -> Bool {
+  pan.is_in_play()
+    and ((pan.mouth().center() - at).length() < reach or kitchenware.gap_to(pan, at) < 0)
 }
 
-// The icicle that a tap is meant for. It's the one that's drawn nearest the pointer, unless the
-// pointer is on a pan, or misses one by less.
-pub fn Visit.chosen_icicle(self) -> Icicle? {
-  if @world.held is not none { return none }
-
-  pointer = try @pointer
+// The icicle that's drawn nearest the pointer, unless the pointer is on a pan, or misses one by
+// less.
+fn Visit.icicle_for(self, pointer: Pointer) -> Icicle? {
   at = @place_of(pointer)
   (icicle, gap) = try @icicle_within(@viewport.cells_in(pointer.slack()), of: at)
-  water = @world.water
-  is_for_a_pan = water.pans.any(
-    pan => @drawn_pans.shows(pan.id, at, within: max(gap, 0))
-      or (pan.is_in_play()
-        and kitchenware.gap_to(pan, at, not water.unpoured(pan.id).is_empty()) < max(gap, 0))
-  )
-  if is_for_a_pan { none } else { icicle }
+  if @world.water.pans.any(pan => @is_pan_within(max(gap, 0), pan, at)) { none } else { icicle }
+}
+
+// A pan that's fading can't be taken, but it still shields the icicles behind it. One that's
+// pouring swings between upright and tipped, so it shields those behind either.
+fn Visit.is_pan_within(self, gap: F32, pan: Pan, at: Vec2) -> Bool {
+  if @drawn_pans.shows(pan.id, at, within: gap) { return true }
+  if not pan.is_in_play() { return false }
+
+  kitchenware.gap_to(pan, at) < gap
+    or (pan.is_pouring(@world.water.unpoured(pan.id))
+      and kitchenware.gap_to(pan, at, tilt: 1) < gap)
 }
 
 // The nearest icicle that hasn't melted, with how far off it is.

@@ -1,22 +1,12 @@
 // Picking a pan up, carrying it and putting it down, by the pointer or the keys.
 part of visit
 
-fn Visit.pick_up(edit self) {
-  // A finger has no arrows to carry a pan from the middle of the view, so it can take hold there,
-  // even by a near miss.
-  drawn = @pan_under_pointer()
-  is_in_hand = match drawn {
-    some(pan) => @world.held == pan.id
-    none => @offered is some(offered) and @is_within_reach(@world.water.pans[offered])
-  }
-
-  if not is_in_hand { @let_go() }
-  (some(pan), some(pointer)) = (@pan_at_hand(), @pointer) else return
-
-  // A pan that's still sliding to its place is caught where it's seen.
-  base = if drawn is none { pan.at } else { @drawn_pans.looks[pan.id].base() }
-  @grip = base.center() - @place_of(pointer)
-  @world.hold(pan.id, base)
+// Grips a pan at this place. One that's still sliding is caught where it's seen.
+fn Visit.take_hold(edit self, pan: Size, at: Vec2) {
+  is_on_it = @drawn_pans.shows(pan, at)
+  base = if is_on_it { @drawn_pans.looks[pan].base() } else { @world.water.pans[pan].at }
+  @grip = base.center() - at
+  @world.hold(pan, base)
 }
 
 // Goes through the pans that are in view, from left to right, without making any the visitor's.
