@@ -49,21 +49,23 @@ pub type Input =
   | end_drag
   | put_away
 
-// `grip` goes from the pointer to the base of the pan that it holds. `ticks_due` begins at a half,
-// so that a frame's jitter doesn't decide whether it gets a tick. `offered` is a pan that was taken
-// out by a click, until it's put down. `refused` is the last refusal, with how long ago it was.
-// `pressed` is the icicle that a press began on, which is flicked if that ends as a tap.
-// `drawn_pans` has the pans as they're drawn, which is what a press goes by.
+// `drawn_pans` has the pans as they're drawn, which is what a press goes by. `ticks_due` begins at
+// a half, so that a frame's jitter doesn't decide whether it gets a tick.
+//
+// The last three fields each have a life of their own, so any of them can be set together:
+// - `hand` starts afresh whenever the hand is emptied, or given another pan.
+// - `pressed` is the icicle that a press began on, until that press ends. The hand was empty then,
+//   but the keys or a second finger can fill it meanwhile.
+// - `refused` stays until the visitor goes on to something else.
 pub type Visit {
   pub readonly world: World,
   pub readonly drawn_pans: DrawnPans,
   pub viewport: Viewport,
-  pointer: Pointer? = none,
-  grip: Vec2? = none,
   ticks_due: F64 = 0.5,
-  offered: Size? = none,
+  pointer: Pointer? = none,
+  hand: Hand = Hand {},
   pressed: Icicle? = none,
-  refused: (Refusal, F64)? = none,
+  refused: Refused? = none,
 }
 
 pub fn Visit.new(seed: Int, day: Int) -> Visit {
@@ -78,7 +80,8 @@ pub fn Visit.handle(edit self, input: Input) {
     @world.placed.has(pan)
       == (@world.water.is_in_play(pan)
         and ((old @world.placed).has(pan) or match input {
-          :point(_, _) | :touch(_, _) | :end_drag => old (@world.held == pan and @grip is not none)
+          :point(_, _) | :touch(_, _) | :end_drag =>
+            old (@world.held == pan and @hand.grip is not none)
           :nudge(_, _) | :release | :tap | :interrupt => old @world.held == pan
           :press => old @world.held == pan or @world.held == pan
           :take_out(kind) | :drag_out(kind, _, _) =>
@@ -130,7 +133,7 @@ pub fn Visit.handle(edit self, input: Input) {
   claim if input is not :press { @pressed is none or @pressed == old @pressed }
   claim if input is :tap | :release | :interrupt { @pressed is none }
 
-  if input is :press | :release | :tap | :next_pan | :nudge(_, _) { @refused = none }
+  if @is_going_on(input) { @refused = none }
   match input {
     :point(x, y) => @point_at(Pointer { x, y })
     :touch(x, y) => @point_at(Pointer { x, y, is_finger: true })
@@ -139,13 +142,13 @@ pub fn Visit.handle(edit self, input: Input) {
     :release => @release()
     :tap => @tap()
     :interrupt => @let_go()
-    :motion(motion) => if @grip is none { @viewport.steer(motion) }
+    :motion(motion) => if @hand.grip is none { @viewport.steer(motion) }
     :magnify(scale) => @viewport.magnify(scale)
     :next_pan => @pick_up_next()
     :nudge(dx, dy) => @nudge(dx, dy)
-    :take_out(kind) => if @take_out(kind, @viewport.middle()) { @offered = @world.held }
+    :take_out(kind) => if @take_out(kind, @viewport.middle()) { @hand.is_offered = true }
     :drag_out(kind, x, y) => @drag_out(kind, Pointer { x, y })
-    :end_drag => if @grip is not none { @release() }
+    :end_drag => if @hand.grip is not none { @release() }
     :put_away => @put_away()
   }
 }
@@ -168,7 +171,7 @@ pub fn Visit.advance(edit self, seconds: F64, pace: Pace) -> List<Strike> {
   @ticks_due -= @ticks_due.floor()
   @drawn_pans.follow(@world, strikes, F32(seconds))
 
-  if edit @refused is some(refused) { refused.1 += seconds }
+  if edit @refused is some(refused) { refused.seconds_ago += seconds }
   if @world.held is none {
     @viewport.drift_after(strikes.map(strike => strike.at), seconds, is_paused: pace == :paused)
   }

@@ -55,7 +55,7 @@ fn Visit.press(edit self) {
 fn Visit.is_for_held(self, held: Size, at: Vec2) -> Bool {
   match @pan_drawn_at(at) {
     some(pan) => pan.id == held
-    none => @offered is not none and is_within_reach(@world.water.pans[held], at)
+    none => @hand.is_offered and is_within_reach(@world.water.pans[held], at)
   }
 }
 

@@ -4,17 +4,19 @@ part of visit
 // Returns whether a pan came out, with its middle at this place.
 fn Visit.take_out(edit self, kind: Kind, at: Vec2) -> Bool {
   if not @world.can_take_out(kind) {
-    @refused = (if @world.is_dresser_open() { :none_left(kind) } else { :shut }, 0.0)
+    @refuse(if @world.is_dresser_open() { :none_left(kind) } else { :shut })
     return false
   }
 
-  (@grip, @offered, @refused) = (none, none, none)
+  @hand = Hand {}
   @world.take_out(kind, Cell.under(at + middle_to_base(kind)))
   true
 }
 
 fn Visit.drag_out(edit self, kind: Kind, pointer: Pointer) {
-  if @take_out(kind, @place_of(pointer)) { (@pointer, @grip) = (pointer, middle_to_base(kind)) }
+  if @take_out(kind, @place_of(pointer)) {
+    (@pointer, @hand.grip) = (pointer, middle_to_base(kind))
+  }
 }
 
 fn middle_to_base(kind: Kind) -> Vec2 { vec2(0, F32(kind.depth) / 2) }
@@ -22,17 +24,17 @@ fn middle_to_base(kind: Kind) -> Vec2 { vec2(0, F32(kind.depth) / 2) }
 fn Visit.put_away(edit self) {
   if @world.held is none { return }
   if @world.is_dresser_open() {
-    (@grip, @offered, @refused) = (none, none, none)
+    @hand = Hand {}
     @world.put_away()
   } else {
-    @refused = (:shut, 0.0)
+    @refuse(:shut)
   }
 }
 
 // A pan that's dragged goes by where the pointer is, and any other by its own middle.
 pub fn Visit.pan_over_dresser(self) -> Pan? {
   pan = @world.water.pans[try @world.held]
-  place = if @grip is none {
+  place = if @hand.grip is none {
     pan.at.center() - middle_to_base(pan.kind)
   } else {
     @place_of(try @pointer)

@@ -6,7 +6,7 @@ fn Visit.tap(edit self) {
   if @pressed.take() is some(icicle) and @world.held is none {
     match @why_no_drop(icicle) else @world.flick(icicle) {
       none => @viewport.keep_still()
-      some(reason) => @refused = (:no_drop(icicle, reason), 0.0)
+      some(reason) => @refuse(:no_drop(icicle, reason))
     }
   } else {
     @release()
