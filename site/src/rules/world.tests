@@ -467,3 +467,11 @@ test "the villagers leave a pan alone while it's in the hand, though it isn't th
   expect world.placed.is_empty()
   expect world.village.streets.any(street => street.has(world.water.pans[pan.id].at))
 }
+
+test "village 1's winter has 8,601 notes, and its spring plays 8,601 back" {
+  set_time_limit(120s)
+  var world = World(1), winter = 0, spring = 0
+  while world.season is not :spring(_, _) { winter += world.step().size }
+  while world.season is not :winter(_) { spring += world.step().size }
+  expect (winter, spring) == (8601, 8601)
+}
