@@ -39,3 +39,24 @@ pub fn church_pot(world: World) -> Pan {
   expect church.style == :chapel and pot?.kind == :stockpot
   pot else panic("a village has pans")
 }
+
+pub fn frozen_cells(world: World) -> List<Cell> {
+  world.water.ice.layers.flat_map(layer => layer.puddle.cells)
+}
+
+pub fn carried_pan(world: World) -> Pan? {
+  for villager in world.villagers {
+    if villager.errand is :carry(pan, _) and world.water.pans[pan].at.y < villager.street.y {
+      return world.water.pans[pan]
+    }
+  }
+
+  none
+}
+
+// A keen visitor keeps one pan just under the lowest of the falling drops.
+pub fn chase_drops(edit world: World) {
+  falling = world.drops.filter(drop => drop.falls_at < world.tick)
+  lowest = falling.map(drop => drop.place_at(world.tick)).max_by(cell => cell.y) else return
+  world.hold(4, Cell.near(lowest.x, lowest.y + 8))
+}

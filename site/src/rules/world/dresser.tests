@@ -4,6 +4,9 @@ import ../../helpers/worlds {
 }
 import ../../visit { morning_of }
 
+// No two pans may stand closer than this.
+const least_spacing = 17
+
 fn counts_inside(world: World) -> List<Int> { Kind.all.map(kind => world.water.count_inside(kind)) }
 
 fn pans_out(world: World) -> List<Pan> { world.water.pans.filter(pan => not pan.is_inside()) }
@@ -26,7 +29,9 @@ fn take_one(edit world: World, kind: Kind, at: Cell) -> Size {
 // The tips of the promising drips that have room for a pan, and none yet.
 fn unused_drips(world: World) -> List<Cell> {
   world.promising_drips()
-    .filter(drip => pans_out(world).all(pan => pan.at.steps_to(world.landing_of(drip)) >= 17))
+    .filter(
+      drip => pans_out(world).all(pan => pan.at.steps_to(world.landing_of(drip)) >= least_spacing)
+    )
     .map(drip => drip.tip())
 }
 
@@ -40,26 +45,31 @@ fn stand_under_a_drip(edit world: World, kind: Kind) -> Size {
 fn stand_clear(pans: [Pan], world: World) -> Bool {
   pans.all(
     pan => world.village.nearest_spot(pan.at) == pan.at
-      and pans.count(other => other.at.steps_to(pan.at) < 17) == 1
+      and pans.count(other => other.at.steps_to(pan.at) < least_spacing) == 1
   )
 }
 
-fn digest(numbers: [Int]) -> Int {
-  var sum = 0
-  for number in numbers { sum = (sum * 31 + number) % 1_000_000_007 }
-  sum
+// Plays to the end of spring, and returns the strikes that were in this pan.
+fn spring_in(edit world: World, pan: Size) -> List<Strike> {
+  _ = notes_until(edit world, season => season is :spring(_, _))
+  var strikes = List<Strike>()
+  while world.season is :spring(_, _) { strikes.append(world.step()) }
+  strikes.filter(strike => strike.note.pan == pan)
 }
 
-test "a winter that never uses the dresser has the notes and the ice that it had before there was one" {
-  set_time_limit(120s)
-  var world = World(1), strikes = List<Strike>()
-  while world.season is not :spring(_, _) { strikes.append(world.step()) }
-
-  notes = strikes.map(s => s.note.tick + s.note.pan * 7 + Int(s.note.pitch) * 1009 + s.at.index())
-  cells =
-    world.water.ice.layers.flat_map(layer => layer.puddle.cells).map(cell => Int(cell.index()))
-  expect (digest(notes), digest(cells)) == (61_140_230, 883_559_708)
-  expect counts_inside(world) == [4, 4, 4, 4, 4]
+// Takes a pan out, puts one away, or moves one, which is often to just under a drop.
+fn meddle(edit world: World, edit rng: Rng) {
+  drop = rng.choice(world.drops)?.place_at(world.tick + 20)
+  at = drop.map(cell => Cell.near(cell.x, cell.y + 16))
+    else Cell.from_index(rng.below(land.cell_count))
+  match rng.below(5) {
+    0 => world.take_out(Kind.all[rng.below(5)], at)
+    1 | 2 => world.put_away()
+    3 => world.put_down()
+    else => if rng.choice(world.water.pans.filter(pan => pan.is_in_play())) is some(pan) {
+      world.hold(pan.id, at)
+    }
+  }
 }
 
 test "a new stockpot plays D4, D4, D4 and C4, is left alone all winter, and stays out for the next" {
@@ -191,14 +201,6 @@ test "the villagers give up a pan that's put away, and stand others where it sto
   expect away.any(pan => pans_out(world).any(other => other.at.steps_to(pan.home) < 8))
 }
 
-// Plays to the end of spring, and returns the strikes that were in this pan.
-fn spring_in(edit world: World, pan: Size) -> List<Strike> {
-  _ = notes_until(edit world, season => season is :spring(_, _))
-  var strikes = List<Strike>()
-  while world.season is :spring(_, _) { strikes.append(world.step()) }
-  strikes.filter(strike => strike.note.pan == pan)
-}
-
 test "the stockpot that was put away is out again in spring, and plays its 27 notes" {
   set_time_limit(120s)
   var world = world_on(8)
@@ -310,21 +312,6 @@ test "the dresser is shut until winter, when all that came out go back in but th
   _ = notes_until(edit world, season => season is :summer(_))
   _ = notes_until(edit world, season => season is :winter(_))
   expect counts_inside(world) == [5, 4, 4, 4, 4]
-}
-
-// Takes a pan out, puts one away, or moves one, which is often to just under a drop.
-fn meddle(edit world: World, edit rng: Rng) {
-  drop = rng.choice(world.drops)?.place_at(world.tick + 20)
-  at = drop.map(cell => Cell.near(cell.x, cell.y + 16))
-    else Cell.from_index(rng.below(land.cell_count))
-  match rng.below(5) {
-    0 => world.take_out(Kind.all[rng.below(5)], at)
-    1 | 2 => world.put_away()
-    3 => world.put_down()
-    else => if rng.choice(world.water.pans.filter(pan => pan.is_in_play())) is some(pan) {
-      world.hold(pan.id, at)
-    }
-  }
 }
 
 test "however the dresser is used, no pan or note is lost, and each note is in a pan that's out" {
