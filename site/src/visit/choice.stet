@@ -2,8 +2,7 @@
 //
 // It goes by two outlines of a pan. `DrawnPans.shows` has the pan as it's drawn, leaning, wobbling
 // or sliding, so that a press on what's seen always takes it. `kitchenware.gap_to` has it where the
-// world does, which stays put, so that a press doesn't miss a pan that has just moved from under
-// it.
+// world does, which stays put, so that a press doesn't miss a pan that has just swung away.
 part of visit
 
 // A press this many cells from the middle of a pan's mouth still takes it. That's about a pan's

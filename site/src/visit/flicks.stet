@@ -14,7 +14,7 @@ fn Visit.tap(edit self) {
 }
 
 // The icicle from which a tap would flick a drop.
-pub fn Visit.icicle_to_flick(self) -> Icicle? {
+fn Visit.icicle_to_flick(self) -> Icicle? {
   icicle = try @choice().as_icicle()
   if @why_no_drop(icicle) is none { icicle } else { none }
 }
