@@ -1,7 +1,10 @@
 // The page as a whole: its address, its date and its help.
 import test_tabs { css, wait }
-import ./helpers/tabs { Ear, counts_in, date_in, hint_in, open_village, paused }
+import ./helpers/tabs {
+  Ear, click_at, counts_in, date_in, hint_in, open_village, paused, press_all,
+}
 import ./helpers/worlds { world_on }
+import ./rules/scale { Pitch }
 import ./rules/world { World }
 
 with test_tabs
@@ -116,4 +119,24 @@ test "the help tells of flicking" {
   tab = open_village(address: "/?day=1")
   tab.click("Help")
   expect tab.has_text(css("dialog"), "Click or tap an icicle to flick a drop from it")
+}
+
+test "the example in README.md runs as it's shown" with Speaker = Ear {} {
+  set_time_limit(10m)
+  tab = paused(open_village(address: "/?day=1"))
+  expect date_in(tab) == "Winter, day 1 of 28 · 0 notes frozen"
+
+  tab.click("Skillet, 4 inside")
+  wait(100ms)
+  expect hint_in(tab) == "Skillet: its next note is C6."
+  press_all(tab, ["escape"])
+
+  click_at(tab, 408.5, 84.0)
+  expect hint_in(tab) == "Your drop is swelling at this icicle's tip."
+
+  // The sun is still far to the left.
+  press_all(tab, ["s", "1"])
+  wait(2s)
+  in_the_middle = Speaker.ring.calls.filter(call => call.args.side > 0.0)
+  expect in_the_middle.map(call => call.args.hertz) == [Pitch.d4.hertz()]
 }
