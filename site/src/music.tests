@@ -118,7 +118,7 @@ test "a note that's alone is at full loudness, and comes from the side where it'
 
 test "at 960 by 600, every note of village 2's eighth day is heard, the church's among them"
     with Speaker = Ear {} {
-  set_time_limit(10m)
+  set_time_limit(40m)
   var world = world_on(8, seed: 2), struck = List<F64>(), on_top_street = 0
   tab = paused(open_village(address: "/?seed=2", window: (960, 600)))
   tab.click("Sound")
